@@ -1,0 +1,49 @@
+# Notes
+
+## Open questions for the owner
+The brief leaves these open. Each says what the app does today.
+
+- **Who ticks a subject's years?** Its proposer does, and the secretary can correct them. Other members ask for a change in the subject's discussion.
+- **How many votes does a member have?** One for each subject, for as many subjects as they like. Proposing a subject doesn't count as voting for it.
+- **Is the ballot secret?** Members see totals, and their own votes. Totals change as people vote, so someone who watches closely may guess who did.
+- **Can years be announced out of order?** No. Only the earliest open year can be announced.
+- **Does a subject need any votes to get in?** No. The brief leaves a subject out only for lack of room.
+- **Do the votes of someone who has left still count?** Yes. Disabling an account keeps its votes and its subjects.
+
+## Rules that must always hold
+A year is *open* until the secretary announces it. One subject is *better supported* than another if it has more votes, or as many and was proposed earlier.
+
+### The plan
+1. A subject is only planned for an open year that's ticked for it, and for no more than one.
+2. No year gets more subjects than it has issues.
+3. A subject is left out only if no rearrangement of the better-supported subjects in the plan, among their open ticked years, makes room for it.
+4. Every member can see which subjects crowded out each one that's left out.
+
+### Announcements
+5. What's announced for a year is what the plan had for it, and what the secretary saw.
+6. Once a year is announced, nothing can move, remove, change or add to its subjects. No subject is announced twice.
+7. Years are announced one at a time, earliest first.
+
+### Votes and subjects
+8. Nobody has two votes for one subject, and nobody casts or takes back someone else's vote.
+9. Nobody is shown how another member voted.
+10. A subject keeps its proposer and its place in the order of proposals.
+
+### Who may do what
+| Who | May |
+|-|-|
+| A visitor | Sign in, and nothing else. Nobody joins without an invitation |
+| A member | See the plan, the subjects and the announcements. Propose, vote and discuss. Edit or withdraw their own subjects, and delete their own remarks |
+| The secretary | Do all that a member may. Open, resize, remove and announce years. Edit, withdraw or reinstate any subject that isn't announced, and delete any remark. Invite and disable members |
+| An admin | Do all that the secretary may, and give out roles |
+
+## Other rules that a user would notice
+- The plan fills earlier years first, so that no issue goes unused if a rearrangement could fill it.
+- A year has 1 to 12 issues. It can't be opened if it's over (in UTC), is more than 30 years away, or comes before a year that's been announced.
+- A year that ends without being announced stays open, and is marked as overdue.
+- A year with no subjects can't be announced, but it can be removed. A year that's only partly filled can be announced, and its other issues go unused.
+- Removing a year keeps its ticks, which count again if it's reopened.
+- Only open years can be ticked. A subject whose years have all closed drops out of the ranking until another is ticked, and keeps its votes.
+- Two subjects that are under consideration can't have the same title, so that their votes aren't split.
+- Once another member has voted for a subject, only the secretary can change its title. A vote is refused if the title has changed since the voter saw it.
+- Voting on a subject ends when it's announced or withdrawn. One that's reinstated has its votes and its place in the order again.

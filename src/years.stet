@@ -1,0 +1,52 @@
+// The years that are being planned, and how many issues each has. The secretary looks after them.
+import calls { Edit, Seen }
+import time
+import server/backend { Now, Staff, Tx, User }
+import ./access
+import ./rows { Year }
+import ./state { State }
+
+pub type YearNumber = rows.YearNumber
+pub type IssueCount = rows.IssueCount
+
+// A year that's further off than this is probably a slip of the finger.
+const most_years_ahead = 30
+
+pub data ListedYear { key year: Int, issues: IssueCount }
+
+// Gives the earliest first.
+export query list(_: User, db: State) -> List<ListedYear> {
+  db.years.all().map(row => ListedYear { year: row.key(), issues: row.value().issues })
+}
+
+export mutation open(_: Staff, edit db: State, edit tx: Tx, year: YearNumber, issues: IssueCount) {
+  this_year = time.date(tx.now).year
+  if year < this_year { fail calls.invalid("{year} is already over.", field: "year") }
+  if year > this_year + most_years_ahead {
+    fail calls.invalid("Plan no more than {most_years_ahead} years ahead.", field: "year")
+  }
+
+  if db.years.has(year) {
+    fail calls.invalid("{year} is already on the list.", field: "year")
+  }
+
+  db.years.insert(year, Year { issues })
+}
+
+export mutation resize(
+  _: Staff,
+  edit db: State,
+  year: Int,
+  change: Edit<IssueCount>,
+) -> IssueCount {
+  saved = access.open_year(db, year)
+  issues = change.over(saved.issues)
+  db.years.put(year, Year { ..saved, issues })
+  issues
+}
+
+export mutation remove(_: Staff, edit db: State, seen: Seen<ListedYear>) {
+  year = seen.value.year
+  seen.check_unchanged(ListedYear { year, issues: access.open_year(db, year).issues })
+  db.years.remove(year)
+}

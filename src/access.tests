@@ -4,15 +4,18 @@ import server/two_worlds
 import ./account { joined, signed_in }
 import ./main { play }
 import ./people { invited }
+import ./subjects { proposed }
+import ./years { secretary_with_years }
 
 // This fails if a user can see or change what's another's, or use what's only for staff. It finds
 // each export by itself. What the whole committee is meant to share is listed here.
 test "each route keeps users apart" with scenarios {
   set_time_limit(5m)
-  access_test.run(play, set_up_users, [
+  access_test.run(play_with_years, set_up_users, [
     :shared("/_calls/account/join"),
     :shared("/_calls/reset/*"),
     :shared("/_calls/years/list"),
+    :shared("/_calls/subjects/list"),
   ])
 }
 
@@ -38,6 +41,13 @@ const only_for_admins = """
   /_calls/people/set_disabled
   """
 
+fn play_with_years(scene: fn()) {
+  play(() => {
+    _ = secretary_with_years([3, 3])
+    scene()
+  })
+}
+
 // This is called for each of two users, on one server. If the test can't make an export work, it
 // prints a line to add here, and a release waits for that.
 fn set_up_users(name: Str) -> Customer {
@@ -45,6 +55,7 @@ fn set_up_users(name: Str) -> Customer {
   expect signed_out.post("/_calls/sign_out", "").status() == 204
   ((clerk, _), (leaver, leaver_id)) =
     (invited("clerk-{name}", :secretary), invited("left-{name}", :secretary))
+  _ = proposed(user, "{name}s", [2028])
   Customer {
     people: [user],
     staff: [copy admin, copy clerk],  // They may see every user's data.

@@ -4,3 +4,23 @@ pub type YearNumber = Int where 1000 <= it <= 9999, "Enter a year with four digi
 pub type IssueCount = Int where 1 <= it <= 12, "A year has from 1 to 12 issues."
 
 pub data Year { issues: IssueCount }
+
+pub type Title = Text
+  where not it.is_blank() and it.char_count() <= 60, "Enter a title of up to 60 characters."
+
+pub type Story = Text where it.char_count() <= 2_000, "Keep this to 2,000 characters."
+pub type TickedYears = List<YearNumber> where not it.is_empty(), "Tick at least one year."
+
+// A theme only chooses the picture on a subject's stamp.
+pub type Theme = history | people | nature | places | science | arts | sport | transport | festivals
+
+// The part of a subject that people write.
+pub data Details {
+  title: Title,
+  theme: Theme = :history,
+  story: Story = "",
+  anniversary_of: YearNumber? = none,
+  years: TickedYears,
+}
+
+pub data Subject { proposer_id: Text, proposed_at: Moment, details: Details }

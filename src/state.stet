@@ -4,7 +4,7 @@ import server/members
 import server/saved_state
 import server/store
 import ./roles { Role }
-import ./rows { Year }
+import ./rows { Subject, Year }
 
 // A form shows the message that follows the `where`.
 pub type UserName = Text
@@ -14,6 +14,8 @@ pub type State {
   // By user id. Show these to others, and not email addresses.
   pub names: store.Table<Text, UserName> = store.Table(),
   pub years: store.Table<Int, Year> = store.Table(),
+  // By number. Subjects are numbered from 1, in the order that they're proposed.
+  pub subjects: store.Table<Int, Subject> = store.Table(),
 }
 
 pub State is store.Tables
@@ -37,7 +39,7 @@ pub State is saved_state.Stored {
   // This runs after every change, and nothing is saved if a rule is broken. A rule that's followed
   // by `proved require` is also proved for every mutation, including any that's added later.
   fn rules(before: State, after: State, edit tx: saved_state.Tx) {
-    State { names, years } = after
+    State { names, years, subjects } = after
     is_secretary = tx.role >= Role.secretary.rank()
 
     only_own_name = names.all_changes(before.names, (member_id, _, _) => member_id == tx.user_id)
@@ -46,5 +48,15 @@ pub State is saved_state.Stored {
     years_are_secretarys = years.all_changes(before.years, (_, _, _) => is_secretary)
     kept_secretary = tx.keeps_rule("only the secretary can change a year", years_are_secretarys)
     proved require kept_secretary
+
+    // Ties go to the lower number, so nobody may slip a subject in ahead of the others.
+    keeps_origin = subjects.all_changes(before.subjects, (number, was, now) => match (was, now) {
+      (_, none) => false
+      (none, some(added)) => added.proposer_id == tx.user_id and number > before.subjects.size()
+      (some(earlier), some(later)) => later.proposer_id == earlier.proposer_id
+    })
+
+    kept_origin = tx.keeps_rule("a subject keeps its proposer and its place in line", keeps_origin)
+    proved require kept_origin
   }
 }

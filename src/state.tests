@@ -1,10 +1,18 @@
 // These tests break each rule in `State.rules` on purpose. The mutations never do, so nothing else
 // would notice if a rule were weakened or removed.
 
+import ./subjects { details_of }
+
+fn subject_by(proposer_id: Str) -> Subject {
+  Subject { proposer_id, proposed_at: Moment.epoch(), details: details_of("Bees", [2028, 2029]) }
+}
+
+// Ann has proposed one subject.
 fn sample_state() -> State {
   var sample = State {}
   sample.years.insert(2028, Year { issues: 1 })
   sample.years.insert(2029, Year { issues: 1 })
+  sample.subjects.insert(1, subject_by("ann"))
   sample
 }
 
@@ -29,4 +37,13 @@ test "only the secretary can change a year" {
   expect broken_by("sue", db => db.years.put(year, Year { issues: 2 })) is none
   expect broken_by("ann", db => db.years.put(year, Year { issues: 2 })) == rule
   expect broken_by("ann", db => db.years.remove(2028)) == rule
+}
+
+test "a subject keeps its proposer and its place in line" {
+  rule = "a subject keeps its proposer and its place in line"
+  expect broken_by("bo", db => db.subjects.put(2, subject_by("bo"))) is none
+  expect broken_by("bo", db => db.subjects.put(2, subject_by("ann"))) == rule
+  expect broken_by("bo", db => db.subjects.put(0, subject_by("bo"))) == rule
+  expect broken_by("sue", db => db.subjects.put(1, subject_by("sue"))) == rule
+  expect broken_by("ann", db => db.subjects.remove(1)) == rule
 }

@@ -7,6 +7,8 @@ import ./account_screen
 import ./people_screen
 import ./reset_screens
 import ./sign_in { SignInForm }
+import ./subject_form
+import ./subjects_screen
 import ./years_screen
 
 const config = site.Config {}

@@ -1,0 +1,67 @@
+// Proposing subjects, and listing them.
+import calls
+import unicode
+import server/backend { Tx, User }
+import ./account
+import ./rows { Subject, Title }
+import ./state { State }
+
+pub type Details = rows.Details
+pub type Theme = rows.Theme
+
+pub data ListedSubject { key number: Int, title: Text, years: List<Int>, proposer: Text }
+
+export query list(_: User, db: State) -> List<ListedSubject> {
+  db.subjects.all().map(row => ListedSubject {
+    number: row.key(),
+    title: row.value().details.title,
+    years: row.value().details.years.map(year => Int(year)),
+    proposer: account.name_of(db, row.value().proposer_id),
+  })
+}
+
+// Returns the new subject's number.
+export mutation propose(edit db: State, edit tx: Tx, details: Details) -> Int {
+  number = db.subjects.size() + 1
+  tidy = tidied(details)
+  check_title_is_free(db, number, tidy.title)
+  check_are_open(db, tidy.years)
+  db.subjects.insert(number, Subject {
+    proposer_id: tx.user_id,
+    proposed_at: tx.now,
+    details: tidy,
+  })
+
+  number
+}
+
+// Removes stray spaces from the title, and puts the years in order without repeats.
+fn tidied(details: Details) -> Details {
+  title = Title.of(unicode.words(unicode.trim(details.title)).join(" "))
+    else fail calls.invalid("Enter a title.", field: "title")
+  var years = List<rows.YearNumber>()
+  for year in details.years.sorted() {
+    if years.last() != year { years.push(year) }
+  }
+
+  Details { ..details, title, years }
+}
+
+// Two subjects with one title would split its votes.
+fn check_title_is_free(db: State, number: Int, title: Str) {
+  title_key = unicode.name_key(title)
+  for row in db.subjects.all() {
+    other = row.value()
+    if row.key() != number and unicode.name_key(other.details.title) == title_key {
+      fail calls.invalid("“{other.details.title}” has already been proposed.", field: "title")
+    }
+  }
+}
+
+fn check_are_open(db: State, years: [rows.YearNumber]) {
+  for year in years {
+    if not db.years.has(year) {
+      fail calls.invalid("{year} isn't open, so it can't be ticked.", field: "years")
+    }
+  }
+}

@@ -1,5 +1,6 @@
 // Decides which subjects get in, and in which years. It works on plain values, and knows nothing of
 // the store. A subject is known here by its rank, which is its position in order of support.
+part proofs/planner
 
 // How many issues each open year has. Any other year has none.
 pub type Issues = Map<Int, Size>
@@ -17,23 +18,91 @@ pub data Turn { moves: List<Move> = [], rivals: List<Size> = [] }
 // Each list is by rank. A subject's place is its year, or none if it's left out.
 pub data Plan { ranked: List<Contender>, places: List<Int?>, turns: List<Turn> }
 
+spec fn is_ahead(a: Contender, b: Contender) -> Bool {
+  a.votes > b.votes or (a.votes == b.votes and a.number <= b.number)
+}
+
+// Each subject that has a place is in a year that's ticked for it, and no year is overfull.
+spec fn is_arrangement(issues: Issues, ranked: [Contender], places: [Int?]) -> Bool {
+  places.size == ranked.size
+    and every rank, place in places {
+      if place is some(year) { ranked[rank].years.has(year) }
+    }
+    and every year: Int { load(places, year) <= (issues.get(year) else 0) }
+}
+
+// No arrangement at all has a place for the loser and for each of its rivals.
+spec fn is_crowded_out(issues: Issues, ranked: [Contender], loser: Int, rivals: [Size]) -> Bool {
+  every other: List<Int?> {
+    if is_arrangement(issues, ranked, other) and every rival in rivals { has_place(other, rival) } {
+      not has_place(other, loser)
+    }
+  }
+}
+
+spec fn load(places: [Int?], year: Int) -> Int { places.count(it => it == year) }
+spec fn has_place(places: [Int?], rank: Int) -> Bool { places.get(rank) is some(some(_)) }
+
 pub fn draw_up(issues: Issues, contenders: [Contender]) -> Plan {
+  claim is_permutation(result.ranked, contenders) and result.turns.size == contenders.size
+  claim every i, a in result.ranked {
+    every j, b in result.ranked {
+      if i < j { is_ahead(a, b) }
+    }
+  }
+
+  claim is_arrangement(issues, result.ranked, result.places)
+
+  // A subject is only left out if it can't fit beside better-supported ones that did get in.
+  claim every rank, turn in result.turns {
+    every rival in turn.rivals { rival < rank and has_place(result.places, rival) }
+  }
+
+  claim every rank, turn in result.turns {
+    has_place(result.places, rank) or is_crowded_out(issues, result.ranked, rank, turn.rivals)
+  }
+
   ranked = contenders.sorted_by(it => (-Int(it.votes), it.number))
   var places = List<Int?>.filled(ranked.size, none), turns = List<Turn>()
-  for rank in 0..ranked.size { turns.push(admit(issues, ranked, edit places, rank)) }
+  for rank in 0..ranked.size {
+    invariant turns.size == rank and is_arrangement(issues, ranked, places)
+    invariant every later in rank..ranked.size { places[later] is none }
+    invariant every done, turn in turns {
+      every rival in turn.rivals { rival < done and has_place(places, rival) }
+    }
+
+    invariant every done, turn in turns {
+      has_place(places, done) or is_crowded_out(issues, ranked, done, turn.rivals)
+    }
+
+    turns.push(admit(issues, ranked, edit places, rank))
+  }
+
   Plan { ranked, places, turns }
 }
 
 // Gives the newcomer a place if any rearrangement has one. It fills the earliest year that it can,
 // since an issue that's still unused when its year is announced is lost.
 fn admit(issues: Issues, ranked: [Contender], edit places: List<Int?>, newcomer: Size) -> Turn {
+  proved require is_arrangement(issues, ranked, places)
+  proved require newcomer < places.size and places[newcomer] is none
+  claim is_arrangement(issues, ranked, places)
+  claim same_are_in(old places, places, newcomer)
+  claim every rival in result.rivals { has_place(old places, rival) }
+  claim has_place(places, newcomer) or is_crowded_out(issues, ranked, newcomer, result.rivals)
+
   reach = explore(ranked, places, newcomer)
   with_room =
     reach.movers.keys().filter(year => places.count(it => it == year) < issues_in(issues, year))
-  match with_room.min() {
-    some(year) => Turn { moves: shift_into(year, reach.movers, edit places) }
-    none => Turn { rivals: reach.occupants.sorted() }
+  if with_room.min() is some(year) {
+    moves = shift_into(year, reach.movers, edit places)
+    return Turn { moves }
   }
+
+  spec full_years = reach.movers.keys()
+  rivals = reach.occupants.sorted()
+  proof full_years_leave_no_room(issues, ranked, places, newcomer, full_years, rivals)
+  Turn { rivals }
 }
 
 fn issues_in(issues: Issues, year: Int) -> Size { issues.get(year) else 0 }
@@ -45,9 +114,18 @@ data Reach { movers: Map<Int, Size> = Map(), occupants: List<Size> = [] }
 // Starts from the newcomer's years, goes on to the other years of the subjects in those, and so on.
 // It goes breadth first, so that as few subjects as possible are moved.
 fn explore(ranked: [Contender], places: [Int?], newcomer: Size) -> Reach {
+  proved require newcomer < places.size and places.size == ranked.size
+  claim result.is_sound(ranked, places, newcomer)
+  claim result.covers(ranked[newcomer])
+  claim every rank in result.occupants { result.covers(ranked[rank]) }
+
   var reach = Reach {}, explored = 0
   reach.add_years_of(newcomer, ranked, places)
   while explored < reach.occupants.size {
+    invariant reach.is_sound(ranked, places, newcomer) and reach.covers(ranked[newcomer])
+    invariant 0 <= explored <= reach.occupants.size
+    invariant every i in 0..explored { reach.covers(ranked[reach.occupants[i]]) }
+
     reach.add_years_of(reach.occupants[explored], ranked, places)
     explored += 1
   }
@@ -56,20 +134,60 @@ fn explore(ranked: [Contender], places: [Int?], newcomer: Size) -> Reach {
 }
 
 fn Reach.add_years_of(edit self, mover: Size, ranked: [Contender], places: [Int?]) {
-  for year in ranked[mover].years {
+  proved require mover < ranked.size and @lists_occupants(places)
+  claim @lists_occupants(places) and (old @occupants).is_prefix_of(@occupants)
+  claim @covers(ranked[mover]) and @extends(old self, mover, ranked[mover])
+
+  for at, year in ranked[mover].years {
+    invariant @lists_occupants(places) and (old @occupants).is_prefix_of(@occupants)
+    invariant @extends(old self, mover, ranked[mover])
+    invariant every earlier in ranked[mover].years[..at] { @movers.has(earlier) }
+
     if @movers.has(year) { continue }
     @movers[year] = mover
-    for rank, place in places {
-      if place == year { @occupants.push(rank) }
-    }
+    @occupants.append(occupants_of(year, places))
   }
+}
+
+fn occupants_of(year: Int, places: [Int?]) -> List<Size> {
+  claim every rank in result { rank < places.size and places[rank] == year }
+  claim every rank, place in places {
+    if place == year { result.has(rank) }
+  }
+
+  var ranks = List<Size>()
+  for rank, place in places {
+    invariant every found in ranks { found < places.size and places[found] == year }
+    invariant every earlier in 0..rank {
+      if places[earlier] == year { ranks.has(earlier) }
+    }
+
+    if place == year { ranks.push(rank) }
+  }
+
+  ranks
 }
 
 // Fills a year that has room. That frees an issue in the year that the mover left, which is filled
 // in turn, until the mover is the newcomer.
 fn shift_into(with_room: Int, movers: Map<Int, Size>, edit places: List<Int?>) -> List<Move> {
+  proved require every _, rank in movers { rank < places.size }
+  claim only_movers_moved(old places, places, movers)
+  claim every year: Int {
+    load(places, year) == load(old places, year) + Int(year == with_room)
+  }
+
+  claim result.last() is some(last)
+    and not has_place(old places, last.rank)
+    and has_place(places, last.rank)
+
   var moves = List<Move>(), vacant = with_room
   loop {
+    invariant only_movers_moved(old places, places, movers)
+    invariant every year: Int {
+      load(places, year) + Int(year == vacant) == load(old places, year) + Int(year == with_room)
+    }
+
     rank = movers.get(vacant) else panic("every mover comes from a year that was reached")
     from = replace(edit places[rank], vacant)
     moves.push(Move { rank, from, to: vacant })

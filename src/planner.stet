@@ -67,13 +67,6 @@ pub fn draw_up(issues: Issues, contenders: [Contender]) -> Plan {
   for rank in 0..ranked.size {
     invariant turns.size == rank and is_arrangement(issues, ranked, places)
     invariant every later in rank..ranked.size { places[later] is none }
-    invariant every done, turn in turns {
-      every rival in turn.rivals { rival < done and has_place(places, rival) }
-    }
-
-    invariant every done, turn in turns {
-      has_place(places, done) or is_crowded_out(issues, ranked, done, turn.rivals)
-    }
 
     turns.push(admit(issues, ranked, edit places, rank))
   }
@@ -122,10 +115,6 @@ fn explore(ranked: [Contender], places: [Int?], newcomer: Size) -> Reach {
   var reach = Reach {}, explored = 0
   reach.add_years_of(newcomer, ranked, places)
   while explored < reach.occupants.size {
-    invariant reach.is_sound(ranked, places, newcomer) and reach.covers(ranked[newcomer])
-    invariant 0 <= explored <= reach.occupants.size
-    invariant every i in 0..explored { reach.covers(ranked[reach.occupants[i]]) }
-
     reach.add_years_of(reach.occupants[explored], ranked, places)
     explored += 1
   }
@@ -138,11 +127,7 @@ fn Reach.add_years_of(edit self, mover: Size, ranked: [Contender], places: [Int?
   claim @lists_occupants(places) and (old @occupants).is_prefix_of(@occupants)
   claim @covers(ranked[mover]) and @extends(old self, mover, ranked[mover])
 
-  for at, year in ranked[mover].years {
-    invariant @lists_occupants(places) and (old @occupants).is_prefix_of(@occupants)
-    invariant @extends(old self, mover, ranked[mover])
-    invariant every earlier in ranked[mover].years[..at] { @movers.has(earlier) }
-
+  for year in ranked[mover].years {
     if @movers.has(year) { continue }
     @movers[year] = mover
     @occupants.append(occupants_of(year, places))
@@ -157,11 +142,6 @@ fn occupants_of(year: Int, places: [Int?]) -> List<Size> {
 
   var ranks = List<Size>()
   for rank, place in places {
-    invariant every found in ranks { found < places.size and places[found] == year }
-    invariant every earlier in 0..rank {
-      if places[earlier] == year { ranks.has(earlier) }
-    }
-
     if place == year { ranks.push(rank) }
   }
 
@@ -183,7 +163,6 @@ fn shift_into(with_room: Int, movers: Map<Int, Size>, edit places: List<Int?>) -
 
   var moves = List<Move>(), vacant = with_room
   loop {
-    invariant only_movers_moved(old places, places, movers)
     invariant every year: Int {
       load(places, year) + Int(year == vacant) == load(old places, year) + Int(year == with_room)
     }

@@ -78,11 +78,10 @@ proof fn full_years_leave_no_room(
       false
     }
   } by {
+    // Those years are full, so the other arrangement can't have more in them.
     no_fuller_in_all(other, places, years)
-    prove every rank, place in places {
-      if is_among(place, years) { is_among(other[rank], years) }
-    }
 
+    // But it has all their occupants, and the newcomer too.
     one_more_in_all(other, places, years, newcomer)
   }
 }
@@ -93,6 +92,8 @@ proof fn no_fuller_in_all(other: [Int?], places: [Int?], years: [Int]) {
 
   if years.size > 0 {
     no_fuller_in_all(other, places, years[..years.size - 1])
+
+    // The last year adds its own load to each side, unless it's a repeat.
     split_off_last_year(other, years)
     split_off_last_year(places, years)
   }

@@ -5,6 +5,7 @@ import ./account { joined, signed_in }
 import ./main { play }
 import ./people { invited }
 import ./subjects { proposed }
+import ./votes { vote }
 import ./years { secretary_with_years }
 
 // This fails if a user can see or change what's another's, or use what's only for staff. It finds
@@ -16,12 +17,12 @@ test "each route keeps users apart" with scenarios {
     :shared("/_calls/reset/*"),
     :shared("/_calls/years/list"),
     :shared("/_calls/subjects/list"),
+    :shared("/_calls/votes/set"),
   ])
 }
 
 // The test above lets a `:shared` route send anything. This one plays a scene twice, changing only
-// a secret, and fails if any route then sends an outsider something different. Copy it for each
-// thing that your app hides, such as a private title or a bid.
+// a secret, and fails if any route then sends an outsider something different.
 test "only staff can tell what a member's email address is" with scenarios {
   set_time_limit(5m)
   two_worlds.run(play, worlds => {
@@ -31,6 +32,21 @@ test "only staff can tell what a member's email address is" with scenarios {
       outsiders: [bo, anonymous()],
       () => admin.post_call(Server.people.invite("Ann", "ann@example.com", :member)),
       () => admin.post_call(Server.people.invite("Ann", "amy@example.com", :member)),
+    )
+  })
+}
+
+test "nobody can tell which member cast a vote, not even an admin" with scenarios {
+  set_time_limit(5m)
+  two_worlds.run(play_with_years, worlds => {
+    (ann, bo, cy) = (joined("ann"), joined("bo"), joined("cy"))
+    _ = proposed(cy, "Bees", [2028])
+    voting = Server.votes.set(1, "Bees", true)
+    _ = worlds.secretly_either(
+      owner: ann,
+      outsiders: [cy, signed_in("admin")],
+      () => ann.post_call(voting),
+      () => bo.post_call(voting),
     )
   })
 }
@@ -56,6 +72,7 @@ fn set_up_users(name: Str) -> Customer {
   ((clerk, _), (leaver, leaver_id)) =
     (invited("clerk-{name}", :secretary), invited("left-{name}", :secretary))
   _ = proposed(user, "{name}s", [2028])
+  vote(user, "{name}s")
   Customer {
     people: [user],
     staff: [copy admin, copy clerk],  // They may see every user's data.

@@ -7,6 +7,7 @@ import ./people
 import ./reset
 import ./state { database }
 import ./subjects
+import ./votes
 import ./years
 
 // To keep one user from filling the server, add `calls_per_tenant` (`stet doc OVERLOAD`).
@@ -22,6 +23,7 @@ pub fn add(edit router: backend.Router) {
   people.add_routes(edit router)
   reset.add_routes(edit router)
   subjects.add_routes(edit router)
+  votes.add_routes(edit router)
   years.add_routes(edit router)
   backend.add_sign_out(edit router, database)
   router.background(() => account_mail.send_codes(database))

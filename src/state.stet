@@ -1,5 +1,8 @@
 // What the server saves, and the rules that every change has to follow. Rows are held in memory,
 // and each change is synced to a log on disk before the reply is sent.
+part ballots
+
+import server/backend { User }
 import server/members
 import server/saved_state
 import server/store
@@ -16,6 +19,8 @@ pub type State {
   pub years: store.Table<Int, Year> = store.Table(),
   // By number. Subjects are numbered from 1, in the order that they're proposed.
   pub subjects: store.Table<Int, Subject> = store.Table(),
+  // By subject and member, so nobody can have two for one subject. Only ballots.stet reads it.
+  votes: store.Table<(Int, Text), ()> = store.Table(),
 }
 
 pub State is store.Tables
@@ -39,7 +44,7 @@ pub State is saved_state.Stored {
   // This runs after every change, and nothing is saved if a rule is broken. A rule that's followed
   // by `proved require` is also proved for every mutation, including any that's added later.
   fn rules(before: State, after: State, edit tx: saved_state.Tx) {
-    State { names, years, subjects } = after
+    State { names, years, subjects, votes } = after
     is_secretary = tx.role >= Role.secretary.rank()
 
     only_own_name = names.all_changes(before.names, (member_id, _, _) => member_id == tx.user_id)
@@ -58,5 +63,9 @@ pub State is saved_state.Stored {
 
     kept_origin = tx.keeps_rule("a subject keeps its proposer and its place in line", keeps_origin)
     proved require kept_origin
+
+    only_own_votes = votes.all_changes(before.votes, (key, _, _) => key.1 == tx.user_id)
+    kept_own_votes = tx.keeps_rule("only a member can cast or take back their vote", only_own_votes)
+    proved require kept_own_votes
   }
 }

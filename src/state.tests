@@ -7,12 +7,13 @@ fn subject_by(proposer_id: Str) -> Subject {
   Subject { proposer_id, proposed_at: Moment.epoch(), details: details_of("Bees", [2028, 2029]) }
 }
 
-// Ann has proposed one subject.
+// Ann has proposed one subject, and Bo has voted for it.
 fn sample_state() -> State {
   var sample = State {}
   sample.years.insert(2028, Year { issues: 1 })
   sample.years.insert(2029, Year { issues: 1 })
   sample.subjects.insert(1, subject_by("ann"))
+  sample.votes.insert((1, "bo"), ())
   sample
 }
 
@@ -46,4 +47,12 @@ test "a subject keeps its proposer and its place in line" {
   expect broken_by("bo", db => db.subjects.put(0, subject_by("bo"))) == rule
   expect broken_by("sue", db => db.subjects.put(1, subject_by("sue"))) == rule
   expect broken_by("ann", db => db.subjects.remove(1)) == rule
+}
+
+test "only a member can cast or take back their vote" {
+  rule = "only a member can cast or take back their vote"
+  expect broken_by("ann", db => db.votes.put((1, "ann"), ())) is none
+  expect broken_by("bo", db => db.votes.remove((1, "bo"))) is none
+  expect broken_by(each("bo", "sue"), db => db.votes.put((1, "ann"), ())) == rule
+  expect broken_by(each("ann", "sue"), db => db.votes.remove((1, "bo"))) == rule
 }

@@ -9,14 +9,23 @@ import ./state { State }
 pub type Details = rows.Details
 pub type Theme = rows.Theme
 
-pub data ListedSubject { key number: Int, title: Text, years: List<Int>, proposer: Text }
+pub data Card {
+  key number: Int,
+  title: Text,
+  years: List<Int>,
+  proposer: Text,
+  votes: Int,
+  has_my_vote: Bool,
+}
 
-export query list(_: User, db: State) -> List<ListedSubject> {
-  db.subjects.all().map(row => ListedSubject {
+export query list(user: User, db: State) -> List<Card> {
+  db.subjects.all().map(row => Card {
     number: row.key(),
     title: row.value().details.title,
     years: row.value().details.years.map(year => Int(year)),
     proposer: account.name_of(db, row.value().proposer_id),
+    votes: db.votes_for(row.key()),
+    has_my_vote: db.has_vote_from(user, row.key()),
   })
 }
 

@@ -16,6 +16,11 @@ pub fn proposed(member: TestClient, title: Str, years: [Int]) -> Int {
   member.send(Server.subjects.propose(details_of(title, years)))
 }
 
+pub fn card_of(member: TestClient, title: Str) -> Card {
+  cards = member.send(Server.subjects.list())
+  copy (cards.first_where(it => it.title == title) else panic("it isn't listed"))
+}
+
 test "a member proposes a subject, and is told what's missing" with scenarios, test_tabs {
   play(() => {
     _ = secretary_with_years([1, 1, 1])
@@ -30,7 +35,7 @@ test "a member proposes a subject, and is told what's missing" with scenarios, t
     tab.click("2030")
     tab.click("2028")
     tab.click("Propose")
-    expect tab.texts(css("tbody td")) == ["Night Mail", "2028, 2030", "ann"]
+    expect tab.texts(css("tbody td")) == ["Night Mail", "2028, 2030", "ann", "0"]
   })
 }
 

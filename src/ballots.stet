@@ -1,0 +1,12 @@
+// The only code that can reach the table of votes. It gives out totals, and a user's own votes.
+part of state
+
+pub fn State.votes_for(self, number: Int) -> Size { @votes.count_under(number) }
+
+// Only the server can make a User, so a query can't ask this about someone else.
+pub fn State.has_vote_from(self, user: User, number: Int) -> Bool { @votes.has((number, user.id)) }
+
+// Casts or takes back the vote of whoever is making this change.
+pub fn State.set_vote(edit self, tx: saved_state.Tx, number: Int, is_for: Bool) {
+  if is_for { @votes.put((number, tx.user_id), ()) } else { @votes.remove((number, tx.user_id)) }
+}

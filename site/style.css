@@ -14,3 +14,24 @@
 .sign-in-again > .row { order: -1 }
 .sign-in-again::backdrop { background: var(--background) }
 fieldset[name=code] { display: contents }
+
+/* A year's stamps, mounted in a row as they would be in an album. */
+.strip {
+  display: grid;
+  grid-template-columns: 7.5rem minmax(0, 1fr);
+  gap: 1rem;
+  padding: 1.1rem 1.25rem;
+  border-radius: var(--radius);
+  background: color-mix(in srgb, #b08d4a 15%, var(--background));
+  break-inside: avoid;
+}
+.strip > header { display: flex; flex-direction: column; align-items: start; gap: .35rem }
+.strip > header h2 { font-size: 2.25rem; line-height: 1 }
+.stamps { display: flex; flex-wrap: wrap; gap: 1rem; margin: 0; padding: 0; list-style: none }
+.stamps > li { margin: 0 }
+
+@media (width < 40rem) {
+  .strip { --stamp-unit: 8px; grid-template-columns: minmax(0, 1fr); padding: 1rem }
+  .strip > header { flex-flow: row wrap; align-items: baseline; gap: .5rem .75rem }
+  .stamps { gap: .75rem }
+}

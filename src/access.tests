@@ -16,7 +16,7 @@ test "each route keeps users apart" with scenarios {
     :shared("/_calls/account/join"),
     :shared("/_calls/reset/*"),
     :shared("/_calls/years/list"),
-    :shared("/_calls/subjects/list"),
+    :shared("/_calls/cards/all"),
     :shared("/_calls/votes/set"),
   ])
 }

@@ -1,33 +1,12 @@
-// Proposing subjects, and listing them.
+// Proposing subjects.
 import calls
 import unicode
-import server/backend { Tx, User }
-import ./account
+import server/backend { Tx }
 import ./rows { Subject, Title }
 import ./state { State }
 
 pub type Details = rows.Details
 pub type Theme = rows.Theme
-
-pub data Card {
-  key number: Int,
-  title: Text,
-  years: List<Int>,
-  proposer: Text,
-  votes: Int,
-  has_my_vote: Bool,
-}
-
-export query list(user: User, db: State) -> List<Card> {
-  db.subjects.all().map(row => Card {
-    number: row.key(),
-    title: row.value().details.title,
-    years: row.value().details.years.map(year => Int(year)),
-    proposer: account.name_of(db, row.value().proposer_id),
-    votes: db.votes_for(row.key()),
-    has_my_vote: db.has_vote_from(user, row.key()),
-  })
-}
 
 // Returns the new subject's number.
 export mutation propose(edit db: State, edit tx: Tx, details: Details) -> Int {

@@ -1,6 +1,7 @@
 import test_tabs { css }
 import server/scenarios { TestClient, kill, start }
 import ./account { joined }
+import ./cards { Card }
 import ./main { play }
 import ./years { secretary_with_years }
 
@@ -17,8 +18,8 @@ pub fn proposed(member: TestClient, title: Str, years: [Int]) -> Int {
 }
 
 pub fn card_of(member: TestClient, title: Str) -> Card {
-  cards = member.send(Server.subjects.list())
-  copy (cards.first_where(it => it.title == title) else panic("it isn't listed"))
+  listed = member.send(Server.cards.all())
+  copy (listed.first_where(it => it.title == title) else panic("it isn't listed"))
 }
 
 test "a member proposes a subject, and is told what's missing" with scenarios, test_tabs {
@@ -35,7 +36,8 @@ test "a member proposes a subject, and is told what's missing" with scenarios, t
     tab.click("2030")
     tab.click("2028")
     tab.click("Propose")
-    expect tab.texts(css("tbody td")) == ["Night Mail", "2028, 2030", "ann", "0"]
+    expect tab.texts(css("tbody td"))
+      == ["Night Mail", "1", "Planned for 2028", "2028 2030", "History", "ann", "0"]
   })
 }
 
@@ -55,7 +57,7 @@ test "a title can't be blank or taken, however it's typed" with scenarios {
     expect proposed(sue, "émile  ZOLA", [2028]) fails e
       and e.message == "“Émile Zola” has already been proposed."
     expect Title.of("\u{2003}") is none
-    expect sue.send(Server.subjects.list()).map(it => copy it.years) == [[2028]]
+    expect sue.send(Server.cards.all()).map(it => copy it.open_years) == [[2028]]
   })
 }
 

@@ -14,7 +14,7 @@ pub fn secretary_with_years(issue_counts: [IssueCount]) -> TestClient {
 test "the secretary opens, resizes and removes years" with scenarios, test_tabs {
   play(() => {
     sue = secretary_with_years([])
-    tab = sue.open_tab("/")
+    tab = sue.open_tab("/years")
     expect tab.is_visible("No years are open yet.") and tab.value("Year") == "2028"
     tab.click("Open year")
     expect tab.value("Year") == "2029"

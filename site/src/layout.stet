@@ -34,9 +34,10 @@ pub view Shell(children: view()) in Layout {
     <header>
       <a class="brand" href="/"><Icon name={icons.stamp}/>"Stamp Committee"</a>
       <nav>
+        <NavLink section="" icon={icons.layout_grid}>"Plan"</NavLink>
         <NavLink section="subjects" icon={icons.vote}>"Subjects"</NavLink>
         if @is_secretary {
-          <NavLink section="" icon={icons.calendar_range}>"Years"</NavLink>
+          <NavLink section="years" icon={icons.calendar_range}>"Years"</NavLink>
           <NavLink section="people" icon={icons.users}>"People"</NavLink>
         }
       </nav>

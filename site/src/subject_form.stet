@@ -38,7 +38,7 @@ view SubjectFields(edit draft: Draft<Details>, open_years: [Int]) {
       "Theme"
       <select value={edit @draft.theme}>
         for theme in Theme.all {
-          <option value={theme.name}>{themes.label(theme)}</option>
+          <option value={theme.name}>{themes.look(theme).label}</option>
         }
       </select>
     </label>

@@ -1,6 +1,6 @@
 // The button that casts or takes back a member's vote, and shows a subject's total.
 import icons { Icon }
-import ../../src/subjects { Card }
+import ../../src/cards { Card }
 import ../../src/votes
 
 pub view VoteButton(card: Card) {

@@ -7,7 +7,7 @@ import widgets/toasts
 import ../../src/years { ListedYear }
 import ./layout { Field, Shell }
 
-view YearsScreen() at "/" in Shell {
+view YearsScreen() at "/years" in Shell {
   live listed = await Server.years.list()
 
   <title>"Years"</title>

@@ -1,0 +1,35 @@
+// A small committee that many scenes start from. Its plan was worked out by hand:
+//
+//     rank  subject       votes  ticks       plan
+//     1     Lighthouses   3      2028, 2029  2029, having moved from 2028 for Night Mail
+//     2     Bees          2      2029, 2030  2030, having moved from 2029 for Lighthouses
+//     3     Night Mail    2      2028        2028
+//     4     Chess         1      2028        crowded out by Night Mail, which can go nowhere else
+//     5     Comets        0      2031        2031
+//     6     Owls          0      2030        crowded out by Lighthouses, Bees and Night Mail
+//
+// Each year has one issue, but for 2031, which has two. Bo proposes Chess, and Ann the rest.
+import server/scenarios { TestClient }
+import ./account { joined }
+import ./subjects { proposed }
+import ./votes { vote }
+import ./years { secretary_with_years }
+
+// Returns Sue, who is the secretary, Ann and Bo.
+pub fn example_committee() -> (TestClient, TestClient, TestClient) {
+  (sue, ann, bo) = (secretary_with_years([1, 1, 1, 2]), joined("ann"), joined("bo"))
+  _ = proposed(bo, "Chess", [2028])
+  _ = proposed(ann, "Bees", [2029, 2030])
+  _ = proposed(ann, "Night Mail", [2028])
+  _ = proposed(ann, "Lighthouses", [2028, 2029])
+  _ = proposed(ann, "Comets", [2031])
+  _ = proposed(ann, "Owls", [2030])
+  for title in ["Lighthouses", "Bees", "Night Mail"] {
+    vote(sue, title)
+    vote(ann, title)
+  }
+
+  vote(bo, "Lighthouses")
+  vote(bo, "Chess")
+  (sue, ann, bo)
+}

@@ -5,6 +5,9 @@
 
 :root { --font-heading: "Iowan Old Style", "Palatino Linotype", Palatino, Georgia, "Liberation Serif", serif }
 
+h2, h3 { font-family: var(--font-heading) }
+h2 { font-size: 1.25rem }
+
 .short-form { max-width: 28rem }
 
 .sign-in { width: 100%; max-width: 24rem; margin-inline: auto }
@@ -25,7 +28,7 @@ fieldset[name=code] { display: contents }
   background: color-mix(in srgb, #b08d4a 15%, var(--background));
   break-inside: avoid;
 }
-.strip > header { display: flex; flex-direction: column; align-items: start; gap: .35rem }
+.strip > header { display: flex; flex-direction: column; align-items: start; justify-content: start; gap: .35rem; margin: 0 }
 .strip > header h2 { font-size: 2.25rem; line-height: 1 }
 .stamps { display: flex; flex-wrap: wrap; gap: 1rem; margin: 0; padding: 0; list-style: none }
 .stamps > li { margin: 0 }

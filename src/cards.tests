@@ -20,7 +20,7 @@ test "the plan shows each year's stamps, and who crowded out the rest" with scen
       == ["Night Mail", "Lighthouses", "Bees", "Comets"]
     expect tab.has_text(css("hgroup"), "4 of 5 issues filled.")
     expect tab.texts(css(".strip .vote")) == ["2", "3", "2", "0"]
-    expect tab.texts(css(".under small")) == ["Only 2028", "Can move", "Can move", "Only 2031"]
+    expect tab.texts(css(".under small")) == ["Only 2028", "Flexible", "Flexible", "Only 2031"]
     expect tab.has_text(css("#year-2031"), "1 of 2 filled") and tab.count(css(".vacant")) == 1
     expect tab.texts(css(".left-out h3")) == ["Chess", "Owls"]
     expect tab.texts(css(".rivals"))

@@ -60,8 +60,8 @@ view YearStrip(listed: ListedYear, planned: [Card]) {
           <StampLink card={card} year={listed.year}/>
           <div class="under">
             <VoteButton card={card}/>
-            <small class="muted">
-              if card.open_years.size == 1 { "Only {listed.year}" } else { "Can move" }
+            <small class="muted wide-only">
+              if card.open_years.size == 1 { "Only {listed.year}" } else { "Flexible" }
             </small>
           </div>
         </li>

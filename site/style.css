@@ -3,7 +3,10 @@
 /* Pillar-box red, on the warm paper of a stamp album. */
 @palette { color: #a82a2f; gray: warm }
 
-:root { --font-heading: "Iowan Old Style", "Palatino Linotype", Palatino, Georgia, "Liberation Serif", serif }
+:root {
+  --font-heading: "Iowan Old Style", "Palatino Linotype", Palatino, Georgia, "Liberation Serif", serif;
+  --album: color-mix(in srgb, #b08d4a 15%, var(--background));
+}
 
 h2, h3 { font-family: var(--font-heading) }
 h2 { font-size: 1.25rem }
@@ -25,7 +28,7 @@ fieldset[name=code] { display: contents }
   gap: 1rem;
   padding: 1.1rem 1.25rem;
   border-radius: var(--radius);
-  background: color-mix(in srgb, #b08d4a 15%, var(--background));
+  background: var(--album);
   break-inside: avoid;
 }
 .strip > header { display: flex; flex-direction: column; align-items: start; justify-content: start; gap: .35rem; margin: 0 }

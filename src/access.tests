@@ -17,6 +17,7 @@ test "each route keeps users apart" with scenarios {
     :shared("/_calls/reset/*"),
     :shared("/_calls/years/list"),
     :shared("/_calls/cards/all"),
+    :shared("/_calls/dossier/of"),
     :shared("/_calls/votes/set"),
   ])
 }

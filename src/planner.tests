@@ -38,11 +38,11 @@ test "years that aren't open have no room" {
 
 // ## The model
 
-type Few = Size where it <= 2
-data Drawn { votes: Few, ticks: [Bool; 4] }
+pub type Few = Size where it <= 2
+pub data Drawn { votes: Few, ticks: [Bool; 4] }
 
 // The years are 0 to 3.
-fn drawn_plan(sizes: [Few; 4], subjects: [Drawn]) -> Plan {
+pub fn drawn_plan(sizes: [Few; 4], subjects: [Drawn]) -> Plan {
   years = [0, 1, 2, 3]
   plan_for(
     years.map(year => (year, Size(sizes[year]))),

@@ -4,6 +4,7 @@ import server/http
 import ./account
 import ./account_mail
 import ./cards
+import ./dossier
 import ./people
 import ./reset
 import ./state { database }
@@ -22,6 +23,7 @@ pub fn config() -> http.Config {
 pub fn add(edit router: backend.Router) {
   account.add_routes(edit router)
   cards.add_routes(edit router)
+  dossier.add_routes(edit router)
   people.add_routes(edit router)
   reset.add_routes(edit router)
   subjects.add_routes(edit router)

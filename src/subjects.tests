@@ -36,6 +36,8 @@ test "a member proposes a subject, and is told what's missing" with scenarios, t
     tab.click("2030")
     tab.click("2028")
     tab.click("Propose")
+    expect tab.address() == "/subjects/1" and tab.has_text(css("hgroup"), "Anniversary of 1929")
+    tab.click("Subjects")
     expect tab.texts(css("tbody td"))
       == ["Night Mail", "1", "Planned for 2028", "2028 2030", "History", "ann", "0"]
   })

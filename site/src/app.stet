@@ -9,6 +9,7 @@ import ./plan_screen
 import ./reset_screens
 import ./sign_in { SignInForm }
 import ./subject_form
+import ./subject_screen
 import ./subjects_screen
 import ./years_screen
 

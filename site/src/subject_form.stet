@@ -20,9 +20,9 @@ view ProposeScreen() at "/subjects/new" in Shell {
       edits={edit @draft}
       key={1}
       on.submit={
-        _ = await Server.subjects.propose(form)
+        number = await Server.subjects.propose(form)
         form.reset()
-        router.push("/subjects")
+        router.push("/subjects/{number}")
       }
     >
       <SubjectFields draft={edit @draft} open_years={@open_years}/>

@@ -1,0 +1,78 @@
+// Explains a subject's standing.
+import ../../src/cards { Card }
+import ../../src/dossier { Dossier }
+import ./standing { SubjectLinks, YearChips, numbered, planned_year }
+
+pub view Verdict(card: Card, file: Dossier, subjects: [Card]) {
+  <section class="card stack verdict">
+    match card.standing {
+      :planned(year) => <Admitted card={card} year={year} file={file} subjects={subjects}/>
+      :left_out(rivals) => <CrowdedOut card={card} file={file} rivals={numbered(subjects, rivals)}/>
+      :no_open_year => {
+        <h2>"None of its years is open"</h2>
+        <p>"It keeps its votes, and will compete again if an open year is ticked for it."</p>
+      }
+    }
+  </section>
+}
+
+view Admitted(card: Card, year: Int, file: Dossier, subjects: [Card]) {
+  <h2>"It has a place in {year}"</h2>
+  if not file.shifts.is_empty() {
+    <ul class="shifts">
+      for shift in file.shifts {
+        <li>
+          "It moved from {shift.from} to {shift.to} to make room for "
+          <SubjectLinks cards={numbered(subjects, [shift.newcomer])}/>
+          "."
+        </li>
+      }
+    </ul>
+  }
+  <p class="muted">
+    if card.open_years.size > 1 {
+      "Until {year} is announced, it can move to another of its years, or be overtaken."
+    } else {
+      "Until {year} is announced, it can still be overtaken."
+    }
+  </p>
+}
+
+view CrowdedOut(card: Card, file: Dossier, rivals: [Card]) {
+  live full_years = Set.of(rivals.filter_map(planned_year)).into_list().sorted()
+
+  <h2>"Crowded out by {rivals.size.with_noun("subject", "subjects")}"</h2>
+  <p>
+    "Every issue in {listed(@full_years, "and")} is taken by a better-supported subject that has no tick for any other open year."
+  </p>
+  <ul class="list rivals">
+    for rival in rivals {
+      <li>
+        <div>
+          <a href="/subjects/{rival.number}">{rival.title}</a>
+          <small>
+            {rival.votes.with_noun("vote", "votes")}
+            if rival.votes == card.votes { ", and proposed earlier" }
+          </small>
+        </div>
+        <YearChips card={rival}/>
+      </li>
+    }
+  </ul>
+  <h3>"What would get it in"</h3>
+  <ul class="advice">
+    if (file.votes_needed, rivals.last()) is (some(more), some(last)) {
+      <li>"{more.with_noun("more vote", "more votes")} would put it ahead of {last.title}."</li>
+    }
+    if not file.years_with_room.is_empty() {
+      <li>"Ticking {listed(file.years_with_room, "or")} would give it a place."</li>
+    }
+  </ul>
+}
+
+// Gives text such as "2028, 2029 and 2030".
+fn listed(years: [Int], last_link: Str) -> Text {
+  last = years.last() else return ""
+  if years.size == 1 { return "{last}" }
+  "{years[..years.size - 1].map(year => "{year}").join(", ")} {last_link} {last}"
+}

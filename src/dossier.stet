@@ -1,0 +1,46 @@
+// The rest of what's shown on one subject's screen, beside its card.
+import server/backend { User }
+import ./access
+import ./planner { Plan }
+import ./planning
+import ./prospects
+import ./rows { Details }
+import ./state { State }
+
+// A time that the subject was moved, to make room for the one numbered `newcomer`.
+pub data Shift { from: Int, to: Int, key newcomer: Int }
+
+pub data Dossier {
+  details: Details,
+  proposed_at: Moment,
+  shifts: List<Shift> = [],
+  // These two are for a subject that's left out.
+  votes_needed: Int? = none,
+  years_with_room: List<Int> = [],
+}
+
+export query of(_: User, db: State, number: Int) -> Dossier {
+  subject = access.subject(db, number)
+  var dossier = Dossier { details: subject.details, proposed_at: subject.proposed_at }
+  plan = planning.current_plan(db)
+  rank = plan.ranked.find_where(it => it.number == number) else return dossier
+  if plan.places[rank] is none {
+    dossier.votes_needed = prospects.votes_needed(plan, rank)
+    dossier.years_with_room = prospects.years_with_room(planning.open_issues(db), plan, rank)
+  } else {
+    dossier.shifts = shifts_of(plan, rank)
+  }
+
+  dossier
+}
+
+fn shifts_of(plan: Plan, rank: Size) -> List<Shift> {
+  var shifts = List<Shift>()
+  for newcomer, turn in plan.turns {
+    if turn.moves.first_where(it => it.rank == rank) is some(move) and move.from is some(from) {
+      shifts.push(Shift { from, to: move.to, newcomer: plan.ranked[newcomer].number })
+    }
+  }
+
+  shifts
+}

@@ -1,15 +1,56 @@
 // Who may do what. Queries and mutations get their rows from these functions, and don't test the
 // user themselves. Exports that only the secretary may call take `Staff` in place of `User`.
 import calls
-import ./rows { Subject, Year }
+import server/backend { User }
+import ./roles { Role }
+import ./rows { Status, Subject, Year }
 import ./state { State }
+
+fn is_secretary(user: User) -> Bool { user.role >= Role.secretary.rank() }
 
 // Returns a year that can still be changed.
 pub fn open_year(db: State, year: Int) -> Year {
   db.years.get(year) else fail calls.not_found("{year} is no longer being planned.")
 }
 
-// Every member may see every subject.
-pub fn subject(db: State, number: Int) -> Subject {
-  db.subjects.get(number) else fail calls.not_found("There's no such subject.")
+// ## Subjects
+
+pub type SubjectAction = read | vote | revise | withdraw | reinstate
+type Relation = secretary | proposer | other_member
+
+// The first row that matches wins.
+table subject_rules(action: SubjectAction, status: Status, who: Relation) -> Str? {
+  :read      | _          | _                       => none
+  :reinstate | :withdrawn | :secretary              => none
+  :reinstate | :withdrawn | _                       => "Only the secretary can reinstate a subject."
+  :reinstate | _          | _                       => "That subject isn't withdrawn."
+  _          | :withdrawn | _                       => "That subject has been withdrawn."
+  :vote      | _          | _                       => none
+  _          | _          | :secretary or :proposer => none
+  _          | _          | :other_member           => "Only its proposer or the secretary can change a subject."
+}
+
+// Returns why `user` may not do this, or none if they may. The screens ask this too, so that they
+// offer only what the server would allow.
+pub fn subject_refusal(user: User, saved: Subject, action: SubjectAction) -> Str? {
+  who: Relation = if is_secretary(user) {
+    :secretary
+  } else if saved.proposer_id == user.id {
+    :proposer
+  } else {
+    :other_member
+  }
+
+  subject_rules(action, saved.status, who)
+}
+
+pub fn subject(db: State, user: User, number: Int, action: SubjectAction) -> Subject {
+  saved = db.subjects.get(number) else fail calls.not_found("There's no such subject.")
+  if subject_refusal(user, saved, action) is some(reason) { fail calls.forbidden(reason) }
+  saved
+}
+
+// A proposer can't gather votes for one subject, and then turn it into another.
+pub fn may_rename(db: State, user: User, number: Int) -> Bool {
+  is_secretary(user) or db.votes_for(number) == Int(db.has_vote_from(user, number))
 }

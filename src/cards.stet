@@ -1,5 +1,6 @@
 // What members are shown of each subject, with its standing in the plan.
 import server/backend { User }
+import ./access
 import ./account
 import ./planner { Plan }
 import ./planning
@@ -7,7 +8,7 @@ import ./rows { Subject, Theme }
 import ./state { State }
 
 // `rivals` are the numbers of the subjects that crowded this one out, best supported first.
-pub type Standing = planned(year: Int) | left_out(rivals: List<Int>) | no_open_year
+pub type Standing = planned(year: Int) | left_out(rivals: List<Int>) | no_open_year | withdrawn
 
 pub data Card {
   key number: Int,
@@ -17,10 +18,11 @@ pub data Card {
   proposer: Text,
   votes: Int,
   has_my_vote: Bool,
+  may_vote: Bool,
   // Its position in order of support, from 1, if it's competing for a year.
   rank: Int? = none,
   open_years: List<Int> = [],
-  standing: Standing = :no_open_year,
+  standing: Standing,
 }
 
 // Gives the subjects that are competing in order of support, and then the rest.
@@ -52,6 +54,7 @@ fn standing_in(plan: Plan, rank: Size) -> Standing {
   }
 }
 
+// The card of a subject that isn't competing.
 fn card(db: State, user: User, number: Int, subject: Subject) -> Card {
   Card {
     number,
@@ -61,5 +64,10 @@ fn card(db: State, user: User, number: Int, subject: Subject) -> Card {
     proposer: account.name_of(db, subject.proposer_id),
     votes: db.votes_for(number),
     has_my_vote: db.has_vote_from(user, number),
+    may_vote: access.subject_refusal(user, subject, :vote) is none,
+    standing: match subject.status {
+      :proposed => :no_open_year
+      :withdrawn => :withdrawn
+    },
   }
 }

@@ -13,15 +13,27 @@ pub data Shift { from: Int, to: Int, key newcomer: Int }
 pub data Dossier {
   details: Details,
   proposed_at: Moment,
+  may_revise: Bool,
+  may_rename: Bool,
+  may_withdraw: Bool,
+  may_reinstate: Bool,
   shifts: List<Shift> = [],
   // These two are for a subject that's left out.
   votes_needed: Int? = none,
   years_with_room: List<Int> = [],
 }
 
-export query of(_: User, db: State, number: Int) -> Dossier {
-  subject = access.subject(db, number)
-  var dossier = Dossier { details: subject.details, proposed_at: subject.proposed_at }
+export query of(user: User, db: State, number: Int) -> Dossier {
+  subject = access.subject(db, user, number, :read)
+  var dossier = Dossier {
+    details: subject.details,
+    proposed_at: subject.proposed_at,
+    may_revise: access.subject_refusal(user, subject, :revise) is none,
+    may_rename: access.may_rename(db, user, number),
+    may_withdraw: access.subject_refusal(user, subject, :withdraw) is none,
+    may_reinstate: access.subject_refusal(user, subject, :reinstate) is none,
+  }
+
   plan = planning.current_plan(db)
   rank = plan.ranked.find_where(it => it.number == number) else return dossier
   if plan.places[rank] is none {

@@ -18,7 +18,7 @@ fn contenders(db: State) -> List<Contender> {
   for row in db.subjects.all() {
     (number, subject) = (row.key(), row.value())
     years = subject.details.years.map(year => Int(year)).filter(year => issues.has(year))
-    if years.is_empty() { continue }
+    if subject.status is not :proposed or years.is_empty() { continue }
     found.push(Contender { number, votes: db.votes_for(number), years })
   }
 

@@ -23,4 +23,11 @@ pub data Details {
   years: TickedYears,
 }
 
-pub data Subject { proposer_id: Text, proposed_at: Moment, details: Details }
+pub type Status = proposed | withdrawn
+
+pub data Subject {
+  proposer_id: Text,
+  proposed_at: Moment,
+  details: Details,
+  status: Status = :proposed,
+}

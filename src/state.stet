@@ -64,6 +64,14 @@ pub State is saved_state.Stored {
     kept_origin = tx.keeps_rule("a subject keeps its proposer and its place in line", keeps_origin)
     proved require kept_origin
 
+    only_own_subjects = subjects.all_old_rows(
+      before.subjects,
+      subject => is_secretary or subject.proposer_id == tx.user_id,
+    )
+    kept_own_subjects =
+      tx.keeps_rule("only its proposer or the secretary can change a subject", only_own_subjects)
+    proved require kept_own_subjects
+
     only_own_votes = votes.all_changes(before.votes, (key, _, _) => key.1 == tx.user_id)
     kept_own_votes = tx.keeps_rule("only a member can cast or take back their vote", only_own_votes)
     proved require kept_own_votes

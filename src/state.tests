@@ -56,3 +56,10 @@ test "only a member can cast or take back their vote" {
   expect broken_by(each("bo", "sue"), db => db.votes.put((1, "ann"), ())) == rule
   expect broken_by(each("ann", "sue"), db => db.votes.remove((1, "bo"))) == rule
 }
+
+test "only its proposer or the secretary can change a subject" {
+  withdrawn = Subject { ..subject_by("ann"), status: :withdrawn }
+  expect broken_by(each("ann", "sue"), db => db.subjects.put(1, withdrawn)) is none
+  expect broken_by("bo", db => db.subjects.put(1, withdrawn))
+    == "only its proposer or the secretary can change a subject"
+}

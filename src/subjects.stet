@@ -1,7 +1,8 @@
-// Proposing subjects.
-import calls
+// Proposing subjects, and changing them.
+import calls { Edit, Seen }
 import unicode
-import server/backend { Tx }
+import server/backend { Tx, User }
+import ./access
 import ./rows { Subject, Title }
 import ./state { State }
 
@@ -23,6 +24,43 @@ export mutation propose(edit db: State, edit tx: Tx, details: Details) -> Int {
   number
 }
 
+export mutation revise(user: User, edit db: State, number: Int, change: Edit<Details>) -> Details {
+  saved = access.subject(db, user, number, :revise)
+  details = tidied(change.over(saved.details))
+  if details.title != saved.details.title {
+    if not access.may_rename(db, user, number) {
+      fail calls.invalid(
+        "Others have voted for it, so ask the secretary to rename it.",
+        field: "title",
+      )
+    }
+
+    check_title_is_free(db, number, details.title)
+  }
+
+  check_are_open(db, details.years.filter(year => not saved.details.years.has(year)))
+  db.subjects.put(number, Subject { ..saved, details })
+  details
+}
+
+// A subject as someone saw it when they chose to withdraw or reinstate it.
+pub data Heading { number: Int, title: Text }
+
+export mutation withdraw(user: User, edit db: State, seen: Seen<Heading>) {
+  number = seen.value.number
+  saved = access.subject(db, user, number, :withdraw)
+  seen.check_unchanged(Heading { number, title: saved.details.title })
+  db.subjects.put(number, Subject { ..saved, status: :withdrawn })
+}
+
+export mutation reinstate(user: User, edit db: State, seen: Seen<Heading>) {
+  number = seen.value.number
+  saved = access.subject(db, user, number, :reinstate)
+  seen.check_unchanged(Heading { number, title: saved.details.title })
+  check_title_is_free(db, number, saved.details.title)
+  db.subjects.put(number, Subject { ..saved, status: :proposed })
+}
+
 // Removes stray spaces from the title, and puts the years in order without repeats.
 fn tidied(details: Details) -> Details {
   title = Title.of(unicode.words(unicode.trim(details.title)).join(" "))
@@ -40,7 +78,8 @@ fn check_title_is_free(db: State, number: Int, title: Str) {
   title_key = unicode.name_key(title)
   for row in db.subjects.all() {
     other = row.value()
-    if row.key() != number and unicode.name_key(other.details.title) == title_key {
+    if row.key() == number or other.status is not :proposed { continue }
+    if unicode.name_key(other.details.title) == title_key {
       fail calls.invalid("“{other.details.title}” has already been proposed.", field: "title")
     }
   }

@@ -2,8 +2,11 @@ import test_tabs { css }
 import server/scenarios { TestClient, kill, start }
 import ./account { joined }
 import ./cards { Card }
+import ./example { example_committee }
 import ./main { play }
+import ./votes { vote }
 import ./years { secretary_with_years }
+import ./dossier
 
 pub fn details_of(title: Str, years: [Int]) -> Details {
   Details {
@@ -20,6 +23,17 @@ pub fn proposed(member: TestClient, title: Str, years: [Int]) -> Int {
 pub fn card_of(member: TestClient, title: Str) -> Card {
   listed = member.send(Server.cards.all())
   copy (listed.first_where(it => it.title == title) else panic("it isn't listed"))
+}
+
+pub fn change_subject(member: TestClient, number: Int, change: fn(edit Details)) {
+  was = member.send(Server.dossier.of(number)).details
+  var now = copy was
+  change(edit now)
+  _ = member.send(Server.subjects.revise(number, Edit.of(was, now)))
+}
+
+pub fn heading_of(member: TestClient, title: Str) -> Seen<Heading> {
+  Seen.of(Heading { number: card_of(member, title).number, title })
 }
 
 test "a member proposes a subject, and is told what's missing" with scenarios, test_tabs {
@@ -72,5 +86,99 @@ test "a subject is proposed once, even if it's sent again after a crash" with sc
     start([])
     expect proposed(same_call, "Bees", [2028]) == 1
     expect proposed(sue, "Owls", [2028]) == 2
+  })
+}
+
+test "ticking another year gets a loser in" with scenarios, test_tabs {
+  play(() => {
+    (_, _, bo) = example_committee()
+    tab = bo.open_tab("/subjects/1")
+    tab.click("Edit")
+    expect tab.is_checked("2028") and not tab.is_checked("2031")
+    tab.click("2031")
+    tab.click("Save")
+    expect tab.is_visible("It has a place in 2031")
+  })
+}
+
+test "a tick for a year that has gone is kept, but can't be added" with scenarios, test_tabs {
+  play(() => {
+    (sue, ann, _) = example_committee()
+    sue.send(Server.years.remove(Seen.of(sue.send(Server.years.list())[1])))
+    expect change_subject(ann, 3, it => it.years.push(2029)) fails e
+      and e.message == "2029 isn't open, so it can't be ticked."
+    tab = ann.open_tab("/subjects/2/edit")
+    tab.type("Why it deserves a stamp", "They're busy.")
+    tab.click("Save")
+    expect tab.is_visible("They're busy.")
+    sue.send(Server.years.open(2029, 1))
+    expect card_of(ann, "Bees").open_years == [2029, 2030]
+  })
+}
+
+test "once another member has voted, only the secretary can rename it" with scenarios {
+  play(() => {
+    (sue, ann, bo) = example_committee()
+    change_subject(bo, 1, it => { it.title = "Checkers" })
+    vote(ann, "Checkers")
+    vote(bo, "Checkers", is_for: false)
+    expect change_subject(bo, 1, it => { it.title = "Bo" }) fails e
+      and e.message.contains("ask the secretary")
+    expect change_subject(sue, 1, it => { it.title = "bees" }) fails e
+      and e.message.contains("already")
+    change_subject(sue, 1, it => { it.title = "Draughts" })
+    expect card_of(ann, "Draughts").votes == 1
+  })
+}
+
+test "an edit from a screen that's out of date doesn't undo another" with scenarios {
+  play(() => {
+    (sue, _, bo) = example_committee()
+    seen = bo.send(Server.dossier.of(1)).details
+    change_subject(sue, 1, it => it.years.push(2031))
+    change = Edit.of(seen, Details { ..seen, theme: :sport })
+    expect bo.send(Server.subjects.revise(1, change)) fails _
+    expect card_of(bo, "Chess").open_years == [2028, 2031]
+  })
+}
+
+test "a withdrawn subject gives up its place until it's reinstated" with scenarios, test_tabs {
+  play(() => {
+    (sue, ann, bo) = example_committee()
+    tab = ann.open_tab("/subjects/3")
+    tab.click("Withdraw")
+    tab.click("Withdraw it")
+    expect tab.is_visible("It has been withdrawn") and tab.is_disabled("Vote for Night Mail")
+    expect card_of(bo, "Chess").standing == :planned(2028)
+    expect vote(bo, "Night Mail") fails e and e.message == "That subject has been withdrawn."
+
+    expect not tab.is_visible("Reinstate")
+    expect ann.send(Server.subjects.reinstate(heading_of(ann, "Night Mail"))) fails e
+      and e.message == "Only the secretary can reinstate a subject."
+    sue.open_tab("/subjects/3").click("Reinstate")
+    expect card_of(bo, "Night Mail").standing == :planned(2028)
+  })
+}
+
+test "a withdrawn subject's title is free, and then it can't come back" with scenarios {
+  play(() => {
+    (sue, ann, bo) = example_committee()
+    owls = heading_of(ann, "Owls")
+    ann.send(Server.subjects.withdraw(owls))
+    _ = proposed(bo, "Owls", [2031])
+    expect sue.send(Server.subjects.reinstate(owls)) fails e and e.message.contains("already")
+  })
+}
+
+test "a member can't edit or withdraw another's subject" with scenarios, test_tabs {
+  play(() => {
+    (_, _, bo) = example_committee()
+    tab = bo.open_tab("/subjects/6")
+    expect tab.count(css(".actions > *")) == 0
+    tab.visit("/subjects/6/edit")
+    expect tab.count(css("form")) == 0
+    expect change_subject(bo, 6, it => it.years.push(2031)) fails e and e.kind is :forbidden
+    expect bo.send(Server.subjects.withdraw(heading_of(bo, "Owls"))) fails e
+      and e.kind is :forbidden
   })
 }

@@ -12,7 +12,7 @@ pub view Stamp(card: Card, year: Int?) {
       <span class="print" style.background-color={@look.ink}>
         <span class="corners" aria-hidden="true">
           <span class="age">
-            if (card.anniversary_of, year) is (some(since), some(issued)) and since < issued {
+            if card.anniversary_of is some(since) and year is some(issued) and since < issued {
               {(issued - since).with_noun("year", "years")}
             }
           </span>

@@ -15,6 +15,7 @@ pub fn standing_text(card: Card) -> Text {
     :planned(year) => "Planned for {year}"
     :left_out(_) => "Left out"
     :no_open_year => "No open year"
+    :withdrawn => "Withdrawn"
   }
 }
 

@@ -1,3 +1,4 @@
+.subject-form { max-width: 44rem }
 .year-choices .row { gap: .5rem }
 .year-choices label {
   display: flex;

@@ -1,6 +1,7 @@
-// The form in which a member proposes a subject.
+// The forms in which a member proposes a subject, and edits one.
 import editing { Draft }
 import router
+import ../../src/dossier
 import ../../src/subjects { Details, Theme }
 import ../../src/years
 import ./layout { Field, Shell }
@@ -17,6 +18,7 @@ view ProposeScreen() at "/subjects/new" in Shell {
     <p class="empty">"Subjects can be proposed once the secretary has opened a year."</p>
   } else {
     <form
+      class="subject-form"
       edits={edit @draft}
       key={1}
       on.submit={
@@ -31,8 +33,47 @@ view ProposeScreen() at "/subjects/new" in Shell {
   }
 }
 
-view SubjectFields(edit draft: Draft<Details>, open_years: [Int]) {
+view EditScreen(number: Int) at "/subjects/{number}/edit" in Shell {
+  live file = await Server.dossier.of(number)
+  live listed_years = await Server.years.list()
+  var draft = Draft.of(@file.details)
+
+  <title>"Edit {@file.details.title}"</title>
+  <h1>"Edit {@file.details.title}"</h1>
+  if not @file.may_revise {
+    <p class="empty">
+      "You can't edit this subject. " <a href="/subjects/{number}">"Go back to it"</a>
+    </p>
+  } else {
+    <form
+      class="subject-form"
+      edits={edit @draft}
+      key={number}
+      on.submit={
+        await Server.subjects.revise(number, form)
+        router.push("/subjects/{number}")
+      }
+    >
+      <SubjectFields
+        draft={edit @draft}
+        open_years={@listed_years.map(it => it.year)}
+        may_rename={@file.may_rename}
+      />
+      <footer>
+        <button class="primary">"Save"</button>
+        <button type="button" on.click={router.push("/subjects/{number}")}>"Cancel"</button>
+      </footer>
+    </form>
+  }
+}
+
+view SubjectFields(edit draft: Draft<Details>, open_years: [Int], may_rename: Bool = true) {
   <Field label="Title" value={edit @draft.title} required autocomplete="off"/>
+  if not may_rename {
+    <small class="muted">
+      "Others have voted for it, so only the secretary can change its title."
+    </small>
+  }
   <div class="columns">
     <label>
       "Theme"

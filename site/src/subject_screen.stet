@@ -1,7 +1,10 @@
 // One subject: its stamp, the case for it, and why it stands where it does.
+import calls
 import locale
+import widgets/dialog
 import ../../src/cards { Card }
 import ../../src/dossier { Dossier }
+import ../../src/subjects { Heading }
 import ./layout { Shell }
 import ./stamp { Stamp }
 import ./standing { StandingBadge, YearChips, planned_year }
@@ -10,17 +13,20 @@ import ./verdict { Verdict }
 import ./vote_button { VoteButton }
 
 view SubjectScreen(number: Int) at "/subjects/{number}" in Shell {
-  live subjects = await Server.cards.all()
+  live all_cards = await Server.cards.all()
   live file = await Server.dossier.of(number)
 
-  card = @subjects.first_where(it => it.number == number) else return
+  card = @all_cards.first_where(it => it.number == number) else return
 
   <title>{card.title}</title>
   <div class="subject">
-    <div class="mount"><Stamp card={card} year={planned_year(card)}/></div>
+    <div class="stack">
+      <div class="mount"><Stamp card={card} year={planned_year(card)}/></div>
+      <Actions card={card} file={@file}/>
+    </div>
     <div class="stack">
       <Summary card={card} file={@file}/>
-      <Verdict card={card} file={@file} subjects={@subjects}/>
+      <Verdict card={card} file={@file} subjects={@all_cards}/>
     </div>
   </div>
 }
@@ -41,4 +47,34 @@ view Summary(card: Card, file: Dossier) {
     <YearChips card={card}/>
   </div>
   if not file.details.story.is_blank() { <p class="story">{file.details.story}</p> }
+}
+
+view Actions(card: Card, file: Dossier) {
+  live decision = calls.deciding_on(Heading { number: card.number, title: card.title })
+
+  <div class="row actions">
+    if file.may_revise {
+      <a class="button" href="/subjects/{card.number}/edit">"Edit"</a>
+    }
+    if file.may_withdraw {
+      <button
+        class="ghost"
+        on.click={
+          if await dialog.confirm(
+            "Withdraw {card.title}?",
+            detail: "It will leave the plan, and only the secretary can bring it back.",
+            accept: "Withdraw it",
+            is_destructive: true,
+          ) {
+            await Server.subjects.withdraw(@decision.seen)
+          }
+        }
+      >
+        "Withdraw"
+      </button>
+    }
+    if file.may_reinstate {
+      <button on.click={await Server.subjects.reinstate(@decision.seen)}>"Reinstate"</button>
+    }
+  </div>
 }

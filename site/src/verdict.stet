@@ -12,6 +12,10 @@ pub view Verdict(card: Card, file: Dossier, subjects: [Card]) {
         <h2>"None of its years is open"</h2>
         <p>"It keeps its votes, and will compete again if an open year is ticked for it."</p>
       }
+      :withdrawn => {
+        <h2>"It has been withdrawn"</h2>
+        <p>"The secretary can reinstate it, with the votes that it had."</p>
+      }
     }
   </section>
 }
@@ -61,7 +65,7 @@ view CrowdedOut(card: Card, file: Dossier, rivals: [Card]) {
   </ul>
   <h3>"What would get it in"</h3>
   <ul class="advice">
-    if (file.votes_needed, rivals.last()) is (some(more), some(last)) {
+    if file.votes_needed is some(more) and rivals.last() is some(last) {
       <li>"{more.with_noun("more vote", "more votes")} would put it ahead of {last.title}."</li>
     }
     if not file.years_with_room.is_empty() {

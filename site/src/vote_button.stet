@@ -13,6 +13,7 @@ pub view VoteButton(card: Card) {
     aria-label="Vote for {card.title}"
     aria-description={@total.with_noun("vote", "votes")}
     aria-pressed={@is_for}
+    disabled={not card.may_vote}
     on.click={Server.votes.set(card.number, card.title, not @is_for)}
   >
     <Icon name={icons.heart}/>

@@ -10,7 +10,9 @@ fn is_secretary(user: User) -> Bool { user.role >= Role.secretary.rank() }
 
 // Returns a year that can still be changed.
 pub fn open_year(db: State, year: Int) -> Year {
-  db.years.get(year) else fail calls.not_found("{year} is no longer being planned.")
+  saved = db.years.get(year) else fail calls.not_found("{year} isn't being planned.")
+  if saved.announcement is not none { fail calls.forbidden("{year} has already been announced.") }
+  saved
 }
 
 // ## Subjects
@@ -20,14 +22,15 @@ type Relation = secretary | proposer | other_member
 
 // The first row that matches wins.
 table subject_rules(action: SubjectAction, status: Status, who: Relation) -> Str? {
-  :read      | _          | _                       => none
-  :reinstate | :withdrawn | :secretary              => none
-  :reinstate | :withdrawn | _                       => "Only the secretary can reinstate a subject."
-  :reinstate | _          | _                       => "That subject isn't withdrawn."
-  _          | :withdrawn | _                       => "That subject has been withdrawn."
-  :vote      | _          | _                       => none
-  _          | _          | :secretary or :proposer => none
-  _          | _          | :other_member           => "Only its proposer or the secretary can change a subject."
+  :read      | _             | _                       => none
+  _          | :announced(_) | _                       => "That subject has been announced, so it's final."
+  :reinstate | :withdrawn    | :secretary              => none
+  :reinstate | :withdrawn    | _                       => "Only the secretary can reinstate a subject."
+  :reinstate | _             | _                       => "That subject isn't withdrawn."
+  _          | :withdrawn    | _                       => "That subject has been withdrawn."
+  :vote      | _             | _                       => none
+  _          | _             | :secretary or :proposer => none
+  _          | _             | :other_member           => "Only its proposer or the secretary can change a subject."
 }
 
 // Returns why `user` may not do this, or none if they may. The screens ask this too, so that they

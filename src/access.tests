@@ -4,7 +4,7 @@ import server/two_worlds
 import ./account { joined, signed_in }
 import ./main { play }
 import ./people { invited }
-import ./subjects { proposed }
+import ./subjects { heading_of, proposed }
 import ./votes { vote }
 import ./years { secretary_with_years }
 
@@ -16,6 +16,7 @@ test "each route keeps users apart" with scenarios {
     :shared("/_calls/account/join"),
     :shared("/_calls/reset/*"),
     :shared("/_calls/years/list"),
+    :shared("/_calls/announcements/all"),
     :shared("/_calls/cards/all"),
     :shared("/_calls/dossier/of"),
     :shared("/_calls/votes/set"),
@@ -74,10 +75,14 @@ fn set_up_users(name: Str) -> Customer {
     (invited("clerk-{name}", :secretary), invited("left-{name}", :secretary))
   _ = proposed(user, "{name}s", [2028])
   vote(user, "{name}s")
+  heading = heading_of(user, "{name}s")
+  user.send(Server.subjects.withdraw(heading))
+  admin.send(Server.subjects.reinstate(heading))
   Customer {
     people: [user],
     staff: [copy admin, copy clerk],  // They may see every user's data.
     staff_only: [
+      "/_calls/announcements/* except /_calls/announcements/all",
       "/_calls/people/*",
       "/_calls/subjects/reinstate",
       "/_calls/years/* except /_calls/years/list",

@@ -8,7 +8,12 @@ import ./rows { Subject, Theme }
 import ./state { State }
 
 // `rivals` are the numbers of the subjects that crowded this one out, best supported first.
-pub type Standing = planned(year: Int) | left_out(rivals: List<Int>) | no_open_year | withdrawn
+pub type Standing =
+  | planned(year: Int)
+  | left_out(rivals: List<Int>)
+  | no_open_year
+  | withdrawn
+  | announced(year: Int)
 
 pub data Card {
   key number: Int,
@@ -68,6 +73,7 @@ fn card(db: State, user: User, number: Int, subject: Subject) -> Card {
     standing: match subject.status {
       :proposed => :no_open_year
       :withdrawn => :withdrawn
+      :announced(year) => :announced(year)
     },
   }
 }

@@ -7,7 +7,10 @@ pub fn current_plan(db: State) -> Plan { planner.draw_up(open_issues(db), conten
 
 pub fn open_issues(db: State) -> Issues {
   var issues = Issues()
-  for row in db.years.all() { issues[row.key()] = row.value().issues }
+  for row in db.years.all() {
+    if row.value().announcement is none { issues[row.key()] = row.value().issues }
+  }
+
   issues
 }
 

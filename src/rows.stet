@@ -3,7 +3,16 @@
 pub type YearNumber = Int where 1000 <= it <= 9999, "Enter a year with four digits."
 pub type IssueCount = Int where 1 <= it <= 12, "A year has from 1 to 12 issues."
 
-pub data Year { issues: IssueCount }
+// A year is open until it has an announcement. The subjects that it got are marked by their status.
+pub data Year { issues: IssueCount, announcement: Announcement? = none }
+
+pub data Announcement { at: Moment, by_id: Text, passed_over: List<PassedOver> }
+
+// A subject that was ticked for a year, and was left out of the plan when that was announced.
+pub data PassedOver { subject: Heading, votes: Int, rivals: List<Heading> }
+
+// A subject, with the title that it had at the time.
+pub data Heading { key number: Int, title: Text }
 
 pub type Title = Text
   where not it.is_blank() and it.char_count() <= 60, "Enter a title of up to 60 characters."
@@ -23,7 +32,7 @@ pub data Details {
   years: TickedYears,
 }
 
-pub type Status = proposed | withdrawn
+pub type Status = proposed | withdrawn | announced(year: Int)
 
 pub data Subject {
   proposer_id: Text,

@@ -1,11 +1,13 @@
 // What the server saves, and the rules that every change has to follow. Rows are held in memory,
 // and each change is synced to a log on disk before the reply is sent.
+part announcement_rules
 part ballots
 
 import server/backend { User }
 import server/members
 import server/saved_state
 import server/store
+import ./planning
 import ./roles { Role }
 import ./rows { Subject, Year }
 
@@ -75,5 +77,31 @@ pub State is saved_state.Stored {
     only_own_votes = votes.all_changes(before.votes, (key, _, _) => key.1 == tx.user_id)
     kept_own_votes = tx.keeps_rule("only a member can cast or take back their vote", only_own_votes)
     proved require kept_own_votes
+
+    only_while_proposed = votes.all_changes(before.votes, (key, _, _) => {
+      before.subjects.get(key.0)?.status == :proposed
+    })
+
+    kept_voting =
+      tx.keeps_rule("voting ends when a subject is announced or withdrawn", only_while_proposed)
+    proved require kept_voting
+
+    years_are_final = years.all_old_rows(before.years, year => year.announcement is none)
+    kept_years = tx.keeps_rule("an announced year never changes", years_are_final)
+    proved require kept_years
+
+    subjects_are_final =
+      subjects.all_old_rows(before.subjects, subject => subject.status is not :announced(_))
+    kept_subjects = tx.keeps_rule("an announced subject never changes", subjects_are_final)
+    proved require kept_subjects
+
+    kept_lineups = tx.keeps_rule(
+      "a year only gains subjects as it's announced",
+      joins_only_at_announcement(before, after),
+    )
+    proved require kept_lineups
+
+    tx.guard_rule("years are announced one at a time, in order", years_go_in_order(before, after))
+    tx.guard_rule("what's announced is what the plan had", announces_the_plan(before, after))
   }
 }

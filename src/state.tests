@@ -18,8 +18,7 @@ fn sample_state() -> State {
 }
 
 // Returns the name of the rule that this edit breaks. Sue is the secretary.
-fn broken_by(user_id: Str, make_edit: fn(edit State)) -> Text? {
-  before = sample_state()
+fn broken_by(user_id: Str, before: State = sample_state(), make_edit: fn(edit State)) -> Text? {
   role = if user_id == "sue" { Role.secretary } else { Role.member }
   var after = copy before, tx = saved_state.fake_tx(user_id, Moment.epoch(), role.rank())
   make_edit(edit after)
@@ -62,4 +61,67 @@ test "only its proposer or the secretary can change a subject" {
   expect broken_by(each("ann", "sue"), db => db.subjects.put(1, withdrawn)) is none
   expect broken_by("bo", db => db.subjects.put(1, withdrawn))
     == "only its proposer or the secretary can change a subject"
+}
+
+// ## Announcements
+
+fn mark_year(edit db: State, year: Int) {
+  announcement = rows.Announcement { at: Moment.epoch(), by_id: "sue", passed_over: [] }
+  db.years.put(year, Year { issues: 1, announcement })
+}
+
+fn mark_subject(edit db: State, number: Int, status: rows.Status) {
+  db.subjects.put(number, Subject { ..subject_by("ann"), status })
+}
+
+// 2028 has been announced with Ann's subject, and she has proposed another.
+fn announced_state() -> State {
+  var db = sample_state()
+  mark_year(edit db, 2028)
+  mark_subject(edit db, 1, :announced(2028))
+  mark_subject(edit db, 2, :proposed)
+  db
+}
+
+fn broken_after_announcing(make_edit: fn(edit State)) -> Text? {
+  broken_by("sue", before: announced_state(), make_edit)
+}
+
+test "an announced year and its subjects never change" {
+  expect broken_after_announcing(db => db.years.remove(2028)) == "an announced year never changes"
+  expect broken_after_announcing(db => db.years.put(2028, Year { issues: 1 }))
+    == "an announced year never changes"
+  status = each(rows.Status.proposed, :withdrawn, :announced(2029))
+  expect broken_after_announcing(db => mark_subject(edit db, 1, status))
+    == "an announced subject never changes"
+}
+
+test "voting ends when a subject is announced or withdrawn" {
+  expect broken_after_announcing(db => db.votes.put((2, "sue"), ())) is none
+  expect broken_after_announcing(db => db.votes.put((each(1, 3), "sue"), ()))
+    == "voting ends when a subject is announced or withdrawn"
+}
+
+test "a year only gains subjects as it's announced" {
+  expect broken_after_announcing(db => mark_subject(edit db, 2, :announced(each(2028, 2029, 2030))))
+    == "a year only gains subjects as it's announced"
+}
+
+test "years are announced one at a time, in order" {
+  rule = "years are announced one at a time, in order"
+  expect broken_by("sue", db => mark_year(edit db, 2029)) == rule
+  expect broken_by("sue", db => for year in [2028, 2029] { mark_year(edit db, year) }) == rule
+  expect broken_after_announcing(db => db.years.put(2027, Year { issues: 1 })) == rule
+}
+
+test "what's announced is what the plan had" {
+  var before = sample_state()
+  mark_subject(edit before, 2, :proposed)
+  chosen: List<Int> = each([], [1], [2], [1, 2])
+  broken = broken_by("sue", before: before, db => {
+    mark_year(edit db, 2028)
+    for number in chosen { mark_subject(edit db, number, :announced(2028)) }
+  })
+
+  expect broken == if chosen == [1] { none } else { "what's announced is what the plan had" }
 }

@@ -7,6 +7,7 @@ import ./rows { Subject, Title }
 import ./state { State }
 
 pub type Details = rows.Details
+pub type Heading = rows.Heading
 pub type Theme = rows.Theme
 
 // Returns the new subject's number.
@@ -42,9 +43,6 @@ export mutation revise(user: User, edit db: State, number: Int, change: Edit<Det
   db.subjects.put(number, Subject { ..saved, details })
   details
 }
-
-// A subject as someone saw it when they chose to withdraw or reinstate it.
-pub data Heading { number: Int, title: Text }
 
 export mutation withdraw(user: User, edit db: State, seen: Seen<Heading>) {
   number = seen.value.number
@@ -87,7 +85,7 @@ fn check_title_is_free(db: State, number: Int, title: Str) {
 
 fn check_are_open(db: State, years: [rows.YearNumber]) {
   for year in years {
-    if not db.years.has(year) {
+    if not db.is_open(year) {
       fail calls.invalid("{year} isn't open, so it can't be ticked.", field: "years")
     }
   }

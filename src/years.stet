@@ -3,6 +3,7 @@ import calls { Edit, Seen }
 import time
 import server/backend { Now, Staff, Tx, User }
 import ./access
+import ./planning
 import ./rows { Year }
 import ./state { State }
 
@@ -14,9 +15,9 @@ const most_years_ahead = 30
 
 pub data ListedYear { key year: Int, issues: IssueCount }
 
-// Gives the earliest first.
+// Gives the open years, earliest first.
 export query list(_: User, db: State) -> List<ListedYear> {
-  db.years.all().map(row => ListedYear { year: row.key(), issues: row.value().issues })
+  planning.open_issues(db).map((year, issues) => ListedYear { year, issues: IssueCount(issues) })
 }
 
 export mutation open(_: Staff, edit db: State, edit tx: Tx, year: YearNumber, issues: IssueCount) {
@@ -24,6 +25,16 @@ export mutation open(_: Staff, edit db: State, edit tx: Tx, year: YearNumber, is
   if year < this_year { fail calls.invalid("{year} is already over.", field: "year") }
   if year > this_year + most_years_ahead {
     fail calls.invalid("Plan no more than {most_years_ahead} years ahead.", field: "year")
+  }
+
+  if db.years.all().from(year).keys().last_where(it => db.is_announced(it)) is some(latest) {
+    why = if db.is_announced(year) {
+      "{year} has already been announced."
+    } else {
+      "{latest} has been announced, so it's too late to plan {year}."
+    }
+
+    fail calls.invalid(why, field: "year")
   }
 
   if db.years.has(year) {

@@ -16,6 +16,7 @@ pub fn standing_text(card: Card) -> Text {
     :left_out(_) => "Left out"
     :no_open_year => "No open year"
     :withdrawn => "Withdrawn"
+    :announced(year) => "Announced for {year}"
   }
 }
 

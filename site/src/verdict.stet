@@ -12,6 +12,10 @@ pub view Verdict(card: Card, file: Dossier, subjects: [Card]) {
         <h2>"None of its years is open"</h2>
         <p>"It keeps its votes, and will compete again if an open year is ticked for it."</p>
       }
+      :announced(year) => {
+        <h2>"Announced for {year}"</h2>
+        <p>"This is final. No later vote can move it or remove it."</p>
+      }
       :withdrawn => {
         <h2>"It has been withdrawn"</h2>
         <p>"The secretary can reinstate it, with the votes that it had."</p>

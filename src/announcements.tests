@@ -1,0 +1,148 @@
+import calls { Edit }
+import tasks
+import server/scenarios { TestClient, kill, start }
+import ./cards
+import ./example { example_committee }
+import ./main { play }
+import ./subjects { card_of, change_subject, heading_of, proposed }
+import ./votes { vote }
+import ./years { secretary_with_years }
+
+pub fn announce_year(secretary: TestClient, year: Int) {
+  seen = Seen.of(secretary.send(Server.announcements.preview(year)))
+  secretary.send(Server.announcements.announce(seen))
+}
+
+fn announced_for(member: TestClient, year: Int) -> List<Text> {
+  listed = member.send(Server.cards.all())
+  listed.filter(it => it.standing == :announced(year)).map(it => copy it.title)
+}
+
+test "no later vote, proposal or restart moves an announced subject" with scenarios {
+  play(() => {
+    (sue, ann, bo) = example_committee()
+    announce_year(sue, 2028)
+    for member in [copy sue, copy ann] { vote(member, "Chess") }
+    kill()
+    start([])
+    expect announced_for(bo, 2028) == ["Night Mail"]
+    expect card_of(bo, "Chess").standing == :no_open_year
+    expect card_of(bo, "Lighthouses").open_years == [2029]
+    expect card_of(bo, "Owls").standing == :left_out([4, 2])
+    expect proposed(bo, "Trams", [2028, 2029]) fails e
+      and e.message == "2028 isn't open, so it can't be ticked."
+  })
+}
+
+test "nobody can change an announced year or its subjects" with scenarios {
+  play(() => {
+    (sue, ann, _) = example_committee()
+    year = Seen.of(sue.send(Server.years.list())[0])
+    lineup_seen = Seen.of(sue.send(Server.announcements.preview(2028)))
+    announce_year(sue, 2028)
+
+    final = "That subject has been announced, so it's final."
+    for member in [copy sue, copy ann] {
+      expect vote(member, "Night Mail", is_for: false) fails e and e.message == final
+      expect change_subject(member, 3, it => it.years.push(2031)) fails e and e.message == final
+      expect member.send(Server.subjects.withdraw(heading_of(ann, "Night Mail"))) fails e
+        and e.message == final
+    }
+
+    closed = "2028 has already been announced."
+    expect sue.send(Server.years.resize(2028, Edit.of(1, 2))) fails e and e.message == closed
+    expect sue.send(Server.years.remove(year)) fails e and e.message == closed
+    expect sue.send(Server.years.open(2028, 1)) fails e and e.message == closed
+    expect sue.send(Server.announcements.announce(lineup_seen)) fails e and e.message == closed
+    expect sue.send(Server.years.open(2027, 1)) fails e
+      and e.message == "2028 has been announced, so it's too late to plan 2027."
+  })
+}
+
+test "only the secretary announces, in order, and not an empty year" with scenarios {
+  play(() => {
+    (sue, ann, _) = example_committee()
+    seen = Seen.of(sue.send(Server.announcements.preview(2028)))
+    expect ann.send(Server.announcements.announce(seen)) fails e and e.kind is :forbidden
+    later = Lineup {
+      year: 2029,
+      issues: 1,
+      subjects: [Heading { number: 4, title: "Lighthouses" }],
+    }
+
+    expect sue.send(Server.announcements.announce(Seen.of(later))) fails e
+      and e.message == "2028 has to be announced or removed before 2029."
+    sue.send(Server.years.open(2027, 1))
+    expect announce_year(sue, 2027) fails e and e.message == "2027 has no subjects to announce."
+  })
+}
+
+test "an announcement is refused if a vote has changed the year since it was seen" with scenarios {
+  play(() => {
+    (sue, ann, bo) = example_committee()
+    announcing =
+      Server.announcements.announce(Seen.of(sue.send(Server.announcements.preview(2028))))
+    vote(ann, "Chess")
+    expect sue.send(announcing) fails e
+      and e.message.starts_with("The plan for 2028 has just changed.")
+
+    // This one puts Night Mail back, with more votes than the secretary saw.
+    vote(bo, "Night Mail")
+    sue.send(announcing)
+    expect announced_for(bo, 2028) == ["Night Mail"]
+  })
+}
+
+test "when a vote races an announcement, the secretary gets what they saw or nothing"
+    with scenarios {
+  delay = each(0ms, 1ms, 20ms)
+  play(() => {
+    (sue, ann, _) = example_committee()
+    announcing =
+      Server.announcements.announce(Seen.of(sue.send(Server.announcements.preview(2028))))
+    (first, second, _) = tasks.all(
+      () => {
+        _ = tasks.sleep(delay)
+        sue.post_call(announcing).status() == 200
+      },
+      () => {
+        _ = tasks.sleep(delay)
+        sue.post_call(announcing).status() == 200
+      },
+      () => {
+        _ = tasks.sleep(1ms)
+        ann.send(Server.votes.set(1, "Chess", true))
+      },
+    )
+    expect not (first and second)
+    expect announced_for(ann, 2028) == if first or second { ["Night Mail"] } else { [] }
+    expect card_of(ann, "Chess").standing
+      == if first or second { :no_open_year } else { :planned(2028) }
+  })
+}
+
+test "the record keeps who lost that year, and to whom, as it stood" with scenarios {
+  play(() => {
+    (sue, ann, bo) = example_committee()
+    announce_year(sue, 2028)
+    change_subject(bo, 1, it => { it.title = "Checkers" })
+    vote(ann, "Checkers")
+    expect bo.send(Server.announcements.all())[0].passed_over == [
+      PassedOver {
+        subject: Heading { number: 1, title: "Chess" },
+        votes: 1,
+        rivals: [Heading { number: 3, title: "Night Mail" }],
+      },
+    ]
+  })
+}
+
+test "a flexible subject is announced once, and its title can then be used again" with scenarios {
+  play(() => {
+    sue = secretary_with_years([2, 2])
+    _ = proposed(sue, "Winter", [2028, 2029])
+    announce_year(sue, 2028)
+    expect sue.send(Server.announcements.preview(2029)).subjects.is_empty()
+    expect proposed(sue, "Winter", [2029]) == 2
+  })
+}

@@ -1,7 +1,9 @@
 import calls { Edit }
 import tasks
-import server/scenarios { TestClient, kill, start }
-import ./cards
+import test_tabs { css }
+import server/scenarios { TestClient, becomes_true, kill, move_clock, start, wait }
+import ./account { signed_in }
+import ./cards { stamps_in }
 import ./example { example_committee }
 import ./main { play }
 import ./subjects { card_of, change_subject, heading_of, proposed }
@@ -144,5 +146,90 @@ test "a flexible subject is announced once, and its title can then be used again
     announce_year(sue, 2028)
     expect sue.send(Server.announcements.preview(2029)).subjects.is_empty()
     expect proposed(sue, "Winter", [2029]) == 2
+  })
+}
+
+// ## Through the page
+
+test "the secretary announces a year, and members find it in the album" with scenarios, test_tabs {
+  play(() => {
+    (sue, ann, _) = example_committee()
+    (sues, anns) = (sue.open_tab("/"), ann.open_tab("/album"))
+    expect anns.is_visible("The secretary hasn't announced a year yet.")
+    sues.click("Announce…")
+    expect stamps_in(sues, [2028]) == ["Night Mail"]
+    expect sues.texts(css(".alert"))
+      == ["This is the last open year that's ticked for Chess, which will miss out."]
+    sues.click("Announce 2028")
+    sues.click("Announce it")
+    expect sues.address() == "/album"
+
+    expect becomes_true(3s, () => stamps_in(anns, [2028]) == ["Night Mail"])
+    expect anns.texts(css(".stamps small")) == ["2 votes"]
+    expect anns.texts(css(".passed-over li"))
+      == ["Chess, with 1 vote, was crowded out by Night Mail."]
+    anns.visit("/subjects/1")
+    expect anns.texts(css(".closed-year"))
+      == ["When 2028 was announced, it was crowded out by Night Mail."]
+    anns.visit("/subjects/4")
+    expect anns.texts(css(".closed-year"))
+      == ["It's ticked for 2028, which was announced without it."]
+    anns.visit("/subjects/3")
+    expect anns.is_disabled("Vote for Night Mail") and anns.count(css(".actions > *")) == 0
+    anns.visit("/")
+    expect anns.texts(css(".strip h2")) == ["2029", "2030", "2031"]
+      and not anns.is_visible("Announce…")
+    expect anns.has_text(css("hgroup"), "3 of 4 issues filled.")
+  })
+}
+
+test "a vote that lands while the secretary is confirming stops them once"
+    with scenarios, test_tabs {
+  play(() => {
+    (sue, ann, _) = example_committee()
+    tab = sue.open_tab("/years/2028/announce")
+    tab.click("Announce 2028")
+    vote(ann, "Chess")
+    wait(3s)
+    tab.click("Announce it")
+    expect ann.send(Server.announcements.all()).is_empty() and stamps_in(tab, [2028]) == ["Chess"]
+    tab.click("Announce 2028")
+    tab.click("Announce it")
+    expect announced_for(ann, 2028) == ["Chess"]
+  })
+}
+
+test "a lost reply announces one year, with its unused issues pointed out"
+    with scenarios, test_tabs {
+  play(() => {
+    sue = secretary_with_years([3, 1])
+    _ = proposed(sue, "Bees", [2028])
+    _ = proposed(sue, "Owls", [2029])
+    tab = sue.open_tab("/years/2028/announce")
+    expect tab.texts(css(".alert")) == ["2 issues will go unused."]
+    tab.click("Announce 2028")
+    tab.set_network(:lost_reply(1))
+    tab.click("Announce it")
+    wait(1m)
+    expect tab.address() == "/album" and tab.texts(css(".strip h2")) == ["2028"]
+
+    announce_year(sue, 2029)
+    tab.reload()
+    expect tab.texts(css(".strip h2")) == ["2029", "2028"]
+      and stamps_in(tab, [2028, 2029]) == ["Bees", "Owls"]
+    tab.visit("/years")
+    expect tab.value("Year") == "2030"
+  })
+}
+
+test "a year that has ended is marked overdue, and can still be announced"
+    with scenarios, test_tabs {
+  play(() => {
+    _ = example_committee()
+    wait(700 * 24h)
+    sue = signed_in("sue")
+    tab = sue.open_tab("/")
+    expect tab.has_text(css("#year-2028"), "Overdue") and tab.count(css(".badge")) == 1
+    announce_year(sue, 2028)
   })
 }

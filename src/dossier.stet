@@ -10,9 +10,13 @@ import ./state { State }
 // A time that the subject was moved, to make room for the one numbered `newcomer`.
 pub data Shift { from: Int, to: Int, key newcomer: Int }
 
+// A ticked year that isn't open. It has rivals if the subject was left out when that was announced.
+pub data ClosedYear { key year: Int, is_announced: Bool, rivals: List<Text> }
+
 pub data Dossier {
   details: Details,
   proposed_at: Moment,
+  closed_years: List<ClosedYear>,
   may_revise: Bool,
   may_rename: Bool,
   may_withdraw: Bool,
@@ -28,6 +32,7 @@ export query of(user: User, db: State, number: Int) -> Dossier {
   var dossier = Dossier {
     details: subject.details,
     proposed_at: subject.proposed_at,
+    closed_years: subject.details.years.filter_map(year => closed_year(db, year, number)),
     may_revise: access.subject_refusal(user, subject, :revise) is none,
     may_rename: access.may_rename(db, user, number),
     may_withdraw: access.subject_refusal(user, subject, :withdraw) is none,
@@ -55,4 +60,14 @@ fn shifts_of(plan: Plan, rank: Size) -> List<Shift> {
   }
 
   shifts
+}
+
+fn closed_year(db: State, year: Int, number: Int) -> ClosedYear? {
+  saved = db.years.get(year) else return ClosedYear { year, is_announced: false, rivals: [] }
+  losses = (try saved.announcement).passed_over.filter(it => it.subject.number == number)
+  ClosedYear {
+    year,
+    is_announced: true,
+    rivals: losses.flat_map(it => it.rivals.map(rival => copy rival.title)),
+  }
 }

@@ -4,6 +4,8 @@ import calls { CallError }
 import site
 import ./layout { Lobby }
 import ./account_screen
+import ./album_screen
+import ./announce_screen
 import ./people_screen
 import ./plan_screen
 import ./reset_screens

@@ -36,6 +36,7 @@ pub view Shell(children: view()) in Layout {
       <nav>
         <NavLink section="" icon={icons.layout_grid}>"Plan"</NavLink>
         <NavLink section="subjects" icon={icons.vote}>"Subjects"</NavLink>
+        <NavLink section="album" icon={icons.book_open}>"Album"</NavLink>
         if @is_secretary {
           <NavLink section="years" icon={icons.calendar_range}>"Years"</NavLink>
           <NavLink section="people" icon={icons.users}>"People"</NavLink>

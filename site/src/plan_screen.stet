@@ -1,10 +1,11 @@
 // The first screen: the stamps that are planned for each open year, and the subjects left out.
+import time
 import ../../src/account
 import ../../src/cards { Card }
 import ../../src/years { ListedYear }
 import ./layout { Shell }
 import ./stamp { EmptyStamp, StampLink }
-import ./standing { SubjectLinks, YearChips, numbered, planned_year }
+import ./standing { SubjectLinks, YearChips, numbered, year_of }
 import ./vote_button { VoteButton }
 
 view PlanScreen() at "/" in Shell {
@@ -36,10 +37,11 @@ view PlanScreen() at "/" in Shell {
   } else {
     <div class="board">
       <div class="stack">
-        for year in @open_years {
+        for i, year in @open_years {
           <YearStrip
             listed={year}
-            planned={@subjects.filter(card => planned_year(card) == year.year)}
+            may_announce={@is_secretary and i == 0}
+            planned={@subjects.filter(card => year_of(card) == year.year)}
           />
         }
       </div>
@@ -48,11 +50,17 @@ view PlanScreen() at "/" in Shell {
   }
 }
 
-view YearStrip(listed: ListedYear, planned: [Card]) {
+view YearStrip(listed: ListedYear, planned: [Card], may_announce: Bool) {
+  var this_year = time.date(Clock.now()).year
+
   <article class="strip" id="year-{listed.year}">
     <header>
       <h2>"{listed.year}"</h2>
       <p class="muted">"{planned.size} of {listed.issues} filled"</p>
+      if listed.year < @this_year { <span class="badge danger">"Overdue"</span> }
+      if may_announce and not planned.is_empty() {
+        <a class="button small" href="/years/{listed.year}/announce">"Announce…"</a>
+      }
     </header>
     <ul class="stamps">
       for card in planned {

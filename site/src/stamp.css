@@ -1,5 +1,5 @@
 /* One em is the distance between two perforations, so the holes always meet the corners. */
-.stamp { display: block; width: 12em; height: 15em; font-size: var(--stamp-unit, 11px) }
+.stamp { position: relative; display: block; width: 12em; height: 15em; font-size: var(--stamp-unit, 11px) }
 .stamp:not(.vacant) { filter: drop-shadow(0 1px 1px #0005) drop-shadow(0 3px 4px #0002) }
 .paper {
   display: block;
@@ -29,6 +29,18 @@
 .picture :global(svg) { width: 5em; height: 5em; stroke-width: 1 }
 .caption { font-size: 1.25em; font-weight: 700; line-height: 1.1; text-align: center; overflow-wrap: anywhere }
 .caption.long { font-size: 1em }
+.postmark {
+  position: absolute;
+  top: 2.6em;
+  right: -.9em;
+  width: 8em;
+  height: 4em;
+  rotate: -14deg;
+  fill: none;
+  stroke: #14100c;
+  stroke-width: 2.2;
+  opacity: .55;
+}
 
 .stamp-link { display: block; text-decoration: none; transition: rotate .15s, scale .15s }
 .stamp-link:hover { rotate: -1.5deg; scale: 1.03 }

@@ -22,6 +22,7 @@ pub view Stamp(card: Card, year: Int?) {
         <span class="caption" class.long={card.title.char_count() > 32}>{card.title}</span>
       </span>
     </span>
+    if card.standing is :announced(_) { <Postmark/> }
   </span>
 }
 
@@ -33,3 +34,13 @@ pub view StampLink(card: Card, year: Int?) {
 
 // The outline of an issue that has no subject.
 pub view EmptyStamp(label: Str) { <span class="stamp vacant"><span>{label}</span></span> }
+
+// Cancels a stamp that has been announced.
+view Postmark() {
+  <svg class="postmark" viewBox="0 0 120 60" aria-hidden="true">
+    <circle cx="90" cy="30" r="27"/>
+    <circle cx="90" cy="30" r="22"/>
+    <path d="m79 31 8 8 15-17"/>
+    for y in [18, 30, 42] { <path d="M2 {y}q7.5-7 15 0t15 0 15 0 13 0"/> }
+  </svg>
+}

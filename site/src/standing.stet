@@ -1,8 +1,12 @@
 // The words and marks for where a subject stands.
 import ../../src/cards { Card }
 
-pub fn planned_year(card: Card) -> Int? {
-  if card.standing is :planned(year) { year } else { none }
+// The year that it's planned or announced for.
+pub fn year_of(card: Card) -> Int? {
+  match card.standing {
+    :planned(year) | :announced(year) => year
+    else => none
+  }
 }
 
 // The subjects that have these numbers, in the same order.
@@ -24,6 +28,7 @@ pub view StandingBadge(card: Card) {
   <span
     class="badge"
     class.success={card.standing is :planned(_)}
+    class.primary={card.standing is :announced(_)}
     class.warning={card.standing is :left_out(_)}
   >
     {standing_text(card)}
@@ -34,7 +39,7 @@ pub view StandingBadge(card: Card) {
 pub view YearChips(card: Card) {
   <span class="chips">
     for year in card.open_years {
-      if year == planned_year(card) { <mark>"{year}"</mark> } else { <span>"{year}"</span> }
+      if year == year_of(card) { <mark>"{year}"</mark> } else { <span>"{year}"</span> }
       " "
     }
   </span>

@@ -7,7 +7,7 @@ import ../../src/dossier { Dossier }
 import ../../src/subjects { Heading }
 import ./layout { Shell }
 import ./stamp { Stamp }
-import ./standing { StandingBadge, YearChips, planned_year }
+import ./standing { StandingBadge, YearChips, year_of }
 import ./themes
 import ./verdict { Verdict }
 import ./vote_button { VoteButton }
@@ -21,7 +21,7 @@ view SubjectScreen(number: Int) at "/subjects/{number}" in Shell {
   <title>{card.title}</title>
   <div class="subject">
     <div class="stack">
-      <div class="mount"><Stamp card={card} year={planned_year(card)}/></div>
+      <div class="mount"><Stamp card={card} year={year_of(card)}/></div>
       <Actions card={card} file={@file}/>
     </div>
     <div class="stack">

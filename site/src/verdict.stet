@@ -1,7 +1,8 @@
 // Explains a subject's standing.
 import ../../src/cards { Card }
 import ../../src/dossier { Dossier }
-import ./standing { SubjectLinks, YearChips, numbered, planned_year }
+import ./standing { SubjectLinks, YearChips, numbered, year_of }
+import ./wording { in_words, years_in_words }
 
 pub view Verdict(card: Card, file: Dossier, subjects: [Card]) {
   <section class="card stack verdict">
@@ -21,7 +22,23 @@ pub view Verdict(card: Card, file: Dossier, subjects: [Card]) {
         <p>"The secretary can reinstate it, with the votes that it had."</p>
       }
     }
+    if card.standing is not :announced(_) { <ClosedYears file={file}/> }
   </section>
+}
+
+// What became of the ticks that no longer count.
+view ClosedYears(file: Dossier) {
+  for closed in file.closed_years {
+    <p class="closed-year muted">
+      if not closed.rivals.is_empty() {
+        "When {closed.year} was announced, it was crowded out by {in_words(closed.rivals)}."
+      } else if closed.is_announced {
+        "It's ticked for {closed.year}, which was announced without it."
+      } else {
+        "It's ticked for {closed.year}, which is no longer being planned."
+      }
+    </p>
+  }
 }
 
 view Admitted(card: Card, year: Int, file: Dossier, subjects: [Card]) {
@@ -47,11 +64,11 @@ view Admitted(card: Card, year: Int, file: Dossier, subjects: [Card]) {
 }
 
 view CrowdedOut(card: Card, file: Dossier, rivals: [Card]) {
-  live full_years = Set.of(rivals.filter_map(planned_year)).into_list().sorted()
+  live full_years = Set.of(rivals.filter_map(year_of)).into_list().sorted()
 
   <h2>"Crowded out by {rivals.size.with_noun("subject", "subjects")}"</h2>
   <p>
-    "Every issue in {listed(@full_years, "and")} is taken by a better-supported subject that has no tick for any other open year."
+    "Every issue in {years_in_words(@full_years)} is taken by a better-supported subject that has no tick for any other open year."
   </p>
   <ul class="list rivals">
     for rival in rivals {
@@ -73,14 +90,9 @@ view CrowdedOut(card: Card, file: Dossier, rivals: [Card]) {
       <li>"{more.with_noun("more vote", "more votes")} would put it ahead of {last.title}."</li>
     }
     if not file.years_with_room.is_empty() {
-      <li>"Ticking {listed(file.years_with_room, "or")} would give it a place."</li>
+      <li>
+        "Ticking {years_in_words(file.years_with_room, last_link: "or")} would give it a place."
+      </li>
     }
   </ul>
-}
-
-// Gives text such as "2028, 2029 and 2030".
-fn listed(years: [Int], last_link: Str) -> Text {
-  last = years.last() else return ""
-  if years.size == 1 { return "{last}" }
-  "{years[..years.size - 1].map(year => "{year}").join(", ")} {last_link} {last}"
 }

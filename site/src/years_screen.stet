@@ -4,11 +4,13 @@ import editing { Draft }
 import time
 import widgets/dialog
 import widgets/toasts
+import ../../src/announcements
 import ../../src/years { ListedYear }
 import ./layout { Field, Shell }
 
 view YearsScreen() at "/years" in Shell {
   live listed = await Server.years.list()
+  live announced = await Server.announcements.all()
 
   <title>"Years"</title>
   <header>
@@ -24,7 +26,7 @@ view YearsScreen() at "/years" in Shell {
         for year in @listed { <OpenYearRow listed={year}/> }
       </ul>
     </div>
-    <NewYearForm latest={@listed.last()?.year}/>
+    <NewYearForm latest={@listed.last()?.year else @announced.first()?.year}/>
   </div>
 }
 

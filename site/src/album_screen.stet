@@ -1,0 +1,62 @@
+// The years that have been announced, and the subjects that were passed over for each.
+import locale
+import ../../src/announcements { AnnouncedYear }
+import ../../src/cards { Card }
+import ./layout { Shell }
+import ./stamp { StampLink }
+import ./wording { in_words }
+
+view AlbumScreen() at "/album" in Shell {
+  live announced = await Server.announcements.all()
+  live subjects = await Server.cards.all()
+
+  <title>"Album"</title>
+  <header>
+    <hgroup>
+      <h1>"Album"</h1>
+      <p>"These years have been announced, and no vote can change them."</p>
+    </hgroup>
+  </header>
+  if @announced.is_empty() {
+    <p class="empty">"The secretary hasn't announced a year yet."</p>
+  }
+  for record in @announced {
+    <AlbumPage
+      record={record}
+      issued={@subjects.filter(card => card.standing == :announced(record.year))}
+    />
+  }
+}
+
+view AlbumPage(record: AnnouncedYear, issued: [Card]) {
+  <article class="strip" id="year-{record.year}">
+    <header>
+      <h2>"{record.year}"</h2>
+      <p class="muted">"Announced by {record.by}, {locale.date_time(record.at)}"</p>
+    </header>
+    <div class="contents">
+      <ul class="stamps">
+        for card in issued {
+          <li>
+            <StampLink card={card} year={record.year}/>
+            <small class="muted">{card.votes.with_noun("vote", "votes")}</small>
+          </li>
+        }
+      </ul>
+      if not record.passed_over.is_empty() {
+        <div class="passed-over">
+          <h3>"Passed over"</h3>
+          <ul>
+            for loser in record.passed_over key loser.subject.number {
+              <li>
+                <a href="/subjects/{loser.subject.number}">{loser.subject.title}</a>
+                ", with {loser.votes.with_noun("vote", "votes")}, was crowded out by "
+                "{in_words(loser.rivals.map(it => copy it.title))}."
+              </li>
+            }
+          </ul>
+        </div>
+      }
+    </div>
+  </article>
+}

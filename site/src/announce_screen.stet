@@ -1,0 +1,79 @@
+// Where the secretary looks a year over, and announces it.
+import calls
+import icons { Icon }
+import router
+import widgets/dialog
+import widgets/toasts
+import ../../src/announcements { Lineup }
+import ../../src/cards { Card }
+import ./layout { Shell }
+import ./stamp { EmptyStamp, StampLink }
+import ./standing { SubjectLinks, numbered }
+import ./wording { in_words }
+
+view AnnounceScreen(year: Int) at "/years/{year}/announce" in Shell {
+  live lineup = await Server.announcements.preview(year)
+  live subjects = await Server.cards.all()
+  live decision = calls.deciding_on(@lineup)
+
+  <title>"Announce {year}"</title>
+  <header>
+    <hgroup>
+      <h1>"Announce {year}"</h1>
+      <p>
+        "These stamps will be final. The later years stay open, and keep changing with the votes."
+      </p>
+    </hgroup>
+  </header>
+  <article class="strip" id="year-{year}">
+    <header><h2>"{year}"</h2></header>
+    <ul class="stamps">
+      for card in numbered(@subjects, @lineup.subjects.map(it => it.number)) {
+        <li><StampLink card={card} year={year}/></li>
+      }
+      for _ in @lineup.subjects.size..@lineup.issues { <li><EmptyStamp label="Unused"/></li> }
+    </ul>
+  </article>
+  <Warnings lineup={@lineup} subjects={@subjects}/>
+  <div class="row">
+    <button
+      class="primary"
+      disabled={@lineup.subjects.is_empty()}
+      on.click={
+        detail = "{in_words(@lineup.subjects.map(it => copy it.title))} will be final. This can't be undone."
+        if await dialog.confirm("Announce {year}?", detail: detail, accept: "Announce it") {
+          await Server.announcements.announce(@decision.seen)
+          router.replace("/album")
+          toasts.show("{year} has been announced.", kind: :success)
+        }
+      }
+    >
+      <Icon name={icons.megaphone}/>
+      "Announce {year}"
+    </button>
+    <a class="button" href="/">"Not yet"</a>
+  </div>
+}
+
+view Warnings(lineup: Lineup, subjects: [Card]) {
+  live unused = lineup.issues - lineup.subjects.size
+  live last_chance =
+    subjects.filter(card => card.standing is :left_out(_) and card.open_years == [lineup.year])
+
+  if lineup.subjects.is_empty() {
+    <p class="alert warning">
+      "No subject is planned for {lineup.year}, so there's nothing to announce."
+    </p>
+  } else if @unused > 0 {
+    <p class="alert warning">"{@unused.with_noun("issue", "issues")} will go unused."</p>
+  }
+  if not @last_chance.is_empty() {
+    <p class="alert warning">
+      <span>
+        "This is the last open year that's ticked for "
+        <SubjectLinks cards={@last_chance}/>
+        ", which will miss out."
+      </span>
+    </p>
+  }
+}

@@ -8,6 +8,7 @@ import ./album_screen
 import ./announce_screen
 import ./people_screen
 import ./plan_screen
+import ./replay_screen
 import ./reset_screens
 import ./sign_in { SignInForm }
 import ./subject_form

@@ -25,6 +25,7 @@ view PlanScreen() at "/" in Shell {
         </p>
       }
     </hgroup>
+    if @filled > 0 { <a class="button" href="/replay">"How it was made"</a> }
     if @issues > 0 {
       <a class="button primary" href="/subjects/new">"Propose a subject"</a>
     }

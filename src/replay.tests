@@ -1,0 +1,48 @@
+import test_tabs { css }
+import server/scenarios
+import ./account { joined }
+import ./cards { stamps_in }
+import ./example { example_committee }
+import ./main { play }
+
+const all_years = [2028, 2029, 2030, 2031]
+
+test "a member steps through the making of the plan" with scenarios, test_tabs {
+  play(() => {
+    (_, ann, _) = example_committee()
+    tab = ann.open_tab("/")
+    tab.click("How it was made")
+    expect tab.is_visible("Step 1 of 6") and tab.is_visible("3 votes, ticked for 2028 and 2029")
+    expect stamps_in(tab, all_years) == ["Lighthouses", "", "", ""]
+    tab.click("Next")
+    expect stamps_in(tab, all_years) == ["Lighthouses", "Bees", "", ""]
+
+    tab.click("Next")
+    expect tab.texts(css(".commentary li")) == [
+      "Bees moves from 2029 to 2030.",
+      "Lighthouses moves from 2028 to 2029.",
+      "Night Mail takes a place in 2028.",
+    ]
+    expect stamps_in(tab, all_years) == ["Night Mail", "Lighthouses", "Bees", ""]
+    expect tab.texts(css(".tag")) == ["New", "From 2028", "From 2029"]
+
+    tab.type("Step", "5")
+    tab.click("Back")
+    expect tab.texts(css(".commentary li"))
+      == ["No move makes room. It's crowded out by Night Mail."]
+    expect tab.count(css(".tag")) == 0
+  })
+}
+
+test "a step that's out of range shows the nearest, and no subjects shows none"
+    with scenarios, test_tabs {
+  play(() => {
+    tab = joined("cy").open_tab("/replay")
+    expect tab.is_visible("No subjects are competing for a year yet.")
+    _ = example_committee()
+    tab.visit("/replay?step=-3")
+    expect tab.is_visible("Step 1 of 6")
+    tab.visit("/replay?step=99")
+    expect stamps_in(tab, all_years) == ["Night Mail", "Lighthouses", "Bees", "Comets"]
+  })
+}

@@ -3,7 +3,7 @@
 import calls
 import server/backend { User }
 import ./roles { Role }
-import ./rows { Status, Subject, Year }
+import ./rows { Remark, Status, Subject, Year }
 import ./state { State }
 
 fn is_secretary(user: User) -> Bool { user.role >= Role.secretary.rank() }
@@ -56,4 +56,16 @@ pub fn subject(db: State, user: User, number: Int, action: SubjectAction) -> Sub
 // A proposer can't gather votes for one subject, and then turn it into another.
 pub fn may_rename(db: State, user: User, number: Int) -> Bool {
   is_secretary(user) or db.votes_for(number) == Int(db.has_vote_from(user, number))
+}
+
+// ## Remarks
+
+pub fn may_delete_remark(user: User, saved: Remark) -> Bool {
+  saved.author_id == user.id or is_secretary(user)
+}
+
+pub fn check_may_delete_remark(user: User, saved: Remark) {
+  if not may_delete_remark(user, saved) {
+    fail calls.forbidden("Only its author or the secretary can delete a remark.")
+  }
 }

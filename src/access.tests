@@ -19,6 +19,8 @@ test "each route keeps users apart" with scenarios {
     :shared("/_calls/announcements/all"),
     :shared("/_calls/cards/all"),
     :shared("/_calls/dossier/of"),
+    :shared("/_calls/remarks/add"),
+    :shared("/_calls/remarks/list"),
     :shared("/_calls/replay/steps"),
     :shared("/_calls/votes/set"),
   ])

@@ -7,6 +7,7 @@ import ./announcements
 import ./cards
 import ./dossier
 import ./people
+import ./remarks
 import ./replay
 import ./reset
 import ./state { database }
@@ -28,6 +29,7 @@ pub fn add(edit router: backend.Router) {
   cards.add_routes(edit router)
   dossier.add_routes(edit router)
   people.add_routes(edit router)
+  remarks.add_routes(edit router)
   replay.add_routes(edit router)
   reset.add_routes(edit router)
   subjects.add_routes(edit router)

@@ -40,3 +40,8 @@ pub data Subject {
   details: Details,
   status: Status = :proposed,
 }
+
+pub type RemarkText = Text
+  where not it.is_blank() and it.char_count() <= 1_000, "Write a remark of up to 1,000 characters."
+
+pub data Remark { author_id: Text, at: Moment, text: RemarkText }

@@ -9,7 +9,7 @@ import server/saved_state
 import server/store
 import ./planning
 import ./roles { Role }
-import ./rows { Subject, Year }
+import ./rows { Remark, Subject, Year }
 
 // A form shows the message that follows the `where`.
 pub type UserName = Text
@@ -23,6 +23,7 @@ pub type State {
   pub subjects: store.Table<Int, Subject> = store.Table(),
   // By subject and member, so nobody can have two for one subject. Only ballots.stet reads it.
   votes: store.Table<(Int, Text), ()> = store.Table(),
+  pub remarks: store.Table<(Int, Text), Remark> = store.Table(),  // by subject and id
 }
 
 pub State is store.Tables
@@ -46,7 +47,7 @@ pub State is saved_state.Stored {
   // This runs after every change, and nothing is saved if a rule is broken. A rule that's followed
   // by `proved require` is also proved for every mutation, including any that's added later.
   fn rules(before: State, after: State, edit tx: saved_state.Tx) {
-    State { names, years, subjects, votes } = after
+    State { names, years, subjects, votes, remarks } = after
     is_secretary = tx.role >= Role.secretary.rank()
 
     only_own_name = names.all_changes(before.names, (member_id, _, _) => member_id == tx.user_id)
@@ -73,6 +74,14 @@ pub State is saved_state.Stored {
     kept_own_subjects =
       tx.keeps_rule("only its proposer or the secretary can change a subject", only_own_subjects)
     proved require kept_own_subjects
+
+    only_own_remarks = remarks.all_changes(before.remarks, (_, was, now) => match (was, now) {
+      (none, some(added)) => added.author_id == tx.user_id
+      (some(deleted), none) => deleted.author_id == tx.user_id or is_secretary
+      else => false
+    })
+
+    tx.guard_rule("a remark is its author's, but the secretary can delete it", only_own_remarks)
 
     only_own_votes = votes.all_changes(before.votes, (key, _, _) => key.1 == tx.user_id)
     kept_own_votes = tx.keeps_rule("only a member can cast or take back their vote", only_own_votes)

@@ -63,6 +63,22 @@ test "only its proposer or the secretary can change a subject" {
     == "only its proposer or the secretary can change a subject"
 }
 
+test "a remark is its author's, but the secretary can delete it" {
+  rule = "a remark is its author's, but the secretary can delete it"
+  remark = Remark { author_id: "ann", at: Moment.epoch(), text: "Yes" }
+  expect broken_by("ann", db => db.remarks.put((1, "a"), remark)) is none
+  expect broken_by("sue", db => db.remarks.put((1, "a"), remark)) == rule
+
+  var before = sample_state()
+  before.remarks.put((1, "a"), remark)
+  expect broken_by(each("ann", "sue"), before: before, db => db.remarks.remove((1, "a"))) is none
+  expect broken_by("bo", before: before, db => db.remarks.remove((1, "a"))) == rule
+  expect broken_by("sue", before: before, db => db.remarks.put((1, "a"), Remark {
+    ..remark,
+    text: "No",
+  })) == rule
+}
+
 // ## Announcements
 
 fn mark_year(edit db: State, year: Int) {

@@ -4,7 +4,9 @@ import locale
 import widgets/dialog
 import ../../src/cards { Card }
 import ../../src/dossier { Dossier }
+import ../../src/remarks
 import ../../src/subjects { Heading }
+import ./discussion { Discussion }
 import ./layout { Shell }
 import ./stamp { Stamp }
 import ./standing { StandingBadge, YearChips, year_of }
@@ -15,6 +17,7 @@ import ./vote_button { VoteButton }
 view SubjectScreen(number: Int) at "/subjects/{number}" in Shell {
   live all_cards = await Server.cards.all()
   live file = await Server.dossier.of(number)
+  live said = await Server.remarks.list(number)
 
   card = @all_cards.first_where(it => it.number == number) else return
 
@@ -27,6 +30,7 @@ view SubjectScreen(number: Int) at "/subjects/{number}" in Shell {
     <div class="stack">
       <Summary card={card} file={@file}/>
       <Verdict card={card} file={@file} subjects={@all_cards}/>
+      <Discussion number={number} listed={@said}/>
     </div>
   </div>
 }

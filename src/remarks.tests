@@ -1,0 +1,34 @@
+import test_tabs { css }
+import server/scenarios { becomes_true }
+import ./example { example_committee }
+import ./main { play }
+
+test "members discuss a subject, and each can delete their own remark" with scenarios, test_tabs {
+  play(() => {
+    (_, ann, bo) = example_committee()
+    ann.send(Server.remarks.add(2, "About bees."))
+    tab = bo.open_tab("/subjects/1")
+    ann.send(Server.remarks.add(1, "Could it go in 2031?"))
+    expect becomes_true(3s, () => tab.is_visible("Could it go in 2031?"))
+    tab.type("Your remark", "I'll think about it.")
+    tab.click("Post")
+    expect tab.texts(css(".remark b")) == ["ann", "bo"] and tab.value("Your remark") == ""
+    expect not tab.is_visible("Delete ann's remark")
+    tab.click("Delete bo's remark")
+    tab.click("Delete it")
+    expect tab.texts(css(".remark p")) == ["Could it go in 2031?"]
+  })
+}
+
+test "only the secretary can delete someone else's remark" with scenarios {
+  play(() => {
+    (sue, ann, bo) = example_committee()
+    ann.send(Server.remarks.add(1, "Dull."))
+    deleting = Server.remarks.delete(1, ann.send(Server.remarks.list(1))[0].id)
+    expect bo.send(deleting) fails e and e.kind is :forbidden
+    sue.send(deleting)
+    ann.send(deleting)
+    expect bo.send(Server.remarks.list(1)).is_empty()
+    expect bo.send(Server.remarks.add(99, "Hello?")) fails e and e.kind is :not_found
+  })
+}

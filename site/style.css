@@ -13,6 +13,10 @@ h2 { font-size: 1.25rem }
 
 .short-form { max-width: 28rem }
 
+.welcome { display: grid; justify-items: center; gap: 2rem; padding-top: 3rem }
+.fan { --stamp-unit: 9px; display: flex; gap: .25rem }
+.fan > :first-child { rotate: -7deg; translate: 0 .6rem }
+.fan > :last-child { rotate: 7deg; translate: 0 .6rem }
 .sign-in { width: 100%; max-width: 24rem; margin-inline: auto }
 .signed-out { visibility: hidden }
 .sign-in-again { width: 26rem; border: 0; background: none; box-shadow: none }
@@ -32,7 +36,7 @@ fieldset[name=code] { display: contents }
   break-inside: avoid;
 }
 .strip > header { display: flex; flex-direction: column; align-items: start; justify-content: start; gap: .35rem; margin: 0 }
-.strip > header h2 { font-size: 2.25rem; line-height: 1 }
+.strip > header h2 { flex: none; font-size: 2.25rem; line-height: 1 }
 .stamps { display: flex; flex-wrap: wrap; gap: 1rem; margin: 0; padding: 0; list-style: none }
 .stamps > li { margin: 0 }
 

@@ -167,10 +167,10 @@ test "the secretary announces a year, and members find it in the album" with sce
     expect becomes_true(3s, () => stamps_in(anns, [2028]) == ["Night Mail"])
     expect anns.texts(css(".stamps small")) == ["2 votes"]
     expect anns.texts(css(".passed-over li"))
-      == ["Chess, with 1 vote, was crowded out by Night Mail."]
+      == ["Chess, with 1 vote, was crowded out by “Night Mail”."]
     anns.visit("/subjects/1")
     expect anns.texts(css(".closed-year"))
-      == ["When 2028 was announced, it was crowded out by Night Mail."]
+      == ["When 2028 was announced, it was crowded out by “Night Mail”."]
     anns.visit("/subjects/4")
     expect anns.texts(css(".closed-year"))
       == ["It's ticked for 2028, which was announced without it."]

@@ -49,6 +49,7 @@ test "a member proposes a subject, and is told what's missing" with scenarios, t
     expect tab.is_visible("Tick at least one year.")
     tab.click("2030")
     tab.click("2028")
+    expect tab.texts(css(".preview .age")) == ["99 years"]
     tab.click("Propose")
     expect tab.address() == "/subjects/1" and tab.has_text(css("hgroup"), "Anniversary of 1929")
     tab.click("Subjects")

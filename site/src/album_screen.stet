@@ -1,10 +1,9 @@
 // The years that have been announced, and the subjects that were passed over for each.
-import locale
 import ../../src/announcements { AnnouncedYear }
 import ../../src/cards { Card }
 import ./layout { Shell }
 import ./stamp { StampLink }
-import ./wording { in_words }
+import ./wording { day_of, titles_in_words }
 
 view AlbumScreen() at "/album" in Shell {
   live announced = await Server.announcements.all()
@@ -32,7 +31,7 @@ view AlbumPage(record: AnnouncedYear, issued: [Card]) {
   <article class="strip" id="year-{record.year}">
     <header>
       <h2>"{record.year}"</h2>
-      <p class="muted">"Announced by {record.by}, {locale.date_time(record.at)}"</p>
+      <p class="muted">"Announced on {day_of(record.at)} by {record.by}"</p>
     </header>
     <div class="contents">
       <ul class="stamps">
@@ -51,7 +50,7 @@ view AlbumPage(record: AnnouncedYear, issued: [Card]) {
               <li>
                 <a href="/subjects/{loser.subject.number}">{loser.subject.title}</a>
                 ", with {loser.votes.with_noun("vote", "votes")}, was crowded out by "
-                "{in_words(loser.rivals.map(it => copy it.title))}."
+                "{titles_in_words(loser.rivals.map(it => copy it.title))}."
               </li>
             }
           </ul>

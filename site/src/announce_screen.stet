@@ -9,7 +9,7 @@ import ../../src/cards { Card }
 import ./layout { Shell }
 import ./stamp { EmptyStamp, StampLink }
 import ./standing { SubjectLinks, numbered }
-import ./wording { in_words }
+import ./wording { titles_in_words }
 
 view AnnounceScreen(year: Int) at "/years/{year}/announce" in Shell {
   live lineup = await Server.announcements.preview(year)
@@ -40,7 +40,7 @@ view AnnounceScreen(year: Int) at "/years/{year}/announce" in Shell {
       class="primary"
       disabled={@lineup.subjects.is_empty()}
       on.click={
-        detail = "{in_words(@lineup.subjects.map(it => copy it.title))} will be final. This can't be undone."
+        detail = "{titles_in_words(@lineup.subjects.map(it => copy it.title))} will be final. This can't be undone."
         if await dialog.confirm("Announce {year}?", detail: detail, accept: "Announce it") {
           await Server.announcements.announce(@decision.seen)
           router.replace("/album")

@@ -1,4 +1,5 @@
 .board { display: grid; grid-template-columns: minmax(0, 1fr) 21rem; gap: 2rem; align-items: start }
+.strip .button { flex: none; box-shadow: inset 0 0 0 1px var(--input); background: var(--card) }
 .under { display: flex; align-items: center; justify-content: space-between; margin-top: .5rem }
 
 .left-out li { flex-wrap: nowrap; align-items: start }

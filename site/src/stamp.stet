@@ -1,28 +1,46 @@
 // A subject, drawn as a stamp.
 import icons { Icon }
 import ../../src/cards { Card }
+import ../../src/subjects { Theme }
 import ./themes
 
-// `year` is the one that it would be issued in. The stamp's size follows `--stamp-unit`.
+// What's printed on a stamp. `year` is the one that it would be issued in.
+pub data Design { title: Text, theme: Theme, anniversary_of: Int? = none, year: Int? = none }
+
 pub view Stamp(card: Card, year: Int?) {
-  live look = themes.look(card.theme)
+  <DesignedStamp
+    design={Design {
+      title: card.title,
+      theme: card.theme,
+      anniversary_of: card.anniversary_of,
+      year,
+    }}
+    is_postmarked={card.standing is :announced(_)}
+  />
+}
+
+// Its size follows `--stamp-unit`.
+pub view DesignedStamp(design: Design, is_postmarked: Bool = false) {
+  live look = themes.look(design.theme)
 
   <span class="stamp">
     <span class="paper">
       <span class="print" style.background-color={@look.ink}>
         <span class="corners" aria-hidden="true">
           <span class="age">
-            if card.anniversary_of is some(since) and year is some(issued) and since < issued {
+            if design.anniversary_of is some(since)
+                and design.year is some(issued)
+                and since < issued {
               {(issued - since).with_noun("year", "years")}
             }
           </span>
-          if year is some(issued) { <span>"{issued}"</span> }
+          if design.year is some(issued) { <span>"{issued}"</span> }
         </span>
         <span class="picture"><Icon name={@look.picture}/></span>
-        <span class="caption" class.long={card.title.char_count() > 32}>{card.title}</span>
+        <span class="caption" class.long={design.title.char_count() > 32}>{design.title}</span>
       </span>
     </span>
-    if card.standing is :announced(_) { <Postmark/> }
+    if is_postmarked { <Postmark/> }
   </span>
 }
 

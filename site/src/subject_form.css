@@ -1,4 +1,19 @@
-.subject-form { max-width: 44rem }
+.subject-form { position: relative; max-width: 62rem; padding-inline-end: 20rem }
+.preview {
+  --stamp-unit: 18px;
+  position: absolute;
+  inset-block-start: 0;
+  inset-inline-end: 0;
+  padding: 2rem;
+  border-radius: var(--radius);
+  background: var(--album);
+}
+
+@media (width < 52rem) {
+  .subject-form { padding-inline-end: 0 }
+  .preview { display: none }
+}
+
 .year-choices .row { gap: .5rem }
 .year-choices label {
   display: flex;

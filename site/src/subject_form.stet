@@ -5,6 +5,7 @@ import ../../src/dossier
 import ../../src/subjects { Details, Theme }
 import ../../src/years
 import ./layout { Field, Shell }
+import ./stamp { Design, DesignedStamp }
 import ./themes
 
 view ProposeScreen() at "/subjects/new" in Shell {
@@ -68,6 +69,7 @@ view EditScreen(number: Int) at "/subjects/{number}/edit" in Shell {
 }
 
 view SubjectFields(edit draft: Draft<Details>, open_years: [Int], may_rename: Bool = true) {
+  <Preview draft={@draft} open_years={open_years}/>
   <Field label="Title" value={edit @draft.title} required autocomplete="off"/>
   if not may_rename {
     <small class="muted">
@@ -108,4 +110,17 @@ view SubjectFields(edit draft: Draft<Details>, open_years: [Int], may_rename: Bo
     </div>
   </fieldset>
   <label>"Why it deserves a stamp" <textarea rows="4" value={edit @draft.story}></textarea></label>
+}
+
+// The stamp as it would look in the first year that's ticked.
+view Preview(draft: Draft<Details>, open_years: [Int]) {
+  live ticked = draft.years.value()?.map(year => Int(year)) else []
+  live design = Design {
+    title: draft.title.value() else "Your subject",
+    theme: draft.theme.value() else :history,
+    anniversary_of: draft.anniversary_of.value().map(year => Int(year)),
+    year: open_years.first_where(year => @ticked.has(year)),
+  }
+
+  <div class="preview" aria-hidden="true"><DesignedStamp design={@design}/></div>
 }

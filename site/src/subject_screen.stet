@@ -1,6 +1,5 @@
 // One subject: its stamp, the case for it, and why it stands where it does.
 import calls
-import locale
 import widgets/dialog
 import ../../src/cards { Card }
 import ../../src/dossier { Dossier }
@@ -13,6 +12,7 @@ import ./standing { StandingBadge, YearChips, year_of }
 import ./themes
 import ./verdict { Verdict }
 import ./vote_button { VoteButton }
+import ./wording { day_of }
 
 view SubjectScreen(number: Int) at "/subjects/{number}" in Shell {
   live all_cards = await Server.cards.all()
@@ -41,7 +41,7 @@ view Summary(card: Card, file: Dossier) {
     <p>
       "{themes.look(card.theme).label} · "
       if card.anniversary_of is some(since) { "Anniversary of {since} · " }
-      "Proposal {card.number}, by {card.proposer} on {locale.date_time(file.proposed_at)}"
+      "Proposal {card.number}, by {card.proposer} on {day_of(file.proposed_at)}"
     </p>
   </hgroup>
   <div class="row facts">

@@ -2,7 +2,7 @@
 import ../../src/cards { Card }
 import ../../src/dossier { Dossier }
 import ./standing { SubjectLinks, YearChips, numbered, year_of }
-import ./wording { in_words, years_in_words }
+import ./wording { titles_in_words, years_in_words }
 
 pub view Verdict(card: Card, file: Dossier, subjects: [Card]) {
   <section class="card stack verdict">
@@ -31,7 +31,7 @@ view ClosedYears(file: Dossier) {
   for closed in file.closed_years {
     <p class="closed-year muted">
       if not closed.rivals.is_empty() {
-        "When {closed.year} was announced, it was crowded out by {in_words(closed.rivals)}."
+        "When {closed.year} was announced, it was crowded out by {titles_in_words(closed.rivals)}."
       } else if closed.is_announced {
         "It's ticked for {closed.year}, which was announced without it."
       } else {

@@ -23,14 +23,14 @@ view YearsScreen() at "/years" in Shell {
     <div class="wide">
       if @listed.is_empty() { <p class="empty">"No years are open yet."</p> }
       <ul class="list years">
-        for year in @listed { <OpenYearRow listed={year}/> }
+        for i, year in @listed { <OpenYearRow listed={year} is_next={i == 0}/> }
       </ul>
     </div>
     <NewYearForm latest={@listed.last()?.year else @announced.first()?.year}/>
   </div>
 }
 
-view OpenYearRow(listed: ListedYear) {
+view OpenYearRow(listed: ListedYear, is_next: Bool) {
   live year = listed.year
   live decision = calls.deciding_on(listed)
   var draft = Draft.of(listed.issues)
@@ -48,10 +48,13 @@ view OpenYearRow(listed: ListedYear) {
     >
       <div class="input">
         <input type="number" aria-label="Issues in {@year}" value={edit @draft} required/>
-        "issues"
+        <span class="muted">"issues"</span>
       </div>
       <button aria-label="Save {@year}">"Save"</button>
     </form>
+    if is_next {
+      <a class="button" href="/years/{@year}/announce">"Announce…"</a>
+    }
     <button
       class="ghost"
       aria-label="Remove {@year}"

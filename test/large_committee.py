@@ -1,0 +1,109 @@
+#!/usr/bin/env python3
+# Runs the built server with far more than a committee would have: every year that can be opened,
+# 12 issues in each and 1,000 subjects. It compares the plan with an ordinary bipartite matching,
+# announces three years, and checks that they outlast a kill.
+import datetime, http.client, json, os, random, subprocess, sys, tempfile, time, uuid
+
+PORT = int(os.environ["PORT"])
+FIRST_YEAR = datetime.datetime.now(datetime.timezone.utc).year + 1
+YEARS, ISSUES, SUBJECTS = range(FIRST_YEAR, FIRST_YEAR + 30), 12, 1000
+LOGIN = {"email": "admin@example.com", "password": "a-long-password"}
+cookie = ""
+
+
+def call(name, **args):
+    global cookie
+    connection = http.client.HTTPConnection("127.0.0.1", PORT, timeout=60)
+    headers = {
+        "Content-Type": "application/json",
+        "Origin": f"http://127.0.0.1:{PORT}",
+        "Idempotency-Key": str(uuid.uuid4()),
+        "Cookie": cookie,
+    }
+    connection.request("POST", f"/_calls/{name}", json.dumps(args), headers)
+    reply = connection.getresponse()
+    body = reply.read()
+    connection.close()
+    assert reply.status == 200, (name, reply.status, body[:300])
+    if name == "account/sign_in":
+        cookie = "; ".join(line.split(";")[0] for line in reply.headers.get_all("Set-Cookie"))
+    return json.loads(body)
+
+
+def timed(name, **args):
+    began = time.monotonic()
+    result = call(name, **args)
+    print(f"{name}: {time.monotonic() - began:.3f} s, {len(json.dumps(result)):,} bytes")
+    return result
+
+
+def start(folder):
+    settings = {"DATA": folder, "ADMIN_EMAIL": LOGIN["email"], "ADMIN_PASSWORD": LOGIN["password"]}
+    server = subprocess.Popen(
+        [os.environ["PROGRAM"]], env=os.environ | settings, stderr=subprocess.DEVNULL
+    )
+    for _ in range(300):
+        try:
+            http.client.HTTPConnection("127.0.0.1", PORT).connect()
+            return server
+        except OSError:
+            time.sleep(0.1)
+    server.kill()
+    sys.exit("the server didn't start")
+
+
+def admitted_by_matching(ticks, in_order):
+    holders = {}
+
+    def seat(number, tried):
+        for issue in ((year, n) for year in ticks[number] for n in range(ISSUES)):
+            if issue not in tried:
+                tried.add(issue)
+                if issue not in holders or seat(holders[issue], tried):
+                    holders[issue] = number
+                    return True
+        return False
+
+    return {number for number in in_order if seat(number, set())}
+
+
+def numbers_with(standing, cards):
+    return {card["number"] for card in cards if standing in card["standing"]}
+
+
+def fill_and_announce():
+    call("account/sign_in", **LOGIN)
+    for year in YEARS:
+        call("years/open", year=year, issues=ISSUES)
+    draw, ticks, voted = random.Random(1), {}, set()
+    for i in range(SUBJECTS):
+        title, years = f"Subject {i} ".ljust(60, "x"), draw.sample(YEARS, draw.choice([1, 1, 2, 8]))
+        number = call("subjects/propose", details={"title": title, "years": years})
+        ticks[number] = years
+        if draw.random() < 0.2:
+            call("votes/set", number=number, title=title, is_for=True)
+            voted.add(number)
+
+    admitted = admitted_by_matching(ticks, sorted(ticks, key=lambda n: (n not in voted, n)))
+    assert numbers_with("planned", timed("cards/all")) == admitted
+    timed("dossier/of", number=max(set(ticks) - admitted))
+    for year in YEARS[:3]:
+        timed("announcements/announce", seen=call("announcements/preview", year=year))
+    timed("announcements/all")
+    cards = timed("cards/all")
+    assert len(numbers_with("announced", cards)) == 3 * ISSUES
+    assert numbers_with("announced", cards) | numbers_with("planned", cards) == admitted
+    return cards
+
+
+with tempfile.TemporaryDirectory() as temporary:
+    server = start(f"{temporary}/data")
+    try:
+        before_kill = fill_and_announce()
+        server.kill()
+        server.wait()
+        server = start(f"{temporary}/data")
+        assert call("cards/all") == before_kill
+    finally:
+        server.kill()
+        server.wait()

@@ -20,6 +20,9 @@ export query list(_: User, db: State) -> List<ListedYear> {
   planning.open_issues(db).map((year, issues) => ListedYear { year, issues: IssueCount(issues) })
 }
 
+// The last year that has been opened, whether or not it has been announced since.
+export query latest(_: Staff, db: State) -> Int? { db.years.all().keys().last() }
+
 export mutation open(_: Staff, edit db: State, edit tx: Tx, year: YearNumber, issues: IssueCount) {
   this_year = time.date(tx.now).year
   if year < this_year { fail calls.invalid("{year} is already over.", field: "year") }

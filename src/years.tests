@@ -58,13 +58,15 @@ test "a screen that's out of date can't undo a change to a year" with scenarios 
   })
 }
 
-test "members can't change years, and visitors can't see them" with scenarios {
+test "members can't change years, and visitors can't see them" with scenarios, test_tabs {
   play(() => {
     (_, ann) = (secretary_with_years([2]), joined("ann"))
     seen = copy ann.send(Server.years.list())[0]
     expect ann.send(Server.years.open(2029, 1)) fails e and e.kind is :forbidden
     expect ann.send(Server.years.resize(2028, Edit.of(2, 3))) fails e and e.kind is :forbidden
     expect ann.send(Server.years.remove(Seen.of(seen))) fails e and e.kind is :forbidden
+    tab = ann.open_tab("/years")
+    expect tab.is_visible("Go to the plan") and tab.count(css("form")) == 0
     expect anonymous().send(Server.years.list()) fails e and e.kind is :signed_out
   })
 }

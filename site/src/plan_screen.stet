@@ -89,7 +89,7 @@ view LeftOut(subjects: [Card]) {
     <ul class="list">
       for card in subjects {
         :left_out(rivals) = card.standing else continue
-        <Loser card={card} rivals={numbered(subjects, rivals)}/>
+        <Loser card={card} rivals={rivals} subjects={subjects}/>
       }
     </ul>
   </aside>
@@ -98,7 +98,7 @@ view LeftOut(subjects: [Card]) {
 // A longer list than this is cut short. The subject's own screen has all of it.
 const most_rivals_named = 4
 
-view Loser(card: Card, rivals: [Card]) {
+view Loser(card: Card, rivals: [Int], subjects: [Card]) {
   <li>
     <div>
       <h3><a href="/subjects/{card.number}">{card.title}</a></h3>
@@ -106,11 +106,11 @@ view Loser(card: Card, rivals: [Card]) {
       <p class="rivals">
         "Crowded out by "
         if rivals.size <= most_rivals_named {
-          <SubjectLinks cards={rivals}/>
+          <SubjectLinks cards={numbered(subjects, rivals)}/>
         } else {
           <a href="/subjects/{card.number}">"{rivals.size} subjects"</a>
           ", the last of them "
-          <SubjectLinks cards={rivals[rivals.size - 1..]}/>
+          <SubjectLinks cards={numbered(subjects, rivals[rivals.size - 1..])}/>
         }
         "."
       </p>

@@ -4,13 +4,12 @@ import editing { Draft }
 import time
 import widgets/dialog
 import widgets/toasts
-import ../../src/announcements
 import ../../src/years { ListedYear }
 import ./layout { Field, Shell }
 
 view YearsScreen() at "/years" in Shell {
   live listed = await Server.years.list()
-  live announced = await Server.announcements.all()
+  live latest = await Server.years.latest()
 
   <title>"Years"</title>
   <header>
@@ -26,7 +25,7 @@ view YearsScreen() at "/years" in Shell {
         for i, year in @listed { <OpenYearRow listed={year} is_next={i == 0}/> }
       </ul>
     </div>
-    <NewYearForm latest={@listed.last()?.year else @announced.first()?.year}/>
+    <NewYearForm latest={@latest}/>
   </div>
 }
 

@@ -1,10 +1,11 @@
+import calls { Edit }
 import server/access_test { Customer }
 import server/scenarios { anonymous }
 import server/two_worlds
 import ./account { joined, signed_in }
 import ./main { play }
 import ./people { invited }
-import ./subjects { heading_of, proposed }
+import ./subjects { details_of, heading_of, proposed }
 import ./votes { vote }
 import ./years { secretary_with_years }
 
@@ -44,15 +45,22 @@ test "only staff can tell what a member's email address is" with scenarios {
 test "nobody can tell which member cast a vote, not even an admin" with scenarios {
   set_time_limit(5m)
   two_worlds.run(play_with_years, worlds => {
-    (ann, bo, cy) = (joined("ann"), joined("bo"), joined("cy"))
+    (ann, bo, cy, admin) = (joined("ann"), joined("bo"), joined("cy"), signed_in("admin"))
     _ = proposed(cy, "Bees", [2028])
     voting = Server.votes.set(1, "Bees", true)
     _ = worlds.secretly_either(
       owner: ann,
-      outsiders: [cy, signed_in("admin")],
+      outsiders: [copy cy, copy admin],
       () => ann.post_call(voting),
       () => bo.post_call(voting),
     )
+
+    // Whether a subject can be renamed depends on its votes.
+    renaming = Edit.of(details_of("Bees", [2028]), details_of("Wasps", [2028]))
+    for outsider in [copy cy, copy admin] {
+      _ = outsider.post_call(Server.subjects.revise(1, renaming))
+      _ = outsider.post_call(Server.subjects.propose(details_of("Owls", [2028])))
+    }
   })
 }
 

@@ -62,7 +62,7 @@ fn leftovers(room: List<Int>, subjects: [Contender]) -> List<List<Int>> {
   })
 }
 
-fn can_fit(room: List<Int>, subjects: [Contender]) -> Bool {
+pub fn can_fit(room: List<Int>, subjects: [Contender]) -> Bool {
   not leftovers(room, subjects).is_empty()
 }
 

@@ -2,7 +2,7 @@ import calls { Edit }
 import tasks
 import test_tabs { css }
 import server/scenarios { TestClient, becomes_true, kill, move_clock, start, wait }
-import ./account { signed_in }
+import ./account { joined, signed_in }
 import ./cards { stamps_in }
 import ./example { example_committee }
 import ./main { play }
@@ -231,5 +231,27 @@ test "a year that has ended is marked overdue, and can still be announced"
     tab = sue.open_tab("/")
     expect tab.has_text(css("#year-2028"), "Overdue") and tab.count(css(".badge")) == 1
     announce_year(sue, 2028)
+  })
+}
+
+test "the album says who announced a year, and each loser's votes" with scenarios, test_tabs {
+  play(() => {
+    (sue, ann) = (secretary_with_years([2, 1]), joined("ann"))
+    for title in ["A", "B", "C"] { _ = proposed(ann, title, [2028]) }
+    _ = proposed(ann, "D", [2029])
+    _ = proposed(ann, "E", [2028, 2029])
+    tab = sue.open_tab("/years/2028/announce")
+    expect tab.texts(css(".alert a")) == ["C"] and tab.count(css(".postmark")) == 0
+
+    // This reorders the year's subjects, which isn't a reason to stop the secretary.
+    vote(ann, "B")
+    wait(3s)
+    tab.click("Announce 2028")
+    tab.click("Announce it")
+    expect tab.is_visible("Announced on Mar 1, 2027 by sue") and tab.count(css(".postmark")) == 2
+    expect tab.texts(css(".passed-over li")) == [
+      "C, with 0 votes, was crowded out by “B” and “A”.",
+      "E, with 0 votes, was crowded out by “B”, “A” and “D”.",
+    ]
   })
 }

@@ -24,6 +24,7 @@ test "an earlier proposal only has to draw level, and a later one is told of the
   play(() => {
     (_, ann, _) = example_committee()
     tab = ann.open_tab("/subjects/1")
+    expect tab.is_visible("History · Proposal 1, by bo on Mar 1, 2027")
     expect tab.texts(css(".advice li"))[0] == "1 more vote would put it ahead of Night Mail."
     tab.click("Vote for Chess")
     expect tab.is_visible("It has a place in 2028")

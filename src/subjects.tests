@@ -112,6 +112,7 @@ test "a tick for a year that has gone is kept, but can't be added" with scenario
     tab.type("Why it deserves a stamp", "They're busy.")
     tab.click("Save")
     expect tab.is_visible("They're busy.")
+    expect tab.is_visible("It's ticked for 2029, which is no longer being planned.")
     sue.send(Server.years.open(2029, 1))
     expect card_of(ann, "Bees").open_years == [2029, 2030]
   })

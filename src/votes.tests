@@ -42,6 +42,19 @@ test "a vote counts once, though its reply is lost or it's sent again" with scen
   })
 }
 
+test "a vote shows at once, and goes back if it can't be sent" with scenarios, test_tabs {
+  play(() => {
+    sue = secretary_with_years([1])
+    _ = proposed(sue, "Bees", [2028])
+    tab = sue.open_tab("/")
+    tab.set_network(:offline)
+    tab.click("Vote for Bees")
+    expect tab.texts(css(".vote")) == ["1"]
+    wait(1m)
+    expect tab.texts(css(".vote")) == ["0"] and card_of(sue, "Bees").votes == 0
+  })
+}
+
 test "members who vote at the same moment are all counted" with scenarios {
   play(() => {
     sue = secretary_with_years([1])

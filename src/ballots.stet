@@ -1,4 +1,5 @@
-// The only code that can reach the table of votes. It gives out totals, and a user's own votes.
+// The table of votes is private, and other modules reach it only through these. They give out
+// totals, and a user's own votes.
 part of state
 
 pub fn State.votes_for(self, number: Int) -> Size { @votes.count_under(number) }

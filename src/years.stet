@@ -1,7 +1,7 @@
 // The years that are being planned, and how many issues each has. The secretary looks after them.
 import calls { Edit, Seen }
 import time
-import server/backend { Now, Staff, Tx, User }
+import server/backend { Staff, Tx, User }
 import ./access
 import ./planning
 import ./rows { Year }

@@ -7,6 +7,7 @@ The brief leaves these open. Each says what the app does today.
 - **How many votes does a member have?** One for each subject, for as many subjects as they like. Proposing a subject doesn't count as voting for it.
 - **Is the ballot secret?** Members see totals, and their own votes. Totals change as people vote, so someone who watches closely may guess who did.
 - **Can years be announced out of order?** No. Only the earliest open year can be announced.
+- **Does more support earn an earlier year?** No. It only decides who gets in, and each ticked year counts as equally good. So a favorite may be moved to a later year, where it can still be overtaken, while a less popular subject is announced.
 - **Does a subject need any votes to get in?** No. The brief leaves a subject out only for lack of room.
 - **Do the votes of someone who has left still count?** Yes. Disabling an account keeps its votes and its subjects.
 
@@ -46,4 +47,7 @@ A year is *open* until the secretary announces it. One subject is *better suppor
 - Only open years can be ticked. A subject whose years have all closed drops out of the ranking until another is ticked, and keeps its votes.
 - Two subjects that are under consideration can't have the same title, so that their votes aren't split.
 - Once another member has voted for a subject, only the secretary can change its title. A vote is refused if the title has changed since the voter saw it.
+- A subject keeps its votes when its years, theme or story are edited.
+- A remark can be deleted but not edited. A discussion stays open after its subject is announced or withdrawn.
+- The album keeps who was crowded out of each year, and by whom, as it stood at the announcement.
 - Voting on a subject ends when it's announced or withdrawn. One that's reinstated has its votes and its place in the order again.

@@ -20,7 +20,8 @@ Of the planner, for any years, subjects and votes, whenever it returns a plan:
 - It ranks every subject that it's given by votes, with ties going to the earlier proposal.
 - Each subject that gets in has one of its ticked years, and no year has more subjects than issues.
 - For each subject that's left out, it names better-supported ones that got in, and no arrangement at all has room for them and for it.
-- It's given just the open years, every subject that's under consideration with each of its open ticks, and no subject that's announced or withdrawn.
+
+Of the code that gathers its input: it finds just the open years, every subject that's under consideration with each of its open ticks, and no subject that's announced or withdrawn.
 
 Of every change to the saved data, including by code that's added later:
 - An announced year never changes, and nor do its subjects or their votes. It never gains a subject afterwards.
@@ -35,7 +36,7 @@ What's announced is what the plan had for that year, and years are announced one
 
 ## What's only tested
 - That the planner always finishes, fills earlier years first, and blames no subject that isn't really in the way. It's compared with a model that tries every arrangement.
-- Counting the votes for the planner, and showing its answer. Random histories are played against the server, and page tests read back the screens.
+- Counting the votes, passing each subject to the planner just once, and showing its answer. Random histories are played against the server, and page tests read back the screens.
 - That the advice to a loser is right, and that the secretary announces only what they saw.
 - That no reply says who cast a vote. Whoever runs the server can still read that from its data.
 - Who may rename or reinstate a subject, and what happens with stale screens, races, lost replies and restarts.

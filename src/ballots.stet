@@ -2,7 +2,14 @@
 // totals, and a user's own votes.
 part of state
 
-pub fn State.votes_for(self, number: Int) -> Size { @votes.count_under(number) }
+// How many members have a saved vote for the subject.
+pub spec fn State.support(self, number: Int) -> Int { @votes.count_in(:under(number)) }
+
+pub fn State.votes_for(self, number: Int) -> Size {
+  claim result == @support(number)
+
+  @votes.count_under(number)
+}
 
 // Only the server can make a User, so a query can't ask this about someone else.
 pub fn State.has_vote_from(self, user: User, number: Int) -> Bool { @votes.has((number, user.id)) }

@@ -23,7 +23,7 @@ spec fn is_ahead(a: Contender, b: Contender) -> Bool {
 }
 
 // Each subject that has a place is in a year that's ticked for it, and no year is overfull.
-spec fn is_arrangement(issues: Issues, ranked: [Contender], places: [Int?]) -> Bool {
+pub spec fn is_arrangement(issues: Issues, ranked: [Contender], places: [Int?]) -> Bool {
   places.size == ranked.size
     and every rank, place in places {
       if place is some(year) { ranked[rank].years.has(year) }
@@ -32,7 +32,12 @@ spec fn is_arrangement(issues: Issues, ranked: [Contender], places: [Int?]) -> B
 }
 
 // No arrangement at all has a place for the loser and for each of its rivals.
-spec fn is_crowded_out(issues: Issues, ranked: [Contender], loser: Int, rivals: [Size]) -> Bool {
+pub spec fn is_crowded_out(
+  issues: Issues,
+  ranked: [Contender],
+  loser: Int,
+  rivals: [Size],
+) -> Bool {
   every other: List<Int?> {
     if is_arrangement(issues, ranked, other) and every rival in rivals { has_place(other, rival) } {
       not has_place(other, loser)
@@ -40,8 +45,8 @@ spec fn is_crowded_out(issues: Issues, ranked: [Contender], loser: Int, rivals: 
   }
 }
 
-spec fn load(places: [Int?], year: Int) -> Int { places.count(it => it == year) }
-spec fn has_place(places: [Int?], rank: Int) -> Bool { places.get(rank) is some(some(_)) }
+pub spec fn load(places: [Int?], year: Int) -> Int { places.count(it => it == year) }
+pub spec fn has_place(places: [Int?], rank: Int) -> Bool { places.get(rank) is some(some(_)) }
 
 pub fn draw_up(issues: Issues, contenders: [Contender]) -> Plan {
   claim is_permutation(result.ranked, contenders) and result.turns.size == contenders.size

@@ -1,11 +1,112 @@
 // Feeds the saved years, subjects and votes to the planner. The plan isn't saved, so it can't be
 // out of date.
+part proofs/planning
+
 import ./planner { Contender, Issues, Plan }
 import ./state { State }
 
+// ## The brief's rule
+// These read the saved rows alone, and share no code with the planner or with what feeds it.
+
+// The subject is under consideration, and this is an open year that's ticked for it.
+pub spec fn may_go_in(db: State, number: Int, year: Int) -> Bool {
+  db.subjects.row(number) is some(subject)
+    and subject.status is :proposed
+    and subject.details.years.any(tick => tick == year)
+    and room_in(db, year) > 0
+}
+
+pub spec fn room_in(db: State, year: Int) -> Int {
+  if db.years.row(year) is some(saved) and saved.announcement is none { saved.issues } else { 0 }
+}
+
+pub spec fn is_better_supported(db: State, one: Int, other: Int) -> Bool {
+  db.support(one) > db.support(other) or (db.support(one) == db.support(other) and one < other)
+}
+
+// A year for each of some subjects, by their numbers, with no year overfull.
+pub spec fn is_allowed(db: State, years: Map<Int, Int>) -> Bool {
+  (every number, year in years { may_go_in(db, number, year) })
+    and every year: Int { years.values().count(it => it == year) <= room_in(db, year) }
+}
+
+// However the rivals are arranged, there's no room left for the loser.
+pub spec fn leave_no_room(db: State, rivals: [Int], loser: Int) -> Bool {
+  every years: Map<Int, Int> {
+    if is_allowed(db, years) and every rival in rivals { years.has(rival) } { not years.has(loser) }
+  }
+}
+
+// These are the subjects that compete, once each, with their saved votes and their open ticks.
+pub spec fn are_the_contenders(db: State, listed: [Contender]) -> Bool {
+  listed.all_distinct(it => it.number)
+    and (every contender in listed { is_as_saved(db, contender) })
+    and every number: Int { is_listed_if_it_competes(db, listed, number) }
+}
+
+pub spec fn is_listed_if_it_competes(db: State, listed: [Contender], number: Int) -> Bool {
+  every year: Int {
+    if may_go_in(db, number, year) {
+      any contender in listed { contender.number == number }
+    }
+  }
+}
+
+pub spec fn is_as_saved(db: State, contender: Contender) -> Bool {
+  contender.votes == db.support(contender.number)
+    and not contender.years.is_empty()
+    and every year: Int {
+      contender.years.has(year) == may_go_in(db, contender.number, year)
+    }
+}
+
+pub spec fn rivals_of(plan: Plan, rank: Int) -> [Int] {
+  require 0 <= rank < plan.turns.size
+  require every rival in plan.turns[rank].rivals { rival < plan.ranked.size }
+
+  plan.turns[rank].rivals.map(rival => Int(plan.ranked[rival].number))
+}
+
+// ## The plan
+
 pub fn current_plan(db: State) -> Plan {
+  claim are_the_contenders(db, result.ranked)
+  claim result.places.size == result.ranked.size and result.turns.size == result.ranked.size
+  claim every i, one in result.ranked {
+    every j, other in result.ranked {
+      if i < j { is_better_supported(db, one.number, other.number) }
+    }
+  }
+
+  // Each subject that gets in has an open year that's ticked for it, and no year is overfull.
+  claim every rank, place in result.places {
+    if place is some(year) { may_go_in(db, result.ranked[rank].number, year) }
+  }
+
+  claim every year: Int { result.places.count(it => it == year) <= room_in(db, year) }
+
+  // A subject is only left out if better-supported ones that did get in leave no room for it.
+  claim every rank, turn in result.turns {
+    every rival in turn.rivals { rival < rank and result.places[rival] is not none }
+  }
+
+  claim every rank, place in result.places {
+    if place is none {
+      leave_no_room(db, rivals_of(result, rank), result.ranked[rank].number)
+    }
+  }
+
   issues = open_issues(db)
-  planner.draw_up(issues, contenders(db, issues))
+  plan = planner.draw_up(issues, contenders(db, issues))
+  prove every rank, place in plan.places {
+    if place is none {
+      leave_no_room(db, rivals_of(plan, rank), plan.ranked[rank].number)
+    }
+  } by {
+    no_room_by_number(db, issues, plan, rank)
+  }
+
+  plan
 }
 
 pub fn open_issues(db: State) -> Issues {
@@ -18,6 +119,8 @@ pub fn open_issues(db: State) -> Issues {
     saved.announcement is not none or result.has(year)
   }
 
+  claim are_the_open_years(db, result)
+
   var issues = Issues()
   for (year, saved) in db.years.all().to_list() {
     if saved.announcement is none { issues[year] = saved.issues }
@@ -28,27 +131,21 @@ pub fn open_issues(db: State) -> Issues {
 
 // The subjects that are under consideration, and have a tick for an open year.
 fn contenders(db: State, issues: Issues) -> List<Contender> {
-  // No subject competes once it's announced or withdrawn, or for a year that isn't ticked.
-  claim every contender in result {
-    db.subjects.row(contender.number) is some(saved)
-      and saved.status is :proposed
-      and every year in contender.years { saved.details.years.any(tick => tick == year) }
-  }
-
-  // Every other subject competes, for each of its open years.
-  claim every (number, saved) in db.subjects.entries() {
-    every year in saved.details.years {
-      if saved.status is :proposed and issues.has(year) {
-        any contender in result { contender.number == number and contender.years.has(year) }
-      }
-    }
-  }
+  proved require are_the_open_years(db, issues)
+  claim are_the_contenders(db, result)
 
   var found = List<Contender>()
-  for (number, subject) in db.subjects.all().to_list() {
+  for done, (number, subject) in db.subjects.all().to_list() {
+    invariant every listed in found { is_as_saved(db, listed) }
+    invariant every (earlier, _) in db.subjects.entries()[..done] {
+      is_listed_if_it_competes(db, found, earlier)
+    }
+
     years = subject.details.years.map(year => Int(year)).filter(year => issues.has(year))
     if subject.status is not :proposed or years.is_empty() { continue }
-    found.push(Contender { number, votes: db.votes_for(number), years })
+    contender = Contender { number, votes: db.votes_for(number), years }
+    prove is_as_saved(db, contender)
+    found.push(contender)
   }
 
   found

@@ -1,9 +1,11 @@
 // What members are shown of each subject, with its standing in the plan.
+part proofs/cards
+
 import server/backend { User }
 import ./access
 import ./account
 import ./planner { Plan }
-import ./planning
+import ./planning { follows_the_brief, is_better_supported, leave_no_room, may_go_in, room_in }
 import ./rows { Subject, Theme }
 import ./state { State }
 
@@ -30,23 +32,115 @@ pub data Card {
   standing: Standing,
 }
 
+// The card has its subject's saved votes, and a standing that the brief allows.
+spec fn is_true_card(db: State, shown: Card) -> Bool {
+  db.subjects.row(shown.number) is some(saved)
+    and shown.title == saved.details.title
+    and shown.votes == db.support(shown.number)
+    and match shown.standing {
+      :planned(year) => may_go_in(db, shown.number, year)
+      :left_out(rivals) => saved.status is :proposed
+        and leave_no_room(db, rivals, shown.number)
+        and every rival in rivals { is_better_supported(db, rival, shown.number) }
+      :no_open_year => saved.status is :proposed
+        and every year: Int { not may_go_in(db, shown.number, year) }
+      :withdrawn => saved.status is :withdrawn
+      :announced(year) => saved.status == :announced(year)
+    }
+}
+
+spec fn has_one_card_each(db: State, cards: [Card]) -> Bool {
+  cards.all_distinct(it => it.number) and every (number, _) in db.subjects.entries() {
+    any shown in cards { shown.number == number }
+  }
+}
+
+spec fn rivals_have_places(cards: [Card]) -> Bool {
+  every loser in cards {
+    if loser.standing is :left_out(rivals) {
+      every rival in rivals {
+        any shown in cards { shown.number == rival and shown.standing is :planned(_) }
+      }
+    }
+  }
+}
+
 // Gives the subjects that are competing in order of support, and then the rest.
 export query all(user: User, db: State) -> List<Card> {
+  claim succeeds and has_one_card_each(db, result)
+  claim succeeds and every shown in result { is_true_card(db, shown) }
+  claim succeeds and every year: Int {
+    result.count(it => it.standing == :planned(year)) <= room_in(db, year)
+  }
+
+  claim succeeds and rivals_have_places(result)
+
   plan = planning.current_plan(db)
-  var cards = List<Card>()
-  for rank, contender in plan.ranked {
-    subject = db.subjects.get(contender.number) else panic("the plan was made from these rows")
-    cards.push(Card {
-      ..card(db, user, contender.number, subject),
-      rank: rank + 1,
-      open_years: contender.years,
-      standing: standing_in(plan, rank),
-    })
+  (competing, others) = (competing_cards(db, user, plan), other_cards(db, user, plan))
+  prove every year: Int { others.count(it => it.standing == :planned(year)) == 0 }
+  prove every year: Int {
+    competing.count(it => it.standing == :planned(year)) == plan.places.count(it => it == year)
+  } by {
+    same_load(competing, plan.places, year)
+  }
+
+  prove has_one_card_each(db, competing + others)
+  prove rivals_have_places(competing + others)
+  competing + others
+}
+
+fn competing_cards(db: State, user: User, plan: Plan) -> List<Card> {
+  proved require follows_the_brief(db, plan)
+  claim result.size == plan.ranked.size
+  claim every rank, shown in result { is_card_for(plan, rank, shown) and is_true_card(db, shown) }
+
+  List.filled_by(plan.ranked.size, rank => competing_card(db, user, plan, rank))
+}
+
+fn competing_card(db: State, user: User, plan: Plan, rank: Size) -> Card {
+  proved require follows_the_brief(db, plan) and rank < plan.ranked.size
+  claim is_card_for(plan, rank, result) and is_true_card(db, result)
+
+  contender = plan.ranked[rank]
+  prove contender.years.has(contender.years[0])
+    and may_go_in(db, contender.number, contender.years[0])
+  subject = db.subjects.get(contender.number) else panic("the plan was made from these rows")
+  standing = standing_in(plan, rank)
+  prove if standing is :left_out(rivals) {
+    rivals == planning.rivals_of(plan, rank) and leave_no_room(db, rivals, contender.number)
+  }
+
+  Card {
+    ..card(db, user, contender.number, subject),
+    rank: rank + 1,
+    open_years: contender.years,
+    standing,
+  }
+}
+
+fn other_cards(db: State, user: User, plan: Plan) -> List<Card> {
+  proved require planning.are_the_contenders(db, plan.ranked)
+  claim result.all_distinct(it => it.number)
+  claim every shown in result {
+    is_true_card(db, shown)
+      and shown.standing is not (:planned(_) | :left_out(_))
+      and every contender in plan.ranked { contender.number != shown.number }
+  }
+
+  claim every (number, _) in db.subjects.entries() {
+    (any contender in plan.ranked { contender.number == number })
+      or any shown in result { shown.number == number }
   }
 
   competing = Set.of(plan.ranked.map(it => Int(it.number)))
-  for row in db.subjects.all() {
-    if not competing.has(row.key()) { cards.push(card(db, user, row.key(), row.value())) }
+  var cards = List<Card>()
+  for done, (number, subject) in db.subjects.all().to_list() {
+    invariant cards.all_distinct(it => it.number)
+    invariant every shown in cards {
+      every (later, _) in db.subjects.entries()[done..] { shown.number < later }
+    }
+
+    if not competing.has(number) { cards.push(card(db, user, number, subject)) }
   }
 
   cards

@@ -67,34 +67,50 @@ pub spec fn rivals_of(plan: Plan, rank: Int) -> [Int] {
   plan.turns[rank].rivals.map(rival => Int(plan.ranked[rival].number))
 }
 
-// ## The plan
+pub spec fn follows_the_brief(db: State, plan: Plan) -> Bool {
+  are_the_contenders(db, plan.ranked)
+    and plan.places.size == plan.ranked.size
+    and plan.turns.size == plan.ranked.size
+    and is_in_order_of_support(db, plan.ranked)
+    and places_are_allowed(db, plan)
+    and losers_are_crowded_out(db, plan)
+}
 
-pub fn current_plan(db: State) -> Plan {
-  claim are_the_contenders(db, result.ranked)
-  claim result.places.size == result.ranked.size and result.turns.size == result.ranked.size
-  claim every i, one in result.ranked {
-    every j, other in result.ranked {
+spec fn is_in_order_of_support(db: State, ranked: [Contender]) -> Bool {
+  every i, one in ranked {
+    every j, other in ranked {
       if i < j { is_better_supported(db, one.number, other.number) }
     }
   }
+}
 
-  // Each subject that gets in has an open year that's ticked for it, and no year is overfull.
-  claim every rank, place in result.places {
-    if place is some(year) { may_go_in(db, result.ranked[rank].number, year) }
-  }
+// Each subject that gets in has an open year that's ticked for it, and no year is overfull.
+spec fn places_are_allowed(db: State, plan: Plan) -> Bool {
+  require plan.places.size == plan.ranked.size
 
-  claim every year: Int { result.places.count(it => it == year) <= room_in(db, year) }
+  (every rank, place in plan.places {
+    if place is some(year) { may_go_in(db, plan.ranked[rank].number, year) }
+  }) and every year: Int { plan.places.count(it => it == year) <= room_in(db, year) }
+}
 
-  // A subject is only left out if better-supported ones that did get in leave no room for it.
-  claim every rank, turn in result.turns {
-    every rival in turn.rivals { rival < rank and result.places[rival] is not none }
-  }
+// A subject is only left out if better-supported ones that did get in leave no room for it.
+spec fn losers_are_crowded_out(db: State, plan: Plan) -> Bool {
+  require plan.places.size == plan.ranked.size and plan.turns.size == plan.ranked.size
 
-  claim every rank, place in result.places {
-    if place is none {
-      leave_no_room(db, rivals_of(result, rank), result.ranked[rank].number)
+  (every rank, turn in plan.turns {
+    every rival in turn.rivals { rival < rank and plan.places[rival] is not none }
+  })
+    and every rank, place in plan.places {
+      if place is none {
+        leave_no_room(db, rivals_of(plan, rank), plan.ranked[rank].number)
+      }
     }
-  }
+}
+
+// ## The plan
+
+pub fn current_plan(db: State) -> Plan {
+  claim follows_the_brief(db, result)
 
   issues = open_issues(db)
   plan = planner.draw_up(issues, contenders(db, issues))

@@ -13,13 +13,30 @@ fn years_by_secretary(before: State, after: State, tx: saved_state.Tx) -> Bool {
   after.years.all_changes(before.years, (_, _, _) => is_by_secretary(tx))
 }
 
-// Ties go to the lower number, so nobody may slip a subject in ahead of the others.
+// Ties go to the lower number, so nobody may slip a subject in ahead of the others. A new one takes
+// the next number, and leaves no gap for a later one to fill.
 fn origins_stay(before: State, after: State, tx: saved_state.Tx) -> Bool {
   after.subjects.all_changes(before.subjects, (number, was, now) => match (was, now) {
     (_, none) => false
-    (none, some(added)) => added.proposer_id == tx.user_id and number > before.subjects.size()
-    (some(earlier), some(later)) => later.proposer_id == earlier.proposer_id
+    (none, some(added)) => added.proposer_id == tx.user_id
+      and added.proposed_at == tx.now
+      and before.subjects.size() < number <= after.subjects.size()
+    (some(earlier), some(later)) =>
+      later.proposer_id == earlier.proposer_id and later.proposed_at == earlier.proposed_at
   })
+}
+
+// This is what the numbering is for.
+spec fn new_subjects_come_last(before: State, after: State) -> Bool {
+  every added: Int {
+    every earlier: Int {
+      if before.subjects.row(added) is none
+          and after.subjects.row(added) is not none
+          and before.subjects.row(earlier) is not none {
+        earlier < added
+      }
+    }
+  }
 }
 
 fn subjects_by_owners(before: State, after: State, tx: saved_state.Tx) -> Bool {
@@ -90,3 +107,20 @@ fn announces_the_plan(before: State, after: State) -> Bool {
     })
   })
 }
+
+// ## How the rows agree
+// A start tests these on all the rows, so they also cover what an earlier release saved.
+
+fn numbers_have_no_gaps(before: State, after: State) -> Bool {
+  after.subjects.all_changes(before.subjects, (number, was, now) => {
+    now is not none and (was is not none or 1 <= number <= after.subjects.size())
+  })
+}
+
+spec fn State.is_valid(self) -> Bool {
+  every number: Int {
+    if @subjects.row(number) is not none { 1 <= number <= @subjects.size() }
+  }
+}
+
+pub proof fn new_state_is_valid() { claim State {}.is_valid() }

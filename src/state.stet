@@ -67,6 +67,9 @@ pub State is saved_state.Stored {
       origins_stay(before, after, tx),
     )
     proved require kept_origins
+    if not tx.skips_proof {
+      proved require if before.is_valid() { new_subjects_come_last(before, after) }
+    }
 
     kept_subjects = tx.keeps_rule(
       "only its proposer or the secretary can change a subject",
@@ -110,5 +113,14 @@ pub State is saved_state.Stored {
       "a remark is its author's, but the secretary can delete it",
       remarks_are_own(before, after, tx),
     )
+  }
+
+  fn invariants(before: State, after: State, edit checks: saved_state.Checks) {
+    kept_numbers = checks.keeps_rule(
+      "subjects are numbered from 1, with no gaps",
+      numbers_have_no_gaps(before, after),
+    )
+    proved require kept_numbers
+    proved require if before.is_valid() and checks.have_passed() { after.is_valid() }
   }
 }

@@ -46,6 +46,24 @@ test "a subject keeps its proposer and its place in line" {
   expect broken_by("bo", db => db.subjects.put(0, subject_by("bo"))) == rule
   expect broken_by("sue", db => db.subjects.put(1, subject_by("sue"))) == rule
   expect broken_by("ann", db => db.subjects.remove(1)) == rule
+
+  redated = Subject { ..subject_by("ann"), proposed_at: Moment.epoch() - 1h }
+  expect broken_by("ann", db => db.subjects.put(each(1, 2), redated)) == rule
+}
+
+test "a new subject can't leave a gap, in which a later one would win ties against it" {
+  expect broken_by("bo", db => db.subjects.put(each(3, 100), subject_by("bo")))
+    == "a subject keeps its proposer and its place in line"
+  expect broken_by("bo", db => for number in [2, 3] { db.subjects.put(number, subject_by("bo")) })
+    is none
+}
+
+// A start compares the rows with an empty State.
+test "saved rows whose numbers have a gap are found at a start" {
+  var saved = State {}
+  numbers: List<Int> = each([1, 2], [0, 1], [1, 3], [2])
+  for number in numbers { saved.subjects.put(number, subject_by("ann")) }
+  expect numbers_have_no_gaps(State {}, saved) == (numbers == [1, 2])
 }
 
 test "only a member can cast or take back their vote" {

@@ -30,7 +30,17 @@ export mutation announce(_: Staff, edit db: State, edit tx: Tx, seen: Seen<Lineu
   }
 
   db.years.put(year, Year { ..saved, announcement })
-  for heading in chosen.subjects {
+  for done, heading in chosen.subjects {
+    invariant every number: Int {
+      if chosen.subjects[..done].any(it => it.number == number) {
+        db.subjects.row(number) is some(now)
+          and now.status == :announced(year)
+          and identical((old db).subjects.row(number), some(Subject { ..now, status: :proposed }))
+      } else {
+        identical(db.subjects.row(number), (old db).subjects.row(number))
+      }
+    }
+
     subject = db.subjects.get(heading.number) else panic("the plan was made from these rows")
     if subject.status is not :proposed { panic("only a proposed subject is in the plan") }
     db.subjects.put(heading.number, Subject { ..subject, status: :announced(year) })

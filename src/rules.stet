@@ -59,10 +59,10 @@ fn votes_are_own(before: State, after: State, tx: saved_state.Tx) -> Bool {
 }
 
 fn voting_is_open(before: State, after: State) -> Bool {
-  after.votes.all_changes(
-    before.votes,
-    (key, _, _) => before.subjects.get(key.0)?.status == :proposed,
-  )
+  after.votes.all_changes(before.votes, (key, _, _) => {
+    before.subjects.get(key.0)?.status == :proposed
+      and after.subjects.get(key.0)?.status == :proposed
+  })
 }
 
 // ## Announcements
@@ -86,6 +86,25 @@ fn joins_only_at_announcement(before: State, after: State) -> Bool {
   )
 }
 
+// The rules above look at how a row was, so they don't cover the change that announces it.
+fn announces_as_it_stood(before: State, after: State) -> Bool {
+  after.years.all_changes(before.years, (_, was, now) => {
+    now?.announcement is none or was?.issues == now?.issues
+  })
+    and after.subjects.all_changes(before.subjects, (_, was, now) => match now {
+      some(chosen) if chosen.status is :announced(_) => was
+        == Subject { ..chosen, status: :proposed }
+      else => true
+    })
+}
+
+fn announcements_are_signed(before: State, after: State, tx: saved_state.Tx) -> Bool {
+  after.years.all_changes(before.years, (_, _, now) => {
+    record = now?.announcement else return true
+    record.by_id == tx.user_id and record.at == tx.now
+  })
+}
+
 fn years_go_in_order(before: State, after: State) -> Bool {
   after.years.all_changes(before.years, (year, _, _) => {
     if after.is_announced(year) {
@@ -106,6 +125,37 @@ fn announces_the_plan(before: State, after: State) -> Bool {
       was_planned == (subject.status == :announced(year))
     })
   })
+}
+
+fn records_who_lost(before: State, after: State) -> Bool {
+  after.years.all_changes(before.years, (year, _, now) => {
+    record = now?.announcement else return true
+    before.lists_the_losers(planning.current_plan(before), year, record.passed_over)
+  })
+}
+
+// These are all the subjects that were ticked for the year and left out, best supported first, each
+// with its votes and its rivals.
+pub fn State.lists_the_losers(self, plan: Plan, year: Int, listed: [PassedOver]) -> Bool {
+  var count = 0
+  for rank, contender in plan.ranked {
+    if plan.places[rank] is not none or not contender.years.has(year) { continue }
+    loser = listed.get(count) else return false
+    is_right = loser.subject.number == contender.number
+      and loser.votes == @votes_for(contender.number)
+      and loser.rivals.map(it => it.number)
+        == plan.turns[rank].rivals.map(it => Int(plan.ranked[it].number))
+      and @has_title(loser.subject)
+      and loser.rivals.all(it => @has_title(it))
+    if not is_right { return false }
+    count += 1
+  }
+
+  count == listed.size
+}
+
+fn State.has_title(self, heading: Heading) -> Bool {
+  @subjects.get(heading.number)?.details.title == heading.title
 }
 
 // ## How the rows agree

@@ -7,9 +7,10 @@ import server/backend { User }
 import server/members
 import server/saved_state
 import server/store
+import ./planner { Plan }
 import ./planning
 import ./roles { Role }
-import ./rows { Remark, Subject, Year }
+import ./rows { Heading, PassedOver, Remark, Subject, Year }
 
 // A form shows the message that follows the `where`.
 pub type UserName = Text
@@ -103,8 +104,21 @@ pub State is saved_state.Stored {
     )
     proved require kept_lineups
 
+    kept_as_it_stood = tx.keeps_rule(
+      "a year and its subjects are announced just as they stood",
+      announces_as_it_stood(before, after),
+    )
+    proved require kept_as_it_stood
+
+    kept_signed = tx.keeps_rule(
+      "an announcement says who made it, and when",
+      announcements_are_signed(before, after, tx),
+    )
+    proved require kept_signed
+
     tx.guard_rule("years are announced one at a time, in order", years_go_in_order(before, after))
     tx.guard_rule("what's announced is what the plan had", announces_the_plan(before, after))
+    tx.guard_rule("an announcement records who was passed over", records_who_lost(before, after))
     tx.guard_rule(
       "only the secretary can set someone else's name",
       names_are_own(before, after, tx),

@@ -99,9 +99,12 @@ test "a remark is its author's, but the secretary can delete it" {
 
 // ## Announcements
 
+fn sues_record(passed_over: List<PassedOver> = []) -> rows.Announcement {
+  rows.Announcement { at: Moment.epoch(), by_id: "sue", passed_over }
+}
+
 fn mark_year(edit db: State, year: Int) {
-  announcement = rows.Announcement { at: Moment.epoch(), by_id: "sue", passed_over: [] }
-  db.years.put(year, Year { issues: 1, announcement })
+  db.years.put(year, Year { issues: 1, announcement: sues_record() })
 }
 
 fn mark_subject(edit db: State, number: Int, status: rows.Status) {
@@ -158,4 +161,83 @@ test "what's announced is what the plan had" {
   })
 
   expect broken == if chosen == [1] { none } else { "what's announced is what the plan had" }
+}
+
+// Sue announces 2028 with Ann's subject, and makes another edit in the same change.
+fn broken_while_announcing(before: State = sample_state(), make_edit: fn(edit State)) -> Text? {
+  broken_by("sue", before: before, db => {
+    mark_year(edit db, 2028)
+    _ = db.subjects.update(1, subject => { subject.status = :announced(2028) })
+    make_edit(edit db)
+  })
+}
+
+test "a year and its subjects are announced just as they stood" {
+  rule = "a year and its subjects are announced just as they stood"
+  expect broken_while_announcing(_ => {}) is none
+  expect broken_while_announcing(db => db.years.put(2028, Year {
+    issues: 2,
+    announcement: sues_record(),
+  })) == rule
+
+  details = each(details_of("Wasps", [2028, 2029]), details_of("Bees", [2028]), rows.Details {
+    ..details_of("Bees", [2028, 2029]),
+    story: "They sting.",
+  })
+
+  expect broken_while_announcing(db => {
+    _ = db.subjects.update(1, subject => { subject.details = details })
+  }) == rule
+
+  expect broken_while_announcing(db => db.subjects.put(2, Subject {
+    ..subject_by("sue"),
+    status: :announced(2028),
+  })) == rule
+
+  expect broken_while_announcing(db => db.votes.put((1, "sue"), ()))
+    == "voting ends when a subject is announced or withdrawn"
+}
+
+test "an announcement says who made it, and when" {
+  announcement = each(
+    rows.Announcement { ..sues_record(), by_id: "ann" },
+    rows.Announcement { ..sues_record(), at: Moment.epoch() + 1h },
+  )
+  expect broken_while_announcing(db => db.years.put(2028, Year { issues: 1, announcement }))
+    == "an announcement says who made it, and when"
+}
+
+test "an announcement records who was passed over" {
+  // Bees gets 2028 and crowds out Chess. Owls gets 2029 and crowds out Trams, which isn't ticked
+  // for 2028.
+  var before = sample_state()
+  for (number, title, year) in [
+    (1, "Bees", 2028), (2, "Chess", 2028), (3, "Owls", 2029), (4, "Trams", 2029),
+  ] {
+    before.subjects.put(number, Subject { ..subject_by("ann"), details: details_of(title, [year]) })
+  }
+
+  (bees, owls) = (Heading { number: 1, title: "Bees" }, Heading { number: 3, title: "Owls" })
+  chess = PassedOver { subject: Heading { number: 2, title: "Chess" }, votes: 0, rivals: [bees] }
+  trams = PassedOver { subject: Heading { number: 4, title: "Trams" }, votes: 0, rivals: [owls] }
+  listed: List<PassedOver> = each(
+    [chess],
+    [],
+    [trams],
+    [chess, trams],
+    [chess, chess],
+    [PassedOver { ..chess, votes: 1 }],
+    [PassedOver { ..chess, subject: Heading { number: 2, title: "Go" } }],
+    [PassedOver { ..chess, rivals: [] }],
+    [PassedOver { ..chess, rivals: [owls] }],
+    [PassedOver { ..chess, rivals: [Heading { number: 1, title: "Wasps" }] }],
+  )
+
+  broken = broken_while_announcing(before: before, db => db.years.put(2028, Year {
+    issues: 1,
+    announcement: sues_record(passed_over: listed),
+  }))
+
+  expect broken
+    == if listed == [chess] { none } else { "an announcement records who was passed over" }
 }

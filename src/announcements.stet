@@ -16,10 +16,26 @@ export query preview(_: Staff, db: State, year: Int) -> Lineup {
   lineup(db, planning.current_plan(db), year)
 }
 
+// The year is announced with these issues, and with just these subjects under these titles.
+spec fn is_announced_as_seen(db: State, seen: Lineup) -> Bool {
+  db.is_announced(seen.year)
+    and db.years.row(seen.year)?.issues == seen.issues
+    and (every heading in seen.subjects {
+      db.subjects.row(heading.number)?.details.title == heading.title
+    })
+    and every number: Int {
+      (db.subjects.row(number)?.status == :announced(seen.year))
+        == seen.subjects.any(it => it.number == number)
+    }
+}
+
 export mutation announce(_: Staff, edit db: State, edit tx: Tx, seen: Seen<Lineup>) {
+  claim if succeeds and (old db).is_valid() { is_announced_as_seen(db, seen.value) }
+
   (plan, year) = (planning.current_plan(db), seen.value.year)
   chosen = lineup(db, plan, year)
   seen.check_unchanged(chosen, message: "The plan for {year} has just changed. Look it over again.")
+  prove chosen == seen.value
   if chosen.subjects.is_empty() { fail calls.invalid("{year} has no subjects to announce.") }
 
   saved = access.open_year(db, year)
@@ -31,6 +47,7 @@ export mutation announce(_: Staff, edit db: State, edit tx: Tx, seen: Seen<Lineu
 
   db.years.put(year, Year { ..saved, announcement })
   for done, heading in chosen.subjects {
+    invariant db.subjects.size() == (old db).subjects.size()
     invariant every number: Int {
       if chosen.subjects[..done].any(it => it.number == number) {
         db.subjects.row(number) is some(now)
@@ -49,6 +66,25 @@ export mutation announce(_: Staff, edit db: State, edit tx: Tx, seen: Seen<Lineu
 
 // Fails unless this is the year that's to be announced next.
 fn lineup(db: State, plan: Plan, year: Int) -> Lineup {
+  proved require plan.places.size == plan.ranked.size
+  claim if succeeds {
+    result.year == year and db.is_open(year) and every other: Int {
+      if db.is_open(other) { year <= other }
+    }
+  }
+
+  claim if succeeds {
+    every number: Int {
+      result.subjects.any(it => it.number == number) == plan.puts_in(number, year)
+    }
+  }
+
+  claim if succeeds {
+    db.years.row(year)?.issues == result.issues and every heading in result.subjects {
+      db.subjects.row(heading.number)?.details.title == heading.title
+    }
+  }
+
   issues = access.open_year(db, year).issues
   if planning.open_issues(db).keys().min() is some(first) and first < year {
     fail calls.invalid("{first} has to be announced or removed before {year}.")
@@ -63,20 +99,28 @@ fn lineup(db: State, plan: Plan, year: Int) -> Lineup {
 }
 
 fn passed_over(db: State, plan: Plan, year: Int) -> List<PassedOver> {
-  var losers = List<PassedOver>()
-  for rank, contender in plan.ranked {
-    if plan.places[rank] is not none or not contender.years.has(year) { continue }
-    losers.push(PassedOver {
-      subject: heading_at(db, plan, rank),
-      votes: contender.votes,
-      rivals: plan.turns[rank].rivals.map(rival => heading_at(db, plan, rival)),
-    })
-  }
+  proved require planning.follows_the_brief(db, plan)
+  claim if db.lists_the_losers(plan, year, result) returns is_true { is_true }
 
-  losers
+  var losses = List<PassedOver>()
+  for rank in plan.losers_of(year) { losses.push(loss_at(db, plan, rank)) }
+  losses
+}
+
+fn loss_at(db: State, plan: Plan, rank: Size) -> PassedOver {
+  proved require planning.follows_the_brief(db, plan) and rank < plan.ranked.size
+  claim if db.is_true_loss(plan, rank, result) returns is_true { is_true }
+
+  rivals = plan.turns[rank].rivals.map(rival => heading_at(db, plan, rival))
+  prove every i, rival in plan.turns[rank].rivals { db.is_heading_at(plan, rival, rivals[i]) }
+
+  prove planning.is_as_saved(db, plan.ranked[rank])
+  PassedOver { subject: heading_at(db, plan, rank), votes: plan.ranked[rank].votes, rivals }
 }
 
 fn heading_at(db: State, plan: Plan, rank: Size) -> Heading {
+  claim db.is_heading_at(plan, rank, result)
+
   number = plan.ranked[rank].number
   Heading { number, title: db.subjects.get(number)?.details.title else panic("it's in the plan") }
 }

@@ -18,6 +18,28 @@ pub data Turn { moves: List<Move> = [], rivals: List<Size> = [] }
 // Each list is by rank. A subject's place is its year, or none if it's left out.
 pub data Plan { ranked: List<Contender>, places: List<Int?>, turns: List<Turn> }
 
+pub fn Plan.puts_in(self, number: Int, year: Int) -> Bool {
+  any rank, place in @places { place == year and @ranked[rank].number == number }
+}
+
+// The ranks of the subjects that are ticked for this year and left out, best supported first.
+pub fn Plan.losers_of(self, year: Int) -> List<Size> {
+  proved require @places.size == @ranked.size
+  claim every rank: Size {
+    result.has(rank)
+      == (rank < @places.size and @places[rank] is none and @ranked[rank].years.has(year))
+  }
+
+  claim every i in 1..result.size { result[i - 1] < result[i] }
+
+  var ranks = List<Size>()
+  for rank, place in @places {
+    if place is none and @ranked[rank].years.has(year) { ranks.push(rank) }
+  }
+
+  ranks
+}
+
 spec fn is_ahead(a: Contender, b: Contender) -> Bool {
   a.votes > b.votes or (a.votes == b.votes and a.number <= b.number)
 }

@@ -118,12 +118,17 @@ fn years_go_in_order(before: State, after: State) -> Bool {
 fn announces_the_plan(before: State, after: State) -> Bool {
   after.years.all_changes(before.years, (year, _, _) => {
     if not after.is_announced(year) { return true }
-    plan = planning.current_plan(before)
-    after.subjects.all().to_list().all(((number, subject)) => {
-      was_planned = plan.ranked.find_where(it => it.number == number) is some(rank)
-        and plan.places[rank] == year
-      was_planned == (subject.status == :announced(year))
-    })
+    after.has_announced_just(planning.current_plan(before), year)
+  })
+}
+
+fn State.has_announced_just(self, plan: Plan, year: Int) -> Bool {
+  claim result == every (number, subject) in @subjects.entries() {
+    plan.puts_in(number, year) == (subject.status == :announced(year))
+  }
+
+  @subjects.all().to_list().all(((number, subject)) => {
+    plan.puts_in(number, year) == (subject.status == :announced(year))
   })
 }
 
@@ -137,25 +142,24 @@ fn records_who_lost(before: State, after: State) -> Bool {
 // These are all the subjects that were ticked for the year and left out, best supported first, each
 // with its votes and its rivals.
 pub fn State.lists_the_losers(self, plan: Plan, year: Int, listed: [PassedOver]) -> Bool {
-  var count = 0
-  for rank, contender in plan.ranked {
-    if plan.places[rank] is not none or not contender.years.has(year) { continue }
-    loser = listed.get(count) else return false
-    is_right = loser.subject.number == contender.number
-      and loser.votes == @votes_for(contender.number)
-      and loser.rivals.map(it => it.number)
-        == plan.turns[rank].rivals.map(it => Int(plan.ranked[it].number))
-      and @has_title(loser.subject)
-      and loser.rivals.all(it => @has_title(it))
-    if not is_right { return false }
-    count += 1
-  }
+  proved require plan.places.size == plan.ranked.size
 
-  count == listed.size
+  ranks = plan.losers_of(year)
+  listed.size == ranks.size and every i, rank in ranks { @is_true_loss(plan, rank, listed[i]) }
 }
 
-fn State.has_title(self, heading: Heading) -> Bool {
-  @subjects.get(heading.number)?.details.title == heading.title
+pub fn State.is_true_loss(self, plan: Plan, rank: Size, loss: PassedOver) -> Bool {
+  rivals = (plan.turns.get(rank) else return false).rivals
+  @is_heading_at(plan, rank, loss.subject)
+    and loss.votes == @votes_for(loss.subject.number)
+    and loss.rivals.size == rivals.size
+    and every i, rival in rivals { @is_heading_at(plan, rival, loss.rivals[i]) }
+}
+
+pub fn State.is_heading_at(self, plan: Plan, rank: Size, heading: Heading) -> Bool {
+  plan.ranked.get(rank) is some(contender)
+    and contender.number == heading.number
+    and @subjects.get(heading.number)?.details.title == heading.title
 }
 
 // ## How the rows agree
@@ -167,9 +171,57 @@ fn numbers_have_no_gaps(before: State, after: State) -> Bool {
   })
 }
 
-spec fn State.is_valid(self) -> Bool {
+// There are only a few dozen years, so this reads them all.
+fn announced_years_come_first(after: State) -> Bool {
+  claim if result { after.has_announced_in_order() }
+
+  years = after.years.all().keys()
+  first_open = years.filter(year => after.is_open(year)).min() else return true
+  years.all(year => year < first_open or after.is_open(year))
+}
+
+fn announced_where_ticked(before: State, after: State) -> Bool {
+  after.subjects.all_changes(before.subjects, (_, _, now) => {
+    after.is_where_ticked(now else return true)
+  })
+}
+
+fn State.is_where_ticked(self, subject: Subject) -> Bool {
+  :announced(year) = subject.status else return true
+  @is_announced(year) and subject.details.years.any(tick => tick == year)
+}
+
+// This doesn't ask the planner, so it would catch a mistake that the planner and the rules shared.
+fn lineups_fit(before: State, after: State) -> Bool {
+  after.years.all_changes(before.years, (year, _, now) => match now {
+    some(saved) if saved.announcement is not none =>
+      1 <= after.subjects.all().values().count(it => it.status == :announced(year)) <= saved.issues
+    else => true
+  })
+}
+
+// What's true of all the rows, whenever the invariants have passed.
+pub spec fn State.is_valid(self) -> Bool {
+  @is_numbered_from_one() and @has_announced_in_order() and @has_announced_where_ticked()
+}
+
+spec fn State.is_numbered_from_one(self) -> Bool {
   every number: Int {
     if @subjects.row(number) is not none { 1 <= number <= @subjects.size() }
+  }
+}
+
+spec fn State.has_announced_in_order(self) -> Bool {
+  every open: Int {
+    every announced: Int {
+      if @is_open(open) and @is_announced(announced) { announced < open }
+    }
+  }
+}
+
+spec fn State.has_announced_where_ticked(self) -> Bool {
+  every number: Int {
+    if @subjects.row(number) is some(subject) { @is_where_ticked(subject) }
   }
 }
 

@@ -116,25 +116,54 @@ pub State is saved_state.Stored {
     )
     proved require kept_signed
 
-    tx.guard_rule("years are announced one at a time, in order", years_go_in_order(before, after))
-    tx.guard_rule("what's announced is what the plan had", announces_the_plan(before, after))
-    tx.guard_rule("an announcement records who was passed over", records_who_lost(before, after))
-    tx.guard_rule(
+    // These three are proved for any rows that have passed `invariants`.
+    (is_in_order, is_as_planned) =
+      (years_go_in_order(before, after), announces_the_plan(before, after))
+    has_record = records_who_lost(before, after)
+    tx.guard_rule("years are announced one at a time, in order", is_in_order)
+    tx.guard_rule("what's announced is what the plan had", is_as_planned)
+    tx.guard_rule("an announcement records who was passed over", has_record)
+    if not tx.skips_proof {
+      proved require if before.is_valid() { is_in_order }
+      proved require if before.is_valid() { is_as_planned }
+      proved require has_record
+    }
+
+    kept_names = tx.keeps_rule(
       "only the secretary can set someone else's name",
       names_are_own(before, after, tx),
     )
-    tx.guard_rule(
+    proved require kept_names
+
+    kept_remarks = tx.keeps_rule(
       "a remark is its author's, but the secretary can delete it",
       remarks_are_own(before, after, tx),
     )
+    proved require kept_remarks
   }
 
   fn invariants(before: State, after: State, edit checks: saved_state.Checks) {
+    checks.guard_rule(
+      "an announced year has a subject, and no more than it has issues",
+      lineups_fit(before, after),
+    )
+
     kept_numbers = checks.keeps_rule(
       "subjects are numbered from 1, with no gaps",
       numbers_have_no_gaps(before, after),
     )
     proved require kept_numbers
+
+    is_in_order = announced_years_come_first(after)
+    checks.guard_rule("no open year comes before an announced one", is_in_order)
+    is_ticked = announced_where_ticked(before, after)
+    checks.guard_rule(
+      "a subject is only announced for an announced year that's ticked for it",
+      is_ticked,
+    )
+
+    // The first line is a step toward the second.
+    proved require if checks.have_passed() { is_in_order and is_ticked }
     proved require if before.is_valid() and checks.have_passed() { after.is_valid() }
   }
 }

@@ -44,6 +44,28 @@ fn subjects_by_owners(before: State, after: State, tx: saved_state.Tx) -> Bool {
     or after.subjects.all_old_rows(before.subjects, subject => subject.proposer_id == tx.user_id)
 }
 
+fn withdrawals_stand(before: State, after: State, tx: saved_state.Tx) -> Bool {
+  is_by_secretary(tx)
+    or after.subjects.all_old_rows(before.subjects, subject => subject.status is not :withdrawn)
+}
+
+// Otherwise a proposer could gather votes for one subject, and then turn it into another.
+fn voted_titles_stay(before: State, after: State, tx: saved_state.Tx) -> Bool {
+  is_by_secretary(tx) or after.subjects.all_changes(before.subjects, (number, was, now) => {
+    was is none
+      or was?.details.title == now?.details.title
+      or before.votes_for(number) == Int(before.votes.has((number, tx.user_id)))
+  })
+}
+
+fn ticks_are_for_open_years(before: State, after: State) -> Bool {
+  after.subjects.all_changes(before.subjects, (_, was, now) => {
+    (now else return true).details.years.all(year => {
+      before.is_open(year) or (was is some(earlier) and earlier.details.years.has(year))
+    })
+  })
+}
+
 fn remarks_are_own(before: State, after: State, tx: saved_state.Tx) -> Bool {
   after.remarks.all_changes(before.remarks, (_, was, now) => match (was, now) {
     (none, some(added)) => added.author_id == tx.user_id

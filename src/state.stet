@@ -78,6 +78,22 @@ pub State is saved_state.Stored {
     )
     proved require kept_subjects
 
+    kept_withdrawals = tx.keeps_rule(
+      "only the secretary can reinstate a subject",
+      withdrawals_stand(before, after, tx),
+    )
+    proved require kept_withdrawals
+
+    kept_titles = tx.keeps_rule(
+      "only the secretary can rename a subject that others have voted for",
+      voted_titles_stay(before, after, tx),
+    )
+    proved require kept_titles
+
+    kept_ticks =
+      tx.keeps_rule("only an open year can be ticked", ticks_are_for_open_years(before, after))
+    proved require kept_ticks
+
     kept_own_votes = tx.keeps_rule(
       "only a member can cast or take back their vote",
       votes_are_own(before, after, tx),

@@ -73,6 +73,43 @@ test "only its proposer or the secretary can change a subject" {
     == "only its proposer or the secretary can change a subject"
 }
 
+test "only the secretary can reinstate a subject" {
+  var before = sample_state()
+  mark_subject(edit before, 1, :withdrawn)
+  expect broken_by("sue", before: before, db => mark_subject(edit db, 1, :proposed)) is none
+  expect broken_by("ann", before: before, db => mark_subject(edit db, 1, :proposed))
+    == "only the secretary can reinstate a subject"
+}
+
+test "only the secretary can rename a subject that others have voted for" {
+  var before = sample_state()
+  before.votes.remove((1, "bo"))
+  voters: List<Text> = each([], ["ann"], ["bo"], ["ann", "bo"])
+  for voter in voters { before.votes.put((1, voter), ()) }
+
+  renamed = Subject { ..subject_by("ann"), details: details_of("Wasps", [2028, 2029]) }
+  expect broken_by("sue", before: before, db => db.subjects.put(1, renamed)) is none
+  expect broken_by("ann", before: before, db => db.subjects.put(1, renamed))
+    == if voters.has("bo") {
+      "only the secretary can rename a subject that others have voted for"
+    } else {
+      none
+    }
+}
+
+test "only an open year can be ticked, but a tick can outlast its year" {
+  rule = "only an open year can be ticked"
+  var before = announced_state()
+  before.years.put(2030, Year { issues: 1 })
+  ticked = Subject { ..subject_by("ann"), details: details_of("Bees", [2028, 2030]) }
+  expect broken_by("ann", before: before, db => db.subjects.put(2, ticked)) is none
+  expect broken_by("ann", before: before, db => db.subjects.put(3, ticked)) == rule
+  expect broken_by("ann", before: before, db => db.subjects.put(2, Subject {
+    ..ticked,
+    details: details_of("Bees", [2031]),
+  })) == rule
+}
+
 test "a remark is its author's, but the secretary can delete it" {
   rule = "a remark is its author's, but the secretary can delete it"
   remark = Remark { author_id: "ann", at: Moment.epoch(), text: "Yes" }

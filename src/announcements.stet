@@ -32,6 +32,11 @@ spec fn is_announced_as_seen(db: State, seen: Lineup) -> Bool {
 export mutation announce(_: Staff, edit db: State, edit tx: Tx, seen: Seen<Lineup>) {
   claim if succeeds and (old db).is_valid() { is_announced_as_seen(db, seen.value) }
 
+  // It's only refused if the preview would now be refused, be different, or have no subjects.
+  claim if lineup(old db, planning.current_plan(old db), seen.value.year) returns shown {
+    succeeds == (shown == seen.value and not shown.subjects.is_empty())
+  }
+
   (plan, year) = (planning.current_plan(db), seen.value.year)
   chosen = lineup(db, plan, year)
   seen.check_unchanged(chosen, message: "The plan for {year} has just changed. Look it over again.")
@@ -67,14 +72,13 @@ export mutation announce(_: Staff, edit db: State, edit tx: Tx, seen: Seen<Lineu
 // Fails unless this is the year that's to be announced next.
 fn lineup(db: State, plan: Plan, year: Int) -> Lineup {
   proved require plan.places.size == plan.ranked.size
-  claim if succeeds {
-    result.year == year and db.is_open(year) and every other: Int {
+  claim succeeds
+    == (db.is_open(year) and every other: Int {
       if db.is_open(other) { year <= other }
-    }
-  }
+    })
 
   claim if succeeds {
-    every number: Int {
+    result.year == year and every number: Int {
       result.subjects.any(it => it.number == number) == plan.puts_in(number, year)
     }
   }

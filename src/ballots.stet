@@ -5,6 +5,10 @@ part of state
 // How many members have a saved vote for the subject.
 pub spec fn State.support(self, number: Int) -> Int { @votes.count_in(:under(number)) }
 
+pub spec fn State.has_ballot(self, number: Int, user_id: Text) -> Bool {
+  @votes.row((number, user_id)) is not none
+}
+
 pub fn State.votes_for(self, number: Int) -> Size {
   claim result == @support(number)
 

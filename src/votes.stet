@@ -14,6 +14,25 @@ export mutation set(
   title: Text,
   is_for: Bool,
 ) {
+  // Any member's vote is accepted, if the subject is under consideration and has that title.
+  claim succeeds
+    == ((old db).subjects.row(number) is some(saved)
+      and saved.status is :proposed
+      and (not is_for or title == saved.details.title))
+
+  // It's counted once, for that subject alone.
+  claim if succeeds { db.has_ballot(number, tx.user_id) == is_for }
+  claim if succeeds {
+    every other: Int {
+      db.support(other) - (old db).support(other)
+        == if other == number {
+          Int(is_for) - Int((old db).has_ballot(number, tx.user_id))
+        } else {
+          0
+        }
+    }
+  }
+
   saved_title = access.subject(db, user, number, :vote).details.title
   if is_for and title != saved_title {
     fail calls.invalid(

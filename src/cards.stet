@@ -2,6 +2,7 @@
 part proofs/cards
 
 import server/backend { User }
+import server/store
 import ./access
 import ./account
 import ./planner { Plan }
@@ -75,6 +76,14 @@ export query all(user: User, db: State) -> List<Card> {
 
   claim succeeds and rivals_have_places(result)
 
+  // It always answers, unless the store's own checks panic.
+  claim terminates
+  claim never panics except [
+    store.panic_too_many_rows,
+    store.panic_key_has_wrong_type,
+    store.panic_missing_row,
+  ]
+
   plan = planning.current_plan(db)
   (competing, others) = (competing_cards(db, user, plan), other_cards(db, user, plan))
   prove every year: Int { others.count(it => it.standing == :planned(year)) == 0 }
@@ -132,7 +141,7 @@ fn other_cards(db: State, user: User, plan: Plan) -> List<Card> {
       or any shown in result { shown.number == number }
   }
 
-  competing = Set.of(plan.ranked.map(it => Int(it.number)))
+  competing = Set.of(plan.ranked.map(it => it.number))
   var cards = List<Card>()
   for done, (number, subject) in db.subjects.all().to_list() {
     invariant cards.all_distinct(it => it.number)
@@ -149,7 +158,7 @@ fn other_cards(db: State, user: User, plan: Plan) -> List<Card> {
 fn standing_in(plan: Plan, rank: Size) -> Standing {
   match plan.places[rank] {
     some(year) => :planned(year)
-    none => :left_out(plan.turns[rank].rivals.map(rival => Int(plan.ranked[rival].number)))
+    none => :left_out(plan.turns[rank].rivals.map(rival => plan.ranked[rival].number))
   }
 }
 

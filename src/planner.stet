@@ -6,7 +6,7 @@ part proofs/planner
 pub type Issues = Map<Int, Size>
 
 // `number` is the subject's place in the order of proposals.
-pub data Contender { number: Size, votes: Size, years: List<Int> }
+pub data Contender { number: Int, votes: Size, years: List<Int> }
 
 // A subject taking a year. `from` is none for the one that's being admitted.
 pub data Move { rank: Size, from: Int?, to: Int }
@@ -71,6 +71,8 @@ pub spec fn load(places: [Int?], year: Int) -> Int { places.count(it => it == ye
 pub spec fn has_place(places: [Int?], rank: Int) -> Bool { places.get(rank) is some(some(_)) }
 
 pub fn draw_up(issues: Issues, contenders: [Contender]) -> Plan {
+  claim never panics
+  claim terminates
   claim is_permutation(result.ranked, contenders) and result.turns.size == contenders.size
   claim every i, a in result.ranked {
     every j, b in result.ranked {
@@ -134,14 +136,19 @@ data Reach { movers: Map<Int, Size> = Map(), occupants: List<Size> = [] }
 // Starts from the newcomer's years, goes on to the other years of the subjects in those, and so on.
 // It goes breadth first, so that as few subjects as possible are moved.
 fn explore(ranked: [Contender], places: [Int?], newcomer: Size) -> Reach {
-  proved require newcomer < places.size and places.size == ranked.size
+  proved require newcomer < places.size and places.size == ranked.size and places[newcomer] is none
   claim result.is_sound(ranked, places, newcomer)
+  claim leads_back(result.movers, places)
   claim result.covers(ranked[newcomer])
   claim every rank in result.occupants { result.covers(ranked[rank]) }
 
   var reach = Reach {}, explored = 0
   reach.add_years_of(newcomer, ranked, places)
   while explored < reach.occupants.size {
+    invariant reach.occupants.all_distinct(it => it) and leads_back(reach.movers, places)
+    decreases places.size - explored
+
+    proof pigeonhole_in_range(reach.occupants, it => Int(it), 0, places.size)
     reach.add_years_of(reach.occupants[explored], ranked, places)
     explored += 1
   }
@@ -151,17 +158,30 @@ fn explore(ranked: [Contender], places: [Int?], newcomer: Size) -> Reach {
 
 fn Reach.add_years_of(edit self, mover: Size, ranked: [Contender], places: [Int?]) {
   proved require mover < ranked.size and @lists_occupants(places)
+  proved require @occupants.all_distinct(it => it) and leads_back(@movers, places)
+  proved require if places.get(mover) is some(some(year)) { @movers.has(year) }
+  claim @occupants.all_distinct(it => it) and leads_back(@movers, places)
   claim @lists_occupants(places) and (old @occupants).is_prefix_of(@occupants)
   claim @covers(ranked[mover]) and @extends(old self, mover, ranked[mover])
 
   for year in ranked[mover].years {
+    invariant @occupants.all_distinct(it => it)
+    invariant leads_back(@movers, places)
+
     if @movers.has(year) { continue }
+    spec earlier = @movers
     @movers[year] = mover
-    @occupants.append(occupants_of(year, places))
+    prove @movers.keys() == earlier.keys() + [year]
+    prove every other, _ in earlier { position_in(@movers, other) == position_in(earlier, other) }
+    prove position_in(@movers, year) == earlier.size
+    found = occupants_of(year, places)
+    prove every rank in found { not @occupants.has(rank) }
+    @occupants.append(found)
   }
 }
 
 fn occupants_of(year: Int, places: [Int?]) -> List<Size> {
+  claim result.all_distinct(it => it)
   claim every rank in result { rank < places.size and places[rank] == year }
   claim every rank, place in places {
     if place == year { result.has(rank) }
@@ -179,6 +199,7 @@ fn occupants_of(year: Int, places: [Int?]) -> List<Size> {
 // in turn, until the mover is the newcomer.
 fn shift_into(with_room: Int, movers: Map<Int, Size>, edit places: List<Int?>) -> List<Move> {
   proved require every _, rank in movers { rank < places.size }
+  proved require movers.has(with_room) and leads_back(movers, places)
   claim only_movers_moved(old places, places, movers)
   claim every year: Int {
     load(places, year) == load(old places, year) + Int(year == with_room)
@@ -193,6 +214,15 @@ fn shift_into(with_room: Int, movers: Map<Int, Size>, edit places: List<Int?>) -
     invariant every year: Int {
       load(places, year) + Int(year == vacant) == load(old places, year) + Int(year == with_room)
     }
+
+    invariant movers.has(vacant)
+    invariant every year, rank in movers {
+      if position_in(movers, year) <= position_in(movers, vacant) {
+        places[rank] == (old places)[rank]
+      }
+    }
+
+    decreases position_in(movers, vacant)
 
     rank = movers.get(vacant) else panic("every mover comes from a year that was reached")
     from = replace(edit places[rank], vacant)

@@ -64,7 +64,7 @@ pub spec fn rivals_of(plan: Plan, rank: Int) -> [Int] {
   require 0 <= rank < plan.turns.size
   require every rival in plan.turns[rank].rivals { rival < plan.ranked.size }
 
-  plan.turns[rank].rivals.map(rival => Int(plan.ranked[rival].number))
+  plan.turns[rank].rivals.map(rival => plan.ranked[rival].number)
 }
 
 pub spec fn follows_the_brief(db: State, plan: Plan) -> Bool {

@@ -46,7 +46,7 @@ fn Record.admitted(self) -> List<Int> {
     }
   }
 
-  admitted.map(it => Int(it.number))
+  admitted.map(it => it.number)
 }
 
 // Sends the event, and expects it to be refused just when the rules say so.

@@ -46,6 +46,22 @@ spec fn Reach.is_sound(self, ranked: [Contender], places: [Int?], newcomer: Int)
   }
 }
 
+// How many years were reached before this one.
+spec fn position_in(movers: Map<Int, Size>, year: Int) -> Int {
+  claim 0 <= result <= movers.size and (result < movers.size) == movers.has(year)
+
+  movers.keys().find(year) else movers.size
+}
+
+// Each mover would leave a year that was reached sooner, so a chain of moves can't go round.
+spec fn leads_back(movers: Map<Int, Size>, places: [Int?]) -> Bool {
+  every year, rank in movers {
+    if places.get(rank) is some(some(from)) {
+      position_in(movers, from) < position_in(movers, year)
+    }
+  }
+}
+
 spec fn is_among(place: Int?, years: [Int]) -> Bool { place is some(year) and years.has(year) }
 
 spec fn load_of_all(places: [Int?], years: [Int]) -> Int { places.count(it => is_among(it, years)) }

@@ -41,5 +41,5 @@ proof fn no_fuller_by_rank(ranked: [Contender], years: Map<Int, Int>, year: Int)
 
   spec here = ranked.filter(it => years.get(it.number) == year)
   spec numbers = years.entry_list().filter(it => it.value == year).map(it => it.key)
-  pigeonhole(here, it => Int(it.number), numbers)
+  pigeonhole(here, it => it.number, numbers)
 }

@@ -67,6 +67,13 @@ export mutation announce(_: Staff, edit db: State, edit tx: Tx, seen: Seen<Lineu
     if subject.status is not :proposed { panic("only a proposed subject is in the plan") }
     db.subjects.put(heading.number, Subject { ..subject, status: :announced(year) })
   }
+
+  // The rows stay valid, since the plan only puts a subject in a year that's ticked for it.
+  prove every number: Int {
+    if plan.puts_in(number, year) { planning.may_go_in(old db, number, year) }
+  }
+
+  prove if (old db).is_valid() { db.has_announced_where_ticked() }
 }
 
 // Fails unless this is the year that's to be announced next.
@@ -116,9 +123,6 @@ fn loss_at(db: State, plan: Plan, rank: Size) -> PassedOver {
   claim if db.is_true_loss(plan, rank, result) returns is_true { is_true }
 
   rivals = plan.turns[rank].rivals.map(rival => heading_at(db, plan, rival))
-  prove every i, rival in plan.turns[rank].rivals { db.is_heading_at(plan, rival, rivals[i]) }
-
-  prove planning.is_as_saved(db, plan.ranked[rank])
   PassedOver { subject: heading_at(db, plan, rank), votes: plan.ranked[rank].votes, rivals }
 }
 

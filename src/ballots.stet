@@ -22,3 +22,16 @@ pub fn State.has_vote_from(self, user: User, number: Int) -> Bool { @votes.has((
 pub fn State.set_vote(edit self, tx: saved_state.Tx, number: Int, is_for: Bool) {
   if is_for { @votes.put((number, tx.user_id), ()) } else { @votes.remove((number, tx.user_id)) }
 }
+
+// The two differ in nothing but who cast each subject's votes.
+pub spec fn State.has_same_totals(self, other: State) -> Bool {
+  identical(self, State { ..other, votes: @votes })
+    and every number: Int { @support(number) == other.support(number) }
+}
+
+// And this user's own votes are the same in both.
+pub spec fn State.looks_the_same_to(self, user: User, other: State) -> Bool {
+  @has_same_totals(other) and every number: Int {
+    @has_ballot(number, user.id) == other.has_ballot(number, user.id)
+  }
+}

@@ -75,6 +75,7 @@ export query all(user: User, db: State) -> List<Card> {
   }
 
   claim succeeds and rivals_have_places(result)
+  claim succeeds and are_the_cards(db, user, planning.current_plan(db), result)
 
   // It always answers, unless the store's own checks panic.
   claim terminates
@@ -87,14 +88,7 @@ export query all(user: User, db: State) -> List<Card> {
   plan = planning.current_plan(db)
   (competing, others) = (competing_cards(db, user, plan), other_cards(db, user, plan))
   prove every year: Int { others.count(it => it.standing == :planned(year)) == 0 }
-  prove every year: Int {
-    competing.count(it => it.standing == :planned(year)) == plan.places.count(it => it == year)
-  } by {
-    same_load(competing, plan.places, year)
-  }
-
-  prove has_one_card_each(db, competing + others)
-  prove rivals_have_places(competing + others)
+  proof rivals_are_planned(db, plan, competing, others)
   competing + others
 }
 
@@ -102,6 +96,7 @@ fn competing_cards(db: State, user: User, plan: Plan) -> List<Card> {
   proved require follows_the_brief(db, plan)
   claim result.size == plan.ranked.size
   claim every rank, shown in result { is_card_for(plan, rank, shown) and is_true_card(db, shown) }
+  claim every shown in result { has_saved_details(db, user, shown) }
 
   List.filled_by(plan.ranked.size, rank => competing_card(db, user, plan, rank))
 }
@@ -109,6 +104,7 @@ fn competing_cards(db: State, user: User, plan: Plan) -> List<Card> {
 fn competing_card(db: State, user: User, plan: Plan, rank: Size) -> Card {
   proved require follows_the_brief(db, plan) and rank < plan.ranked.size
   claim is_card_for(plan, rank, result) and is_true_card(db, result)
+  claim has_saved_details(db, user, result)
 
   contender = plan.ranked[rank]
   prove contender.years.has(contender.years[0])
@@ -141,9 +137,13 @@ fn other_cards(db: State, user: User, plan: Plan) -> List<Card> {
       or any shown in result { shown.number == number }
   }
 
+  claim are_the_others(db, plan, db.subjects.entries(), result)
+  claim every shown in result { has_saved_details(db, user, shown) }
+
   competing = Set.of(plan.ranked.map(it => it.number))
   var cards = List<Card>()
   for done, (number, subject) in db.subjects.all().to_list() {
+    invariant are_the_others(db, plan, db.subjects.entries()[..done], cards)
     invariant cards.all_distinct(it => it.number)
     invariant every shown in cards {
       every (later, _) in db.subjects.entries()[done..] { shown.number < later }

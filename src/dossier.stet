@@ -1,7 +1,7 @@
 // The rest of what's shown on one subject's screen, beside its card.
 import server/backend { User }
 import ./access
-import ./planner { Plan }
+import ./planner { Issues, Plan }
 import ./planning
 import ./prospects
 import ./rows { Details }
@@ -29,26 +29,35 @@ pub data Dossier {
 
 export query of(user: User, db: State, number: Int) -> Dossier {
   subject = access.subject(db, user, number, :read)
-  var dossier = Dossier {
+  outlook = outlook_of(number, planning.current_plan(db), planning.open_issues(db))
+  Dossier {
     details: subject.details,
     proposed_at: subject.proposed_at,
-    closed_years: subject.details.years.filter_map(year => closed_year(db, year, number)),
+    closed_years: closed_years(db, number, subject.details),
     may_revise: access.subject_refusal(user, subject, :revise) is none,
     may_rename: access.may_rename(db, user, number),
     may_withdraw: access.subject_refusal(user, subject, :withdraw) is none,
     may_reinstate: access.subject_refusal(user, subject, :reinstate) is none,
+    shifts: outlook.shifts,
+    votes_needed: outlook.votes_needed,
+    years_with_room: outlook.years_with_room,
   }
+}
 
-  plan = planning.current_plan(db)
-  rank = plan.ranked.find_where(it => it.number == number) else return dossier
-  if plan.places[rank] is none {
-    dossier.votes_needed = prospects.votes_needed(plan, rank)
-    dossier.years_with_room = prospects.years_with_room(planning.open_issues(db), plan, rank)
-  } else {
-    dossier.shifts = shifts_of(plan, rank)
+// The part of a dossier that comes from the plan alone.
+data Outlook {
+  shifts: List<Shift> = [],
+  votes_needed: Int? = none,
+  years_with_room: List<Int> = [],
+}
+
+fn outlook_of(number: Int, plan: Plan, issues: Issues) -> Outlook {
+  rank = plan.ranked.find_where(it => it.number == number) else return Outlook {}
+  if plan.places[rank] is not none { return Outlook { shifts: shifts_of(plan, rank) } }
+  Outlook {
+    votes_needed: prospects.votes_needed(plan, rank),
+    years_with_room: prospects.years_with_room(issues, plan, rank),
   }
-
-  dossier
 }
 
 fn shifts_of(plan: Plan, rank: Size) -> List<Shift> {
@@ -60,6 +69,10 @@ fn shifts_of(plan: Plan, rank: Size) -> List<Shift> {
   }
 
   shifts
+}
+
+fn closed_years(db: State, number: Int, details: Details) -> List<ClosedYear> {
+  details.years.filter_map(year => closed_year(db, year, number))
 }
 
 fn closed_year(db: State, year: Int, number: Int) -> ClosedYear? {

@@ -145,7 +145,6 @@ fn explore(ranked: [Contender], places: [Int?], newcomer: Size) -> Reach {
   var reach = Reach {}, explored = 0
   reach.add_years_of(newcomer, ranked, places)
   while explored < reach.occupants.size {
-    invariant reach.occupants.all_distinct(it => it) and leads_back(reach.movers, places)
     decreases places.size - explored
 
     proof pigeonhole_in_range(reach.occupants, it => Int(it), 0, places.size)
@@ -165,18 +164,9 @@ fn Reach.add_years_of(edit self, mover: Size, ranked: [Contender], places: [Int?
   claim @covers(ranked[mover]) and @extends(old self, mover, ranked[mover])
 
   for year in ranked[mover].years {
-    invariant @occupants.all_distinct(it => it)
-    invariant leads_back(@movers, places)
-
     if @movers.has(year) { continue }
-    spec earlier = @movers
     @movers[year] = mover
-    prove @movers.keys() == earlier.keys() + [year]
-    prove every other, _ in earlier { position_in(@movers, other) == position_in(earlier, other) }
-    prove position_in(@movers, year) == earlier.size
-    found = occupants_of(year, places)
-    prove every rank in found { not @occupants.has(rank) }
-    @occupants.append(found)
+    @occupants.append(occupants_of(year, places))
   }
 }
 
@@ -215,7 +205,6 @@ fn shift_into(with_room: Int, movers: Map<Int, Size>, edit places: List<Int?>) -
       load(places, year) + Int(year == vacant) == load(old places, year) + Int(year == with_room)
     }
 
-    invariant movers.has(vacant)
     invariant every year, rank in movers {
       if position_in(movers, year) <= position_in(movers, vacant) {
         places[rank] == (old places)[rank]

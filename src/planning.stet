@@ -3,6 +3,7 @@
 part proofs/planning
 
 import ./planner { Contender, Issues, Plan }
+import ./rows { Subject }
 import ./state { State }
 
 // ## The brief's rule
@@ -111,6 +112,7 @@ spec fn losers_are_crowded_out(db: State, plan: Plan) -> Bool {
 
 pub fn current_plan(db: State) -> Plan {
   claim follows_the_brief(db, result)
+  claim identical(result, planner.draw_up(open_issues(db), contenders(db, open_issues(db))))
 
   issues = open_issues(db)
   plan = planner.draw_up(issues, contenders(db, issues))
@@ -149,6 +151,8 @@ pub fn open_issues(db: State) -> Issues {
 fn contenders(db: State, issues: Issues) -> List<Contender> {
   proved require are_the_open_years(db, issues)
   claim are_the_contenders(db, result)
+  claim result == db.subjects.entries()
+    .filter_map(((number, subject)) => as_contender(db, issues, number, subject))
 
   var found = List<Contender>()
   for done, (number, subject) in db.subjects.all().to_list() {
@@ -157,12 +161,16 @@ fn contenders(db: State, issues: Issues) -> List<Contender> {
       is_listed_if_it_competes(db, found, earlier)
     }
 
-    years = subject.details.years.map(year => Int(year)).filter(year => issues.has(year))
-    if subject.status is not :proposed or years.is_empty() { continue }
-    contender = Contender { number, votes: db.votes_for(number), years }
+    contender = as_contender(db, issues, number, subject) else continue
     prove is_as_saved(db, contender)
     found.push(contender)
   }
 
   found
+}
+
+fn as_contender(db: State, issues: Issues, number: Int, subject: Subject) -> Contender? {
+  years = subject.details.years.map(year => Int(year)).filter(year => issues.has(year))
+  if subject.status is not :proposed or years.is_empty() { return none }
+  Contender { number, votes: db.votes_for(number), years }
 }

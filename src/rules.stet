@@ -241,7 +241,7 @@ spec fn State.has_announced_in_order(self) -> Bool {
   }
 }
 
-spec fn State.has_announced_where_ticked(self) -> Bool {
+pub spec fn State.has_announced_where_ticked(self) -> Bool {
   every number: Int {
     if @subjects.row(number) is some(subject) { @is_where_ticked(subject) }
   }

@@ -2,26 +2,61 @@
 part of cards
 
 spec fn is_card_for(plan: Plan, rank: Int, shown: Card) -> Bool {
-  require 0 <= rank < plan.ranked.size
-  require plan.places.size == plan.ranked.size and plan.turns.size == plan.ranked.size
-  require every rival in plan.turns[rank].rivals { rival < plan.ranked.size }
-
-  shown.number == plan.ranked[rank].number and match shown.standing {
-    :planned(year) => plan.places[rank] == year
-    :left_out(rivals) => plan.places[rank] is none and rivals == planning.rivals_of(plan, rank)
-    else => false
-  }
+  0 <= rank < plan.ranked.size
+    and plan.places.size == plan.ranked.size
+    and plan.turns.size == plan.ranked.size
+    and (every rival in plan.turns[rank].rivals { rival < plan.ranked.size })
+    and shown.number == plan.ranked[rank].number
+    and shown.rank == rank + 1
+    and shown.open_years == plan.ranked[rank].years
+    and match shown.standing {
+      :planned(year) => plan.places[rank] == year
+      :left_out(rivals) => plan.places[rank] is none and rivals == planning.rivals_of(plan, rank)
+      else => false
+    }
 }
 
-proof fn same_load(cards: [Card], places: [Int?], year: Int) {
-  require cards.size == places.size
-  require every rank, shown in cards {
-    (shown.standing == :planned(year)) == (places[rank] == year)
-  }
+proof fn rivals_are_planned(db: State, plan: Plan, competing: [Card], others: [Card]) {
+  require follows_the_brief(db, plan) and competing.size == plan.ranked.size
+  require every rank, shown in competing { is_card_for(plan, rank, shown) }
+  require every shown in others { shown.standing is not :left_out(_) }
+  claim rivals_have_places(competing + others)
+}
 
-  claim cards.count(it => it.standing == :planned(year)) == places.count(it => it == year)
+// ## The secret ballot
+// These settle every field of every card, so that two runs can be compared.
 
-  if cards.size > 0 {
-    same_load(cards[..cards.size - 1], places[..places.size - 1], year)
-  }
+pub spec fn are_the_cards(db: State, user: User, plan: Plan, cards: [Card]) -> Bool {
+  (every shown in cards { has_saved_details(db, user, shown) })
+    and plan.ranked.size <= cards.size
+    and (every rank in 0..plan.ranked.size { is_card_for(plan, rank, cards[rank]) })
+    and are_the_others(db, plan, db.subjects.entries(), cards[plan.ranked.size..])
+}
+
+spec fn has_saved_details(db: State, user: User, shown: Card) -> Bool {
+  db.subjects.row(shown.number) is some(saved)
+    and shown.title == saved.details.title
+    and shown.theme == saved.details.theme
+    and shown.anniversary_of == saved.details.anniversary_of.map(year => Int(year))
+    and shown.proposer == (db.names.row(saved.proposer_id) else "")
+    and shown.votes == db.support(shown.number)
+    and shown.has_my_vote == db.has_ballot(shown.number, user.id)
+    and shown.may_vote == (saved.status is :proposed)
+}
+
+spec fn are_the_others(db: State, plan: Plan, subjects: [(Int, Subject)], cards: [Card]) -> Bool {
+  cards.map(it => it.number)
+      == subjects.map(it => it.0).filter(number => not plan.ranked.any(it => it.number == number))
+    and every shown in cards {
+      shown.rank is none
+        and shown.open_years.is_empty()
+        and shown.standing is not (:planned(_) | :left_out(_))
+        and is_true_card(db, shown)
+    }
+}
+
+pub proof fn same_cards(one: State, other: State, user: User, plan: Plan, a: [Card], b: [Card]) {
+  require one.looks_the_same_to(user, other)
+  require are_the_cards(one, user, plan, a) and are_the_cards(other, user, plan, b)
+  claim a == b
 }

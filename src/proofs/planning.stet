@@ -26,11 +26,6 @@ proof fn no_room_by_number(db: State, issues: Issues, plan: Plan, loser: Int) {
     } by {
       no_fuller_by_rank(plan.ranked, years, year)
     }
-
-    prove planner.is_arrangement(issues, plan.ranked, places)
-    prove every i, rival in plan.turns[loser].rivals {
-      years.has(rivals_of(plan, loser)[i]) and planner.has_place(places, rival)
-    }
   }
 }
 
@@ -42,4 +37,19 @@ proof fn no_fuller_by_rank(ranked: [Contender], years: Map<Int, Int>, year: Int)
   spec here = ranked.filter(it => years.get(it.number) == year)
   spec numbers = years.entry_list().filter(it => it.value == year).map(it => it.key)
   pigeonhole(here, it => it.number, numbers)
+}
+
+pub proof fn plan_needs_only_totals(one: State, other: State) {
+  require one.has_same_totals(other)
+  claim if current_plan(one) returns a and current_plan(other) returns b { identical(a, b) } by {
+    prove identical(open_issues(one), open_issues(other))
+    prove every (number, subject) in one.subjects.entries() {
+      identical(
+        as_contender(one, open_issues(one), number, subject),
+        as_contender(other, open_issues(one), number, subject),
+      )
+    }
+
+    prove identical(contenders(one, open_issues(one)), contenders(other, open_issues(one)))
+  }
 }

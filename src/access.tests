@@ -5,7 +5,7 @@ import server/two_worlds
 import ./account { joined, signed_in }
 import ./main { play }
 import ./people { invited }
-import ./subjects { details_of, heading_of, proposed }
+import ./subjects { Details, Theme, change_subject, details_of, heading_of, proposed }
 import ./votes { vote }
 import ./years { secretary_with_years }
 
@@ -31,7 +31,7 @@ test "each route keeps users apart" with scenarios {
 // a secret, and fails if any route then sends an outsider something different.
 test "only staff can tell what a member's email address is" with scenarios {
   set_time_limit(5m)
-  two_worlds.run(play, worlds => {
+  two_worlds.run(play_with_years, worlds => {
     (admin, (bo, _)) = (signed_in("admin"), invited("bo"))
     _ = worlds.secretly_either(
       owner: admin,
@@ -39,6 +39,15 @@ test "only staff can tell what a member's email address is" with scenarios {
       () => admin.post_call(Server.people.invite("Ann", "ann@example.com", :member)),
       () => admin.post_call(Server.people.invite("Ann", "amy@example.com", :member)),
     )
+
+    // The test can't make up these writes by itself. Bo's first two are accepted.
+    details = Details { ..details_of("ann@example.com", [2028]), story: "amy@example.com" }
+    renaming = Edit.of(details, details_of("amy@example.com", [2028]))
+    for (outsider, status) in [(copy bo, 200), (anonymous(), 401)] {
+      expect outsider.post_call(Server.subjects.propose(details)).status() == status
+      expect outsider.post_call(Server.subjects.revise(1, renaming)).status() == status
+      _ = outsider.post_call(Server.years.open(2030, 1))
+    }
   })
 }
 
@@ -89,6 +98,13 @@ fn set_up_users(name: Str) -> Customer {
   heading = heading_of(user, "{name}s")
   user.send(Server.subjects.withdraw(heading))
   admin.send(Server.subjects.reinstate(heading))
+
+  // An edit only works once, so each of these has a subject of its own.
+  for theme in Theme.all {
+    number = proposed(user, "{name} {theme.name}", [2028])
+    change_subject(user, number, it => { it = Details { ..it, theme, anniversary_of: 1928 } })
+  }
+
   Customer {
     people: [user],
     staff: [copy admin, copy clerk],  // They may see every user's data.

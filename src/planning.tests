@@ -1,126 +1,340 @@
-// Plays a random history against the real server. After each step, what members are shown has to
-// match a plain record that the test keeps for itself.
-import calls { Edit }
-import server/scenarios { TestClient }
+// Plays a random history against the real server. Each request has to be refused just when the
+// rules say so, and after it, what members are shown has to match a plain record that the test
+// keeps for itself.
+import calls { Edit, Seen }
+import server/scenarios { TestClient, kill, start }
 import ./account { joined }
 import ./announcements { announce_year }
-import ./cards { Card }
+import ./cards { Card, Standing }
 import ./main { play }
 import ./planner { can_fit }
-import ./subjects { change_subject, heading_of, proposed }
-import ./votes { vote }
-import ./years { secretary_with_years }
+import ./rows { Heading, PassedOver }
+import ./subjects { change_subject, proposed }
+import ./years { ListedYear, secretary_with_years }
+import ./votes
+import ./replay
 
-// Picks one of three years, members or subjects.
+// Picks one of three years or members. Year 0 is 2028, and member 0 is the secretary.
 type Pick = Size where it <= 2
 
 type Event =
-  | propose(first: Pick, second: Pick)
+  | propose(member: Pick, first: Pick, second: Pick)
+  | propose_again(subject: u8)
   | set_vote(member: Pick, subject: u8, is_for: Bool)
-  | tick(subject: u8, year: Pick)
-  | withdraw(subject: u8)
+  | tick(member: Pick, subject: u8, year: Pick)
+  | untick(member: Pick, subject: u8, year: Pick)
+  | rename(member: Pick, subject: u8)
+  | withdraw(member: Pick, subject: u8)
+  | reinstate(member: Pick, subject: u8)
   | resize(year: Pick, issues: Pick)
-  | announce
+  | remove(year: Pick)
+  | reopen(year: Pick, issues: Pick)
+  | announce(year: Pick)
+  | restart
 
-// Its years count from 0, which is 2028.
 data Entry {
+  title: Text,
+  proposer: Int,
   ticks: List<Int>,
   voters: [Bool; 3] = [false; 3],
   is_withdrawn: Bool = false,
   announced_for: Int? = none,
 }
 
-// A year that's been announced has no room.
-data Record { room: List<Int> = [1, 1, 1], entries: List<Entry> = [] }
+// A year that's been announced or removed has no room. The album has the latest year first.
+data Record {
+  room: List<Int> = [1, 1, 1],
+  entries: List<Entry> = [],
+  album: List<(Int, List<PassedOver>)> = [],
+  titles_used: Int = 0,
+}
+
+// ## What the rules call for
 
 fn Entry.is_proposed(self) -> Bool { not @is_withdrawn and @announced_for is none }
+fn Entry.votes(self) -> Size { @voters.count(it => it) }
 
-// The numbers of the subjects that should be in the plan.
-fn Record.admitted(self) -> List<Int> {
-  var admitted = List<Contender>()
+fn Entry.may_be_changed_by(self, member: Int) -> Bool {
+  @is_proposed() and (member == 0 or member == @proposer)
+}
+
+fn Record.is_taken(self, title: Str) -> Bool {
+  @entries.any(it => it.is_proposed() and it.title.equals_no_case_ascii(title))
+}
+
+fn Record.heading(self, number: Int) -> Heading {
+  Heading { number, title: @entries[number - 1].title }
+}
+
+// The subjects that compete, best supported first.
+fn Record.ranked(self) -> List<Contender> {
+  var ranked = List<Contender>()
   for votes in reverse 0..=3 {
     for i, entry in @entries {
-      if not entry.is_proposed() or entry.voters.count(it => it) != votes { continue }
-      admitted.push(Contender { number: i + 1, votes, years: entry.ticks })
-      if not can_fit(@room, admitted) { _ = admitted.pop() }
+      years = [0, 1, 2].filter(year => entry.ticks.has(year) and @room[year] > 0)
+      if entry.is_proposed() and entry.votes() == votes and not years.is_empty() {
+        ranked.push(Contender { number: i + 1, votes, years })
+      }
     }
   }
 
-  admitted.map(it => it.number)
+  ranked
 }
 
-// Sends the event, and expects it to be refused just when the rules say so.
+// Each subject that should be left out, with those whose going would make room for it.
+fn Record.losers(self) -> Map<Int, List<Int>> {
+  var admitted = List<Contender>(), losers = Map<Int, List<Int>>()
+  for next in @ranked() {
+    if can_fit(@room, admitted + [next]) {
+      admitted.push(next)
+    } else {
+      rivals = admitted.filter(rival => can_fit(@room, admitted.filter(it => it != rival) + [next]))
+      losers[next.number] = rivals.map(it => it.number)
+    }
+  }
+
+  losers
+}
+
+// ## Events
+
 fn Record.apply(edit self, event: Event, members: [TestClient]) {
-  sue = members[0]
   match event {
-    :propose(first, second) => {
-      title = "S{@entries.size}"
-      is_refused = proposed(sue, title, [2028 + first, 2028 + second]) fails _
-      expect is_refused == (@room[first] == 0 or @room[second] == 0)
-      if not is_refused { @entries.push(Entry { ticks: [first, second] }) }
+    :propose(member, first, second) => @propose(members, member, @new_title(), [first, second])
+    :propose_again(subject) => {
+      entry = copy @entries[@pick(subject)]
+      @propose(members, 1, entry.title.upper_ascii(), entry.ticks)
     }
     :set_vote(member, subject, is_for) => {
-      i = Int(subject) % @entries.size
-      expect (vote(members[member], "S{i}", is_for: is_for) fails _) != @entries[i].is_proposed()
-      if @entries[i].is_proposed() { @entries[i].voters[member] = is_for }
+      i = @pick(subject)
+      voting = Server.votes.set(i + 1, @entries[i].title, is_for)
+      if accepts(@entries[i].is_proposed(), () => members[member].send(voting)) {
+        @entries[i].voters[member] = is_for
+      }
     }
-    :tick(subject, year) => {
-      i = Int(subject) % @entries.size
-      is_allowed = @entries[i].is_proposed() and (@room[year] > 0 or @entries[i].ticks.has(year))
-      expect (change_subject(sue, i + 1, it => it.years.push(2028 + year)) fails _) != is_allowed
-      if is_allowed { @entries[i].ticks.push(year) }
+    :tick(member, subject, year) => {
+      @set_ticks(members, member, @pick(subject), @entries[@pick(subject)].ticks + [Int(year)])
     }
-    :withdraw(subject) => {
-      i = Int(subject) % @entries.size
-      withdrawing = Server.subjects.withdraw(heading_of(sue, "S{i}"))
-      expect (sue.send(withdrawing) fails _) != @entries[i].is_proposed()
-      if @entries[i].is_proposed() { @entries[i].is_withdrawn = true }
+    :untick(member, subject, year) => {
+      ticks = @entries[@pick(subject)].ticks.filter(it => it != year)
+      if not ticks.is_empty() { @set_ticks(members, member, @pick(subject), ticks) }
+    }
+    :rename(member, subject) => @rename(members, member, @pick(subject))
+    :withdraw(member, subject) => {
+      i = @pick(subject)
+      withdrawing = Server.subjects.withdraw(Seen.of(@heading(i + 1)))
+      if accepts(@entries[i].may_be_changed_by(member), () => members[member].send(withdrawing)) {
+        @entries[i].is_withdrawn = true
+      }
+    }
+    :reinstate(member, subject) => {
+      // Few subjects are withdrawn, so this takes one that is if it can.
+      i = @entries.find_where(it => it.is_withdrawn) else @pick(subject)
+      is_allowed = member == 0 and @entries[i].is_withdrawn and not @is_taken(@entries[i].title)
+      reinstating = Server.subjects.reinstate(Seen.of(@heading(i + 1)))
+      if accepts(is_allowed, () => members[member].send(reinstating)) {
+        @entries[i].is_withdrawn = false
+      }
     }
     :resize(year, issues) => {
       resizing = Server.years.resize(2028 + year, Edit.of(max(@room[year], 1), issues + 1))
-      expect (sue.send(resizing) fails _) == (@room[year] == 0)
-      if @room[year] > 0 { @room[year] = issues + 1 }
+      if accepts(@room[year] > 0, () => { _ = members[0].send(resizing) }) {
+        @room[year] = issues + 1
+      }
     }
-    :announce => @announce_next(sue)
+    :remove(year) => {
+      removing =
+        Server.years.remove(Seen.of(ListedYear { year: 2028 + year, issues: max(@room[year], 1) }))
+      if accepts(@room[year] > 0, () => members[0].send(removing)) { @room[year] = 0 }
+    }
+    :reopen(year, issues) => {
+      is_allowed = @room[year] == 0 and @album.all(it => it.0 < 2028 + year)
+      if accepts(is_allowed, () => members[0].send(Server.years.open(2028 + year, issues + 1))) {
+        @room[year] = issues + 1
+      }
+    }
+    :announce(year) => @announce(members[0], year)
+    :restart => {
+      kill()
+      start([])
+    }
   }
 }
 
-fn Record.announce_next(edit self, sue: TestClient) {
-  year = @room.find_where(it => it > 0) else return
+// Makes the request. One that isn't allowed has to get a proper refusal, and not a 500.
+fn accepts(is_allowed: Bool, request: fn() fails calls.CallError) -> Bool {
+  if is_allowed {
+    expect request() succeeds
+  } else {
+    expect request() fails e and e.kind is :invalid | :forbidden | :not_found
+  }
+
+  is_allowed
+}
+
+fn Record.pick(self, subject: u8) -> Size { Int(subject) % @entries.size }
+
+fn Record.new_title(edit self) -> Text {
+  @titles_used += 1
+  "Subject {@titles_used}"
+}
+
+fn Record.propose(edit self, members: [TestClient], member: Pick, title: Text, ticks: List<Int>) {
+  is_allowed = ticks.all(year => @room[year] > 0) and not @is_taken(title)
+  if accepts(is_allowed, () => {
+    _ = proposed(members[member], title, ticks.map(it => 2028 + it))
+  }) {
+    @entries.push(Entry { title, proposer: member, ticks })
+  }
+}
+
+fn Record.set_ticks(edit self, members: [TestClient], member: Pick, i: Size, ticks: List<Int>) {
+  is_allowed = @entries[i].may_be_changed_by(member)
+    and ticks.all(year => @room[year] > 0 or @entries[i].ticks.has(year))
+  years = ticks.map(it => rows.YearNumber(2028 + it))
+  if accepts(is_allowed, () => change_subject(members[member], i + 1, it => { it.years = years })) {
+    @entries[i].ticks = ticks
+  }
+}
+
+fn Record.rename(edit self, members: [TestClient], member: Pick, i: Size) {
+  title = rows.Title(@new_title())
+  others_voted = [0, 1, 2].any(other => other != member and @entries[i].voters[other])
+  is_allowed = @entries[i].may_be_changed_by(member) and (member == 0 or not others_voted)
+  if accepts(is_allowed, () => change_subject(members[member], i + 1, it => { it.title = title })) {
+    @entries[i].title = title
+  }
+}
+
+fn Record.announce(edit self, sue: TestClient, year: Pick) {
   shown = sue.send(Server.cards.all()).filter(it => it.standing == :planned(2028 + year))
-  expect (announce_year(sue, 2028 + year) fails _) == shown.is_empty()
+  is_next = @room.find_where(it => it > 0) == year
+  if not accepts(is_next and not shown.is_empty(), () => announce_year(sue, 2028 + year)) { return }
+
+  var passed_over = List<PassedOver>()
+  for number, rivals in @losers() {
+    entry = @entries[number - 1]
+    if not entry.ticks.has(year) { continue }
+    passed_over.push(PassedOver {
+      subject: @heading(number),
+      votes: entry.votes(),
+      rivals: rivals.map(rival => @heading(rival)),
+    })
+  }
+
+  @album.insert(0, (2028 + year, passed_over))
+  @room[year] = 0
+  for card in shown { @entries[card.number - 1].announced_for = 2028 + year }
+}
+
+// ## What members are shown
+
+fn Record.check(self, viewer: TestClient, member: Pick) {
+  shown = viewer.send(Server.cards.all())
+  @check_cards(shown, member)
+  open = [0, 1, 2].filter(year => @room[year] > 0)
+  expect viewer.send(Server.years.list()).map(it => (it.year, Int(it.issues)))
+    == open.map(year => (2028 + year, @room[year]))
+  expect viewer.send(Server.announcements.all()).map(it => (it.year, copy it.passed_over)) == @album
+
+  // The replay ends where the plan is.
+  var places = Map<Int, Int>()
+  for move in viewer.send(Server.replay.steps()).flat_map(step => copy step.moves) {
+    expect places.get(move.number) == move.from
+    places[move.number] = move.to
+  }
+
   for card in shown {
-    @entries[card.number - 1].announced_for = 2028 + year
-    @room[year] = 0
+    expect places.get(card.number) == if card.standing is :planned(year) { year } else { none }
   }
 }
 
-fn Record.check(self, shown: [Card]) {
-  expect shown.size == @entries.size
-  expect shown.filter(it => it.standing is :planned(_)).map(it => it.number) == @admitted()
+fn Record.check_cards(self, shown: [Card], member: Pick) {
+  (ranked, losers) = (@ranked(), @losers())
+  expect shown.map(it => it.number).sorted() == List.filled_by(@entries.size, i => Int(i) + 1)
+  expect shown.filter(it => it.rank is not none).map(it => (it.rank, it.number, copy it.open_years))
+    == List.filled_by(
+      ranked.size,
+      i => (some(Int(i) + 1), ranked[i].number, ranked[i].years.map(it => 2028 + it)),
+    )
   for year, room in @room {
     expect shown.count(it => it.standing == :planned(2028 + year)) <= room
   }
 
   for card in shown {
     entry = @entries[card.number - 1]
-    expect card.votes == entry.voters.count(it => it)
-    expect entry.announced_for == if card.standing is :announced(year) { year } else { none }
-    if card.standing is :planned(year) { expect entry.ticks.has(year - 2028) }
+    expect (card.title, card.votes, card.has_my_vote)
+      == (entry.title, entry.votes(), entry.voters[member])
+    if entry.announced_for is some(year) {
+      expect card.standing == :announced(year)
+    } else if entry.is_withdrawn {
+      expect card.standing == :withdrawn
+    } else if losers.get(card.number) is some(rivals) {
+      expect card.standing == :left_out(rivals)
+    } else if ranked.any(it => it.number == card.number) {
+      expect card.standing is :planned(year) and entry.ticks.has(year - 2028)
+    } else {
+      expect card.standing == :no_open_year
+    }
   }
 }
 
-test "any history gives the plan that the rules call for, and keeps what's announced" (
-  events: [Event; 16],
-) with scenarios {
-  set_time_limit(5m)
+// Four subjects start out competing for three issues. The members take turns to look.
+fn play_history(events: [Event]) -> Record {
+  var record = Record {}
   play(() => {
     members = [secretary_with_years([1, 1, 1]), joined("ann"), joined("bo")]
-    var record = Record {}
-    opening: List<Event> = [:propose(0, 1), :propose(0, 0), :propose(1, 2), :propose(1, 1)]
-    for event in opening + events {
+    opening: List<Event> = [
+      :propose(1, 0, 1), :propose(2, 0, 0), :propose(1, 1, 2), :propose(0, 1, 1),
+    ]
+    for turn, event in opening + events {
       record.apply(event, members)
-      record.check(members[1].send(Server.cards.all()))
+      record.check(members[turn % 3], turn % 3)
     }
   })
+
+  record
+}
+
+test "any history gives the plan that the rules call for, and keeps what's announced" (
+  events: [Event; 32],
+) with scenarios {
+  set_time_limit(5m)
+  _ = play_history(events)
+}
+
+test "a history in which every kind of step is accepted ends with the album worked out by hand"
+    with scenarios {
+  record = play_history([
+    :withdraw(2, 1), :propose_again(1), :reinstate(0, 1), :withdraw(1, 4), :reinstate(0, 1),
+    :set_vote(2, 3, true), :remove(1), :untick(1, 0, 1), :reopen(1, 0), :rename(2, 1),
+    :resize(2, 1), :announce(0), :tick(2, 1, 1), :rename(0, 0), :rename(0, 1), :restart,
+    :announce(1),
+  ])
+
+  (first, fourth) =
+    (Heading { number: 1, title: "Subject 1" }, Heading { number: 4, title: "Subject 4" })
+  expect record.entries.map(it => it.announced_for) == [some(2028), none, none, some(2029), none]
+  expect record.album == [
+    (
+      2029,
+      [
+        PassedOver {
+          subject: Heading { number: 2, title: "Subject 7" },
+          votes: 0,
+          rivals: [fourth],
+        },
+      ],
+    ),
+    (
+      2028,
+      [
+        PassedOver {
+          subject: Heading { number: 2, title: "Subject 5" },
+          votes: 0,
+          rivals: [first],
+        },
+      ],
+    ),
+  ]
 }

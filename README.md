@@ -40,7 +40,7 @@ What's announced is what the plan had for that year, and years are announced one
 - That the advice to a loser is right, and that the secretary announces only what they saw.
 - That no reply says who cast a vote. Whoever runs the server can still read that from its data.
 - Who may rename or reinstate a subject, and what happens with stale screens, races, lost replies and restarts.
-- Size. With 1,000 subjects over 30 years, the server answered each of the calls that test/large_committee.py times in under 0.2 seconds.
+- Size. With 1,000 subjects over 30 years, test/large_committee.py fails if a call that it times takes 2 seconds. The slowest is a loser's screen, which took from 0.17 to 0.27 seconds when measured, depending on what else the machine was doing.
 
 ## Reading the code
 Start with src/planner.stet, whose counting argument is in src/proofs/. src/rows.stet and src/state.stet have the saved data and its rules, and src/access.stet says who may do what. The other files in src/ export what the screens in site/src/ call. src/example.tests has the small committee that most scenes start from.

@@ -1,12 +1,14 @@
 #!/usr/bin/env python3
 # Runs the built server with far more than a committee would have: every year that can be opened,
 # 12 issues in each and 1,000 subjects. It compares the plan with an ordinary bipartite matching,
-# announces three years, and checks that they outlast a kill.
+# announces three years, and checks that they outlast a kill and that no timed call is slow.
 import datetime, http.client, json, os, random, subprocess, sys, tempfile, time, uuid
 
 PORT = int(os.environ["PORT"])
 FIRST_YEAR = datetime.datetime.now(datetime.timezone.utc).year + 1
 YEARS, ISSUES, SUBJECTS = range(FIRST_YEAR, FIRST_YEAR + 30), 12, 1000
+# The slowest call takes about 0.2 s on an idle machine, so this leaves room for a slow or busy one.
+MOST_SECONDS = 2
 LOGIN = {"email": "admin@example.com", "password": "a-long-password"}
 cookie = ""
 
@@ -33,7 +35,9 @@ def call(name, **args):
 def timed(name, **args):
     began = time.monotonic()
     result = call(name, **args)
-    print(f"{name}: {time.monotonic() - began:.3f} s, {len(json.dumps(result)):,} bytes")
+    seconds = time.monotonic() - began
+    print(f"{name}: {seconds:.3f} s, {len(json.dumps(result)):,} bytes")
+    assert seconds < MOST_SECONDS, f"{name} took {seconds:.1f} s"
     return result
 
 

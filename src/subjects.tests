@@ -1,3 +1,4 @@
+import tasks
 import test_tabs { css }
 import server/scenarios { TestClient, kill, start }
 import ./account { joined }
@@ -87,6 +88,21 @@ test "a subject is proposed once, even if it's sent again after a crash" with sc
     start([])
     expect proposed(same_call, "Bees", [2028]) == 1
     expect proposed(sue, "Owls", [2028]) == 2
+  })
+}
+
+test "members who propose at the same moment get different numbers and titles" with scenarios {
+  play(() => {
+    sue = secretary_with_years([1])
+    members = ["ann", "bo", "cy"].map(name => joined(name))
+    _ = tasks.map([0, 1, 2, 3, 4, 5], i => {
+      members[i % 3].post_call(Server.subjects.propose(details_of(["Bees", "Owls"][i % 2], [2028])))
+    })
+
+    listed = sue.send(Server.cards.all())
+    expect listed.map(it => (it.number, copy it.standing))
+      == [(1, :planned(2028)), (2, :left_out([1]))]
+    expect listed.map(it => copy it.title).sorted() == ["Bees", "Owls"]
   })
 }
 

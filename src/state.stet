@@ -178,8 +178,9 @@ pub State is saved_state.Stored {
       is_ticked,
     )
 
-    // The first line is a step toward the second.
-    proved require if checks.have_passed() { is_in_order and is_ticked }
-    proved require if before.is_valid() and checks.have_passed() { after.is_valid() }
+    // The first two terms are steps toward the third.
+    proved require if before.is_valid() and checks.have_passed() {
+      is_in_order and is_ticked and after.is_valid()
+    }
   }
 }

@@ -21,14 +21,14 @@ A year is *open* until the secretary announces it. One subject is *better suppor
 4. Every member can see which subjects crowded out each one that's left out.
 
 ### Announcements
-5. What's announced for a year is what the plan had for it, and what the secretary saw.
+5. What's announced for a year is what the plan had for it, and what the secretary saw. Announcing changes nothing else about the year or its subjects.
 6. Once a year is announced, nothing can move, remove, change or add to its subjects. No subject is announced twice.
 7. Years are announced one at a time, earliest first.
 
 ### Votes and subjects
 8. Nobody has two votes for one subject, and nobody casts or takes back someone else's vote.
 9. Nobody is shown how another member voted.
-10. A subject keeps its proposer and its place in the order of proposals.
+10. A subject keeps its proposer and its place in the order of proposals. A new one comes after all the others.
 
 ### Who may do what
 | Who | May |

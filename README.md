@@ -16,34 +16,46 @@ Sign in at http://127.0.0.1:8081, open some years under Years, and invite the se
     stet accept                      # records the saved types, after they change
 
 ## What's proved
-Of the planner, for any years, subjects and votes, whenever it returns a plan:
-- It ranks every subject that it's given by votes, with ties going to the earlier proposal.
-- Each subject that gets in has one of its ticked years, and no year has more subjects than issues.
+Of the list of subjects that the server sends to a member, for any saved years, subjects and votes:
+- It has each subject once, with its saved votes. Those that compete come in order of support, with ties going to the earlier proposal.
+- Each planned subject has an open year that's ticked for it, and no year has more subjects than issues.
 - For each subject that's left out, it names better-supported ones that got in, and no arrangement at all has room for them and for it.
-
-Of the code that gathers its input: it finds just the open years, every subject that's under consideration with each of its open ticks, and no subject that's announced or withdrawn.
+- A subject is shown as announced for a year just when that's what is saved.
+- Working it out always finishes, and can't crash in this app's own code unless memory runs out.
 
 Of every change to the saved data, including by code that's added later:
+- Years are announced one at a time, earliest first. A year gets just the subjects that the plan had for it, and the announcement alters neither its issues nor their details or votes.
+- An announcement records who made it and when, and each subject that was ticked for that year and left out, with its votes and its rivals.
 - An announced year never changes, and nor do its subjects or their votes. It never gains a subject afterwards.
-- Only the secretary or an admin changes a year. Only they or its proposer change a subject.
-- A subject is never deleted, and keeps its proposer and its number, which settles ties.
-- Nobody casts or takes back someone else's vote.
+- A subject is never deleted, and keeps its proposer and its number, which settles ties. A new one's number comes after all the others.
+- Only the secretary or an admin changes a year, reinstates a subject, or renames one that another member has voted for. Only they or its proposer change a subject, and only an open year can be ticked.
+- Nobody casts or takes back someone else's vote, or writes a remark in another's name. Only its author, the secretary or an admin deletes a remark.
 
-These proofs trust Stet's store and its sign-in. Nothing about the page is proved.
+Of voting and announcing:
+- A member's vote is refused only if the subject isn't under consideration, or has been renamed. It counts once, and for that subject alone.
+- The secretary announces just the subjects, titles and number of issues that their request says they saw. It's refused only if that isn't the earliest open year, the plan for it is now different, or it has no subjects.
+- No reply or refusal from a query that reads the votes, subjects, years or remarks depends on which of the other members cast a vote. That covers today's queries, which src/secrecy.stet lists, and not how long they take.
 
-## What's checked on every save
-What's announced is what the plan had for that year, and years are announced one at a time, in order. Nobody writes a remark in another's name, and only its author, the secretary or an admin deletes it. A change that breaks one of these saves nothing. One vote each follows from how votes are stored.
+These proofs trust Stet's store and its sign-in. Some of those about announcements and new numbers rest on the checks below. Apart from the list of subjects, a request isn't proved not to crash, which would save nothing. Nothing about the page is proved.
+
+## What's checked as it runs
+Each rule above about changes is also checked on every save, and a change that breaks one saves nothing. So are these, which are checked of all the saved rows when a new release starts, too. It won't start if one is false.
+- Subjects are numbered from 1, with no gaps.
+- No open year comes before an announced one.
+- An announced subject's year is announced, and is ticked for it.
+- An announced year has a subject, and no more than it has issues.
 
 ## What's only tested
-- That the planner always finishes, fills earlier years first, and blames no subject that isn't really in the way. It's compared with a model that tries every arrangement.
-- Counting the votes, passing each subject to the planner just once, and showing its answer. Random histories are played against the server, and page tests read back the screens.
-- That the advice to a loser is right, and that the secretary announces only what they saw.
-- That no reply says who cast a vote. Whoever runs the server can still read that from its data.
-- Who may rename or reinstate a subject, and what happens with stale screens, races, lost replies and restarts.
-- Size. With 1,000 subjects over 30 years, test/large_committee.py fails if a call that it times takes 2 seconds. The slowest is a loser's screen, which took from 0.17 to 0.27 seconds when measured, depending on what else the machine was doing.
+- That the planner fills earlier years first, and blames no subject that isn't really in the way. It's compared with a model that tries every arrangement.
+- That proposing, editing, withdrawing, reinstating and changing the years are accepted when they should be and do what was asked, and that titles stay different. Random histories of those, with votes, announcements and restarts, are played against the server. After each step the subjects, rivals, years, album and replay are compared with a plain record.
+- That the advice to a loser is right, and that the page shows what the server sends, and sends what the secretary saw. Page tests read back the screens.
+- That no write gives away who cast a vote, and that members can't learn each other's email addresses. Whoever runs the server can still read both from its data.
+- That nobody joins without an invitation, that visitors see nothing, and who may invite or disable people and give out roles.
+- What happens with stale screens, races, lost replies and restarts.
+- Size. With 1,000 subjects over 30 years, test/large_committee.py fails if a call that it times takes 2 seconds. The slowest is a loser's screen, which took from 0.16 to 0.27 seconds when measured, depending on what else the machine was doing.
 
 ## Reading the code
-Start with src/planner.stet, whose counting argument is in src/proofs/. src/rows.stet and src/state.stet have the saved data and its rules, and src/access.stet says who may do what. The other files in src/ export what the screens in site/src/ call. src/example.tests has the small committee that most scenes start from.
+Start with src/planning.stet, which states the brief's rule in terms of the saved rows, and then src/planner.stet, whose counting argument is in src/proofs/. src/rows.stet, src/state.stet and src/rules.stet have the saved data and its rules, and src/access.stet says who may do what. The other files in src/ export what the screens in site/src/ call. src/example.tests has the small committee that most scenes start from.
 
 The page uses Stet's look, data table, dialogs, toasts, avatars and icons. It leaves three parts that might have fitted:
 - The combobox's MultiSelect. Years are plain checkboxes, since there are few, and each shows which anniversary it would be.

@@ -79,6 +79,12 @@ const only_for_admins = """
   /_calls/people/set_disabled
   """
 
+// A `:shared` route isn't tried by visitors, so this says that they may only sign in.
+const only_for_members = """
+  /_calls/* except /_calls/account/join /_calls/account/sign_in /_calls/reset/*
+  /_calls/session /_calls/sign_out
+  """
+
 fn play_with_years(scene: fn()) {
   play(() => {
     _ = secretary_with_years([3, 3])
@@ -114,7 +120,11 @@ fn set_up_users(name: Str) -> Customer {
       "/_calls/subjects/reinstate",
       "/_calls/years/* except /_calls/years/list",
     ],
-    refused: [(signed_out, "/_calls/account/my_name"), (clerk, only_for_admins)],
+    refused: [
+      (signed_out, "/_calls/account/my_name"),
+      (clerk, only_for_admins),
+      (anonymous(), only_for_members),
+    ],
     leavers: [(leaver, admin.new_call(Server.people.set_disabled(leaver_id, true)))],
   }
 }

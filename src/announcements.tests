@@ -199,6 +199,23 @@ test "a vote that lands while the secretary is confirming stops them once"
   })
 }
 
+test "a stamp that's redesigned while the secretary is confirming stops them once"
+    with scenarios, test_tabs {
+  play(() => {
+    (sue, ann, _) = example_committee()
+    tab = sue.open_tab("/years/2028/announce")
+    tab.click("Announce 2028")
+    change_subject(ann, 3, it => { it.anniversary_of = 1362 })
+    wait(3s)
+    tab.click("Announce it")
+    expect announced_for(ann, 2028).is_empty()
+    expect tab.texts(css(".age")) == ["666 years"]
+    tab.click("Announce 2028")
+    tab.click("Announce it")
+    expect announced_for(ann, 2028) == ["Night Mail"]
+  })
+}
+
 test "a lost reply announces one year, with its unused issues pointed out"
     with scenarios, test_tabs {
   play(() => {

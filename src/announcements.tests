@@ -95,6 +95,44 @@ test "an announcement is refused if a vote has changed the year since it was see
   })
 }
 
+// All that's printed on a subject's stamp.
+fn print_of(member: TestClient, number: Int) -> (Text, rows.Theme, Int?) {
+  listed = member.send(Server.cards.all())
+  card = listed.first_where(it => it.number == number) else panic("it isn't listed")
+  (copy card.title, card.theme, card.anniversary_of)
+}
+
+test "an edit stops an announcement just when it changes what's printed on a stamp" (
+  theme: rows.Theme?,
+  anniversary_of: rows.YearNumber?,
+  story: rows.Story,
+  is_renamed: Bool,
+  has_another_tick: Bool,
+) with scenarios {
+  set_time_limit(2m)
+  play(() => {
+    sue = secretary_with_years([1, 1])
+    _ = proposed(sue, "Bees", [2028])
+    (seen, print_seen) = (Seen.of(sue.send(Server.announcements.preview(2028))), print_of(sue, 1))
+    change_subject(sue, 1, it => {
+      it = rows.Details {
+        title: if is_renamed { "Wasps" } else { "Bees" },
+        theme: theme else it.theme,
+        story,
+        anniversary_of,
+        years: if has_another_tick { [2028, 2029] } else { [2028] },
+      }
+    })
+
+    if print_of(sue, 1) == print_seen {
+      expect sue.send(Server.announcements.announce(seen)) succeeds
+    } else {
+      expect sue.send(Server.announcements.announce(seen)) fails e
+        and e.message.starts_with("The plan for 2028 has just changed.")
+    }
+  })
+}
+
 test "when a vote races an announcement, the secretary gets what they saw or nothing"
     with scenarios {
   delay = each(0ms, 1ms, 20ms)

@@ -41,6 +41,7 @@ A year is *open* until the secretary announces it. One subject is *better suppor
 ## Other rules that a user would notice
 - The plan fills earlier years first, so that no issue goes unused if a rearrangement could fill it.
 - A year has 1 to 12 issues. It can't be opened if it's over (in UTC), is more than 30 years away, or comes before a year that's been announced.
+- An announcement is stopped if a stamp's title, theme or anniversary has changed since the secretary saw it. A change to its story or its ticks, or to who is left out, doesn't stop it.
 - A year that ends without being announced stays open, and is marked as overdue.
 - A year with no subjects can't be announced, but it can be removed. A year that's only partly filled can be announced, and its other issues go unused.
 - Removing a year keeps its ticks, which count again if it's reopened.

@@ -33,7 +33,7 @@ Of every change to the saved data, including by code that's added later:
 
 Of voting and announcing:
 - A member's vote is refused only if the subject isn't under consideration, or has been renamed. It counts once, and for that subject alone.
-- The secretary announces just the subjects, titles and number of issues that their request says they saw. It's refused only if that isn't the earliest open year, the plan for it is now different, or it has no subjects.
+- The secretary announces just the subjects and number of issues that their request says they saw, with the same title, theme and anniversary on each stamp. It's refused only if that isn't the earliest open year, the plan for it is now different, or it has no subjects.
 - No reply or refusal from a query that reads the votes, subjects, years or remarks depends on which of the other members cast a vote. That covers today's queries, which src/secrecy.stet lists, and not how long they take.
 
 These proofs trust Stet's store and its sign-in. Some of those about announcements and new numbers rest on the checks below. Apart from the list of subjects, a request isn't proved not to crash, which would save nothing. Nothing about the page is proved.

@@ -5,24 +5,32 @@ import ./access
 import ./account
 import ./planner { Plan }
 import ./planning
-import ./rows { Announcement, Heading, PassedOver, Subject, Year }
+import ./rows { Announcement, Heading, PassedOver, Subject, Theme, Year, YearNumber }
 import ./state { State }
 
 // What the secretary is asked to agree to. It leaves out the votes, and is in order of proposal, so
 // a vote that changes nothing doesn't get in their way.
-pub data Lineup { year: Int, issues: Int, subjects: List<Heading> }
+pub data Lineup { year: Int, issues: Int, subjects: List<Pick> }
+
+// A subject in a lineup, with all that's printed on its stamp.
+pub data Pick { key number: Int, title: Text, theme: Theme, anniversary_of: YearNumber? }
+
+spec fn is_printed_as_saved(db: State, pick: Pick) -> Bool {
+  db.subjects.row(pick.number) is some(saved)
+    and saved.details.title == pick.title
+    and saved.details.theme == pick.theme
+    and saved.details.anniversary_of == pick.anniversary_of
+}
 
 export query preview(_: Staff, db: State, year: Int) -> Lineup {
   lineup(db, planning.current_plan(db), year)
 }
 
-// The year is announced with these issues, and with just these subjects under these titles.
+// The year is announced with these issues, and with just these subjects on these stamps.
 spec fn is_announced_as_seen(db: State, seen: Lineup) -> Bool {
   db.is_announced(seen.year)
     and db.years.row(seen.year)?.issues == seen.issues
-    and (every heading in seen.subjects {
-      db.subjects.row(heading.number)?.details.title == heading.title
-    })
+    and (every pick in seen.subjects { is_printed_as_saved(db, pick) })
     and every number: Int {
       (db.subjects.row(number)?.status == :announced(seen.year))
         == seen.subjects.any(it => it.number == number)
@@ -51,7 +59,7 @@ export mutation announce(_: Staff, edit db: State, edit tx: Tx, seen: Seen<Lineu
   }
 
   db.years.put(year, Year { ..saved, announcement })
-  for done, heading in chosen.subjects {
+  for done, pick in chosen.subjects {
     invariant db.subjects.size() == (old db).subjects.size()
     invariant every number: Int {
       if chosen.subjects[..done].any(it => it.number == number) {
@@ -63,9 +71,9 @@ export mutation announce(_: Staff, edit db: State, edit tx: Tx, seen: Seen<Lineu
       }
     }
 
-    subject = db.subjects.get(heading.number) else panic("the plan was made from these rows")
+    subject = db.subjects.get(pick.number) else panic("the plan was made from these rows")
     if subject.status is not :proposed { panic("only a proposed subject is in the plan") }
-    db.subjects.put(heading.number, Subject { ..subject, status: :announced(year) })
+    db.subjects.put(pick.number, Subject { ..subject, status: :announced(year) })
   }
 
   // The rows stay valid, since the plan only puts a subject in a year that's ticked for it.
@@ -91,9 +99,8 @@ fn lineup(db: State, plan: Plan, year: Int) -> Lineup {
   }
 
   claim if succeeds {
-    db.years.row(year)?.issues == result.issues and every heading in result.subjects {
-      db.subjects.row(heading.number)?.details.title == heading.title
-    }
+    db.years.row(year)?.issues == result.issues
+      and every pick in result.subjects { is_printed_as_saved(db, pick) }
   }
 
   issues = access.open_year(db, year).issues
@@ -101,12 +108,24 @@ fn lineup(db: State, plan: Plan, year: Int) -> Lineup {
     fail calls.invalid("{first} has to be announced or removed before {year}.")
   }
 
-  var subjects = List<Heading>()
+  var subjects = List<Pick>()
   for rank, place in plan.places {
-    if place == year { subjects.push(heading_at(db, plan, rank)) }
+    if place == year { subjects.push(pick_of(db, plan.ranked[rank].number)) }
   }
 
   Lineup { year, issues, subjects: subjects.sorted_by(it => it.number) }
+}
+
+fn pick_of(db: State, number: Int) -> Pick {
+  claim result.number == number and is_printed_as_saved(db, result)
+
+  details = db.subjects.get(number)?.details else panic("it's in the plan")
+  Pick {
+    number,
+    title: details.title,
+    theme: details.theme,
+    anniversary_of: details.anniversary_of,
+  }
 }
 
 fn passed_over(db: State, plan: Plan, year: Int) -> List<PassedOver> {

@@ -69,7 +69,7 @@ test "only the secretary announces, in order, and not an empty year" with scenar
     later = Lineup {
       year: 2029,
       issues: 1,
-      subjects: [Heading { number: 4, title: "Lighthouses" }],
+      subjects: [Pick { number: 4, title: "Lighthouses", theme: :history, anniversary_of: none }],
     }
 
     expect sue.send(Server.announcements.announce(Seen.of(later))) fails e

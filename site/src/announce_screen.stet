@@ -4,11 +4,11 @@ import icons { Icon }
 import router
 import widgets/dialog
 import widgets/toasts
-import ../../src/announcements { Lineup }
+import ../../src/announcements { Lineup, Pick }
 import ../../src/cards { Card }
 import ./layout { Shell }
-import ./stamp { EmptyStamp, StampLink }
-import ./standing { SubjectLinks, numbered }
+import ./stamp { Design, DesignedStamp, EmptyStamp }
+import ./standing { SubjectLinks }
 import ./wording { titles_in_words }
 
 view AnnounceScreen(year: Int) at "/years/{year}/announce" in Shell {
@@ -28,9 +28,7 @@ view AnnounceScreen(year: Int) at "/years/{year}/announce" in Shell {
   <article class="strip" id="year-{year}">
     <header><h2>"{year}"</h2></header>
     <ul class="stamps">
-      for card in numbered(@subjects, @lineup.subjects.map(it => it.number)) {
-        <li><StampLink card={card} year={year}/></li>
-      }
+      for pick in @lineup.subjects { <li><PickLink pick={pick} year={year}/></li> }
       for _ in @lineup.subjects.size..@lineup.issues { <li><EmptyStamp label="Unused"/></li> }
     </ul>
   </article>
@@ -53,6 +51,20 @@ view AnnounceScreen(year: Int) at "/years/{year}/announce" in Shell {
     </button>
     <a class="button" href="/">"Not yet"</a>
   </div>
+}
+
+// This is drawn from the lineup, and not from a card, so that what's seen is what's sent.
+view PickLink(pick: Pick, year: Int) {
+  <a class="stamp-link" href="/subjects/{pick.number}" aria-label={pick.title}>
+    <DesignedStamp
+      design={Design {
+        title: pick.title,
+        theme: pick.theme,
+        anniversary_of: pick.anniversary_of.map(since => Int(since)),
+        year,
+      }}
+    />
+  </a>
 }
 
 view Warnings(lineup: Lineup, subjects: [Card]) {

@@ -1,7 +1,8 @@
 import tasks
 import test_tabs { css }
-import server/scenarios { TestClient, kill, start }
+import server/scenarios { TestClient, kill, start, wait }
 import ./account { joined }
+import ./announcements { announce_year }
 import ./cards { Card }
 import ./example { example_committee }
 import ./main { play }
@@ -131,6 +132,24 @@ test "a tick for a year that has gone is kept, but can't be added" with scenario
     expect tab.is_visible("It's ticked for 2029, which is no longer being planned.")
     sue.send(Server.years.open(2029, 1))
     expect card_of(ann, "Bees").open_years == [2029, 2030]
+  })
+}
+
+test "a year that's announced while it's ticked in a proposal can be unticked"
+    with scenarios, test_tabs {
+  play(() => {
+    (sue, ann, _) = example_committee()
+    tab = ann.open_tab("/subjects/new")
+    tab.type("Title", "Trams")
+    for year in ["2028", "2031"] { tab.click(year) }
+    announce_year(sue, 2028)
+    wait(3s)
+    tab.click("Propose")
+    expect tab.is_visible("2028 isn't open, so it can't be ticked.")
+    expect tab.texts(css(".year-choices label"))[0].contains("No longer open")
+    tab.click("2028")
+    tab.click("Propose")
+    expect tab.is_visible("It has a place in 2031")
   })
 }
 

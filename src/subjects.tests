@@ -153,6 +153,41 @@ test "a year that's announced while it's ticked in a proposal can be unticked"
   })
 }
 
+test "whichever years close under a form, its boxes are enough to make it save" (
+  is_editing: Bool,
+  ticks: [Bool; 3],
+  is_announced: Bool,
+  removals: [Bool; 3],
+) with scenarios, test_tabs {
+  set_time_limit(2m)
+  play(() => {
+    sue = secretary_with_years([1, 1, 1, 1, 1])
+    _ = proposed(sue, "Bees", [2028])
+    if is_editing { _ = proposed(sue, "Trams", [2032]) }
+    tab = sue.open_tab(if is_editing { "/subjects/2/edit" } else { "/subjects/new" })
+    tab.type("Title", "Night Trams")
+    for i, is_ticked in ticks {
+      if is_ticked { tab.click("{2028 + i}") }
+    }
+
+    if is_announced { announce_year(sue, 2028) }
+    for listed in sue.send(Server.years.list()) {
+      if listed.year <= 2030 and removals[listed.year - 2028] {
+        sue.send(Server.years.remove(Seen.of(listed)))
+      }
+    }
+
+    wait(3s)
+    for year in tab.texts(css(".year-choices b")) {
+      if tab.is_checked(year) != (year == "2031") { tab.click(year) }
+    }
+
+    tab.click(if is_editing { "Save" } else { "Propose" })
+    expect tab.address() == "/subjects/2"
+    expect sue.send(Server.dossier.of(2)).details == details_of("Night Trams", [2031])
+  })
+}
+
 test "once another member has voted, only the secretary can rename it" with scenarios {
   play(() => {
     (sue, ann, bo) = example_committee()

@@ -58,6 +58,7 @@ view EditScreen(number: Int) at "/subjects/{number}/edit" in Shell {
       <SubjectFields
         draft={edit @draft}
         open_years={@listed_years.map(it => it.year)}
+        saved_ticks={@file.details.years.map(year => Int(year))}
         may_rename={@file.may_rename}
       />
       <footer>
@@ -68,7 +69,16 @@ view EditScreen(number: Int) at "/subjects/{number}/edit" in Shell {
   }
 }
 
-view SubjectFields(edit draft: Draft<Details>, open_years: [Int], may_rename: Bool = true) {
+view SubjectFields(
+  edit draft: Draft<Details>,
+  open_years: [Int],
+  saved_ticks: [Int] = [],
+  may_rename: Bool = true,
+) {
+  // A new tick is refused if its year has closed since, so its box stays until it's unticked.
+  live too_late =
+    ticks_in(@draft).filter(year => not open_years.has(year) and not saved_ticks.has(year))
+
   <Preview draft={@draft} open_years={open_years}/>
   <Field label="Title" value={edit @draft.title} required autocomplete="off"/>
   if not may_rename {
@@ -92,16 +102,18 @@ view SubjectFields(edit draft: Draft<Details>, open_years: [Int], may_rename: Bo
       value={edit @draft.anniversary_of}
     />
   </div>
-  <fieldset name="years" class="year-choices">
+  <fieldset name="years" class="year-choices" tabindex="-1">
     <legend>"Years in which it would make sense"</legend>
     <p class="muted">"The more you tick, the easier it is to make room for it, and for others."</p>
     <div class="row">
-      for year in open_years {
+      for year in (@too_late + copy open_years).sorted() {
         <label>
           <input type="checkbox" aria-label="{year}" value="{year}" checked={edit @draft.years}/>
           <span>
             <b>"{year}"</b>
-            if @draft.anniversary_of.value() is some(since) and since < year {
+            if @too_late.has(year) {
+              <small>"No longer open"</small>
+            } else if @draft.anniversary_of.value() is some(since) and since < year {
               <small>{(year - since).with_noun("year", "years")}</small>
             }
           </span>
@@ -112,9 +124,13 @@ view SubjectFields(edit draft: Draft<Details>, open_years: [Int], may_rename: Bo
   <label>"Why it deserves a stamp" <textarea rows="4" value={edit @draft.story}></textarea></label>
 }
 
+fn ticks_in(draft: Draft<Details>) -> List<Int> {
+  draft.years.value()?.map(year => Int(year)) else []
+}
+
 // The stamp as it would look in the first year that's ticked.
 view Preview(draft: Draft<Details>, open_years: [Int]) {
-  live ticked = draft.years.value()?.map(year => Int(year)) else []
+  live ticked = ticks_in(draft)
   live design = Design {
     title: draft.title.value() else "Your subject",
     theme: draft.theme.value() else :history,

@@ -80,6 +80,25 @@ test "a title can't be blank or taken, however it's typed" with scenarios {
   })
 }
 
+test "a title that only looks the same is taken too" with scenarios {
+  twin = each("Children’s Books", "Chil\u{ad}dren's Books", "Children's \u{200b} Books")
+  play(() => {
+    sue = secretary_with_years([1])
+    _ = proposed(sue, "Children's Books", [2028])
+    expect proposed(sue, twin, [2028]) fails e
+      and e.message == "“Children's Books” has already been proposed."
+  })
+}
+
+test "a title can't turn the words after it backwards, or show nothing" with scenarios {
+  play(() => {
+    sue = secretary_with_years([1])
+    _ = proposed(sue, "\u{202e}seeB", [2028])
+    expect sue.send(Server.cards.all())[0].title == "seeB"
+    expect proposed(sue, "\u{ad}\u{1}", [2028]) fails e and e.message == "Enter a title."
+  })
+}
+
 test "a subject is proposed once, even if it's sent again after a crash" with scenarios {
   play(() => {
     sue = secretary_with_years([1])

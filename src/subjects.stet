@@ -1,10 +1,10 @@
 // Proposing subjects, and changing them.
 import calls { Edit, Seen }
-import unicode
 import server/backend { Tx, User }
 import ./access
-import ./rows { Subject, Title }
+import ./rows { Subject }
 import ./state { State }
+import ./titles
 
 pub type Details = rows.Details
 pub type Heading = rows.Heading
@@ -59,10 +59,9 @@ export mutation reinstate(user: User, edit db: State, seen: Seen<Heading>) {
   db.subjects.put(number, Subject { ..saved, status: :proposed })
 }
 
-// Removes stray spaces from the title, and puts the years in order without repeats.
+// Tidies the title, and puts the years in order without repeats.
 fn tidied(details: Details) -> Details {
-  title = Title.of(unicode.words(unicode.trim(details.title)).join(" "))
-    else fail calls.invalid("Enter a title.", field: "title")
+  title = titles.tidied(details.title) else fail calls.invalid("Enter a title.", field: "title")
   var years = List<rows.YearNumber>()
   for year in details.years.sorted() {
     if years.last() != year { years.push(year) }
@@ -73,11 +72,11 @@ fn tidied(details: Details) -> Details {
 
 // Two subjects with one title would split its votes.
 fn check_title_is_free(db: State, number: Int, title: Str) {
-  title_key = unicode.name_key(title)
+  title_key = titles.key_of(title)
   for row in db.subjects.all() {
     other = row.value()
     if row.key() == number or other.status is not :proposed { continue }
-    if unicode.name_key(other.details.title) == title_key {
+    if titles.key_of(other.details.title) == title_key {
       fail calls.invalid("“{other.details.title}” has already been proposed.", field: "title")
     }
   }

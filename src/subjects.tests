@@ -12,7 +12,7 @@ import ./dossier
 
 pub fn details_of(title: Str, years: [Int]) -> Details {
   Details {
-    title: Title.of(title) else panic("not a title"),
+    title: rows.Title.of(title) else panic("not a title"),
     years: years.map(year => rows.YearNumber(year)),
   }
 }
@@ -75,7 +75,7 @@ test "a title can't be blank or taken, however it's typed" with scenarios {
     _ = proposed(sue, "  Émile Zola ", [2028, 2028])
     expect proposed(sue, "émile  ZOLA", [2028]) fails e
       and e.message == "“Émile Zola” has already been proposed."
-    expect Title.of("\u{2003}") is none
+    expect rows.Title.of("\u{2003}") is none
     expect sue.send(Server.cards.all()).map(it => copy it.open_years) == [[2028]]
   })
 }

@@ -46,7 +46,8 @@ A year is *open* until the secretary announces it. One subject is *better suppor
 - A year with no subjects can't be announced, but it can be removed. A year that's only partly filled can be announced, and its other issues go unused.
 - Removing a year keeps its ticks, which count again if it's reopened.
 - Only open years can be ticked. A subject whose years have all closed drops out of the ranking until another is ticked, and keeps its votes.
-- Two subjects that are under consideration can't have the same title, so that their votes aren't split.
+- Two subjects that are under consideration can't have the same title, so that their votes aren't split. Case, spacing, invisible characters and the style of a quote or a dash don't make titles different. Accents do, and so does a look-alike letter from another alphabet.
+- Control characters and marks that change the direction of text are dropped from a new title.
 - Once another member has voted for a subject, only the secretary can change its title. A vote is refused if the title has changed since the voter saw it.
 - A subject keeps its votes when its years, theme or story are edited.
 - A remark can be deleted but not edited. A discussion stays open after its subject is announced or withdrawn.

@@ -27,7 +27,11 @@ export mutation propose(edit db: State, edit tx: Tx, details: Details) -> Int {
 
 export mutation revise(user: User, edit db: State, number: Int, change: Edit<Details>) -> Details {
   saved = access.subject(db, user, number, :revise)
-  details = tidied(change.over(saved.details))
+  typed = change.over(saved.details)
+  var details = tidied(typed)
+
+  // An earlier release may have saved a title that isn't tidy, and leaving it alone isn't renaming.
+  if typed.title == saved.details.title { details.title = typed.title }
   if details.title != saved.details.title {
     if not access.may_rename(db, user, number) {
       fail calls.invalid(

@@ -100,7 +100,25 @@ def fill_and_announce():
     return cards
 
 
+def crowd_every_year():
+    call("account/sign_in", **LOGIN)
+    for year in YEARS:
+        call("years/open", year=year, issues=ISSUES)
+    for i in range(SUBJECTS):
+        call("subjects/propose", details={"title": f"{i} ".ljust(60, "🐝"), "years": list(YEARS)})
+    for year in YEARS[:5]:
+        timed("announcements/announce", seen=call("announcements/preview", year=year))
+    timed("announcements/all")
+
+
 with tempfile.TemporaryDirectory() as temporary:
+    server = start(f"{temporary}/crowded")
+    try:
+        crowd_every_year()
+    finally:
+        server.kill()
+        server.wait()
+
     server = start(f"{temporary}/data")
     try:
         before_kill = fill_and_announce()

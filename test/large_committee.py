@@ -1,7 +1,8 @@
 #!/usr/bin/env python3
 # Runs the built server with far more than a committee would have: every year that can be opened,
 # 12 issues in each and 1,000 subjects. It compares the plan with an ordinary bipartite matching,
-# announces three years, and checks that they outlast a kill and that no timed call is slow.
+# announces three years, and checks that they outlast a kill and that no timed call is slow or has a
+# huge reply. It then announces every year, with the ticks that cost the most.
 import datetime, http.client, json, os, random, subprocess, sys, tempfile, time, uuid
 
 PORT = int(os.environ["PORT"])
@@ -9,8 +10,9 @@ FIRST_YEAR = datetime.datetime.now(datetime.timezone.utc).year + 1
 YEARS, ISSUES, SUBJECTS = range(FIRST_YEAR, FIRST_YEAR + 30), 12, 1000
 # The slowest call takes about 0.2 s on an idle machine, so this leaves room for a slow or busy one.
 MOST_SECONDS = 2
+MOST_BYTES = 10_000_000
 LOGIN = {"email": "admin@example.com", "password": "a-long-password"}
-cookie = ""
+cookie, worst = "", {}
 
 
 def call(name, **args):
@@ -35,8 +37,9 @@ def call(name, **args):
 def timed(name, **args):
     began = time.monotonic()
     result = call(name, **args)
-    seconds = time.monotonic() - began
-    print(f"{name}: {seconds:.3f} s, {len(json.dumps(result)):,} bytes")
+    seconds, size = time.monotonic() - began, len(json.dumps(result, ensure_ascii=False).encode())
+    worst[name] = tuple(map(max, worst.get(name, (0, 0)), (seconds, size)))
+    assert size < MOST_BYTES, f"{name} sent {size:,} bytes"
     assert seconds < MOST_SECONDS, f"{name} took {seconds:.1f} s"
     return result
 
@@ -100,32 +103,51 @@ def fill_and_announce():
     return cards
 
 
-def crowd_every_year():
+def fill_and_announce_all(ticks_of):
     call("account/sign_in", **LOGIN)
     for year in YEARS:
         call("years/open", year=year, issues=ISSUES)
     for i in range(SUBJECTS):
-        call("subjects/propose", details={"title": f"{i} ".ljust(60, "🐝"), "years": list(YEARS)})
-    for year in YEARS[:5]:
-        timed("announcements/announce", seen=call("announcements/preview", year=year))
-    timed("announcements/all")
+        call("subjects/propose", details={"title": f"{i} ".ljust(60, "🐝"), "years": ticks_of(i)})
+
+    read_every_screen()
+    for year in YEARS:
+        timed("announcements/announce", seen=timed("announcements/preview", year=year))
+    read_every_screen()
+    assert len(timed("announcements/all")) == len(YEARS)
+    cards = timed("cards/all")
+    assert len(numbers_with("announced", cards)) == len(YEARS) * ISSUES
+    return cards
 
 
-with tempfile.TemporaryDirectory() as temporary:
-    server = start(f"{temporary}/crowded")
-    try:
-        crowd_every_year()
-    finally:
-        server.kill()
-        server.wait()
+def read_every_screen():
+    for name in ["cards/all", "years/list", "replay/steps", "announcements/all"]:
+        timed(name)
+    timed("dossier/of", number=SUBJECTS)
 
-    server = start(f"{temporary}/data")
-    try:
-        before_kill = fill_and_announce()
-        server.kill()
-        server.wait()
+
+def check(fill):
+    with tempfile.TemporaryDirectory() as temporary:
         server = start(f"{temporary}/data")
-        assert call("cards/all") == before_kill
-    finally:
-        server.kill()
-        server.wait()
+        try:
+            before_kill = fill()
+            server.kill()
+            server.wait()
+            server = start(f"{temporary}/data")
+            assert call("cards/all") == before_kill
+        finally:
+            server.kill()
+            server.wait()
+
+
+check(fill_and_announce)
+
+# A loser's rivals are the subjects in all the years that it can reach. So these give each loser the
+# most rivals, give losers the most different sets of rivals, and have each lose just once.
+draw = random.Random(2)
+check(lambda: fill_and_announce_all(lambda i: list(YEARS)))
+check(lambda: fill_and_announce_all(lambda i: [YEARS[i % 30]] if i < 360 else draw.sample(YEARS, 15)))
+check(lambda: fill_and_announce_all(lambda i: [YEARS[i % 30]]))
+
+for name, (seconds, size) in worst.items():
+    print(f"{name}: at most {seconds:.3f} s and {size:,} bytes")

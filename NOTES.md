@@ -51,5 +51,5 @@ A year is *open* until the secretary announces it. One subject is *better suppor
 - Once another member has voted for a subject, only the secretary can change its title. A vote is refused if the title has changed since the voter saw it.
 - A subject keeps its votes when its years, theme or story are edited.
 - A remark can be deleted but not edited. A discussion stays open after its subject is announced or withdrawn.
-- The album keeps who was crowded out of each year, and by whom, as it stood at the announcement.
+- The album keeps who was crowded out of each year, and by whom, as it stood at the announcement. If a loser had more than 12 rivals, the album counts them, and its own screen names them.
 - Voting on a subject ends when it's announced or withdrawn. One that's reinstated has its votes and its place in the order again.

@@ -36,7 +36,7 @@ Of voting and announcing:
 - The secretary announces just the subjects and number of issues that their request says they saw, with the same title, theme and anniversary on each stamp. It's refused only if that isn't the earliest open year, the plan for it is now different, or it has no subjects.
 - No reply or refusal from a query that reads the votes, subjects, years or remarks depends on which of the other members cast a vote. That covers today's queries, which src/secrecy.stet lists, and not how long they take.
 
-These proofs trust Stet's store and its sign-in. Some of those about announcements and new numbers rest on the checks below. Apart from the list of subjects, a request isn't proved not to crash, which would save nothing. Nothing about the page is proved.
+These proofs trust Stet's store and its sign-in. Some of those about announcements and new numbers rest on the checks below. Apart from the list of subjects, a request isn't proved not to crash, and none is proved to stay within the server's limits on time and memory. Either would save nothing. Nothing about the page is proved.
 
 ## What's checked as it runs
 Each rule above about changes is also checked on every save, and a change that breaks one saves nothing. So are these, which are checked of all the saved rows when a new release starts, too. It won't start if one is false.
@@ -52,7 +52,7 @@ Each rule above about changes is also checked on every save, and a change that b
 - That no write gives away who cast a vote, and that members can't learn each other's email addresses. Whoever runs the server can still read both from its data.
 - That nobody joins without an invitation, that visitors see nothing, and who may invite or disable people and give out roles.
 - What happens with stale screens, races, lost replies and restarts.
-- Size. With 1,000 subjects over 30 years, test/large_committee.py fails if a call that it times takes 2 seconds. The slowest is a loser's screen, which took from 0.16 to 0.27 seconds when measured, depending on what else the machine was doing.
+- Size. test/large_committee.py has 1,000 subjects over 30 years, with the ticks that cost the most, and announces every year. It fails if a call that it times takes 2 seconds or sends 10 MB. The slowest is a loser's screen, which took 0.4 seconds when measured. The time grows faster than the subjects do: with 8,000 that were each ticked for every year, the plan took 2 seconds and an announcement 6, and the server stops a request at 10.
 
 ## Reading the code
 Start with src/planning.stet, which states the brief's rule in terms of the saved rows, and then src/planner.stet, whose counting argument is in src/proofs/. src/rows.stet, src/state.stet and src/rules.stet have the saved data and its rules, and src/access.stet says who may do what. The other files in src/ export what the screens in site/src/ call. src/example.tests has the small committee that most scenes start from.
@@ -69,5 +69,6 @@ For a hosting service, run `stet release --verify --target x86_64-linux-gnu` and
 - HOST=0.0.0.0 serves other machines, and PORT is 8080 by default. HOSTS lists the names that people call it by, separated by commas, such as notes.example.com or a router's nas.lan or nas.fritz.box. The server refuses any other, apart from an address or a local name such as localhost.
 - STET_BEHIND_PROXY=https says that a proxy in front of it handles TLS. With no proxy, as on a local network, set it to `none`. Passwords and cookies then travel unencrypted.
 - DATA is the folder that it saves in, which has to be on a disk that lasts. After the first start, set DATA_THERE=1, so that it won't start empty if that disk is missing. Back it up with `out/backup --from FOLDER --to NEW_FOLDER`, and never with cp.
+- Take a backup before you deploy a release that adds a file to saved/, since an earlier release may refuse the data afterwards.
 - ADMIN_EMAIL and ADMIN_PASSWORD add an admin. Use an address that's yours, since its mail can reset the password. If no admin can sign in, a new address adds another.
 - SMTP is the mail relay's HOST:PORT, and SMTP_LOGIN is user:password@HOST if it needs a login. MAIL_FROM is the sender's address, and SITE_URL is where a mail's links lead.

@@ -52,10 +52,12 @@ export mutation announce(_: Staff, edit db: State, edit tx: Tx, seen: Seen<Lineu
   if chosen.subjects.is_empty() { fail calls.invalid("{year} has no subjects to announce.") }
 
   saved = access.open_year(db, year)
+  losses = passed_over(db, plan, year)
   announcement = Announcement {
     at: tx.now,
     by_id: tx.user_id,
-    passed_over: passed_over(db, plan, year),
+    rival_titles: Frozen.of(rival_titles(db, losses)),
+    passed_over: Frozen.of(losses),
   }
 
   db.years.put(year, Year { ..saved, announcement })
@@ -141,8 +143,22 @@ fn loss_at(db: State, plan: Plan, rank: Size) -> PassedOver {
   proved require planning.follows_the_brief(db, plan) and rank < plan.ranked.size
   claim if db.is_true_loss(plan, rank, result) returns is_true { is_true }
 
-  rivals = plan.turns[rank].rivals.map(rival => heading_at(db, plan, rival))
+  rivals = plan.turns[rank].rivals.map(rival => plan.ranked[rival].number)
   PassedOver { subject: heading_at(db, plan, rank), votes: plan.ranked[rank].votes, rivals }
+}
+
+fn rival_titles(db: State, losses: [PassedOver]) -> Map<Int, Text> {
+  claim if db.has_the_titles(losses, result) returns is_true { is_true }
+
+  var titles = Map<Int, Text>()
+  for loss in losses {
+    for rival in loss.rivals {
+      if titles.has(rival) { continue }
+      titles[rival] = db.subjects.get(rival)?.details.title else panic("it's in the plan")
+    }
+  }
+
+  titles
 }
 
 fn heading_at(db: State, plan: Plan, rank: Size) -> Heading {
@@ -152,7 +168,14 @@ fn heading_at(db: State, plan: Plan, rank: Size) -> Heading {
   Heading { number, title: db.subjects.get(number)?.details.title else panic("it's in the plan") }
 }
 
-pub data AnnouncedYear { key year: Int, at: Moment, by: Text, passed_over: List<PassedOver> }
+// ## The album
+
+// A loser with more rivals than this only has them counted. Its own screen names them all.
+const most_rivals_named = 12
+
+pub type Rivals = named(titles: List<Text>) | counted(Int)
+pub data Loser { subject: Heading, votes: Int, rivals: Rivals }
+pub data AnnouncedYear { key year: Int, at: Moment, by: Text, passed_over: List<Loser> }
 
 // Gives the latest year first.
 export query all(_: User, db: State) -> List<AnnouncedYear> {
@@ -163,9 +186,19 @@ export query all(_: User, db: State) -> List<AnnouncedYear> {
       year: row.key(),
       at: record.at,
       by: account.name_of(db, record.by_id),
-      passed_over: record.passed_over,
+      passed_over: record.passed_over.value.map(loss => loser_in(record, loss)),
     })
   }
 
   announced
+}
+
+fn loser_in(record: Announcement, loss: PassedOver) -> Loser {
+  rivals: Rivals = if loss.rivals.size <= most_rivals_named {
+    :named(record.titles_of(loss.rivals))
+  } else {
+    :counted(loss.rivals.size)
+  }
+
+  Loser { subject: loss.subject, votes: loss.votes, rivals }
 }

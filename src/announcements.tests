@@ -168,10 +168,10 @@ test "the record keeps who lost that year, and to whom, as it stood" with scenar
     change_subject(bo, 1, it => { it.title = "Checkers" })
     vote(ann, "Checkers")
     expect bo.send(Server.announcements.all())[0].passed_over == [
-      PassedOver {
+      Loser {
         subject: Heading { number: 1, title: "Chess" },
         votes: 1,
-        rivals: [Heading { number: 3, title: "Night Mail" }],
+        rivals: :named(["Night Mail"]),
       },
     ]
   })
@@ -308,5 +308,33 @@ test "the album says who announced a year, and each loser's votes" with scenario
       "C, with 0 votes, was crowded out by “B” and “A”.",
       "E, with 0 votes, was crowded out by “B”, “A” and “D”.",
     ]
+  })
+}
+
+test "the album counts a long list of rivals, and the loser's screen keeps their names"
+    with scenarios, test_tabs {
+  play(() => {
+    sue = secretary_with_years([12, 1, 1])
+    for i in 0..12 { _ = proposed(sue, "S{i}", [2028]) }
+    _ = proposed(sue, "Bees", [2029])
+    _ = proposed(sue, "Chess", [2028])
+    owls = proposed(sue, "Owls", [2028, 2029])
+    announce_year(sue, 2028)
+
+    // None of this alters the record.
+    change_subject(sue, 13, it => { it.title = "Wasps" })
+    change_subject(sue, owls, it => { it.years = [2030] })
+    for year in [2029, 2030] { announce_year(sue, year) }
+
+    eleven = List.filled_by(11, i => "“S{i}”").join(", ")
+    tab = sue.open_tab("/album")
+    expect tab.texts(css(".passed-over li")) == [
+      "Chess, with 0 votes, was crowded out by {eleven} and “S11”.",
+      "Owls, with 0 votes, was crowded out by 13 subjects.",
+    ]
+
+    tab.click("13 subjects")
+    expect tab.texts(css(".closed-year"))
+      == ["When 2028 was announced, it was crowded out by {eleven}, “S11” and “Bees”."]
   })
 }

@@ -10,7 +10,8 @@ import ./state { State }
 // A time that the subject was moved, to make room for the one numbered `newcomer`.
 pub data Shift { from: Int, to: Int, key newcomer: Int }
 
-// A ticked year that isn't open. It has rivals if the subject was left out when that was announced.
+// A year that was ticked and isn't open. It has rivals if it was announced with the subject left
+// out.
 pub data ClosedYear { key year: Int, is_announced: Bool, rivals: List<Text> }
 
 pub data Dossier {
@@ -71,16 +72,22 @@ fn shifts_of(plan: Plan, rank: Size) -> List<Shift> {
   shifts
 }
 
+// A loss is listed even if its year has been unticked since, because the album sends people here.
 fn closed_years(db: State, number: Int, details: Details) -> List<ClosedYear> {
-  details.years.filter_map(year => closed_year(db, year, number))
+  ticks = details.years.map(year => Int(year))
+  years = Set.of(ticks + db.years.all().keys()).into_list().sorted()
+  years
+    .filter_map(year => closed_year(db, year, number))
+    .filter(it => ticks.has(it.year) or not it.rivals.is_empty())
 }
 
 fn closed_year(db: State, year: Int, number: Int) -> ClosedYear? {
   saved = db.years.get(year) else return ClosedYear { year, is_announced: false, rivals: [] }
-  losses = (try saved.announcement).passed_over.filter(it => it.subject.number == number)
+  record = try saved.announcement
+  loss = record.passed_over.value.first_where(it => it.subject.number == number)
   ClosedYear {
     year,
     is_announced: true,
-    rivals: losses.flat_map(it => it.rivals.map(rival => copy rival.title)),
+    rivals: loss.map(it => record.titles_of(it.rivals)) else [],
   }
 }

@@ -4,11 +4,11 @@
 import calls { Edit, Seen }
 import server/scenarios { TestClient, kill, start }
 import ./account { joined }
-import ./announcements { announce_year }
+import ./announcements { Loser, announce_year }
 import ./cards { Card, Standing }
 import ./main { play }
 import ./planner { can_fit }
-import ./rows { Heading, PassedOver }
+import ./rows { Heading }
 import ./subjects { change_subject, proposed }
 import ./years { ListedYear, secretary_with_years }
 import ./votes
@@ -45,7 +45,7 @@ data Entry {
 data Record {
   room: List<Int> = [1, 1, 1],
   entries: List<Entry> = [],
-  album: List<(Int, List<PassedOver>)> = [],
+  album: List<(Int, List<Loser>)> = [],
   titles_used: Int = 0,
 }
 
@@ -211,14 +211,14 @@ fn Record.announce(edit self, sue: TestClient, year: Pick) {
   is_next = @room.find_where(it => it > 0) == year
   if not accepts(is_next and not shown.is_empty(), () => announce_year(sue, 2028 + year)) { return }
 
-  var passed_over = List<PassedOver>()
+  var passed_over = List<Loser>()
   for number, rivals in @losers() {
     entry = @entries[number - 1]
     if not entry.ticks.has(year) { continue }
-    passed_over.push(PassedOver {
+    passed_over.push(Loser {
       subject: @heading(number),
       votes: entry.votes(),
-      rivals: rivals.map(rival => @heading(rival)),
+      rivals: :named(rivals.map(rival => copy @entries[rival - 1].title)),
     })
   }
 
@@ -312,27 +312,25 @@ test "a history in which every kind of step is accepted ends with the album work
     :announce(1),
   ])
 
-  (first, fourth) =
-    (Heading { number: 1, title: "Subject 1" }, Heading { number: 4, title: "Subject 4" })
   expect record.entries.map(it => it.announced_for) == [some(2028), none, none, some(2029), none]
   expect record.album == [
     (
       2029,
       [
-        PassedOver {
+        Loser {
           subject: Heading { number: 2, title: "Subject 7" },
           votes: 0,
-          rivals: [fourth],
+          rivals: :named(["Subject 4"]),
         },
       ],
     ),
     (
       2028,
       [
-        PassedOver {
+        Loser {
           subject: Heading { number: 2, title: "Subject 5" },
           votes: 0,
-          rivals: [first],
+          rivals: :named(["Subject 1"]),
         },
       ],
     ),

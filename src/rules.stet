@@ -157,7 +157,9 @@ fn State.has_announced_just(self, plan: Plan, year: Int) -> Bool {
 fn records_who_lost(before: State, after: State) -> Bool {
   after.years.all_changes(before.years, (year, _, now) => {
     record = now?.announcement else return true
-    before.lists_the_losers(planning.current_plan(before), year, record.passed_over)
+    plan = planning.current_plan(before)
+    before.lists_the_losers(plan, year, record.passed_over.value)
+      and before.has_the_titles(record.passed_over.value, record.rival_titles.value)
   })
 }
 
@@ -175,7 +177,12 @@ pub fn State.is_true_loss(self, plan: Plan, rank: Size, loss: PassedOver) -> Boo
   @is_heading_at(plan, rank, loss.subject)
     and loss.votes == @votes_for(loss.subject.number)
     and loss.rivals.size == rivals.size
-    and every i, rival in rivals { @is_heading_at(plan, rival, loss.rivals[i]) }
+    and every i, rival in rivals { plan.ranked.get(rival)?.number == loss.rivals[i] }
+}
+
+pub fn State.has_the_titles(self, losses: [PassedOver], titles: Map<Int, Text>) -> Bool {
+  (losses.all(loss => loss.rivals.all(rival => titles.has(rival))))
+    and every number, title in titles { @subjects.get(number)?.details.title == title }
 }
 
 pub fn State.is_heading_at(self, plan: Plan, rank: Size, heading: Heading) -> Bool {

@@ -128,8 +128,16 @@ test "a remark is its author's, but the secretary can delete it" {
 
 // ## Announcements
 
-fn sues_record(passed_over: List<PassedOver> = []) -> rows.Announcement {
-  rows.Announcement { at: Moment.epoch(), by_id: "sue", passed_over }
+fn sues_record(
+  passed_over: List<PassedOver> = [],
+  titles: List<(Int, Text)> = [],
+) -> rows.Announcement {
+  rows.Announcement {
+    at: Moment.epoch(),
+    by_id: "sue",
+    passed_over: Frozen.of(passed_over),
+    rival_titles: Frozen.of(Map.of(titles, it => it)),
+  }
 }
 
 fn mark_year(edit db: State, year: Int) {
@@ -246,7 +254,7 @@ test "an announcement records who was passed over" {
     before.subjects.put(number, Subject { ..subject_by("ann"), details: details_of(title, [year]) })
   }
 
-  (bees, owls) = (Heading { number: 1, title: "Bees" }, Heading { number: 3, title: "Owls" })
+  (bees, owls) = (1, 3)
   chess = PassedOver { subject: Heading { number: 2, title: "Chess" }, votes: 0, rivals: [bees] }
   trams = PassedOver { subject: Heading { number: 4, title: "Trams" }, votes: 0, rivals: [owls] }
   listed: List<PassedOver> = each(
@@ -259,16 +267,22 @@ test "an announcement records who was passed over" {
     [PassedOver { ..chess, subject: Heading { number: 2, title: "Go" } }],
     [PassedOver { ..chess, rivals: [] }],
     [PassedOver { ..chess, rivals: [owls] }],
-    [PassedOver { ..chess, rivals: [Heading { number: 1, title: "Wasps" }] }],
   )
+
+  true_titles: List<(Int, Text)> = [(bees, "Bees"), (owls, "Owls")]
+  titles: List<(Int, Text)> = each(copy true_titles, [(bees, "Wasps")], [(owls, "Owls")])
 
   broken = broken_while_announcing(before: before, db => db.years.put(2028, Year {
     issues: 1,
-    announcement: sues_record(passed_over: listed),
+    announcement: sues_record(passed_over: listed, titles: titles),
   }))
 
   expect broken
-    == if listed == [chess] { none } else { "an announcement records who was passed over" }
+    == if listed == [chess] and titles == true_titles {
+      none
+    } else {
+      "an announcement records who was passed over"
+    }
 }
 
 // ## Invariants

@@ -50,7 +50,13 @@ view AlbumPage(record: AnnouncedYear, issued: [Card]) {
               <li>
                 <a href="/subjects/{loser.subject.number}">{loser.subject.title}</a>
                 ", with {loser.votes.with_noun("vote", "votes")}, was crowded out by "
-                "{titles_in_words(loser.rivals.map(it => copy it.title))}."
+                match loser.rivals {
+                  :named(titles) => "{titles_in_words(titles)}"
+                  :counted(count) => <a href="/subjects/{loser.subject.number}">
+                    "{count} subjects"
+                  </a>
+                }
+                "."
               </li>
             }
           </ul>

@@ -22,13 +22,13 @@ pub view Verdict(card: Card, file: Dossier, subjects: [Card]) {
         <p>"The secretary can reinstate it, with the votes that it had."</p>
       }
     }
-    if card.standing is not :announced(_) { <ClosedYears file={file}/> }
+    <ClosedYears file={file} is_announced={card.standing is :announced(_)}/>
   </section>
 }
 
-// What became of the ticks that no longer count.
-view ClosedYears(file: Dossier) {
-  for closed in file.closed_years {
+// What became of the ticks that no longer count. Once it's announced, only its losses matter.
+view ClosedYears(file: Dossier, is_announced: Bool) {
+  for closed in file.closed_years if not is_announced or not closed.rivals.is_empty() {
     <p class="closed-year muted">
       if not closed.rivals.is_empty() {
         "When {closed.year} was announced, it was crowded out by {titles_in_words(closed.rivals)}."

@@ -1,5 +1,5 @@
 import test_tabs { css }
-import server/scenarios { becomes_true }
+import server/scenarios { becomes_true, wait }
 import ./example { example_committee }
 import ./main { play }
 
@@ -30,5 +30,23 @@ test "only the secretary can delete someone else's remark" with scenarios {
     ann.send(deleting)
     expect bo.send(Server.remarks.list(1)).is_empty()
     expect bo.send(Server.remarks.add(99, "Hello?")) fails e and e.kind is :not_found
+  })
+}
+
+test "a member can't bury a discussion, and can go on the next day" with scenarios, test_tabs {
+  set_time_limit(2m)
+  play(() => {
+    (_, ann, bo) = example_committee()
+    for i in 0..300 { ann.send(Server.remarks.add(1 + i % 2, "Hear, hear.")) }
+    tab = ann.open_tab("/subjects/3")
+    tab.type("Your remark", "One more thing.")
+    tab.click("Post")
+    expect tab.is_visible("You can post up to 300 remarks in 24 hours.")
+    expect tab.value("Your remark") == "One more thing."
+    bo.send(Server.remarks.add(3, "Enough."))
+    tab.close()
+    wait(24h)
+    ann.send(Server.remarks.add(3, "One more thing."))
+    expect bo.send(Server.remarks.list(3)).size == 2
   })
 }

@@ -126,6 +126,20 @@ test "members who propose at the same moment get different numbers and titles" w
   })
 }
 
+test "a member can't flood the plan, even by withdrawing as they go" with scenarios {
+  set_time_limit(2m)
+  play(() => {
+    (sue, ann) = (secretary_with_years([1]), joined("ann"))
+    for i in 0..100 { _ = proposed(ann, "Bird {i}", [2028]) }
+    ann.send(Server.subjects.withdraw(heading_of(ann, "Bird 0")))
+    expect proposed(ann, "Bees", [2028]) fails e
+      and e.message == "You can propose up to 100 subjects in 24 hours."
+    expect proposed(sue, "Owls", [2028]) == 101
+    wait(24h)
+    expect proposed(ann, "Bees", [2028]) == 102
+  })
+}
+
 test "ticking another year gets a loser in" with scenarios, test_tabs {
   play(() => {
     (_, _, bo) = example_committee()

@@ -68,10 +68,39 @@ fn ticks_are_for_open_years(before: State, after: State) -> Bool {
 
 fn remarks_are_own(before: State, after: State, tx: saved_state.Tx) -> Bool {
   after.remarks.all_changes(before.remarks, (_, was, now) => match (was, now) {
-    (none, some(added)) => added.author_id == tx.user_id
+    (none, some(added)) => added.author_id == tx.user_id and added.at == tx.now
     (some(deleted), none) => deleted.author_id == tx.user_id or is_by_secretary(tx)
     else => false
   })
+}
+
+// ## How much a member can add
+// Every subject slows the plan for everyone, and a discussion is sent whole. Nobody types as much
+// as these limits allow, and they give the secretary time to disable an account that's misused.
+
+const most_subjects_a_day = 100
+const most_remarks_a_day = 300
+
+// The secretary may have a backlog of suggestions to enter.
+fn subjects_are_few(before: State, after: State, tx: saved_state.Tx) -> Bool {
+  if is_by_secretary(tx) or after.subjects.size() == before.subjects.size() { return true }
+  var recent = 0
+  for row in after.subjects.all() {
+    recent += Int(row.value().proposer_id == tx.user_id and row.value().proposed_at > tx.now - 24h)
+  }
+
+  recent <= most_subjects_a_day
+}
+
+fn remarks_are_few(before: State, after: State, tx: saved_state.Tx) -> Bool {
+  is_adding = not after.remarks.all_changes(before.remarks, (_, _, now) => now is none)
+  if is_by_secretary(tx) or not is_adding { return true }
+  var recent = 0
+  for row in after.remarks.all() {
+    recent += Int(row.value().author_id == tx.user_id and row.value().at > tx.now - 24h)
+  }
+
+  recent <= most_remarks_a_day
 }
 
 // ## Votes

@@ -156,6 +156,9 @@ pub State is saved_state.Stored {
       remarks_are_own(before, after, tx),
     )
     proved require kept_remarks
+
+    tx.guard_rule("a member adds only so many subjects a day", subjects_are_few(before, after, tx))
+    tx.guard_rule("a member adds only so many remarks a day", remarks_are_few(before, after, tx))
   }
 
   fn invariants(before: State, after: State, edit checks: saved_state.Checks) {

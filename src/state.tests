@@ -115,6 +115,8 @@ test "a remark is its author's, but the secretary can delete it" {
   remark = Remark { author_id: "ann", at: Moment.epoch(), text: "Yes" }
   expect broken_by("ann", db => db.remarks.put((1, "a"), remark)) is none
   expect broken_by("sue", db => db.remarks.put((1, "a"), remark)) == rule
+  backdated = Remark { ..remark, at: Moment.epoch() - 48h }
+  expect broken_by("ann", db => db.remarks.put((1, "a"), backdated)) == rule
 
   var before = sample_state()
   before.remarks.put((1, "a"), remark)
@@ -124,6 +126,36 @@ test "a remark is its author's, but the secretary can delete it" {
     ..remark,
     text: "No",
   })) == rule
+}
+
+test "a member adds only so many subjects a day" {
+  (user, earlier_user) = (each("bo", "sue"), each("bo", "sue"))
+  (count, age) = (each(99, 100, 150), each(0s, 24h - 1ms, 24h))
+  var before = sample_state()
+  earlier = Subject { ..subject_by(earlier_user), proposed_at: Moment.epoch() - age }
+  for i in 0..count { before.subjects.put(2 + i, earlier) }
+
+  is_over = user == "bo" and earlier_user == "bo" and count >= 100 and age < 24h
+  expect broken_by(user, before: before, db => db.subjects.put(2 + count, subject_by(user)))
+    == if is_over { "a member adds only so many subjects a day" } else { none }
+  expect broken_by(earlier_user, before: before, db => db.subjects.put(2, Subject {
+    ..earlier,
+    status: :withdrawn,
+  })) is none
+}
+
+test "a member adds only so many remarks a day" {
+  (user, earlier_user) = (each("bo", "sue"), each("bo", "sue"))
+  (count, age) = (each(299, 300, 350), each(0s, 24h - 1ms, 24h))
+  var before = sample_state()
+  earlier = Remark { author_id: earlier_user, at: Moment.epoch() - age, text: "Yes" }
+  for i in 0..count { before.remarks.put((i % 2, "{i}"), earlier) }
+
+  remark = Remark { author_id: user, at: Moment.epoch(), text: "No" }
+  is_over = user == "bo" and earlier_user == "bo" and count >= 300 and age < 24h
+  expect broken_by(user, before: before, db => db.remarks.put((1, "new"), remark))
+    == if is_over { "a member adds only so many remarks a day" } else { none }
+  expect broken_by(earlier_user, before: before, db => db.remarks.remove((1, "1"))) is none
 }
 
 // ## Announcements

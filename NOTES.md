@@ -9,6 +9,7 @@ The brief leaves these open. Each says what the app does today.
 - **Can years be announced out of order?** No. Only the earliest open year can be announced.
 - **Does more support earn an earlier year?** No. It only decides who gets in, and each ticked year counts as equally good. So a favorite may be moved to a later year, where it can still be overtaken, while a less popular subject is announced.
 - **Does a subject need any votes to get in?** No. The brief leaves a subject out only for lack of room.
+- **How much may one member add?** Up to 100 subjects and 300 remarks in any 24 hours, so that a misused account can't stall the app before it's disabled. A withdrawn subject counts, and a deleted remark doesn't. The secretary has no limit.
 - **Do the votes of someone who has left still count?** Yes. Disabling an account keeps its votes and its subjects.
 
 ## Rules that must always hold

@@ -45,6 +45,8 @@ Each rule above about changes is also checked on every save, and a change that b
 - An announced subject's year is announced, and is ticked for it.
 - An announced year has a subject, and no more than it has issues.
 
+The daily limits on a member's subjects and remarks are checked on every save, and aren't proved.
+
 ## What's only tested
 - That the planner fills earlier years first, and blames no subject that isn't really in the way. It's compared with a model that tries every arrangement.
 - That proposing, editing, withdrawing, reinstating and changing the years are accepted when they should be and do what was asked, and that titles stay different. Random histories of those, with votes, announcements and restarts, are played against the server. After each step the subjects, rivals, years, album and replay are compared with a plain record.

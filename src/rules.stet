@@ -78,6 +78,7 @@ fn remarks_are_own(before: State, after: State, tx: saved_state.Tx) -> Bool {
 // Every subject slows the plan for everyone, and a discussion is sent whole. Nobody types as much
 // as these limits allow, and they give the secretary time to disable an account that's misused.
 
+// The messages in `State.rules` repeat these numbers.
 const most_subjects_a_day = 100
 const most_remarks_a_day = 300
 

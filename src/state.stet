@@ -157,8 +157,17 @@ pub State is saved_state.Stored {
     )
     proved require kept_remarks
 
-    tx.guard_rule("a member adds only so many subjects a day", subjects_are_few(before, after, tx))
-    tx.guard_rule("a member adds only so many remarks a day", remarks_are_few(before, after, tx))
+    // The routes leave these two refusals to the rules.
+    tx.guard_rule(
+      "a member adds only so many subjects a day",
+      subjects_are_few(before, after, tx),
+      message: "You can propose up to 100 subjects in 24 hours.",
+    )
+    tx.guard_rule(
+      "a member adds only so many remarks a day",
+      remarks_are_few(before, after, tx),
+      message: "You can post up to 300 remarks in 24 hours.",
+    )
   }
 
   fn invariants(before: State, after: State, edit checks: saved_state.Checks) {

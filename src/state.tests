@@ -17,7 +17,8 @@ fn sample_state() -> State {
   sample
 }
 
-// Returns the name of the rule that this edit breaks. Sue is the secretary.
+// Returns the name of the rule that this edit breaks, or its message if it has one. Sue is the
+// secretary.
 fn broken_by(user_id: Str, before: State = sample_state(), make_edit: fn(edit State)) -> Text? {
   role = if user_id == "sue" { Role.secretary } else { Role.member }
   var after = copy before, tx = saved_state.fake_tx(user_id, Moment.epoch(), role.rank())
@@ -137,7 +138,7 @@ test "a member adds only so many subjects a day" {
 
   is_over = user == "bo" and earlier_user == "bo" and count >= 100 and age < 24h
   expect broken_by(user, before: before, db => db.subjects.put(2 + count, subject_by(user)))
-    == if is_over { "a member adds only so many subjects a day" } else { none }
+    == if is_over { "You can propose up to 100 subjects in 24 hours." } else { none }
   expect broken_by(earlier_user, before: before, db => db.subjects.put(2, Subject {
     ..earlier,
     status: :withdrawn,
@@ -154,7 +155,7 @@ test "a member adds only so many remarks a day" {
   remark = Remark { author_id: user, at: Moment.epoch(), text: "No" }
   is_over = user == "bo" and earlier_user == "bo" and count >= 300 and age < 24h
   expect broken_by(user, before: before, db => db.remarks.put((1, "new"), remark))
-    == if is_over { "a member adds only so many remarks a day" } else { none }
+    == if is_over { "You can post up to 300 remarks in 24 hours." } else { none }
   expect broken_by(earlier_user, before: before, db => db.remarks.remove((1, "1"))) is none
 }
 

@@ -210,8 +210,9 @@ pub fn State.is_true_loss(self, plan: Plan, rank: Size, loss: PassedOver) -> Boo
     and every i, rival in rivals { plan.ranked.get(rival)?.number == loss.rivals[i] }
 }
 
+// Every rival has a title here, and each is the one that's saved.
 pub fn State.has_the_titles(self, losses: [PassedOver], titles: Map<Int, Text>) -> Bool {
-  (losses.all(loss => loss.rivals.all(rival => titles.has(rival))))
+  losses.all(loss => loss.rivals.all(rival => titles.has(rival)))
     and every number, title in titles { @subjects.get(number)?.details.title == title }
 }
 

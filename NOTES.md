@@ -7,7 +7,12 @@ The brief leaves these open. Each says what the app does today.
 - **How many votes does a member have?** One for each subject, for as many subjects as they like. Proposing a subject doesn't count as voting for it.
 - **Is the ballot secret?** Members see totals, and their own votes. Totals change as people vote, so someone who watches closely may guess who did.
 - **Can years be announced out of order?** No. Only the earliest open year can be announced.
-- **Does more support earn an earlier year?** No. It only decides who gets in, and each ticked year counts as equally good. So a favorite may be moved to a later year, where it can still be overtaken, while a less popular subject is announced.
+- **Does more support earn an earlier year?** No. It only decides who gets in, and each ticked year counts as equally good. So a favorite may be moved to a later year, where it can still be overtaken, while a less popular subject is announced. That happens even when nobody had to move: with one issue a year, a favorite that's ticked for 2028 and 2029 gives up 2028 to a subject with no votes that's ticked for 2028 and 2030, so that 2029 is filled. The alternative is to move a subject only when there's no other way in.
+- **Can a renamed subject win a tie?** Yes, it keeps its number. So a member can propose a placeholder, rename it before anyone else votes for it, and beat ideas that came in between. The alternative is to count a renamed subject as newly proposed.
+- **How much can a proposer change after others have voted?** All but the title. They can rewrite the story, change the anniversary, untick years so that it can't be moved aside, or withdraw it. The alternative is to need the secretary for those too.
+- **Does a year that's over still take subjects?** Yes, until it's announced or removed. It can be ticked, and as the earliest year it's filled first. The alternative is to close it when it ends.
+- **Can a year be skipped?** Yes, with no warning. If 2038 is the first open year and is announced, no year before it can ever be opened. The alternative is to warn, or to allow no gaps.
+- **Can an anniversary be of a year before 1000?** No, it needs four digits. Such a subject can still be ticked for the right year, but its stamp shows no age.
 - **Does a subject need any votes to get in?** No. The brief leaves a subject out only for lack of room.
 - **How much may one member add?** Up to 100 subjects and 300 remarks in any 24 hours, so that a misused account can't stall the app before it's disabled. A withdrawn subject counts, and a deleted remark doesn't. The secretary has no limit.
 - **Do the votes of someone who has left still count?** Yes. Disabling an account keeps its votes and its subjects.
@@ -36,7 +41,7 @@ A year is *open* until the secretary announces it. One subject is *better suppor
 |-|-|
 | A visitor | Sign in, and nothing else. Nobody joins without an invitation |
 | A member | See the plan, the subjects and the announcements. Propose, vote and discuss. Edit or withdraw their own subjects, and delete their own remarks |
-| The secretary | Do all that a member may. Open, resize, remove and announce years. Edit, withdraw or reinstate any subject that isn't announced, and delete any remark. Invite and disable members |
+| The secretary | Do all that a member may. Open, resize, remove and announce years. Edit or withdraw any subject that's under consideration, reinstate one that's withdrawn, and delete any remark. Invite and disable members |
 | An admin | Do all that the secretary may, and give out roles |
 
 ## Other rules that a user would notice
@@ -53,4 +58,5 @@ A year is *open* until the secretary announces it. One subject is *better suppor
 - A subject keeps its votes when its years, theme or story are edited.
 - A remark can be deleted but not edited. A discussion stays open after its subject is announced or withdrawn.
 - The album keeps who was crowded out of each year, and by whom, as it stood at the announcement. If a loser had more than 12 rivals, the album counts them, and its own screen names them.
+- A withdrawn subject stays in the list, and can't be edited unless it's reinstated. It can't be reinstated while another has its title.
 - Voting on a subject ends when it's announced or withdrawn. One that's reinstated has its votes and its place in the order again.

@@ -45,11 +45,12 @@ Each rule above about changes is also checked on every save, and a change that b
 - An announced subject's year is announced, and is ticked for it.
 - An announced year has a subject, and no more than it has issues.
 
-The daily limits on a member's subjects and remarks are checked on every save, and aren't proved.
+The last of those isn't proved, and nor are the daily limits on a member's subjects and remarks, which are checked on every save too. So only tests show that those checks never refuse a valid vote or announcement.
 
 ## What's only tested
 - That the planner fills earlier years first, and blames no subject that isn't really in the way. It's compared with a model that tries every arrangement.
 - That proposing, editing, withdrawing, reinstating and changing the years are accepted when they should be and do what was asked, and that titles stay different. Random histories of those, with votes, announcements and restarts, are played against the server. After each step the subjects, rivals, years, album and replay are compared with a plain record.
+- That the album and a loser's screen give back what an announcement recorded, including one that an earlier release saved.
 - That the advice to a loser is right, and that the page shows what the server sends, and sends what the secretary saw. Page tests read back the screens.
 - That no write gives away who cast a vote, and that members can't learn each other's email addresses. Whoever runs the server can still read both from its data.
 - That nobody joins without an invitation, that visitors see nothing, and who may invite or disable people and give out roles.

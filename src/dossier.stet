@@ -46,13 +46,13 @@ export query of(user: User, db: State, number: Int) -> Dossier {
 }
 
 // The part of a dossier that comes from the plan alone.
-data Outlook {
+pub data Outlook {
   shifts: List<Shift> = [],
   votes_needed: Int? = none,
   years_with_room: List<Int> = [],
 }
 
-fn outlook_of(number: Int, plan: Plan, issues: Issues) -> Outlook {
+pub fn outlook_of(number: Int, plan: Plan, issues: Issues) -> Outlook {
   rank = plan.ranked.find_where(it => it.number == number) else return Outlook {}
   if plan.places[rank] is not none { return Outlook { shifts: shifts_of(plan, rank) } }
   Outlook {

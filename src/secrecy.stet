@@ -32,16 +32,25 @@ pub fn dossiers_keep_it(one: State, other: State, user: User, number: Int) -> Pr
   proved require one.looks_the_same_to(user, other)
   claim result
 
-  _ = same_plan(one, other)
+  plan = same_plan(one, other)
   may_rename = (access.may_rename(one, user, number), access.may_rename(other, user, number))
   issues = (planning.open_issues(one), planning.open_issues(other))
   prove may_rename.0 == may_rename.1 and identical(issues.0, issues.1)
+  outlook = dossier.outlook_of(number, plan, issues.0)
   first = outcome(() => dossier.of(user, one, number))
   second = outcome(() => dossier.of(user, other, number))
   prove (first is :replied(_)) == (second is :replied(_))
   prove if first is not :replied(_) { identical(first, second) }
+  prove if first is :replied(a) { has_outlook(a, outlook) }
+  prove if second is :replied(b) { has_outlook(b, outlook) }
   prove if first is :replied(a) and second is :replied(b) { identical(a, b) }
   proof_only(identical(first, second))
+}
+
+spec fn has_outlook(shown: dossier.Dossier, outlook: dossier.Outlook) -> Bool {
+  shown.shifts == outlook.shifts
+    and shown.votes_needed == outlook.votes_needed
+    and shown.years_with_room == outlook.years_with_room
 }
 
 pub fn replays_keep_it(one: State, other: State, user: User) -> ProofOnly<Bool> fails nothing {

@@ -2,7 +2,7 @@
 
 A web app in which a stamp committee plans several years at once. Members propose subjects, tick the years in which each would make sense, and vote. The app admits subjects in order of support, and moves flexible ones aside so that those tied to an anniversary still fit. Each loser's screen says who crowded it out and what would get it in, and a replay shows every move. The secretary announces the years one at a time, and they go into the album for good.
 
-NOTES.md has the rules, who may do what, and the questions that the brief left open.
+NOTES.md has the rules, and who may do what.
 
 ## Starting it
 It needs Stet, and Node 22.15 or later.

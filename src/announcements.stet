@@ -5,7 +5,7 @@ import ./access
 import ./account
 import ./planner { Plan }
 import ./planning
-import ./rows { Announcement, Heading, PassedOver, Subject, Theme, Year, YearNumber }
+import ./rows { AnniversaryYear, Announcement, Heading, PassedOver, Subject, Theme, Year }
 import ./state { State }
 
 // What the secretary is asked to agree to. It leaves out the votes, and is in order of proposal, so
@@ -13,7 +13,7 @@ import ./state { State }
 pub data Lineup { year: Int, issues: Int, subjects: List<Pick> }
 
 // A subject in a lineup, with all that's printed on its stamp.
-pub data Pick { key number: Int, title: Text, theme: Theme, anniversary_of: YearNumber? }
+pub data Pick { key number: Int, title: Text, theme: Theme, anniversary_of: AnniversaryYear? }
 
 spec fn is_printed_as_saved(db: State, pick: Pick) -> Bool {
   db.subjects.row(pick.number) is some(saved)

@@ -104,7 +104,7 @@ fn print_of(member: TestClient, number: Int) -> (Text, rows.Theme, Int?) {
 
 test "an edit stops an announcement just when it changes what's printed on a stamp" (
   theme: rows.Theme?,
-  anniversary_of: rows.YearNumber?,
+  anniversary_of: rows.AnniversaryYear?,
   story: rows.Story,
   is_renamed: Bool,
   has_another_tick: Bool,

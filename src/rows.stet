@@ -33,6 +33,7 @@ pub type Title = Text
   where not it.is_blank() and it.char_count() <= 60, "Enter a title of up to 60 characters."
 
 pub type Story = Text where it.char_count() <= 2_000, "Keep this to 2,000 characters."
+pub type AnniversaryYear = Int where 1 <= it <= 9999, "Enter a year from 1 to 9999."
 pub type TickedYears = List<YearNumber> where not it.is_empty(), "Tick at least one year."
 
 // A theme only chooses the picture on a subject's stamp.
@@ -43,7 +44,7 @@ pub data Details {
   title: Title,
   theme: Theme = :history,
   story: Story = "",
-  anniversary_of: YearNumber? = none,
+  anniversary_of: AnniversaryYear? = none,
   years: TickedYears,
 }
 

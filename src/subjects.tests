@@ -60,6 +60,33 @@ test "a member proposes a subject, and is told what's missing" with scenarios, t
   })
 }
 
+test "an anniversary can be of any year from 1 to 9999" with scenarios, test_tabs {
+  play(() => {
+    sue = secretary_with_years([1, 1, 1])
+    tab = sue.open_tab("/subjects/new")
+    field = "Anniversary of (optional)"
+    tab.type("Title", "Althing")
+    tab.click("2030")
+    for refused in ["0", "10000"] {
+      tab.type(field, refused)
+      tab.click("Propose")
+      expect tab.is_visible("Enter a year from 1 to 9999.") and tab.is_focused(field)
+      expect tab.attribute(field, "aria-invalid") == "true"
+      expect sue.send(Server.cards.all()).is_empty()
+    }
+
+    tab.type(field, "930")
+    tab.click("Propose")
+    expect tab.is_visible("It has a place in 2030") and tab.texts(css(".age")) == ["1,100 years"]
+    for year in [1, 9999] {
+      change_subject(sue, 1, it => { it.anniversary_of = rows.AnniversaryYear(year) })
+      kill()
+      start([])
+      expect card_of(sue, "Althing").anniversary_of == year
+    }
+  })
+}
+
 test "nothing can be proposed until a year is open" with scenarios, test_tabs {
   play(() => {
     ann = joined("ann")

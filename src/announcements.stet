@@ -5,32 +5,39 @@ import ./access
 import ./account
 import ./planner { Plan }
 import ./planning
-import ./rows { AnniversaryYear, Announcement, Heading, PassedOver, Subject, Theme, Year }
+import ./rows { AnniversaryYear, Announcement, Heading, PassedOver, Story, Subject, Theme, Year }
 import ./state { State }
 
 // What the secretary is asked to agree to. It leaves out the votes, and is in order of proposal, so
 // a vote that changes nothing doesn't get in their way.
 pub data Lineup { year: Int, issues: Int, subjects: List<Pick> }
 
-// A subject in a lineup, with all that's printed on its stamp.
-pub data Pick { key number: Int, title: Text, theme: Theme, anniversary_of: AnniversaryYear? }
+// A subject in a lineup, with all that's printed on its stamp, and the story that's frozen with it.
+pub data Pick {
+  key number: Int,
+  title: Text,
+  theme: Theme,
+  anniversary_of: AnniversaryYear?,
+  story: Story,
+}
 
-spec fn is_printed_as_saved(db: State, pick: Pick) -> Bool {
+spec fn is_shown_as_saved(db: State, pick: Pick) -> Bool {
   db.subjects.row(pick.number) is some(saved)
     and saved.details.title == pick.title
     and saved.details.theme == pick.theme
     and saved.details.anniversary_of == pick.anniversary_of
+    and saved.details.story == pick.story
 }
 
 export query preview(_: Staff, db: State, year: Int) -> Lineup {
   lineup(db, planning.current_plan(db), year)
 }
 
-// The year is announced with these issues, and with just these subjects on these stamps.
+// The year is announced with these issues, and with just these subjects, stamps and stories.
 spec fn is_announced_as_seen(db: State, seen: Lineup) -> Bool {
   db.is_announced(seen.year)
     and db.years.row(seen.year)?.issues == seen.issues
-    and (every pick in seen.subjects { is_printed_as_saved(db, pick) })
+    and (every pick in seen.subjects { is_shown_as_saved(db, pick) })
     and every number: Int {
       (db.subjects.row(number)?.status == :announced(seen.year))
         == seen.subjects.any(it => it.number == number)
@@ -102,7 +109,7 @@ fn lineup(db: State, plan: Plan, year: Int) -> Lineup {
 
   claim if succeeds {
     db.years.row(year)?.issues == result.issues
-      and every pick in result.subjects { is_printed_as_saved(db, pick) }
+      and every pick in result.subjects { is_shown_as_saved(db, pick) }
   }
 
   issues = access.open_year(db, year).issues
@@ -119,7 +126,7 @@ fn lineup(db: State, plan: Plan, year: Int) -> Lineup {
 }
 
 fn pick_of(db: State, number: Int) -> Pick {
-  claim result.number == number and is_printed_as_saved(db, result)
+  claim result.number == number and is_shown_as_saved(db, result)
 
   details = db.subjects.get(number)?.details else panic("it's in the plan")
   Pick {
@@ -127,6 +134,7 @@ fn pick_of(db: State, number: Int) -> Pick {
     title: details.title,
     theme: details.theme,
     anniversary_of: details.anniversary_of,
+    story: details.story,
   }
 }
 

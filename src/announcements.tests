@@ -9,6 +9,7 @@ import ./main { play }
 import ./subjects { card_of, change_subject, heading_of, proposed }
 import ./votes { vote }
 import ./years { secretary_with_years }
+import ./dossier
 
 pub fn announce_year(secretary: TestClient, year: Int) {
   seen = Seen.of(secretary.send(Server.announcements.preview(year)))
@@ -69,7 +70,9 @@ test "only the secretary announces, in order, and not an empty year" with scenar
     later = Lineup {
       year: 2029,
       issues: 1,
-      subjects: [Pick { number: 4, title: "Lighthouses", theme: :history, anniversary_of: none }],
+      subjects: [
+        Pick { number: 4, title: "Lighthouses", theme: :history, anniversary_of: none, story: "" },
+      ],
     }
 
     expect sue.send(Server.announcements.announce(Seen.of(later))) fails e
@@ -102,10 +105,10 @@ fn print_of(member: TestClient, number: Int) -> (Text, rows.Theme, Int?) {
   (copy card.title, card.theme, card.anniversary_of)
 }
 
-test "an edit stops an announcement just when it changes what's printed on a stamp" (
+test "an edit stops an announcement just when it changes a stamp or its story" (
   theme: rows.Theme?,
   anniversary_of: rows.AnniversaryYear?,
-  story: rows.Story,
+  story: rows.Story?,
   is_renamed: Bool,
   has_another_tick: Bool,
 ) with scenarios {
@@ -118,13 +121,13 @@ test "an edit stops an announcement just when it changes what's printed on a sta
       it = rows.Details {
         title: if is_renamed { "Wasps" } else { "Bees" },
         theme: theme else it.theme,
-        story,
+        story: story else it.story,
         anniversary_of,
         years: if has_another_tick { [2028, 2029] } else { [2028] },
       }
     })
 
-    if print_of(sue, 1) == print_seen {
+    if print_of(sue, 1) == print_seen and (story is none or story == "") {
       expect sue.send(Server.announcements.announce(seen)) succeeds
     } else {
       expect sue.send(Server.announcements.announce(seen)) fails e
@@ -251,6 +254,34 @@ test "a stamp that's redesigned while the secretary is confirming stops them onc
     tab.click("Announce 2028")
     tab.click("Announce it")
     expect announced_for(ann, 2028) == ["Night Mail"]
+  })
+}
+
+test "a story that's rewritten while the secretary is confirming stops them once"
+    with scenarios, test_tabs {
+  // The new story may or may not have reached the screen by the time that they confirm.
+  delay = each(0s, 3s)
+  play(() => {
+    (sue, ann) = (secretary_with_years([2, 1]), joined("ann"))
+    (bees, _) = (proposed(ann, "Bees", [2028]), proposed(ann, "Chess", [2028]))
+    owls = proposed(ann, "Owls", [2029])
+    change_subject(ann, bees, it => { it.story = "Pollinators" })
+    tab = sue.open_tab("/years/2028/announce")
+    expect tab.texts(css(".stories li div > *"))
+      == ["Bees", "Pollinators", "Chess", "It has no story."]
+    tab.click("Announce 2028")
+    change_subject(ann, bees, it => { it.story = "Buy my honey" })
+    if delay > 0s { wait(delay) }
+    tab.click("Announce it")
+    expect ann.send(Server.years.list()).map(it => it.year) == [2028, 2029]
+    expect tab.texts(css(".stories p")) == ["Buy my honey"]
+
+    tab.click("Announce 2028")
+    change_subject(ann, owls, it => { it.story = "They're wise." })
+    if delay > 0s { wait(delay) }
+    tab.click("Announce it")
+    expect announced_for(ann, 2028) == ["Bees", "Chess"]
+    expect ann.send(Server.dossier.of(bees)).details.story == "Buy my honey"
   })
 }
 

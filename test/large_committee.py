@@ -2,7 +2,7 @@
 # Runs the built server with far more than a committee would have: every year that can be opened,
 # 12 issues in each and 1,000 subjects. It compares the plan with an ordinary bipartite matching,
 # announces three years, and checks that they outlast a kill and that no timed call is slow or has a
-# huge reply. It then announces every year, with the ticks that cost the most.
+# huge reply. It then announces every year, with the ticks that cost the most and the longest stories.
 import datetime, http.client, json, os, random, subprocess, sys, tempfile, time, uuid
 
 PORT = int(os.environ["PORT"])
@@ -108,7 +108,8 @@ def fill_and_announce_all(ticks_of):
     for year in YEARS:
         call("years/open", year=year, issues=ISSUES)
     for i in range(SUBJECTS):
-        call("subjects/propose", details={"title": f"{i} ".ljust(60, "🐝"), "years": ticks_of(i)})
+        details = {"title": f"{i} ".ljust(60, "🐝"), "story": "🐝" * 2000, "years": ticks_of(i)}
+        call("subjects/propose", details=details)
 
     read_every_screen()
     for year in YEARS:

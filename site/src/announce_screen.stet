@@ -32,6 +32,7 @@ view AnnounceScreen(year: Int) at "/years/{year}/announce" in Shell {
       for _ in @lineup.subjects.size..@lineup.issues { <li><EmptyStamp label="Unused"/></li> }
     </ul>
   </article>
+  if not @lineup.subjects.is_empty() { <Stories picks={@lineup.subjects}/> }
   <Warnings lineup={@lineup} subjects={@subjects}/>
   <div class="row">
     <button
@@ -65,6 +66,26 @@ view PickLink(pick: Pick, year: Int) {
       }}
     />
   </a>
+}
+
+view Stories(picks: [Pick]) {
+  <section class="stories">
+    <h2>"Their stories will be final too"</h2>
+    <ul class="list">
+      for pick in picks {
+        <li>
+          <div>
+            <h3>{pick.title}</h3>
+            if pick.story.is_blank() {
+              <small>"It has no story."</small>
+            } else {
+              <p>{pick.story}</p>
+            }
+          </div>
+        </li>
+      }
+    </ul>
+  </section>
 }
 
 view Warnings(lineup: Lineup, subjects: [Card]) {

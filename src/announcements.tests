@@ -199,8 +199,10 @@ test "the secretary announces a year, and members find it in the album" with sce
     expect anns.is_visible("The secretary hasn't announced a year yet.")
     sues.click("Announce…")
     expect stamps_in(sues, [2028]) == ["Night Mail"]
-    expect sues.texts(css(".alert"))
-      == ["This is the last open year that's ticked for Chess, which will miss out."]
+    expect sues.texts(css(".alert")) == [
+      "This is the last open year that's ticked for Chess, which will miss out.",
+      "Announcing 2028 rules out 2027, which can never be planned afterwards.",
+    ]
     sues.click("Announce 2028")
     sues.click("Announce it")
     expect sues.address() == "/album"
@@ -292,7 +294,10 @@ test "a lost reply announces one year, with its unused issues pointed out"
     _ = proposed(sue, "Bees", [2028])
     _ = proposed(sue, "Owls", [2029])
     tab = sue.open_tab("/years/2028/announce")
-    expect tab.texts(css(".alert")) == ["2 issues will go unused."]
+    expect tab.texts(css(".alert")) == [
+      "2 issues will go unused.",
+      "Announcing 2028 rules out 2027, which can never be planned afterwards.",
+    ]
     tab.click("Announce 2028")
     tab.set_network(:lost_reply(1))
     tab.click("Announce it")
@@ -305,6 +310,39 @@ test "a lost reply announces one year, with its unused issues pointed out"
       and stamps_in(tab, [2028, 2029]) == ["Bees", "Owls"]
     tab.visit("/years")
     expect tab.value("Year") == "2030"
+  })
+}
+
+test "the screen and its confirmation name the years that an announcement rules out"
+    with scenarios, test_tabs {
+  play(() => {
+    sue = secretary_with_years([])
+    for year in [2030, 2031, 2033] {
+      sue.send(Server.years.open(year, 1))
+      _ = proposed(sue, "S{year}", [year])
+    }
+
+    for (year, lost) in [(2030, "2027, 2028 and 2029"), (2031, ""), (2033, "2032")] {
+      tab = sue.open_tab("/years/{year}/announce")
+      warning = "Announcing {year} rules out {lost}, which can never be planned afterwards."
+      warnings: List<Text> = if lost.is_empty() { [] } else { [warning] }
+      expect tab.texts(css(".alert")) == warnings
+      tab.click("Announce {year}")
+      detail: List<Text> = ["“S{year}” will be final. This can't be undone."]
+      expect tab.texts(css("dialog p")) == [(detail + warnings).join(" ")]
+      tab.click("Announce it")
+      expect announced_for(sue, year) == ["S{year}"]
+    }
+  })
+}
+
+test "a year that's already over isn't named as ruled out" with scenarios {
+  play(() => {
+    secretary_with_years([]).send(Server.years.open(2030, 1))
+    wait(700 * 24h)
+    sue = signed_in("sue")
+    expect sue.send(Server.years.ruled_out_by(2030)) == [2029]
+    expect sue.send(Server.years.ruled_out_by(2028)).is_empty()
   })
 }
 

@@ -3,7 +3,7 @@
 // the same. Nothing calls this code. Add each new query that reads the State.
 import calls { CallError }
 import error
-import server/backend { Staff, User }
+import server/backend { Now, Staff, User }
 import ./access
 import ./account
 import ./announcements
@@ -80,6 +80,7 @@ pub fn the_rest_keep_it(
   user: User,
   staff: Staff,
   number: Int,
+  now: Now,
 ) -> ProofOnly<Bool> fails nothing {
   proved require one.has_same_totals(other)
   claim result
@@ -90,6 +91,7 @@ pub fn the_rest_keep_it(
     outcome(() => remarks.list(user, one, number)),
     outcome(() => years.list(user, one)),
     outcome(() => years.latest(staff, one)),
+    outcome(() => years.ruled_out_by(staff, one, now, number)),
   )
   second = (
     outcome(() => account.my_name(user, other)),
@@ -97,6 +99,7 @@ pub fn the_rest_keep_it(
     outcome(() => remarks.list(user, other, number)),
     outcome(() => years.list(user, other)),
     outcome(() => years.latest(staff, other)),
+    outcome(() => years.ruled_out_by(staff, other, now, number)),
   )
   proof_only(identical(first, second))
 }

@@ -1,7 +1,7 @@
 // The years that are being planned, and how many issues each has. The secretary looks after them.
 import calls { Edit, Seen }
 import time
-import server/backend { Staff, Tx, User }
+import server/backend { Now, Staff, Tx, User }
 import ./access
 import ./planning
 import ./rows { Year }
@@ -23,14 +23,44 @@ export query list(_: User, db: State) -> List<ListedYear> {
 // The last year that has been opened, whether or not it has been announced since.
 export query latest(_: Staff, db: State) -> Int? { db.years.all().keys().last() }
 
+spec fn can_be_opened(db: State, now: Moment, year: Int) -> Bool {
+  time.date(now).year <= year <= time.date(now).year + most_years_ahead
+    and db.years.row(year) is none
+    and every later: Int {
+      if db.is_announced(later) { later < year }
+    }
+}
+
+// The years that could still be opened, and never can be once this one is announced. Nothing adds
+// to them while it's the next to be announced, so the secretary's screen can't be missing one.
+export query ruled_out_by(_: Staff, db: State, now: Now, year: Int) -> List<Int> {
+  claim succeeds and every other: Int {
+    result.has(other) == (other < year and can_be_opened(db, now, other))
+  }
+
+  this_year = time.date(now).year
+  var ruled_out = List<Int>()
+  for other in this_year..min(year, this_year + most_years_ahead + 1) {
+    if not db.years.has(other) and last_announced_from(db, other) is none { ruled_out.push(other) }
+  }
+
+  ruled_out
+}
+
+fn last_announced_from(db: State, year: Int) -> Int? {
+  db.years.all().from(year).keys().last_where(it => db.is_announced(it))
+}
+
 export mutation open(_: Staff, edit db: State, edit tx: Tx, year: YearNumber, issues: IssueCount) {
+  claim succeeds == can_be_opened(old db, tx.now, year)
+
   this_year = time.date(tx.now).year
   if year < this_year { fail calls.invalid("{year} is already over.", field: "year") }
   if year > this_year + most_years_ahead {
     fail calls.invalid("Plan no more than {most_years_ahead} years ahead.", field: "year")
   }
 
-  if db.years.all().from(year).keys().last_where(it => db.is_announced(it)) is some(latest) {
+  if last_announced_from(db, year) is some(latest) {
     why = if db.is_announced(year) {
       "{year} has already been announced."
     } else {

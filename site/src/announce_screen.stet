@@ -6,14 +6,16 @@ import widgets/dialog
 import widgets/toasts
 import ../../src/announcements { Lineup, Pick }
 import ../../src/cards { Card }
+import ../../src/years
 import ./layout { Shell }
 import ./stamp { Design, DesignedStamp, EmptyStamp }
 import ./standing { SubjectLinks }
-import ./wording { titles_in_words }
+import ./wording { titles_in_words, years_in_words }
 
 view AnnounceScreen(year: Int) at "/years/{year}/announce" in Shell {
   live lineup = await Server.announcements.preview(year)
   live subjects = await Server.cards.all()
+  live ruled_out = await Server.years.ruled_out_by(year)
   live decision = calls.deciding_on(@lineup)
 
   <title>"Announce {year}"</title>
@@ -34,12 +36,14 @@ view AnnounceScreen(year: Int) at "/years/{year}/announce" in Shell {
   </article>
   if not @lineup.subjects.is_empty() { <Stories picks={@lineup.subjects}/> }
   <Warnings lineup={@lineup} subjects={@subjects}/>
+  if ruling_out(year, @ruled_out) is some(warning) { <p class="alert warning">{warning}</p> }
   <div class="row">
     <button
       class="primary"
       disabled={@lineup.subjects.is_empty()}
       on.click={
-        detail = "{titles_in_words(@lineup.subjects.map(it => copy it.title))} will be final. This can't be undone."
+        var detail = "{titles_in_words(@lineup.subjects.map(it => copy it.title))} will be final. This can't be undone."
+        if ruling_out(year, @ruled_out) is some(warning) { detail += " {warning}" }
         if await dialog.confirm("Announce {year}?", detail: detail, accept: "Announce it") {
           await Server.announcements.announce(@decision.seen)
           router.replace("/album")
@@ -52,6 +56,11 @@ view AnnounceScreen(year: Int) at "/years/{year}/announce" in Shell {
     </button>
     <a class="button" href="/">"Not yet"</a>
   </div>
+}
+
+fn ruling_out(year: Int, ruled_out: [Int]) -> Text? {
+  if ruled_out.is_empty() { return none }
+  "Announcing {year} rules out {years_in_words(ruled_out)}, which can never be planned afterwards."
 }
 
 // This is drawn from the lineup, and not from a card, so that what's seen is what's sent.

@@ -1,10 +1,12 @@
 import calls { Edit, Seen }
 import test_tabs { BrowserTab, css }
-import server/scenarios { becomes_true }
+import server/scenarios { TestClient, becomes_true }
 import ./account { joined }
+import ./announcements { announce_year }
 import ./example { example_committee }
 import ./main { play }
-import ./subjects { Details, details_of, proposed }
+import ./subjects { Details, card_of, details_of, heading_of, proposed }
+import ./votes { vote }
 import ./years { secretary_with_years }
 
 // The titles on each year's stamps.
@@ -71,6 +73,73 @@ test "a stamp shows its anniversary, and a long list of rivals is cut short"
     tab = sue.open_tab("/")
     expect tab.texts(css(".age"))[0] == "100 years"
     expect tab.texts(css(".rivals")) == ["Crowded out by 5 subjects, the last of them E."]
+  })
+}
+
+// ## Support earns the earlier year
+
+// The plan's screen has these stamps for 2028, 2029 and 2030, and the replay ends at them.
+fn expect_years(member: TestClient, stamps: [Text]) {
+  for address in ["/", "/replay?step=99"] {
+    expect stamps_in(member.open_tab(address), [2028, 2029, 2030]) == stamps
+  }
+}
+
+test "a favorite moves to let a subject in, and never just to fill an earlier year"
+    with scenarios, test_tabs {
+  play(() => {
+    (sue, ann) = (secretary_with_years([1, 1, 1]), joined("ann"))
+    bees = proposed(ann, "Bees", [2028, 2029])
+    _ = proposed(ann, "Chess", [2028, 2030])
+    for member in [copy sue, copy ann] { vote(member, "Bees") }
+    expect_years(ann, ["Bees", "", "Chess"])
+    expect ann.open_tab("/").has_text(
+      css("hgroup"),
+      "Best supported first, each subject gets the earliest of its years that leaves room for the others that got in.",
+    )
+
+    _ = proposed(ann, "Canals", [2028])
+    expect_years(ann, ["Canals", "Bees", "Chess"])
+    expect ann.open_tab("/subjects/{bees}").texts(css(".shifts li"))
+      == ["It moved from 2028 to 2029 to make room for Canals."]
+
+    ann.send(Server.subjects.withdraw(heading_of(ann, "Canals")))
+    expect_years(ann, ["Bees", "", "Chess"])
+    expect ann.open_tab("/subjects/{bees}").count(css(".shifts li")) == 0
+  })
+}
+
+test "of two that move aside, the better supported has the earlier year" with scenarios, test_tabs {
+  play(() => {
+    (sue, ann) = (secretary_with_years([1, 1, 1]), joined("ann"))
+    for title in ["Owls", "Bees"] {
+      _ = proposed(ann, title, [2028, 2029, 2030])
+      vote(ann, title)
+    }
+
+    _ = proposed(ann, "Canals", [2028])
+    expect_years(ann, ["Canals", "Owls", "Bees"])
+    vote(sue, "Bees")
+    expect_years(ann, ["Canals", "Bees", "Owls"])
+  })
+}
+
+test "announcing a year leaves the later ones as they were" with scenarios, test_tabs {
+  play(() => {
+    sue = secretary_with_years([2, 1, 1])
+    members = [copy sue, joined("ann"), joined("bo"), joined("cy")]
+    for title in ["Bees", "Owls", "Chess"] { _ = proposed(sue, title, [2028, 2029, 2030]) }
+    _ = proposed(sue, "Canals", [2028])
+    _ = proposed(sue, "Trams", [2029, 2030])
+    for i, title in ["Bees", "Owls", "Chess", "Canals"] {
+      for member in members[i..] { vote(member, title) }
+    }
+
+    expect_years(sue, ["Bees, Canals", "Owls", "Chess"])
+    expect card_of(sue, "Trams").standing == :left_out([1, 2, 3, 4])
+    announce_year(sue, 2028)
+    expect_years(sue, ["", "Owls", "Chess"])
+    expect card_of(sue, "Trams").standing == :left_out([2, 3])
   })
 }
 

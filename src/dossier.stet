@@ -1,6 +1,7 @@
 // The rest of what's shown on one subject's screen, beside its card.
 import server/backend { User }
 import ./access
+import ./moves
 import ./planner { Issues, Plan }
 import ./planning
 import ./prospects
@@ -54,17 +55,17 @@ pub data Outlook {
 
 pub fn outlook_of(number: Int, plan: Plan, issues: Issues) -> Outlook {
   rank = plan.ranked.find_where(it => it.number == number) else return Outlook {}
-  if plan.places[rank] is not none { return Outlook { shifts: shifts_of(plan, rank) } }
+  if plan.places[rank] is not none { return Outlook { shifts: shifts_of(issues, plan, rank) } }
   Outlook {
     votes_needed: prospects.votes_needed(plan, rank),
     years_with_room: prospects.years_with_room(issues, plan, rank),
   }
 }
 
-fn shifts_of(plan: Plan, rank: Size) -> List<Shift> {
+fn shifts_of(issues: Issues, plan: Plan, rank: Size) -> List<Shift> {
   var shifts = List<Shift>()
-  for newcomer, turn in plan.turns {
-    if turn.moves.first_where(it => it.rank == rank) is some(move) and move.from is some(from) {
+  for newcomer, turn in moves.by_turn(issues, plan) {
+    if turn.first_where(it => it.rank == rank) is some(move) and move.from is some(from) {
       shifts.push(Shift { from, to: move.to, newcomer: plan.ranked[newcomer].number })
     }
   }

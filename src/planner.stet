@@ -8,12 +8,8 @@ pub type Issues = Map<Int, Size>
 // `number` is the subject's place in the order of proposals.
 pub data Contender { number: Int, votes: Size, years: List<Int> }
 
-// A subject taking a year. `from` is none for the one that's being admitted.
-pub data Move { rank: Size, from: Int?, to: Int }
-
-// What happened when a subject's turn came. If it got in, `moves` are those that made room for it,
-// and then its own. If it didn't, `rivals` are the subjects that crowded it out.
-pub data Turn { moves: List<Move> = [], rivals: List<Size> = [] }
+// What happened when a subject's turn came. If it didn't get in, `rivals` crowded it out.
+pub data Turn { rivals: List<Size> = [] }
 
 // Each list is by rank. A subject's place is its year, or none if it's left out.
 pub data Plan { ranked: List<Contender>, places: List<Int?>, turns: List<Turn> }
@@ -91,6 +87,12 @@ pub fn draw_up(issues: Issues, contenders: [Contender]) -> Plan {
     has_place(result.places, rank) or is_crowded_out(issues, result.ranked, rank, turn.rivals)
   }
 
+  Plan { ranked, places, turns } = admit_all(issues, contenders)
+  Plan { places: settle_years(issues, ranked, places), ranked, turns }
+}
+
+// Decides who gets in. Their places show that they fit, but aren't yet the years that they'll have.
+pub fn admit_all(issues: Issues, contenders: [Contender]) -> Plan {
   ranked = contenders.sorted_by(it => (-Int(it.votes), it.number))
   var places = List<Int?>.filled(ranked.size, none), turns = List<Turn>()
   for rank in 0..ranked.size {
@@ -103,8 +105,33 @@ pub fn draw_up(issues: Issues, contenders: [Contender]) -> Plan {
   Plan { ranked, places, turns }
 }
 
+// Best supported first, each subject gets the earliest year that leaves room for the others.
+fn settle_years(issues: Issues, ranked: [Contender], take places: List<Int?>) -> List<Int?> {
+  // Once a subject's year is settled, that's its only tick here, so no later one can move it.
+  var tied: List<Contender> = ranked
+  for rank in 0..ranked.size { settle(issues, edit tied, edit places, rank) }
+  places
+}
+
+// Takes the subject out, and admits it again with just its earlier ticks, for as long as that
+// works.
+fn settle(issues: Issues, edit tied: List<Contender>, edit places: List<Int?>, rank: Size) {
+  while places[rank] is some(year) {
+    tied[rank].years.retain(tick => tick < year)
+    var trial = copy places
+    trial[rank] = none
+    _ = admit(issues, tied, edit trial, rank)
+    if trial[rank] is none {
+      tied[rank].years = [year]
+      return
+    }
+
+    places = trial
+  }
+}
+
 // Gives the newcomer a place if any rearrangement has one. It fills the earliest year that it can,
-// since an issue that's still unused when its year is announced is lost.
+// which usually leaves little to settle.
 fn admit(issues: Issues, ranked: [Contender], edit places: List<Int?>, newcomer: Size) -> Turn {
   proved require is_arrangement(issues, ranked, places)
   proved require newcomer < places.size and places[newcomer] is none
@@ -117,8 +144,8 @@ fn admit(issues: Issues, ranked: [Contender], edit places: List<Int?>, newcomer:
   with_room =
     reach.movers.keys().filter(year => places.count(it => it == year) < issues_in(issues, year))
   if with_room.min() is some(year) {
-    moves = shift_into(year, reach.movers, edit places)
-    return Turn { moves }
+    shift_into(year, reach.movers, edit places)
+    return Turn {}
   }
 
   spec full_years = reach.movers.keys()
@@ -127,7 +154,7 @@ fn admit(issues: Issues, ranked: [Contender], edit places: List<Int?>, newcomer:
   Turn { rivals }
 }
 
-fn issues_in(issues: Issues, year: Int) -> Size { issues.get(year) else 0 }
+pub fn issues_in(issues: Issues, year: Int) -> Size { issues.get(year) else 0 }
 
 // The years in which a free issue would let the newcomer in, each with the subject that would move
 // there, and all the subjects that are in those years now.
@@ -170,7 +197,7 @@ fn Reach.add_years_of(edit self, mover: Size, ranked: [Contender], places: [Int?
   }
 }
 
-fn occupants_of(year: Int, places: [Int?]) -> List<Size> {
+pub fn occupants_of(year: Int, places: [Int?]) -> List<Size> {
   claim result.all_distinct(it => it)
   claim every rank in result { rank < places.size and places[rank] == year }
   claim every rank, place in places {
@@ -187,7 +214,7 @@ fn occupants_of(year: Int, places: [Int?]) -> List<Size> {
 
 // Fills a year that has room. That frees an issue in the year that the mover left, which is filled
 // in turn, until the mover is the newcomer.
-fn shift_into(with_room: Int, movers: Map<Int, Size>, edit places: List<Int?>) -> List<Move> {
+fn shift_into(with_room: Int, movers: Map<Int, Size>, edit places: List<Int?>) {
   proved require every _, rank in movers { rank < places.size }
   proved require movers.has(with_room) and leads_back(movers, places)
   claim only_movers_moved(old places, places, movers)
@@ -195,11 +222,9 @@ fn shift_into(with_room: Int, movers: Map<Int, Size>, edit places: List<Int?>) -
     load(places, year) == load(old places, year) + Int(year == with_room)
   }
 
-  claim result.last() is some(last)
-    and not has_place(old places, last.rank)
-    and has_place(places, last.rank)
+  claim any _, rank in movers { not has_place(old places, rank) and has_place(places, rank) }
 
-  var moves = List<Move>(), vacant = with_room
+  var vacant = with_room
   loop {
     invariant every year: Int {
       load(places, year) + Int(year == vacant) == load(old places, year) + Int(year == with_room)
@@ -214,8 +239,6 @@ fn shift_into(with_room: Int, movers: Map<Int, Size>, edit places: List<Int?>) -
     decreases position_in(movers, vacant)
 
     rank = movers.get(vacant) else panic("every mover comes from a year that was reached")
-    from = replace(edit places[rank], vacant)
-    moves.push(Move { rank, from, to: vacant })
-    vacant = from else return moves
+    vacant = replace(edit places[rank], vacant) else return
   }
 }

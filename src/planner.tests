@@ -11,8 +11,6 @@ fn plan_for(issues: [(Int, Size)], subjects: [(Size, List<Int>)]) -> Plan {
 test "a flexible subject moves aside for an anniversary" {
   plan = plan_for([(2028, 1), (2029, 1)], [(5, [2028, 2029]), (1, [2028])])
   expect plan.places == [some(2029), some(2028)]
-  expect plan.turns[1].moves
-    == [Move { rank: 0, from: 2028, to: 2029 }, Move { rank: 1, from: none, to: 2028 }]
 }
 
 test "a tie goes to the earlier proposal, and more votes beat both" {
@@ -42,6 +40,10 @@ pub type Few = Size where it <= 2
 pub data Drawn { votes: Few, ticks: [Bool; 4] }
 
 // The years are 0 to 3.
+pub fn drawn_issues(sizes: [Few; 4]) -> Issues {
+  Map.of([0, 1, 2, 3], year => (year, Size(sizes[year])))
+}
+
 pub fn drawn_plan(sizes: [Few; 4], subjects: [Drawn]) -> Plan {
   years = [0, 1, 2, 3]
   plan_for(
@@ -87,45 +89,47 @@ test "it admits just those that fit beside better ones, and blames just those in
   }
 }
 
-test "no other arrangement makes better use of the earlier years" (
+// Each has the earliest of its years that leaves room for the rest, given the years of those ahead.
+pub fn earliest_years(room: List<Int>, admitted: [Contender]) -> List<Int> {
+  var left = copy room, years = List<Int>()
+  for i, subject in admitted {
+    possible = subject.years.filter(year => {
+      can_fit(left, [Contender { ..subject, years: [year] }] + admitted[i + 1..])
+    })
+
+    year = possible.min() else panic("they all got in")
+    left[year] -= 1
+    years.push(year)
+  }
+
+  years
+}
+
+test "each subject that gets in has the earliest year that its support earns" (
   sizes: [Few; 4],
-  subjects: List<Drawn>,
+  subjects: [Drawn; 8],
 ) {
-  (plan, room) = (drawn_plan(sizes, subjects), sizes.map(it => Int(it)))
-  var admitted = List<Contender>(), unused = copy room
+  plan = drawn_plan(sizes, subjects)
+  var admitted = List<Contender>()
   for rank, place in plan.places {
-    year = place else continue
-    expect plan.ranked[rank].years.has(year)
-    admitted.push(plan.ranked[rank])
-    unused[year] -= 1
+    if place is not none { admitted.push(plan.ranked[rank]) }
   }
 
-  expect leftovers(room, admitted).min() == unused
+  expect plan.places.filter_map(it => it) == earliest_years(sizes.map(it => Int(it)), admitted)
 }
 
-test "the moves lead to the plan" (sizes: [Few; 4], subjects: List<Drawn>) {
-  plan = drawn_plan(sizes, subjects)
-  var places = List<Int?>.filled(plan.ranked.size, none)
-  for move in plan.turns.flat_map(turn => copy turn.moves) {
-    expect places[move.rank] == move.from and places.count(it => it == move.to) < sizes[move.to]
-    places[move.rank] = move.to
-  }
-
-  expect places == plan.places
-}
-
-test "closing a year with its subjects doesn't change who else gets in" (
+test "closing a year with its subjects leaves the later years as they were" (
   sizes: [Few; 4],
   subjects: List<Drawn>,
 ) {
   plan = drawn_plan(sizes, subjects)
-  var others = List<Contender>(), were_in = List<Bool>()
+  var others = List<Contender>(), places = List<Int?>()
   for rank, place in plan.places {
     if place == 0 { continue }
     others.push(plan.ranked[rank])
-    were_in.push(place is not none)
+    places.push(place)
   }
 
   later = draw_up(Map.of([1, 2, 3], year => (year, Size(sizes[year]))), others)
-  expect later.places.map(it => it is not none) == were_in
+  expect later.places == places
 }

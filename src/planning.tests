@@ -7,7 +7,7 @@ import ./account { joined }
 import ./announcements { Loser, announce_year }
 import ./cards { Card, Standing }
 import ./main { play }
-import ./planner { can_fit }
+import ./planner { can_fit, earliest_years }
 import ./rows { Heading }
 import ./subjects { change_subject, proposed }
 import ./years { ListedYear, secretary_with_years }
@@ -207,9 +207,12 @@ fn Record.rename(edit self, members: [TestClient], member: Pick, i: Size) {
 }
 
 fn Record.announce(edit self, sue: TestClient, year: Pick) {
-  shown = sue.send(Server.cards.all()).filter(it => it.standing == :planned(2028 + year))
+  before = sue.send(Server.cards.all())
+  shown = before.filter(it => it.standing == :planned(2028 + year))
   is_next = @room.find_where(it => it > 0) == year
   if not accepts(is_next and not shown.is_empty(), () => announce_year(sue, 2028 + year)) { return }
+  expect planned_after(2028 + year, sue.send(Server.cards.all()))
+    == planned_after(2028 + year, before)
 
   var passed_over = List<Loser>()
   for number, rivals in @losers() {
@@ -225,6 +228,11 @@ fn Record.announce(edit self, sue: TestClient, year: Pick) {
   @album.insert(0, (2028 + year, passed_over))
   @room[year] = 0
   for card in shown { @entries[card.number - 1].announced_for = 2028 + year }
+}
+
+fn planned_after(year: Int, shown: [Card]) -> List<(Int, Standing)> {
+  later = shown.filter(it => it.standing is :planned(planned) and planned > year)
+  later.map(it => (it.number, copy it.standing))
 }
 
 // ## What members are shown
@@ -251,6 +259,8 @@ fn Record.check(self, viewer: TestClient, member: Pick) {
 
 fn Record.check_cards(self, shown: [Card], member: Pick) {
   (ranked, losers) = (@ranked(), @losers())
+  admitted = ranked.filter(it => not losers.has(it.number))
+  years = earliest_years(@room, admitted)
   expect shown.map(it => it.number).sorted() == List.filled_by(@entries.size, i => Int(i) + 1)
   expect shown.filter(it => it.rank is not none).map(it => (it.rank, it.number, copy it.open_years))
     == List.filled_by(
@@ -271,8 +281,8 @@ fn Record.check_cards(self, shown: [Card], member: Pick) {
       expect card.standing == :withdrawn
     } else if losers.get(card.number) is some(rivals) {
       expect card.standing == :left_out(rivals)
-    } else if ranked.any(it => it.number == card.number) {
-      expect card.standing is :planned(year) and entry.ticks.has(year - 2028)
+    } else if admitted.find_where(it => it.number == card.number) is some(i) {
+      expect card.standing == :planned(2028 + years[i])
     } else {
       expect card.standing == :no_open_year
     }

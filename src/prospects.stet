@@ -19,7 +19,7 @@ pub fn years_with_room(issues: Issues, plan: Plan, rank: Size) -> List<Int> {
   last = trial.size - 1
   for year, _ in issues {
     trial[last].years = [year]
-    if planner.draw_up(issues, trial).places[last] is not none { years.push(year) }
+    if planner.admit_all(issues, trial).places[last] is not none { years.push(year) }
   }
 
   years

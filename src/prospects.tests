@@ -1,9 +1,5 @@
 // Each piece of advice is checked by following it, and drawing up the plan again.
-import ./planner { Drawn, Few, drawn_plan }
-
-fn issues_from(sizes: [Few; 4]) -> Issues {
-  Map.of([0, 1, 2, 3], year => (year, Size(sizes[year])))
-}
+import ./planner { Drawn, Few, drawn_issues, drawn_plan }
 
 fn gets_in(issues: Issues, plan: Plan, changed: Contender) -> Bool {
   others = plan.ranked.filter(it => it.number != changed.number)
@@ -15,7 +11,7 @@ test "the votes that it needs are enough, and one fewer isn't" (
   sizes: [Few; 4],
   subjects: List<Drawn>,
 ) {
-  (plan, issues) = (drawn_plan(sizes, subjects), issues_from(sizes))
+  (plan, issues) = (drawn_plan(sizes, subjects), drawn_issues(sizes))
   for rank, loser in plan.ranked {
     if plan.places[rank] is not none { continue }
     if votes_needed(plan, rank) is some(more) {
@@ -31,7 +27,7 @@ test "the years with room are just those that would let it in" (
   sizes: [Few; 4],
   subjects: List<Drawn>,
 ) {
-  (plan, issues) = (drawn_plan(sizes, subjects), issues_from(sizes))
+  (plan, issues) = (drawn_plan(sizes, subjects), drawn_issues(sizes))
   for rank, loser in plan.ranked {
     if plan.places[rank] is not none { continue }
     expect years_with_room(issues, plan, rank) == [0, 1, 2, 3].filter(year => {

@@ -2,7 +2,8 @@
 # Runs the built server with far more than a committee would have: every year that can be opened,
 # 12 issues in each and 1,000 subjects. It compares the plan with an ordinary bipartite matching,
 # announces three years, and checks that they outlast a kill and that no timed call is slow or has a
-# huge reply. It then announces every year, with the ticks that cost the most and the longest stories.
+# huge reply. It checks that each subject has the earliest year that it can, and that the replay ends
+# there. It then announces every year, with the ticks that cost the most and the longest stories.
 import datetime, http.client, json, os, random, subprocess, sys, tempfile, time, uuid
 
 PORT = int(os.environ["PORT"])
@@ -78,6 +79,25 @@ def numbers_with(standing, cards):
     return {card["number"] for card in cards if standing in card["standing"]}
 
 
+def planned_years(cards):
+    return {card["number"]: card["standing"]["planned"] for card in cards if "planned" in card["standing"]}
+
+
+# An earlier year is within reach if less-supported subjects can pass a free issue along to it.
+def check_years_are_earliest(cards):
+    years = planned_years(cards)
+    planned = [card for card in cards if card["number"] in years]
+    with_room = {year for year in YEARS if list(years.values()).count(year) < ISSUES}
+    for i, card in enumerate(planned):
+        own = years[card["number"]]
+        reached = [year for year in card["open_years"] if year < own]
+        for year in reached:
+            assert year != own and year not in with_room, card
+            for other in planned[i + 1 :]:
+                if years[other["number"]] == year:
+                    reached += set(other["open_years"]) - set(reached)
+
+
 def fill_and_announce():
     call("account/sign_in", **LOGIN)
     for year in YEARS:
@@ -94,6 +114,7 @@ def fill_and_announce():
     admitted = admitted_by_matching(ticks, sorted(ticks, key=lambda n: (n not in voted, n)))
     assert numbers_with("planned", timed("cards/all")) == admitted
     timed("dossier/of", number=max(set(ticks) - admitted))
+    read_every_screen()
     for year in YEARS[:3]:
         timed("announcements/announce", seen=call("announcements/preview", year=year))
     timed("announcements/all")
@@ -112,19 +133,26 @@ def fill_and_announce_all(ticks_of):
         call("subjects/propose", details=details)
 
     read_every_screen()
+    planned = planned_years(call("cards/all"))
     for year in YEARS:
         timed("announcements/announce", seen=timed("announcements/preview", year=year))
     read_every_screen()
     assert len(timed("announcements/all")) == len(YEARS)
     cards = timed("cards/all")
     assert len(numbers_with("announced", cards)) == len(YEARS) * ISSUES
+    assert all(c["standing"] == {"announced": planned[c["number"]]} for c in cards if c["number"] in planned)
     return cards
 
 
 def read_every_screen():
-    for name in ["cards/all", "years/list", "replay/steps", "announcements/all"]:
+    cards, steps = timed("cards/all"), timed("replay/steps")
+    check_years_are_earliest(cards)
+    assert {move["number"]: move["to"] for step in steps for move in step["moves"]} == planned_years(cards)
+    for name in ["years/list", "announcements/all"]:
         timed(name)
-    timed("dossier/of", number=SUBJECTS)
+    timed("years/ruled_out_by", year=YEARS[-1])
+    for number in [1, SUBJECTS]:
+        timed("dossier/of", number=number)
 
 
 def check(fill):
@@ -149,6 +177,9 @@ draw = random.Random(2)
 check(lambda: fill_and_announce_all(lambda i: list(YEARS)))
 check(lambda: fill_and_announce_all(lambda i: [YEARS[i % 30]] if i < 360 else draw.sample(YEARS, 15)))
 check(lambda: fill_and_announce_all(lambda i: [YEARS[i % 30]]))
+
+# Here each of 180 newcomers pushes the flexible subjects along, which makes the longest replay.
+check(lambda: fill_and_announce_all(lambda i: list(YEARS if i < 180 else YEARS[:15])))
 
 for name, (seconds, size) in worst.items():
     print(f"{name}: at most {seconds:.3f} s and {size:,} bytes")

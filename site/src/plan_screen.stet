@@ -23,6 +23,9 @@ view PlanScreen() at "/" in Shell {
         <p>
           "{@filled} of {@issues.with_noun("issue", "issues")} filled. Any vote can change a year until it's announced."
         </p>
+        <p>
+          "Best supported first, each subject gets the earliest of its years that leaves room for the others that got in."
+        </p>
       }
     </hgroup>
     if @filled > 0 { <a class="button" href="/replay">"How it was made"</a> }

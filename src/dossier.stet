@@ -1,15 +1,16 @@
 // The rest of what's shown on one subject's screen, beside its card.
 import server/backend { User }
 import ./access
-import ./moves
 import ./planner { Issues, Plan }
 import ./planning
 import ./prospects
+import ./replay
 import ./rows { Details }
 import ./state { State }
 
-// A time that the subject was moved, to make room for the one numbered `newcomer`.
-pub data Shift { from: Int, to: Int, key newcomer: Int }
+// A time that the subject was moved, as the one numbered `newcomer` got in. A move to a later year
+// made room for that one, or for a better-supported one that was moving too.
+pub data Shift { from: Int, to: Int, key newcomer: Int, made_room_for: Int? }
 
 // A year that was ticked and isn't open. It has rivals if it was announced with the subject left
 // out.
@@ -55,18 +56,26 @@ pub data Outlook {
 
 pub fn outlook_of(number: Int, plan: Plan, issues: Issues) -> Outlook {
   rank = plan.ranked.find_where(it => it.number == number) else return Outlook {}
-  if plan.places[rank] is not none { return Outlook { shifts: shifts_of(issues, plan, rank) } }
+  if plan.places[rank] is not none {
+    return Outlook { shifts: shifts_of(number, replay.steps_of(plan, issues)) }
+  }
+
   Outlook {
     votes_needed: prospects.votes_needed(plan, rank),
     years_with_room: prospects.years_with_room(issues, plan, rank),
   }
 }
 
-fn shifts_of(issues: Issues, plan: Plan, rank: Size) -> List<Shift> {
+fn shifts_of(number: Int, steps: [replay.Step]) -> List<Shift> {
   var shifts = List<Shift>()
-  for newcomer, turn in moves.by_turn(issues, plan) {
-    if turn.first_where(it => it.rank == rank) is some(move) and move.from is some(from) {
-      shifts.push(Shift { from, to: move.to, newcomer: plan.ranked[newcomer].number })
+  for step in steps {
+    if step.moves.first_where(it => it.number == number) is some(move) and move.from is some(from) {
+      shifts.push(Shift {
+        from,
+        to: move.to,
+        newcomer: step.number,
+        made_room_for: move.makes_room_for,
+      })
     }
   }
 

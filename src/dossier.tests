@@ -38,8 +38,9 @@ test "a flexible subject's screen says whom it moved for" with scenarios, test_t
     (_, ann, _) = example_committee()
     tab = ann.open_tab("/subjects/2")
     expect tab.is_visible("It has a place in 2030")
-    expect tab.texts(css(".shifts li"))
-      == ["It moved from 2029 to 2030 to make room for Night Mail."]
+    expect tab.texts(css(".shifts li")) == [
+      "It moved from 2029 to 2030 to make room for Lighthouses, which ranks higher and was moved to let in Night Mail.",
+    ]
     tab.visit("/subjects/3")
     expect tab.count(css(".shifts li")) == 0
     tab.visit("/subjects/7")

@@ -22,6 +22,14 @@ pub fn by_turn(issues: Issues, plan: Plan) -> List<List<Move>> {
   turns
 }
 
+// Whom the turn's move at this position makes room for, if it's to a later year. That's the nearest
+// better-supported subject that the room is passed along to, or else the newcomer. Any other move
+// takes a place that's free, or has just been left.
+pub fn makes_room_for(turn: [Move], at: Size) -> Size? {
+  if turn[at].from is none or turn[at].is_earlier() { return none }
+  turn[at..].first_where(move => move.rank < turn[at].rank or move.from is none)?.rank
+}
+
 // The newcomer's move, then that of the subject whose place it takes, and so on.
 type Chain = List<Move>
 

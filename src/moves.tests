@@ -1,4 +1,4 @@
-import ./planner { Drawn, Few, drawn_issues, drawn_plan, earliest_years }
+import ./planner { Drawn, Few, can_fit, drawn_issues, drawn_plan, earliest_years }
 
 test "a flexible subject moves aside, and then the newcomer takes its place" {
   issues = Map.of([2028, 2029], year => (year, Size(1)))
@@ -28,4 +28,45 @@ test "each turn gives those so far their earliest years, and the last leads to t
   }
 
   expect places == plan.places
+}
+
+test "a subject only goes later for one that it was really in the way of" (
+  sizes: [Few; 4],
+  subjects: [Drawn; 8],
+) {
+  (plan, room) = (drawn_plan(sizes, subjects), sizes.map(it => Int(it)))
+  var places = List<Int?>.filled(plan.ranked.size, none)
+  for newcomer, turn in by_turn(drawn_issues(sizes), plan) {
+    before = copy places
+    for move in turn { places[move.rank] = move.to }
+    for at, move in turn {
+      from = move.from else continue
+      if makes_room_for(turn, at) is some(other) {
+        expect move.to > from and (other == newcomer or other < move.rank)
+
+        // Given the years of those ahead of it, it could have stayed but for the other.
+        staying = staying_in(from, move.rank, plan.ranked, places)
+        expect not can_fit(room, staying)
+        expect can_fit(room, staying.filter(it => it.number != plan.ranked[other].number))
+      } else {
+        expect move.to < from and before.count(it => it == move.to) == room[move.to]
+      }
+    }
+  }
+}
+
+// Those that have a place, with the mover tied to this year, and those ahead of it to their own.
+fn staying_in(year: Int, mover: Size, ranked: [Contender], places: [Int?]) -> List<Contender> {
+  var subjects = List<Contender>()
+  for rank, place in places {
+    own = place else continue
+    var subject = copy ranked[rank]
+    if rank <= mover {
+      subject.years = [if rank == mover { year } else { own }]
+    }
+
+    subjects.push(subject)
+  }
+
+  subjects
 }

@@ -5,8 +5,8 @@ import ./planner { Issues, Plan }
 import ./planning
 import ./state { State }
 
-// `from` is none for the subject whose step it is.
-pub data Move { number: Int, from: Int?, to: Int }
+// `from` is none for the subject whose step it is. A move to a later year makes room for another.
+pub data Move { number: Int, from: Int?, to: Int, makes_room_for: Int? }
 
 // One subject's turn. It has no moves if the subject was left out.
 pub data Step { number: Int, moves: List<Move> }
@@ -19,10 +19,15 @@ pub fn steps_of(plan: Plan, issues: Issues) -> List<Step> {
   turns = moves.by_turn(issues, plan)
   List.filled_by(turns.size, rank => Step {
     number: plan.ranked[rank].number,
-    moves: turns[rank].map(move => Move {
-      number: plan.ranked[move.rank].number,
-      from: move.from,
-      to: move.to,
-    }),
+    moves: List.filled_by(turns[rank].size, at => numbered(plan, turns[rank], at)),
   })
+}
+
+fn numbered(plan: Plan, turn: [moves.Move], at: Size) -> Move {
+  Move {
+    number: plan.ranked[turn[at].rank].number,
+    from: turn[at].from,
+    to: turn[at].to,
+    makes_room_for: moves.makes_room_for(turn, at).map(rank => plan.ranked[rank].number),
+  }
 }

@@ -4,6 +4,8 @@ import ./account { joined }
 import ./cards { stamps_in }
 import ./example { example_committee }
 import ./main { play }
+import ./subjects { proposed }
+import ./years { secretary_with_years }
 
 const all_years = [2028, 2029, 2030, 2031]
 
@@ -19,8 +21,8 @@ test "a member steps through the making of the plan" with scenarios, test_tabs {
 
     tab.click("Next")
     expect tab.texts(css(".commentary li")) == [
-      "Bees moves from 2029 to 2030.",
-      "Lighthouses moves from 2028 to 2029.",
+      "Bees moves from 2029 to 2030 to make room for Lighthouses, which ranks higher.",
+      "Lighthouses moves from 2028 to 2029 to make room for Night Mail.",
       "Night Mail takes a place in 2028.",
     ]
     expect stamps_in(tab, all_years) == ["Night Mail", "Lighthouses", "Bees", ""]
@@ -31,6 +33,27 @@ test "a member steps through the making of the plan" with scenarios, test_tabs {
     expect tab.texts(css(".commentary li"))
       == ["No move makes room. It's crowded out by Night Mail."]
     expect tab.count(css(".tag")) == 0
+  })
+}
+
+test "a subject takes an earlier year that a favorite has had to leave" with scenarios, test_tabs {
+  play(() => {
+    sue = secretary_with_years([1, 1, 1])
+    bees = proposed(sue, "Bees", [2028, 2030])
+    owls = proposed(sue, "Owls", [2028, 2029])
+    _ = proposed(sue, "Canals", [2028, 2029])
+    tab = sue.open_tab("/replay?step=3")
+    expect tab.texts(css(".commentary li")) == [
+      "Bees moves from 2028 to 2030 to make room for Canals.",
+      "Owls moves up from 2029 to 2028, where a place has come free.",
+      "Canals takes a place in 2029.",
+    ]
+
+    tab.visit("/subjects/{bees}")
+    expect tab.texts(css(".shifts li")) == ["It moved from 2028 to 2030 to make room for Canals."]
+    tab.visit("/subjects/{owls}")
+    expect tab.texts(css(".shifts li"))
+      == ["It moved up from 2029 to 2028, where a place came free as room was made for Canals."]
   })
 }
 

@@ -80,8 +80,12 @@ view Commentary(step: Step, caption: Str, subjects: [Card]) {
       for move in step.moves key move.number {
         <li>
           <SubjectLinks cards={numbered(subjects, [move.number])}/>
-          if move.from is some(from) {
-            " moves from {from} to {move.to}."
+          if move.from is some(from) and move.makes_room_for is some(other) {
+            " moves from {from} to {move.to} to make room for "
+            <SubjectLinks cards={numbered(subjects, [other])}/>
+            if other == step.number { "." } else { ", which ranks higher." }
+          } else if move.from is some(from) {
+            " moves up from {from} to {move.to}, where a place has come free."
           } else {
             " takes a place in {move.to}."
           }

@@ -1,6 +1,6 @@
 // Explains a subject's standing.
 import ../../src/cards { Card }
-import ../../src/dossier { Dossier }
+import ../../src/dossier { Dossier, Shift }
 import ./standing { SubjectLinks, YearChips, numbered, year_of }
 import ./wording { titles_in_words, years_in_words }
 
@@ -45,13 +45,7 @@ view Admitted(card: Card, year: Int, file: Dossier, subjects: [Card]) {
   <h2>"It has a place in {year}"</h2>
   if not file.shifts.is_empty() {
     <ul class="shifts">
-      for shift in file.shifts {
-        <li>
-          "It moved from {shift.from} to {shift.to} to make room for "
-          <SubjectLinks cards={numbered(subjects, [shift.newcomer])}/>
-          "."
-        </li>
-      }
+      for shift in file.shifts { <ShiftRow shift={shift} subjects={subjects}/> }
     </ul>
   }
   <p class="muted">
@@ -61,6 +55,22 @@ view Admitted(card: Card, year: Int, file: Dossier, subjects: [Card]) {
       "Until {year} is announced, it can still be overtaken."
     }
   </p>
+}
+
+view ShiftRow(shift: Shift, subjects: [Card]) {
+  <li>
+    if shift.made_room_for is some(other) {
+      "It moved from {shift.from} to {shift.to} to make room for "
+      if other != shift.newcomer {
+        <SubjectLinks cards={numbered(subjects, [other])}/>
+        ", which ranks higher and was moved to let in "
+      }
+    } else {
+      "It moved up from {shift.from} to {shift.to}, where a place came free as room was made for "
+    }
+    <SubjectLinks cards={numbered(subjects, [shift.newcomer])}/>
+    "."
+  </li>
 }
 
 view CrowdedOut(card: Card, file: Dossier, rivals: [Card]) {

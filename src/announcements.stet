@@ -47,6 +47,13 @@ spec fn is_announced_as_seen(db: State, seen: Lineup) -> Bool {
 export mutation announce(_: Staff, edit db: State, edit tx: Tx, seen: Seen<Lineup>) {
   claim if succeeds and (old db).is_valid() { is_announced_as_seen(db, seen.value) }
 
+  // The plan for the later years is just as it was.
+  claim if succeeds
+      and planning.current_plan(old db) returns before
+      and planning.current_plan(db) returns after {
+    planning.is_same_apart_from(seen.value.year, before, after)
+  }
+
   // It's only refused if the preview would now be refused, be different, or have no subjects.
   claim if lineup(old db, planning.current_plan(old db), seen.value.year) returns shown {
     succeeds == (shown == seen.value and not shown.subjects.is_empty())
@@ -91,6 +98,8 @@ export mutation announce(_: Staff, edit db: State, edit tx: Tx, seen: Seen<Lineu
   }
 
   prove if (old db).is_valid() { db.has_announced_where_ticked() }
+  prove planning.only_announces(old db, db, plan, year)
+  proof planning.later_years_stay(old db, db, year)
 }
 
 // Fails unless this is the year that's to be announced next.

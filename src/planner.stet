@@ -1,5 +1,6 @@
 // Decides which subjects get in, and in which years. It works on plain values, and knows nothing of
 // the store. A subject is known here by its rank, which is its position in order of support.
+part proofs/later_years
 part proofs/planner
 
 // How many issues each open year has. Any other year has none.
@@ -66,26 +67,61 @@ pub spec fn is_crowded_out(
 pub spec fn load(places: [Int?], year: Int) -> Int { places.count(it => it == year) }
 pub spec fn has_place(places: [Int?], rank: Int) -> Bool { places.get(rank) is some(some(_)) }
 
-pub fn draw_up(issues: Issues, contenders: [Contender]) -> Plan {
-  claim never panics
-  claim terminates
-  claim is_permutation(result.ranked, contenders) and result.turns.size == contenders.size
-  claim every i, a in result.ranked {
-    every j, b in result.ranked {
+// Those that have a place all have one in `other` too, and the same one if they're ahead of `rank`.
+pub spec fn only_rearranges_from(rank: Int, places: [Int?], other: [Int?]) -> Bool {
+  other.size == places.size and every i, place in places {
+    if place is not none { other[i] is not none and (i >= rank or other[i] == place) }
+  }
+}
+
+// Rearranging only less-supported subjects, with all of them staying in, gives it no earlier year.
+pub spec fn has_earliest_year(
+  issues: Issues,
+  ranked: [Contender],
+  places: [Int?],
+  rank: Int,
+) -> Bool {
+  every other: List<Int?> {
+    if is_arrangement(issues, ranked, other) and only_rearranges_from(rank, places, other) {
+      not is_earlier(other, places, rank)
+    }
+  }
+}
+
+pub spec fn is_earlier(other: [Int?], places: [Int?], rank: Int) -> Bool {
+  other.get(rank) is some(some(offered)) and places.get(rank) is some(some(year)) and offered < year
+}
+
+spec fn is_ranking_of(contenders: [Contender], ranked: [Contender]) -> Bool {
+  is_permutation(ranked, contenders) and every i, a in ranked {
+    every j, b in ranked {
       if i < j { is_ahead(a, b) }
     }
   }
+}
 
-  claim is_arrangement(issues, result.ranked, result.places)
+// A subject is only left out if it can't fit beside better-supported ones that did get in.
+spec fn admits_by_support(issues: Issues, plan: Plan) -> Bool {
+  is_arrangement(issues, plan.ranked, plan.places)
+    and plan.turns.size == plan.ranked.size
+    and (every rank, turn in plan.turns {
+      every rival in turn.rivals { rival < rank and has_place(plan.places, rival) }
+    })
+    and every rank, turn in plan.turns {
+      has_place(plan.places, rank) or is_crowded_out(issues, plan.ranked, rank, turn.rivals)
+    }
+}
 
-  // A subject is only left out if it can't fit beside better-supported ones that did get in.
-  claim every rank, turn in result.turns {
-    every rival in turn.rivals { rival < rank and has_place(result.places, rival) }
+pub spec fn is_fair(issues: Issues, plan: Plan) -> Bool {
+  admits_by_support(issues, plan) and every rank in 0..plan.places.size {
+    has_earliest_year(issues, plan.ranked, plan.places, rank)
   }
+}
 
-  claim every rank, turn in result.turns {
-    has_place(result.places, rank) or is_crowded_out(issues, result.ranked, rank, turn.rivals)
-  }
+pub fn draw_up(issues: Issues, contenders: [Contender]) -> Plan {
+  claim never panics
+  claim terminates
+  claim is_ranking_of(contenders, result.ranked) and is_fair(issues, result)
 
   Plan { ranked, places, turns } = admit_all(issues, contenders)
   Plan { places: settle_years(issues, ranked, places), ranked, turns }
@@ -93,6 +129,8 @@ pub fn draw_up(issues: Issues, contenders: [Contender]) -> Plan {
 
 // Decides who gets in. Their places show that they fit, but aren't yet the years that they'll have.
 pub fn admit_all(issues: Issues, contenders: [Contender]) -> Plan {
+  claim is_ranking_of(contenders, result.ranked) and admits_by_support(issues, result)
+
   ranked = contenders.sorted_by(it => (-Int(it.votes), it.number))
   var places = List<Int?>.filled(ranked.size, none), turns = List<Turn>()
   for rank in 0..ranked.size {
@@ -106,17 +144,46 @@ pub fn admit_all(issues: Issues, contenders: [Contender]) -> Plan {
 }
 
 // Best supported first, each subject gets the earliest year that leaves room for the others.
-fn settle_years(issues: Issues, ranked: [Contender], take places: List<Int?>) -> List<Int?> {
+fn settle_years(issues: Issues, ranked: [Contender], admitted: [Int?]) -> List<Int?> {
+  proved require is_arrangement(issues, ranked, admitted)
+  claim is_arrangement(issues, ranked, result) and all_stay_in(admitted, result)
+  claim every rank in 0..result.size { has_earliest_year(issues, ranked, result, rank) }
+
   // Once a subject's year is settled, that's its only tick here, so no later one can move it.
-  var tied: List<Contender> = ranked
-  for rank in 0..ranked.size { settle(issues, edit tied, edit places, rank) }
+  var tied: List<Contender> = ranked, places: List<Int?> = admitted
+  for rank in 0..ranked.size {
+    invariant is_arrangement(issues, tied, places) and all_stay_in(admitted, places)
+    invariant is_tied_before(rank, ranked, tied, places)
+    invariant every ahead in 0..rank { has_earliest_year(issues, ranked, places, ahead) }
+
+    settle(issues, edit tied, edit places, rank)
+  }
+
   places
 }
 
 // Takes the subject out, and admits it again with just its earlier ticks, for as long as that
 // works.
 fn settle(issues: Issues, edit tied: List<Contender>, edit places: List<Int?>, rank: Size) {
+  proved require is_arrangement(issues, tied, places) and rank < places.size
+  claim is_arrangement(issues, tied, places) and all_stay_in(old places, places)
+  claim only_narrows(rank, old tied, tied)
+  claim if places[rank] is some(year) { tied[rank].years == [year] } else { tied == old tied }
+  claim every other: List<Int?> {
+    if is_arrangement(issues, old tied, other) and only_rearranges_from(0, places, other) {
+      not is_earlier(other, places, rank)
+    }
+  }
+
   while places[rank] is some(year) {
+    invariant is_arrangement(issues, tied, places) and all_stay_in(old places, places)
+    invariant only_narrows(rank, old tied, tied)
+    invariant every tick in (old tied)[rank].years {
+      if places[rank] is some(own) and tick < own { tied[rank].years.has(tick) }
+    }
+
+    decreases tied[rank].years.size
+
     tied[rank].years.retain(tick => tick < year)
     var trial = copy places
     trial[rank] = none

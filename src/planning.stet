@@ -108,10 +108,56 @@ spec fn losers_are_crowded_out(db: State, plan: Plan) -> Bool {
     }
 }
 
+// ## Support earns the earlier year
+
+// No planned subject could have an earlier year by rearranging only less-supported ones, with all
+// of them staying in the plan.
+spec fn years_are_earned(db: State, plan: Plan) -> Bool {
+  require plan.places.size == plan.ranked.size
+
+  every rank, place in plan.places {
+    if place is some(year) {
+      has_no_earlier_year(db, plan, plan.ranked[rank].number, year)
+    }
+  }
+}
+
+spec fn has_no_earlier_year(db: State, plan: Plan, number: Int, year: Int) -> Bool {
+  require plan.places.size == plan.ranked.size
+
+  every years: Map<Int, Int> {
+    if is_allowed(db, years) and spares_the_better(db, plan, number, years) {
+      not (years.get(number) is some(offered) and offered < year)
+    }
+  }
+}
+
+// Every planned subject has one of `years`, and the same one if it's better supported than this.
+spec fn spares_the_better(db: State, plan: Plan, number: Int, years: Map<Int, Int>) -> Bool {
+  require plan.places.size == plan.ranked.size
+
+  every rank, place in plan.places {
+    if place is some(year) {
+      years.get(plan.ranked[rank].number) is some(given)
+        and (given == year or not is_better_supported(db, plan.ranked[rank].number, number))
+    }
+  }
+}
+
+// The same subjects are planned for the same years, apart from this one.
+pub spec fn is_same_apart_from(year: Int, before: Plan, after: Plan) -> Bool {
+  every number: Int {
+    every other: Int {
+      after.puts_in(number, other) == (other != year and before.puts_in(number, other))
+    }
+  }
+}
+
 // ## The plan
 
 pub fn current_plan(db: State) -> Plan {
   claim follows_the_brief(db, result)
+  claim years_are_earned(db, result)
   claim identical(result, planner.draw_up(open_issues(db), contenders(db, open_issues(db))))
 
   issues = open_issues(db)
@@ -122,6 +168,14 @@ pub fn current_plan(db: State) -> Plan {
     }
   } by {
     no_room_by_number(db, issues, plan, rank)
+  }
+
+  prove every rank, place in plan.places {
+    if place is some(year) {
+      has_no_earlier_year(db, plan, plan.ranked[rank].number, year)
+    }
+  } by {
+    no_earlier_by_number(db, issues, plan, rank)
   }
 
   plan

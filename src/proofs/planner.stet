@@ -9,6 +9,33 @@ spec fn same_are_in(before: [Int?], after: [Int?], newcomer: Int) -> Bool {
   }
 }
 
+spec fn all_stay_in(before: [Int?], after: [Int?]) -> Bool {
+  before.size == after.size
+    and every rank in 0..before.size { (before[rank] is none) == (after[rank] is none) }
+}
+
+// The one at this rank may have lost some ticks, and no other has changed.
+spec fn only_narrows(rank: Int, before: [Contender], after: [Contender]) -> Bool {
+  before.size == after.size and every i, subject in after {
+    if i == rank {
+      every year in subject.years { before[i].years.has(year) }
+    } else {
+      subject == before[i]
+    }
+  }
+}
+
+// Each subject that's ahead of this rank and has a place has that year as its only tick.
+spec fn is_tied_before(rank: Int, ranked: [Contender], tied: [Contender], places: [Int?]) -> Bool {
+  tied.size == ranked.size and places.size == ranked.size and every i, place in places {
+    if i < rank and place is some(year) {
+      tied[i].years == [year] and ranked[i].years.has(year)
+    } else {
+      tied[i] == ranked[i]
+    }
+  }
+}
+
 spec fn only_movers_moved(before: [Int?], after: [Int?], movers: Map<Int, Size>) -> Bool {
   before.size == after.size and every rank, place in after {
     place == before[rank] or (place is some(year) and movers.get(year) == rank)

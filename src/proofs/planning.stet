@@ -29,6 +29,98 @@ proof fn no_room_by_number(db: State, issues: Issues, plan: Plan, loser: Int) {
   }
 }
 
+// And so would one that gave a planned subject an earlier year.
+proof fn no_earlier_by_number(db: State, issues: Issues, plan: Plan, rank: Int) {
+  require are_the_open_years(db, issues) and are_the_contenders(db, plan.ranked)
+  require 0 <= rank < plan.ranked.size and plan.places.size == plan.ranked.size
+  require is_in_order_of_support(db, plan.ranked)
+  require planner.has_earliest_year(issues, plan.ranked, plan.places, rank)
+  claim if plan.places[rank] is some(year) {
+    has_no_earlier_year(db, plan, plan.ranked[rank].number, year)
+  }
+
+  spec number = plan.ranked[rank].number
+  prove every years: Map<Int, Int> {
+    if is_allowed(db, years) and spares_the_better(db, plan, number, years) {
+      not (years.get(number) is some(offered)
+        and plan.places[rank] is some(year)
+        and offered < year)
+    }
+  } by {
+    spec places = plan.ranked.map(it => years.get(it.number))
+    prove every year: Int {
+      planner.load(places, year) <= years.values().count(it => it == year)
+    } by {
+      no_fuller_by_rank(plan.ranked, years, year)
+    }
+
+    prove not planner.is_earlier(places, plan.places, rank)
+  }
+}
+
+// The year has closed and its subjects no longer compete, and nothing else has changed.
+pub spec fn only_announces(before: State, after: State, plan: Plan, year: Int) -> Bool {
+  (every other: Int {
+    room_in(after, other) == if other == year { 0 } else { room_in(before, other) }
+  })
+    and (every number: Int { after.support(number) == before.support(number) })
+    and every number: Int {
+      every other: Int {
+        may_go_in(after, number, other)
+          == (other != year and may_go_in(before, number, other) and not plan.puts_in(number, year))
+      }
+    }
+}
+
+pub proof fn later_years_stay(before: State, after: State, year: Int) {
+  claim if current_plan(before) returns plan
+      and current_plan(after) returns next
+      and only_announces(before, after, plan, year) {
+    is_same_apart_from(year, plan, next)
+  } by {
+    if current_plan(before) returns plan
+        and current_plan(after) returns next
+        and only_announces(before, after, plan, year) {
+      plans_agree(before, after, open_issues(before), open_issues(after), plan, next, year)
+    }
+  }
+}
+
+proof fn plans_agree(
+  before: State,
+  after: State,
+  issues: Issues,
+  later: Issues,
+  plan: Plan,
+  next: Plan,
+  year: Int,
+) {
+  require are_the_open_years(before, issues) and are_the_open_years(after, later)
+  require are_the_contenders(before, plan.ranked) and is_in_order_of_support(before, plan.ranked)
+  require are_the_contenders(after, next.ranked) and is_in_order_of_support(after, next.ranked)
+  require planner.is_fair(issues, plan) and planner.is_fair(later, next)
+  require only_announces(before, after, plan, year)
+  claim is_same_apart_from(year, plan, next)
+
+  spec numbers = plan.ranked.map(it => it.number)
+  prove every subject in next.ranked {
+    may_go_in(after, subject.number, subject.years[0]) and numbers.has(subject.number)
+  }
+
+  spec origin = next.ranked.map(it => numbers.find(it.number) else -1)
+  prove every i, rank in origin {
+    0 <= rank < plan.ranked.size and plan.ranked[rank].number == next.ranked[i].number
+  }
+
+  prove every rank, place in plan.places {
+    if place is some(other) and other != year {
+      may_go_in(after, plan.ranked[rank].number, other) and origin.has(rank)
+    }
+  }
+
+  planner.the_rest_stay(issues, plan, year, later, next, origin)
+}
+
 proof fn no_fuller_by_rank(ranked: [Contender], years: Map<Int, Int>, year: Int) {
   require ranked.all_distinct(it => it.number)
   claim planner.load(ranked.map(it => years.get(it.number)), year)

@@ -1,0 +1,168 @@
+// Why closing a year with its subjects leaves the others where they were. Each of the two plans can
+// be turned into an arrangement for the other, so neither can be better for any subject.
+part of planner
+
+// `rest` are the subjects that still compete once `year` has closed, and `origin` has the rank that
+// each had in the plan.
+pub spec fn are_the_rest(plan: Plan, year: Int, rest: [Contender], origin: [Int]) -> Bool {
+  origin.size == rest.size
+    and plan.places.size == plan.ranked.size
+    and (every i, a in origin {
+      every j, b in origin { (i < j) == (a < b) }
+    })
+    and (every i, rank in origin {
+      0 <= rank < plan.places.size and plan.places[rank] != year and every tick: Int {
+        rest[i].years.has(tick) == (tick != year and plan.ranked[rank].years.has(tick))
+      }
+    })
+    and every rank, place in plan.places { place is none or place == year or origin.has(rank) }
+}
+
+pub spec fn only_closes(year: Int, issues: Issues, later: Issues) -> Bool {
+  every other: Int {
+    (later.get(other) else 0) == if other == year { 0 } else { issues.get(other) else 0 }
+  }
+}
+
+pub proof fn the_rest_stay(
+  issues: Issues,
+  plan: Plan,
+  year: Int,
+  later: Issues,
+  next: Plan,
+  origin: [Int],
+) {
+  require is_fair(issues, plan) and is_fair(later, next)
+  require only_closes(year, issues, later) and are_the_rest(plan, year, next.ranked, origin)
+  claim every i, rank in origin { next.places[i] == plan.places[rank] }
+
+  // The old plan without that year, and the new plan with it.
+  spec without = origin.map(rank => plan.places[rank])
+  spec joined = range_list(0, plan.places.size).map(rank => {
+    if origin.find(rank) is some(i) { next.places[i] } else { plan.places[rank] }
+  })
+
+  prove every i, rank in origin { joined[rank] == next.places[i] }
+  prove every other: Int { load(without, other) <= load(plan.places, other) } by {
+    no_fuller_by(origin, without, plan.places, other)
+  }
+
+  prove every other: Int {
+    other == year or load(joined, other) <= load(next.places, other)
+  } by {
+    if other != year {
+      no_fuller_by(
+        range_list(0, joined.size).map(rank => origin.find(rank) else -1),
+        joined,
+        next.places,
+        other,
+      )
+    }
+  }
+
+  prove load(joined, year) <= load(plan.places, year) by {
+    no_fuller_by(range_list(0, joined.size), joined, plan.places, year)
+  }
+
+  prove is_arrangement(later, next.ranked, without)
+  prove is_arrangement(issues, plan.ranked, joined)
+  same_get_in(issues, plan, later, next, origin, without, joined, origin.size)
+  same_years(issues, plan, later, next, origin, without, joined, origin.size)
+}
+
+// Each subject that's in the year in `one` has its own counterpart there in `other`.
+proof fn no_fuller_by(counterpart: [Int], one: [Int?], other: [Int?], year: Int) {
+  require counterpart.size == one.size
+  require every i, place in one {
+    if place == year {
+      0 <= counterpart[i] < other.size
+        and other[counterpart[i]] == year
+        and every j in 0..i { counterpart[j] != counterpart[i] }
+    }
+  }
+
+  claim load(one, year) <= load(other, year)
+
+  if one.size > 0 {
+    spec last = one.size - 1
+    spec others = if one[last] == year {
+      other.with_item_at(counterpart[last], none)
+    } else {
+      other
+    }
+
+    no_fuller_by(counterpart[..last], one[..last], others, year)
+  }
+}
+
+spec fn are_swapped(
+  issues: Issues,
+  plan: Plan,
+  later: Issues,
+  next: Plan,
+  origin: [Int],
+  without: [Int?],
+  joined: [Int?],
+) -> Bool {
+  is_fair(issues, plan)
+    and is_fair(later, next)
+    and is_arrangement(later, next.ranked, without)
+    and is_arrangement(issues, plan.ranked, joined)
+    and origin.size == without.size
+    and (every i, a in origin {
+      every j, b in origin { (i < j) == (a < b) }
+    })
+    and (every i, rank in origin {
+      0 <= rank < joined.size and without[i] == plan.places[rank] and joined[rank] == next.places[i]
+    })
+    and every rank, place in joined { origin.has(rank) or place == plan.places[rank] }
+}
+
+proof fn same_get_in(
+  issues: Issues,
+  plan: Plan,
+  later: Issues,
+  next: Plan,
+  origin: [Int],
+  without: [Int?],
+  joined: [Int?],
+  count: Int,
+) {
+  require are_swapped(issues, plan, later, next, origin, without, joined)
+    and 0 <= count <= origin.size
+  claim every i in 0..count { (next.places[i] is none) == (without[i] is none) }
+
+  if count > 0 {
+    spec i = count - 1
+    same_get_in(issues, plan, later, next, origin, without, joined, i)
+    prove every rival in next.turns[i].rivals { has_place(without, rival) }
+    prove every rival in plan.turns[origin[i]].rivals { has_place(joined, rival) }
+    prove has_place(next.places, i) or not has_place(without, i)
+    prove has_place(plan.places, origin[i]) or not has_place(joined, origin[i])
+  }
+}
+
+proof fn same_years(
+  issues: Issues,
+  plan: Plan,
+  later: Issues,
+  next: Plan,
+  origin: [Int],
+  without: [Int?],
+  joined: [Int?],
+  count: Int,
+) {
+  require are_swapped(issues, plan, later, next, origin, without, joined)
+    and 0 <= count <= origin.size
+  require all_stay_in(next.places, without)
+  claim every i in 0..count { next.places[i] == without[i] }
+
+  if count > 0 {
+    spec i = count - 1
+    same_years(issues, plan, later, next, origin, without, joined, i)
+    prove only_rearranges_from(i, next.places, without)
+    prove only_rearranges_from(origin[i], plan.places, joined)
+    prove not is_earlier(without, next.places, i)
+    prove not is_earlier(joined, plan.places, origin[i])
+  }
+}

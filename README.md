@@ -1,6 +1,6 @@
 # Stamps for the Coming Years
 
-A web app in which a stamp committee plans several years at once. Members propose subjects, tick the years in which each would make sense, and vote. The app admits subjects in order of support, and moves flexible ones aside so that those tied to an anniversary still fit. Each loser's screen says who crowded it out and what would get it in, and a replay shows every move. The secretary announces the years one at a time, and they go into the album for good.
+A web app in which a stamp committee plans several years at once. Members propose subjects, tick the years in which each would make sense, and vote. The app admits subjects in order of support, and moves flexible ones aside so that those tied to an anniversary still fit. Of those that get in, the better supported have the earlier years. Each loser's screen says who crowded it out and what would get it in, and a replay shows every move. The secretary announces the years one at a time, and they go into the album for good.
 
 NOTES.md has the rules, and who may do what.
 
@@ -19,6 +19,7 @@ Sign in at http://127.0.0.1:8081, open some years under Years, and invite the se
 Of the list of subjects that the server sends to a member, for any saved years, subjects and votes:
 - It has each subject once, with its saved votes. Those that compete come in order of support, with ties going to the earlier proposal.
 - Each planned subject has an open year that's ticked for it, and no year has more subjects than issues.
+- No planned subject could have an earlier one of its open ticked years by rearranging only less-supported subjects, with all of them staying in the plan.
 - For each subject that's left out, it names better-supported ones that got in, and no arrangement at all has room for them and for it.
 - A subject is shown as announced for a year just when that's what is saved.
 - Working it out always finishes, and can't crash in this app's own code unless memory runs out.
@@ -33,7 +34,9 @@ Of every change to the saved data, including by code that's added later:
 
 Of voting and announcing:
 - A member's vote is refused only if the subject isn't under consideration, or has been renamed. It counts once, and for that subject alone.
-- The secretary announces just the subjects and number of issues that their request says they saw, with the same title, theme and anniversary on each stamp. It's refused only if that isn't the earliest open year, the plan for it is now different, or it has no subjects.
+- The secretary announces just the subjects and number of issues that their request says they saw, with the same title, theme, anniversary and story for each. It's refused only if that isn't the earliest open year, the plan for it is now different, or it has no subjects.
+- Announcing a year leaves the same subjects planned for each later year.
+- The years that the server lists for the warning before an announcement are just the earlier ones that the secretary could still open.
 - No reply or refusal from a query that reads the votes, subjects, years or remarks depends on which of the other members cast a vote. That covers today's queries, which src/secrecy.stet lists, and not how long they take.
 
 These proofs trust Stet's store and its sign-in. Some of those about announcements and new numbers rest on the checks below. Apart from the list of subjects, a request isn't proved not to crash, and none is proved to stay within the server's limits on time and memory. Either would save nothing. Nothing about the page is proved.
@@ -47,18 +50,20 @@ Each rule above about changes is also checked on every save, and a change that b
 
 The last of those isn't proved, and nor are the daily limits on a member's subjects and remarks, which are checked on every save too. So only tests show that those checks never refuse a valid vote or announcement.
 
+The moves in the replay and on a subject's screen are worked out apart from the plan. That they end at its years is checked on every call, which fails if they don't.
+
 ## What's only tested
-- That the planner fills earlier years first, and blames no subject that isn't really in the way. It's compared with a model that tries every arrangement.
+- That the planner blames no subject that isn't really in the way, and that each move has a true reason and leads toward the plan. Both are compared with a model that tries every arrangement.
 - That proposing, editing, withdrawing, reinstating and changing the years are accepted when they should be and do what was asked, and that titles stay different. Random histories of those, with votes, announcements and restarts, are played against the server. After each step the subjects, rivals, years, album and replay are compared with a plain record.
 - That the album and a loser's screen give back what an announcement recorded, including one that an earlier release saved.
 - That the advice to a loser is right, and that the page shows what the server sends, and sends what the secretary saw. Page tests read back the screens.
 - That no write gives away who cast a vote, and that members can't learn each other's email addresses. Whoever runs the server can still read both from its data.
 - That nobody joins without an invitation, that visitors see nothing, and who may invite or disable people and give out roles.
 - What happens with stale screens, races, lost replies and restarts.
-- Size. test/large_committee.py has 1,000 subjects over 30 years, with the ticks that cost the most, and announces every year. It fails if a call that it times takes 2 seconds or sends 10 MB. The slowest is a loser's screen, which took 0.4 seconds when measured. The time grows faster than the subjects do: with 8,000 that were each ticked for every year, the plan took 2 seconds and an announcement 6, and the server stops a request at 10.
+- Size. test/large_committee.py has 1,000 subjects over 30 years, with the ticks that cost the most, and announces every year. It fails if a call that it times takes 2 seconds or sends 10 MB. The slowest is a loser's screen, which took 0.4 seconds when measured. The time grows faster than the subjects do: with 8,000 that were each ticked for every year, the plan took under 3 seconds and an announcement 7, and the server stops a request at 10.
 
 ## Reading the code
-Start with src/planning.stet, which states the brief's rule in terms of the saved rows, and then src/planner.stet, whose counting argument is in src/proofs/. src/rows.stet, src/state.stet and src/rules.stet have the saved data and its rules, and src/access.stet says who may do what. The other files in src/ export what the screens in site/src/ call. src/example.tests has the small committee that most scenes start from.
+Start with src/planning.stet, which states who gets in and for which year in terms of the saved rows, and then src/planner.stet, whose counting argument is in src/proofs/. src/moves.stet retraces the plan for the replay. src/rows.stet, src/state.stet and src/rules.stet have the saved data and its rules, and src/access.stet says who may do what. The other files in src/ export what the screens in site/src/ call. src/example.tests has the small committee that most scenes start from.
 
 The page uses Stet's look, data table, dialogs, toasts, avatars and icons. It leaves three parts that might have fitted:
 - The combobox's MultiSelect. Years are plain checkboxes, since there are few, and each shows which anniversary it would be.

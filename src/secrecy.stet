@@ -57,9 +57,14 @@ pub fn replays_keep_it(one: State, other: State, user: User) -> ProofOnly<Bool> 
   proved require one.has_same_totals(other)
   claim result
 
-  _ = same_plan(one, other)
+  plan = same_plan(one, other)
+  issues = (planning.open_issues(one), planning.open_issues(other))
+  prove identical(issues.0, issues.1)
+  steps = replay.steps_of(plan, issues.0)
   first = outcome(() => replay.steps(user, one))
   second = outcome(() => replay.steps(user, other))
+  prove first is :replied(a) and identical(a, steps)
+  prove second is :replied(b) and identical(b, steps)
   proof_only(identical(first, second))
 }
 

@@ -4,20 +4,20 @@
 There are none.
 
 ## Rules that must always hold
-A year is *open* until the secretary announces it. One subject is *better supported* than another if it has more votes, or as many and was proposed earlier.
+A year is *open* until the secretary announces it. One subject is *better supported* than another if it has more votes, or as many and was proposed earlier. An arrangement has *room* only if it keeps within every year's issues and its limits.
 
 ### The plan
 1. A subject is only planned for an open year that's ticked for it, and for no more than one.
-2. No year gets more subjects than it has issues.
+2. No year, planned or announced, has more subjects than it has issues, or more of a theme than its limit.
 3. A subject is left out only if no rearrangement of the better-supported subjects in the plan, among their open ticked years, makes room for it.
-4. Every member can see which subjects crowded out each one that's left out.
+4. Every member can see which subjects crowded out each one that's left out. They're just the better-supported planned subjects of which it could replace any one, with the rest rearranged.
 5. Support earns the earlier year. Best supported first, each subject that got in has the earliest of its open ticked years that leaves room for all the others that got in, given the years of those ahead of it. So none could have an earlier year by rearranging only less-supported subjects, with all of them staying in the plan.
-6. The replay, and the moves on a subject's own screen, end at the years that the plan shows, and give a true reason for each move.
+6. The replay, and the moves on a subject's own screen, end at the years that the plan shows, and give a true reason for each move. They name the limit where one forced the move.
 
 ### Announcements
-7. What's announced for a year is what the plan had for it, and what the secretary saw, stories included. Announcing changes nothing else about the year or its subjects.
+7. What's announced for a year is what the plan had for it, and what the secretary saw, stories and limits included. Announcing changes nothing else about the year or its subjects.
 8. Announcing a year leaves the plan for the later years just as it was.
-9. Once a year is announced, nothing can move, remove, change or add to its subjects. No subject is announced twice.
+9. Once a year is announced, nothing can move, remove, change or add to its subjects, or change its limits. No subject is announced twice.
 10. Years are announced one at a time, earliest first.
 
 ### Votes and subjects
@@ -29,32 +29,37 @@ A year is *open* until the secretary announces it. One subject is *better suppor
 | Who | May |
 |-|-|
 | A visitor | Sign in, and nothing else. Nobody joins without an invitation |
-| A member | See the plan, the subjects and the announcements. Propose, vote and discuss. Edit or withdraw their own subjects, and delete their own remarks |
-| The secretary | Do all that a member may. Open, resize, remove and announce years. Edit or withdraw any subject that's under consideration, reinstate one that's withdrawn, and delete any remark. Invite and disable members |
+| A member | See the plan, its limits, the subjects and the announcements. Propose, vote and discuss. Edit or withdraw their own subjects, and delete their own remarks |
+| The secretary | Do all that a member may. Open, resize, remove and announce years, and set or clear their limits. Edit or withdraw any subject that's under consideration, reinstate one that's withdrawn, and delete any remark. Invite and disable members |
 | An admin | Do all that the secretary may, and give out roles |
 
 ## Other rules that a user would notice
-- A year may have an unused issue that another arrangement would have filled, since no subject is moved just to fill one.
+- A year may have an unused issue that another arrangement would have filled, since no subject is moved just to fill one. An issue also goes unused before a limit is broken.
 - A subject needs no votes to get in.
 - A member has one vote for each subject, for as many subjects as they like. Proposing a subject doesn't count as voting for it.
 - Members see totals, and their own votes. Totals change as people vote, so someone who watches closely may guess who did.
 - Disabling an account keeps its votes and its subjects.
 - A subject's proposer ticks its years, and the secretary can correct them. Other members ask for a change in its discussion.
+- A proposal needs a theme, and its form starts with none chosen.
 - An anniversary can be of any year from 1 to 9999.
 - A member may add up to 100 subjects and 300 remarks in any 24 hours. A withdrawn subject counts, and a deleted remark doesn't. The secretary has no limit.
 - A year has 1 to 12 issues. It can't be opened if it's over (in UTC), is more than 30 years away, or comes before a year that's been announced.
-- An announcement is stopped if a stamp's title, theme, anniversary or story has changed since the secretary saw it. A change to its ticks, to another year's subjects or to who is left out doesn't stop it.
+- An open year can limit each theme to between 1 and 12 subjects, which may be more than its issues. One figure can be filled in for all nine. A year starts with no limits, also when it's reopened, and resizing it keeps them.
+- A move names a limit when the subject has to leave a year because another of its theme is coming in, and the theme is at its limit there. That holds even if the year is full too, unless the limit is as large as the year's issues, since such a limit forces nothing. Taking a first place isn't a move, and names none.
+- For each of a loser's open ticked years, its screen names the limit if its theme has reached it in the plan, and otherwise says that the year is full.
+- An announcement is stopped if the year's issues or limits, or a stamp's title, theme, anniversary or story, have changed since the secretary saw them. A change to its ticks, to another year's subjects or limits, or to who is left out doesn't stop it.
+- If an issue will go unused, the announcing screen names the losers that are ticked for that year, and the limit that keeps each out.
 - If an announcement would rule out years that could still be opened, its screen and its confirmation name them, and say that they can never be planned afterwards. The secretary may still go ahead.
 - A year that ends without being announced stays open, and is marked as overdue. It can be ticked, and takes subjects like any other, until it's announced or removed.
 - A year with no subjects can't be announced, but it can be removed. A year that's only partly filled can be announced, and its other issues go unused.
-- Removing a year keeps its ticks, which count again if it's reopened.
+- Removing a year keeps its ticks, which count again if it's reopened. It erases the year's limits, so it's stopped if they or its issues have changed since the secretary saw them.
 - Only open years can be ticked. A subject whose years have all closed drops out of the ranking until another is ticked, and keeps its votes.
 - Two subjects that are under consideration can't have the same title, so that their votes aren't split. Case, spacing, invisible characters and the style of a quote or a dash don't make titles different. Accents do, and so does a look-alike letter from another alphabet.
 - Control characters and marks that change the direction of text are dropped from a new title.
-- Once another member has voted for a subject, only the secretary can change its title. A vote is refused if the title has changed since the voter saw it.
-- After others have voted, a proposer can still change a subject's years, theme, anniversary and story, or withdraw it. It keeps its votes when it's edited.
+- Once another member has voted for a subject, only the secretary can change its title or its theme. A vote is refused if the title has changed since the voter saw it, but not if the theme has.
+- After others have voted, a proposer can still change a subject's years, anniversary and story, or withdraw it. It keeps its votes when it's edited.
 - A renamed subject keeps its place in the order of proposals, and so in ties.
 - A remark can be deleted but not edited. A discussion stays open after its subject is announced or withdrawn.
-- The album keeps who was crowded out of each year, and by whom, as it stood at the announcement. If a loser had more than 12 rivals, the album counts them, and its own screen names them.
+- The album keeps who was crowded out of each year, by whom, and whether its theme had reached its limit, as it stood at the announcement. It shows the year's limits too. If a loser had more than 12 rivals, the album counts them, and its own screen names them.
 - A withdrawn subject stays in the list, and can't be edited unless it's reinstated. It can't be reinstated while another has its title.
 - Voting on a subject ends when it's announced or withdrawn. One that's reinstated has its votes and its place in the order again.

@@ -42,7 +42,7 @@ pub type Theme = history | people | nature | places | science | arts | sport | t
 // The part of a subject that people write.
 pub data Details {
   title: Title,
-  theme: Theme = :history,
+  theme: Theme,
   story: Story = "",
   anniversary_of: AnniversaryYear? = none,
   years: TickedYears,

@@ -10,16 +10,17 @@ import ./votes { vote }
 import ./years { secretary_with_years }
 import ./dossier
 
-pub fn details_of(title: Str, years: [Int]) -> Details {
+pub fn details_of(title: Str, years: [Int], theme: Theme = :history) -> Details {
   Details {
     title: rows.Title.of(title) else panic("not a title"),
+    theme,
     years: years.map(year => rows.YearNumber(year)),
   }
 }
 
 // Returns the subject's number.
-pub fn proposed(member: TestClient, title: Str, years: [Int]) -> Int {
-  member.send(Server.subjects.propose(details_of(title, years)))
+pub fn proposed(member: TestClient, title: Str, years: [Int], theme: Theme = :history) -> Int {
+  member.send(Server.subjects.propose(details_of(title, years, theme: theme)))
 }
 
 pub fn card_of(member: TestClient, title: Str) -> Card {
@@ -45,6 +46,7 @@ test "a member proposes a subject, and is told what's missing" with scenarios, t
     expect tab.is_visible("Nobody has proposed a subject yet.")
     tab.click("Propose a subject")
     tab.type("Title", "Night Mail")
+    tab.type("Theme", "History")
     tab.type("Anniversary of (optional)", "1929")
     expect tab.texts(css(".year-choices small")) == ["99 years", "100 years", "101 years"]
     tab.click("Propose")
@@ -60,12 +62,37 @@ test "a member proposes a subject, and is told what's missing" with scenarios, t
   })
 }
 
+test "a proposal starts with no theme, and needs one" with scenarios, test_tabs {
+  play(() => {
+    (_, ann) = (secretary_with_years([1]), joined("ann"))
+    tab = ann.open_tab("/subjects/new")
+    expect tab.value("Theme") == ""
+    tab.type("Title", "Bees")
+    tab.click("2028")
+    tab.click("Propose")
+    expect tab.is_focused("Theme") and tab.attribute("Theme", "aria-invalid") == "true"
+    expect tab.texts(css(".field-error")) == ["This is required."]
+
+    // Nor does the server fill one in.
+    reply = ann.post("/_calls/subjects/propose", `{"details":{"title":"Bees","years":[2028]}}`)
+    expect reply.status() == 400 and reply.body.contains("theme")
+    expect ann.send(Server.cards.all()).is_empty()
+
+    tab.type("Theme", "Nature")
+    tab.click("Propose")
+    expect card_of(ann, "Bees").theme == :nature
+    tab.visit("/subjects/new")
+    expect tab.value("Theme") == ""
+  })
+}
+
 test "an anniversary can be of any year from 1 to 9999" with scenarios, test_tabs {
   play(() => {
     sue = secretary_with_years([1, 1, 1])
     tab = sue.open_tab("/subjects/new")
     field = "Anniversary of (optional)"
     tab.type("Title", "Althing")
+    tab.type("Theme", "History")
     tab.click("2030")
     for refused in ["0", "10000"] {
       tab.type(field, refused)
@@ -201,6 +228,7 @@ test "a year that's announced while it's ticked in a proposal can be unticked"
     (sue, ann, _) = example_committee()
     tab = ann.open_tab("/subjects/new")
     tab.type("Title", "Trams")
+    tab.type("Theme", "History")
     for year in ["2028", "2031"] { tab.click(year) }
     announce_year(sue, 2028)
     wait(3s)
@@ -226,6 +254,7 @@ test "whichever years close under a form, its boxes are enough to make it save" 
     if is_editing { _ = proposed(sue, "Trams", [2032]) }
     tab = sue.open_tab(if is_editing { "/subjects/2/edit" } else { "/subjects/new" })
     tab.type("Title", "Night Trams")
+    tab.type("Theme", "History")
     for i, is_ticked in ticks {
       if is_ticked { tab.click("{2028 + i}") }
     }

@@ -105,7 +105,7 @@ def fill_and_announce():
     draw, ticks, voted = random.Random(1), {}, set()
     for i in range(SUBJECTS):
         title, years = f"Subject {i} ".ljust(60, "x"), draw.sample(YEARS, draw.choice([1, 1, 2, 8]))
-        number = call("subjects/propose", details={"title": title, "years": years})
+        number = call("subjects/propose", details={"title": title, "theme": "history", "years": years})
         ticks[number] = years
         if draw.random() < 0.2:
             call("votes/set", number=number, title=title, is_for=True)
@@ -129,7 +129,7 @@ def fill_and_announce_all(ticks_of):
     for year in YEARS:
         call("years/open", year=year, issues=ISSUES)
     for i in range(SUBJECTS):
-        details = {"title": f"{i} ".ljust(60, "🐝"), "story": "🐝" * 2000, "years": ticks_of(i)}
+        details = {"title": f"{i} ".ljust(60, "🐝"), "theme": "history", "story": "🐝" * 2000, "years": ticks_of(i)}
         call("subjects/propose", details=details)
 
     read_every_screen()

@@ -87,14 +87,17 @@ view SubjectFields(
     </small>
   }
   <div class="columns">
-    <label>
-      "Theme"
-      <select value={edit @draft.theme}>
-        for theme in Theme.all {
-          <option value={theme.name}>{themes.look(theme).label}</option>
-        }
-      </select>
-    </label>
+    <div>
+      <label>
+        "Theme"
+        <select value={edit @draft.theme} required>
+          <option value="">"Choose a theme"</option>
+          for theme in Theme.all {
+            <option value={theme.name}>{themes.look(theme).label}</option>
+          }
+        </select>
+      </label>
+    </div>
     <Field
       label="Anniversary of (optional)"
       inputmode="numeric"

@@ -53,8 +53,9 @@ pub fn subject(db: State, user: User, number: Int, action: SubjectAction) -> Sub
   saved
 }
 
-// A proposer can't gather votes for one subject, and then turn it into another.
-pub fn may_rename(db: State, user: User, number: Int) -> Bool {
+// A proposer can't gather votes for one subject, and then turn it into another, or dodge a limit by
+// changing its theme. So this covers both its title and its theme.
+pub fn may_relabel(db: State, user: User, number: Int) -> Bool {
   is_secretary(user) or db.votes_for(number) == Int(db.has_vote_from(user, number))
 }
 

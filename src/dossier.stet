@@ -21,7 +21,7 @@ pub data Dossier {
   proposed_at: Moment,
   closed_years: List<ClosedYear>,
   may_revise: Bool,
-  may_rename: Bool,
+  may_relabel: Bool,
   may_withdraw: Bool,
   may_reinstate: Bool,
   shifts: List<Shift> = [],
@@ -38,7 +38,7 @@ export query of(user: User, db: State, number: Int) -> Dossier {
     proposed_at: subject.proposed_at,
     closed_years: closed_years(db, number, subject.details),
     may_revise: access.subject_refusal(user, subject, :revise) is none,
-    may_rename: access.may_rename(db, user, number),
+    may_relabel: access.may_relabel(db, user, number),
     may_withdraw: access.subject_refusal(user, subject, :withdraw) is none,
     may_reinstate: access.subject_refusal(user, subject, :reinstate) is none,
     shifts: outlook.shifts,

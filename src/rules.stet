@@ -58,6 +58,15 @@ fn voted_titles_stay(before: State, after: State, tx: saved_state.Tx) -> Bool {
   })
 }
 
+// Otherwise a proposer could dodge a limit.
+fn voted_themes_stay(before: State, after: State, tx: saved_state.Tx) -> Bool {
+  is_by_secretary(tx) or after.subjects.all_changes(before.subjects, (number, was, now) => {
+    was is none
+      or was?.details.theme == now?.details.theme
+      or before.votes_for(number) == Int(before.votes.has((number, tx.user_id)))
+  })
+}
+
 fn ticks_are_for_open_years(before: State, after: State) -> Bool {
   after.subjects.all_changes(before.subjects, (_, was, now) => {
     (now else return true).details.years.all(year => {

@@ -33,9 +33,9 @@ pub fn dossiers_keep_it(one: State, other: State, user: User, number: Int) -> Pr
   claim result
 
   plan = same_plan(one, other)
-  may_rename = (access.may_rename(one, user, number), access.may_rename(other, user, number))
+  may_relabel = (access.may_relabel(one, user, number), access.may_relabel(other, user, number))
   issues = (planning.open_issues(one), planning.open_issues(other))
-  prove may_rename.0 == may_rename.1 and identical(issues.0, issues.1)
+  prove may_relabel.0 == may_relabel.1 and identical(issues.0, issues.1)
   outlook = dossier.outlook_of(number, plan, issues.0)
   first = outcome(() => dossier.of(user, one, number))
   second = outcome(() => dossier.of(user, other, number))

@@ -90,6 +90,12 @@ pub State is saved_state.Stored {
     )
     proved require kept_titles
 
+    kept_themes = tx.keeps_rule(
+      "only the secretary can change the theme of a subject that others have voted for",
+      voted_themes_stay(before, after, tx),
+    )
+    proved require kept_themes
+
     kept_ticks =
       tx.keeps_rule("only an open year can be ticked", ticks_are_for_open_years(before, after))
     proved require kept_ticks

@@ -98,6 +98,22 @@ test "only the secretary can rename a subject that others have voted for" {
     }
 }
 
+test "only the secretary can change the theme of a subject that others have voted for" {
+  var before = sample_state()
+  before.votes.remove((1, "bo"))
+  voters: List<Text> = each([], ["ann"], ["bo"], ["ann", "bo"])
+  for voter in voters { before.votes.put((1, voter), ()) }
+
+  changed = Subject { ..subject_by("ann"), details: details_of("Bees", [2028, 2029], theme: :arts) }
+  expect broken_by("sue", before: before, db => db.subjects.put(1, changed)) is none
+  expect broken_by("ann", before: before, db => db.subjects.put(1, changed))
+    == if voters.has("bo") {
+      "only the secretary can change the theme of a subject that others have voted for"
+    } else {
+      none
+    }
+}
+
 test "only an open year can be ticked, but a tick can outlast its year" {
   rule = "only an open year can be ticked"
   var before = announced_state()

@@ -33,7 +33,7 @@ export mutation revise(user: User, edit db: State, number: Int, change: Edit<Det
   // An earlier release may have saved a title that isn't tidy, and leaving it alone isn't renaming.
   if typed.title == saved.details.title { details.title = typed.title }
   if details.title != saved.details.title {
-    if not access.may_rename(db, user, number) {
+    if not access.may_relabel(db, user, number) {
       fail calls.invalid(
         "Others have voted for it, so ask the secretary to rename it.",
         field: "title",
@@ -41,6 +41,13 @@ export mutation revise(user: User, edit db: State, number: Int, change: Edit<Det
     }
 
     check_title_is_free(db, number, details.title)
+  }
+
+  if details.theme != saved.details.theme and not access.may_relabel(db, user, number) {
+    fail calls.invalid(
+      "Others have voted for it, so ask the secretary to change its theme.",
+      field: "theme",
+    )
   }
 
   check_are_open(db, details.years.filter(year => not saved.details.years.has(year)))

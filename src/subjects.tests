@@ -1,7 +1,7 @@
 import tasks
 import test_tabs { css }
 import server/scenarios { TestClient, kill, start, wait }
-import ./account { joined }
+import ./account { joined, signed_in }
 import ./announcements { announce_year }
 import ./cards { Card }
 import ./example { example_committee }
@@ -289,6 +289,33 @@ test "once another member has voted, only the secretary can rename it" with scen
       and e.message.contains("already")
     change_subject(sue, 1, it => { it.title = "Draughts" })
     expect card_of(ann, "Draughts").votes == 1
+  })
+}
+
+test "once another member has voted, only the secretary or an admin can change its theme"
+    with scenarios, test_tabs {
+  play(() => {
+    (sue, ann, bo) = (secretary_with_years([1]), joined("ann"), joined("bo"))
+    owls = proposed(ann, "Owls", [2028], theme: :people)
+    vote(ann, "Owls")
+    change_subject(ann, owls, it => { it.theme = :nature })
+    vote(bo, "Owls")
+
+    tab = ann.open_tab("/subjects/{owls}/edit")
+    tab.type("Theme", "Arts")
+    tab.type("Why it deserves a stamp", "They're wise.")
+    tab.click("Save")
+    expect tab.is_focused("Theme") and tab.attribute("Theme", "aria-invalid") == "true"
+    expect tab.texts(css(".field-error"))
+      == ["Others have voted for it, so ask the secretary to change its theme."]
+    tab.type("Theme", "Nature")
+    tab.click("Save")
+    expect tab.texts(css(".story")) == ["They're wise."] and card_of(ann, "Owls").theme == :nature
+
+    for (staff, theme) in [(copy sue, Theme.arts), (signed_in("admin"), Theme.sport)] {
+      change_subject(staff, owls, it => { it.theme = theme })
+      expect card_of(ann, "Owls").theme == theme
+    }
   })
 }
 

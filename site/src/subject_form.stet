@@ -59,7 +59,7 @@ view EditScreen(number: Int) at "/subjects/{number}/edit" in Shell {
         draft={edit @draft}
         open_years={@listed_years.map(it => it.year)}
         saved_ticks={@file.details.years.map(year => Int(year))}
-        may_rename={@file.may_rename}
+        may_relabel={@file.may_relabel}
       />
       <footer>
         <button class="primary">"Save"</button>
@@ -73,7 +73,7 @@ view SubjectFields(
   edit draft: Draft<Details>,
   open_years: [Int],
   saved_ticks: [Int] = [],
-  may_rename: Bool = true,
+  may_relabel: Bool = true,
 ) {
   // A new tick is refused if its year has closed since, so its box stays until it's unticked.
   live too_late =
@@ -81,9 +81,9 @@ view SubjectFields(
 
   <Preview draft={@draft} open_years={open_years}/>
   <Field label="Title" value={edit @draft.title} required autocomplete="off"/>
-  if not may_rename {
+  if not may_relabel {
     <small class="muted">
-      "Others have voted for it, so only the secretary can change its title."
+      "Others have voted for it, so only the secretary can change its title or its theme."
     </small>
   }
   <div class="columns">

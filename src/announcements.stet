@@ -122,7 +122,7 @@ fn lineup(db: State, plan: Plan, year: Int) -> Lineup {
   }
 
   issues = access.open_year(db, year).issues
-  if planning.open_issues(db).keys().min() is some(first) and first < year {
+  if planning.open_rooms(db).keys().min() is some(first) and first < year {
     fail calls.invalid("{first} has to be announced or removed before {year}.")
   }
 

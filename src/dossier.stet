@@ -1,7 +1,7 @@
 // The rest of what's shown on one subject's screen, beside its card.
 import server/backend { User }
 import ./access
-import ./planner { Issues, Plan }
+import ./planner { Plan, Rooms }
 import ./planning
 import ./prospects
 import ./replay
@@ -32,7 +32,7 @@ pub data Dossier {
 
 export query of(user: User, db: State, number: Int) -> Dossier {
   subject = access.subject(db, user, number, :read)
-  outlook = outlook_of(number, planning.current_plan(db), planning.open_issues(db))
+  outlook = outlook_of(number, planning.current_plan(db), planning.open_rooms(db))
   Dossier {
     details: subject.details,
     proposed_at: subject.proposed_at,
@@ -54,15 +54,15 @@ pub data Outlook {
   years_with_room: List<Int> = [],
 }
 
-pub fn outlook_of(number: Int, plan: Plan, issues: Issues) -> Outlook {
+pub fn outlook_of(number: Int, plan: Plan, rooms: Rooms) -> Outlook {
   rank = plan.ranked.find_where(it => it.number == number) else return Outlook {}
   if plan.places[rank] is not none {
-    return Outlook { shifts: shifts_of(number, replay.steps_of(plan, issues)) }
+    return Outlook { shifts: shifts_of(number, replay.steps_of(plan, rooms)) }
   }
 
   Outlook {
     votes_needed: prospects.votes_needed(plan, rank),
-    years_with_room: prospects.years_with_room(issues, plan, rank),
+    years_with_room: prospects.years_with_room(rooms, plan, rank),
   }
 }
 

@@ -3,17 +3,17 @@
 // nobody moves unless the newcomer's years are all full, and then one chain of moves makes room.
 //
 // Drawing up the plan again for each turn would show the same, but takes far too long.
-import ./planner { Contender, Issues, Plan }
+import ./planner { Contender, Plan, Rooms }
 
 // A subject taking a year. `from` is none for the one that's being admitted.
 pub data Move { rank: Size, from: Int?, to: Int }
 
 // Gives each turn's moves, by rank: those that make room, and then the newcomer's own. A subject
 // that's left out has none.
-pub fn by_turn(issues: Issues, plan: Plan) -> List<List<Move>> {
+pub fn by_turn(rooms: Rooms, plan: Plan) -> List<List<Move>> {
   var places = List<Int?>.filled(plan.places.size, none), turns = List<List<Move>>()
   for rank, place in plan.places {
-    chain = if place is none { Chain() } else { best_chain(issues, plan.ranked, places, rank) }
+    chain = if place is none { Chain() } else { best_chain(rooms, plan.ranked, places, rank) }
     for move in chain { places[move.rank] = move.to }
     turns.push(chain.reversed())
   }
@@ -35,9 +35,9 @@ type Chain = List<Move>
 
 // This is Bellman and Ford's search for a shortest path, over the years. It ends, since those so
 // far already have their best years, so going round in a circle only makes a chain worse.
-fn best_chain(issues: Issues, ranked: [Contender], places: [Int?], newcomer: Size) -> Chain {
+fn best_chain(rooms: Rooms, ranked: [Contender], places: [Int?], newcomer: Size) -> Chain {
   with_room =
-    issues.keys().filter(year => places.count(it => it == year) < planner.issues_in(issues, year))
+    rooms.keys().filter(year => places.count(it => it == year) < planner.issues_in(rooms, year))
   ticks = ranked[newcomer].years
   if ticks.filter(year => with_room.has(year)).min() is some(year) {
     return [Move { rank: newcomer, from: none, to: year }]
@@ -67,7 +67,7 @@ fn best_chain(issues: Issues, ranked: [Contender], places: [Int?], newcomer: Siz
 // supported is the one to go later.
 fn best_moves_from(year: Int, ranked: [Contender], places: [Int?]) -> Map<Int, Move> {
   var moves = Map<Int, Move>()
-  for rank in planner.occupants_of(year, places) {
+  for rank in planner.occupants_of(planner.Gate { year }, ranked, places) {
     for to in ranked[rank].years {
       if to > year or (to < year and not moves.has(to)) {
         moves[to] = Move { rank, from: year, to }

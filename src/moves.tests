@@ -1,42 +1,41 @@
-import ./planner { Drawn, Few, can_fit, drawn_issues, drawn_plan, earliest_years }
+import ./planner { Committee, Room, can_fit, earliest_years }
 
 test "a flexible subject moves aside, and then the newcomer takes its place" {
-  issues = Map.of([2028, 2029], year => (year, Size(1)))
-  plan = planner.draw_up(issues, [
-    Contender { number: 1, votes: 5, years: [2028, 2029] },
-    Contender { number: 2, votes: 1, years: [2028] },
+  rooms = Map.of([2028, 2029], year => (year, Room { issues: 1 }))
+  plan = planner.draw_up(rooms, [
+    Contender { number: 1, votes: 5, theme: :nature, years: [2028, 2029] },
+    Contender { number: 2, votes: 1, theme: :sport, years: [2028] },
   ])
 
-  expect by_turn(issues, plan)[1]
+  expect by_turn(rooms, plan)[1]
     == [Move { rank: 0, from: 2028, to: 2029 }, Move { rank: 1, from: none, to: 2028 }]
 }
 
 test "each turn gives those so far their earliest years, and the last leads to the plan" (
-  sizes: [Few; 4],
-  subjects: [Drawn; 8],
+  drawn: Committee,
 ) {
-  plan = drawn_plan(sizes, subjects)
+  committee = Committee { ..drawn, has_limits: false }
+  (plan, rooms) = (committee.plan(), committee.rooms())
   var places = List<Int?>.filled(plan.ranked.size, none), admitted = List<Contender>()
-  for rank, turn in by_turn(drawn_issues(sizes), plan) {
+  for rank, turn in by_turn(rooms, plan) {
     for move in turn {
-      expect places[move.rank] == move.from and places.count(it => it == move.to) < sizes[move.to]
+      expect places[move.rank] == move.from
+        and places.count(it => it == move.to) < committee.years[move.to].issues
       places[move.rank] = move.to
     }
 
     if not turn.is_empty() { admitted.push(plan.ranked[rank]) }
-    expect places.filter_map(it => it) == earliest_years(sizes.map(it => Int(it)), admitted)
+    expect places.filter_map(it => it) == earliest_years(rooms, admitted)
   }
 
   expect places == plan.places
 }
 
-test "a subject only goes later for one that it was really in the way of" (
-  sizes: [Few; 4],
-  subjects: [Drawn; 8],
-) {
-  (plan, room) = (drawn_plan(sizes, subjects), sizes.map(it => Int(it)))
+test "a subject only goes later for one that it was really in the way of" (drawn: Committee) {
+  committee = Committee { ..drawn, has_limits: false }
+  (plan, rooms) = (committee.plan(), committee.rooms())
   var places = List<Int?>.filled(plan.ranked.size, none)
-  for newcomer, turn in by_turn(drawn_issues(sizes), plan) {
+  for newcomer, turn in by_turn(rooms, plan) {
     before = copy places
     for move in turn { places[move.rank] = move.to }
     for at, move in turn {
@@ -46,10 +45,11 @@ test "a subject only goes later for one that it was really in the way of" (
 
         // Given the years of those ahead of it, it could have stayed but for the other.
         staying = staying_in(from, move.rank, plan.ranked, places)
-        expect not can_fit(room, staying)
-        expect can_fit(room, staying.filter(it => it.number != plan.ranked[other].number))
+        expect not can_fit(rooms, staying)
+        expect can_fit(rooms, staying.filter(it => it.number != plan.ranked[other].number))
       } else {
-        expect move.to < from and before.count(it => it == move.to) == room[move.to]
+        expect move.to < from
+          and before.count(it => it == move.to) == committee.years[move.to].issues
       }
     }
   }

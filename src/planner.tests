@@ -2,10 +2,25 @@
 // it.
 
 // Numbers the subjects in the order that they're given.
-fn plan_for(issues: [(Int, Size)], subjects: [(Size, List<Int>)]) -> Plan {
+fn themed_plan(rooms: Rooms, subjects: [(Size, Theme, List<Int>)]) -> Plan {
   var contenders = List<Contender>()
-  for i, (votes, years) in subjects { contenders.push(Contender { number: i + 1, votes, years }) }
-  draw_up(Map.of(issues, it => it), contenders)
+  for i, (votes, theme, years) in subjects {
+    contenders.push(Contender { number: i + 1, votes, theme, years })
+  }
+
+  draw_up(rooms, contenders)
+}
+
+fn plan_for(issues: [(Int, Size)], subjects: [(Size, List<Int>)]) -> Plan {
+  rooms = Map.of(issues, it => (it.0, Room { issues: it.1 }))
+  themed_plan(rooms, subjects.map(it => (it.0, Theme.history, copy it.1)))
+}
+
+// Three years from 2028 on, with these issues. Nature is limited to 1 in the first.
+fn with_one_for_nature(issues: [Size]) -> Rooms {
+  var rooms = Map.of([0, 1, 2], i => (2028 + i, Room { issues: issues[i] }))
+  rooms[2028] = Room { issues: issues[0], limits: Map.of([Theme.nature], it => (it, Limit(1))) }
+  rooms
 }
 
 test "a flexible subject moves aside for an anniversary" {
@@ -34,54 +49,83 @@ test "years that aren't open have no room" {
     == [none, none, some(2028)]
 }
 
+test "a favorite moves aside for another of its theme, even if that moves other themes too" {
+  plan = themed_plan(with_one_for_nature([2, 1, 1]), [
+    (3, :nature, [2028, 2029]),
+    (2, :sport, [2028, 2030]),
+    (1, :transport, [2028, 2029]),
+    (0, :nature, [2028]),
+  ])
+
+  expect plan.places == [some(2029), some(2030), some(2028), some(2028)]
+}
+
+test "an issue goes unused before a limit is broken, and sharing a year isn't blamed" {
+  plan = themed_plan(with_one_for_nature([3, 1, 1]), [
+    (3, :sport, [2028]),
+    (2, :nature, [2028]),
+    (1, :nature, [2028]),
+  ])
+  expect plan.places == [some(2028), some(2028), none] and plan.turns[2].rivals == [1]
+}
+
 // ## The model
 
 pub type Few = Size where it <= 2
-pub data Drawn { votes: Few, ticks: [Bool; 4] }
+pub type DrawnLimit = Limit where it <= 2
+pub data DrawnYear { issues: Size where it <= 3, limits: [DrawnLimit?; 3] }
+pub data Drawn { votes: Few, theme: Few, ticks: [Bool; 4] }
 
-// The years are 0 to 3.
-pub fn drawn_issues(sizes: [Few; 4]) -> Issues {
-  Map.of([0, 1, 2, 3], year => (year, Size(sizes[year])))
+// The years are 0 to 3, and the themes are the first three.
+pub data Committee { years: [DrawnYear; 4], has_limits: Bool, subjects: [Drawn; 8] }
+
+pub fn Committee.rooms(self) -> Rooms {
+  var rooms = Rooms()
+  for year, drawn in @years {
+    var limits = Limits()
+    for i, limit in drawn.limits {
+      if @has_limits and limit is some(most) { limits[Theme.all[i]] = most }
+    }
+
+    rooms[year] = Room { issues: drawn.issues, limits }
+  }
+
+  rooms
 }
 
-pub fn drawn_plan(sizes: [Few; 4], subjects: [Drawn]) -> Plan {
-  years = [0, 1, 2, 3]
-  plan_for(
-    years.map(year => (year, Size(sizes[year]))),
-    subjects[..min(subjects.size, 8)].map(
-      it => (Size(it.votes), years.filter(year => it.ticks[year]))
+pub fn Committee.plan(self) -> Plan {
+  themed_plan(
+    @rooms(),
+    @subjects.map(
+      it => (Size(it.votes), Theme.all[it.theme], [0, 1, 2, 3].filter(year => it.ticks[year]))
     ),
   )
 }
 
-// Returns the room that's left in each year, for every way of fitting all of these subjects in.
-fn leftovers(room: List<Int>, subjects: [Contender]) -> List<List<Int>> {
-  first = subjects.first() else return [room]
-  first.years.filter(year => room[year] > 0).flat_map(year => {
-    var less = copy room
-    less[year] -= 1
-    leftovers(less, subjects[1..])
+// Tries each year for each subject in turn. `taken` has the year and theme of those before them.
+pub fn can_fit(rooms: Rooms, subjects: [Contender], taken: List<(Int, Theme)> = []) -> Bool {
+  first = subjects.first() else return true
+  first.years.any(year => {
+    room = rooms.get(year) else return false
+    taken.count(it => it.0 == year) < room.issues
+      and room.limits.get(first.theme) != taken.count(it => it == (year, first.theme))
+      and can_fit(rooms, subjects[1..], taken: taken + [(year, first.theme)])
   })
 }
 
-pub fn can_fit(room: List<Int>, subjects: [Contender]) -> Bool {
-  not leftovers(room, subjects).is_empty()
-}
-
 test "it admits just those that fit beside better ones, and blames just those in the way" (
-  sizes: [Few; 4],
-  subjects: List<Drawn>,
+  committee: Committee,
 ) {
-  (plan, room) = (drawn_plan(sizes, subjects), sizes.map(it => Int(it)))
+  (plan, rooms) = (committee.plan(), committee.rooms())
   var admitted = List<Contender>(), ranks = List<Size>()
   for rank, subject in plan.ranked {
-    expect (plan.places[rank] is not none) == can_fit(room, admitted + [subject])
+    expect (plan.places[rank] is not none) == can_fit(rooms, admitted + [subject])
     if plan.places[rank] is not none {
       admitted.push(subject)
       ranks.push(rank)
     } else {
       in_the_way = ranks.filter(other => {
-        can_fit(room, admitted.filter(it => it != plan.ranked[other]) + [subject])
+        can_fit(rooms, admitted.filter(it => it != plan.ranked[other]) + [subject])
       })
 
       expect plan.turns[rank].rivals == in_the_way
@@ -90,46 +134,40 @@ test "it admits just those that fit beside better ones, and blames just those in
 }
 
 // Each has the earliest of its years that leaves room for the rest, given the years of those ahead.
-pub fn earliest_years(room: List<Int>, admitted: [Contender]) -> List<Int> {
-  var left = copy room, years = List<Int>()
+pub fn earliest_years(rooms: Rooms, admitted: [Contender]) -> List<Int> {
+  var taken = List<(Int, Theme)>()
   for i, subject in admitted {
     possible = subject.years.filter(year => {
-      can_fit(left, [Contender { ..subject, years: [year] }] + admitted[i + 1..])
+      can_fit(rooms, [Contender { ..subject, years: [year] }] + admitted[i + 1..], taken: taken)
     })
 
-    year = possible.min() else panic("they all got in")
-    left[year] -= 1
-    years.push(year)
+    taken.push((possible.min() else panic("they all got in"), subject.theme))
   }
 
-  years
+  taken.map(it => it.0)
 }
 
 test "each subject that gets in has the earliest year that its support earns" (
-  sizes: [Few; 4],
-  subjects: [Drawn; 8],
+  committee: Committee,
 ) {
-  plan = drawn_plan(sizes, subjects)
+  plan = committee.plan()
   var admitted = List<Contender>()
   for rank, place in plan.places {
     if place is not none { admitted.push(plan.ranked[rank]) }
   }
 
-  expect plan.places.filter_map(it => it) == earliest_years(sizes.map(it => Int(it)), admitted)
+  expect plan.places.filter_map(it => it) == earliest_years(committee.rooms(), admitted)
 }
 
-test "closing a year with its subjects leaves the later years as they were" (
-  sizes: [Few; 4],
-  subjects: List<Drawn>,
-) {
-  plan = drawn_plan(sizes, subjects)
-  var others = List<Contender>(), places = List<Int?>()
+test "closing a year with its subjects leaves the later years as they were" (committee: Committee) {
+  plan = committee.plan()
+  var others = List<Contender>(), places = List<Int?>(), later = committee.rooms()
   for rank, place in plan.places {
     if place == 0 { continue }
     others.push(plan.ranked[rank])
     places.push(place)
   }
 
-  later = draw_up(Map.of([1, 2, 3], year => (year, Size(sizes[year]))), others)
-  expect later.places == places
+  _ = later.swap_remove(0)
+  expect draw_up(later, others).places == places
 }

@@ -2,7 +2,7 @@
 // out of date.
 part proofs/planning
 
-import ./planner { Contender, Issues, Plan }
+import ./planner { Contender, Plan, Room, Rooms }
 import ./rows { Subject }
 import ./state { State }
 
@@ -158,16 +158,16 @@ pub spec fn is_same_apart_from(year: Int, before: Plan, after: Plan) -> Bool {
 pub fn current_plan(db: State) -> Plan {
   claim follows_the_brief(db, result)
   claim years_are_earned(db, result)
-  claim identical(result, planner.draw_up(open_issues(db), contenders(db, open_issues(db))))
+  claim identical(result, planner.draw_up(open_rooms(db), contenders(db, open_rooms(db))))
 
-  issues = open_issues(db)
-  plan = planner.draw_up(issues, contenders(db, issues))
+  rooms = open_rooms(db)
+  plan = planner.draw_up(rooms, contenders(db, rooms))
   prove every rank, place in plan.places {
     if place is none {
       leave_no_room(db, rivals_of(plan, rank), plan.ranked[rank].number)
     }
   } by {
-    no_room_by_number(db, issues, plan, rank)
+    no_room_by_number(db, rooms, plan, rank)
   }
 
   prove every rank, place in plan.places {
@@ -175,16 +175,16 @@ pub fn current_plan(db: State) -> Plan {
       has_no_earlier_year(db, plan, plan.ranked[rank].number, year)
     }
   } by {
-    no_earlier_by_number(db, issues, plan, rank)
+    no_earlier_by_number(db, rooms, plan, rank)
   }
 
   plan
 }
 
-pub fn open_issues(db: State) -> Issues {
+pub fn open_rooms(db: State) -> Rooms {
   // It has each year that's open, with its number of issues, and no other.
-  claim every year, count in result {
-    db.years.row(year) is some(saved) and saved.announcement is none and saved.issues == count
+  claim every year, room in result {
+    db.years.row(year) is some(saved) and saved.announcement is none and saved.issues == room.issues
   }
 
   claim every (year, saved) in db.years.entries() {
@@ -193,20 +193,20 @@ pub fn open_issues(db: State) -> Issues {
 
   claim are_the_open_years(db, result)
 
-  var issues = Issues()
+  var rooms = Rooms()
   for (year, saved) in db.years.all().to_list() {
-    if saved.announcement is none { issues[year] = saved.issues }
+    if saved.announcement is none { rooms[year] = Room { issues: saved.issues } }
   }
 
-  issues
+  rooms
 }
 
 // The subjects that are under consideration, and have a tick for an open year.
-fn contenders(db: State, issues: Issues) -> List<Contender> {
-  proved require are_the_open_years(db, issues)
+fn contenders(db: State, rooms: Rooms) -> List<Contender> {
+  proved require are_the_open_years(db, rooms)
   claim are_the_contenders(db, result)
   claim result == db.subjects.entries()
-    .filter_map(((number, subject)) => as_contender(db, issues, number, subject))
+    .filter_map(((number, subject)) => as_contender(db, rooms, number, subject))
 
   var found = List<Contender>()
   for done, (number, subject) in db.subjects.all().to_list() {
@@ -215,7 +215,7 @@ fn contenders(db: State, issues: Issues) -> List<Contender> {
       is_listed_if_it_competes(db, found, earlier)
     }
 
-    contender = as_contender(db, issues, number, subject) else continue
+    contender = as_contender(db, rooms, number, subject) else continue
     prove is_as_saved(db, contender)
     found.push(contender)
   }
@@ -223,8 +223,8 @@ fn contenders(db: State, issues: Issues) -> List<Contender> {
   found
 }
 
-fn as_contender(db: State, issues: Issues, number: Int, subject: Subject) -> Contender? {
-  years = subject.details.years.map(year => Int(year)).filter(year => issues.has(year))
+fn as_contender(db: State, rooms: Rooms, number: Int, subject: Subject) -> Contender? {
+  years = subject.details.years.map(year => Int(year)).filter(year => rooms.has(year))
   if subject.status is not :proposed or years.is_empty() { return none }
-  Contender { number, votes: db.votes_for(number), years }
+  Contender { number, votes: db.votes_for(number), theme: subject.details.theme, years }
 }

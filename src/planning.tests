@@ -62,6 +62,10 @@ fn Record.is_taken(self, title: Str) -> Bool {
   @entries.any(it => it.is_proposed() and it.title.equals_no_case_ascii(title))
 }
 
+fn Record.rooms(self) -> Rooms {
+  Map.of([0, 1, 2], year => (year, Room { issues: @room[year] }))
+}
+
 fn Record.heading(self, number: Int) -> Heading {
   Heading { number, title: @entries[number - 1].title }
 }
@@ -73,7 +77,7 @@ fn Record.ranked(self) -> List<Contender> {
     for i, entry in @entries {
       years = [0, 1, 2].filter(year => entry.ticks.has(year) and @room[year] > 0)
       if entry.is_proposed() and entry.votes() == votes and not years.is_empty() {
-        ranked.push(Contender { number: i + 1, votes, years })
+        ranked.push(Contender { number: i + 1, votes, theme: :history, years })
       }
     }
   }
@@ -85,10 +89,11 @@ fn Record.ranked(self) -> List<Contender> {
 fn Record.losers(self) -> Map<Int, List<Int>> {
   var admitted = List<Contender>(), losers = Map<Int, List<Int>>()
   for next in @ranked() {
-    if can_fit(@room, admitted + [next]) {
+    if can_fit(@rooms(), admitted + [next]) {
       admitted.push(next)
     } else {
-      rivals = admitted.filter(rival => can_fit(@room, admitted.filter(it => it != rival) + [next]))
+      rivals =
+        admitted.filter(rival => can_fit(@rooms(), admitted.filter(it => it != rival) + [next]))
       losers[next.number] = rivals.map(it => it.number)
     }
   }
@@ -260,7 +265,7 @@ fn Record.check(self, viewer: TestClient, member: Pick) {
 fn Record.check_cards(self, shown: [Card], member: Pick) {
   (ranked, losers) = (@ranked(), @losers())
   admitted = ranked.filter(it => not losers.has(it.number))
-  years = earliest_years(@room, admitted)
+  years = earliest_years(@rooms(), admitted)
   expect shown.map(it => it.number).sorted() == List.filled_by(@entries.size, i => Int(i) + 1)
   expect shown.filter(it => it.rank is not none).map(it => (it.rank, it.number, copy it.open_years))
     == List.filled_by(

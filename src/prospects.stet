@@ -1,5 +1,5 @@
 // What it would take for a subject that's left out to get in, if nothing else changed.
-import ./planner { Contender, Issues, Plan }
+import ./planner { Contender, Plan, Rooms }
 
 // It has to pass the last of its rivals, and then takes that one's place.
 pub fn votes_needed(plan: Plan, rank: Size) -> Int? {
@@ -9,7 +9,7 @@ pub fn votes_needed(plan: Plan, rank: Size) -> Int? {
 }
 
 // The open years in which it would get in with the votes that it has, were one of them ticked.
-pub fn years_with_room(issues: Issues, plan: Plan, rank: Size) -> List<Int> {
+pub fn years_with_room(rooms: Rooms, plan: Plan, rank: Size) -> List<Int> {
   var trial = List<Contender>()
   for other in 0..=rank {
     if other == rank or plan.places[other] is not none { trial.push(plan.ranked[other]) }
@@ -17,9 +17,9 @@ pub fn years_with_room(issues: Issues, plan: Plan, rank: Size) -> List<Int> {
 
   var years = List<Int>()
   last = trial.size - 1
-  for year, _ in issues {
+  for year, _ in rooms {
     trial[last].years = [year]
-    if planner.admit_all(issues, trial).places[last] is not none { years.push(year) }
+    if planner.admit_all(rooms, trial).places[last] is not none { years.push(year) }
   }
 
   years

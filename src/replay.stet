@@ -1,7 +1,7 @@
 // The steps by which the plan was made, for members who want to follow them.
 import server/backend { User }
 import ./moves
-import ./planner { Issues, Plan }
+import ./planner { Plan, Rooms }
 import ./planning
 import ./state { State }
 
@@ -12,11 +12,11 @@ pub data Move { number: Int, from: Int?, to: Int, makes_room_for: Int? }
 pub data Step { number: Int, moves: List<Move> }
 
 export query steps(_: User, db: State) -> List<Step> {
-  steps_of(planning.current_plan(db), planning.open_issues(db))
+  steps_of(planning.current_plan(db), planning.open_rooms(db))
 }
 
-pub fn steps_of(plan: Plan, issues: Issues) -> List<Step> {
-  turns = moves.by_turn(issues, plan)
+pub fn steps_of(plan: Plan, rooms: Rooms) -> List<Step> {
+  turns = moves.by_turn(rooms, plan)
   List.filled_by(turns.size, rank => Step {
     number: plan.ranked[rank].number,
     moves: List.filled_by(turns[rank].size, at => numbered(plan, turns[rank], at)),

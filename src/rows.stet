@@ -36,8 +36,12 @@ pub type Story = Text where it.char_count() <= 2_000, "Keep this to 2,000 charac
 pub type AnniversaryYear = Int where 1 <= it <= 9999, "Enter a year from 1 to 9999."
 pub type TickedYears = List<YearNumber> where not it.is_empty(), "Tick at least one year."
 
-// A theme only chooses the picture on a subject's stamp.
+// A theme chooses the picture on a subject's stamp, and the limit that it counts against.
 pub type Theme = history | people | nature | places | science | arts | sport | transport | festivals
+
+// The most subjects that a year may have of each theme. One that isn't here has no limit.
+pub type Limits = Map<Theme, Limit>
+pub type Limit = Int where 1 <= it <= 12, "A limit is from 1 to 12 subjects."
 
 // The part of a subject that people write.
 pub data Details {

@@ -34,9 +34,9 @@ pub fn dossiers_keep_it(one: State, other: State, user: User, number: Int) -> Pr
 
   plan = same_plan(one, other)
   may_relabel = (access.may_relabel(one, user, number), access.may_relabel(other, user, number))
-  issues = (planning.open_issues(one), planning.open_issues(other))
-  prove may_relabel.0 == may_relabel.1 and identical(issues.0, issues.1)
-  outlook = dossier.outlook_of(number, plan, issues.0)
+  rooms = (planning.open_rooms(one), planning.open_rooms(other))
+  prove may_relabel.0 == may_relabel.1 and identical(rooms.0, rooms.1)
+  outlook = dossier.outlook_of(number, plan, rooms.0)
   first = outcome(() => dossier.of(user, one, number))
   second = outcome(() => dossier.of(user, other, number))
   prove (first is :replied(_)) == (second is :replied(_))
@@ -58,9 +58,9 @@ pub fn replays_keep_it(one: State, other: State, user: User) -> ProofOnly<Bool> 
   claim result
 
   plan = same_plan(one, other)
-  issues = (planning.open_issues(one), planning.open_issues(other))
-  prove identical(issues.0, issues.1)
-  steps = replay.steps_of(plan, issues.0)
+  rooms = (planning.open_rooms(one), planning.open_rooms(other))
+  prove identical(rooms.0, rooms.1)
+  steps = replay.steps_of(plan, rooms.0)
   first = outcome(() => replay.steps(user, one))
   second = outcome(() => replay.steps(user, other))
   prove first is :replied(a) and identical(a, steps)

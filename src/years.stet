@@ -17,7 +17,7 @@ pub data ListedYear { key year: Int, issues: IssueCount }
 
 // Gives the open years, earliest first.
 export query list(_: User, db: State) -> List<ListedYear> {
-  planning.open_issues(db).map((year, issues) => ListedYear { year, issues: IssueCount(issues) })
+  planning.open_rooms(db).map((year, room) => ListedYear { year, issues: IssueCount(room.issues) })
 }
 
 // The last year that has been opened, whether or not it has been announced since.

@@ -11,29 +11,35 @@ pub spec fn are_the_rest(plan: Plan, year: Int, rest: [Contender], origin: [Int]
       every j, b in origin { (i < j) == (a < b) }
     })
     and (every i, rank in origin {
-      0 <= rank < plan.places.size and plan.places[rank] != year and every tick: Int {
-        rest[i].years.has(tick) == (tick != year and plan.ranked[rank].years.has(tick))
-      }
+      0 <= rank < plan.places.size
+        and plan.places[rank] != year
+        and rest[i].theme == plan.ranked[rank].theme
+        and every tick: Int {
+          rest[i].years.has(tick) == (tick != year and plan.ranked[rank].years.has(tick))
+        }
     })
     and every rank, place in plan.places { place is none or place == year or origin.has(rank) }
 }
 
-pub spec fn only_closes(year: Int, issues: Issues, later: Issues) -> Bool {
+pub spec fn only_closes(year: Int, rooms: Rooms, later: Rooms) -> Bool {
   every other: Int {
-    (later.get(other) else 0) == if other == year { 0 } else { issues.get(other) else 0 }
+    issues_in(later, other) == (if other == year { 0 } else { issues_in(rooms, other) })
+      and every theme: Theme {
+        other == year or limit_on(later, other, theme) == limit_on(rooms, other, theme)
+      }
   }
 }
 
 pub proof fn the_rest_stay(
-  issues: Issues,
+  rooms: Rooms,
   plan: Plan,
   year: Int,
-  later: Issues,
+  later: Rooms,
   next: Plan,
   origin: [Int],
 ) {
-  require is_fair(issues, plan) and is_fair(later, next)
-  require only_closes(year, issues, later) and are_the_rest(plan, year, next.ranked, origin)
+  require is_fair(rooms, plan) and is_fair(later, next)
+  require only_closes(year, rooms, later) and are_the_rest(plan, year, next.ranked, origin)
   claim every i, rank in origin { next.places[i] == plan.places[rank] }
 
   // The old plan without that year, and the new plan with it.
@@ -65,9 +71,9 @@ pub proof fn the_rest_stay(
   }
 
   prove is_arrangement(later, next.ranked, without)
-  prove is_arrangement(issues, plan.ranked, joined)
-  same_get_in(issues, plan, later, next, origin, without, joined, origin.size)
-  same_years(issues, plan, later, next, origin, without, joined, origin.size)
+  prove is_arrangement(rooms, plan.ranked, joined)
+  same_get_in(rooms, plan, later, next, origin, without, joined, origin.size)
+  same_years(rooms, plan, later, next, origin, without, joined, origin.size)
 }
 
 // Each subject that's in the year in `one` has its own counterpart there in `other`.
@@ -96,18 +102,18 @@ proof fn no_fuller_by(counterpart: [Int], one: [Int?], other: [Int?], year: Int)
 }
 
 spec fn are_swapped(
-  issues: Issues,
+  rooms: Rooms,
   plan: Plan,
-  later: Issues,
+  later: Rooms,
   next: Plan,
   origin: [Int],
   without: [Int?],
   joined: [Int?],
 ) -> Bool {
-  is_fair(issues, plan)
+  is_fair(rooms, plan)
     and is_fair(later, next)
     and is_arrangement(later, next.ranked, without)
-    and is_arrangement(issues, plan.ranked, joined)
+    and is_arrangement(rooms, plan.ranked, joined)
     and origin.size == without.size
     and (every i, a in origin {
       every j, b in origin { (i < j) == (a < b) }
@@ -119,22 +125,22 @@ spec fn are_swapped(
 }
 
 proof fn same_get_in(
-  issues: Issues,
+  rooms: Rooms,
   plan: Plan,
-  later: Issues,
+  later: Rooms,
   next: Plan,
   origin: [Int],
   without: [Int?],
   joined: [Int?],
   count: Int,
 ) {
-  require are_swapped(issues, plan, later, next, origin, without, joined)
+  require are_swapped(rooms, plan, later, next, origin, without, joined)
     and 0 <= count <= origin.size
   claim every i in 0..count { (next.places[i] is none) == (without[i] is none) }
 
   if count > 0 {
     spec i = count - 1
-    same_get_in(issues, plan, later, next, origin, without, joined, i)
+    same_get_in(rooms, plan, later, next, origin, without, joined, i)
     prove every rival in next.turns[i].rivals { has_place(without, rival) }
     prove every rival in plan.turns[origin[i]].rivals { has_place(joined, rival) }
     prove has_place(next.places, i) or not has_place(without, i)
@@ -143,23 +149,23 @@ proof fn same_get_in(
 }
 
 proof fn same_years(
-  issues: Issues,
+  rooms: Rooms,
   plan: Plan,
-  later: Issues,
+  later: Rooms,
   next: Plan,
   origin: [Int],
   without: [Int?],
   joined: [Int?],
   count: Int,
 ) {
-  require are_swapped(issues, plan, later, next, origin, without, joined)
+  require are_swapped(rooms, plan, later, next, origin, without, joined)
     and 0 <= count <= origin.size
   require all_stay_in(next.places, without)
   claim every i in 0..count { next.places[i] == without[i] }
 
   if count > 0 {
     spec i = count - 1
-    same_years(issues, plan, later, next, origin, without, joined, i)
+    same_years(rooms, plan, later, next, origin, without, joined, i)
     prove only_rearranges_from(i, next.places, without)
     prove only_rearranges_from(origin[i], plan.places, joined)
     prove not is_earlier(without, next.places, i)

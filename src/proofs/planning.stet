@@ -1,18 +1,19 @@
 // Carries what's proved of the planner, which knows subjects by rank, over to the saved rows.
 part of planning
 
-spec fn are_the_open_years(db: State, issues: Issues) -> Bool {
+spec fn are_the_open_years(db: State, rooms: Rooms) -> Bool {
   every year: Int {
-    (issues.get(year) else 0) == room_in(db, year) and issues.has(year) == (room_in(db, year) > 0)
+    planner.issues_in(rooms, year) == room_in(db, year)
+      and rooms.has(year) == (room_in(db, year) > 0)
   }
 }
 
 // An arrangement by number that had room for the loser would also be one by rank.
-proof fn no_room_by_number(db: State, issues: Issues, plan: Plan, loser: Int) {
-  require are_the_open_years(db, issues) and are_the_contenders(db, plan.ranked)
+proof fn no_room_by_number(db: State, rooms: Rooms, plan: Plan, loser: Int) {
+  require are_the_open_years(db, rooms) and are_the_contenders(db, plan.ranked)
   require 0 <= loser < plan.ranked.size and plan.turns.size == plan.ranked.size
   require every rival in plan.turns[loser].rivals { rival < loser }
-  require planner.is_crowded_out(issues, plan.ranked, loser, plan.turns[loser].rivals)
+  require planner.is_crowded_out(rooms, plan.ranked, loser, plan.turns[loser].rivals)
   claim leave_no_room(db, rivals_of(plan, loser), plan.ranked[loser].number)
 
   prove every years: Map<Int, Int> {
@@ -30,11 +31,11 @@ proof fn no_room_by_number(db: State, issues: Issues, plan: Plan, loser: Int) {
 }
 
 // And so would one that gave a planned subject an earlier year.
-proof fn no_earlier_by_number(db: State, issues: Issues, plan: Plan, rank: Int) {
-  require are_the_open_years(db, issues) and are_the_contenders(db, plan.ranked)
+proof fn no_earlier_by_number(db: State, rooms: Rooms, plan: Plan, rank: Int) {
+  require are_the_open_years(db, rooms) and are_the_contenders(db, plan.ranked)
   require 0 <= rank < plan.ranked.size and plan.places.size == plan.ranked.size
   require is_in_order_of_support(db, plan.ranked)
-  require planner.has_earliest_year(issues, plan.ranked, plan.places, rank)
+  require planner.has_earliest_year(rooms, plan.ranked, plan.places, rank)
   claim if plan.places[rank] is some(year) {
     has_no_earlier_year(db, plan, plan.ranked[rank].number, year)
   }
@@ -81,7 +82,7 @@ pub proof fn later_years_stay(before: State, after: State, year: Int) {
     if current_plan(before) returns plan
         and current_plan(after) returns next
         and only_announces(before, after, plan, year) {
-      plans_agree(before, after, open_issues(before), open_issues(after), plan, next, year)
+      plans_agree(before, after, open_rooms(before), open_rooms(after), plan, next, year)
     }
   }
 }
@@ -89,16 +90,16 @@ pub proof fn later_years_stay(before: State, after: State, year: Int) {
 proof fn plans_agree(
   before: State,
   after: State,
-  issues: Issues,
-  later: Issues,
+  rooms: Rooms,
+  later: Rooms,
   plan: Plan,
   next: Plan,
   year: Int,
 ) {
-  require are_the_open_years(before, issues) and are_the_open_years(after, later)
+  require are_the_open_years(before, rooms) and are_the_open_years(after, later)
   require are_the_contenders(before, plan.ranked) and is_in_order_of_support(before, plan.ranked)
   require are_the_contenders(after, next.ranked) and is_in_order_of_support(after, next.ranked)
-  require planner.is_fair(issues, plan) and planner.is_fair(later, next)
+  require planner.is_fair(rooms, plan) and planner.is_fair(later, next)
   require only_announces(before, after, plan, year)
   claim is_same_apart_from(year, plan, next)
 
@@ -118,7 +119,7 @@ proof fn plans_agree(
     }
   }
 
-  planner.the_rest_stay(issues, plan, year, later, next, origin)
+  planner.the_rest_stay(rooms, plan, year, later, next, origin)
 }
 
 proof fn no_fuller_by_rank(ranked: [Contender], years: Map<Int, Int>, year: Int) {
@@ -134,14 +135,14 @@ proof fn no_fuller_by_rank(ranked: [Contender], years: Map<Int, Int>, year: Int)
 pub proof fn plan_needs_only_totals(one: State, other: State) {
   require one.has_same_totals(other)
   claim if current_plan(one) returns a and current_plan(other) returns b { identical(a, b) } by {
-    prove identical(open_issues(one), open_issues(other))
+    prove identical(open_rooms(one), open_rooms(other))
     prove every (number, subject) in one.subjects.entries() {
       identical(
-        as_contender(one, open_issues(one), number, subject),
-        as_contender(other, open_issues(one), number, subject),
+        as_contender(one, open_rooms(one), number, subject),
+        as_contender(other, open_rooms(one), number, subject),
       )
     }
 
-    prove identical(contenders(one, open_issues(one)), contenders(other, open_issues(one)))
+    prove identical(contenders(one, open_rooms(one)), contenders(other, open_rooms(one)))
   }
 }

@@ -1,12 +1,15 @@
 // Retraces a plan one turn at a time, for the screens that explain it. After each turn, the
 // subjects so far have the years that the planner would give them if there were no others. So
-// nobody moves unless the newcomer's years are all full, and then one chain of moves makes room.
+// nobody moves unless none of the newcomer's years has room for it, and then one chain of moves
+// makes some.
 //
 // Drawing up the plan again for each turn would show the same, but takes far too long.
-import ./planner { Contender, Plan, Rooms }
+import ./planner { Contender, Gate, Plan, Rooms }
+import ./rows { Theme, ThemeLimit }
 
-// A subject taking a year. `from` is none for the one that's being admitted.
-pub data Move { rank: Size, from: Int?, to: Int }
+// A subject taking a year. `from` is none for the one that's being admitted. It has a `limit`
+// if that's what forced it out of `from`, as another of its theme came in.
+pub data Move { rank: Size, from: Int?, to: Int, limit: ThemeLimit? = none }
 
 // Gives each turn's moves, by rank: those that make room, and then the newcomer's own. A subject
 // that's left out has none.
@@ -33,49 +36,83 @@ pub fn makes_room_for(turn: [Move], at: Size) -> Size? {
 // The newcomer's move, then that of the subject whose place it takes, and so on.
 type Chain = List<Move>
 
-// This is Bellman and Ford's search for a shortest path, over the years. It ends, since those so
+// This is Bellman and Ford's search for a shortest path, over the gates. It ends, since those so
 // far already have their best years, so going round in a circle only makes a chain worse.
 fn best_chain(rooms: Rooms, ranked: [Contender], places: [Int?], newcomer: Size) -> Chain {
+  gates = gates_of(rooms, ranked, places)
   with_room =
-    rooms.keys().filter(year => places.count(it => it == year) < planner.issues_in(rooms, year))
-  ticks = ranked[newcomer].years
-  if ticks.filter(year => with_room.has(year)).min() is some(year) {
-    return [Move { rank: newcomer, from: none, to: year }]
+    rooms.keys().map(year => Gate { year }).filter(it => planner.has_room(rooms, places, it))
+  entries = ranked[newcomer].years.map(year => gate_at(gates, year, ranked[newcomer].theme))
+  if entries.filter(gate => with_room.has(gate)).min_by(gate => gate.year) is some(gate) {
+    return [Move { rank: newcomer, from: none, to: gate.year }]
   }
 
-  var best = Map<Int, Chain>(), to_extend = Deque<Int>()
-  for year in ticks {
-    best[year] = [Move { rank: newcomer, from: none, to: year }]
-    to_extend.push_back(year)
+  var best = Map<Gate, Chain>(), to_extend = Deque<Gate>()
+  for gate in entries {
+    best[gate] = [Move { rank: newcomer, from: none, to: gate.year }]
+    to_extend.push_back(gate)
   }
 
-  while to_extend.pop_front() is some(year) {
-    so_far = copy (best.get(year) else panic("it has been reached"))
-    for _, move in best_moves_from(year, ranked, places) {
+  while to_extend.pop_front() is some(gate) {
+    so_far = copy (best.get(gate) else panic("it has been reached"))
+    for next, move in best_moves_from(gate, gates, rooms, ranked, places) {
+      // A chain can pass both a theme's gate and its year's, but it moves no subject twice.
+      if so_far.any(it => it.rank == move.rank) { continue }
       chain = so_far + [move]
-      if best.get(move.to) is some(other) and cost(other) <= cost(chain) { continue }
-      best[move.to] = chain
-      if not with_room.has(move.to) and not to_extend.has(move.to) { to_extend.push_back(move.to) }
+      if best.get(next) is some(other) and cost(other) <= cost(chain) { continue }
+      best[next] = chain
+      if not with_room.has(next) and not to_extend.has(next) { to_extend.push_back(next) }
     }
   }
 
-  with_room.filter_map(year => copy best.get(year)).min_by(chain => cost(chain))
+  with_room.filter_map(gate => copy best.get(gate)).min_by(chain => cost(chain))
     else panic("the planner found room for it")
 }
 
-// By the year that it goes to. The best supported has first claim on an earlier year, and the least
+// The gates of the themes that have reached their limits.
+fn gates_of(rooms: Rooms, ranked: [Contender], places: [Int?]) -> Set<Gate> {
+  var gates = Set<Gate>()
+  for year, room in rooms {
+    for theme, _ in room.limits {
+      gates.add(planner.gate_into(year, theme, rooms, ranked, places))
+    }
+  }
+
+  gates
+}
+
+fn gate_at(gates: Set<Gate>, year: Int, theme: Theme) -> Gate {
+  if gates.has(Gate { year, theme }) { Gate { year, theme } } else { Gate { year } }
+}
+
+// By the gate that it goes to. The best supported has first claim on an earlier year, and the least
 // supported is the one to go later.
-fn best_moves_from(year: Int, ranked: [Contender], places: [Int?]) -> Map<Int, Move> {
-  var moves = Map<Int, Move>()
-  for rank in planner.occupants_of(planner.Gate { year }, ranked, places) {
+fn best_moves_from(
+  gate: Gate,
+  gates: Set<Gate>,
+  rooms: Rooms,
+  ranked: [Contender],
+  places: [Int?],
+) -> Map<Gate, Move> {
+  (from, limit) = (gate.year, limit_at(gate, rooms))
+  var moves = Map<Gate, Move>()
+  for rank in planner.occupants_of(gate, ranked, places) {
     for to in ranked[rank].years {
-      if to > year or (to < year and not moves.has(to)) {
-        moves[to] = Move { rank, from: year, to }
+      next = gate_at(gates, to, ranked[rank].theme)
+      if to > from or (to < from and not moves.has(next)) {
+        moves[next] = Move { rank, from, to, limit }
       }
     }
   }
 
   moves
+}
+
+// A limit that's as large as the year's issues forces nothing, so it isn't given as a reason.
+fn limit_at(gate: Gate, rooms: Rooms) -> ThemeLimit? {
+  theme = try gate.theme
+  most = try planner.limit_on(rooms, gate.year, theme)
+  if most < planner.issues_in(rooms, gate.year) { ThemeLimit { theme, most } } else { none }
 }
 
 // Of two chains, the one that costs less gives the earlier year to the best-supported subject that

@@ -1,3 +1,4 @@
+import random
 import ./planner { Committee, Room, can_fit, earliest_years }
 
 test "a flexible subject moves aside, and then the newcomer takes its place" {
@@ -12,15 +13,14 @@ test "a flexible subject moves aside, and then the newcomer takes its place" {
 }
 
 test "each turn gives those so far their earliest years, and the last leads to the plan" (
-  drawn: Committee,
+  committee: Committee,
 ) {
-  committee = Committee { ..drawn, has_limits: false }
   (plan, rooms) = (committee.plan(), committee.rooms())
   var places = List<Int?>.filled(plan.ranked.size, none), admitted = List<Contender>()
   for rank, turn in by_turn(rooms, plan) {
     for move in turn {
       expect places[move.rank] == move.from
-        and places.count(it => it == move.to) < committee.years[move.to].issues
+      expect has_room_in(move.to, plan.ranked[move.rank].theme, rooms, plan.ranked, places)
       places[move.rank] = move.to
     }
 
@@ -31,8 +31,7 @@ test "each turn gives those so far their earliest years, and the last leads to t
   expect places == plan.places
 }
 
-test "a subject only goes later for one that it was really in the way of" (drawn: Committee) {
-  committee = Committee { ..drawn, has_limits: false }
+test "a subject only goes later for one that it was really in the way of" (committee: Committee) {
   (plan, rooms) = (committee.plan(), committee.rooms())
   var places = List<Int?>.filled(plan.ranked.size, none)
   for newcomer, turn in by_turn(rooms, plan) {
@@ -49,10 +48,50 @@ test "a subject only goes later for one that it was really in the way of" (drawn
         expect can_fit(rooms, staying.filter(it => it.number != plan.ranked[other].number))
       } else {
         expect move.to < from
-          and before.count(it => it == move.to) == committee.years[move.to].issues
+        expect not has_room_in(move.to, plan.ranked[move.rank].theme, rooms, plan.ranked, before)
       }
     }
   }
+}
+
+test "a move names a limit just when another of its theme couldn't otherwise come in" (
+  committee: Committee,
+) {
+  (plan, rooms) = (committee.plan(), committee.rooms())
+  var places = List<Int?>.filled(plan.ranked.size, none)
+  for turn in by_turn(rooms, plan) {
+    for at, move in turn {
+      var forced_by: ThemeLimit? = none
+      if move.from is some(from) and rooms.get(from) is some(room) {
+        theme = plan.ranked[move.rank].theme
+        expect turn[at + 1].to == from
+        if plan.ranked[turn[at + 1].rank].theme == theme
+            and room.limits.get(theme) is some(most)
+            and themes_in(from, plan.ranked, places).count(it => it == theme) == most
+            and most < room.issues {
+          forced_by = ThemeLimit { theme, most }
+        }
+      }
+
+      expect move.limit == forced_by
+    }
+
+    for move in turn { places[move.rank] = move.to }
+  }
+}
+
+fn themes_in(year: Int, ranked: [Contender], places: [Int?]) -> List<Theme> {
+  var themes = List<Theme>()
+  for rank, place in places {
+    if place == year { themes.push(ranked[rank].theme) }
+  }
+
+  themes
+}
+
+fn has_room_in(year: Int, theme: Theme, rooms: Rooms, ranked: [Contender], places: [Int?]) -> Bool {
+  another = Contender { number: 0, votes: 0, theme, years: [year] }
+  can_fit(rooms, [another], taken: themes_in(year, ranked, places).map(it => (year, it)))
 }
 
 // Those that have a place, with the mover tied to this year, and those ahead of it to their own.
@@ -69,4 +108,35 @@ fn staying_in(year: Int, mover: Size, ranked: [Contender], places: [Int?]) -> Li
   }
 
   subjects
+}
+
+// Generated committees lean toward empty years, so their chains are short. These are crowded.
+test "the moves lead to the plan in larger committees" {
+  for seed in 0..200 {
+    var draw = random.new(u64(seed)), rooms = Rooms(), contenders = List<Contender>()
+    for year in 0..8 {
+      var room = Room { issues: 2 + draw.below(3) }
+      for theme in Theme.all[..3] {
+        if draw.below(3) > 0 { room.limits[theme] = 1 + draw.below(2) }
+      }
+
+      rooms[year] = room
+    }
+
+    for number in 0..30 {
+      years = rooms.keys().filter(_ => draw.below(3) == 0)
+      contenders.push(Contender { number, votes: 0, theme: Theme.all[draw.below(3)], years })
+    }
+
+    plan = planner.draw_up(rooms, contenders)
+    var places = List<Int?>.filled(contenders.size, none)
+    for rank, turn in by_turn(rooms, plan) {
+      for move in turn {
+        expect has_room_in(move.to, contenders[move.rank].theme, rooms, contenders, places)
+        places[move.rank] = move.to
+      }
+
+      expect places[..=rank] == planner.draw_up(rooms, contenders[..=rank]).places
+    }
+  }
 }

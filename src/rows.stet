@@ -43,6 +43,9 @@ pub type Theme = history | people | nature | places | science | arts | sport | t
 pub type Limits = Map<Theme, Limit>
 pub type Limit = Int where 1 <= it <= 12, "A limit is from 1 to 12 subjects."
 
+// One of a year's limits, as a screen names it.
+pub data ThemeLimit { theme: Theme, most: Limit }
+
 // The part of a subject that people write.
 pub data Details {
   title: Title,

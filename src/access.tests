@@ -7,7 +7,7 @@ import ./main { play }
 import ./people { invited }
 import ./subjects { Details, Theme, change_subject, details_of, heading_of, proposed }
 import ./votes { vote }
-import ./years { secretary_with_years }
+import ./years { LimitField, secretary_with_years }
 
 // This fails if a user can see or change what's another's, or use what's only for staff. It finds
 // each export by itself. What the whole committee is meant to share is listed here.
@@ -47,6 +47,7 @@ test "only staff can tell what a member's email address is" with scenarios {
       expect outsider.post_call(Server.subjects.propose(details)).status() == status
       expect outsider.post_call(Server.subjects.revise(1, renaming)).status() == status
       _ = outsider.post_call(Server.years.open(2030, 1))
+      _ = outsider.post_call(Server.years.set_limits(2028, limiting_all()))
     }
   })
 }
@@ -69,8 +70,16 @@ test "nobody can tell which member cast a vote, not even an admin" with scenario
     for outsider in [copy cy, copy admin] {
       _ = outsider.post_call(Server.subjects.revise(1, renaming))
       _ = outsider.post_call(Server.subjects.propose(details_of("Owls", [2028])))
+      _ = outsider.post_call(Server.years.set_limits(2028, limiting_all()))
     }
   })
+}
+
+fn limiting_all() -> Edit<List<LimitField>> {
+  Edit.of(
+    Theme.all.map(theme => LimitField { theme, most: none }),
+    Theme.all.map(theme => LimitField { theme, most: 1 }),
+  )
 }
 
 // List what a lower role may use after `except`, so that a route that's added later is refused too.

@@ -3,11 +3,11 @@ import test_tabs { BrowserTab, css }
 import server/scenarios { TestClient, becomes_true }
 import ./account { joined }
 import ./announcements { announce_year }
-import ./example { example_committee }
+import ./example { bees_owls_and_chess, example_committee }
 import ./main { play }
 import ./subjects { Details, card_of, details_of, heading_of, proposed }
 import ./votes { vote }
-import ./years { secretary_with_years }
+import ./years { secretary_with_years, set_limit }
 
 // The titles on each year's stamps.
 pub fn stamps_in(tab: BrowserTab, years: [Int]) -> List<Text> {
@@ -149,5 +149,24 @@ test "with no years, only the secretary is asked to open one" with scenarios, te
     expect anns.is_visible("No years are open for planning.") and not anns.is_visible("Open a year")
     sues.click("Open a year")
     expect sues.address() == "/years"
+  })
+}
+
+// ## Limits
+
+test "a limit spreads a theme over the years, until it's cleared" with scenarios, test_tabs {
+  play(() => {
+    (sue, ann) = bees_owls_and_chess()
+    expect_years(ann, ["Bees, Owls", "Chess", ""])
+    set_limit(sue, 2028, :nature, 5)
+    expect_years(ann, ["Bees, Owls", "Chess", ""])
+
+    set_limit(sue, 2028, :nature, 1)
+    expect_years(ann, ["Bees, Chess", "Owls", ""])
+    expect ann.open_tab("/").texts(css("#year-2028 .limits")) == ["Limits: Nature 1"]
+
+    set_limit(sue, 2028, :nature, none)
+    expect_years(ann, ["Bees, Owls", "Chess", ""])
+    expect ann.open_tab("/").count(css(".limits")) == 0
   })
 }

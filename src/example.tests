@@ -11,9 +11,9 @@
 // Each year has one issue, but for 2031, which has two. Bo proposes Chess, and Ann the rest.
 import server/scenarios { TestClient }
 import ./account { joined }
-import ./subjects { proposed }
+import ./subjects { Theme, proposed }
 import ./votes { vote }
-import ./years { secretary_with_years }
+import ./years { IssueCount, secretary_with_years }
 
 // Returns Sue, who is the secretary, Ann and Bo.
 pub fn example_committee() -> (TestClient, TestClient, TestClient) {
@@ -32,4 +32,32 @@ pub fn example_committee() -> (TestClient, TestClient, TestClient) {
   vote(bo, "Lighthouses")
   vote(bo, "Chess")
   (sue, ann, bo)
+}
+
+// Ann proposes these subjects in order, each with its theme, votes and ticks. The first vote for
+// each is Bo's. Returns Sue and Ann.
+pub fn committee_with(
+  issue_counts: [IssueCount],
+  subjects: [(Str, Theme, Size, List<Int>)],
+) -> (TestClient, TestClient) {
+  (sue, ann) = (secretary_with_years(issue_counts), joined("ann"))
+  voters = [joined("bo"), copy sue, copy ann, joined("cy")]
+  for (title, theme, votes, ticks) in subjects {
+    _ = proposed(ann, title, ticks, theme: theme)
+    for voter in voters[..votes] { vote(voter, title) }
+  }
+
+  (sue, ann)
+}
+
+// Three subjects that could each have either of two years, with no limits yet.
+pub fn bees_owls_and_chess() -> (TestClient, TestClient) {
+  committee_with(
+    [2, 2],
+    [
+      ("Bees", :nature, 3, [2028, 2029]),
+      ("Owls", :nature, 2, [2028, 2029]),
+      ("Chess", :sport, 1, [2028, 2029]),
+    ],
+  )
 }

@@ -3,7 +3,7 @@
 part proofs/planning
 
 import ./planner { Contender, Plan, Room, Rooms }
-import ./rows { Subject }
+import ./rows { Subject, Theme }
 import ./state { State }
 
 // ## The brief's rule
@@ -21,14 +21,36 @@ pub spec fn room_in(db: State, year: Int) -> Int {
   if db.years.row(year) is some(saved) and saved.announcement is none { saved.issues } else { 0 }
 }
 
+// The limit that an open year has on a theme, if any.
+pub spec fn limit_in(db: State, year: Int, theme: Theme) -> Int? {
+  if db.years.row(year) is some(saved)
+      and saved.announcement is none
+      and saved.limits.get(theme) is some(most) {
+    Int(most)
+  } else {
+    none
+  }
+}
+
+pub spec fn has_theme(db: State, number: Int, theme: Theme) -> Bool {
+  db.subjects.row(number) is some(subject) and subject.details.theme == theme
+}
+
 pub spec fn is_better_supported(db: State, one: Int, other: Int) -> Bool {
   db.support(one) > db.support(other) or (db.support(one) == db.support(other) and one < other)
 }
 
-// A year for each of some subjects, by their numbers, with no year overfull.
+// A year for each of some subjects, by their numbers, with no year overfull or over a limit.
 pub spec fn is_allowed(db: State, years: Map<Int, Int>) -> Bool {
   (every number, year in years { may_go_in(db, number, year) })
     and every year: Int { years.values().count(it => it == year) <= room_in(db, year) }
+    and every year: Int {
+      every theme: Theme {
+        if limit_in(db, year, theme) is some(most) {
+          years.entry_list().count(it => it.value == year and has_theme(db, it.key, theme)) <= most
+        }
+      }
+    }
 }
 
 // However the rivals are arranged, there's no room left for the loser.
@@ -38,7 +60,7 @@ pub spec fn leave_no_room(db: State, rivals: [Int], loser: Int) -> Bool {
   }
 }
 
-// These are the subjects that compete, once each, with their saved votes and their open ticks.
+// These are the subjects that compete, once each, with their saved votes, themes and open ticks.
 pub spec fn are_the_contenders(db: State, listed: [Contender]) -> Bool {
   listed.all_distinct(it => it.number)
     and (every contender in listed { is_as_saved(db, contender) })
@@ -55,6 +77,7 @@ pub spec fn is_listed_if_it_competes(db: State, listed: [Contender], number: Int
 
 pub spec fn is_as_saved(db: State, contender: Contender) -> Bool {
   contender.votes == db.support(contender.number)
+    and has_theme(db, contender.number, contender.theme)
     and not contender.years.is_empty()
     and every year: Int {
       contender.years.has(year) == may_go_in(db, contender.number, year)
@@ -182,9 +205,12 @@ pub fn current_plan(db: State) -> Plan {
 }
 
 pub fn open_rooms(db: State) -> Rooms {
-  // It has each year that's open, with its number of issues, and no other.
+  // It has each year that's open, with its issues and its limits, and no other.
   claim every year, room in result {
-    db.years.row(year) is some(saved) and saved.announcement is none and saved.issues == room.issues
+    db.years.row(year) is some(saved)
+      and saved.announcement is none
+      and saved.issues == room.issues
+      and identical(saved.limits, room.limits)
   }
 
   claim every (year, saved) in db.years.entries() {
@@ -195,7 +221,9 @@ pub fn open_rooms(db: State) -> Rooms {
 
   var rooms = Rooms()
   for (year, saved) in db.years.all().to_list() {
-    if saved.announcement is none { rooms[year] = Room { issues: saved.issues } }
+    if saved.announcement is none {
+      rooms[year] = Room { issues: saved.issues, limits: saved.limits }
+    }
   }
 
   rooms

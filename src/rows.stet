@@ -5,7 +5,7 @@ pub type YearNumber = Int where 1000 <= it <= 9999, "Enter a year with four digi
 pub type IssueCount = Int where 1 <= it <= 12, "A year has from 1 to 12 issues."
 
 // A year is open until it has an announcement. The subjects that it got are marked by their status.
-pub data Year { issues: IssueCount, announcement: Announcement? = none }
+pub data Year { issues: IssueCount, limits: Limits = Map(), announcement: Announcement? = none }
 
 // Most requests read every year, so the large parts are Frozen, and aren't copied with it.
 pub data Announcement {

@@ -96,6 +96,7 @@ pub fn the_rest_keep_it(
     outcome(() => remarks.list(user, one, number)),
     outcome(() => years.list(user, one)),
     outcome(() => years.latest(staff, one)),
+    outcome(() => years.limit_fields(staff, one, number)),
     outcome(() => years.ruled_out_by(staff, one, now, number)),
   )
   second = (
@@ -104,6 +105,7 @@ pub fn the_rest_keep_it(
     outcome(() => remarks.list(user, other, number)),
     outcome(() => years.list(user, other)),
     outcome(() => years.latest(staff, other)),
+    outcome(() => years.limit_fields(staff, other, number)),
     outcome(() => years.ruled_out_by(staff, other, now, number)),
   )
   proof_only(identical(first, second))

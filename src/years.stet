@@ -1,23 +1,27 @@
-// The years that are being planned, and how many issues each has. The secretary looks after them.
+// The years that are being planned, with their issues and limits. The secretary looks after them.
 import calls { Edit, Seen }
 import time
 import server/backend { Now, Staff, Tx, User }
 import ./access
 import ./planning
-import ./rows { Year }
+import ./rows { Theme, Year }
 import ./state { State }
 
 pub type YearNumber = rows.YearNumber
 pub type IssueCount = rows.IssueCount
+pub type Limit = rows.Limit
+pub type Limits = rows.Limits
+pub type ThemeLimit = rows.ThemeLimit
 
 // A year that's further off than this is probably a slip of the finger.
 const most_years_ahead = 30
 
-pub data ListedYear { key year: Int, issues: IssueCount }
+pub data ListedYear { key year: Int, issues: IssueCount, limits: Limits = Map() }
 
 // Gives the open years, earliest first.
 export query list(_: User, db: State) -> List<ListedYear> {
-  planning.open_rooms(db).map((year, room) => ListedYear { year, issues: IssueCount(room.issues) })
+  planning.open_rooms(db)
+    .map((year, room) => ListedYear { year, issues: IssueCount(room.issues), limits: room.limits })
 }
 
 // The last year that has been opened, whether or not it has been announced since.
@@ -89,8 +93,36 @@ export mutation resize(
   issues
 }
 
+// The form has one of these for each theme. It's blank if the theme has no limit.
+pub data LimitField { key theme: Theme, most: Limit? }
+
+fn fields_for(limits: Limits) -> List<LimitField> {
+  Theme.all.map(theme => LimitField { theme, most: limits.get(theme) })
+}
+
+export query limit_fields(_: Staff, db: State, year: Int) -> List<LimitField> {
+  fields_for(access.open_year(db, year).limits)
+}
+
+export mutation set_limits(
+  _: Staff,
+  edit db: State,
+  year: Int,
+  change: Edit<List<LimitField>>,
+) -> List<LimitField> {
+  saved = access.open_year(db, year)
+  var limits = Limits()
+  for field in change.over(fields_for(saved.limits)) {
+    if field.most is some(most) { limits[field.theme] = most }
+  }
+
+  db.years.put(year, Year { ..saved, limits })
+  fields_for(limits)
+}
+
 export mutation remove(_: Staff, edit db: State, seen: Seen<ListedYear>) {
   year = seen.value.year
-  seen.check_unchanged(ListedYear { year, issues: access.open_year(db, year).issues })
+  saved = access.open_year(db, year)
+  seen.check_unchanged(ListedYear { year, issues: saved.issues, limits: saved.limits })
   db.years.remove(year)
 }

@@ -1,6 +1,7 @@
+import tasks
 import test_tabs { css }
 import server/scenarios { TestClient, anonymous }
-import ./account { joined }
+import ./account { joined, signed_in }
 import ./main { play }
 import ./people { invited }
 
@@ -9,6 +10,13 @@ pub fn secretary_with_years(issue_counts: [IssueCount]) -> TestClient {
   (sue, _) = invited("sue", :secretary)
   for i, issues in issue_counts { sue.send(Server.years.open(2028 + i, issues)) }
   sue
+}
+
+// Sets or clears one limit, and leaves the year's others alone.
+pub fn set_limit(staff: TestClient, year: Int, theme: Theme, most: Limit?) {
+  was = staff.send(Server.years.limit_fields(year))
+  now = was.map(it => if it.theme == theme { LimitField { theme, most } } else { it })
+  _ = staff.send(Server.years.set_limits(year, Edit.of(was, now)))
 }
 
 test "the secretary opens, resizes and removes years" with scenarios, test_tabs {
@@ -68,5 +76,101 @@ test "members can't change years, and visitors can't see them" with scenarios, t
     tab = ann.open_tab("/years")
     expect tab.is_visible("Go to the plan") and tab.count(css("form")) == 0
     expect anonymous().send(Server.years.list()) fails e and e.kind is :signed_out
+  })
+}
+
+// ## Limits
+
+// The limits that a member sees on the plan.
+fn limits_on_plan(member: TestClient, year: Int) -> List<Text> {
+  member.open_tab("/").texts(css("#year-{year} .limits .badge"))
+}
+
+test "one figure fills in all nine limits, and one can then be cleared alone"
+    with scenarios, test_tabs {
+  play(() => {
+    (sue, ann) = (secretary_with_years([2, 2]), joined("ann"))
+    tab = sue.open_tab("/years")
+    tab.click("Limits for 2028")
+    tab.type("All themes", "2")
+    tab.click("Save")
+    all_nine: List<Text> = [
+      "History 2", "People 2", "Nature 2", "Places 2", "Science 2", "Arts 2", "Sport 2",
+      "Transport 2", "Festivals 2",
+    ]
+    expect tab.texts(css(".limits .badge")) == all_nine
+    expect limits_on_plan(ann, 2028) == all_nine and limits_on_plan(ann, 2029).is_empty()
+
+    tab.click("Limits for 2028")
+    tab.type("Nature", "")
+    tab.click("Save")
+    expect limits_on_plan(ann, 2028) == all_nine.filter(it => it != "Nature 2")
+  })
+}
+
+test "a limit is from 1 to 12, and only for an open year" with scenarios, test_tabs {
+  play(() => {
+    sue = secretary_with_years([2])
+    for (field, figure) in [("Nature", "0"), ("Nature", "13"), ("All themes", "13")] {
+      tab = sue.open_tab("/years/2028/limits")
+      tab.type(field, figure)
+      tab.click("Save")
+      expect tab.texts(css(".field-error")).has("A limit is from 1 to 12 subjects.")
+      expect tab.attribute("Nature", "aria-invalid") == "true"
+      tab.close()
+    }
+
+    expect limits_on_plan(sue, 2028).is_empty()
+    blank = fields_for(Limits())
+    expect sue.send(Server.years.set_limits(2029, Edit.of(blank, blank))) fails e
+      and e.message == "2029 isn't being planned."
+    set_limit(sue, 2028, :nature, 1)
+    set_limit(signed_in("admin"), 2028, :sport, 12)
+    expect limits_on_plan(sue, 2028) == ["Nature 1", "Sport 12"]
+  })
+}
+
+test "a member can't set or clear a limit" with scenarios, test_tabs {
+  play(() => {
+    (sue, ann) = (secretary_with_years([2]), joined("ann"))
+    set_limit(sue, 2028, :nature, 1)
+    was = sue.send(Server.years.limit_fields(2028))
+    for most in [some(Limit(2)), none] {
+      change = Edit.of(was, was.map(it => LimitField { ..it, most }))
+      expect ann.send(Server.years.set_limits(2028, change)) fails e and e.kind is :forbidden
+    }
+
+    expect ann.open_tab("/years/2028/limits").count(css("form")) == 0
+    expect limits_on_plan(ann, 2028) == ["Nature 1"]
+  })
+}
+
+test "resizing a year keeps its limits, and reopening it doesn't" with scenarios, test_tabs {
+  play(() => {
+    sue = secretary_with_years([2])
+    set_limit(sue, 2028, :nature, 5)
+    _ = sue.send(Server.years.resize(2028, Edit.of(2, 1)))
+    expect limits_on_plan(sue, 2028) == ["Nature 5"]
+    tab = sue.open_tab("/years")
+    tab.click("Remove 2028")
+    tab.click("Remove year")
+    sue.send(Server.years.open(2028, 2))
+    expect limits_on_plan(sue, 2028).is_empty()
+  })
+}
+
+test "of two who change a year's limits at once, neither undoes the other" with scenarios {
+  play(() => {
+    staff = [secretary_with_years([2]), signed_in("admin")]
+    (blank, seen) = (fields_for(Limits()), Seen.of(staff[0].send(Server.years.list())[0]))
+    changes = [Theme.nature, Theme.sport].map(theme => Map.of([theme], it => (it, Limit(1))))
+    are_saved = tasks.map([0, 1], i => {
+      setting = Server.years.set_limits(2028, Edit.of(blank, fields_for(changes[i])))
+      staff[i].post_call(setting).status() == 200
+    })
+
+    expect are_saved[0] != are_saved[1]
+    expect staff[0].send(Server.years.remove(seen)) fails _
+    expect staff[0].send(Server.years.list())[0].limits == changes[Int(are_saved[1])]
   })
 }

@@ -6,6 +6,7 @@ import ./layout { Lobby }
 import ./account_screen
 import ./album_screen
 import ./announce_screen
+import ./limits_screen
 import ./people_screen
 import ./plan_screen
 import ./replay_screen

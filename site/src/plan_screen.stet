@@ -4,6 +4,7 @@ import ../../src/account
 import ../../src/cards { Card }
 import ../../src/years { ListedYear }
 import ./layout { Shell }
+import ./limits { LimitList }
 import ./stamp { EmptyStamp, StampLink }
 import ./standing { SubjectLinks, YearChips, numbered, year_of }
 import ./vote_button { VoteButton }
@@ -80,6 +81,7 @@ view YearStrip(listed: ListedYear, planned: [Card], may_announce: Bool) {
       }
       for _ in planned.size..listed.issues { <li><EmptyStamp label="Free"/></li> }
     </ul>
+    <LimitList limits={listed.limits}/>
   </article>
 }
 

@@ -6,6 +6,7 @@ import widgets/dialog
 import widgets/toasts
 import ../../src/years { ListedYear }
 import ./layout { Field, Shell }
+import ./limits { LimitList }
 
 view YearsScreen() at "/years" in Shell {
   live listed = await Server.years.list()
@@ -51,6 +52,7 @@ view OpenYearRow(listed: ListedYear, is_next: Bool) {
       </div>
       <button aria-label="Save {@year}">"Save"</button>
     </form>
+    <a class="button" href="/years/{@year}/limits" aria-label="Limits for {@year}">"Limits…"</a>
     if is_next {
       <a class="button" href="/years/{@year}/announce">"Announce…"</a>
     }
@@ -71,6 +73,7 @@ view OpenYearRow(listed: ListedYear, is_next: Bool) {
     >
       "Remove"
     </button>
+    <LimitList limits={listed.limits}/>
   </li>
 }
 

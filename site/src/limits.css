@@ -1,0 +1,1 @@
+.limits { grid-column: 1 / -1; flex-basis: 100%; display: flex; flex-wrap: wrap; align-items: center; gap: .35rem; margin: 0; font-size: .875rem }

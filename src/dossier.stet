@@ -5,12 +5,13 @@ import ./planner { Plan, Rooms }
 import ./planning
 import ./prospects
 import ./replay
-import ./rows { Details }
+import ./rows { Details, ThemeLimit }
 import ./state { State }
 
 // A time that the subject was moved, as the one numbered `newcomer` got in. A move to a later year
-// made room for that one, or for a better-supported one that was moving too.
-pub data Shift { from: Int, to: Int, key newcomer: Int, made_room_for: Int? }
+// made room for that one, or for a better-supported one that was moving too. `limit` is the one
+// that forced it out of `from`, if any did.
+pub data Shift { from: Int, to: Int, key newcomer: Int, made_room_for: Int?, limit: ThemeLimit? }
 
 // A year that was ticked and isn't open. It has rivals if it was announced with the subject left
 // out.
@@ -75,6 +76,7 @@ fn shifts_of(number: Int, steps: [replay.Step]) -> List<Shift> {
         to: move.to,
         newcomer: step.number,
         made_room_for: move.makes_room_for,
+        limit: move.limit,
       })
     }
   }

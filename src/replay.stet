@@ -3,10 +3,12 @@ import server/backend { User }
 import ./moves
 import ./planner { Plan, Rooms }
 import ./planning
+import ./rows { ThemeLimit }
 import ./state { State }
 
 // `from` is none for the subject whose step it is. A move to a later year makes room for another.
-pub data Move { number: Int, from: Int?, to: Int, makes_room_for: Int? }
+// `limit` is the one that forced it out of `from`, if any did.
+pub data Move { number: Int, from: Int?, to: Int, makes_room_for: Int?, limit: ThemeLimit? }
 
 // One subject's turn. It has no moves if the subject was left out.
 pub data Step { number: Int, moves: List<Move> }
@@ -29,5 +31,6 @@ fn numbered(plan: Plan, turn: [moves.Move], at: Size) -> Move {
     from: turn[at].from,
     to: turn[at].to,
     makes_room_for: moves.makes_room_for(turn, at).map(rank => plan.ranked[rank].number),
+    limit: turn[at].limit,
   }
 }

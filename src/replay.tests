@@ -2,10 +2,10 @@ import test_tabs { css }
 import server/scenarios
 import ./account { joined }
 import ./cards { stamps_in }
-import ./example { example_committee }
+import ./example { committee_with, example_committee }
 import ./main { play }
 import ./subjects { proposed }
-import ./years { secretary_with_years }
+import ./years { secretary_with_years, set_limit }
 
 const all_years = [2028, 2029, 2030, 2031]
 
@@ -54,6 +54,52 @@ test "a subject takes an earlier year that a favorite has had to leave" with sce
     tab.visit("/subjects/{owls}")
     expect tab.texts(css(".shifts li"))
       == ["It moved up from 2029 to 2028, where a place came free as room was made for Canals."]
+  })
+}
+
+test "of a chain of moves, only the one that a limit forced names it" with scenarios, test_tabs {
+  play(() => {
+    (sue, ann) = committee_with(
+      [2, 1, 1],
+      [
+        ("Bees", :nature, 3, [2028, 2029]),
+        ("Chess", :sport, 2, [2028, 2030]),
+        ("Canals", :transport, 1, [2028, 2029]),
+      ],
+    )
+    set_limit(sue, 2028, :nature, 1)
+    expect stamps_in(ann.open_tab("/"), all_years) == ["Bees, Chess", "Canals", "", ""]
+
+    _ = proposed(ann, "Ferns", [2028], theme: :nature)
+    expect stamps_in(ann.open_tab("/"), all_years) == ["Canals, Ferns", "Bees", "Chess", ""]
+    tab = ann.open_tab("/replay?step=4")
+    expect stamps_in(tab, all_years) == ["Canals, Ferns", "Bees", "Chess", ""]
+    expect tab.texts(css("#year-2028 .limits")) == ["Limits: Nature 1"]
+    expect tab.texts(css(".commentary li")) == [
+      "Chess moves from 2028 to 2030 to make room for Bees, which ranks higher.",
+      "Canals moves up from 2029 to 2028, where a place has come free.",
+      "Bees moves from 2028 to 2029 to make room for Ferns. It had to leave 2028 because of that year's limit of 1 Nature subject.",
+      "Ferns takes a place in 2028.",
+    ]
+  })
+}
+
+test "a limit can force a subject into an earlier year" with scenarios, test_tabs {
+  play(() => {
+    (sue, ann) = committee_with(
+      [1, 2],
+      [
+        ("Chess", :sport, 2, [2028, 2029]),
+        ("Bees", :nature, 1, [2028, 2029]),
+        ("Ferns", :nature, 0, [2029]),
+      ],
+    )
+    set_limit(sue, 2029, :nature, 1)
+    expect ann.open_tab("/replay?step=3").texts(css(".commentary li")) == [
+      "Chess moves from 2028 to 2029 to make room for Ferns.",
+      "Bees moves up from 2029 to 2028, where a place has come free. It had to leave 2029 because of that year's limit of 1 Nature subject.",
+      "Ferns takes a place in 2029.",
+    ]
   })
 }
 

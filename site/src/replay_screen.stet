@@ -4,6 +4,7 @@ import ../../src/cards { Card }
 import ../../src/replay { Step }
 import ../../src/years { ListedYear }
 import ./layout { Shell }
+import ./limits { ForcedBy, LimitList }
 import ./stamp { EmptyStamp, StampLink }
 import ./standing { SubjectLinks, numbered }
 import ./wording { years_in_words }
@@ -89,6 +90,7 @@ view Commentary(step: Step, caption: Str, subjects: [Card]) {
           } else {
             " takes a place in {move.to}."
           }
+          <ForcedBy limit={move.limit} year={move.from}/>
         </li>
       }
       if card.standing is :left_out(rivals) {
@@ -118,5 +120,6 @@ view YearSoFar(listed: ListedYear, placed: [Card], step: Step) {
       }
       for _ in placed.size..listed.issues { <li><EmptyStamp label="Free"/></li> }
     </ul>
+    <LimitList limits={listed.limits}/>
   </article>
 }

@@ -1,6 +1,7 @@
 // Explains a subject's standing.
 import ../../src/cards { Card }
 import ../../src/dossier { Dossier, Shift }
+import ./limits { ForcedBy }
 import ./standing { SubjectLinks, YearChips, numbered, year_of }
 import ./wording { titles_in_words, years_in_words }
 
@@ -70,6 +71,7 @@ view ShiftRow(shift: Shift, subjects: [Card]) {
     }
     <SubjectLinks cards={numbered(subjects, [shift.newcomer])}/>
     "."
+    <ForcedBy limit={shift.limit} year={shift.from}/>
   </li>
 }
 

@@ -3,7 +3,7 @@ import server/backend { User }
 import ./access
 import ./planner { Plan, Rooms }
 import ./planning
-import ./prospects
+import ./prospects { Obstacle }
 import ./replay
 import ./rows { Details, ThemeLimit }
 import ./state { State }
@@ -26,7 +26,9 @@ pub data Dossier {
   may_withdraw: Bool,
   may_reinstate: Bool,
   shifts: List<Shift> = [],
-  // These two are for a subject that's left out.
+  // The rest are for a subject that's left out.
+  obstacles: List<Obstacle> = [],
+  rivals_fill_their_years: Bool = false,
   votes_needed: Int? = none,
   years_with_room: List<Int> = [],
 }
@@ -43,6 +45,8 @@ export query of(user: User, db: State, number: Int) -> Dossier {
     may_withdraw: access.subject_refusal(user, subject, :withdraw) is none,
     may_reinstate: access.subject_refusal(user, subject, :reinstate) is none,
     shifts: outlook.shifts,
+    obstacles: outlook.obstacles,
+    rivals_fill_their_years: outlook.rivals_fill_their_years,
     votes_needed: outlook.votes_needed,
     years_with_room: outlook.years_with_room,
   }
@@ -51,6 +55,8 @@ export query of(user: User, db: State, number: Int) -> Dossier {
 // The part of a dossier that comes from the plan alone.
 pub data Outlook {
   shifts: List<Shift> = [],
+  obstacles: List<Obstacle> = [],
+  rivals_fill_their_years: Bool = false,
   votes_needed: Int? = none,
   years_with_room: List<Int> = [],
 }
@@ -62,6 +68,8 @@ pub fn outlook_of(number: Int, plan: Plan, rooms: Rooms) -> Outlook {
   }
 
   Outlook {
+    obstacles: prospects.obstacles(rooms, plan, rank),
+    rivals_fill_their_years: prospects.rivals_fill_their_years(rooms, plan, rank),
     votes_needed: prospects.votes_needed(plan, rank),
     years_with_room: prospects.years_with_room(rooms, plan, rank),
   }

@@ -13,7 +13,7 @@ import server/scenarios { TestClient }
 import ./account { joined }
 import ./subjects { Theme, proposed }
 import ./votes { vote }
-import ./years { IssueCount, secretary_with_years }
+import ./years { IssueCount, secretary_with_years, set_limit }
 
 // Returns Sue, who is the secretary, Ann and Bo.
 pub fn example_committee() -> (TestClient, TestClient, TestClient) {
@@ -60,4 +60,21 @@ pub fn bees_owls_and_chess() -> (TestClient, TestClient) {
       ("Chess", :sport, 1, [2028, 2029]),
     ],
   )
+}
+
+// Nature is limited to 1 in 2028, which leaves an issue free there. Ferns has 2028, Bees 2029 and
+// Chess 2030. Owls and Trams are left out.
+pub fn limited_committee() -> (TestClient, TestClient) {
+  (sue, ann) = committee_with(
+    [2, 1, 1],
+    [
+      ("Bees", :nature, 4, [2028, 2029]),
+      ("Chess", :sport, 3, [2029, 2030]),
+      ("Ferns", :nature, 2, [2028]),
+      ("Owls", :nature, 1, [2028]),
+      ("Trams", :transport, 0, [2030]),
+    ],
+  )
+  set_limit(sue, 2028, :nature, 1)
+  (sue, ann)
 }

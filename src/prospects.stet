@@ -1,5 +1,28 @@
-// What it would take for a subject that's left out to get in, if nothing else changed.
+// Why a subject is left out, and what it would take to get it in, if nothing else changed.
 import ./planner { Contender, Plan, Rooms }
+import ./rows { ThemeLimit }
+
+// One of its open ticked years. If its theme hasn't reached a limit there, the year is full.
+pub data Obstacle { key year: Int, limit: ThemeLimit? }
+
+pub fn obstacles(rooms: Rooms, plan: Plan, rank: Size) -> List<Obstacle> {
+  plan.ranked[rank].years.map(year => Obstacle { year, limit: limit_met(rooms, plan, rank, year) })
+}
+
+// The year's limit on this subject's theme, if the plan has reached it.
+pub fn limit_met(rooms: Rooms, plan: Plan, rank: Size, year: Int) -> ThemeLimit? {
+  gate = planner.gate_into(year, plan.ranked[rank].theme, rooms, plan.ranked, plan.places)
+  theme = try gate.theme
+  ThemeLimit { theme, most: try planner.limit_on(rooms, year, theme) }
+}
+
+// Whether its rivals take every issue of every year that's ticked for them. If not, it takes a
+// limit to explain why they leave no room.
+pub fn rivals_fill_their_years(rooms: Rooms, plan: Plan, rank: Size) -> Bool {
+  rivals = plan.turns[rank].rivals
+  ticks = Set.of(rivals.flat_map(rival => copy plan.ranked[rival].years)).into_list()
+  ticks.all(year => rivals.count(it => plan.places[it] == year) == planner.issues_in(rooms, year))
+}
 
 // It has to pass the last of its rivals, and then takes that one's place.
 pub fn votes_needed(plan: Plan, rank: Size) -> Int? {

@@ -29,3 +29,25 @@ test "the years with room are just those that would let it in" (committee: Commi
     })
   }
 }
+
+test "each of its years has reached the limit that's named, or else is full" (
+  committee: Committee,
+) {
+  (plan, rooms) = (committee.plan(), committee.rooms())
+  for rank, loser in plan.ranked {
+    if plan.places[rank] is not none { continue }
+    found = obstacles(rooms, plan, rank)
+    expect found.map(it => it.year) == loser.years
+    expect committee.has_limits or rivals_fill_their_years(rooms, plan, rank)
+    for obstacle in found {
+      room = rooms.get(obstacle.year) else panic("it's open")
+      there = plan.ranked.filter(it => plan.puts_in(it.number, obstacle.year))
+      if room.limits.get(loser.theme) is some(most)
+          and there.count(it => it.theme == loser.theme) == most {
+        expect obstacle.limit == ThemeLimit { theme: loser.theme, most }
+      } else {
+        expect obstacle.limit is none and there.size == room.issues
+      }
+    }
+  }
+}

@@ -49,6 +49,8 @@ pub fn dossiers_keep_it(one: State, other: State, user: User, number: Int) -> Pr
 
 spec fn has_outlook(shown: dossier.Dossier, outlook: dossier.Outlook) -> Bool {
   shown.shifts == outlook.shifts
+    and shown.obstacles == outlook.obstacles
+    and shown.rivals_fill_their_years == outlook.rivals_fill_their_years
     and shown.votes_needed == outlook.votes_needed
     and shown.years_with_room == outlook.years_with_room
 }

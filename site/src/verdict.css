@@ -1,3 +1,3 @@
 .verdict { --gap: .75rem }
-.shifts, .advice { margin: 0; padding-inline-start: 1.1rem; list-style: disc }
+.shifts, .obstacles, .advice { margin: 0; padding-inline-start: 1.1rem; list-style: disc }
 h3 { font-size: 1.05rem }

@@ -1,7 +1,7 @@
 // Explains a subject's standing.
 import ../../src/cards { Card }
 import ../../src/dossier { Dossier, Shift }
-import ./limits { ForcedBy }
+import ./limits { ForcedBy, limit_in_words }
 import ./standing { SubjectLinks, YearChips, numbered, year_of }
 import ./wording { titles_in_words, years_in_words }
 
@@ -79,8 +79,23 @@ view CrowdedOut(card: Card, file: Dossier, rivals: [Card]) {
   live full_years = Set.of(rivals.filter_map(year_of)).into_list().sorted()
 
   <h2>"Crowded out by {rivals.size.with_noun("subject", "subjects")}"</h2>
+  <ul class="obstacles">
+    for obstacle in file.obstacles {
+      <li>
+        if obstacle.limit is some(limit) {
+          "{obstacle.year} has reached its {limit_in_words(limit)}."
+        } else {
+          "{obstacle.year} is full."
+        }
+      </li>
+    }
+  </ul>
   <p>
-    "Every issue in {years_in_words(@full_years)} is taken by a better-supported subject that has no tick for any other open year."
+    if file.rivals_fill_their_years {
+      "Every issue in {years_in_words(@full_years)} is taken by a better-supported subject that has no tick for any other open year."
+    } else {
+      "It could replace any one of the better-supported subjects below, but no rearrangement makes room for it as well, within the issues and the limits."
+    }
   </p>
   <ul class="list rivals">
     for rival in rivals {

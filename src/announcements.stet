@@ -5,12 +5,14 @@ import ./access
 import ./account
 import ./planner { Plan }
 import ./planning
-import ./rows { AnniversaryYear, Announcement, Heading, PassedOver, Story, Subject, Theme, Year }
+import ./rows {
+  AnniversaryYear, Announcement, Heading, Limits, PassedOver, Story, Subject, Theme, Year,
+}
 import ./state { State }
 
 // What the secretary is asked to agree to. It leaves out the votes, and is in order of proposal, so
 // a vote that changes nothing doesn't get in their way.
-pub data Lineup { year: Int, issues: Int, subjects: List<Pick> }
+pub data Lineup { year: Int, issues: Int, limits: Limits, subjects: List<Pick> }
 
 // A subject in a lineup, with all that's printed on its stamp, and the story that's frozen with it.
 pub data Pick {
@@ -33,10 +35,12 @@ export query preview(_: Staff, db: State, year: Int) -> Lineup {
   lineup(db, planning.current_plan(db), year)
 }
 
-// The year is announced with these issues, and with just these subjects, stamps and stories.
+// The year is announced with these issues and limits, and with just these subjects, stamps and
+// stories.
 spec fn is_announced_as_seen(db: State, seen: Lineup) -> Bool {
   db.is_announced(seen.year)
     and db.years.row(seen.year)?.issues == seen.issues
+    and db.years.row(seen.year)?.limits == seen.limits
     and (every pick in seen.subjects { is_shown_as_saved(db, pick) })
     and every number: Int {
       (db.subjects.row(number)?.status == :announced(seen.year))
@@ -118,10 +122,11 @@ fn lineup(db: State, plan: Plan, year: Int) -> Lineup {
 
   claim if succeeds {
     db.years.row(year)?.issues == result.issues
+      and db.years.row(year)?.limits == result.limits
       and every pick in result.subjects { is_shown_as_saved(db, pick) }
   }
 
-  issues = access.open_year(db, year).issues
+  saved = access.open_year(db, year)
   if planning.open_rooms(db).keys().min() is some(first) and first < year {
     fail calls.invalid("{first} has to be announced or removed before {year}.")
   }
@@ -131,7 +136,12 @@ fn lineup(db: State, plan: Plan, year: Int) -> Lineup {
     if place == year { subjects.push(pick_of(db, plan.ranked[rank].number)) }
   }
 
-  Lineup { year, issues, subjects: subjects.sorted_by(it => it.number) }
+  Lineup {
+    year,
+    issues: saved.issues,
+    limits: saved.limits,
+    subjects: subjects.sorted_by(it => it.number),
+  }
 }
 
 fn pick_of(db: State, number: Int) -> Pick {

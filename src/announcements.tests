@@ -4,11 +4,11 @@ import test_tabs { css }
 import server/scenarios { TestClient, becomes_true, kill, move_clock, start, wait }
 import ./account { joined, signed_in }
 import ./cards { stamps_in }
-import ./example { example_committee }
+import ./example { example_committee, limited_committee }
 import ./main { play }
 import ./subjects { card_of, change_subject, heading_of, proposed }
 import ./votes { vote }
-import ./years { secretary_with_years }
+import ./years { LimitField, secretary_with_years, set_limit }
 import ./dossier
 
 pub fn announce_year(secretary: TestClient, year: Int) {
@@ -70,6 +70,7 @@ test "only the secretary announces, in order, and not an empty year" with scenar
     later = Lineup {
       year: 2029,
       issues: 1,
+      limits: Map(),
       subjects: [
         Pick { number: 4, title: "Lighthouses", theme: :history, anniversary_of: none, story: "" },
       ],
@@ -405,5 +406,60 @@ test "the album counts a long list of rivals, and the loser's screen keeps their
     tab.click("13 subjects")
     expect tab.texts(css(".closed-year"))
       == ["When 2028 was announced, it was crowded out by {eleven}, “S11” and “Bees”."]
+  })
+}
+
+// ## Limits
+
+test "a change to the year's own limits stops its announcement, and then they're final"
+    with scenarios, test_tabs {
+  // The new limit may or may not have reached the screen by the time that they confirm.
+  delay = each(0s, 3s)
+  play(() => {
+    ((sue, ann), admin) = (limited_committee(), signed_in("admin"))
+    tab = sue.open_tab("/years/2028/announce")
+    expect tab.texts(css(".limits")) == ["Limits: Nature 1"]
+    expect tab.texts(css(".alert"))[0]
+      == "1 issue will go unused. The limit of 1 Nature subject keeps out Owls."
+
+    tab.click("Announce 2028")
+    set_limit(admin, 2028, :sport, 1)
+    if delay > 0s { wait(delay) }
+    tab.click("Announce it")
+    expect announced_for(ann, 2028).is_empty() and stamps_in(tab, [2028]) == ["Ferns"]
+    expect tab.texts(css(".limits")) == ["Limits: Nature 1 Sport 1"]
+
+    fields = sue.send(Server.years.limit_fields(2028))
+    tab.click("Announce 2028")
+    set_limit(admin, 2029, :sport, 1)
+    if delay > 0s { wait(delay) }
+    tab.click("Announce it")
+    expect announced_for(ann, 2028) == ["Ferns"]
+    expect stamps_in(ann.open_tab("/"), [2029, 2030]) == ["Bees", "Chess"]
+
+    clearing = Edit.of(fields, fields.map(it => LimitField { ..it, most: none }))
+    expect sue.send(Server.years.set_limits(2028, clearing)) fails e
+      and e.message == "2028 has already been announced."
+  })
+}
+
+test "each loser of a year with an unused issue is named with its own limit"
+    with scenarios, test_tabs {
+  play(() => {
+    sue = secretary_with_years([4, 1])
+    for (title, theme, year) in [
+      ("Bees", Theme.nature, 2028), ("Owls", Theme.nature, 2028), ("Ferns", Theme.nature, 2028),
+      ("Chess", Theme.sport, 2028), ("Golf", Theme.sport, 2028), ("Polo", Theme.sport, 2028),
+      ("Trams", Theme.transport, 2029), ("Oaks", Theme.nature, 2029),
+    ] {
+      _ = proposed(sue, title, [year], theme: theme)
+    }
+
+    for (theme, most) in [(Theme.nature, 1), (Theme.sport, 2), (Theme.arts, 1)] {
+      set_limit(sue, 2028, theme, most)
+    }
+
+    expect sue.open_tab("/years/2028/announce").texts(css(".alert"))[0]
+      == "1 issue will go unused. The limit of 1 Nature subject keeps out Owls and Ferns. The limit of 2 Sport subjects keeps out Polo."
   })
 }

@@ -150,7 +150,7 @@ fn joins_only_at_announcement(before: State, after: State) -> Bool {
 // The rules above look at how a row was, so they don't cover the change that announces it.
 fn announces_as_it_stood(before: State, after: State) -> Bool {
   after.years.all_changes(before.years, (_, was, now) => {
-    now?.announcement is none or was?.issues == now?.issues
+    now?.announcement is none or (was?.issues == now?.issues and was?.limits == now?.limits)
   })
     and after.subjects.all_changes(before.subjects, (_, was, now) => match now {
       some(chosen) if chosen.status is :announced(_) => was
@@ -265,6 +265,17 @@ fn lineups_fit(before: State, after: State) -> Bool {
   after.years.all_changes(before.years, (year, _, now) => match now {
     some(saved) if saved.announcement is not none =>
       1 <= after.subjects.all().values().count(it => it.status == :announced(year)) <= saved.issues
+    else => true
+  })
+}
+
+// Nor does this.
+fn lineups_keep_limits(before: State, after: State) -> Bool {
+  after.years.all_changes(before.years, (year, _, now) => match now {
+    some(saved) if saved.announcement is not none and not saved.limits.is_empty() => {
+      issued = after.subjects.all().values().filter(it => it.status == :announced(year))
+      saved.limits.all((theme, most) => issued.count(it => it.details.theme == theme) <= most)
+    }
     else => true
   })
 }

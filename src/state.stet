@@ -181,6 +181,10 @@ pub State is saved_state.Stored {
       "an announced year has a subject, and no more than it has issues",
       lineups_fit(before, after),
     )
+    checks.guard_rule(
+      "an announced year has no more of a theme than its limit",
+      lineups_keep_limits(before, after),
+    )
 
     kept_numbers = checks.keeps_rule(
       "subjects are numbered from 1, with no gaps",

@@ -214,6 +214,10 @@ test "an announced year and its subjects never change" {
   expect broken_after_announcing(db => db.years.remove(2028)) == "an announced year never changes"
   expect broken_after_announcing(db => db.years.put(2028, Year { issues: 1 }))
     == "an announced year never changes"
+  expect broken_after_announcing(db => {
+    _ = db.years.update(2028, year => { year.limits[:sport] = 1 })
+  }) == "an announced year never changes"
+
   status = each(rows.Status.proposed, :withdrawn, :announced(2029))
   expect broken_after_announcing(db => mark_subject(edit db, 1, status))
     == "an announced subject never changes"
@@ -265,6 +269,10 @@ test "a year and its subjects are announced just as they stood" {
     issues: 2,
     announcement: sues_record(),
   })) == rule
+
+  expect broken_while_announcing(db => {
+    _ = db.years.update(2028, year => { year.limits[:sport] = 1 })
+  }) == rule
 
   details = each(details_of("Wasps", [2028, 2029]), details_of("Bees", [2028]), rows.Details {
     ..details_of("Bees", [2028, 2029]),
@@ -365,4 +373,13 @@ test "an announced year that's empty or overfull is found at a start" {
   count = each(0, 1, 2)
   for i in 0..count { mark_subject(edit saved, i + 1, :announced(2028)) }
   expect lineups_fit(State {}, saved) == (count == 1)
+}
+
+test "an announced year that's over a limit is found at a start" {
+  (theme, count) = (each(rows.Theme.history, :nature), each(1, 2, 3))
+  var saved = State {}, year = Year { issues: 3, announcement: sues_record() }
+  year.limits[theme] = 2
+  saved.years.put(2028, year)
+  for i in 0..count { mark_subject(edit saved, i + 1, :announced(2028)) }
+  expect lineups_keep_limits(State {}, saved) == (theme == :nature or count <= 2)
 }

@@ -6,8 +6,10 @@ import widgets/dialog
 import widgets/toasts
 import ../../src/announcements { Lineup, Pick }
 import ../../src/cards { Card }
-import ../../src/years
+import ../../src/subjects { Theme }
+import ../../src/years { ThemeLimit }
 import ./layout { Shell }
+import ./limits { LimitList, limit_in_words }
 import ./stamp { Design, DesignedStamp, EmptyStamp }
 import ./standing { SubjectLinks }
 import ./wording { titles_in_words, years_in_words }
@@ -33,6 +35,7 @@ view AnnounceScreen(year: Int) at "/years/{year}/announce" in Shell {
       for pick in @lineup.subjects { <li><PickLink pick={pick} year={year}/></li> }
       for _ in @lineup.subjects.size..@lineup.issues { <li><EmptyStamp label="Unused"/></li> }
     </ul>
+    <LimitList limits={@lineup.limits}/>
   </article>
   if not @lineup.subjects.is_empty() { <Stories picks={@lineup.subjects}/> }
   <Warnings lineup={@lineup} subjects={@subjects}/>
@@ -107,7 +110,12 @@ view Warnings(lineup: Lineup, subjects: [Card]) {
       "No subject is planned for {lineup.year}, so there's nothing to announce."
     </p>
   } else if @unused > 0 {
-    <p class="alert warning">"{@unused.with_noun("issue", "issues")} will go unused."</p>
+    <p class="alert warning">
+      <span>
+        "{@unused.with_noun("issue", "issues")} will go unused."
+        <KeptOut lineup={lineup} subjects={subjects}/>
+      </span>
+    </p>
   }
   if not @last_chance.is_empty() {
     <p class="alert warning">
@@ -117,5 +125,21 @@ view Warnings(lineup: Lineup, subjects: [Card]) {
         ", which will miss out."
       </span>
     </p>
+  }
+}
+
+// While an issue is free, nothing but the limit on its theme can keep a subject out of the year.
+view KeptOut(lineup: Lineup, subjects: [Card]) {
+  live losers =
+    subjects.filter(card => card.standing is :left_out(_) and card.open_years.has(lineup.year))
+
+  for theme in Theme.all {
+    most = lineup.limits.get(theme) else continue
+    kept_out = @losers.filter(card => card.theme == theme)
+    if not kept_out.is_empty() {
+      " The {limit_in_words(ThemeLimit { theme, most })} keeps out "
+      <SubjectLinks cards={kept_out}/>
+      "."
+    }
   }
 }

@@ -3,10 +3,12 @@ import calls { Seen }
 import server/backend { Staff, Tx, User }
 import ./access
 import ./account
-import ./planner { Plan }
+import ./planner { Plan, Rooms }
 import ./planning
+import ./prospects
 import ./rows {
-  AnniversaryYear, Announcement, Heading, Limits, PassedOver, Story, Subject, Theme, Year,
+  AnniversaryYear, Announcement, Heading, Limits, PassedOver, Story, Subject, Theme, ThemeLimit,
+  Year,
 }
 import ./state { State }
 
@@ -161,17 +163,24 @@ fn passed_over(db: State, plan: Plan, year: Int) -> List<PassedOver> {
   proved require planning.follows_the_brief(db, plan)
   claim if db.lists_the_losers(plan, year, result) returns is_true { is_true }
 
+  rooms = planning.open_rooms(db)
   var losses = List<PassedOver>()
-  for rank in plan.losers_of(year) { losses.push(loss_at(db, plan, rank)) }
+  for rank in plan.losers_of(year) { losses.push(loss_at(db, rooms, plan, rank, year)) }
   losses
 }
 
-fn loss_at(db: State, plan: Plan, rank: Size) -> PassedOver {
+fn loss_at(db: State, rooms: Rooms, plan: Plan, rank: Size, year: Int) -> PassedOver {
   proved require planning.follows_the_brief(db, plan) and rank < plan.ranked.size
   claim if db.is_true_loss(plan, rank, result) returns is_true { is_true }
+  claim result.limit == prospects.limit_met(rooms, plan, rank, year)
 
   rivals = plan.turns[rank].rivals.map(rival => plan.ranked[rival].number)
-  PassedOver { subject: heading_at(db, plan, rank), votes: plan.ranked[rank].votes, rivals }
+  PassedOver {
+    subject: heading_at(db, plan, rank),
+    votes: plan.ranked[rank].votes,
+    rivals,
+    limit: prospects.limit_met(rooms, plan, rank, year),
+  }
 }
 
 fn rival_titles(db: State, losses: [PassedOver]) -> Map<Int, Text> {
@@ -201,8 +210,15 @@ fn heading_at(db: State, plan: Plan, rank: Size) -> Heading {
 const most_rivals_named = 12
 
 pub type Rivals = named(titles: List<Text>) | counted(Int)
-pub data Loser { subject: Heading, votes: Int, rivals: Rivals }
-pub data AnnouncedYear { key year: Int, at: Moment, by: Text, passed_over: List<Loser> }
+pub data Loser { subject: Heading, votes: Int, rivals: Rivals, limit: ThemeLimit? = none }
+
+pub data AnnouncedYear {
+  key year: Int,
+  at: Moment,
+  by: Text,
+  limits: Limits,
+  passed_over: List<Loser>,
+}
 
 // Gives the latest year first.
 export query all(_: User, db: State) -> List<AnnouncedYear> {
@@ -213,6 +229,7 @@ export query all(_: User, db: State) -> List<AnnouncedYear> {
       year: row.key(),
       at: record.at,
       by: account.name_of(db, record.by_id),
+      limits: row.value().limits,
       passed_over: record.passed_over.value.map(loss => loser_in(record, loss)),
     })
   }
@@ -227,5 +244,5 @@ fn loser_in(record: Announcement, loss: PassedOver) -> Loser {
     :counted(loss.rivals.size)
   }
 
-  Loser { subject: loss.subject, votes: loss.votes, rivals }
+  Loser { subject: loss.subject, votes: loss.votes, rivals, limit: loss.limit }
 }

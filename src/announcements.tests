@@ -463,3 +463,35 @@ test "each loser of a year with an unused issue is named with its own limit"
       == "1 issue will go unused. The limit of 1 Nature subject keeps out Owls and Ferns. The limit of 2 Sport subjects keeps out Polo."
   })
 }
+
+test "the album keeps a year's limits, and who met one, as it stood" with scenarios, test_tabs {
+  play(() => {
+    (sue, ann) = limited_committee()
+    set_limit(sue, 2028, :sport, 1)
+    announce_year(sue, 2028)
+    met = "crowded out by “Ferns”. Its theme had reached that year's limit of 1 Nature subject."
+    for stage in ["as announced", "relabeled", "restarted"] {
+      if stage == "relabeled" {
+        change_subject(sue, 4, it => { it.theme = :arts })
+      }
+
+      if stage == "restarted" {
+        kill()
+        start([])
+      }
+
+      tab = ann.open_tab("/album")
+      expect tab.texts(css("#year-2028 .limits")) == ["Limits: Nature 1 Sport 1"]
+      expect tab.texts(css(".passed-over li")) == ["Owls, with 1 vote, was {met}"]
+      tab.visit("/subjects/4")
+      expect tab.texts(css(".closed-year")) == ["When 2028 was announced, it was {met}"]
+      tab.close()
+    }
+
+    // Trams only meets a full year.
+    set_limit(sue, 2030, :transport, 1)
+    for year in [2029, 2030] { announce_year(sue, year) }
+    expect ann.open_tab("/album").texts(css("#year-2030 .passed-over li"))
+      == ["Trams, with 0 votes, was crowded out by “Chess”."]
+  })
+}

@@ -14,8 +14,13 @@ import ./state { State }
 pub data Shift { from: Int, to: Int, key newcomer: Int, made_room_for: Int?, limit: ThemeLimit? }
 
 // A year that was ticked and isn't open. It has rivals if it was announced with the subject left
-// out.
-pub data ClosedYear { key year: Int, is_announced: Bool, rivals: List<Text> }
+// out, and then a limit too if its theme had reached one.
+pub data ClosedYear {
+  key year: Int,
+  is_announced: Bool,
+  rivals: List<Text>,
+  limit: ThemeLimit? = none,
+}
 
 pub data Dossier {
   details: Details,
@@ -109,5 +114,6 @@ fn closed_year(db: State, year: Int, number: Int) -> ClosedYear? {
     year,
     is_announced: true,
     rivals: loss.map(it => record.titles_of(it.rivals)) else [],
+    limit: loss?.limit,
   }
 }

@@ -17,8 +17,9 @@ pub data Announcement {
 }
 
 // A subject that was ticked for a year, and was left out of the plan when that was announced.
-// Hundreds of losers can share hundreds of rivals, so those are listed by number.
-pub data PassedOver { subject: Heading, votes: Int, rivals: List<Int> }
+// Hundreds of losers can share hundreds of rivals, so those are listed by number. `limit` is the
+// year's limit on the theme that it had then, if that had been reached.
+pub data PassedOver { subject: Heading, votes: Int, rivals: List<Int>, limit: ThemeLimit? = none }
 
 pub fn Announcement.titles_of(self, rivals: [Int]) -> List<Text> {
   rivals.map(

@@ -203,12 +203,15 @@ fn records_who_lost(before: State, after: State) -> Bool {
 }
 
 // These are all the subjects that were ticked for the year and left out, best supported first, each
-// with its votes and its rivals.
+// with its votes, its rivals and any limit that it met.
 pub fn State.lists_the_losers(self, plan: Plan, year: Int, listed: [PassedOver]) -> Bool {
   proved require plan.places.size == plan.ranked.size
 
-  ranks = plan.losers_of(year)
-  listed.size == ranks.size and every i, rank in ranks { @is_true_loss(plan, rank, listed[i]) }
+  (ranks, rooms) = (plan.losers_of(year), planning.open_rooms(self))
+  listed.size == ranks.size and every i, rank in ranks {
+    @is_true_loss(plan, rank, listed[i])
+      and listed[i].limit == prospects.limit_met(rooms, plan, rank, year)
+  }
 }
 
 pub fn State.is_true_loss(self, plan: Plan, rank: Size, loss: PassedOver) -> Bool {

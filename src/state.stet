@@ -9,6 +9,7 @@ import server/saved_state
 import server/store
 import ./planner { Plan }
 import ./planning
+import ./prospects
 import ./roles { Role }
 import ./rows { Heading, PassedOver, Remark, Subject, Year }
 

@@ -342,6 +342,32 @@ test "an announcement records who was passed over" {
     }
 }
 
+test "an announcement records the limit that a loser met, and no other" {
+  var before = sample_state()
+  before.subjects.put(2, Subject { ..subject_by("ann"), details: details_of("Chess", [2028]) })
+  before.subjects.put(1, Subject { ..subject_by("ann"), details: details_of("Bees", [2028]) })
+  most = each(1, 2)
+  _ = before.years.update(2028, year => { year.limits[:history] = most })
+
+  met = rows.ThemeLimit { theme: :history, most }
+  limit = each(some(met), none, some(rows.ThemeLimit { theme: :nature, most }))
+  chess = PassedOver {
+    subject: Heading { number: 2, title: "Chess" },
+    votes: 0,
+    rivals: [1],
+    limit,
+  }
+
+  broken = broken_by("sue", before: before, db => {
+    record = sues_record(passed_over: [chess], titles: [(1, "Bees")])
+    _ = db.years.update(2028, year => { year.announcement = record })
+    _ = db.subjects.update(1, subject => { subject.status = :announced(2028) })
+  })
+
+  is_true = limit == if most == 1 { some(met) } else { none }
+  expect broken == if is_true { none } else { "an announcement records who was passed over" }
+}
+
 // ## Invariants
 // A start compares the saved rows with an empty State.
 

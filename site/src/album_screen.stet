@@ -2,6 +2,7 @@
 import ../../src/announcements { AnnouncedYear }
 import ../../src/cards { Card }
 import ./layout { Shell }
+import ./limits { LimitList, LimitMet }
 import ./stamp { StampLink }
 import ./wording { day_of, titles_in_words }
 
@@ -57,11 +58,13 @@ view AlbumPage(record: AnnouncedYear, issued: [Card]) {
                   </a>
                 }
                 "."
+                <LimitMet limit={loser.limit}/>
               </li>
             }
           </ul>
         </div>
       }
     </div>
+    <LimitList limits={record.limits}/>
   </article>
 }

@@ -16,6 +16,13 @@ pub view ForcedBy(limit: ThemeLimit?, year: Int?) {
   }
 }
 
+// The sentence that follows a loss in an announced year, if the loser met a limit.
+pub view LimitMet(limit: ThemeLimit?) {
+  if limit is some(reached) {
+    " Its theme had reached that year's {limit_in_words(reached)}."
+  }
+}
+
 // Draws nothing if there are none.
 pub view LimitList(limits: Limits) {
   if limits.is_empty() { return }

@@ -1,7 +1,7 @@
 // Explains a subject's standing.
 import ../../src/cards { Card }
 import ../../src/dossier { Dossier, Shift }
-import ./limits { ForcedBy, limit_in_words }
+import ./limits { ForcedBy, LimitMet, limit_in_words }
 import ./standing { SubjectLinks, YearChips, numbered, year_of }
 import ./wording { titles_in_words, years_in_words }
 
@@ -33,6 +33,7 @@ view ClosedYears(file: Dossier, is_announced: Bool) {
     <p class="closed-year muted">
       if not closed.rivals.is_empty() {
         "When {closed.year} was announced, it was crowded out by {titles_in_words(closed.rivals)}."
+        <LimitMet limit={closed.limit}/>
       } else if closed.is_announced {
         "It's ticked for {closed.year}, which was announced without it."
       } else {

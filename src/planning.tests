@@ -8,13 +8,14 @@ import ./announcements { Loser, announce_year }
 import ./cards { Card, Standing }
 import ./main { play }
 import ./planner { can_fit, earliest_years }
-import ./rows { Heading }
+import ./rows { Heading, Limit, Limits, ThemeLimit }
 import ./subjects { change_subject, proposed }
-import ./years { ListedYear, secretary_with_years }
+import ./years { ListedYear, secretary_with_years, set_limit }
 import ./votes
 import ./replay
 
-// Picks one of three years or members. Year 0 is 2028, and member 0 is the secretary.
+// Picks one of three years, members or themes. Year 0 is 2028, member 0 is the secretary, and theme
+// 0 is History, which every subject starts with.
 type Pick = Size where it <= 2
 
 type Event =
@@ -24,9 +25,11 @@ type Event =
   | tick(member: Pick, subject: u8, year: Pick)
   | untick(member: Pick, subject: u8, year: Pick)
   | rename(member: Pick, subject: u8)
+  | relabel(member: Pick, subject: u8, theme: Pick)
   | withdraw(member: Pick, subject: u8)
   | reinstate(member: Pick, subject: u8)
   | resize(year: Pick, issues: Pick)
+  | limit(member: Pick, year: Pick, theme: Pick, most: Pick)  // 0 clears it.
   | remove(year: Pick)
   | reopen(year: Pick, issues: Pick)
   | announce(year: Pick)
@@ -36,6 +39,7 @@ data Entry {
   title: Text,
   proposer: Int,
   ticks: List<Int>,
+  theme: Theme = :history,
   voters: [Bool; 3] = [false; 3],
   is_withdrawn: Bool = false,
   announced_for: Int? = none,
@@ -44,6 +48,7 @@ data Entry {
 // A year that's been announced or removed has no room. The album has the latest year first.
 data Record {
   room: List<Int> = [1, 1, 1],
+  limits: List<Limits> = [Map(), Map(), Map()],
   entries: List<Entry> = [],
   album: List<(Int, List<Loser>)> = [],
   titles_used: Int = 0,
@@ -63,7 +68,7 @@ fn Record.is_taken(self, title: Str) -> Bool {
 }
 
 fn Record.rooms(self) -> Rooms {
-  Map.of([0, 1, 2], year => (year, Room { issues: @room[year] }))
+  Map.of([0, 1, 2], year => (year, Room { issues: @room[year], limits: @limits[year] }))
 }
 
 fn Record.heading(self, number: Int) -> Heading {
@@ -77,7 +82,7 @@ fn Record.ranked(self) -> List<Contender> {
     for i, entry in @entries {
       years = [0, 1, 2].filter(year => entry.ticks.has(year) and @room[year] > 0)
       if entry.is_proposed() and entry.votes() == votes and not years.is_empty() {
-        ranked.push(Contender { number: i + 1, votes, theme: :history, years })
+        ranked.push(Contender { number: i + 1, votes, theme: entry.theme, years })
       }
     }
   }
@@ -125,6 +130,7 @@ fn Record.apply(edit self, event: Event, members: [TestClient]) {
       if not ticks.is_empty() { @set_ticks(members, member, @pick(subject), ticks) }
     }
     :rename(member, subject) => @rename(members, member, @pick(subject))
+    :relabel(member, subject, theme) => @relabel(members, member, @pick(subject), Theme.all[theme])
     :withdraw(member, subject) => {
       i = @pick(subject)
       withdrawing = Server.subjects.withdraw(Seen.of(@heading(i + 1)))
@@ -147,10 +153,19 @@ fn Record.apply(edit self, event: Event, members: [TestClient]) {
         @room[year] = issues + 1
       }
     }
+    :limit(member, year, theme, most) =>
+      @limit(members, member, year, Theme.all[theme], Limit.of(most))
     :remove(year) => {
-      removing =
-        Server.years.remove(Seen.of(ListedYear { year: 2028 + year, issues: max(@room[year], 1) }))
-      if accepts(@room[year] > 0, () => members[0].send(removing)) { @room[year] = 0 }
+      removing = Server.years.remove(Seen.of(ListedYear {
+        year: 2028 + year,
+        issues: max(@room[year], 1),
+        limits: @limits[year],
+      }))
+
+      if accepts(@room[year] > 0, () => members[0].send(removing)) {
+        @room[year] = 0
+        @limits[year] = Map()
+      }
     }
     :reopen(year, issues) => {
       is_allowed = @room[year] == 0 and @album.all(it => it.0 < 2028 + year)
@@ -211,6 +226,30 @@ fn Record.rename(edit self, members: [TestClient], member: Pick, i: Size) {
   }
 }
 
+fn Record.relabel(edit self, members: [TestClient], member: Pick, i: Size, theme: Theme) {
+  others_voted = [0, 1, 2].any(other => other != member and @entries[i].voters[other])
+  is_allowed = @entries[i].may_be_changed_by(member)
+    and (member == 0 or not others_voted or theme == @entries[i].theme)
+  if accepts(is_allowed, () => change_subject(members[member], i + 1, it => { it.theme = theme })) {
+    @entries[i].theme = theme
+  }
+}
+
+fn Record.limit(
+  edit self,
+  members: [TestClient],
+  member: Pick,
+  year: Pick,
+  theme: Theme,
+  limit: Limit?,
+) {
+  is_allowed = member == 0 and @room[year] > 0
+  if accepts(is_allowed, () => set_limit(members[member], 2028 + year, theme, limit)) {
+    _ = @limits[year].swap_remove(theme)
+    if limit is some(most) { @limits[year][theme] = most }
+  }
+}
+
 fn Record.announce(edit self, sue: TestClient, year: Pick) {
   before = sue.send(Server.cards.all())
   shown = before.filter(it => it.standing == :planned(2028 + year))
@@ -223,10 +262,13 @@ fn Record.announce(edit self, sue: TestClient, year: Pick) {
   for number, rivals in @losers() {
     entry = @entries[number - 1]
     if not entry.ticks.has(year) { continue }
+    limit = Limit.of(shown.count(it => it.theme == entry.theme))
+      .map(most => ThemeLimit { theme: entry.theme, most })
     passed_over.push(Loser {
       subject: @heading(number),
       votes: entry.votes(),
       rivals: :named(rivals.map(rival => copy @entries[rival - 1].title)),
+      limit: if limit?.most == @limits[year].get(entry.theme) { limit } else { none },
     })
   }
 
@@ -246,9 +288,11 @@ fn Record.check(self, viewer: TestClient, member: Pick) {
   shown = viewer.send(Server.cards.all())
   @check_cards(shown, member)
   open = [0, 1, 2].filter(year => @room[year] > 0)
-  expect viewer.send(Server.years.list()).map(it => (it.year, Int(it.issues)))
-    == open.map(year => (2028 + year, @room[year]))
-  expect viewer.send(Server.announcements.all()).map(it => (it.year, copy it.passed_over)) == @album
+  expect viewer.send(Server.years.list()).map(it => (it.year, Int(it.issues), copy it.limits))
+    == open.map(year => (2028 + year, @room[year], copy @limits[year]))
+  announced = viewer.send(Server.announcements.all())
+  expect announced.map(it => (it.year, copy it.passed_over)) == @album
+  expect announced.all(it => it.limits == @limits[it.year - 2028])
 
   // The replay ends where the plan is.
   var places = Map<Int, Int>()
@@ -274,12 +318,16 @@ fn Record.check_cards(self, shown: [Card], member: Pick) {
     )
   for year, room in @room {
     expect shown.count(it => it.standing == :planned(2028 + year)) <= room
+    there = shown.filter(
+      it => it.standing == :planned(2028 + year) or it.standing == :announced(2028 + year)
+    )
+    expect @limits[year].all((theme, most) => there.count(it => it.theme == theme) <= most)
   }
 
   for card in shown {
     entry = @entries[card.number - 1]
-    expect (card.title, card.votes, card.has_my_vote)
-      == (entry.title, entry.votes(), entry.voters[member])
+    expect (card.title, card.theme, card.votes, card.has_my_vote)
+      == (entry.title, entry.theme, entry.votes(), entry.voters[member])
     if entry.announced_for is some(year) {
       expect card.standing == :announced(year)
     } else if entry.is_withdrawn {
@@ -318,13 +366,23 @@ test "any history gives the plan that the rules call for, and keeps what's annou
   _ = play_history(events)
 }
 
+// A random history seldom sets a limit that matters, so these start with two.
+test "so does any history that starts with limits" (events: [Event; 16]) with scenarios {
+  set_time_limit(5m)
+  limiting: List<Event> = [
+    :resize(0, 1), :resize(1, 2), :limit(0, 0, 0, 1), :limit(0, 1, 0, 1), :propose(2, 0, 1),
+    :relabel(2, 4, 1),
+  ]
+  _ = play_history(limiting + events)
+}
+
 test "a history in which every kind of step is accepted ends with the album worked out by hand"
     with scenarios {
   record = play_history([
     :withdraw(2, 1), :propose_again(1), :reinstate(0, 1), :withdraw(1, 4), :reinstate(0, 1),
     :set_vote(2, 3, true), :remove(1), :untick(1, 0, 1), :reopen(1, 0), :rename(2, 1),
-    :resize(2, 1), :announce(0), :tick(2, 1, 1), :rename(0, 0), :rename(0, 1), :restart,
-    :announce(1),
+    :resize(2, 1), :limit(0, 2, 1, 1), :relabel(1, 2, 1), :announce(0), :tick(2, 1, 1),
+    :rename(0, 0), :rename(0, 1), :restart, :announce(1),
   ])
 
   expect record.entries.map(it => it.announced_for) == [some(2028), none, none, some(2029), none]

@@ -209,8 +209,9 @@ fn heading_at(db: State, plan: Plan, rank: Size) -> Heading {
 // A loser with more rivals than this only has them counted. Its own screen names them all.
 const most_rivals_named = 12
 
-pub type Rivals = named(titles: List<Text>) | counted(Int)
-pub data Loser { subject: Heading, votes: Int, rivals: Rivals, limit: ThemeLimit? = none }
+// A subject can lose in every year, and be the rival of hundreds. So each title is sent once, and
+// elsewhere it's given by its position in `titles`. The latest year comes first.
+pub data Album { years: List<AnnouncedYear>, titles: List<Text> }
 
 pub data AnnouncedYear {
   key year: Int,
@@ -220,29 +221,42 @@ pub data AnnouncedYear {
   passed_over: List<Loser>,
 }
 
-// Gives the latest year first.
-export query all(_: User, db: State) -> List<AnnouncedYear> {
-  var announced = List<AnnouncedYear>()
+pub data Loser { key number: Int, title: Size, votes: Int, rivals: Rivals, limit: ThemeLimit? }
+pub type Rivals = named(titles: List<Size>) | counted(Int)
+
+export query all(_: User, db: State) -> Album {
+  var years = List<AnnouncedYear>(), positions = Map<Text, Size>()
   for row in db.years.all().reversed() {
     record = row.value().announcement else continue
-    announced.push(AnnouncedYear {
+    var passed_over = List<Loser>()
+    for loss in record.passed_over.value {
+      passed_over.push(loser_in(record, loss, edit positions))
+    }
+
+    years.push(AnnouncedYear {
       year: row.key(),
       at: record.at,
       by: account.name_of(db, record.by_id),
       limits: row.value().limits,
-      passed_over: record.passed_over.value.map(loss => loser_in(record, loss)),
+      passed_over,
     })
   }
 
-  announced
+  Album { years, titles: positions.keys() }
 }
 
-fn loser_in(record: Announcement, loss: PassedOver) -> Loser {
+fn loser_in(record: Announcement, loss: PassedOver, edit positions: Map<Text, Size>) -> Loser {
   rivals: Rivals = if loss.rivals.size <= most_rivals_named {
-    :named(record.titles_of(loss.rivals))
+    :named(record.titles_of(loss.rivals).map(title => position_of(title, edit positions)))
   } else {
     :counted(loss.rivals.size)
   }
 
-  Loser { subject: loss.subject, votes: loss.votes, rivals, limit: loss.limit }
+  title = position_of(loss.subject.title, edit positions)
+  Loser { number: loss.subject.number, title, votes: loss.votes, rivals, limit: loss.limit }
+}
+
+fn position_of(title: Str, edit positions: Map<Text, Size>) -> Size {
+  next = positions.size
+  positions.get_or_insert(title, next)
 }

@@ -16,6 +16,21 @@ pub fn announce_year(secretary: TestClient, year: Int) {
   secretary.send(Server.announcements.announce(seen))
 }
 
+// A loser in the album, with its own title and its few rivals' looked up.
+pub data Loss { subject: Heading, votes: Int, rivals: List<Text>, limit: ThemeLimit? = none }
+
+pub fn losses_in(album: Album, record: AnnouncedYear) -> List<Loss> {
+  record.passed_over.map(loser => {
+    :named(rivals) = loser.rivals else panic("it has too many rivals to name")
+    Loss {
+      subject: Heading { number: loser.number, title: album.titles[loser.title] },
+      votes: loser.votes,
+      rivals: rivals.map(rival => copy album.titles[rival]),
+      limit: loser.limit,
+    }
+  })
+}
+
 fn announced_for(member: TestClient, year: Int) -> List<Text> {
   listed = member.send(Server.cards.all())
   listed.filter(it => it.standing == :announced(year)).map(it => copy it.title)
@@ -171,13 +186,9 @@ test "the record keeps who lost that year, and to whom, as it stood" with scenar
     announce_year(sue, 2028)
     change_subject(bo, 1, it => { it.title = "Checkers" })
     vote(ann, "Checkers")
-    expect bo.send(Server.announcements.all())[0].passed_over == [
-      Loser {
-        subject: Heading { number: 1, title: "Chess" },
-        votes: 1,
-        rivals: :named(["Night Mail"]),
-      },
-    ]
+    album = bo.send(Server.announcements.all())
+    expect losses_in(album, album.years[0])
+      == [Loss { subject: Heading { number: 1, title: "Chess" }, votes: 1, rivals: ["Night Mail"] }]
   })
 }
 
@@ -236,7 +247,8 @@ test "a vote that lands while the secretary is confirming stops them once"
     vote(ann, "Chess")
     wait(3s)
     tab.click("Announce it")
-    expect ann.send(Server.announcements.all()).is_empty() and stamps_in(tab, [2028]) == ["Chess"]
+    expect ann.send(Server.announcements.all()).years.is_empty()
+      and stamps_in(tab, [2028]) == ["Chess"]
     tab.click("Announce 2028")
     tab.click("Announce it")
     expect announced_for(ann, 2028) == ["Chess"]

@@ -4,7 +4,7 @@
 import calls { Edit, Seen }
 import server/scenarios { TestClient, kill, start }
 import ./account { joined }
-import ./announcements { Loser, announce_year }
+import ./announcements { Loss, announce_year, losses_in }
 import ./cards { Card, Standing }
 import ./main { play }
 import ./planner { can_fit, earliest_years }
@@ -50,7 +50,7 @@ data Record {
   room: List<Int> = [1, 1, 1],
   limits: List<Limits> = [Map(), Map(), Map()],
   entries: List<Entry> = [],
-  album: List<(Int, List<Loser>)> = [],
+  album: List<(Int, List<Loss>)> = [],
   titles_used: Int = 0,
 }
 
@@ -258,16 +258,16 @@ fn Record.announce(edit self, sue: TestClient, year: Pick) {
   expect planned_after(2028 + year, sue.send(Server.cards.all()))
     == planned_after(2028 + year, before)
 
-  var passed_over = List<Loser>()
+  var passed_over = List<Loss>()
   for number, rivals in @losers() {
     entry = @entries[number - 1]
     if not entry.ticks.has(year) { continue }
     limit = Limit.of(shown.count(it => it.theme == entry.theme))
       .map(most => ThemeLimit { theme: entry.theme, most })
-    passed_over.push(Loser {
+    passed_over.push(Loss {
       subject: @heading(number),
       votes: entry.votes(),
-      rivals: :named(rivals.map(rival => copy @entries[rival - 1].title)),
+      rivals: rivals.map(rival => copy @entries[rival - 1].title),
       limit: if limit?.most == @limits[year].get(entry.theme) { limit } else { none },
     })
   }
@@ -290,9 +290,9 @@ fn Record.check(self, viewer: TestClient, member: Pick) {
   open = [0, 1, 2].filter(year => @room[year] > 0)
   expect viewer.send(Server.years.list()).map(it => (it.year, Int(it.issues), copy it.limits))
     == open.map(year => (2028 + year, @room[year], copy @limits[year]))
-  announced = viewer.send(Server.announcements.all())
-  expect announced.map(it => (it.year, copy it.passed_over)) == @album
-  expect announced.all(it => it.limits == @limits[it.year - 2028])
+  album = viewer.send(Server.announcements.all())
+  expect album.years.map(it => (it.year, losses_in(album, it))) == @album
+  expect album.years.all(it => it.limits == @limits[it.year - 2028])
 
   // The replay ends where the plan is.
   var places = Map<Int, Int>()
@@ -390,20 +390,20 @@ test "a history in which every kind of step is accepted ends with the album work
     (
       2029,
       [
-        Loser {
+        Loss {
           subject: Heading { number: 2, title: "Subject 7" },
           votes: 0,
-          rivals: :named(["Subject 4"]),
+          rivals: ["Subject 4"],
         },
       ],
     ),
     (
       2028,
       [
-        Loser {
+        Loss {
           subject: Heading { number: 2, title: "Subject 5" },
           votes: 0,
-          rivals: :named(["Subject 1"]),
+          rivals: ["Subject 1"],
         },
       ],
     ),

@@ -137,7 +137,7 @@ def fill_and_announce_all(ticks_of):
     for year in YEARS:
         timed("announcements/announce", seen=timed("announcements/preview", year=year))
     read_every_screen()
-    assert len(timed("announcements/all")) == len(YEARS)
+    assert len(timed("announcements/all")["years"]) == len(YEARS)
     cards = timed("cards/all")
     assert len(numbers_with("announced", cards)) == len(YEARS) * ISSUES
     assert all(c["standing"] == {"announced": planned[c["number"]]} for c in cards if c["number"] in planned)

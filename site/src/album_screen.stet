@@ -7,7 +7,7 @@ import ./stamp { StampLink }
 import ./wording { day_of, titles_in_words }
 
 view AlbumScreen() at "/album" in Shell {
-  live announced = await Server.announcements.all()
+  live album = await Server.announcements.all()
   live subjects = await Server.cards.all()
 
   <title>"Album"</title>
@@ -17,18 +17,19 @@ view AlbumScreen() at "/album" in Shell {
       <p>"These years have been announced, and no vote can change them."</p>
     </hgroup>
   </header>
-  if @announced.is_empty() {
+  if @album.years.is_empty() {
     <p class="empty">"The secretary hasn't announced a year yet."</p>
   }
-  for record in @announced {
+  for record in @album.years {
     <AlbumPage
       record={record}
+      titles={@album.titles}
       issued={@subjects.filter(card => card.standing == :announced(record.year))}
     />
   }
 }
 
-view AlbumPage(record: AnnouncedYear, issued: [Card]) {
+view AlbumPage(record: AnnouncedYear, titles: [Text], issued: [Card]) {
   <article class="strip" id="year-{record.year}">
     <header>
       <h2>"{record.year}"</h2>
@@ -47,15 +48,13 @@ view AlbumPage(record: AnnouncedYear, issued: [Card]) {
         <div class="passed-over">
           <h3>"Passed over"</h3>
           <ul>
-            for loser in record.passed_over key loser.subject.number {
+            for loser in record.passed_over {
               <li>
-                <a href="/subjects/{loser.subject.number}">{loser.subject.title}</a>
+                <a href="/subjects/{loser.number}">{titles[loser.title]}</a>
                 ", with {loser.votes.with_noun("vote", "votes")}, was crowded out by "
                 match loser.rivals {
-                  :named(titles) => "{titles_in_words(titles)}"
-                  :counted(count) => <a href="/subjects/{loser.subject.number}">
-                    "{count} subjects"
-                  </a>
+                  :named(rivals) => "{titles_in_words(rivals.map(rival => copy titles[rival]))}"
+                  :counted(count) => <a href="/subjects/{loser.number}">"{count} subjects"</a>
                 }
                 "."
                 <LimitMet limit={loser.limit}/>

@@ -16,7 +16,12 @@ pub data Move { rank: Size, from: Int?, to: Int, limit: ThemeLimit? = none }
 pub fn by_turn(rooms: Rooms, plan: Plan) -> List<List<Move>> {
   var places = List<Int?>.filled(plan.places.size, none), turns = List<List<Move>>()
   for rank, place in plan.places {
-    chain = if place is none { Chain() } else { best_chain(rooms, plan.ranked, places, rank) }
+    chain = if place is none {
+      Chain()
+    } else {
+      best_chain(rooms, plan.ranked, places[..rank], rank)
+    }
+
     for move in chain { places[move.rank] = move.to }
     turns.push(chain.reversed())
   }
@@ -47,25 +52,33 @@ fn best_chain(rooms: Rooms, ranked: [Contender], places: [Int?], newcomer: Size)
     return [Move { rank: newcomer, from: none, to: gate.year }]
   }
 
-  var best = Map<Gate, Chain>(), to_extend = Deque<Gate>()
+  var best = Map<Gate, Way>(), to_extend = Deque<Gate>()
   for gate in entries {
-    best[gate] = [Move { rank: newcomer, from: none, to: gate.year }]
+    move = Move { rank: newcomer, from: none, to: gate.year }
+    best[gate] = Way { chain: [move], cost: [move.cost()] }
     to_extend.push_back(gate)
   }
 
   while to_extend.pop_front() is some(gate) {
     so_far = copy (best.get(gate) else panic("it has been reached"))
+
+    // Whoever could make way at a theme's gate could do so at its year's, if that's a cheaper way.
+    if best.get(Gate { year: gate.year }) is some(whole) and whole.cost < so_far.cost { continue }
     for next, move in best_moves_from(gate, gates, rooms, ranked, places) {
       // A chain can pass both a theme's gate and its year's, but it moves no subject twice.
-      if so_far.any(it => it.rank == move.rank) { continue }
-      chain = so_far + [move]
-      if best.get(next) is some(other) and cost(other) <= cost(chain) { continue }
-      best[next] = chain
+      if so_far.chain.any(it => it.rank == move.rank) { continue }
+      at = so_far.chain.count(it => it.rank < move.rank)
+      if best.get(next) is some(other) and not so_far.beats_with(move, at, other) { continue }
+      best[next] = Way {
+        chain: so_far.chain + [move],
+        cost: so_far.cost[..at] + [move.cost()] + so_far.cost[at..],
+      }
+
       if not with_room.has(next) and not to_extend.has(next) { to_extend.push_back(next) }
     }
   }
 
-  with_room.filter_map(gate => copy best.get(gate)).min_by(chain => cost(chain))
+  with_room.filter_map(gate => copy best.get(gate)).min_by(way => copy way.cost)?.chain
     else panic("the planner found room for it")
 }
 
@@ -115,13 +128,26 @@ fn limit_at(gate: Gate, rooms: Rooms) -> ThemeLimit? {
   if most < planner.issues_in(rooms, gate.year) { ThemeLimit { theme, most } } else { none }
 }
 
-// Of two chains, the one that costs less gives the earlier year to the best-supported subject that
-// they treat differently. So a move to an earlier year counts for its chain and any other counts
-// against it, and either counts for more, the better supported its subject is.
-fn cost(chain: Chain) -> List<(Int, Int, Int)> {
-  chain.sorted_by(move => move.rank).map(move => {
-    if move.is_earlier() { (-1, Int(move.rank), move.to) } else { (1, -Int(move.rank), move.to) }
-  })
+// A chain, with the costs of its moves in order of rank. Of two chains, the one that costs less
+// gives the earlier year to the best-supported subject that they treat differently.
+data Way { chain: Chain, cost: List<Cost> }
+type Cost = (Int, Int, Int)
+
+// Whether this way would cost less than the other once it had the move, whose cost goes at `at`.
+// Most wouldn't, so this finds out without building it.
+fn Way.beats_with(self, move: Move, at: Size, other: Way) -> Bool {
+  for i, theirs in other.cost {
+    ours = if i < at { @cost[i] } else if i == at { move.cost() } else { @cost[i - 1] }
+    if ours != theirs { return ours < theirs }
+  }
+
+  false
+}
+
+// A move to an earlier year counts for its chain and any other counts against it, and either counts
+// for more, the better supported its subject is.
+fn Move.cost(self) -> Cost {
+  if @is_earlier() { (-1, Int(@rank), @to) } else { (1, -Int(@rank), @to) }
 }
 
 fn Move.is_earlier(self) -> Bool { @from is some(from) and @to < from }

@@ -239,6 +239,13 @@ fn admit(rooms: Rooms, ranked: [Contender], edit places: List<Int?>, newcomer: S
   Turn { rivals }
 }
 
+// Whether some rearrangement of those that have a place would make room for the newcomer.
+pub fn can_admit(rooms: Rooms, ranked: [Contender], places: [Int?], newcomer: Size) -> Bool {
+  require newcomer < places.size and places.size == ranked.size and places[newcomer] is none
+
+  explore(rooms, ranked, places, newcomer).movers.any((gate, _) => has_room(rooms, places, gate))
+}
+
 // ## Gates
 
 // What a subject has to pass to enter a year. If its theme has reached its limit there, the gate

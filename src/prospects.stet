@@ -33,16 +33,10 @@ pub fn votes_needed(plan: Plan, rank: Size) -> Int? {
 
 // The open years in which it would get in with the votes that it has, were one of them ticked.
 pub fn years_with_room(rooms: Rooms, plan: Plan, rank: Size) -> List<Int> {
-  var trial = List<Contender>()
-  for other in 0..=rank {
-    if other == rank or plan.places[other] is not none { trial.push(plan.ranked[other]) }
-  }
-
-  var years = List<Int>()
-  last = trial.size - 1
+  var trial: List<Contender> = plan.ranked[..=rank], years = List<Int>()
   for year, _ in rooms {
-    trial[last].years = [year]
-    if planner.admit_all(rooms, trial).places[last] is not none { years.push(year) }
+    trial[rank].years = [year]
+    if planner.can_admit(rooms, trial, plan.places[..=rank], rank) { years.push(year) }
   }
 
   years

@@ -3,13 +3,15 @@
 # 12 issues in each and 1,000 subjects. It compares the plan with an ordinary bipartite matching,
 # announces three years, and checks that they outlast a kill and that no timed call is slow or has a
 # huge reply. It checks that each subject has the earliest year that it can, and that the replay ends
-# there. It then announces every year, with the ticks that cost the most and the longest stories.
-import datetime, http.client, json, os, random, subprocess, sys, tempfile, time, uuid
+# there. It then announces every year, with the ticks that cost the most and the longest stories,
+# with no limits and then with every theme limited.
+import collections, datetime, http.client, json, os, random, subprocess, sys, tempfile, time, uuid
 
 PORT = int(os.environ["PORT"])
 FIRST_YEAR = datetime.datetime.now(datetime.timezone.utc).year + 1
 YEARS, ISSUES, SUBJECTS = range(FIRST_YEAR, FIRST_YEAR + 30), 12, 1000
-# The slowest call takes about 0.2 s on an idle machine, so this leaves room for a slow or busy one.
+THEMES = "history people nature places science arts sport transport festivals".split()
+# The slowest call takes about 0.7 s on an idle machine, so this leaves room for a slow or busy one.
 MOST_SECONDS = 2
 MOST_BYTES = 10_000_000
 LOGIN = {"email": "admin@example.com", "password": "a-long-password"}
@@ -83,19 +85,28 @@ def planned_years(cards):
     return {card["number"]: card["standing"]["planned"] for card in cards if "planned" in card["standing"]}
 
 
-# An earlier year is within reach if less-supported subjects can pass a free issue along to it.
-def check_years_are_earliest(cards):
+# An earlier year is within reach if less-supported subjects can pass some room along to it. Where a
+# theme is at its limit, only another subject of that theme can make way.
+def check_years_are_earliest(cards, limits):
     years = planned_years(cards)
     planned = [card for card in cards if card["number"] in years]
-    with_room = {year for year in YEARS if list(years.values()).count(year) < ISSUES}
+    in_year = collections.Counter(years.values())
+    of_theme = collections.Counter((years[card["number"]], card["theme"]) for card in planned)
+    assert all(count <= limits.get(theme, ISSUES) for (_, theme), count in of_theme.items())
+
+    def gates(card, ticks):
+        theme = card["theme"]
+        return {(year, theme if of_theme[year, theme] == limits.get(theme) else None) for year in ticks}
+
     for i, card in enumerate(planned):
         own = years[card["number"]]
-        reached = [year for year in card["open_years"] if year < own]
-        for year in reached:
-            assert year != own and year not in with_room, card
+        reached = list(gates(card, [year for year in card["open_years"] if year < own]))
+        for year, theme in reached:
+            assert year != own or theme not in (None, card["theme"]), card
+            assert theme or in_year[year] == ISSUES, card
             for other in planned[i + 1 :]:
-                if years[other["number"]] == year:
-                    reached += set(other["open_years"]) - set(reached)
+                if years[other["number"]] == year and theme in (None, other["theme"]):
+                    reached += gates(other, other["open_years"]) - set(reached)
 
 
 def fill_and_announce():
@@ -114,7 +125,7 @@ def fill_and_announce():
     admitted = admitted_by_matching(ticks, sorted(ticks, key=lambda n: (n not in voted, n)))
     assert numbers_with("planned", timed("cards/all")) == admitted
     timed("dossier/of", number=max(set(ticks) - admitted))
-    read_every_screen()
+    read_every_screen({})
     for year in YEARS[:3]:
         timed("announcements/announce", seen=call("announcements/preview", year=year))
     timed("announcements/all")
@@ -124,29 +135,33 @@ def fill_and_announce():
     return cards
 
 
-def fill_and_announce_all(ticks_of):
+def fill_and_announce_all(ticks_of, theme_of=lambda i: "history", limits={}):
     call("account/sign_in", **LOGIN)
     for year in YEARS:
         call("years/open", year=year, issues=ISSUES)
+        fields = [{"theme": theme, "most": limits.get(theme)} for theme in THEMES]
+        change = {"was": timed("years/limit_fields", year=year), "now": fields}
+        timed("years/set_limits", year=year, change=change)
     for i in range(SUBJECTS):
-        details = {"title": f"{i} ".ljust(60, "🐝"), "theme": "history", "story": "🐝" * 2000, "years": ticks_of(i)}
+        details = {"title": f"{i} ".ljust(60, "🐝"), "theme": theme_of(i), "story": "🐝" * 2000, "years": ticks_of(i)}
         call("subjects/propose", details=details)
 
-    read_every_screen()
+    read_every_screen(limits)
     planned = planned_years(call("cards/all"))
+    room = min(ISSUES, sum(limits.get(theme, ISSUES) for theme in set(map(theme_of, range(SUBJECTS)))))
     for year in YEARS:
         timed("announcements/announce", seen=timed("announcements/preview", year=year))
-    read_every_screen()
+    read_every_screen(limits)
     assert len(timed("announcements/all")["years"]) == len(YEARS)
     cards = timed("cards/all")
-    assert len(numbers_with("announced", cards)) == len(YEARS) * ISSUES
+    assert len(numbers_with("announced", cards)) == len(planned) == len(YEARS) * room
     assert all(c["standing"] == {"announced": planned[c["number"]]} for c in cards if c["number"] in planned)
     return cards
 
 
-def read_every_screen():
+def read_every_screen(limits):
     cards, steps = timed("cards/all"), timed("replay/steps")
-    check_years_are_earliest(cards)
+    check_years_are_earliest(cards, limits)
     assert {move["number"]: move["to"] for step in steps for move in step["moves"]} == planned_years(cards)
     for name in ["years/list", "announcements/all"]:
         timed(name)
@@ -180,6 +195,26 @@ check(lambda: fill_and_announce_all(lambda i: [YEARS[i % 30]]))
 
 # Here each of 180 newcomers pushes the flexible subjects along, which makes the longest replay.
 check(lambda: fill_and_announce_all(lambda i: list(YEARS if i < 180 else YEARS[:15])))
+
+# With one theme and a limit of 1, the most subjects lose every year, and their rivals are named.
+one_each, two_each = dict.fromkeys(THEMES, 1), dict.fromkeys(THEMES, 2)
+check(lambda: fill_and_announce_all(lambda i: list(YEARS), lambda i: "transport", one_each))
+
+# Chains of moves that cross from one theme to another make the slowest replay.
+check(
+    lambda: fill_and_announce_all(
+        lambda i: list(YEARS if i < 240 else YEARS[:10]), lambda i: draw.choice(THEMES), two_each
+    )
+)
+
+# Eight themes are at their limits in every year, and the full years are only reached by the ninth.
+check(
+    lambda: fill_and_announce_all(
+        lambda i: list(YEARS if i < 360 else draw.sample(YEARS, 15)),
+        lambda i: THEMES[i % 9] if i < 270 else "history",
+        one_each | {"history": 12},
+    )
+)
 
 for name, (seconds, size) in worst.items():
     print(f"{name}: at most {seconds:.3f} s and {size:,} bytes")

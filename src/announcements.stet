@@ -50,8 +50,19 @@ spec fn is_announced_as_seen(db: State, seen: Lineup) -> Bool {
     }
 }
 
+spec fn keeps_its_limits(shown: Lineup) -> Bool {
+  every theme: Theme {
+    if shown.limits.get(theme) is some(most) {
+      shown.subjects.count(it => it.theme == theme) <= most
+    }
+  }
+}
+
 export mutation announce(_: Staff, edit db: State, edit tx: Tx, seen: Seen<Lineup>) {
   claim if succeeds and (old db).is_valid() { is_announced_as_seen(db, seen.value) }
+
+  // Those subjects are within the year's limits.
+  claim if succeeds { keeps_its_limits(seen.value) }
 
   // The plan for the later years is just as it was.
   claim if succeeds
@@ -128,6 +139,8 @@ fn lineup(db: State, plan: Plan, year: Int) -> Lineup {
       and every pick in result.subjects { is_shown_as_saved(db, pick) }
   }
 
+  claim if succeeds and planning.follows_the_brief(db, plan) { keeps_its_limits(result) }
+
   saved = access.open_year(db, year)
   if planning.open_rooms(db).keys().min() is some(first) and first < year {
     fail calls.invalid("{first} has to be announced or removed before {year}.")
@@ -135,6 +148,13 @@ fn lineup(db: State, plan: Plan, year: Int) -> Lineup {
 
   var subjects = List<Pick>()
   for rank, place in plan.places {
+    invariant if planning.are_the_contenders(db, plan.ranked) {
+      every theme: Theme {
+        subjects.count(it => it.theme == theme)
+          == planner.load(planner.places_of(theme, plan.ranked, plan.places)[..rank], year)
+      }
+    }
+
     if place == year { subjects.push(pick_of(db, plan.ranked[rank].number)) }
   }
 

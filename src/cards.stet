@@ -6,7 +6,9 @@ import server/store
 import ./access
 import ./account
 import ./planner { Plan }
-import ./planning { follows_the_brief, is_better_supported, leave_no_room, may_go_in, room_in }
+import ./planning {
+  follows_the_brief, is_better_supported, leave_no_room, limit_in, may_go_in, room_in,
+}
 import ./rows { Subject, Theme }
 import ./state { State }
 
@@ -56,6 +58,20 @@ spec fn has_one_card_each(db: State, cards: [Card]) -> Bool {
   }
 }
 
+// No year has more subjects than issues, or more of a theme than its limit.
+spec fn keep_within_bounds(db: State, cards: [Card]) -> Bool {
+  (every year: Int {
+    cards.count(it => it.standing == :planned(year)) <= room_in(db, year)
+  })
+    and every year: Int {
+      every theme: Theme {
+        if limit_in(db, year, theme) is some(most) {
+          cards.count(it => it.standing == :planned(year) and it.theme == theme) <= most
+        }
+      }
+    }
+}
+
 spec fn rivals_have_places(cards: [Card]) -> Bool {
   every loser in cards {
     if loser.standing is :left_out(rivals) {
@@ -70,10 +86,7 @@ spec fn rivals_have_places(cards: [Card]) -> Bool {
 export query all(user: User, db: State) -> List<Card> {
   claim succeeds and has_one_card_each(db, result)
   claim succeeds and every shown in result { is_true_card(db, shown) }
-  claim succeeds and every year: Int {
-    result.count(it => it.standing == :planned(year)) <= room_in(db, year)
-  }
-
+  claim succeeds and keep_within_bounds(db, result)
   claim succeeds and rivals_have_places(result)
   claim succeeds and are_the_cards(db, user, planning.current_plan(db), result)
 
@@ -87,7 +100,7 @@ export query all(user: User, db: State) -> List<Card> {
 
   plan = planning.current_plan(db)
   (competing, others) = (competing_cards(db, user, plan), other_cards(db, user, plan))
-  prove every year: Int { others.count(it => it.standing == :planned(year)) == 0 }
+  proof years_are_within_bounds(db, plan, competing, others)
   proof rivals_are_planned(db, plan, competing, others)
   competing + others
 }

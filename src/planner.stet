@@ -57,18 +57,29 @@ pub spec fn is_arrangement(rooms: Rooms, ranked: [Contender], places: [Int?]) ->
     and every rank, place in places {
       if place is some(year) { ranked[rank].years.has(year) }
     }
-    and every year: Int { load(places, year) <= issues_in(rooms, year) }
-    and every year: Int {
-      every theme: Theme {
-        if limit_on(rooms, year, theme) is some(most) {
-          load(places_of(theme, ranked, places), year) <= most
-        }
-      }
+    and (every year: Int { load(places, year) <= issues_in(rooms, year) })
+    and keeps_limits(rooms, ranked, places)
+}
+
+pub spec fn keeps_limits(rooms: Rooms, ranked: [Contender], places: [Int?]) -> Bool {
+  every year: Int {
+    every theme: Theme {
+      if limit_on(rooms, year, theme) is some(most) { load_of(theme, ranked, places, year) <= most }
     }
+  }
+}
+
+pub spec fn load_of(theme: Theme, ranked: [Contender], places: [Int?], year: Int) -> Int {
+  load(places_of(theme, ranked, places), year)
 }
 
 // The same places, with every subject of another theme left out.
 pub spec fn places_of(theme: Theme, ranked: [Contender], places: [Int?]) -> [Int?] {
+  claim result.size == places.size
+  claim every rank, place in result {
+    place == if ranked.get(rank)?.theme == theme { places[rank] } else { none }
+  }
+
   range_list(0, places.size).map(rank => {
     if ranked.get(rank)?.theme == theme { places[rank] } else { none }
   })
@@ -175,9 +186,11 @@ fn settle_years(rooms: Rooms, ranked: [Contender], admitted: [Int?]) -> List<Int
     invariant is_tied_before(rank, ranked, tied, places)
     invariant every ahead in 0..rank { has_earliest_year(rooms, ranked, places, ahead) }
 
+    proof only_themes_matter(rooms, ranked, tied)
     settle(rooms, edit tied, edit places, rank)
   }
 
+  proof only_themes_matter(rooms, ranked, tied)
   places
 }
 
@@ -203,12 +216,16 @@ fn settle(rooms: Rooms, edit tied: List<Contender>, edit places: List<Int?>, ran
 
     decreases tied[rank].years.size
 
+    proof only_themes_matter(rooms, old tied, tied)
     tied[rank].years.retain(tick => tick < year)
+    proof only_themes_matter(rooms, old tied, tied)
+    proof loads_after_move(tied, places, rank, none)
     var trial = copy places
     trial[rank] = none
     _ = admit(rooms, tied, edit trial, rank)
     if trial[rank] is none {
       tied[rank].years = [year]
+      proof only_themes_matter(rooms, old tied, tied)
       return
     }
 
@@ -260,6 +277,9 @@ pub fn gate_into(
   ranked: [Contender],
   places: [Int?],
 ) -> Gate {
+  require places.size <= ranked.size
+  claim result.year == year and is_gate_for(theme, result, rooms, ranked, places)
+
   most = limit_on(rooms, year, theme) else return Gate { year }
   gate = Gate { year, theme }
   if occupants_of(gate, ranked, places).size >= most { gate } else { Gate { year } }
@@ -271,8 +291,24 @@ pub fn has_room(rooms: Rooms, places: [Int?], gate: Gate) -> Bool {
 
 // The subjects that could make way at this gate.
 pub fn occupants_of(gate: Gate, ranked: [Contender], places: [Int?]) -> List<Size> {
+  require places.size <= ranked.size
+  claim result.all_distinct(it => it)
+  claim every rank in result {
+    rank < places.size and stands_at(gate, ranked[rank], places[rank])
+  }
+
+  claim every rank, place in places {
+    if stands_at(gate, ranked[rank], place) { result.has(rank) }
+  }
+
+  claim if gate.theme is some(theme) { result.size == load_of(theme, ranked, places, gate.year) }
+
   var ranks = List<Size>()
   for rank, place in places {
+    invariant if gate.theme is some(theme) {
+      ranks.size == load(places_of(theme, ranked, places)[..rank], gate.year)
+    }
+
     if place == gate.year and (gate.theme is none or gate.theme == ranked[rank].theme) {
       ranks.push(rank)
     }
@@ -295,6 +331,10 @@ fn first_gate(movers: Map<Gate, Size>, year: Int, theme: Theme) -> Gate {
 // in those, and so on. It goes breadth first, so that as few subjects as possible are moved.
 fn explore(rooms: Rooms, ranked: [Contender], places: [Int?], newcomer: Size) -> Reach {
   proved require newcomer < places.size and places.size == ranked.size and places[newcomer] is none
+  claim result.is_sound(rooms, ranked, places, newcomer)
+  claim leads_back(result.movers, ranked, places)
+  claim result.covers(ranked[newcomer])
+  claim every rank in result.occupants { result.covers(ranked[rank]) }
 
   var reach = Reach {}, explored = 0
   reach.add_years_of(newcomer, rooms, ranked, places)
@@ -310,16 +350,41 @@ fn explore(rooms: Rooms, ranked: [Contender], places: [Int?], newcomer: Size) ->
 }
 
 fn Reach.add_years_of(edit self, mover: Size, rooms: Rooms, ranked: [Contender], places: [Int?]) {
+  proved require mover < ranked.size and places.size == ranked.size
+  proved require @lists_occupants(ranked, places) and leads_back(@movers, ranked, places)
+  proved require if places[mover] is some(year) { @has_reached(year, ranked[mover].theme) }
+  claim @lists_occupants(ranked, places) and leads_back(@movers, ranked, places)
+  claim (old @occupants).is_prefix_of(@occupants)
+  claim @covers(ranked[mover]) and @extends(old self, mover, rooms, ranked, places)
+
   theme = ranked[mover].theme
   for year in ranked[mover].years {
-    if @movers.has(Gate { year }) or @movers.has(Gate { year, theme }) { continue }
-    gate = gate_into(year, theme, rooms, ranked, places)
-    for rank in occupants_of(gate, ranked, places) {
-      if not @movers.has(Gate { year, theme: ranked[rank].theme }) { @occupants.push(rank) }
+    if not @has_reached(year, theme) {
+      @add_gate(gate_into(year, theme, rooms, ranked, places), mover, ranked, places)
     }
-
-    @movers[gate] = mover
   }
+}
+
+// Whether it has come to the subjects of this year and theme.
+fn Reach.has_reached(self, year: Int, theme: Theme) -> Bool {
+  @movers.has(Gate { year }) or @movers.has(Gate { year, theme })
+}
+
+fn Reach.add_gate(edit self, gate: Gate, mover: Size, ranked: [Contender], places: [Int?]) {
+  proved require mover < ranked.size and places.size == ranked.size
+  proved require @lists_occupants(ranked, places) and leads_back(@movers, ranked, places)
+  proved require if places[mover] is some(year) { @has_reached(year, ranked[mover].theme) }
+  proved require not @movers.has(gate) and not @movers.has(Gate { year: gate.year })
+  claim @lists_occupants(ranked, places) and leads_back(@movers, ranked, places)
+  claim (old @occupants).is_prefix_of(@occupants)
+  claim every other: Gate {
+    @movers.get(other) == if other == gate { some(mover) } else { (old @movers).get(other) }
+  }
+
+  found =
+    occupants_of(gate, ranked, places).filter(it => not @has_reached(gate.year, ranked[it].theme))
+  @occupants.append(found)
+  @movers[gate] = mover
 }
 
 // Sends a mover through a gate that has room. That makes room at the gate that it left, which is
@@ -330,9 +395,54 @@ fn shift_into(
   ranked: [Contender],
   edit places: List<Int?>,
 ) {
+  proved require places.size == ranked.size and leads_back(movers, ranked, places)
+  proved require every gate, rank in movers {
+    rank < places.size and (gate.theme is none or gate.theme == ranked[rank].theme)
+  }
+
+  proved require movers.has(with_room) and with_room.theme is none
+  claim only_movers_moved(old places, places, movers)
+  claim every year: Int {
+    load(places, year) == load(old places, year) + Int(year == with_room.year)
+  }
+
+  claim every year: Int {
+    every theme: Theme {
+      load_of(theme, ranked, places, year)
+        <= load_of(theme, ranked, old places, year) + Int(may_gain(year, theme, movers, ranked))
+    }
+  }
+
+  claim any _, rank in movers { not has_place(old places, rank) and has_place(places, rank) }
+
   var vacant = with_room
   loop {
+    invariant movers.has(vacant) and only_movers_moved(old places, places, movers)
+    invariant every year: Int {
+      load(places, year) + Int(year == vacant.year)
+        == load(old places, year) + Int(year == with_room.year)
+    }
+
+    invariant every year: Int {
+      every theme: Theme {
+        load_of(theme, ranked, places, year) + Int(vacant == Gate { year, theme })
+          <= load_of(theme, ranked, old places, year) + Int(
+            may_gain(year, theme, movers, ranked)
+              and position_in(movers, vacant) < position_in(movers, Gate { year })
+          )
+      }
+    }
+
+    invariant every gate, rank in movers {
+      if position_in(movers, gate) <= position_in(movers, vacant) {
+        places[rank] == (old places)[rank]
+      }
+    }
+
+    decreases position_in(movers, vacant)
+
     rank = movers.get(vacant) else panic("every mover comes from a gate that was reached")
+    proof loads_after_move(ranked, places, rank, vacant.year)
     from = replace(edit places[rank], vacant.year) else return
     vacant = first_gate(movers, from, ranked[rank].theme)
   }

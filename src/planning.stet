@@ -47,10 +47,14 @@ pub spec fn is_allowed(db: State, years: Map<Int, Int>) -> Bool {
     and every year: Int {
       every theme: Theme {
         if limit_in(db, year, theme) is some(most) {
-          years.entry_list().count(it => it.value == year and has_theme(db, it.key, theme)) <= most
+          count_of_theme(db, years, year, theme) <= most
         }
       }
     }
+}
+
+spec fn count_of_theme(db: State, years: Map<Int, Int>, year: Int, theme: Theme) -> Int {
+  years.entry_list().count(it => it.value == year and has_theme(db, it.key, theme))
 }
 
 // However the rivals are arranged, there's no room left for the loser.
@@ -108,13 +112,22 @@ spec fn is_in_order_of_support(db: State, ranked: [Contender]) -> Bool {
   }
 }
 
-// Each subject that gets in has an open year that's ticked for it, and no year is overfull.
+// Each subject that gets in has an open year that's ticked for it, and no year is overfull
+// or over a limit.
 spec fn places_are_allowed(db: State, plan: Plan) -> Bool {
   require plan.places.size == plan.ranked.size
 
   (every rank, place in plan.places {
     if place is some(year) { may_go_in(db, plan.ranked[rank].number, year) }
-  }) and every year: Int { plan.places.count(it => it == year) <= room_in(db, year) }
+  })
+    and (every year: Int { plan.places.count(it => it == year) <= room_in(db, year) })
+    and every year: Int {
+      every theme: Theme {
+        if limit_in(db, year, theme) is some(most) {
+          planner.load_of(theme, plan.ranked, plan.places, year) <= most
+        }
+      }
+    }
 }
 
 // A subject is only left out if better-supported ones that did get in leave no room for it.

@@ -11,6 +11,17 @@ pub fn obstacles(rooms: Rooms, plan: Plan, rank: Size) -> List<Obstacle> {
 
 // The year's limit on this subject's theme, if the plan has reached it.
 pub fn limit_met(rooms: Rooms, plan: Plan, rank: Size, year: Int) -> ThemeLimit? {
+  require rank < plan.ranked.size and plan.places.size == plan.ranked.size
+
+  spec own = plan.ranked[rank].theme
+  claim result
+    == if planner.limit_on(rooms, year, own) is some(most)
+        and planner.load_of(own, plan.ranked, plan.places, year) >= most {
+          some(ThemeLimit { theme: own, most })
+        } else {
+          none
+        }
+
   gate = planner.gate_into(year, plan.ranked[rank].theme, rooms, plan.ranked, plan.places)
   theme = try gate.theme
   ThemeLimit { theme, most: try planner.limit_on(rooms, year, theme) }

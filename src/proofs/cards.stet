@@ -7,6 +7,7 @@ spec fn is_card_for(plan: Plan, rank: Int, shown: Card) -> Bool {
     and plan.turns.size == plan.ranked.size
     and (every rival in plan.turns[rank].rivals { rival < plan.ranked.size })
     and shown.number == plan.ranked[rank].number
+    and shown.theme == plan.ranked[rank].theme
     and shown.rank == rank + 1
     and shown.open_years == plan.ranked[rank].years
     and match shown.standing {
@@ -21,6 +22,56 @@ proof fn rivals_are_planned(db: State, plan: Plan, competing: [Card], others: [C
   require every rank, shown in competing { is_card_for(plan, rank, shown) }
   require every shown in others { shown.standing is not :left_out(_) }
   claim rivals_have_places(competing + others)
+}
+
+proof fn years_are_within_bounds(db: State, plan: Plan, competing: [Card], others: [Card]) {
+  require follows_the_brief(db, plan) and competing.size == plan.ranked.size
+  require every rank, shown in competing { is_card_for(plan, rank, shown) }
+  require every shown in others { shown.standing is not :planned(_) }
+  claim keep_within_bounds(db, competing + others)
+
+  prove every year: Int {
+    (competing + others).count(it => it.standing == :planned(year))
+      == planner.load(plan.places, year)
+  } by {
+    years_add_up(plan, competing, others, year)
+  }
+
+  prove every year: Int {
+    every theme: Theme {
+      (competing + others).count(it => it.standing == :planned(year) and it.theme == theme)
+        == planner.load_of(theme, plan.ranked, plan.places, year)
+    }
+  } by {
+    themes_add_up(plan, competing, others, year, theme)
+  }
+}
+
+proof fn years_add_up(plan: Plan, competing: [Card], others: [Card], year: Int) {
+  require competing.size == plan.ranked.size and plan.places.size == plan.ranked.size
+  require every rank, shown in competing { is_card_for(plan, rank, shown) }
+  require every shown in others { shown.standing is not :planned(_) }
+  claim (competing + others).count(it => it.standing == :planned(year))
+    == planner.load(plan.places, year)
+
+  prove others.count(it => it.standing == :planned(year)) == 0
+}
+
+proof fn themes_add_up(plan: Plan, competing: [Card], others: [Card], year: Int, theme: Theme) {
+  require competing.size == plan.ranked.size and plan.places.size == plan.ranked.size
+  require every rank, shown in competing { is_card_for(plan, rank, shown) }
+  require every shown in others { shown.standing is not :planned(_) }
+  claim (competing + others).count(it => it.standing == :planned(year) and it.theme == theme)
+    == planner.load_of(theme, plan.ranked, plan.places, year)
+
+  prove planner.places_of(theme, plan.ranked, plan.places)
+    == competing.map(it => if it.standing is :planned(own) and it.theme == theme {
+      some(own)
+    } else {
+      none
+    })
+
+  prove others.count(it => it.standing == :planned(year) and it.theme == theme) == 0
 }
 
 // ## The secret ballot

@@ -70,6 +70,47 @@ pub proof fn the_rest_stay(
     no_fuller_by(range_list(0, joined.size), joined, plan.places, year)
   }
 
+  prove every theme: Theme {
+    every other: Int {
+      load_of(theme, next.ranked, without, other) <= load_of(theme, plan.ranked, plan.places, other)
+    }
+  } by {
+    no_fuller_by(
+      origin,
+      places_of(theme, next.ranked, without),
+      places_of(theme, plan.ranked, plan.places),
+      other,
+    )
+  }
+
+  prove every theme: Theme {
+    every other: Int {
+      other == year
+        or load_of(theme, plan.ranked, joined, other)
+          <= load_of(theme, next.ranked, next.places, other)
+    }
+  } by {
+    if other != year {
+      no_fuller_by(
+        range_list(0, joined.size).map(rank => origin.find(rank) else -1),
+        places_of(theme, plan.ranked, joined),
+        places_of(theme, next.ranked, next.places),
+        other,
+      )
+    }
+  }
+
+  prove every theme: Theme {
+    load_of(theme, plan.ranked, joined, year) <= load_of(theme, plan.ranked, plan.places, year)
+  } by {
+    no_fuller_by(
+      range_list(0, joined.size),
+      places_of(theme, plan.ranked, joined),
+      places_of(theme, plan.ranked, plan.places),
+      year,
+    )
+  }
+
   prove is_arrangement(later, next.ranked, without)
   prove is_arrangement(rooms, plan.ranked, joined)
   same_get_in(rooms, plan, later, next, origin, without, joined, origin.size)

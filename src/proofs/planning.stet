@@ -5,10 +5,35 @@ spec fn are_the_open_years(db: State, rooms: Rooms) -> Bool {
   every year: Int {
     planner.issues_in(rooms, year) == room_in(db, year)
       and rooms.has(year) == (room_in(db, year) > 0)
+      and every theme: Theme {
+        planner.limit_on(rooms, year, theme).map(most => Int(most)) == limit_in(db, year, theme)
+      }
   }
 }
 
-// An arrangement by number that had room for the loser would also be one by rank.
+// An arrangement by number is also one by rank.
+proof fn allowed_by_rank(db: State, rooms: Rooms, ranked: [Contender], years: Map<Int, Int>) {
+  require are_the_open_years(db, rooms) and are_the_contenders(db, ranked)
+
+  spec places = ranked.map(it => years.get(it.number))
+  claim if is_allowed(db, years) { planner.is_arrangement(rooms, ranked, places) }
+
+  prove every year: Int {
+    planner.load(places, year) <= years.values().count(it => it == year)
+  } by {
+    no_fuller_by_rank(ranked, years, year)
+  }
+
+  prove every year: Int {
+    every theme: Theme {
+      planner.load_of(theme, ranked, places, year) <= count_of_theme(db, years, year, theme)
+    }
+  } by {
+    no_more_of_theme_by_rank(db, ranked, years, year, theme)
+  }
+}
+
+// So one by number that had room for the loser would have room for it by rank.
 proof fn no_room_by_number(db: State, rooms: Rooms, plan: Plan, loser: Int) {
   require are_the_open_years(db, rooms) and are_the_contenders(db, plan.ranked)
   require 0 <= loser < plan.ranked.size and plan.turns.size == plan.ranked.size
@@ -21,12 +46,7 @@ proof fn no_room_by_number(db: State, rooms: Rooms, plan: Plan, loser: Int) {
       not years.has(plan.ranked[loser].number)
     }
   } by {
-    spec places = plan.ranked.map(it => years.get(it.number))
-    prove every year: Int {
-      planner.load(places, year) <= years.values().count(it => it == year)
-    } by {
-      no_fuller_by_rank(plan.ranked, years, year)
-    }
+    allowed_by_rank(db, rooms, plan.ranked, years)
   }
 }
 
@@ -48,14 +68,8 @@ proof fn no_earlier_by_number(db: State, rooms: Rooms, plan: Plan, rank: Int) {
         and offered < year)
     }
   } by {
-    spec places = plan.ranked.map(it => years.get(it.number))
-    prove every year: Int {
-      planner.load(places, year) <= years.values().count(it => it == year)
-    } by {
-      no_fuller_by_rank(plan.ranked, years, year)
-    }
-
-    prove not planner.is_earlier(places, plan.places, rank)
+    allowed_by_rank(db, rooms, plan.ranked, years)
+    prove not planner.is_earlier(plan.ranked.map(it => years.get(it.number)), plan.places, rank)
   }
 }
 
@@ -64,7 +78,17 @@ pub spec fn only_announces(before: State, after: State, plan: Plan, year: Int) -
   (every other: Int {
     room_in(after, other) == if other == year { 0 } else { room_in(before, other) }
   })
+    and (every other: Int {
+      every theme: Theme {
+        other == year or limit_in(after, other, theme) == limit_in(before, other, theme)
+      }
+    })
     and (every number: Int { after.support(number) == before.support(number) })
+    and (every number: Int {
+      every theme: Theme {
+        has_theme(after, number, theme) == has_theme(before, number, theme)
+      }
+    })
     and every number: Int {
       every other: Int {
         may_go_in(after, number, other)
@@ -129,6 +153,28 @@ proof fn no_fuller_by_rank(ranked: [Contender], years: Map<Int, Int>, year: Int)
 
   spec here = ranked.filter(it => years.get(it.number) == year)
   spec numbers = years.entry_list().filter(it => it.value == year).map(it => it.key)
+  pigeonhole(here, it => it.number, numbers)
+}
+
+proof fn no_more_of_theme_by_rank(
+  db: State,
+  ranked: [Contender],
+  years: Map<Int, Int>,
+  year: Int,
+  theme: Theme,
+) {
+  require ranked.all_distinct(it => it.number)
+  require every subject in ranked { has_theme(db, subject.number, subject.theme) }
+
+  spec places = ranked.map(it => years.get(it.number))
+  claim planner.load_of(theme, ranked, places, year) <= count_of_theme(db, years, year, theme)
+
+  prove planner.places_of(theme, ranked, places)
+    == ranked.map(it => if it.theme == theme { years.get(it.number) } else { none })
+  spec here = ranked.filter(it => it.theme == theme and years.get(it.number) == year)
+  spec numbers = years.entry_list()
+    .filter(it => it.value == year and has_theme(db, it.key, theme))
+    .map(it => it.key)
   pigeonhole(here, it => it.number, numbers)
 }
 

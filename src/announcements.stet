@@ -135,7 +135,7 @@ fn lineup(db: State, plan: Plan, year: Int) -> Lineup {
 
   claim if succeeds {
     db.years.row(year)?.issues == result.issues
-      and db.years.row(year)?.limits == result.limits
+      and identical(db.years.row(year)?.limits, some(result.limits))
       and every pick in result.subjects { is_shown_as_saved(db, pick) }
   }
 

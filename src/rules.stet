@@ -167,6 +167,12 @@ fn announcements_are_signed(before: State, after: State, tx: saved_state.Tx) -> 
 }
 
 fn years_go_in_order(before: State, after: State) -> Bool {
+  claim if every year: Int {
+    identical(before.years.row(year), after.years.row(year)) or is_in_turn(before, after, year)
+  } {
+    result
+  }
+
   after.years.all_changes(before.years, (year, _, _) => {
     if after.is_announced(year) {
       after.years.all().before(year).keys().all(earlier => before.is_announced(earlier))
@@ -174,6 +180,16 @@ fn years_go_in_order(before: State, after: State) -> Bool {
       not after.years.all().after(year).keys().any(later => after.is_announced(later))
     }
   })
+}
+
+spec fn is_in_turn(before: State, after: State, year: Int) -> Bool {
+  every other: Int {
+    if after.is_announced(year) {
+      other >= year or after.years.row(other) is none or before.is_announced(other)
+    } else {
+      other <= year or not after.is_announced(other)
+    }
+  }
 }
 
 fn announces_the_plan(before: State, after: State) -> Bool {

@@ -116,6 +116,8 @@ pub fn the_rest_keep_it(
 // The lemma is only about calls that return, so this makes them both.
 fn same_plan(one: State, other: State) -> Plan {
   proved require one.has_same_totals(other)
+  claim identical(result, planning.current_plan(one))
+  claim identical(result, planning.current_plan(other))
 
   (plan, _) = (planning.current_plan(one), planning.current_plan(other))
   proof planning.plan_needs_only_totals(one, other)

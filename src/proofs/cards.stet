@@ -53,8 +53,6 @@ proof fn years_add_up(plan: Plan, competing: [Card], others: [Card], year: Int) 
   require every shown in others { shown.standing is not :planned(_) }
   claim (competing + others).count(it => it.standing == :planned(year))
     == planner.load(plan.places, year)
-
-  prove others.count(it => it.standing == :planned(year)) == 0
 }
 
 proof fn themes_add_up(plan: Plan, competing: [Card], others: [Card], year: Int, theme: Theme) {
@@ -63,15 +61,6 @@ proof fn themes_add_up(plan: Plan, competing: [Card], others: [Card], year: Int,
   require every shown in others { shown.standing is not :planned(_) }
   claim (competing + others).count(it => it.standing == :planned(year) and it.theme == theme)
     == planner.load_of(theme, plan.ranked, plan.places, year)
-
-  prove planner.places_of(theme, plan.ranked, plan.places)
-    == competing.map(it => if it.standing is :planned(own) and it.theme == theme {
-      some(own)
-    } else {
-      none
-    })
-
-  prove others.count(it => it.standing == :planned(year) and it.theme == theme) == 0
 }
 
 // ## The secret ballot

@@ -43,10 +43,6 @@ proof fn only_themes_matter(rooms: Rooms, one: [Contender], other: [Contender]) 
   require one.size == other.size and every i, subject in one { subject.theme == other[i].theme }
   claim every places: List<Int?> {
     keeps_limits(rooms, one, places) == keeps_limits(rooms, other, places)
-  } by {
-    prove every theme: Theme {
-      places_of(theme, one, places) == places_of(theme, other, places)
-    }
   }
 }
 
@@ -62,10 +58,6 @@ proof fn loads_after_move(ranked: [Contender], places: [Int?], rank: Int, to: In
             0
           }
     }
-  } by {
-    prove places_of(theme, ranked, places.with_item_at(rank, to))
-      == places_of(theme, ranked, places)
-        .with_item_at(rank, if ranked[rank].theme == theme { to } else { none })
   }
 }
 
@@ -260,12 +252,8 @@ proof fn charges_add_up(gates: [Gate], ranked: [Contender], places: [Int?], gate
   }
 
   spec charges = charged(gates, ranked, places)
-  if gate.theme is some(theme) {
-    if not gates.has(Gate { year: gate.year }) {
-      same_load(charges, gate, places_of(theme, ranked, places), gate.year)
-    }
-  } else {
-    same_load(charges, gate, places, gate.year)
+  if gate.theme is some(theme) and not gates.has(Gate { year: gate.year }) {
+    same_load(charges, gate, places_of(theme, ranked, places), gate.year)
   }
 }
 

@@ -169,8 +169,6 @@ proof fn no_more_of_theme_by_rank(
   spec places = ranked.map(it => years.get(it.number))
   claim planner.load_of(theme, ranked, places, year) <= count_of_theme(db, years, year, theme)
 
-  prove planner.places_of(theme, ranked, places)
-    == ranked.map(it => if it.theme == theme { years.get(it.number) } else { none })
   spec here = ranked.filter(it => it.theme == theme and years.get(it.number) == year)
   spec numbers = years.entry_list()
     .filter(it => it.value == year and has_theme(db, it.key, theme))

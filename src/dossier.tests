@@ -93,7 +93,7 @@ test "a loser's screen says whether a limit or a full year is in its way"
     expect tab.texts(css(".rivals a")) == ["Bees", "Chess", "Ferns"]
     expect tab.texts(css(".obstacles li")) == ["2030 is full."]
     expect tab.texts(css(".verdict p")) == [
-      "It could replace any one of the better-supported subjects below, but no rearrangement makes room for it as well, within the issues and the limits.",
+      "Within the issues and the limits, no rearrangement makes room for it unless it replaces a better-supported subject below.",
     ]
     expect tab.texts(css(".advice li"))
       == ["3 more votes would put it ahead of Ferns.", "Ticking 2028 would give it a place."]

@@ -66,7 +66,7 @@ test "a proposal starts with no theme, and needs one" with scenarios, test_tabs 
   play(() => {
     (_, ann) = (secretary_with_years([1]), joined("ann"))
     tab = ann.open_tab("/subjects/new")
-    expect tab.value("Theme") == ""
+    expect tab.value("Theme") == "" and tab.texts(css(".preview")) == ["No theme yet"]
     tab.type("Title", "Bees")
     tab.click("2028")
     tab.click("Propose")

@@ -120,13 +120,21 @@ test "a limit is from 1 to 12, and only for an open year" with scenarios, test_t
       tab.close()
     }
 
-    expect limits_on_plan(sue, 2028).is_empty()
+    // The server refuses them too, whatever the page does.
+    was = Theme.all.map(theme => `{"theme":"` + theme.name + `","most":null}`).join(",")
+    for (figure, status) in [(0, 400), (13, 400), (12, 200)] {
+      now = `[{"theme":"arts","most":` + "{figure}" + `}]`
+      body = `{"year":2028,"change":{"was":[` + was + `],"now":` + now + `}}`
+      expect limits_on_plan(sue, 2028).is_empty()
+      expect sue.post("/_calls/years/set_limits", body).status() == status
+    }
+
     blank = fields_for(Limits())
     expect sue.send(Server.years.set_limits(2029, Edit.of(blank, blank))) fails e
       and e.message == "2029 isn't being planned."
     set_limit(sue, 2028, :nature, 1)
     set_limit(signed_in("admin"), 2028, :sport, 12)
-    expect limits_on_plan(sue, 2028) == ["Nature 1", "Sport 12"]
+    expect limits_on_plan(sue, 2028) == ["Nature 1", "Arts 12", "Sport 12"]
   })
 }
 

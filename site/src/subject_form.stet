@@ -5,7 +5,7 @@ import ../../src/dossier
 import ../../src/subjects { Details, Theme }
 import ../../src/years
 import ./layout { Field, Shell }
-import ./stamp { Design, DesignedStamp }
+import ./stamp { Design, DesignedStamp, EmptyStamp }
 import ./themes
 
 view ProposeScreen() at "/subjects/new" in Shell {
@@ -134,12 +134,19 @@ fn ticks_in(draft: Draft<Details>) -> List<Int> {
 // The stamp as it would look in the first year that's ticked.
 view Preview(draft: Draft<Details>, open_years: [Int]) {
   live ticked = ticks_in(draft)
-  live design = Design {
-    title: draft.title.value() else "Your subject",
-    theme: draft.theme.value() else :history,
-    anniversary_of: draft.anniversary_of.value().map(year => Int(year)),
-    year: open_years.first_where(year => @ticked.has(year)),
-  }
 
-  <div class="preview" aria-hidden="true"><DesignedStamp design={@design}/></div>
+  <div class="preview" aria-hidden="true">
+    if draft.theme.value() is some(theme) {
+      <DesignedStamp
+        design={Design {
+          title: draft.title.value() else "Your subject",
+          theme,
+          anniversary_of: draft.anniversary_of.value().map(year => Int(year)),
+          year: open_years.first_where(year => @ticked.has(year)),
+        }}
+      />
+    } else {
+      <EmptyStamp label="No theme yet"/>
+    }
+  </div>
 }

@@ -95,7 +95,7 @@ view CrowdedOut(card: Card, file: Dossier, rivals: [Card]) {
     if file.rivals_fill_their_years {
       "Every issue in {years_in_words(@full_years)} is taken by a better-supported subject that has no tick for any other open year."
     } else {
-      "It could replace any one of the better-supported subjects below, but no rearrangement makes room for it as well, within the issues and the limits."
+      "Within the issues and the limits, no rearrangement makes room for it unless it replaces a better-supported subject below."
     }
   </p>
   <ul class="list rivals">

@@ -5,36 +5,16 @@
 # huge reply. It checks that each subject has the earliest year that it can, and that the replay ends
 # there. It then announces every year, with the ticks that cost the most and the longest stories,
 # with no limits and then with every theme limited.
-import collections, datetime, http.client, json, os, random, subprocess, sys, tempfile, time, uuid
+import collections, datetime, json, random, tempfile, time
+from support.server import LOGIN, call, start
 
-PORT = int(os.environ["PORT"])
 FIRST_YEAR = datetime.datetime.now(datetime.timezone.utc).year + 1
 YEARS, ISSUES, SUBJECTS = range(FIRST_YEAR, FIRST_YEAR + 30), 12, 1000
 THEMES = "history people nature places science arts sport transport festivals".split()
 # The slowest call takes about 0.7 s on an idle machine, so this leaves room for a slow or busy one.
 MOST_SECONDS = 2
 MOST_BYTES = 10_000_000
-LOGIN = {"email": "admin@example.com", "password": "a-long-password"}
-cookie, worst = "", {}
-
-
-def call(name, **args):
-    global cookie
-    connection = http.client.HTTPConnection("127.0.0.1", PORT, timeout=60)
-    headers = {
-        "Content-Type": "application/json",
-        "Origin": f"http://127.0.0.1:{PORT}",
-        "Idempotency-Key": str(uuid.uuid4()),
-        "Cookie": cookie,
-    }
-    connection.request("POST", f"/_calls/{name}", json.dumps(args), headers)
-    reply = connection.getresponse()
-    body = reply.read()
-    connection.close()
-    assert reply.status == 200, (name, reply.status, body[:300])
-    if name == "account/sign_in":
-        cookie = "; ".join(line.split(";")[0] for line in reply.headers.get_all("Set-Cookie"))
-    return json.loads(body)
+worst = {}
 
 
 def timed(name, **args):
@@ -45,21 +25,6 @@ def timed(name, **args):
     assert size < MOST_BYTES, f"{name} sent {size:,} bytes"
     assert seconds < MOST_SECONDS, f"{name} took {seconds:.1f} s"
     return result
-
-
-def start(folder):
-    settings = {"DATA": folder, "ADMIN_EMAIL": LOGIN["email"], "ADMIN_PASSWORD": LOGIN["password"]}
-    server = subprocess.Popen(
-        [os.environ["PROGRAM"]], env=os.environ | settings, stderr=subprocess.DEVNULL
-    )
-    for _ in range(300):
-        try:
-            http.client.HTTPConnection("127.0.0.1", PORT).connect()
-            return server
-        except OSError:
-            time.sleep(0.1)
-    server.kill()
-    sys.exit("the server didn't start")
 
 
 def admitted_by_matching(ticks, in_order):

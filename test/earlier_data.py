@@ -1,0 +1,46 @@
+#!/usr/bin/env python3
+# Opens a data folder that the last release before limits saved. It has to have no limits, and the
+# plan and the album that that release showed. Canals was proposed there with no theme.
+import pathlib, tarfile, tempfile
+from support.server import LOGIN, call, start
+
+
+def standings():
+    return [(card["title"], card["theme"], card["standing"]) for card in call("cards/all")]
+
+
+def check():
+    call("account/sign_in", **LOGIN)
+    assert [(it["year"], it["issues"], it["limits"]) for it in call("years/list")] == [(2029, 1, []), (2030, 1, [])]
+    assert standings() == [
+        ("Chess", "sport", {"planned": 2030}),
+        ("Bees", "nature", {"planned": 2029}),
+        ("Canals", "history", {"left_out": [5, 1]}),
+        ("Trams", "transport", {"left_out": [5]}),
+        ("Owls", "nature", {"announced": 2028}),
+        ("Ferns", "nature", {"announced": 2028}),
+        ("Oaks", "nature", "no_open_year"),
+    ]
+
+    album = call("announcements/all")
+    [year], titles = album["years"], album["titles"]
+    [loser] = year["passed_over"]
+    assert (year["year"], year["by"], year["limits"]) == (2028, "Admin", [])
+    assert (titles[loser["title"]], loser["votes"], loser.get("limit")) == ("Oaks", 0, None)
+    assert [titles[rival] for rival in loser["rivals"]["named"]] == ["Owls", "Ferns"]
+
+    # Its open years can be limited like any others.
+    change = {"was": call("years/limit_fields", year=2029), "now": [{"theme": "nature", "most": 1}]}
+    call("years/set_limits", year=2029, change=change)
+    assert call("years/list")[0]["limits"] == [["nature", 1]]
+
+
+with tempfile.TemporaryDirectory() as temporary:
+    with tarfile.open(pathlib.Path(__file__).parent / "support/before_limits.tar.gz") as archive:
+        archive.extractall(temporary)
+    server = start(f"{temporary}/data")
+    try:
+        check()
+    finally:
+        server.kill()
+        server.wait()

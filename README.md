@@ -1,6 +1,6 @@
 # Stamps for the Coming Years
 
-A web app in which a stamp committee plans several years at once. Members propose subjects, tick the years in which each would make sense, and vote. The app admits subjects in order of support, and moves flexible ones aside so that those tied to an anniversary still fit. Of those that get in, the better supported have the earlier years. Each loser's screen says who crowded it out and what would get it in, and a replay shows every move. The secretary announces the years one at a time, and they go into the album for good.
+A web app in which a stamp committee plans several years at once. Members propose subjects, tick the years in which each would make sense, and vote. The app admits subjects in order of support, and moves flexible ones aside so that those tied to an anniversary still fit. Of those that get in, the better supported have the earlier years. To keep a year varied, the secretary can limit how many subjects it has of each theme. Each loser's screen says who crowded it out and what would get it in, and a replay shows every move. The secretary announces the years one at a time, and they go into the album for good.
 
 NOTES.md has the rules, and who may do what.
 
@@ -16,25 +16,26 @@ Sign in at http://127.0.0.1:8081, open some years under Years, and invite the se
     stet accept                      # records the saved types, after they change
 
 ## What's proved
-Of the list of subjects that the server sends to a member, for any saved years, subjects and votes:
+Of the list of subjects that the server sends to a member, for any saved years, limits, subjects and votes. An arrangement only counts if it keeps within every year's issues and limits.
 - It has each subject once, with its saved votes. Those that compete come in order of support, with ties going to the earlier proposal.
-- Each planned subject has an open year that's ticked for it, and no year has more subjects than issues.
+- Each planned subject has an open year that's ticked for it, and no year has more subjects than issues, or more of a theme than its limit.
 - No planned subject could have an earlier one of its open ticked years by rearranging only less-supported subjects, with all of them staying in the plan.
 - For each subject that's left out, it names better-supported ones that got in, and no arrangement at all has room for them and for it.
 - A subject is shown as announced for a year just when that's what is saved.
 - Working it out always finishes, and can't crash in this app's own code unless memory runs out.
 
 Of every change to the saved data, including by code that's added later:
-- Years are announced one at a time, earliest first. A year gets just the subjects that the plan had for it, and the announcement alters neither its issues nor their details or votes.
-- An announcement records who made it and when, and each subject that was ticked for that year and left out, with its votes and its rivals.
-- An announced year never changes, and nor do its subjects or their votes. It never gains a subject afterwards.
+- Years are announced one at a time, earliest first. A year gets just the subjects that the plan had for it, and the announcement doesn't alter its issues or limits, or their details or votes.
+- An announcement records who made it and when, and each subject that was ticked for that year and left out, with its votes, its rivals and any limit that its theme had reached there.
+- An announced year and its limits never change, and nor do its subjects or their votes. It never gains a subject afterwards.
 - A subject is never deleted, and keeps its proposer and its number, which settles ties. A new one's number comes after all the others.
-- Only the secretary or an admin changes a year, reinstates a subject, or renames one that another member has voted for. Only they or its proposer change a subject, and only an open year can be ticked.
+- Only the secretary or an admin changes a year or its limits, reinstates a subject, or changes the title or theme of one that another member has voted for. Only they or its proposer change a subject, and only an open year can be ticked.
 - Nobody casts or takes back someone else's vote, or writes a remark in another's name. Only its author, the secretary or an admin deletes a remark.
 
 Of voting and announcing:
 - A member's vote is refused only if the subject isn't under consideration, or has been renamed. It counts once, and for that subject alone.
-- The secretary announces just the subjects and number of issues that their request says they saw, with the same title, theme, anniversary and story for each. It's refused only if that isn't the earliest open year, the plan for it is now different, or it has no subjects.
+- The secretary announces just the subjects, number of issues and limits that their request says they saw, with the same title, theme, anniversary and story for each subject. It's refused only if that isn't the earliest open year, any of those is now different, or it has no subjects.
+- The subjects that the secretary announces are within that year's limits.
 - Announcing a year leaves the same subjects planned for each later year.
 - The years that the server lists for the warning before an announcement are just the earlier ones that the secretary could still open.
 - No reply or refusal from a query that reads the votes, subjects, years or remarks depends on which of the other members cast a vote. That covers today's queries, which src/secrecy.stet lists, and not how long they take.
@@ -46,21 +47,21 @@ Each rule above about changes is also checked on every save, and a change that b
 - Subjects are numbered from 1, with no gaps.
 - No open year comes before an announced one.
 - An announced subject's year is announced, and is ticked for it.
-- An announced year has a subject, and no more than it has issues.
+- An announced year has a subject, no more than it has issues, and no more of a theme than its limit.
 
-The last of those isn't proved, and nor are the daily limits on a member's subjects and remarks, which are checked on every save too. So only tests show that those checks never refuse a valid vote or announcement.
+The last of those isn't proved of every change, and nor are the daily limits on a member's subjects and remarks, which are checked on every save too. So only tests show that those checks never refuse a valid vote or announcement.
 
 The moves in the replay and on a subject's screen are worked out apart from the plan. That they end at its years is checked on every call, which fails if they don't.
 
 ## What's only tested
-- That the planner blames no subject that isn't really in the way, and that each move has a true reason and leads toward the plan. Both are compared with a model that tries every arrangement.
-- That proposing, editing, withdrawing, reinstating and changing the years are accepted when they should be and do what was asked, and that titles stay different. Random histories of those, with votes, announcements and restarts, are played against the server. After each step the subjects, rivals, years, album and replay are compared with a plain record.
-- That the album and a loser's screen give back what an announcement recorded, including one that an earlier release saved.
-- That the advice to a loser is right, and that the page shows what the server sends, and sends what the secretary saw. Page tests read back the screens.
+- That the planner blames no subject that isn't really in the way, and that each move has a true reason, names the right limit and leads toward the plan. Both are compared with a model that tries every arrangement, with limits and without.
+- That proposing, editing, withdrawing, reinstating and changing the years and their limits are accepted when they should be and do what was asked, and that titles stay different. Random histories of those, with votes, announcements and restarts, are played against the server. After each step the subjects, rivals, years, album and replay are compared with a plain record.
+- That the album and a loser's screen give back what an announcement recorded, including one that an earlier release saved. test/earlier_data.py opens a data folder from before there were limits.
+- That a loser is told rightly what's in its way and what would get it in, and that the page shows what the server sends, and sends what the secretary saw. Page tests read back the screens.
 - That no write gives away who cast a vote, and that members can't learn each other's email addresses. Whoever runs the server can still read both from its data.
 - That nobody joins without an invitation, that visitors see nothing, and who may invite or disable people and give out roles.
 - What happens with stale screens, races, lost replies and restarts.
-- Size. test/large_committee.py has 1,000 subjects over 30 years, with the ticks that cost the most, and announces every year. It fails if a call that it times takes 2 seconds or sends 10 MB. The slowest is a loser's screen, which took 0.4 seconds when measured. The time grows faster than the subjects do: with 8,000 that were each ticked for every year, the plan took under 3 seconds and an announcement 7, and the server stops a request at 10.
+- Size. test/large_committee.py has 1,000 subjects over 30 years, with the costliest ticks that were found, and announces every year, with no limits and with every theme limited. It fails if a call that it times takes 2 seconds or sends 10 MB. The slowest are an announcement and the replay, which took about 0.5 seconds with limits when measured. The time grows faster than the subjects do: with 8,000 that were each ticked for every year, the plan took under 3 seconds and an announcement about 7, and the server stops a request at 10. With every theme limited to 2 as well, the plan took 4, and the announcement was stopped.
 
 ## Reading the code
 Start with src/planning.stet, which states who gets in and for which year in terms of the saved rows, and then src/planner.stet, whose counting argument is in src/proofs/. src/moves.stet retraces the plan for the replay. src/rows.stet, src/state.stet and src/rules.stet have the saved data and its rules, and src/access.stet says who may do what. The other files in src/ export what the screens in site/src/ call. src/example.tests has the small committee that most scenes start from.

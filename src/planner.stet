@@ -158,7 +158,7 @@ pub fn draw_up(rooms: Rooms, contenders: [Contender]) -> Plan {
 }
 
 // Decides who gets in. Their places show that they fit, but aren't yet the years that they'll have.
-pub fn admit_all(rooms: Rooms, contenders: [Contender]) -> Plan {
+fn admit_all(rooms: Rooms, contenders: [Contender]) -> Plan {
   claim is_ranking_of(contenders, result.ranked) and admits_by_support(rooms, result)
 
   ranked = contenders.sorted_by(it => (-Int(it.votes), it.number))

@@ -70,6 +70,30 @@ pub proof fn the_rest_stay(
     no_fuller_by(range_list(0, joined.size), joined, plan.places, year)
   }
 
+  without_keeps_limits(rooms, plan, year, later, next, origin, without)
+  joined_keeps_limits(rooms, plan, year, later, next, origin, joined)
+  prove is_arrangement(later, next.ranked, without)
+  prove is_arrangement(rooms, plan.ranked, joined)
+  same_get_in(rooms, plan, later, next, origin, without, joined, origin.size)
+  same_years(rooms, plan, later, next, origin, without, joined, origin.size)
+}
+
+proof fn without_keeps_limits(
+  rooms: Rooms,
+  plan: Plan,
+  year: Int,
+  later: Rooms,
+  next: Plan,
+  origin: [Int],
+  without: [Int?],
+) {
+  require only_closes(year, rooms, later) and are_the_rest(plan, year, next.ranked, origin)
+  require keeps_limits(rooms, plan.ranked, plan.places)
+  require without.size == origin.size
+    and every i, rank in origin { without[i] == plan.places[rank] }
+  claim keeps_limits(later, next.ranked, without)
+
+  prove every theme: Theme { load_of(theme, next.ranked, without, year) == 0 }
   prove every theme: Theme {
     every other: Int {
       load_of(theme, next.ranked, without, other) <= load_of(theme, plan.ranked, plan.places, other)
@@ -82,6 +106,25 @@ pub proof fn the_rest_stay(
       other,
     )
   }
+}
+
+proof fn joined_keeps_limits(
+  rooms: Rooms,
+  plan: Plan,
+  year: Int,
+  later: Rooms,
+  next: Plan,
+  origin: [Int],
+  joined: [Int?],
+) {
+  require only_closes(year, rooms, later) and are_the_rest(plan, year, next.ranked, origin)
+  require keeps_limits(rooms, plan.ranked, plan.places)
+    and is_arrangement(later, next.ranked, next.places)
+  require joined.size == plan.places.size and every rank, place in joined {
+    place == if origin.find(rank) is some(i) { next.places[i] } else { plan.places[rank] }
+  }
+
+  claim keeps_limits(rooms, plan.ranked, joined)
 
   prove every theme: Theme {
     every other: Int {
@@ -110,11 +153,6 @@ pub proof fn the_rest_stay(
       year,
     )
   }
-
-  prove is_arrangement(later, next.ranked, without)
-  prove is_arrangement(rooms, plan.ranked, joined)
-  same_get_in(rooms, plan, later, next, origin, without, joined, origin.size)
-  same_years(rooms, plan, later, next, origin, without, joined, origin.size)
 }
 
 // Each subject that's in the year in `one` has its own counterpart there in `other`.

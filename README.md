@@ -61,7 +61,7 @@ The moves in the replay and on a subject's screen are worked out apart from the 
 - That no write gives away who cast a vote, and that members can't learn each other's email addresses. Whoever runs the server can still read both from its data.
 - That nobody joins without an invitation, that visitors see nothing, and who may invite or disable people and give out roles.
 - What happens with stale screens, races, lost replies and restarts.
-- Size. test/large_committee.py has 1,000 subjects over 30 years, with the costliest ticks that were found, and announces every year, with no limits and with every theme limited. It fails if a call that it times takes 2 seconds or sends 10 MB. The slowest are an announcement and the replay, which took about 0.5 seconds with limits when measured. The time grows faster than the subjects do: with 8,000 that were each ticked for every year, the plan took under 3 seconds and an announcement about 7, and the server stops a request at 10. With every theme limited to 2 as well, the plan took 4, and the announcement was stopped.
+- Size. test/large_committee.py has 1,000 subjects over 30 years, with the costliest ticks that were found, and announces every year. test/limited_committee.py does the same with every theme limited. Either fails if a call that it times takes 2 seconds or sends 10 MB. The slowest are an announcement and the replay, which took about 0.5 seconds with limits when measured. The time grows faster than the subjects do: with 8,000 that were each ticked for every year, the plan took under 3 seconds and an announcement about 7, and the server stops a request at 10. With every theme limited to 2 as well, the plan took 4, and the announcement was stopped.
 
 ## Reading the code
 Start with src/planning.stet, which states who gets in and for which year in terms of the saved rows, and then src/planner.stet, whose counting argument is in src/proofs/. src/moves.stet retraces the plan for the replay. src/rows.stet, src/state.stet and src/rules.stet have the saved data and its rules, and src/access.stet says who may do what. The other files in src/ export what the screens in site/src/ call. src/example.tests has the small committee that most scenes start from.

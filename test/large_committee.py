@@ -3,8 +3,7 @@
 # 12 issues in each and 1,000 subjects. It compares the plan with an ordinary bipartite matching,
 # announces three years, and checks that they outlast a kill and that no timed call is slow or has a
 # huge reply. It checks that each subject has the earliest year that it can, and that the replay ends
-# there. It then announces every year, with the ticks that cost the most and the longest stories,
-# with no limits and then with every theme limited.
+# there. It then announces every year, with the ticks that cost the most and the longest stories.
 import collections, datetime, json, random, tempfile, time
 from support.server import LOGIN, call, start
 
@@ -149,37 +148,22 @@ def check(fill):
             server.wait()
 
 
-check(fill_and_announce)
+def report():
+    for name, (seconds, size) in worst.items():
+        print(f"{name}: at most {seconds:.3f} s and {size:,} bytes")
 
-# A loser's rivals are the subjects in all the years that it can reach. So these give each loser the
-# most rivals, give losers the most different sets of rivals, and have each lose just once.
-draw = random.Random(2)
-check(lambda: fill_and_announce_all(lambda i: list(YEARS)))
-check(lambda: fill_and_announce_all(lambda i: [YEARS[i % 30]] if i < 360 else draw.sample(YEARS, 15)))
-check(lambda: fill_and_announce_all(lambda i: [YEARS[i % 30]]))
 
-# Here each of 180 newcomers pushes the flexible subjects along, which makes the longest replay.
-check(lambda: fill_and_announce_all(lambda i: list(YEARS if i < 180 else YEARS[:15])))
+if __name__ == "__main__":
+    check(fill_and_announce)
 
-# With one theme and a limit of 1, the most subjects lose every year, and their rivals are named.
-one_each, two_each = dict.fromkeys(THEMES, 1), dict.fromkeys(THEMES, 2)
-check(lambda: fill_and_announce_all(lambda i: list(YEARS), lambda i: "transport", one_each))
+    # A loser's rivals are the subjects in all the years that it can reach. So these give each loser the
+    # most rivals, give losers the most different sets of rivals, and have each lose just once.
+    draw = random.Random(2)
+    check(lambda: fill_and_announce_all(lambda i: list(YEARS)))
+    check(lambda: fill_and_announce_all(lambda i: [YEARS[i % 30]] if i < 360 else draw.sample(YEARS, 15)))
+    check(lambda: fill_and_announce_all(lambda i: [YEARS[i % 30]]))
 
-# Chains of moves that cross from one theme to another make the slowest replay.
-check(
-    lambda: fill_and_announce_all(
-        lambda i: list(YEARS if i < 240 else YEARS[:10]), lambda i: draw.choice(THEMES), two_each
-    )
-)
+    # Here each of 180 newcomers pushes the flexible subjects along, which makes the longest replay.
+    check(lambda: fill_and_announce_all(lambda i: list(YEARS if i < 180 else YEARS[:15])))
 
-# Eight themes are at their limits in every year, and the full years are only reached by the ninth.
-check(
-    lambda: fill_and_announce_all(
-        lambda i: list(YEARS if i < 360 else draw.sample(YEARS, 15)),
-        lambda i: THEMES[i % 9] if i < 270 else "history",
-        one_each | {"history": 12},
-    )
-)
-
-for name, (seconds, size) in worst.items():
-    print(f"{name}: at most {seconds:.3f} s and {size:,} bytes")
+    report()

@@ -1,7 +1,7 @@
 # Notes
 
 ## Open questions for the owner
-There are none.
+- Is it acceptable that a merge shows how many members had voted for both subjects? Each of them counts once (rule 11), so the new total gives that number away. It names nobody, but someone who had guessed who voted for one could then guess about the other. For now it's treated like any other change in a total, and the new total isn't shown until the merge is made.
 
 ## Rules that must always hold
 A year is *open* until the secretary announces it. One subject is *better supported* than another if it has more votes, or as many and was proposed earlier. An arrangement has *room* only if it keeps within every year's issues and its limits.
@@ -21,16 +21,21 @@ A year is *open* until the secretary announces it. One subject is *better suppor
 10. Years are announced one at a time, earliest first.
 
 ### Votes and subjects
-11. Nobody has two votes for one subject, and nobody casts or takes back someone else's vote.
+11. Nobody has two votes for one subject, and nobody casts or takes back someone else's vote. Only a merge moves one, from the duplicate to the kept subject.
 12. Nobody is shown how another member voted.
 13. A subject keeps its proposer and its place in the order of proposals. A new one comes after all the others.
+
+### Merges
+14. A merge loses nobody's support: whoever was for the duplicate is then for the kept subject. Someone who was for both has one vote.
+15. A merged duplicate is never planned or announced. It never changes again, and can't be voted for.
+16. A merge is of two different subjects that are both under consideration, with the titles that the secretary saw. It changes nothing about the kept subject but its votes.
 
 ### Who may do what
 | Who | May |
 |-|-|
 | A visitor | Sign in, and nothing else. Nobody joins without an invitation |
 | A member | See the plan, its limits, the subjects and the announcements. Propose, vote and discuss. Edit or withdraw their own subjects, and delete their own remarks |
-| The secretary | Do all that a member may. Open, resize, remove and announce years, and set or clear their limits. Edit or withdraw any subject that's under consideration, reinstate one that's withdrawn, and delete any remark. Invite and disable members |
+| The secretary | Do all that a member may. Open, resize, remove and announce years, and set or clear their limits. Edit, withdraw or merge any subject that's under consideration, reinstate one that's withdrawn, and delete any remark. Invite and disable members |
 | An admin | Do all that the secretary may, and give out roles |
 
 ## Other rules that a user would notice
@@ -42,7 +47,7 @@ A year is *open* until the secretary announces it. One subject is *better suppor
 - A subject's proposer ticks its years, and the secretary can correct them. Other members ask for a change in its discussion.
 - A proposal needs a theme, and its form starts with none chosen.
 - An anniversary can be of any year from 1 to 9999.
-- A member may add up to 100 subjects and 300 remarks in any 24 hours. A withdrawn subject counts, and a deleted remark doesn't. The secretary has no limit.
+- A member may add up to 100 subjects and 300 remarks in any 24 hours. A withdrawn or merged subject counts, and a deleted remark doesn't. The secretary has no limit.
 - A year has 1 to 12 issues. It can't be opened if it's over (in UTC), is more than 30 years away, or comes before a year that's been announced.
 - An open year can limit each theme to between 1 and 12 subjects, which may be more than its issues. One figure can be filled in for all nine. A year starts with no limits, also when it's reopened, and resizing it keeps them.
 - A move names a limit when the subject has to leave a year because another of its theme is coming in, and the theme is at its limit there. That holds even if the year is full too, unless the limit is as large as the year's issues, since such a limit forces nothing. Taking a first place isn't a move, and names none.
@@ -56,10 +61,17 @@ A year is *open* until the secretary announces it. One subject is *better suppor
 - Only open years can be ticked. A subject whose years have all closed drops out of the ranking until another is ticked, and keeps its votes.
 - Two subjects that are under consideration can't have the same title, so that their votes aren't split. Case, spacing, invisible characters and the style of a quote or a dash don't make titles different. Accents do, and so does a look-alike letter from another alphabet.
 - Control characters and marks that change the direction of text are dropped from a new title.
-- Once another member has voted for a subject, only the secretary can change its title or its theme. A vote is refused if the title has changed since the voter saw it, but not if the theme has.
+- Once another member has voted for a subject, only the secretary can change its title or its theme. A vote that came by a merge counts for that too. A vote is refused if the title has changed since the voter saw it, but not if the theme has.
 - After others have voted, a proposer can still change a subject's years, anniversary and story, or withdraw it. It keeps its votes when it's edited.
 - A renamed subject keeps its place in the order of proposals, and so in ties.
-- A remark can be deleted but not edited. A discussion stays open after its subject is announced or withdrawn.
+- A remark can be deleted but not edited. A discussion stays open after its subject is announced, withdrawn or merged.
 - The album keeps who was crowded out of each year, by whom, and whether its theme had reached its limit, as it stood at the announcement. It shows the year's limits too. If a loser had more than 12 rivals, the album counts them, and its own screen names them.
 - A withdrawn subject stays in the list, and can't be edited unless it's reinstated. It can't be reinstated while another has its title.
 - Voting on a subject ends when it's announced or withdrawn. One that's reinstated has its votes and its place in the order again.
+- A merged duplicate stays in the list, marked as merged, with its story and its discussion. It has no rank and shows no votes, since they've moved, and its title is free.
+- A vote for a merged duplicate, or taking one back there, is refused with a message that names the subject that it was merged into.
+- A duplicate's screen and the kept subject's link to each other. If the kept one is merged in its turn, all its votes move on, and each link stays as it was.
+- A subject with no open year is still under consideration, so it can be merged or kept. The kept subject gains none of the duplicate's ticks.
+- A merge is stopped if either title has changed since the secretary saw it, but not by any other edit or by a vote.
+- Withdrawing the kept subject doesn't bring the duplicate back.
+- The plan's list of those left out gives each one's theme.

@@ -3,7 +3,7 @@ import test_tabs { BrowserTab, css }
 import server/scenarios { TestClient, becomes_true }
 import ./account { joined }
 import ./announcements { announce_year }
-import ./example { bees_owls_and_chess, example_committee }
+import ./example { bees_owls_and_chess, example_committee, limited_committee }
 import ./main { play }
 import ./subjects { Details, card_of, details_of, heading_of, proposed }
 import ./votes { vote }
@@ -168,5 +168,14 @@ test "a limit spreads a theme over the years, until it's cleared" with scenarios
     set_limit(sue, 2028, :nature, none)
     expect_years(ann, ["Bees, Owls", "Chess", ""])
     expect ann.open_tab("/").count(css(".limits")) == 0
+  })
+}
+
+test "those left out are listed with their themes" with scenarios, test_tabs {
+  play(() => {
+    (_, ann) = limited_committee()
+    tab = ann.open_tab("/")
+    expect tab.texts(css(".left-out h3")) == ["Owls", "Trams"]
+    expect tab.texts(css(".left-out .theme")) == ["Nature", "Transport"]
   })
 }

@@ -6,6 +6,8 @@
 .left-out h3 { margin-bottom: .25rem; font-size: 1.05rem; overflow-wrap: anywhere }
 .left-out h3 a { color: inherit; text-decoration: none }
 .left-out h3 a:hover { text-decoration: underline }
+.facts { --gap: .25rem .5rem }
+.theme { font-size: .8125rem }
 .rivals { margin-top: .35rem; color: var(--muted-foreground); font-size: .8125rem }
 .rivals :global(a) { color: inherit; text-decoration: underline }
 

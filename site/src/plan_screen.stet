@@ -7,6 +7,7 @@ import ./layout { Shell }
 import ./limits { LimitList }
 import ./stamp { EmptyStamp, StampLink }
 import ./standing { SubjectLinks, YearChips, numbered, year_of }
+import ./themes
 import ./vote_button { VoteButton }
 
 view PlanScreen() at "/" in Shell {
@@ -107,7 +108,10 @@ view Loser(card: Card, rivals: [Int], subjects: [Card]) {
   <li>
     <div>
       <h3><a href="/subjects/{card.number}">{card.title}</a></h3>
-      <YearChips card={card}/>
+      <div class="row facts">
+        <span class="theme muted">{themes.look(card.theme).label}</span>
+        <YearChips card={card}/>
+      </div>
       <p class="rivals">
         "Crowded out by "
         if rivals.size <= most_rivals_named {

@@ -23,6 +23,11 @@ pub fn State.set_vote(edit self, tx: saved_state.Tx, number: Int, is_for: Bool) 
   if is_for { @votes.put((number, tx.user_id), ()) } else { @votes.remove((number, tx.user_id)) }
 }
 
+// This is private, so that no query can show it.
+fn State.voters_for(self, number: Int) -> List<Text> {
+  @votes.keys_in(:under(number)).map(key => copy key.1)
+}
+
 // The two differ in nothing but who cast each subject's votes.
 pub spec fn State.has_same_totals(self, other: State) -> Bool {
   identical(self, State { ..other, votes: @votes })

@@ -19,6 +19,7 @@ pub type Standing =
   | no_open_year
   | withdrawn
   | announced(year: Int)
+  | merged(kept: Int)
 
 pub data Card {
   key number: Int,
@@ -49,6 +50,7 @@ spec fn is_true_card(db: State, shown: Card) -> Bool {
         and every year: Int { not may_go_in(db, shown.number, year) }
       :withdrawn => saved.status is :withdrawn
       :announced(year) => saved.status == :announced(year)
+      :merged(kept) => saved.status == :merged(kept)
     }
 }
 
@@ -190,6 +192,7 @@ fn card(db: State, user: User, number: Int, subject: Subject) -> Card {
       :proposed => :no_open_year
       :withdrawn => :withdrawn
       :announced(year) => :announced(year)
+      :merged(kept) => :merged(kept)
     },
   }
 }

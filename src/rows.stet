@@ -56,7 +56,8 @@ pub data Details {
   years: TickedYears,
 }
 
-pub type Status = proposed | withdrawn | announced(year: Int)
+// A merged subject was a duplicate of the one numbered `kept`, which was given its votes.
+pub type Status = proposed | withdrawn | announced(year: Int) | merged(kept: Int)
 
 pub data Subject {
   proposer_id: Text,

@@ -38,6 +38,10 @@ pub fn State.is_announced(self, year: Int) -> Bool {
   @years.get(year) is some(row) and row.announcement is not none
 }
 
+pub fn State.is_under_consideration(self, number: Int) -> Bool {
+  @subjects.get(number)?.status == :proposed
+}
+
 pub const database = saved_state.Database<State>.new()
 
 // Users sign in with an email address that they've shown is theirs. Their session is in a cookie.
@@ -101,6 +105,20 @@ pub State is saved_state.Stored {
       tx.keeps_rule("only an open year can be ticked", ticks_are_for_open_years(before, after))
     proved require kept_ticks
 
+    kept_merges = tx.keeps_rule(
+      "only the secretary can merge a subject, as it stands, into another under consideration",
+      merges_are_allowed(before, after, tx),
+    )
+    proved require kept_merges
+
+    kept_support =
+      tx.keeps_rule("a merge loses nobody's support", merges_carry_every_vote(before, after))
+    proved require kept_support
+
+    kept_duplicates =
+      tx.keeps_rule("a merged subject never changes", merges_are_final(before, after))
+    proved require kept_duplicates
+
     kept_own_votes = tx.keeps_rule(
       "only a member can cast or take back their vote",
       votes_are_own(before, after, tx),
@@ -108,7 +126,7 @@ pub State is saved_state.Stored {
     proved require kept_own_votes
 
     kept_voting = tx.keeps_rule(
-      "voting ends when a subject is announced or withdrawn",
+      "voting ends when a subject is announced, withdrawn or merged",
       voting_is_open(before, after),
     )
     proved require kept_voting

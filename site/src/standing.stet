@@ -21,6 +21,7 @@ pub fn standing_text(card: Card) -> Text {
     :no_open_year => "No open year"
     :withdrawn => "Withdrawn"
     :announced(year) => "Announced for {year}"
+    :merged(_) => "Merged"
   }
 }
 

@@ -22,6 +22,13 @@ pub view Verdict(card: Card, file: Dossier, subjects: [Card]) {
         <h2>"It has been withdrawn"</h2>
         <p>"The secretary can reinstate it, with the votes that it had."</p>
       }
+      :merged(kept) => {
+        <h2>"It has been merged"</h2>
+        <p>
+          "It was a duplicate of " <SubjectLinks cards={numbered(subjects, [kept])}/>
+          ", and its votes went there."
+        </p>
+      }
     }
     <ClosedYears file={file} is_announced={card.standing is :announced(_)}/>
   </section>

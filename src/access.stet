@@ -17,18 +17,21 @@ pub fn open_year(db: State, year: Int) -> Year {
 
 // ## Subjects
 
-pub type SubjectAction = read | vote | revise | withdraw | reinstate
+pub type SubjectAction = read | vote | revise | withdraw | reinstate | merge
 type Relation = secretary | proposer | other_member
 
 // The first row that matches wins.
 table subject_rules(action: SubjectAction, status: Status, who: Relation) -> Str? {
   :read      | _             | _                       => none
   _          | :announced(_) | _                       => "That subject has been announced, so it's final."
+  _          | :merged(_)    | _                       => "That subject has been merged."
   :reinstate | :withdrawn    | :secretary              => none
   :reinstate | :withdrawn    | _                       => "Only the secretary can reinstate a subject."
   :reinstate | _             | _                       => "That subject isn't withdrawn."
   _          | :withdrawn    | _                       => "That subject has been withdrawn."
   :vote      | _             | _                       => none
+  :merge     | _             | :secretary              => none
+  :merge     | _             | _                       => "Only the secretary can merge subjects."
   _          | _             | :secretary or :proposer => none
   _          | _             | :other_member           => "Only its proposer or the secretary can change a subject."
 }
@@ -49,8 +52,15 @@ pub fn subject_refusal(user: User, saved: Subject, action: SubjectAction) -> Str
 
 pub fn subject(db: State, user: User, number: Int, action: SubjectAction) -> Subject {
   saved = db.subjects.get(number) else fail calls.not_found("There's no such subject.")
-  if subject_refusal(user, saved, action) is some(reason) { fail calls.forbidden(reason) }
-  saved
+  reason = subject_refusal(user, saved, action) else return saved
+
+  // Someone whose screen is out of date needs to know where to go instead.
+  if saved.status is :merged(kept) {
+    kept_title = db.subjects.get(kept)?.details.title else panic("a subject is never deleted")
+    fail calls.forbidden("“{saved.details.title}” has been merged into “{kept_title}”.")
+  }
+
+  fail calls.forbidden(reason)
 }
 
 // A proposer can't gather votes for one subject, and then turn it into another, or dodge a limit by

@@ -4,6 +4,7 @@ import server/scenarios { anonymous }
 import server/two_worlds
 import ./account { joined, signed_in }
 import ./main { play }
+import ./merges { merge_of }
 import ./people { invited }
 import ./subjects { Details, Theme, change_subject, details_of, heading_of, proposed }
 import ./votes { vote }
@@ -75,6 +76,28 @@ test "nobody can tell which member cast a vote, not even an admin" with scenario
   })
 }
 
+test "nor can they tell whose vote a merge has moved" with scenarios {
+  set_time_limit(5m)
+  two_worlds.run(play_with_years, worlds => {
+    (ann, bo, cy, admin) = (joined("ann"), joined("bo"), joined("cy"), signed_in("admin"))
+    for title in ["Bees", "Honeybees"] { _ = proposed(cy, title, [2028]) }
+    vote(cy, "Bees")
+    voting = Server.votes.set(2, "Honeybees", true)
+    _ = worlds.secretly_either(
+      owner: ann,
+      outsiders: [copy cy, copy admin],
+      () => ann.post_call(voting),
+      () => bo.post_call(voting),
+    )
+
+    merging = Server.merges.merge(merge_of(admin, "Honeybees", "Bees"))
+    expect cy.post_call(merging).status() == 403 and admin.post_call(merging).status() == 200
+    for outsider in [copy cy, copy admin] {
+      _ = outsider.post_call(Server.years.set_limits(2028, limiting_all()))
+    }
+  })
+}
+
 fn limiting_all() -> Edit<List<LimitField>> {
   Edit.of(
     Theme.all.map(theme => LimitField { theme, most: none }),
@@ -125,6 +148,7 @@ fn set_up_users(name: Str) -> Customer {
     staff: [copy admin, copy clerk],  // They may see every user's data.
     staff_only: [
       "/_calls/announcements/* except /_calls/announcements/all",
+      "/_calls/merges/*",
       "/_calls/people/*",
       "/_calls/subjects/reinstate",
       "/_calls/years/* except /_calls/years/list",

@@ -23,6 +23,14 @@ pub fn State.set_vote(edit self, tx: saved_state.Tx, number: Int, is_for: Bool) 
   if is_for { @votes.put((number, tx.user_id), ()) } else { @votes.remove((number, tx.user_id)) }
 }
 
+// Moves a duplicate's votes to the kept subject. A member who was for both is left with one.
+pub fn State.move_votes(edit self, duplicate: Int, kept: Int) {
+  for member in @voters_for(duplicate) {
+    @votes.remove((duplicate, member))
+    @votes.put((kept, member), ())
+  }
+}
+
 // This is private, so that no query can show it.
 fn State.voters_for(self, number: Int) -> List<Text> {
   @votes.keys_in(:under(number)).map(key => copy key.1)

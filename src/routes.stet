@@ -6,6 +6,7 @@ import ./account_mail
 import ./announcements
 import ./cards
 import ./dossier
+import ./merges
 import ./people
 import ./remarks
 import ./replay
@@ -28,6 +29,7 @@ pub fn add(edit router: backend.Router) {
   announcements.add_routes(edit router)
   cards.add_routes(edit router)
   dossier.add_routes(edit router)
+  merges.add_routes(edit router)
   people.add_routes(edit router)
   remarks.add_routes(edit router)
   replay.add_routes(edit router)

@@ -1,0 +1,260 @@
+// Most of these start from a committee in which Bees and Honeybees have split their votes:
+//
+//     number  subject    theme      ticks       voters        plan
+//     1       Chess      Sport      2028        Ann, Bo, Sue  2028
+//     2       Bees       Nature     2028        Ann, Sue      left out
+//     3       Honeybees  Science    2028, 2029  Bo, Cy        2029
+//     4       Trams      Transport  2029        Cy            left out
+//
+// Each year has one issue. Bo proposes Honeybees, and Ann the rest.
+import tasks
+import server/scenarios { TestClient, kill, start }
+import ./account { joined, signed_in }
+import ./announcements { Loss, announce_year, losses_in }
+import ./cards { Standing }
+import ./main { play }
+import ./subjects { card_of, change_subject, heading_of, proposed }
+import ./votes { vote }
+import ./years { secretary_with_years }
+import ./dossier
+
+// Returns Sue, who is the secretary, Ann, Bo and Cy.
+fn split_committee() -> (TestClient, TestClient, TestClient, TestClient) {
+  (sue, ann, bo, cy) = (secretary_with_years([1, 1]), joined("ann"), joined("bo"), joined("cy"))
+  _ = proposed(ann, "Chess", [2028], theme: :sport)
+  _ = proposed(ann, "Bees", [2028], theme: :nature)
+  _ = proposed(bo, "Honeybees", [2028, 2029], theme: :science)
+  _ = proposed(ann, "Trams", [2029], theme: :transport)
+  for title in ["Chess", "Bees"] {
+    vote(ann, title)
+    vote(sue, title)
+  }
+
+  for title in ["Chess", "Honeybees"] { vote(bo, title) }
+  for title in ["Honeybees", "Trams"] { vote(cy, title) }
+  (sue, ann, bo, cy)
+}
+
+// The same, once Sue has merged Honeybees into Bees.
+fn merged_committee() -> (TestClient, TestClient, TestClient, TestClient) {
+  (sue, ann, bo, cy) = split_committee()
+  merge_into(sue, "Honeybees", "Bees")
+  (sue, ann, bo, cy)
+}
+
+pub fn merge_of(member: TestClient, duplicate: Str, kept: Str) -> Seen<Merge> {
+  Seen.of(Merge {
+    duplicate: heading_of(member, duplicate).value,
+    kept: heading_of(member, kept).value,
+  })
+}
+
+pub fn merge_into(member: TestClient, duplicate: Str, kept: Str) {
+  member.send(Server.merges.merge(merge_of(member, duplicate, kept)))
+}
+
+fn tally(member: TestClient, title: Str) -> (Int, Standing) {
+  card = card_of(member, title)
+  (card.votes, copy card.standing)
+}
+
+test "the kept subject gains the duplicate's votes, and nothing else" with scenarios {
+  play(() => {
+    (sue, ann, _, _) = split_committee()
+    expect tally(ann, "Chess") == (3, :planned(2028))
+    expect tally(ann, "Honeybees") == (2, :planned(2029))
+    change_subject(sue, 2, it => { it.story = "They pollinate." })
+    change_subject(sue, 3, it => { it.anniversary_of = 1853 })
+    before = [2, 3].map(number => ann.send(Server.dossier.of(number)).details)
+
+    merge_into(each(copy sue, signed_in("admin")), "Honeybees", "Bees")
+    expect ann.send(Server.cards.all()).map(it => (it.number, it.rank, it.votes, copy it.standing))
+      == [
+        (2, some(1), 4, :planned(2028)),
+        (1, some(2), 3, :left_out([2])),
+        (4, some(3), 1, :planned(2029)),
+        (3, none, 0, :merged(2)),
+      ]
+    expect [2, 3].map(number => ann.send(Server.dossier.of(number)).details) == before
+    expect card_of(ann, "Bees").proposer == "ann"
+  })
+}
+
+test "a vote that was moved can be taken back and cast again, and outlasts a restart"
+    with scenarios {
+  play(() => {
+    (_, _, bo, _) = merged_committee()
+    expect card_of(bo, "Bees").has_my_vote
+    vote(bo, "Bees", is_for: false)
+    expect tally(bo, "Bees") == (3, :left_out([1])) and tally(bo, "Chess") == (3, :planned(2028))
+    vote(bo, "Bees")
+    expect tally(bo, "Bees") == (4, :planned(2028))
+
+    before = bo.send(Server.cards.all())
+    kill()
+    start([])
+    expect bo.send(Server.cards.all()) == before
+  })
+}
+
+test "a member who was for both has one vote, and takes it back at one go" with scenarios {
+  play(() => {
+    (sue, ann, _, _) = split_committee()
+    vote(ann, "Honeybees")
+    merge_into(sue, "Honeybees", "Bees")
+    expect card_of(ann, "Bees").votes == 4
+    vote(ann, "Bees", is_for: false)
+    expect card_of(ann, "Bees").votes == 3 and not card_of(ann, "Bees").has_my_vote
+  })
+}
+
+test "a merged duplicate can't be voted for or changed, and its title is free" with scenarios {
+  play(() => {
+    (sue, _, bo, _) = merged_committee()
+    (member, heading) = (each(copy sue, copy bo), heading_of(sue, "Honeybees"))
+    reason = "“Honeybees” has been merged into “Bees”."
+    for is_for in [true, false] {
+      expect vote(member, "Honeybees", is_for: is_for) fails e and e.message == reason
+    }
+
+    expect change_subject(member, 3, it => { it.story = "Sweet." }) fails e and e.message == reason
+    expect member.send(Server.subjects.withdraw(heading)) fails e and e.message == reason
+    expect member.send(Server.subjects.reinstate(heading)) fails e and e.message == reason
+
+    change_subject(sue, 2, it => { it.title = "Honeybees" })
+    expect sue.send(Server.cards.all()).filter(it => it.title == "Honeybees").map(it => it.number)
+      == [2, 3]
+  })
+}
+
+test "the kept subject can be merged in its turn, which locks the next one's title and theme"
+    with scenarios {
+  play(() => {
+    ((sue, _, _, cy), di) = (merged_committee(), joined("di"))
+    pollinators = proposed(di, "Pollinators", [2029], theme: :nature)
+    vote(di, "Pollinators")
+    merge_into(sue, "Bees", "Pollinators")
+    expect tally(di, "Pollinators") == (5, :planned(2029))
+    expect tally(di, "Chess") == (3, :planned(2028))
+    expect tally(di, "Trams") == (1, :left_out([pollinators]))
+
+    expect change_subject(di, pollinators, it => { it.title = "Wasps" }) fails e
+      and e.message == "Others have voted for it, so ask the secretary to rename it."
+    expect change_subject(di, pollinators, it => { it.theme = :arts }) fails e
+      and e.message == "Others have voted for it, so ask the secretary to change its theme."
+    vote(cy, "Pollinators", is_for: false)
+    expect card_of(di, "Pollinators").votes == 4
+  })
+}
+
+test "a merge that isn't allowed is refused, and changes nothing" with scenarios {
+  play(() => {
+    (sue, ann, _, _) = merged_committee()
+    _ = proposed(ann, "Owls", [2028])
+    vote(ann, "Owls")
+    ann.send(Server.subjects.withdraw(heading_of(ann, "Owls")))
+    before = ann.send(Server.cards.all())
+
+    expect merge_into(ann, "Trams", "Chess") fails e
+      and e.message == "Only the secretary can merge subjects."
+    for (duplicate, kept, reason) in [
+      ("Chess", "Chess", "A subject can't be merged into itself."),
+      ("Chess", "Honeybees", "“Honeybees” has been merged into “Bees”."),
+      ("Honeybees", "Chess", "“Honeybees” has been merged into “Bees”."),
+      ("Bees", "Honeybees", "“Honeybees” has been merged into “Bees”."),
+      ("Chess", "Owls", "That subject has been withdrawn."),
+      ("Owls", "Chess", "That subject has been withdrawn."),
+    ] {
+      expect merge_into(sue, duplicate, kept) fails e and e.message == reason
+    }
+
+    expect ann.send(Server.cards.all()) == before
+  })
+}
+
+test "a merge is stopped by a new title, and not by another edit or a vote" with scenarios {
+  play(() => {
+    (sue, ann, _, _) = merged_committee()
+    (seen, number) = (merge_of(sue, "Trams", "Chess"), each(1, 4))
+    change_subject(signed_in("admin"), number, it => { it.title = "Canals" })
+    before = ann.send(Server.cards.all())
+    expect sue.send(Server.merges.merge(seen)) fails e and e.message.contains("been renamed")
+    expect ann.send(Server.cards.all()) == before
+
+    change_subject(sue, number, it => {
+      it.title = if number == 1 { "Chess" } else { "Trams" }
+      it.theme = :arts
+    })
+
+    vote(ann, "Trams")
+    sue.send(Server.merges.merge(seen))
+    expect tally(ann, "Chess") == (4, :planned(2028))
+  })
+}
+
+test "the kept subject is announced with all its votes, and then takes no part in a merge"
+    with scenarios {
+  play(() => {
+    (sue, ann, _, _) = merged_committee()
+    announce_year(sue, 2028)
+    expect tally(ann, "Bees") == (4, :announced(2028))
+    album = ann.send(Server.announcements.all())
+    expect losses_in(album, album.years[0])
+      == [Loss { subject: Heading { number: 1, title: "Chess" }, votes: 3, rivals: ["Bees"] }]
+    for (duplicate, kept) in [("Trams", "Bees"), ("Bees", "Trams")] {
+      expect merge_into(sue, duplicate, kept) fails e
+        and e.message == "That subject has been announced, so it's final."
+    }
+
+    // Chess has no open year now. Merging it leaves the album as it was.
+    merge_into(sue, "Chess", "Trams")
+    expect tally(ann, "Trams") == (4, :planned(2029))
+    expect ann.send(Server.announcements.all()) == album
+  })
+}
+
+test "a vote that races a merge is either moved or refused" with scenarios {
+  play(() => {
+    (sue, _, _, _) = split_committee()
+    (seen, late) = (merge_of(sue, "Honeybees", "Bees"), ["di", "ed"].map(name => joined(name)))
+    merge_at = each(0, 1, 2)
+    accepted = tasks.map([0, 1, 2], turn => {
+      if turn == merge_at {
+        sue.send(Server.merges.merge(seen))
+        return false
+      }
+
+      late[turn - Int(turn > merge_at)].send(Server.votes.set(3, "Honeybees", true)) catch e {
+        expect e.message == "“Honeybees” has been merged into “Bees”."
+        return false
+      }
+
+      true
+    })
+
+    expect card_of(sue, "Bees").votes == 4 + accepted.count(it => it)
+    expect card_of(sue, "Honeybees").votes == 0
+  })
+}
+
+test "of two opposite merges at the same moment, just one is made" with scenarios {
+  play(() => {
+    (sue, _, _, _) = split_committee()
+    attempts = [
+      (copy sue, merge_of(sue, "Honeybees", "Bees")),
+      (signed_in("admin"), merge_of(sue, "Bees", "Honeybees")),
+    ]
+    made = tasks.map(attempts, ((staff, seen)) => {
+      staff.send(Server.merges.merge(seen)) catch e {
+        expect e.kind is :forbidden
+        return false
+      }
+
+      true
+    })
+
+    expect made.count(it => it) == 1
+    expect ["Bees", "Honeybees"].map(title => card_of(sue, title).votes)
+      == made.map(is_kept => if is_kept { 4 } else { 0 })
+  })
+}

@@ -11,6 +11,8 @@
 h2, h3 { font-family: var(--font-heading) }
 h2 { font-size: 1.25rem }
 
+dialog :is(h2, p) { overflow-wrap: anywhere }
+
 .short-form { max-width: 28rem }
 
 .welcome { display: grid; justify-items: center; gap: 2rem; padding-top: 3rem }

@@ -30,6 +30,7 @@ pub data Dossier {
   may_relabel: Bool,
   may_withdraw: Bool,
   may_reinstate: Bool,
+  may_merge: Bool,
   shifts: List<Shift> = [],
   // The rest are for a subject that's left out.
   obstacles: List<Obstacle> = [],
@@ -49,6 +50,7 @@ export query of(user: User, db: State, number: Int) -> Dossier {
     may_relabel: access.may_relabel(db, user, number),
     may_withdraw: access.subject_refusal(user, subject, :withdraw) is none,
     may_reinstate: access.subject_refusal(user, subject, :reinstate) is none,
+    may_merge: access.subject_refusal(user, subject, :merge) is none,
     shifts: outlook.shifts,
     obstacles: outlook.obstacles,
     rivals_fill_their_years: outlook.rivals_fill_their_years,

@@ -8,15 +8,17 @@
 //
 // Each year has one issue. Bo proposes Honeybees, and Ann the rest.
 import tasks
-import server/scenarios { TestClient, kill, start }
+import test_tabs { BrowserTab, css }
+import server/scenarios { TestClient, becomes_true, kill, start, wait }
 import ./account { joined, signed_in }
 import ./announcements { Loss, announce_year, losses_in }
-import ./cards { Standing }
+import ./cards { Standing, stamps_in }
 import ./main { play }
 import ./subjects { card_of, change_subject, heading_of, proposed }
 import ./votes { vote }
 import ./years { secretary_with_years }
 import ./dossier
+import ./remarks
 
 // Returns Sue, who is the secretary, Ann, Bo and Cy.
 fn split_committee() -> (TestClient, TestClient, TestClient, TestClient) {
@@ -256,5 +258,178 @@ test "of two opposite merges at the same moment, just one is made" with scenario
     expect made.count(it => it) == 1
     expect ["Bees", "Honeybees"].map(title => card_of(sue, title).votes)
       == made.map(is_kept => if is_kept { 4 } else { 0 })
+  })
+}
+
+// ## The screens
+
+// Leaves the confirmation open.
+fn choose_to_keep(tab: BrowserTab, title: Str) {
+  tab.click("Merge…")
+  tab.type("Subject to keep", title)
+  tab.click(css("[role=option]", text: title))
+  tab.click("Continue")
+}
+
+test "the secretary merges a duplicate from its screen, and the plan follows"
+    with scenarios, test_tabs {
+  play(() => {
+    (sue, ann, bo, _) = split_committee()
+    (tab, plan) = (sue.open_tab("/subjects/3"), bo.open_tab("/"))
+    choose_to_keep(tab, "Bees")
+    expect tab.is_visible("Merge “Honeybees” into “Bees”?")
+    expect tab.is_visible(
+      "“Bees” is kept, with its own theme, years and story, and gains the votes for “Honeybees”, which leaves the ranking. This can't be undone."
+    )
+    tab.click("Cancel")
+    expect card_of(ann, "Honeybees").votes == 2
+
+    choose_to_keep(tab, "Bees")
+    tab.click("Merge them")
+    expect tab.is_visible("It has been merged") and tab.count(css(".actions > *")) == 0
+    expect becomes_true(3s, () => stamps_in(plan, [2028, 2029]) == ["Bees", "Trams"])
+    expect plan.texts(css(".strip .vote")) == ["4", "1"]
+    expect plan.attribute("Vote for Bees", "aria-pressed") == "true"
+    expect plan.texts(css(".left-out h3, .left-out .theme, .rivals"))
+      == ["Chess", "Sport", "Crowded out by Bees."]
+    plan.click("Chess")
+    expect plan.texts(css(".advice li"))
+      == ["1 more vote would put it ahead of Bees.", "Ticking 2029 would give it a place."]
+    expect ann.open_tab("/replay").is_visible("Step 1 of 3")
+
+    announce_year(sue, 2028)
+    album = ann.open_tab("/album")
+    expect stamps_in(album, [2028]) == ["Bees"] and album.is_visible("4 votes")
+    expect album.texts(css(".passed-over li"))
+      == ["Chess, with 3 votes, was crowded out by “Bees”."]
+  })
+}
+
+test "only the secretary is offered a merge, and only into others under consideration"
+    with scenarios, test_tabs {
+  play(() => {
+    (sue, ann, _, _) = merged_committee()
+    for title in ["Owls", "Canals", "Ferns"] { _ = proposed(ann, title, [2029]) }
+    ann.send(Server.subjects.withdraw(heading_of(ann, "Owls")))
+    announce_year(sue, 2028)
+    expect not ann.open_tab("/subjects/6").is_visible("Merge…")
+    for number in [2, 3, 5] {
+      expect not sue.open_tab("/subjects/{number}").is_visible("Merge…")
+    }
+
+    tab = sue.open_tab("/subjects/6")
+    tab.click("Merge…")
+    tab.press_in("Subject to keep", "arrowdown")
+    expect tab.texts(css("[role=option]")) == ["Chess", "Ferns", "Trams"]
+    tab.type("Subject to keep", "Owls")
+    tab.click("Continue")
+    expect tab.is_visible("Choose one of the options.") and not tab.is_visible("Merge them")
+  })
+}
+
+test "a title can be chosen even if more than a hundred others contain it"
+    with scenarios, test_tabs {
+  play(() => {
+    sue = secretary_with_years([1])
+    for i in 0..102 { _ = proposed(sue, "{i} Bees", [2028]) }
+    kept = proposed(sue, "Bees", [2028])
+    tab = sue.open_tab("/subjects/1")
+    choose_to_keep(tab, "Bees")
+    tab.click("Merge them")
+    expect card_of(sue, "0 Bees").standing == :merged(kept)
+  })
+}
+
+test "a duplicate stays in the list with its story and discussion, and the screens link up"
+    with scenarios, test_tabs {
+  play(() => {
+    (sue, ann, bo, cy) = split_committee()
+    change_subject(bo, 3, it => { it.story = "They dance." })
+    cy.send(Server.remarks.add(3, "Count me in."))
+    merge_into(sue, "Honeybees", "Bees")
+    tab = ann.open_tab("/subjects")
+    expect tab.texts(css("tbody tr:last-child td"))
+      == ["Honeybees", "", "Merged", "", "Science", "bo", "0"]
+    tab.click("Honeybees")
+    expect tab.texts(css(".story, .remark p")) == ["They dance.", "Count me in."]
+    expect tab.is_disabled("Vote for Honeybees")
+    tab.click("Bees")
+    expect tab.address() == "/subjects/2" and tab.count(css(".story, .remark")) == 0
+    expect tab.texts(css(".duplicates")) == ["Honeybees was merged into it."]
+    tab.click("Honeybees")
+    expect tab.address() == "/subjects/3"
+
+    for title in ["Bees", "Trams"] { merge_into(sue, title, "Chess") }
+    tab.visit("/subjects/2")
+    expect tab.texts(css(".verdict p"))
+      == ["It was a duplicate of Chess, and its votes went there.", "Honeybees was merged into it."]
+    tab.click("Chess")
+    expect tab.texts(css(".duplicates")) == ["Bees and Trams were merged into it."]
+  })
+}
+
+test "a vote from a screen that was opened before the merge is told where to go"
+    with scenarios, test_tabs {
+  play(() => {
+    (sue, _, _, _) = split_committee()
+    tab = joined("di").open_tab(each("/", "/subjects", "/subjects/3"))
+    tab.set_network(:late_request(5s))
+    tab.click("Vote for Honeybees")
+    merge_into(sue, "Honeybees", "Bees")
+    expect becomes_true(10s, () => {
+      tab.screen().contains("“Honeybees” has been merged into “Bees”.")
+    })
+
+    wait(10s)  // The page has sent it again, and the first copy is still on its way.
+    expect card_of(sue, "Bees").votes == 4
+  })
+}
+
+test "a rename while the secretary is confirming stops the merge" with scenarios, test_tabs {
+  play(() => {
+    (sue, _, _, _) = merged_committee()
+    (tab, number) = (sue.open_tab("/subjects/4"), each(1, 4))
+    choose_to_keep(tab, "Chess")
+    change_subject(signed_in("admin"), number, it => { it.title = "Canals" })
+    before = sue.send(Server.cards.all())
+    wait(each(0s, 3s))
+    tab.click("Merge them")
+    expect tab.screen().contains("One of the two has just been renamed, so nothing was merged.")
+    expect sue.send(Server.cards.all()) == before
+
+    wait(3s)
+    kept = if number == 1 { "Canals" } else { "Chess" }
+    choose_to_keep(tab, kept)
+    tab.click("Merge them")
+    expect card_of(sue, kept).votes == 4
+  })
+}
+
+test "nothing is merged if either is withdrawn while the secretary is confirming"
+    with scenarios, test_tabs {
+  play(() => {
+    (sue, ann, _, _) = split_committee()
+    (tab, title) = (sue.open_tab("/subjects/4"), each("Trams", "Chess"))
+    choose_to_keep(tab, "Chess")
+    ann.send(Server.subjects.withdraw(heading_of(ann, title)))
+    before = ann.send(Server.cards.all())
+    wait(3s)
+    tab.click("Merge them")
+    expect tab.screen().contains("That subject has been withdrawn.")
+    expect ann.send(Server.cards.all()) == before
+  })
+}
+
+test "a merge whose reply is lost is made once, and isn't reported as refused"
+    with scenarios, test_tabs {
+  play(() => {
+    (sue, _, _, _) = split_committee()
+    tab = sue.open_tab("/subjects/3")
+    choose_to_keep(tab, "Bees")
+    tab.set_network(:lost_reply(1))
+    tab.click("Merge them")
+    expect becomes_true(10s, () => tab.is_visible("It has been merged"))
+    wait(5s)
+    expect card_of(sue, "Bees").votes == 4 and not tab.screen().contains("has been merged into")
   })
 }

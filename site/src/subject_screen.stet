@@ -7,6 +7,7 @@ import ../../src/remarks
 import ../../src/subjects { Heading }
 import ./discussion { Discussion }
 import ./layout { Shell }
+import ./merge_button { MergeButton }
 import ./stamp { Stamp }
 import ./standing { StandingBadge, YearChips, year_of }
 import ./themes
@@ -25,7 +26,7 @@ view SubjectScreen(number: Int) at "/subjects/{number}" in Shell {
   <div class="subject">
     <div class="stack">
       <div class="mount"><Stamp card={card} year={year_of(card)}/></div>
-      <Actions card={card} file={@file}/>
+      <Actions card={card} file={@file} subjects={@all_cards}/>
     </div>
     <div class="stack">
       <Summary card={card} file={@file}/>
@@ -53,13 +54,14 @@ view Summary(card: Card, file: Dossier) {
   if not file.details.story.is_blank() { <p class="story">{file.details.story}</p> }
 }
 
-view Actions(card: Card, file: Dossier) {
+view Actions(card: Card, file: Dossier, subjects: [Card]) {
   live decision = calls.deciding_on(Heading { number: card.number, title: card.title })
 
   <div class="row actions">
     if file.may_revise {
       <a class="button" href="/subjects/{card.number}/edit">"Edit"</a>
     }
+    if file.may_merge { <MergeButton duplicate={card} subjects={subjects}/> }
     if file.may_withdraw {
       <button
         class="ghost"

@@ -30,8 +30,18 @@ pub view Verdict(card: Card, file: Dossier, subjects: [Card]) {
         </p>
       }
     }
+    <Duplicates merged={subjects.filter(it => it.standing == :merged(card.number))}/>
     <ClosedYears file={file} is_announced={card.standing is :announced(_)}/>
   </section>
+}
+
+view Duplicates(merged: [Card]) {
+  if not merged.is_empty() {
+    <p class="duplicates">
+      <SubjectLinks cards={merged}/>
+      if merged.size == 1 { " was merged into it." } else { " were merged into it." }
+    </p>
+  }
 }
 
 // What became of the ticks that no longer count. Once it's announced, only its losses matter.

@@ -7,6 +7,7 @@ import ./account { joined }
 import ./announcements { Loss, announce_year, losses_in }
 import ./cards { Card, Standing }
 import ./main { play }
+import ./merges { Merge }
 import ./planner { can_fit, earliest_years }
 import ./rows { Heading, Limit, Limits, ThemeLimit }
 import ./subjects { change_subject, proposed }
@@ -28,6 +29,7 @@ type Event =
   | relabel(member: Pick, subject: u8, theme: Pick)
   | withdraw(member: Pick, subject: u8)
   | reinstate(member: Pick, subject: u8)
+  | merge(member: Pick, duplicate: u8, kept: u8)
   | resize(year: Pick, issues: Pick)
   | limit(member: Pick, year: Pick, theme: Pick, most: Pick)  // 0 clears it.
   | remove(year: Pick)
@@ -43,6 +45,7 @@ data Entry {
   voters: [Bool; 3] = [false; 3],
   is_withdrawn: Bool = false,
   announced_for: Int? = none,
+  merged_into: Int? = none,
 }
 
 // A year that's been announced or removed has no room. The album has the latest year first.
@@ -56,7 +59,10 @@ data Record {
 
 // ## What the rules call for
 
-fn Entry.is_proposed(self) -> Bool { not @is_withdrawn and @announced_for is none }
+fn Entry.is_proposed(self) -> Bool {
+  not @is_withdrawn and @announced_for is none and @merged_into is none
+}
+
 fn Entry.votes(self) -> Size { @voters.count(it => it) }
 
 fn Entry.may_be_changed_by(self, member: Int) -> Bool {
@@ -147,6 +153,7 @@ fn Record.apply(edit self, event: Event, members: [TestClient]) {
         @entries[i].is_withdrawn = false
       }
     }
+    :merge(member, duplicate, kept) => @merge(members, member, @pick(duplicate), @pick(kept))
     :resize(year, issues) => {
       resizing = Server.years.resize(2028 + year, Edit.of(max(@room[year], 1), issues + 1))
       if accepts(@room[year] > 0, () => { _ = members[0].send(resizing) }) {
@@ -233,6 +240,21 @@ fn Record.relabel(edit self, members: [TestClient], member: Pick, i: Size, theme
   if accepts(is_allowed, () => change_subject(members[member], i + 1, it => { it.theme = theme })) {
     @entries[i].theme = theme
   }
+}
+
+fn Record.merge(edit self, members: [TestClient], member: Pick, duplicate: Size, kept: Size) {
+  is_allowed = member == 0
+    and duplicate != kept
+    and @entries[duplicate].is_proposed()
+    and @entries[kept].is_proposed()
+  seen = Seen.of(Merge { duplicate: @heading(duplicate + 1), kept: @heading(kept + 1) })
+  if not accepts(is_allowed, () => members[member].send(Server.merges.merge(seen))) { return }
+  for voter in 0..3 {
+    if @entries[duplicate].voters[voter] { @entries[kept].voters[voter] = true }
+  }
+
+  @entries[duplicate].voters = [false; 3]
+  @entries[duplicate].merged_into = kept + 1
 }
 
 fn Record.limit(
@@ -332,6 +354,8 @@ fn Record.check_cards(self, shown: [Card], member: Pick) {
       expect card.standing == :announced(year)
     } else if entry.is_withdrawn {
       expect card.standing == :withdrawn
+    } else if entry.merged_into is some(kept) {
+      expect card.standing == :merged(kept)
     } else if losers.get(card.number) is some(rivals) {
       expect card.standing == :left_out(rivals)
     } else if admitted.find_where(it => it.number == card.number) is some(i) {
@@ -376,15 +400,40 @@ test "so does any history that starts with limits" (events: [Event; 16]) with sc
   _ = play_history(limiting + events)
 }
 
+// Nor does it often merge subjects that have votes, so these start with any votes and two merges.
+test "so does any history that starts with merges" (
+  votes: [(Pick, u8); 8],
+  merged: [(u8, u8); 2],
+  events: [Event; 12],
+) with scenarios {
+  set_time_limit(5m)
+  voting = votes.map(((member, subject)) => Event.set_vote(member, subject, true))
+  merging = merged.map(((duplicate, kept)) => Event.merge(0, duplicate, kept))
+  _ = play_history(voting + merging + events)
+}
+
+test "a chain of merges ends with each voter counted once" with scenarios {
+  record = play_history([
+    :set_vote(0, 0, true), :set_vote(1, 0, true), :set_vote(1, 1, true), :set_vote(2, 2, true),
+    :merge(0, 0, 1), :propose_again(0), :set_vote(0, 1, false), :merge(0, 1, 2), :restart,
+    :merge(0, 2, 0), :announce(0),
+  ])
+
+  expect record.entries.map(it => (it.merged_into, it.votes()))
+    == [(some(2), 0), (some(3), 0), (none, 2), (none, 0), (none, 0)]
+  expect record.entries.map(it => it.announced_for) == [none, none, none, none, some(2028)]
+}
+
 test "a history in which every kind of step is accepted ends with the album worked out by hand"
     with scenarios {
   record = play_history([
     :withdraw(2, 1), :propose_again(1), :reinstate(0, 1), :withdraw(1, 4), :reinstate(0, 1),
     :set_vote(2, 3, true), :remove(1), :untick(1, 0, 1), :reopen(1, 0), :rename(2, 1),
     :resize(2, 1), :limit(0, 2, 1, 1), :relabel(1, 2, 1), :announce(0), :tick(2, 1, 1),
-    :rename(0, 0), :rename(0, 1), :restart, :announce(1),
+    :rename(0, 0), :rename(0, 1), :restart, :announce(1), :merge(0, 1, 2),
   ])
 
+  expect record.entries[1].merged_into == 3
   expect record.entries.map(it => it.announced_for) == [some(2028), none, none, some(2029), none]
   expect record.album == [
     (

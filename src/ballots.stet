@@ -23,9 +23,40 @@ pub fn State.set_vote(edit self, tx: saved_state.Tx, number: Int, is_for: Bool) 
   if is_for { @votes.put((number, tx.user_id), ()) } else { @votes.remove((number, tx.user_id)) }
 }
 
+// The kept subject has just the voters that either had, the duplicate has none, and every other
+// subject has its own.
+pub spec fn State.has_moved_votes(self, before: State, duplicate: Int, kept: Int) -> Bool {
+  every number: Int {
+    every member: Text {
+      @has_ballot(number, member)
+        == if number == kept {
+          before.has_ballot(kept, member) or before.has_ballot(duplicate, member)
+        } else {
+          number != duplicate and before.has_ballot(number, member)
+        }
+    }
+  }
+}
+
 // Moves a duplicate's votes to the kept subject. A member who was for both is left with one.
 pub fn State.move_votes(edit self, duplicate: Int, kept: Int) {
-  for member in @voters_for(duplicate) {
+  require duplicate != kept
+  claim @has_moved_votes(old self, duplicate, kept)
+  claim identical(self, State { ..old self, votes: @votes })
+
+  voters = @voters_for(duplicate)
+  for done, member in voters {
+    invariant every number: Int {
+      every other: Text {
+        @has_ballot(number, other)
+          == if voters[..done].has(other) and (number == duplicate or number == kept) {
+            number == kept
+          } else {
+            (old self).has_ballot(number, other)
+          }
+      }
+    }
+
     @votes.remove((duplicate, member))
     @votes.put((kept, member), ())
   }
@@ -33,6 +64,8 @@ pub fn State.move_votes(edit self, duplicate: Int, kept: Int) {
 
 // This is private, so that no query can show it.
 fn State.voters_for(self, number: Int) -> List<Text> {
+  claim every member: Text { result.has(member) == @has_ballot(number, member) }
+
   @votes.keys_in(:under(number)).map(key => copy key.1)
 }
 

@@ -10,7 +10,6 @@ import ../../src/subjects { Heading }
 pub view MergeButton(duplicate: Card, subjects: [Card]) {
   var is_choosing = false
 
-  // The question and the request share these titles, so a rename while it's open stops the merge.
   action confirm(merge: Merge) {
     skip if running
 
@@ -22,6 +21,7 @@ pub view MergeButton(duplicate: Card, subjects: [Card]) {
       accept: "Merge them",
       is_destructive: true,
     ) {
+      // allow(unchecked-edit): these are the titles in the question, and no refresh changes them.
       await Server.merges.merge(Seen.of(merge))
     }
   }
@@ -58,6 +58,7 @@ view ChoiceForm(title: Str, others: [Card], on.choose: Heading, on.cancel) {
     on.choose(heading_of(card))
   }
 
+  // allow(unchecked-edit): its one field starts empty, and it saves nothing itself.
   <form on.submit={choose(form)}>
     <h2>"Merge “{title}” into another subject"</h2>
     <div>

@@ -439,6 +439,20 @@ test "a merge moves no vote but the duplicate's, and only to the kept subject" {
   }) == rule
 }
 
+test "a merge of thousands of votes counts each member once" {
+  var before = split_state()
+  for i in 0..3_000 {
+    before.votes.put((1, "member {i}"), ())
+    before.votes.put((2, "member {i + 1_000}"), ())
+  }
+
+  expect broken_by("sue", before: before, db => {
+    db.move_votes(2, 1)
+    mark_subject(edit db, 2, :merged(1))
+    expect [1, 2, 3].map(number => db.votes_for(number)) == [4_003, 0, 1]
+  }) is none
+}
+
 test "a merged subject never changes, and can't be voted for" {
   var before = split_state()
   merge_second_into_first(edit before)

@@ -34,6 +34,15 @@ def check():
     call("years/set_limits", year=2029, change=change)
     assert call("years/list")[0]["limits"] == [["nature", 1]]
 
+    # Its subjects can be merged like any others, with the votes that it saved.
+    chess, _, _, trams, *_ = call("cards/all")
+    assert (chess["votes"], trams["votes"]) == (1, 0)
+    duplicate, kept = ({"number": card["number"], "title": card["title"]} for card in (chess, trams))
+    call("merges/merge", seen={"duplicate": duplicate, "kept": kept})
+    cards = {card["title"]: card for card in call("cards/all")}
+    assert (cards["Trams"]["votes"], cards["Trams"]["has_my_vote"]) == (1, True)
+    assert (cards["Chess"]["votes"], cards["Chess"]["standing"]) == (0, {"merged": kept["number"]})
+
 
 with tempfile.TemporaryDirectory() as temporary:
     with tarfile.open(pathlib.Path(__file__).parent / "support/before_limits.tar.gz") as archive:

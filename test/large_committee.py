@@ -4,6 +4,7 @@
 # announces three years, and checks that they outlast a kill and that no timed call is slow or has a
 # huge reply. It checks that each subject has the earliest year that it can, and that the replay ends
 # there. It then announces every year, with the ticks that cost the most and the longest stories.
+# Last, it merges all 1,000 subjects into one.
 import collections, datetime, json, random, tempfile, time
 from support.server import LOGIN, call, start
 
@@ -123,6 +124,27 @@ def fill_and_announce_all(ticks_of, theme_of=lambda i: "history", limits={}):
     return cards
 
 
+# Each is merged into the next, which carries the first one's vote the whole way.
+def fill_and_merge_all():
+    call("account/sign_in", **LOGIN)
+    for year in YEARS:
+        call("years/open", year=year, issues=ISSUES)
+    headings = []
+    for i in range(SUBJECTS):
+        details = {"title": f"{i} ".ljust(60, "🐝"), "theme": "nature", "story": "🐝" * 2000, "years": list(YEARS)}
+        headings.append({"number": call("subjects/propose", details=details), "title": details["title"]})
+
+    call("votes/set", **headings[0], is_for=True)
+    for duplicate, kept in zip(headings, headings[1:]):
+        timed("merges/merge", seen={"duplicate": duplicate, "kept": kept})
+    read_every_screen({})
+    cards = timed("cards/all")
+    assert [(card["votes"], card["standing"]) for card in cards] == [(1, {"planned": FIRST_YEAR})] + [
+        (0, {"merged": kept["number"]}) for kept in headings[1:]
+    ]
+    return cards
+
+
 def read_every_screen(limits):
     cards, steps = timed("cards/all"), timed("replay/steps")
     check_years_are_earliest(cards, limits)
@@ -166,4 +188,5 @@ if __name__ == "__main__":
     # Here each of 180 newcomers pushes the flexible subjects along, which makes the longest replay.
     check(lambda: fill_and_announce_all(lambda i: list(YEARS if i < 180 else YEARS[:15])))
 
+    check(fill_and_merge_all)
     report()

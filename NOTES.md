@@ -68,7 +68,7 @@ A year is *open* until the secretary announces it. One subject is *better suppor
 - The album keeps who was crowded out of each year, by whom, and whether its theme had reached its limit, as it stood at the announcement. It shows the year's limits too. If a loser had more than 12 rivals, the album counts them, and its own screen names them.
 - A withdrawn subject stays in the list, and can't be edited unless it's reinstated. It can't be reinstated while another has its title.
 - Voting on a subject ends when it's announced or withdrawn. One that's reinstated has its votes and its place in the order again.
-- A merged duplicate stays in the list, marked as merged, with its story and its discussion. It has no rank and shows no votes, since they've moved, and its title is free.
+- A merged duplicate stays in the list, marked as merged, with its story and its discussion. It has no rank and 0 votes, since they've moved, and its title is free.
 - A vote for a merged duplicate, or taking one back there, is refused with a message that names the subject that it was merged into.
 - A duplicate's screen and the kept subject's link to each other. If the kept one is merged in its turn, all its votes move on, and each link stays as it was.
 - A subject with no open year is still under consideration, so it can be merged or kept. The kept subject gains none of the duplicate's ticks.

@@ -1,6 +1,6 @@
 # Stamps for the Coming Years
 
-A web app in which a stamp committee plans several years at once. Members propose subjects, tick the years in which each would make sense, and vote. The app admits subjects in order of support, and moves flexible ones aside so that those tied to an anniversary still fit. Of those that get in, the better supported have the earlier years. To keep a year varied, the secretary can limit how many subjects it has of each theme. Each loser's screen says who crowded it out and what would get it in, and a replay shows every move. The secretary announces the years one at a time, and they go into the album for good.
+A web app in which a stamp committee plans several years at once. Members propose subjects, tick the years in which each would make sense, and vote. The app admits subjects in order of support, and moves flexible ones aside so that those tied to an anniversary still fit. Of those that get in, the better supported have the earlier years. To keep a year varied, the secretary can limit how many subjects it has of each theme. If one subject is proposed twice, the secretary can merge the two, so that its votes aren't split. Each loser's screen says who crowded it out and what would get it in, and a replay shows every move. The secretary announces the years one at a time, and they go into the album for good.
 
 NOTES.md has the rules, and who may do what.
 
@@ -21,7 +21,7 @@ Of the list of subjects that the server sends to a member, for any saved years, 
 - Each planned subject has an open year that's ticked for it, and no year has more subjects than issues, or more of a theme than its limit.
 - No planned subject could have an earlier one of its open ticked years by rearranging only less-supported subjects, with all of them staying in the plan.
 - For each subject that's left out, it names better-supported ones that got in, and no arrangement at all has room for them and for it.
-- A subject is shown as announced for a year just when that's what is saved.
+- A subject is shown as announced for a year, or as merged into another, just when that's what is saved. So a merged duplicate is never planned.
 - Working it out always finishes, and can't crash in this app's own code unless memory runs out.
 
 Of every change to the saved data, including by code that's added later:
@@ -30,10 +30,13 @@ Of every change to the saved data, including by code that's added later:
 - An announced year and its limits never change, and nor do its subjects or their votes. It never gains a subject afterwards.
 - A subject is never deleted, and keeps its proposer and its number, which settles ties. A new one's number comes after all the others.
 - Only the secretary or an admin changes a year or its limits, reinstates a subject, or changes the title or theme of one that another member has voted for. Only they or its proposer change a subject, and only an open year can be ticked.
-- Nobody casts or takes back someone else's vote, or writes a remark in another's name. Only its author, the secretary or an admin deletes a remark.
+- Only the secretary or an admin merges a subject, and only into another, with both under consideration. Neither's details change. The duplicate never changes again, so it's never announced, and nobody can vote for it.
+- A merge loses nobody's support: whoever was for either subject is then for the kept one.
+- Nobody casts or takes back someone else's vote, though a merge moves the duplicate's to the kept subject. Nobody writes a remark in another's name. Only its author, the secretary or an admin deletes a remark.
 
-Of voting and announcing:
+Of voting, merging and announcing:
 - A member's vote is refused only if the subject isn't under consideration, or has been renamed. It counts once, and for that subject alone.
+- The secretary's merge is refused just when the two are the same, or either isn't under consideration or has a different title from the one in their request. Afterwards the kept subject has just the voters that either had, once each, and the duplicate has none. No other subject or vote changes.
 - The secretary announces just the subjects, number of issues and limits that their request says they saw, with the same title, theme, anniversary and story for each subject. It's refused only if that isn't the earliest open year, any of those is now different, or it has no subjects.
 - The subjects that the secretary announces are within that year's limits.
 - Announcing a year leaves the same subjects planned for each later year.
@@ -55,18 +58,19 @@ The moves in the replay and on a subject's screen are worked out apart from the 
 
 ## What's only tested
 - That the planner blames no subject that isn't really in the way, and that each move has a true reason, names the right limit and leads toward the plan. Both are compared with a model that tries every arrangement, with limits and without.
-- That proposing, editing, withdrawing, reinstating and changing the years and their limits are accepted when they should be and do what was asked, and that titles stay different. Random histories of those, with votes, announcements and restarts, are played against the server. After each step the subjects, rivals, years, album and replay are compared with a plain record.
+- That proposing, editing, withdrawing, reinstating and changing the years and their limits are accepted when they should be and do what was asked, and that titles stay different. Random histories of those, with votes, merges, announcements and restarts, are played against the server. After each step the subjects, rivals, years, album and replay are compared with a plain record.
 - That the album and a loser's screen give back what an announcement recorded, including one that an earlier release saved. test/earlier_data.py opens a data folder from before there were limits.
 - That a loser is told rightly what's in its way and what would get it in, and that the page shows what the server sends, and sends what the secretary saw. Page tests read back the screens.
-- That no write gives away who cast a vote, and that members can't learn each other's email addresses. Whoever runs the server can still read both from its data.
+- That no write gives away who cast a vote, and that members can't learn each other's email addresses. Whoever runs the server can still read both from its data. The total after a merge does show how many had voted for both subjects, which NOTES.md raises.
+- That a duplicate's title is free, that its discussion stays, and that a refused vote names the kept subject.
 - That nobody joins without an invitation, that visitors see nothing, and who may invite or disable people and give out roles.
 - What happens with stale screens, races, lost replies and restarts.
-- Size. test/large_committee.py has 1,000 subjects over 30 years, with the costliest ticks that were found, and announces every year. test/limited_committee.py does the same with every theme limited. Either fails if a call that it times takes 2 seconds or sends 10 MB. The slowest are an announcement and the replay, which took about 0.5 seconds with limits when measured. The time grows faster than the subjects do: with 8,000 that were each ticked for every year, the plan took under 3 seconds and an announcement about 7, and the server stops a request at 10. With every theme limited to 2 as well, the plan took 4, and the announcement was stopped.
+- Size. test/large_committee.py has 1,000 subjects over 30 years, with the costliest ticks that were found, and announces every year. It also merges 1,000 into one. test/limited_committee.py announces them with every theme limited. Either fails if a call that it times takes 2 seconds or sends 10 MB. The slowest are an announcement and the replay, which took about 0.5 seconds with limits when measured. The time grows faster than the subjects do: with 8,000 that were each ticked for every year, the plan took under 3 seconds and an announcement about 7, and the server stops a request at 10. With every theme limited to 2 as well, the plan took 4, and the announcement was stopped.
 
 ## Reading the code
 Start with src/planning.stet, which states who gets in and for which year in terms of the saved rows, and then src/planner.stet, whose counting argument is in src/proofs/. src/moves.stet retraces the plan for the replay. src/rows.stet, src/state.stet and src/rules.stet have the saved data and its rules, and src/access.stet says who may do what. The other files in src/ export what the screens in site/src/ call. src/example.tests has the small committee that most scenes start from.
 
-The page uses Stet's look, data table, dialogs, toasts, avatars and icons. It leaves three parts that might have fitted:
+The page uses Stet's look, data table, combobox, dialogs, toasts, avatars and icons. It leaves three parts that might have fitted:
 - The combobox's MultiSelect. Years are plain checkboxes, since there are few, and each shows which anniversary it would be.
 - extra/sortable. The order comes from the votes, so there's nothing to drag.
 - extra/data_table, for the years, the people and a loser's rivals. Those are short lists in one fixed order.

@@ -16,15 +16,17 @@ Sign in at http://127.0.0.1:8081, open some years under Years, and invite the se
     stet accept                      # records the saved types, after they change
 
 ## What's proved
-Of the list of subjects that the server sends to a member, for any saved years, limits, subjects and votes. An arrangement only counts if it keeps within every year's issues and limits.
-- It has each subject once, with its saved votes. Those that compete come in order of support, with ties going to the earlier proposal.
+A year is *open* until it's announced. A subject is *under consideration* until it's announced, withdrawn or merged. A loser's *rivals* are the subjects that crowded it out.
+
+**The plan,** as the server sends it to a member. Any rearranging has to keep within every year's issues and limits.
+- It lists each subject once, with its saved votes. Those that compete for a year come in order of support: most votes first, with ties going to the earlier proposal.
 - Each planned subject has an open year that's ticked for it, and no year has more subjects than issues, or more of a theme than its limit.
 - No planned subject could have an earlier one of its open ticked years by rearranging only less-supported subjects, with all of them staying in the plan.
-- For each subject that's left out, it names better-supported ones that got in, and no arrangement at all has room for them and for it.
+- A subject is left out only if no rearranging makes room for it beside its rivals, which are all better supported and all got in. That each rival is really in its way is only tested.
 - A subject is shown as announced for a year, or as merged into another, just when that's what is saved. So a merged duplicate is never planned.
-- Working it out always finishes, and can't crash in this app's own code unless memory runs out.
+- Working out the plan always finishes, and can't crash in this app's own code unless memory runs out.
 
-Of every change to the saved data, including by code that's added later:
+**Every change to the saved data,** even by code that's added later.
 - Years are announced one at a time, earliest first. A year gets just the subjects that the plan had for it, and the announcement doesn't alter its issues or limits, or their details or votes.
 - An announcement records who made it and when, and each subject that was ticked for that year and left out, with its votes, its rivals and any limit that its theme had reached there.
 - An announced year and its limits never change, and nor do its subjects or their votes. It never gains a subject afterwards.
@@ -34,16 +36,19 @@ Of every change to the saved data, including by code that's added later:
 - A merge loses nobody's support: whoever was for either subject is then for the kept one.
 - Nobody casts or takes back someone else's vote, though a merge moves the duplicate's to the kept subject. Nobody writes a remark in another's name. Only its author, the secretary or an admin deletes a remark.
 
-Of voting, merging and announcing:
+**Voting, merging and announcing.** The checks in the next section could also refuse one of these, and only tests show that they never refuse a valid one.
 - A member's vote is refused only if the subject isn't under consideration, or has been renamed. It counts once, and for that subject alone.
-- The secretary's merge is refused just when the two are the same, or either isn't under consideration or has a different title from the one in their request. Afterwards the kept subject has just the voters that either had, once each, and the duplicate has none. No other subject or vote changes.
-- The secretary announces just the subjects, number of issues and limits that their request says they saw, with the same title, theme, anniversary and story for each subject. It's refused only if that isn't the earliest open year, any of those is now different, or it has no subjects.
+- The secretary's merge is refused just when the two subjects are the same, or either has been renamed or isn't under consideration. Afterwards the kept subject has just the voters that either had, once each, and the duplicate has none. No other subject or vote changes.
+- A year is announced just as the secretary's request describes it: its issues, its limits, and its subjects with their titles, themes, anniversaries and stories. That's refused only if any of those has changed, the year isn't the earliest open one, or it has no subjects.
 - The subjects that the secretary announces are within that year's limits.
 - Announcing a year leaves the same subjects planned for each later year.
-- The years that the server lists for the warning before an announcement are just the earlier ones that the secretary could still open.
-- No reply or refusal from a query that reads the votes, subjects, years or remarks depends on which of the other members cast a vote. That covers today's queries, which src/secrecy.stet lists, and not how long they take.
+- The server lists just the years that an announcement would rule out, which are the earlier ones that could still be opened. The announcement doesn't check that the secretary was shown that list.
 
-These proofs trust Stet's store and its sign-in. Some of those about announcements and new numbers rest on the checks below. Apart from the list of subjects, a request isn't proved not to crash, and none is proved to stay within the server's limits on time and memory. Either would save nothing. Nothing about the page is proved.
+**The secret ballot.**
+- Whatever a member reads about the subjects, years or remarks tells them only the totals of the others' votes. That covers the replies and refusals of today's queries, which src/secrecy.stet lists, and not how long they take.
+- The totals can still give a vote away. They change as people vote, and the total after a merge shows how many had voted for both subjects, which NOTES.md raises.
+
+These proofs trust Stet's store and its sign-in. Some of those about announcements and new numbers rest on the checks below. Only the request that lists the subjects with their places is proved not to crash, and none is proved to stay within the server's limits on time and memory. A request that crashes or is stopped saves nothing. Nothing about the page is proved.
 
 ## What's checked as it runs
 Each rule above about changes is also checked on every save, and a change that breaks one saves nothing. So are these, which are checked of all the saved rows when a new release starts, too. It won't start if one is false.
@@ -52,7 +57,7 @@ Each rule above about changes is also checked on every save, and a change that b
 - An announced subject's year is announced, and is ticked for it.
 - An announced year has a subject, no more than it has issues, and no more of a theme than its limit.
 
-The last of those isn't proved of every change, and nor are the daily limits on a member's subjects and remarks, which are checked on every save too. So only tests show that those checks never refuse a valid vote or announcement.
+The last of those isn't proved of every change, and nor are the daily limits on a member's subjects and remarks, which are checked on every save too.
 
 The moves in the replay and on a subject's screen are worked out apart from the plan. That they end at its years is checked on every call, which fails if they don't.
 
@@ -61,7 +66,7 @@ The moves in the replay and on a subject's screen are worked out apart from the 
 - That proposing, editing, withdrawing, reinstating and changing the years and their limits are accepted when they should be and do what was asked, and that titles stay different. Random histories of those, with votes, merges, announcements and restarts, are played against the server. After each step the subjects, rivals, years, album and replay are compared with a plain record.
 - That the album and a loser's screen give back what an announcement recorded, including one that an earlier release saved. test/earlier_data.py opens a data folder from before there were limits.
 - That a loser is told rightly what's in its way and what would get it in, and that the page shows what the server sends, and sends what the secretary saw. Page tests read back the screens.
-- That no write gives away who cast a vote, and that members can't learn each other's email addresses. Whoever runs the server can still read both from its data. The total after a merge does show how many had voted for both subjects, which NOTES.md raises.
+- That no write gives away who cast a vote, and that members can't learn each other's email addresses. Whoever runs the server can still read both from its data.
 - That a duplicate's title is free, that its discussion stays, and that a refused vote names the kept subject.
 - That nobody joins without an invitation, that visitors see nothing, and who may invite or disable people and give out roles.
 - What happens with stale screens, races, lost replies and restarts.

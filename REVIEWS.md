@@ -1,5 +1,32 @@
 # Reviews
 
+## 2027-01-09, at c760ea5
+One new bug, on the page. This review looked where the one below didn't: a real browser, mail, accounts and the first release's data. The code hasn't changed since that one, so its two bugs are still open.
+
+### Bug
+**The header's "Plan" link does nothing, on any screen.** Every member will meet this.
+- Input: sign in, click Subjects, Album or Years in the header, and then click Plan.
+- Right answer: the plan opens. It's the app's main screen, and each of the header's other links opens its own.
+- What it did: it stayed on the same screen, with no message. Chromium's console had "Error: this link has data that doesn't fit in its address, such as an empty part of its path". It was the same for a member and an admin, by keyboard, at a phone's width and in a release build. Clicking "Stamp Committee" does open the plan.
+
+### For the owner to decide
+Each of these was seen, and none breaks a rule in SPEC.md, README.md or NOTES.md.
+- **Removing a year does more than its confirmation says.** That only says "Its subjects will move to their other years where there's room, or be left out." With one issue a year, Ann proposes Bees (2028 and 2029) and then Trams (2029). Removing 2028 puts Bees in the full 2029, and it's Trams that's left out. The year's limits are erased too, which isn't mentioned.
+- **An announced title can be announced again, with no warning.** Bees is announced for 2028, and Bo proposes Bees for 2029. It's accepted and planned, and the screen for announcing 2029 doesn't mention the earlier stamp. That suits Christmas, but not a slip.
+- **A proposer can knock out another's subject by unticking a year.** Ann's Bees (2 votes, 2028 and 2029) has moved aside for Bo's Chess (1 vote, 2028). Ann unticks 2029, so Bees takes 2028 and Chess is left out, with 2029 empty. Once 2028 is announced, that's final.
+- **A bounced invitation looks like any other.** When the relay refuses the address, People still says "invited". Only the server's log says that the mail was given up on.
+- **Inviting someone again resets their role.** An admin invites Di as secretary, and sends it again with the form's role left as it starts. Di is then a member.
+- **A loser can be told to get a vote that nobody can give.** If all four members are for both Owls and Ferns, the screen for Ferns says "1 more vote would put it ahead of Owls."
+- **The plan's screen is slow for a very large committee.** With 1,000 subjects, each ticked for 30 years, a vote for the last took 7 to 10 seconds to move its stamp in Chromium. README.md's timings are of the server alone.
+
+### What else was tried
+- In Chromium, against the built server: the links on 19 screens, double clicks, merging by keyboard, odd numbers in the forms, two people editing the same limits or ticks, signing in again under a half-written form, a second member on the same browser, and a restart under an open tab.
+- Titles with markup, emoji and right-to-left text, and 11 screens at a phone's width. Two blemishes: a one-word title of 57 letters makes the album scroll sideways on a phone, and a letter with 58 accents is drawn over the lines above it.
+- Mail, through a relay that refused, deferred or stalled on some addresses, with a kill while it was busy, and 80 invitations in a row. A bad address held up no other.
+- Accounts: replaced and disabled invitations, a secretary inviting an admin's address again, deleting someone who had accepted, and restarting with ADMIN_EMAIL set to a member, or to a demoted or disabled admin. Nobody gained a role that they shouldn't have.
+- Data from the first release (26e876b), opened by a release build, and then merged, announced and restarted. Nothing was lost.
+- Not tried: the Dockerfile and out/backup, since `stet deploy docker` needs a tool that wasn't installed.
+
 ## 2027-01-09, at 1e75cbc
 Two small bugs. None was found in who gets in, the years they get, merging or who may do what.
 

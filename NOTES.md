@@ -30,6 +30,9 @@ A year is *open* until the secretary announces it. One subject is *better suppor
 15. A merged duplicate is never planned or announced. It never changes again, and can't be voted for.
 16. A merge is of two different subjects that are both under consideration, with the titles that the secretary saw. It changes nothing about the kept subject but its votes.
 
+### Screens
+17. Every link that the app shows opens the screen that it names.
+
 ### Who may do what
 | Who | May |
 |-|-|

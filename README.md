@@ -66,6 +66,7 @@ The moves in the replay and on a subject's screen are worked out apart from the 
 - That proposing, editing, withdrawing, reinstating and changing the years and their limits are accepted when they should be and do what was asked, and that titles stay different. Random histories of those, with votes, merges, announcements and restarts, are played against the server. After each step the subjects, rivals, years, album and replay are compared with a plain record.
 - That the album and a loser's screen give back what an announcement recorded, including one that an earlier release saved. test/earlier_data.py opens a data folder from before there were limits.
 - That a loser is told rightly what's in its way and what would get it in, and that the page shows what the server sends, and sends what the secretary saw. Page tests read back the screens.
+- That each link opens the screen that it names. src/links.tests clicks every one that it can reach in a small committee, as a member and as the secretary.
 - That no write gives away who cast a vote, and that members can't learn each other's email addresses. Whoever runs the server can still read both from its data.
 - That a duplicate's title is free, that its discussion stays, and that a refused vote names the kept subject.
 - That nobody joins without an invitation, that visitors see nothing, and who may invite or disable people and give out roles.

@@ -34,12 +34,12 @@ pub view Shell(children: view()) in Layout {
     <header>
       <a class="brand" href="/"><Icon name={icons.stamp}/>"Stamp Committee"</a>
       <nav>
-        <NavLink section="" icon={icons.layout_grid}>"Plan"</NavLink>
-        <NavLink section="subjects" icon={icons.vote}>"Subjects"</NavLink>
-        <NavLink section="album" icon={icons.book_open}>"Album"</NavLink>
+        <NavLink to="/" icon={icons.layout_grid}>"Plan"</NavLink>
+        <NavLink to="/subjects" icon={icons.vote}>"Subjects"</NavLink>
+        <NavLink to="/album" icon={icons.book_open}>"Album"</NavLink>
         if @is_secretary {
-          <NavLink section="years" icon={icons.calendar_range}>"Years"</NavLink>
-          <NavLink section="people" icon={icons.users}>"People"</NavLink>
+          <NavLink to="/years" icon={icons.calendar_range}>"Years"</NavLink>
+          <NavLink to="/people" icon={icons.users}>"People"</NavLink>
         }
       </nav>
       <div class="row">
@@ -53,10 +53,10 @@ pub view Shell(children: view()) in Layout {
   <toasts.ToastList/>
 }
 
-view NavLink(section: Str, icon: icons.Drawing, children: view()) {
-  live is_current = (router.segments().first() else "") == section
+view NavLink(to: Href, icon: icons.Drawing, children: view()) {
+  live is_current = "{to}" == "/{router.segments().first() else ""}"
 
-  <a href="/{section}" aria-current={if @is_current { "page" }}>
+  <a href={to} aria-current={if @is_current { "page" }}>
     <Icon name={icon}/>children()
   </a>
 }

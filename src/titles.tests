@@ -1,6 +1,7 @@
 // Titles are built from words that can each be typed in several ways. Two have to clash just when
 // they have the same words, by every route that gives a subject its title.
 import server/scenarios
+import ./account { joined }
 import ./main { play }
 import ./subjects { change_subject, heading_of, proposed }
 import ./years { secretary_with_years }
@@ -73,5 +74,36 @@ test "two subjects under consideration clash just when their titles read the sam
 
     expect refusal.map(it => it.ends_with("has already been proposed."))
       == if is_same { true } else { none }
+  })
+}
+
+test "spaces and the kind of quote or dash don't get a title in twice" with scenarios {
+  play(() => {
+    (_, ann, bo) = (secretary_with_years([1, 1]), joined("ann"), joined("bo"))
+    chess = proposed(bo, "Chess", [2028])
+    twins: List<(Text, List<Text>)> = [
+      ("J.R.R. Tolkien", ["J. R. R. Tolkien"]),
+      ("Armistice 1918-2028", ["Armistice 1918 – 2028"]),
+      ("‘Hamlet’", ["“Hamlet”", "«Hamlet»"]),
+      ("Children's Books", ["Children´s Books", "Children`s Books", "Children′s Books"]),
+      ("Honeybees", ["Honey bees"]),
+      ("A-Z", ["A\u{2212}Z"]),
+      ("Owls", ["Owls\u{2800}"]),
+    ]
+
+    for (title, others) in twins {
+      _ = proposed(ann, title, [2028])
+      taken = "“{title}” has already been proposed."
+      for twin in others {
+        expect proposed(bo, twin, [2028]) fails e and e.message == taken
+        expect change_subject(bo, chess, it => { it.title = rows.Title(twin) }) fails e
+          and e.message == taken
+      }
+    }
+
+    different: List<Text> = ["Rose", "Rosé", "Apollo 1", "Apollo 11", "C", "C++"]
+    for title in different { _ = proposed(bo, title, [2028]) }
+    expect bo.send(Server.cards.all()).map(it => copy it.title)
+      == ["Chess"] + twins.map(it => copy it.0) + different
   })
 }

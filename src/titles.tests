@@ -9,17 +9,17 @@ import ./cards
 
 // A reader would take those in one row for the same word, and any in two rows for different ones.
 const spellings: List<List<Text>> = [
-  ["Children's", "CHILDREN’S", "children‘s", "Childrenʼs"],
-  ["Childrens"],
-  ["\"Fish\"", "“ﬁsh”", "„Ｆish“"],
-  ["1914-18", "1914–18", "1914‑18"],
+  ["Children's", "CHILDREN’S", "children‘s", "Childrenʼs", "Children´s", "Children`s"],
+  ["Childrens", "Child rens"],
+  ["\"Fish\"", "“ﬁsh”", "„Ｆish“", "‘Fish’", "« Fish »", "\u{2033}Fish\u{2033}"],
+  ["1914-18", "1914–18", "1914‑18", "1914 — 18", "1914\u{2212}18"],
   ["Émile", "e\u{301}mile"],
   ["Emile"],
   ["C++"],
   ["C"],
 ]
 
-const gaps: List<Text> = [" ", "  ", "\u{a0}", "\t", " \u{200b} ", " \u{1} "]
+const gaps: List<Text> = [" ", "  ", "\u{a0}", "\t", " \u{200b} ", " \u{1} ", "", "\u{2800}"]
 
 const unseen: List<Text> = [
   "",
@@ -106,4 +106,73 @@ test "spaces and the kind of quote or dash don't get a title in twice" with scen
     expect bo.send(Server.cards.all()).map(it => copy it.title)
       == ["Chess"] + twins.map(it => copy it.0) + different
   })
+}
+
+// ## Every character
+// These take the characters from Unicode's own lists where it has one, and not from the code's.
+
+fn characters_with(property: Str) -> List<Char> {
+  var found = List<Char>()
+  for range in (unicode.property_ranges(property) else panic("no such property")).chunks(2) {
+    for code in range[0]..=range[1] { found.push(Char.of(u32(code)) else continue) }
+  }
+
+  found
+}
+
+fn spaces() -> List<Char> { characters_with("White_Space") + ['\u{2800}'] }
+
+fn quotes() -> List<Char> {
+  apostrophes = "\u{2bb}\u{2bc}\u{2bd}\u{2ee}\u{55a}\u{7f4}\u{7f5}"
+  accents = "\u{b4}\u{60}\u{ff40}\u{384}\u{1fef}\u{1ffd}"
+  primes = "\u{2032}\u{2033}\u{2034}\u{2035}\u{2036}\u{2037}\u{2057}\u{2b9}\u{2ba}\u{374}"
+  ornaments = "\u{275b}\u{275c}\u{275d}\u{275e}\u{275f}\u{2760}\u{276e}\u{276f}\u{1f676}\u{1f678}"
+  var found = characters_with("Quotation_Mark")
+  for char in "{apostrophes}{accents}{primes}{ornaments}".chars { found.push(char) }
+  found
+}
+
+fn dashes() -> List<Char> {
+  characters_with("Dash") + ['\u{2d7}', '\u{2043}', '\u{2796}']
+}
+
+test "no space counts, wherever it is" (title: Text, gaps_at: List<(u8, u8)>) {
+  var spaced = "", position = 0
+  for char in title.chars {
+    for (at, kind) in gaps_at {
+      if Int(at) % title.char_count() == position {
+        spaced.push_char(spaces()[Int(kind) % spaces().size])
+      }
+    }
+
+    spaced.push_char(char)
+    position += 1
+  }
+
+  expect key_of(spaced) == key_of(title)
+}
+
+test "every space is nothing, every quote is one mark, and every dash is another" {
+  for (kind, plainest) in [(spaces(), ""), (quotes(), "'"), (dashes(), "-")] {
+    for char in kind {
+      expect (char, key_of("{char}Rose{char}s{char}"))
+        == (char, key_of("{plainest}Rose{plainest}s{plainest}"))
+    }
+  }
+}
+
+test "no other character is taken for a space, a quote or a dash" {
+  set_time_limit(2m)
+  alike = Set.of(spaces() + quotes() + dashes())
+  marks = ["", "'", "-"].map(mark => key_of("Rose{mark}s"))
+  expect Set.of(marks).size == 3
+  for char in characters_with("P") + characters_with("S") + characters_with("ASCII") {
+    if alike.has(char) or char.is_unsafe_to_print() { continue }
+    expect (char, marks.has(key_of("Rose{char}s"))) == (char, false)
+  }
+}
+
+test "a title keeps its spaces and its marks when it's shown" {
+  title = each("J. R. R. Tolkien", "« Hamlet »", "Children´s Books", "A \u{2212} Z")
+  expect tidied(title) == rows.Title(title)
 }

@@ -24,14 +24,15 @@ A year is *open* until the secretary announces it. One subject is *better suppor
 11. Nobody has two votes for one subject, and nobody casts or takes back someone else's vote. Only a merge moves one, from the duplicate to the kept subject.
 12. Nobody is shown how another member voted.
 13. A subject keeps its proposer and its place in the order of proposals. A new one comes after all the others.
+14. No proposal, renaming or reinstating gives a subject the title of another that's under consideration, which would split its votes.
 
 ### Merges
-14. A merge loses nobody's support: whoever was for the duplicate is then for the kept subject. Someone who was for both has one vote.
-15. A merged duplicate is never planned or announced. It never changes again, and can't be voted for.
-16. A merge is of two different subjects that are both under consideration, with the titles that the secretary saw. It changes nothing about the kept subject but its votes.
+15. A merge loses nobody's support: whoever was for the duplicate is then for the kept subject. Someone who was for both has one vote.
+16. A merged duplicate is never planned or announced. It never changes again, and can't be voted for.
+17. A merge is of two different subjects that are both under consideration, with the titles that the secretary saw. It changes nothing about the kept subject but its votes.
 
 ### Screens
-17. Every link that the app shows opens the screen that it names.
+18. Every link that the app shows opens the screen that it names.
 
 ### Who may do what
 | Who | May |
@@ -62,7 +63,8 @@ A year is *open* until the secretary announces it. One subject is *better suppor
 - A year with no subjects can't be announced, but it can be removed. A year that's only partly filled can be announced, and its other issues go unused.
 - Removing a year keeps its ticks, which count again if it's reopened. It erases the year's limits, so it's stopped if they or its issues have changed since the secretary saw them.
 - Only open years can be ticked. A subject whose years have all closed drops out of the ranking until another is ticked, and keeps its votes.
-- Two subjects that are under consideration can't have the same title, so that their votes aren't split. Case, spacing, invisible characters and the style of a quote or a dash don't make titles different. Accents do, and so does a look-alike letter from another alphabet.
+- A title that's taken is refused with a message that gives the other subject's. README.md says when two count as the same. Subjects that an earlier release saved with titles that now clash stay as they are, and can be voted for, edited and merged.
+- A title of nothing but spaces, U+2800 and invisible characters is refused as blank.
 - Control characters and marks that change the direction of text are dropped from a new title.
 - Once another member has voted for a subject, only the secretary can change its title or its theme. A vote that came by a merge counts for that too. A vote is refused if the title has changed since the voter saw it, but not if the theme has.
 - After others have voted, a proposer can still change a subject's years, anniversary and story, or withdraw it. It keeps its votes when it's edited.

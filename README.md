@@ -4,6 +4,14 @@ A web app in which a stamp committee plans several years at once. Members propos
 
 NOTES.md has the rules, and who may do what.
 
+## When two titles are the same
+A title is refused if a subject that's under consideration already has it. One rule compares them, and doesn't change how they're shown:
+- Case, spaces and invisible characters don't count. The blank U+2800 is a space. A ligature or a fullwidth letter counts as its plain letters.
+- All quotation marks and apostrophes count as one mark, whether single, double or angled. So do ´, `` ` `` and the primes.
+- All hyphens and dashes count as another, and so does the minus sign.
+
+The rule looks at characters, and not at meaning. Any other difference makes two titles, such as an accent, a period, a quote or a dash that's left out or doubled, or a look-alike letter from another alphabet. So JRR Tolkien gets in beside J.R.R. Tolkien, and Honey-bees beside Honey bees, and it's for the secretary to merge them. It can also refuse a title that means something else, as Now Here beside Nowhere.
+
 ## Starting it
 It needs Stet, and Node 22.15 or later.
 
@@ -65,6 +73,7 @@ The moves in the replay and on a subject's screen are worked out apart from the 
 - That the planner blames no subject that isn't really in the way, and that each move has a true reason, names the right limit and leads toward the plan. Both are compared with a model that tries every arrangement, with limits and without.
 - That proposing, editing, withdrawing, reinstating and changing the years and their limits are accepted when they should be and do what was asked, and that titles stay different. Random histories of those, with votes, merges, announcements and restarts, are played against the server. After each step the subjects, rivals, years, album and replay are compared with a plain record.
 - That the album and a loser's screen give back what an announcement recorded, including one that an earlier release saved. test/earlier_data.py opens a data folder from before there were limits.
+- Which titles count as the same. Every space, quotation mark and dash that Unicode lists is tried, and so is every other punctuation mark and symbol. test/earlier_data.py opens a data folder with titles that now clash.
 - That a loser is told rightly what's in its way and what would get it in, and that the page shows what the server sends, and sends what the secretary saw. Page tests read back the screens.
 - That each link opens the screen that it names. src/links.tests clicks every one that it can reach in a small committee, as a member and as the secretary.
 - That no write gives away who cast a vote, and that members can't learn each other's email addresses. Whoever runs the server can still read both from its data.

@@ -27,11 +27,7 @@ export mutation propose(edit db: State, edit tx: Tx, details: Details) -> Int {
 
 export mutation revise(user: User, edit db: State, number: Int, change: Edit<Details>) -> Details {
   saved = access.subject(db, user, number, :revise)
-  typed = change.over(saved.details)
-  var details = tidied(typed)
-
-  // An earlier release may have saved a title that isn't tidy, and leaving it alone isn't renaming.
-  if typed.title == saved.details.title { details.title = typed.title }
+  details = tidied(change.over(saved.details), saved_title: saved.details.title)
   if details.title != saved.details.title {
     if not access.may_relabel(db, user, number) {
       fail calls.invalid(
@@ -70,9 +66,14 @@ export mutation reinstate(user: User, edit db: State, seen: Seen<Heading>) {
   db.subjects.put(number, Subject { ..saved, status: :proposed })
 }
 
-// Tidies the title, and puts the years in order without repeats.
-fn tidied(details: Details) -> Details {
-  title = titles.tidied(details.title) else fail calls.invalid("Enter a title.", field: "title")
+// Tidies the title, and puts the years in order without repeats. An earlier release may have saved
+// a title that isn't tidy, or that now counts as blank, so one that's left alone stays as it is.
+fn tidied(details: Details, saved_title: Str? = none) -> Details {
+  var title = copy details.title
+  if saved_title != title {
+    title = titles.tidied(title) else fail calls.invalid("Enter a title.", field: "title")
+  }
+
   var years = List<rows.YearNumber>()
   for year in details.years.sorted() {
     if years.last() != year { years.push(year) }

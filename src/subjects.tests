@@ -149,7 +149,9 @@ test "a title can't turn the words after it backwards, or show nothing" with sce
     sue = secretary_with_years([1])
     _ = proposed(sue, "\u{202e}seeB", [2028])
     expect sue.send(Server.cards.all())[0].title == "seeB"
-    expect proposed(sue, "\u{ad}\u{1}", [2028]) fails e and e.message == "Enter a title."
+    for blank in ["\u{ad}\u{1}", "\u{2800}"] {
+      expect proposed(sue, blank, [2028]) fails e and e.message == "Enter a title."
+    }
   })
 }
 

@@ -126,7 +126,8 @@ fn quotes() -> List<Char> {
   apostrophes = "\u{2bb}\u{2bc}\u{2bd}\u{2ee}\u{55a}\u{7f4}\u{7f5}"
   accents = "\u{b4}\u{60}\u{ff40}\u{384}\u{1fef}\u{1ffd}"
   primes = "\u{2032}\u{2033}\u{2034}\u{2035}\u{2036}\u{2037}\u{2057}\u{2b9}\u{2ba}\u{374}"
-  ornaments = "\u{275b}\u{275c}\u{275d}\u{275e}\u{275f}\u{2760}\u{276e}\u{276f}\u{1f676}\u{1f678}"
+  ornaments =
+    "\u{275b}\u{275c}\u{275d}\u{275e}\u{275f}\u{2760}\u{276e}\u{276f}\u{1f676}\u{1f677}\u{1f678}"
   var found = characters_with("Quotation_Mark")
   for char in "{apostrophes}{accents}{primes}{ornaments}".chars { found.push(char) }
   found

@@ -1,6 +1,5 @@
 #!/usr/bin/env python3
-# Opens a data folder that the last release before limits saved. It has to have no limits, and the
-# plan and the album that that release showed. Canals was proposed there with no theme.
+# Opens data folders that earlier releases saved.
 import pathlib, tarfile, tempfile
 from support.server import LOGIN, call, start
 
@@ -9,7 +8,9 @@ def standings():
     return [(card["title"], card["theme"], card["standing"]) for card in call("cards/all")]
 
 
-def check():
+# The last release before limits saved this one. It has to have no limits, and the plan and the album
+# that that release showed. Canals was proposed there with no theme.
+def check_before_limits():
     call("account/sign_in", **LOGIN)
     assert [(it["year"], it["issues"], it["limits"]) for it in call("years/list")] == [(2029, 1, []), (2030, 1, [])]
     assert standings() == [
@@ -44,12 +45,45 @@ def check():
     assert (cards["Chess"]["votes"], cards["Chess"]["standing"]) == (0, {"merged": kept["number"]})
 
 
-with tempfile.TemporaryDirectory() as temporary:
-    with tarfile.open(pathlib.Path(__file__).parent / "support/before_limits.tar.gz") as archive:
-        archive.extractall(temporary)
-    server = start(f"{temporary}/data")
-    try:
-        check()
-    finally:
-        server.kill()
-        server.wait()
+def revise(number, status=200, **changes):
+    was = call("dossier/of", number=number)["details"]
+    return call("subjects/revise", status, number=number, change={"was": was, "now": was | changes})
+
+
+# This one has titles that now clash, one that now counts as blank, and the anniversary of 2500.
+def check_before_stricter_details():
+    call("account/sign_in", **LOGIN)
+    assert standings() == [
+        ("Moon Base", "nature", {"planned": 2028}),
+        ("Honeybees", "nature", {"left_out": [3]}),
+        ("Honey bees", "nature", {"planned": 2029}),
+        ("\u2800", "nature", {"left_out": [2]}),
+        ("J.R.R. Tolkien", "nature", {"left_out": [2]}),
+        ("J. R. R. Tolkien", "nature", "withdrawn"),
+    ]
+
+    kept, duplicate = {"number": 1, "title": "Honeybees"}, {"number": 2, "title": "Honey bees"}
+    for heading in [kept, duplicate, {"number": 4, "title": "\u2800"}]:
+        call("votes/set", **heading, is_for=True)
+        saved = revise(heading["number"], story="They're busy.")
+        assert (saved["title"], saved["story"]) == (heading["title"], "They're busy.")
+
+    # A clash that's saved is no excuse for a new one.
+    assert "“Honeybees” has already been proposed." in str(revise(2, 400, title="Honey Bees"))
+    refusal = call("subjects/reinstate", 400, seen={"number": 6, "title": "J. R. R. Tolkien"})
+    assert "“J.R.R. Tolkien” has already been proposed." in str(refusal)
+
+    call("merges/merge", seen={"duplicate": duplicate, "kept": kept})
+    assert ("Honey bees", "nature", {"merged": 1}) in standings()
+
+
+for name, check in [("before_limits", check_before_limits), ("before_stricter_details", check_before_stricter_details)]:
+    with tempfile.TemporaryDirectory() as temporary:
+        with tarfile.open(pathlib.Path(__file__).parent / f"support/{name}.tar.gz") as archive:
+            archive.extractall(temporary)
+        server = start(f"{temporary}/data")
+        try:
+            check()
+        finally:
+            server.kill()
+            server.wait()

@@ -6,7 +6,7 @@ LOGIN = {"email": "admin@example.com", "password": "a-long-password"}
 cookie = ""
 
 
-def call(name, **args):
+def call(name, status=200, /, **args):
     global cookie
     connection = http.client.HTTPConnection("127.0.0.1", PORT, timeout=60)
     headers = {
@@ -19,7 +19,7 @@ def call(name, **args):
     reply = connection.getresponse()
     body = reply.read()
     connection.close()
-    assert reply.status == 200, (name, reply.status, body[:300])
+    assert reply.status == status, (name, reply.status, body[:300])
     if name == "account/sign_in":
         cookie = "; ".join(line.split(";")[0] for line in reply.headers.get_all("Set-Cookie"))
     return json.loads(body)

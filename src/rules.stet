@@ -83,6 +83,36 @@ fn remarks_are_own(before: State, after: State, tx: saved_state.Tx) -> Bool {
   })
 }
 
+// ## What a subject says
+// An earlier release may have saved subjects that break these, so they only look at what changes.
+
+fn titles_stay_apart(before: State, after: State) -> Bool {
+  after.subjects.all_changes(before.subjects, (number, was, now) => {
+    subject = now else return true
+    subject.status is not :proposed
+      or (was?.status == :proposed and was?.details.title == subject.details.title)
+      or after.twin_title(number, subject.details.title) is none
+  })
+}
+
+// The title of another subject that's under consideration, if it counts as the same as this one.
+pub fn State.twin_title(self, number: Int, title: Str) -> Text? {
+  claim (result is none) == every other: Int {
+    if other != number and @subjects.row(other) is some(saved) and saved.status is :proposed {
+      titles.key_of(saved.details.title) != titles.key_of(title)
+    }
+  }
+
+  title_key = titles.key_of(title)
+  for row in @subjects.all() {
+    other = row.value()
+    if row.key() == number or other.status is not :proposed { continue }
+    if titles.key_of(other.details.title) == title_key { return copy other.details.title }
+  }
+
+  none
+}
+
 // ## How much a member can add
 // Every subject slows the plan for everyone, and a discussion is sent whole. Nobody types as much
 // as these limits allow, and they give the secretary time to disable an account that's misused.

@@ -12,6 +12,7 @@ import ./planning
 import ./prospects
 import ./roles { Role }
 import ./rows { Heading, PassedOver, Remark, Subject, Year }
+import ./titles
 
 // A form shows the message that follows the `where`.
 pub type UserName = Text
@@ -181,6 +182,12 @@ pub State is saved_state.Stored {
       remarks_are_own(before, after, tx),
     )
     proved require kept_remarks
+
+    kept_apart = tx.keeps_rule(
+      "no subject is given the title of another that's under consideration",
+      titles_stay_apart(before, after),
+    )
+    proved require kept_apart
 
     // The routes leave these two refusals to the rules.
     tx.guard_rule(

@@ -3,8 +3,8 @@
 
 import ./subjects { details_of }
 
-fn subject_by(proposer_id: Str) -> Subject {
-  Subject { proposer_id, proposed_at: Moment.epoch(), details: details_of("Bees", [2028, 2029]) }
+fn subject_by(proposer_id: Str, title: Str = "Bees") -> Subject {
+  Subject { proposer_id, proposed_at: Moment.epoch(), details: details_of(title, [2028, 2029]) }
 }
 
 // Ann has proposed one subject, and Bo has voted for it.
@@ -42,7 +42,7 @@ test "only the secretary can change a year" {
 
 test "a subject keeps its proposer and its place in line" {
   rule = "a subject keeps its proposer and its place in line"
-  expect broken_by("bo", db => db.subjects.put(2, subject_by("bo"))) is none
+  expect broken_by("bo", db => db.subjects.put(2, subject_by("bo", title: "Owls"))) is none
   expect broken_by("bo", db => db.subjects.put(2, subject_by("ann"))) == rule
   expect broken_by("bo", db => db.subjects.put(0, subject_by("bo"))) == rule
   expect broken_by("sue", db => db.subjects.put(1, subject_by("sue"))) == rule
@@ -55,8 +55,12 @@ test "a subject keeps its proposer and its place in line" {
 test "a new subject can't leave a gap, in which a later one would win ties against it" {
   expect broken_by("bo", db => db.subjects.put(each(3, 100), subject_by("bo")))
     == "a subject keeps its proposer and its place in line"
-  expect broken_by("bo", db => for number in [2, 3] { db.subjects.put(number, subject_by("bo")) })
-    is none
+  expect broken_by(
+    "bo",
+    db => for number in [2, 3] {
+      db.subjects.put(number, subject_by("bo", title: "Owls {number}"))
+    },
+  ) is none
 }
 
 test "only a member can cast or take back their vote" {
@@ -127,6 +131,39 @@ test "only an open year can be ticked, but a tick can outlast its year" {
   })) == rule
 }
 
+test "no subject is given the title of another that's under consideration" {
+  var before = sample_state()
+  status = each(rows.Status.proposed, :withdrawn, :announced(2028), :merged(2))
+  mark_subject(edit before, 1, status)
+  twin = subject_by("sue", title: "B E E S")
+  was = each(
+    none,
+    some(subject_by("sue", title: "Owls")),
+    some(Subject { ..twin, status: :withdrawn }),
+  )
+  if was is some(earlier) { before.subjects.put(2, earlier) }
+
+  expect broken_by("sue", before: before, db => db.subjects.put(2, twin))
+    == if status is :proposed {
+      "no subject is given the title of another that's under consideration"
+    } else {
+      none
+    }
+}
+
+test "twins that were saved earlier can be edited, but two new ones can't come in together" {
+  var before = sample_state()
+  before.subjects.put(2, subject_by("ann", title: "B E E S"))
+  expect broken_by("ann", before: before, db => {
+    _ = db.subjects.update(each(1, 2), subject => { subject.details.story = "They sting." })
+  }) is none
+
+  expect broken_by(
+    "bo",
+    db => for number in [2, 3] { db.subjects.put(number, subject_by("bo", title: "Owls")) },
+  ) == "no subject is given the title of another that's under consideration"
+}
+
 test "a remark is its author's, but the secretary can delete it" {
   rule = "a remark is its author's, but the secretary can delete it"
   remark = Remark { author_id: "ann", at: Moment.epoch(), text: "Yes" }
@@ -153,7 +190,8 @@ test "a member adds only so many subjects a day" {
   for i in 0..count { before.subjects.put(2 + i, earlier) }
 
   is_over = user == "bo" and earlier_user == "bo" and count >= 100 and age < 24h
-  expect broken_by(user, before: before, db => db.subjects.put(2 + count, subject_by(user)))
+  added = subject_by(user, title: "Owls")
+  expect broken_by(user, before: before, db => db.subjects.put(2 + count, added))
     == if is_over { "You can propose up to 100 subjects in 24 hours." } else { none }
   expect broken_by(earlier_user, before: before, db => db.subjects.put(2, Subject {
     ..earlier,

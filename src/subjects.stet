@@ -84,13 +84,8 @@ fn tidied(details: Details, saved_title: Str? = none) -> Details {
 
 // Two subjects with one title would split its votes.
 fn check_title_is_free(db: State, number: Int, title: Str) {
-  title_key = titles.key_of(title)
-  for row in db.subjects.all() {
-    other = row.value()
-    if row.key() == number or other.status is not :proposed { continue }
-    if titles.key_of(other.details.title) == title_key {
-      fail calls.invalid("“{other.details.title}” has already been proposed.", field: "title")
-    }
+  if db.twin_title(number, title) is some(taken) {
+    fail calls.invalid("“{taken}” has already been proposed.", field: "title")
   }
 }
 

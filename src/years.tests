@@ -1,9 +1,11 @@
 import tasks
-import test_tabs { css }
-import server/scenarios { TestClient, anonymous }
+import test_tabs { BrowserTab, css }
+import server/scenarios { TestClient, anonymous, wait }
 import ./account { joined, signed_in }
+import ./example { committee_with }
 import ./main { play }
 import ./people { invited }
+import ./subjects { card_of }
 
 // Returns Sue, the secretary, once she has opened a year for each count of issues, from 2028 on.
 pub fn secretary_with_years(issue_counts: [IssueCount]) -> TestClient {
@@ -180,5 +182,43 @@ test "of two who change a year's limits at once, neither undoes the other" with 
     expect are_saved[0] != are_saved[1]
     expect staff[0].send(Server.years.remove(seen)) fails _
     expect staff[0].send(Server.years.list())[0].limits == changes[Int(are_saved[1])]
+  })
+}
+
+// ## Removing a year
+
+const crowding_warning = "Its subjects will move to their other years or be left out, and may crowd out less-supported subjects in other years."
+
+// Presses a year's Remove, and returns what the confirmation says.
+fn ask_to_remove(tab: BrowserTab, year: Int) -> Text {
+  tab.click("Remove {year}")
+  tab.texts(css("dialog p")).join(" ")
+}
+
+test "a removal warns that its subjects may crowd others out, and that its limits go"
+    with scenarios, test_tabs {
+  play(() => {
+    (sue, ann) =
+      committee_with([1, 1], [("Bees", :nature, 2, [2028, 2029]), ("Trams", :transport, 1, [2029])])
+    set_limit(sue, 2028, :nature, 1)
+    tab = sue.open_tab("/years")
+    expect ask_to_remove(tab, 2028) == "{crowding_warning} Its limits will be erased."
+    tab.click("Remove year")
+    expect card_of(ann, "Bees").standing == :planned(2029)
+    expect card_of(ann, "Trams").standing == :left_out([1])
+  })
+}
+
+test "removing a year that's over warns that it can never be opened again"
+    with scenarios, test_tabs {
+  play(() => {
+    secretary_with_years([1, 1]).send(Server.years.open(2027, 1))
+    wait(365 * 24h)
+    tab = signed_in("sue").open_tab("/years")
+    expect ask_to_remove(tab, 2027)
+      == "{crowding_warning} 2027 is over, so it can never be opened again."
+    tab.click("Remove year")
+    expect tab.texts(css(".years h2")) == ["2028", "2029"]
+    expect ask_to_remove(tab, 2028) == crowding_warning
   })
 }

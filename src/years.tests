@@ -1,11 +1,12 @@
 import tasks
 import test_tabs { BrowserTab, css }
-import server/scenarios { TestClient, anonymous, wait }
+import time
+import server/scenarios { TestClient, anonymous, move_clock, wait }
 import ./account { joined, signed_in }
 import ./example { committee_with }
 import ./main { play }
 import ./people { invited }
-import ./subjects { card_of }
+import ./subjects { card_of, proposed }
 
 // Returns Sue, the secretary, once she has opened a year for each count of issues, from 2028 on.
 pub fn secretary_with_years(issue_counts: [IssueCount]) -> TestClient {
@@ -220,5 +221,49 @@ test "removing a year that's over warns that it can never be opened again"
     tab.click("Remove year")
     expect tab.texts(css(".years h2")) == ["2028", "2029"]
     expect ask_to_remove(tab, 2028) == crowding_warning
+  })
+}
+
+type Timing = not_at_all | before_asking | while_confirming
+
+// Only the server's date changes, so this also covers a device whose clock is wrong.
+test "a removal does no lasting harm that its confirmation didn't mention"
+    with scenarios, test_tabs {
+  set_time_limit(2m)
+  (limited, ended) = (each(Timing.all), each(Timing.all))
+
+  // What happens while she's confirming may or may not have reached the screen.
+  delay = each(0s, 3s)
+  play(() => {
+    secretary_with_years([1]).send(Server.years.open(2027, 1))
+    move_clock((time.parse("2027-12-31T23:50:00Z") else panic("it's a time")) - Clock.now())
+    (sue, admin) = (signed_in("sue"), signed_in("admin"))
+    _ = proposed(sue, "Bees", [2027, 2028])
+    _ = proposed(sue, "Trams", [2028])
+    tab = sue.open_tab("/years")
+
+    var said = ""
+    for timing in [Timing.before_asking, :while_confirming] {
+      if limited == timing { set_limit(admin, 2027, :nature, 1) }
+      if ended == timing { move_clock(20m) }
+      if timing is :before_asking {
+        tab.reload()
+        said = ask_to_remove(tab, 2027)
+      }
+    }
+
+    if delay > 0s { wait(delay) }
+    tab.click("Remove year")
+    is_stopped = sue.send(Server.years.list()).size == 2
+    expect is_stopped == (limited is :while_confirming or ended is :while_confirming)
+    if is_stopped {
+      said = ask_to_remove(tab, 2027)
+      tab.click("Remove year")
+    }
+
+    expect card_of(sue, "Trams").standing is :left_out(_) and said.contains("crowd out")
+    expect said.contains("limits") == (limited is not :not_at_all)
+    can_reopen = sue.post_call(Server.years.open(2027, 1)).status() == 200
+    expect said.contains("never be opened again") == not can_reopen
   })
 }

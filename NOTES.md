@@ -62,6 +62,7 @@ A year is *open* until the secretary announces it. One subject is *better suppor
 - A year that ends without being announced stays open, and is marked as overdue. It can be ticked, and takes subjects like any other, until it's announced or removed.
 - A year with no subjects can't be announced, but it can be removed. A year that's only partly filled can be announced, and its other issues go unused.
 - Removing a year keeps its ticks, which count again if it's reopened. It erases the year's limits, so it's stopped if they or its issues have changed since the secretary saw them.
+- A removal's confirmation says that the year's subjects may crowd out less-supported ones in other years. If the year has limits, it says that they'll be erased. If the year is over by the server's date, it says that it can never be opened again, and a removal is stopped if the year has ended since its confirmation was shown.
 - Only open years can be ticked. A subject whose years have all closed drops out of the ranking until another is ticked, and keeps its votes.
 - A title that's taken is refused with a message that gives the other subject's. README.md says when two count as the same. Subjects that an earlier release saved with titles that now clash stay as they are, and can be voted for, edited and merged.
 - A title of nothing but spaces, U+2800 and invisible characters is refused as blank.

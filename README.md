@@ -77,6 +77,7 @@ The moves in the replay and on a subject's screen are worked out apart from the 
 - Which titles count as the same. Every space, quotation mark and dash that Unicode lists is tried, and so is every other punctuation mark and symbol. test/earlier_data.py opens a data folder with titles that now clash.
 - That a loser is told rightly what's in its way and what would get it in, and that the page shows what the server sends, and sends what the secretary saw. Page tests read back the screens.
 - That each link opens the screen that it names. src/links.tests clicks every one that it can reach in a small committee, as a member and as the secretary.
+- That the confirmation for removing a year warns of crowding out, of erased limits and of a year that can't be opened again.
 - That no write gives away who cast a vote, and that members can't learn each other's email addresses. Whoever runs the server can still read both from its data.
 - That a duplicate's title is free, that its discussion stays, and that a refused vote names the kept subject.
 - That nobody joins without an invitation, that visitors see nothing, and who may invite or disable people and give out roles.

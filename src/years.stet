@@ -27,6 +27,9 @@ export query list(_: User, db: State) -> List<ListedYear> {
 // The last year that has been opened, whether or not it has been announced since.
 export query latest(_: Staff, db: State) -> Int? { db.years.all().keys().last() }
 
+// The server's date decides whether a year is over, and a device's may differ.
+export query current(_: Staff, now: Now) -> Int { time.date(now).year }
+
 spec fn can_be_opened(db: State, now: Moment, year: Int) -> Bool {
   time.date(now).year <= year <= time.date(now).year + most_years_ahead
     and db.years.row(year) is none
@@ -120,9 +123,22 @@ export mutation set_limits(
   fields_for(limits)
 }
 
-export mutation remove(_: Staff, edit db: State, seen: Seen<ListedYear>) {
+// `is_for_good` says that the secretary was told that the year can never be opened again.
+export mutation remove(
+  _: Staff,
+  edit db: State,
+  edit tx: Tx,
+  seen: Seen<ListedYear>,
+  is_for_good: Bool = false,
+) {
   year = seen.value.year
   saved = access.open_year(db, year)
   seen.check_unchanged(ListedYear { year, issues: saved.issues, limits: saved.limits })
+  if year < time.date(tx.now).year and not is_for_good {
+    fail calls.invalid(
+      "{year} has just ended, so it could never be opened again. Look it over again."
+    )
+  }
+
   db.years.remove(year)
 }

@@ -11,6 +11,7 @@ import ./limits { LimitList }
 view YearsScreen() at "/years" in Shell {
   live listed = await Server.years.list()
   live latest = await Server.years.latest()
+  live this_year = await Server.years.current()
 
   <title>"Years"</title>
   <header>
@@ -23,14 +24,16 @@ view YearsScreen() at "/years" in Shell {
     <div class="wide">
       if @listed.is_empty() { <p class="empty">"No years are open yet."</p> }
       <ul class="list years">
-        for i, year in @listed { <OpenYearRow listed={year} is_next={i == 0}/> }
+        for i, year in @listed {
+          <OpenYearRow listed={year} is_next={i == 0} is_over={year.year < @this_year}/>
+        }
       </ul>
     </div>
     <NewYearForm latest={@latest}/>
   </div>
 }
 
-view OpenYearRow(listed: ListedYear, is_next: Bool) {
+view OpenYearRow(listed: ListedYear, is_next: Bool, is_over: Bool) {
   live year = listed.year
   live decision = calls.deciding_on(listed)
   var draft = Draft.of(listed.issues)
@@ -60,14 +63,15 @@ view OpenYearRow(listed: ListedYear, is_next: Bool) {
       class="ghost"
       aria-label="Remove {@year}"
       on.click={
-        detail = "Its subjects will move to their other years where there's room, or be left out."
+        // The year may end while the confirmation is open.
+        is_for_good = is_over
         if await dialog.confirm(
           "Remove {@year}?",
-          detail: detail,
+          detail: removal_warning(listed, is_for_good),
           accept: "Remove year",
           is_destructive: true,
         ) {
-          await Server.years.remove(@decision.seen)
+          await Server.years.remove(@decision.seen, is_for_good: is_for_good)
         }
       }
     >
@@ -75,6 +79,16 @@ view OpenYearRow(listed: ListedYear, is_next: Bool) {
     </button>
     <LimitList limits={listed.limits}/>
   </li>
+}
+
+fn removal_warning(listed: ListedYear, is_over: Bool) -> Text {
+  var warning = "Its subjects will move to their other years or be left out, and may crowd out less-supported subjects in other years."
+  if not listed.limits.is_empty() { warning += " Its limits will be erased." }
+  if is_over {
+    warning += " {listed.year} is over, so it can never be opened again."
+  }
+
+  warning
 }
 
 view NewYearForm(latest: Int?) {

@@ -349,6 +349,41 @@ test "the screen and its confirmation name the years that an announcement rules 
   })
 }
 
+fn remove_year(staff: TestClient, year: Int) {
+  listed = staff.send(Server.years.list())
+  staff.send(
+    Server.years.remove(
+      Seen.of(listed.first_where(it => it.year == year) else panic("it isn't open"))
+    )
+  )
+}
+
+test "an announcement is stopped if it would rule out a year that its confirmation didn't name"
+    with scenarios, test_tabs {
+  // The removal may or may not have reached the screen by the time that they confirm.
+  delay = each(0s, 3s)
+  play(() => {
+    (sue, admin) = (secretary_with_years([1, 1]), signed_in("admin"))
+    _ = proposed(sue, "Chess", [2028])
+    tab = sue.open_tab("/years/2028/announce")
+    admin.send(Server.years.open(2027, 1))
+    wait(3s)
+    tab.click("Announce 2028")
+    expect tab.texts(css("dialog p"))[0] == "“Chess” will be final. This can't be undone."
+    remove_year(admin, 2027)
+    if delay > 0s { wait(delay) }
+    tab.click("Announce it")
+    expect sue.send(Server.years.list()).map(it => it.year) == [2028, 2029]
+    expect sue.send(Server.years.ruled_out_by(2028)) == [2027]
+    expect tab.screen().contains("Announcing 2028 would now rule out 2027. Look it over again.")
+
+    tab.click("Announce 2028")
+    expect tab.has_text(css("dialog p"), "rules out 2027")
+    tab.click("Announce it")
+    expect announced_for(sue, 2028) == ["Chess"]
+  })
+}
+
 test "a year that's already over isn't named as ruled out" with scenarios {
   play(() => {
     secretary_with_years([]).send(Server.years.open(2030, 1))

@@ -11,6 +11,7 @@ import ./rows {
   Year,
 }
 import ./state { State }
+import ./years { can_be_opened }
 
 // What the secretary is asked to agree to. It leaves out the votes, and is in order of proposal, so
 // a vote that changes nothing doesn't get in their way.
@@ -58,8 +59,25 @@ spec fn keeps_its_limits(shown: Lineup) -> Bool {
   }
 }
 
-export mutation announce(_: Staff, edit db: State, edit tx: Tx, seen: Seen<Lineup>) {
+// `given_up` has the years that the secretary's confirmation said could never be planned
+// afterwards.
+export mutation announce(
+  _: Staff,
+  edit db: State,
+  edit tx: Tx,
+  seen: Seen<Lineup>,
+  given_up: List<Int>,
+) {
   claim if succeeds and (old db).is_valid() { is_announced_as_seen(db, seen.value) }
+
+  // Any other year that could be opened before still can be.
+  claim if succeeds {
+    every other: Int {
+      if can_be_opened(old db, tx.now, other) and not given_up.has(other) {
+        can_be_opened(db, tx.now, other)
+      }
+    }
+  }
 
   // Those subjects are within the year's limits.
   claim if succeeds { keeps_its_limits(seen.value) }

@@ -13,7 +13,8 @@ import ./dossier
 
 pub fn announce_year(secretary: TestClient, year: Int) {
   seen = Seen.of(secretary.send(Server.announcements.preview(year)))
-  secretary.send(Server.announcements.announce(seen))
+  given_up = secretary.send(Server.years.ruled_out_by(year))
+  secretary.send(Server.announcements.announce(seen, given_up))
 }
 
 // A loser in the album, with its own title and its few rivals' looked up.
@@ -71,7 +72,8 @@ test "nobody can change an announced year or its subjects" with scenarios {
     expect sue.send(Server.years.resize(2028, Edit.of(1, 2))) fails e and e.message == closed
     expect sue.send(Server.years.remove(year)) fails e and e.message == closed
     expect sue.send(Server.years.open(2028, 1)) fails e and e.message == closed
-    expect sue.send(Server.announcements.announce(lineup_seen)) fails e and e.message == closed
+    expect sue.send(Server.announcements.announce(lineup_seen, [2027])) fails e
+      and e.message == closed
     expect sue.send(Server.years.open(2027, 1)) fails e
       and e.message == "2028 has been announced, so it's too late to plan 2027."
   })
@@ -81,7 +83,7 @@ test "only the secretary announces, in order, and not an empty year" with scenar
   play(() => {
     (sue, ann, _) = example_committee()
     seen = Seen.of(sue.send(Server.announcements.preview(2028)))
-    expect ann.send(Server.announcements.announce(seen)) fails e and e.kind is :forbidden
+    expect ann.send(Server.announcements.announce(seen, [2027])) fails e and e.kind is :forbidden
     later = Lineup {
       year: 2029,
       issues: 1,
@@ -91,7 +93,7 @@ test "only the secretary announces, in order, and not an empty year" with scenar
       ],
     }
 
-    expect sue.send(Server.announcements.announce(Seen.of(later))) fails e
+    expect sue.send(Server.announcements.announce(Seen.of(later), [2027])) fails e
       and e.message == "2028 has to be announced or removed before 2029."
     sue.send(Server.years.open(2027, 1))
     expect announce_year(sue, 2027) fails e and e.message == "2027 has no subjects to announce."
@@ -102,7 +104,7 @@ test "an announcement is refused if a vote has changed the year since it was see
   play(() => {
     (sue, ann, bo) = example_committee()
     announcing =
-      Server.announcements.announce(Seen.of(sue.send(Server.announcements.preview(2028))))
+      Server.announcements.announce(Seen.of(sue.send(Server.announcements.preview(2028))), [2027])
     vote(ann, "Chess")
     expect sue.send(announcing) fails e
       and e.message.starts_with("The plan for 2028 has just changed.")
@@ -144,9 +146,9 @@ test "an edit stops an announcement just when it changes a stamp or its story" (
     })
 
     if print_of(sue, 1) == print_seen and (story is none or story == "") {
-      expect sue.send(Server.announcements.announce(seen)) succeeds
+      expect sue.send(Server.announcements.announce(seen, [2027])) succeeds
     } else {
-      expect sue.send(Server.announcements.announce(seen)) fails e
+      expect sue.send(Server.announcements.announce(seen, [2027])) fails e
         and e.message.starts_with("The plan for 2028 has just changed.")
     }
   })
@@ -158,7 +160,7 @@ test "when a vote races an announcement, the secretary gets what they saw or not
   play(() => {
     (sue, ann, _) = example_committee()
     announcing =
-      Server.announcements.announce(Seen.of(sue.send(Server.announcements.preview(2028))))
+      Server.announcements.announce(Seen.of(sue.send(Server.announcements.preview(2028))), [2027])
     (first, second, _) = tasks.all(
       () => {
         _ = tasks.sleep(delay)

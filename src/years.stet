@@ -30,7 +30,7 @@ export query latest(_: Staff, db: State) -> Int? { db.years.all().keys().last() 
 // The server's date decides whether a year is over, and a device's may differ.
 export query current(_: Staff, now: Now) -> Int { time.date(now).year }
 
-spec fn can_be_opened(db: State, now: Moment, year: Int) -> Bool {
+pub spec fn can_be_opened(db: State, now: Moment, year: Int) -> Bool {
   time.date(now).year <= year <= time.date(now).year + most_years_ahead
     and db.years.row(year) is none
     and every later: Int {

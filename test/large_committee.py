@@ -74,6 +74,11 @@ def check_years_are_earliest(cards, limits):
                     reached += gates(other, other["open_years"]) - set(reached)
 
 
+def announce(year):
+    seen, given_up = timed("announcements/preview", year=year), timed("years/ruled_out_by", year=year)
+    timed("announcements/announce", seen=seen, given_up=given_up)
+
+
 def fill_and_announce():
     call("account/sign_in", **LOGIN)
     for year in YEARS:
@@ -92,7 +97,7 @@ def fill_and_announce():
     timed("dossier/of", number=max(set(ticks) - admitted))
     read_every_screen({})
     for year in YEARS[:3]:
-        timed("announcements/announce", seen=call("announcements/preview", year=year))
+        announce(year)
     timed("announcements/all")
     cards = timed("cards/all")
     assert len(numbers_with("announced", cards)) == 3 * ISSUES
@@ -115,7 +120,7 @@ def fill_and_announce_all(ticks_of, theme_of=lambda i: "history", limits={}):
     planned = planned_years(call("cards/all"))
     room = min(ISSUES, sum(limits.get(theme, ISSUES) for theme in set(map(theme_of, range(SUBJECTS)))))
     for year in YEARS:
-        timed("announcements/announce", seen=timed("announcements/preview", year=year))
+        announce(year)
     read_every_screen(limits)
     assert len(timed("announcements/all")["years"]) == len(YEARS)
     cards = timed("cards/all")

@@ -45,10 +45,12 @@ view AnnounceScreen(year: Int) at "/years/{year}/announce" in Shell {
       class="primary"
       disabled={@lineup.subjects.is_empty()}
       on.click={
+        // The screen may name other years by the time that they confirm.
+        given_up = copy @ruled_out
         var detail = "{titles_in_words(@lineup.subjects.map(it => copy it.title))} will be final. This can't be undone."
-        if ruling_out(year, @ruled_out) is some(warning) { detail += " {warning}" }
+        if ruling_out(year, given_up) is some(warning) { detail += " {warning}" }
         if await dialog.confirm("Announce {year}?", detail: detail, accept: "Announce it") {
-          await Server.announcements.announce(@decision.seen)
+          await Server.announcements.announce(@decision.seen, given_up)
           router.replace("/album")
           toasts.show("{year} has been announced.", kind: :success)
         }

@@ -1,7 +1,7 @@
 # Notes
 
 ## Open questions for the owner
-- Is it acceptable that a merge shows how many members had voted for both subjects? Each of them counts once (rule 11), so the new total gives that number away. It names nobody, but someone who had guessed who voted for one could then guess about the other. For now it's treated like any other change in a total, and the new total isn't shown until the merge is made.
+- Is it acceptable that a merge shows how many members had voted for both subjects? Each of them counts once (rule 12), so the new total gives that number away. It names nobody, but someone who had guessed who voted for one could then guess about the other. For now it's treated like any other change in a total, and the new total isn't shown until the merge is made.
 
 ## Rules that must always hold
 A year is *open* until the secretary announces it. One subject is *better supported* than another if it has more votes, or as many and was proposed earlier. An arrangement has *room* only if it keeps within every year's issues and its limits.
@@ -19,20 +19,21 @@ A year is *open* until the secretary announces it. One subject is *better suppor
 8. Announcing a year leaves the plan for the later years just as it was.
 9. Once a year is announced, nothing can move, remove, change or add to its subjects, or change its limits. No subject is announced twice.
 10. Years are announced one at a time, earliest first.
+11. An announcement never rules out a year that its confirmation didn't name.
 
 ### Votes and subjects
-11. Nobody has two votes for one subject, and nobody casts or takes back someone else's vote. Only a merge moves one, from the duplicate to the kept subject.
-12. Nobody is shown how another member voted.
-13. A subject keeps its proposer and its place in the order of proposals. A new one comes after all the others.
-14. No proposal, renaming or reinstating gives a subject the title of another that's under consideration, which would split its votes.
+12. Nobody has two votes for one subject, and nobody casts or takes back someone else's vote. Only a merge moves one, from the duplicate to the kept subject.
+13. Nobody is shown how another member voted.
+14. A subject keeps its proposer and its place in the order of proposals. A new one comes after all the others.
+15. No proposal, renaming or reinstating gives a subject the title of another that's under consideration, which would split its votes.
 
 ### Merges
-15. A merge loses nobody's support: whoever was for the duplicate is then for the kept subject. Someone who was for both has one vote.
-16. A merged duplicate is never planned or announced. It never changes again, and can't be voted for.
-17. A merge is of two different subjects that are both under consideration, with the titles that the secretary saw. It changes nothing about the kept subject but its votes.
+16. A merge loses nobody's support: whoever was for the duplicate is then for the kept subject. Someone who was for both has one vote.
+17. A merged duplicate is never planned or announced. It never changes again, and can't be voted for.
+18. A merge is of two different subjects that are both under consideration, with the titles that the secretary saw. It changes nothing about the kept subject but its votes.
 
 ### Screens
-18. Every link that the app shows opens the screen that it names.
+19. Every link that the app shows opens the screen that it names.
 
 ### Who may do what
 | Who | May |
@@ -58,7 +59,7 @@ A year is *open* until the secretary announces it. One subject is *better suppor
 - For each of a loser's open ticked years, its screen names the limit if its theme has reached it in the plan, and otherwise says that the year is full.
 - An announcement is stopped if the year's issues or limits, or a stamp's title, theme, anniversary or story, have changed since the secretary saw them. A change to its ticks, to another year's subjects or limits, or to who is left out doesn't stop it.
 - If an issue will go unused, the announcing screen names the losers that are ticked for that year, and the limit that keeps each out.
-- If an announcement would rule out years that could still be opened, its screen and its confirmation name them, and say that they can never be planned afterwards. The secretary may still go ahead.
+- If an announcement would rule out years that could still be opened, its screen and its confirmation name them, and say that they can never be planned afterwards. The secretary may still go ahead. If it would by then rule out another year, it's stopped, with a message that asks them to look again. It isn't stopped if it would rule out fewer.
 - A year that ends without being announced stays open, and is marked as overdue. It can be ticked, and takes subjects like any other, until it's announced or removed.
 - A year with no subjects can't be announced, but it can be removed. A year that's only partly filled can be announced, and its other issues go unused.
 - Removing a year keeps its ticks, which count again if it's reopened. It erases the year's limits, so it's stopped if they or its issues have changed since the secretary saw them.

@@ -48,10 +48,10 @@ A year is *open* until it's announced. A subject is *under consideration* until 
 **Voting, merging and announcing.** The checks in the next section could also refuse one of these, and only tests show that they never refuse a valid one.
 - A member's vote is refused only if the subject isn't under consideration, or has been renamed. It counts once, and for that subject alone.
 - The secretary's merge is refused just when the two subjects are the same, or either has been renamed or isn't under consideration. Afterwards the kept subject has just the voters that either had, once each, and the duplicate has none. No other subject or vote changes.
-- A year is announced just as the secretary's request describes it: its issues, its limits, and its subjects with their titles, themes, anniversaries and stories. That's refused only if any of those has changed, the year isn't the earliest open one, or it has no subjects.
+- A year is announced just as the secretary's request describes it: its issues, its limits, and its subjects with their titles, themes, anniversaries and stories. That's refused only if any of those has changed, the year isn't the earliest open one, it has no subjects, or it would rule out a year that the request doesn't name.
 - The subjects that the secretary announces are within that year's limits.
 - Announcing a year leaves the same subjects planned for each later year.
-- The server lists just the years that an announcement would rule out, which are the earlier ones that could still be opened. The announcement doesn't check that the secretary was shown that list.
+- The server lists just the years that an announcement would rule out, which are the earlier ones that could still be opened. An announcement rules out no year that the secretary's request doesn't name. That the request names the same years as the confirmation did is only tested.
 
 **The secret ballot.**
 - Whatever a member reads about the subjects, years or remarks tells them only the totals of the others' votes. That covers the replies and refusals of today's queries, which src/secrecy.stet lists, and not how long they take.

@@ -62,7 +62,7 @@ spec fn keeps_its_limits(shown: Lineup) -> Bool {
 // `given_up` has the years that the secretary's confirmation said could never be planned
 // afterwards.
 export mutation announce(
-  _: Staff,
+  staff: Staff,
   edit db: State,
   edit tx: Tx,
   seen: Seen<Lineup>,
@@ -89,9 +89,13 @@ export mutation announce(
     planning.is_same_apart_from(seen.value.year, before, after)
   }
 
-  // It's only refused if the preview would now be refused, be different, or have no subjects.
+  // It's only refused if the preview would now be refused, be different, or have no subjects, or if
+  // it would rule out a year that wasn't given up.
   claim if lineup(old db, planning.current_plan(old db), seen.value.year) returns shown {
-    succeeds == (shown == seen.value and not shown.subjects.is_empty())
+    succeeds
+      == (shown == seen.value and not shown.subjects.is_empty() and every other: Int {
+        if other < seen.value.year and can_be_opened(old db, tx.now, other) { given_up.has(other) }
+      })
   }
 
   (plan, year) = (planning.current_plan(db), seen.value.year)
@@ -99,6 +103,10 @@ export mutation announce(
   seen.check_unchanged(chosen, message: "The plan for {year} has just changed. Look it over again.")
   prove chosen == seen.value
   if chosen.subjects.is_empty() { fail calls.invalid("{year} has no subjects to announce.") }
+  ruled_out = years.ruled_out_by(staff, db, tx.now, year)
+  if ruled_out.first_where(it => not given_up.has(it)) is some(unnamed) {
+    fail calls.invalid("Announcing {year} would now rule out {unnamed}. Look it over again.")
+  }
 
   saved = access.open_year(db, year)
   losses = passed_over(db, plan, year)

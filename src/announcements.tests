@@ -386,6 +386,24 @@ test "an announcement is stopped if it would rule out a year that its confirmati
   })
 }
 
+test "a confirmation has to name each year that's ruled out, and may name more" with scenarios {
+  given_up: List<Int> =
+    each([], [2027], [2028, 2029], [2027, 2029], [2029, 2028, 2027], [2026, 2027, 2028, 2029])
+  play(() => {
+    sue = secretary_with_years([])
+    sue.send(Server.years.open(2030, 1))
+    _ = proposed(sue, "Chess", [2030])
+    announcing =
+      Server.announcements.announce(Seen.of(sue.send(Server.announcements.preview(2030))), given_up)
+    if given_up.size >= 3 {
+      expect sue.send(announcing) succeeds
+    } else {
+      expect sue.send(announcing) fails e and e.message.ends_with("Look it over again.")
+      for year in 2027..=2029 { sue.send(Server.years.open(year, 1)) }
+    }
+  })
+}
+
 test "a year that's already over isn't named as ruled out" with scenarios {
   play(() => {
     secretary_with_years([]).send(Server.years.open(2030, 1))

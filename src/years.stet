@@ -38,8 +38,7 @@ pub spec fn can_be_opened(db: State, now: Moment, year: Int) -> Bool {
     }
 }
 
-// The years that could still be opened, and never can be once this one is announced. Nothing adds
-// to them while it's the next to be announced, so the secretary's screen can't be missing one.
+// The years that could still be opened, and never can be once this one is announced.
 export query ruled_out_by(_: Staff, db: State, now: Now, year: Int) -> List<Int> {
   claim succeeds and every other: Int {
     result.has(other) == (other < year and can_be_opened(db, now, other))

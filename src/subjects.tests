@@ -114,6 +114,51 @@ test "an anniversary can be of any year from 1 to 9999" with scenarios, test_tab
   })
 }
 
+const anniversary_field = "Anniversary of (optional)"
+const too_early = "It's ticked for 2028, so it has to be the anniversary of an earlier year."
+
+test "an anniversary can't come before its event, or in the same year" with scenarios, test_tabs {
+  play(() => {
+    (_, ann) = (secretary_with_years([1, 1]), joined("ann"))
+    tab = ann.open_tab("/subjects/new")
+    tab.type("Title", "Moon Base")
+    tab.type("Theme", "Science")
+    tab.click("2028")
+    for refused in ["2500", "2028"] {
+      tab.type(anniversary_field, refused)
+      tab.click("Propose")
+      expect ann.send(Server.cards.all()).is_empty()
+      expect tab.texts(css(".field-error")) == [too_early] and tab.is_focused(anniversary_field)
+      expect tab.value(anniversary_field) == refused and tab.value("Title") == "Moon Base"
+      expect tab.is_checked("2028")
+    }
+
+    tab.type(anniversary_field, "2027")
+    tab.click("Propose")
+    expect tab.address() == "/subjects/1" and tab.texts(css(".age")) == ["1 year"]
+  })
+}
+
+test "nor can an edit tick a year that isn't after the event" with scenarios, test_tabs {
+  play(() => {
+    (_, ann) = (secretary_with_years([1, 1]), joined("ann"))
+    details = Details { ..details_of("Comet", [2029]), anniversary_of: 2028 }
+    _ = ann.send(Server.subjects.propose(details))
+    tab = ann.open_tab("/subjects/1/edit")
+    tab.click("2028")
+    tab.click("Save")
+    expect ann.send(Server.dossier.of(1)).details == details
+    expect tab.texts(css(".field-error")) == [too_early] and tab.is_focused(anniversary_field)
+    expect tab.is_checked("2028")
+
+    // It can be put right by the ticks, as well as in the field that has the message.
+    tab.click("2028")
+    tab.type("Why it deserves a stamp", "It's bright.")
+    tab.click("Save")
+    expect tab.texts(css(".story")) == ["It's bright."]
+  })
+}
+
 test "nothing can be proposed until a year is open" with scenarios, test_tabs {
   play(() => {
     ann = joined("ann")

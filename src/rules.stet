@@ -113,6 +113,15 @@ pub fn State.twin_title(self, number: Int, title: Str) -> Text? {
   none
 }
 
+fn anniversaries_follow_events(before: State, after: State) -> Bool {
+  after.subjects.all_changes(before.subjects, (_, was, now) => {
+    details = (now else return true).details
+    event = details.anniversary_of else return true
+    details.years.all(year => event < year)
+      or (was?.details.anniversary_of == event and was?.details.years == details.years)
+  })
+}
+
 // ## How much a member can add
 // Every subject slows the plan for everyone, and a discussion is sent whole. Nobody types as much
 // as these limits allow, and they give the secretary time to disable an account that's misused.

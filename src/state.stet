@@ -189,6 +189,12 @@ pub State is saved_state.Stored {
     )
     proved require kept_apart
 
+    kept_anniversaries = tx.keeps_rule(
+      "an anniversary is of a year before every year that's ticked",
+      anniversaries_follow_events(before, after),
+    )
+    proved require kept_anniversaries
+
     // The routes leave these two refusals to the rules.
     tx.guard_rule(
       "a member adds only so many subjects a day",

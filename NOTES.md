@@ -26,14 +26,15 @@ A year is *open* until the secretary announces it. One subject is *better suppor
 13. Nobody is shown how another member voted.
 14. A subject keeps its proposer and its place in the order of proposals. A new one comes after all the others.
 15. No proposal, renaming or reinstating gives a subject the title of another that's under consideration, which would split its votes.
+16. A proposal, or an edit that changes the anniversary or the ticks, leaves the subject with no anniversary, or with one of a year before every year that's ticked.
 
 ### Merges
-16. A merge loses nobody's support: whoever was for the duplicate is then for the kept subject. Someone who was for both has one vote.
-17. A merged duplicate is never planned or announced. It never changes again, and can't be voted for.
-18. A merge is of two different subjects that are both under consideration, with the titles that the secretary saw. It changes nothing about the kept subject but its votes.
+17. A merge loses nobody's support: whoever was for the duplicate is then for the kept subject. Someone who was for both has one vote.
+18. A merged duplicate is never planned or announced. It never changes again, and can't be voted for.
+19. A merge is of two different subjects that are both under consideration, with the titles that the secretary saw. It changes nothing about the kept subject but its votes.
 
 ### Screens
-19. Every link that the app shows opens the screen that it names.
+20. Every link that the app shows opens the screen that it names.
 
 ### Who may do what
 | Who | May |
@@ -51,7 +52,7 @@ A year is *open* until the secretary announces it. One subject is *better suppor
 - Disabling an account keeps its votes and its subjects.
 - A subject's proposer ticks its years, and the secretary can correct them. Other members ask for a change in its discussion.
 - A proposal needs a theme, and its form starts with none chosen.
-- An anniversary can be of any year from 1 to 9999.
+- An anniversary can be of any year from 1 on that comes before every tick, even one for a year that has closed. The form then shows that year's box, so that it can be unticked. A refusal is shown beside the anniversary, and what was typed stays. A subject that an earlier release saved with a later one stays as it is, and can be edited in other ways, reinstated and announced.
 - A member may add up to 100 subjects and 300 remarks in any 24 hours. A withdrawn or merged subject counts, and a deleted remark doesn't. The secretary has no limit.
 - A year has 1 to 12 issues. It can't be opened if it's over (in UTC), is more than 30 years away, or comes before a year that's been announced.
 - An open year can limit each theme to between 1 and 12 subjects, which may be more than its issues. One figure can be filled in for all nine. A year starts with no limits, also when it's reopened, and resizing it keeps them.

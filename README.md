@@ -40,6 +40,7 @@ A year is *open* until it's announced. A subject is *under consideration* until 
 - An announced year and its limits never change, and nor do its subjects or their votes. It never gains a subject afterwards.
 - A subject is never deleted, and keeps its proposer and its number, which settles ties. A new one's number comes after all the others.
 - No proposal, renaming or reinstating gives a subject the title of another that's under consideration. Which titles count as the same is only tested.
+- A subject that's proposed, or has its anniversary or its ticks changed, is never left as the anniversary of a year that isn't before all its ticks. One that an earlier release saved may still be.
 - Only the secretary or an admin changes a year or its limits, reinstates a subject, or changes the title or theme of one that another member has voted for. Only they or its proposer change a subject, and only an open year can be ticked.
 - Only the secretary or an admin merges a subject, and only into another, with both under consideration. Neither's details change. The duplicate never changes again, so it's never announced, and nobody can vote for it.
 - A merge loses nobody's support: whoever was for either subject is then for the kept one.
@@ -74,7 +75,7 @@ The moves in the replay and on a subject's screen are worked out apart from the 
 - That the planner blames no subject that isn't really in the way, and that each move has a true reason, names the right limit and leads toward the plan. Both are compared with a model that tries every arrangement, with limits and without.
 - That proposing, editing, withdrawing, reinstating and changing the years and their limits are accepted when they should be and do what was asked. Random histories of those, with votes, merges, announcements and restarts, are played against the server. After each step the subjects, rivals, years, album and replay are compared with a plain record.
 - That the album and a loser's screen give back what an announcement recorded, including one that an earlier release saved. test/earlier_data.py opens a data folder from before there were limits.
-- Which titles count as the same. Every space, quotation mark and dash that Unicode lists is tried, and so is every other punctuation mark and symbol. test/earlier_data.py opens a data folder with titles that now clash.
+- Which titles count as the same. Every space, quotation mark and dash that Unicode lists is tried, and so is every other punctuation mark and symbol. test/earlier_data.py opens a data folder with titles that now clash, and with the anniversary of 2500.
 - That a loser is told rightly what's in its way and what would get it in, and that the page shows what the server sends, and sends what the secretary saw. Page tests read back the screens.
 - That each link opens the screen that it names. src/links.tests clicks every one that it can reach in a small committee, as a member and as the secretary.
 - That the confirmation for removing a year warns of crowding out, of erased limits and of a year that can't be opened again.

@@ -8,7 +8,7 @@ import ./example { example_committee, limited_committee }
 import ./main { play }
 import ./subjects { card_of, change_subject, heading_of, proposed }
 import ./votes { vote }
-import ./years { LimitField, secretary_with_years, set_limit }
+import ./years { LimitField, remove_year, secretary_with_years, set_limit }
 import ./dossier
 
 pub fn announce_year(secretary: TestClient, year: Int) {
@@ -123,9 +123,12 @@ fn print_of(member: TestClient, number: Int) -> (Text, rows.Theme, Int?) {
   (copy card.title, card.theme, card.anniversary_of)
 }
 
+// The server refuses a later one for a subject that's ticked for 2028.
+type EarlierYear = Int where 1 <= it <= 2027
+
 test "an edit stops an announcement just when it changes a stamp or its story" (
   theme: rows.Theme?,
-  anniversary_of: rows.AnniversaryYear?,
+  anniversary_of: EarlierYear?,
   story: rows.Story?,
   is_renamed: Bool,
   has_another_tick: Bool,
@@ -349,15 +352,6 @@ test "the screen and its confirmation name the years that an announcement rules 
       expect announced_for(sue, year) == ["S{year}"]
     }
   })
-}
-
-fn remove_year(staff: TestClient, year: Int) {
-  listed = staff.send(Server.years.list())
-  staff.send(
-    Server.years.remove(
-      Seen.of(listed.first_where(it => it.year == year) else panic("it isn't open"))
-    )
-  )
 }
 
 test "an announcement is stopped if it would rule out a year that its confirmation didn't name"

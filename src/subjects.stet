@@ -16,6 +16,7 @@ export mutation propose(edit db: State, edit tx: Tx, details: Details) -> Int {
   tidy = tidied(details)
   check_title_is_free(db, number, tidy.title)
   check_are_open(db, tidy.years)
+  check_anniversary(tidy)
   db.subjects.insert(number, Subject {
     proposer_id: tx.user_id,
     proposed_at: tx.now,
@@ -47,6 +48,13 @@ export mutation revise(user: User, edit db: State, number: Int, change: Edit<Det
   }
 
   check_are_open(db, details.years.filter(year => not saved.details.years.has(year)))
+
+  // An earlier release may have saved an anniversary that comes before its event.
+  if details.anniversary_of != saved.details.anniversary_of
+      or details.years != saved.details.years {
+    check_anniversary(details)
+  }
+
   db.subjects.put(number, Subject { ..saved, details })
   details
 }
@@ -94,5 +102,15 @@ fn check_are_open(db: State, years: [rows.YearNumber]) {
     if not db.is_open(year) {
       fail calls.invalid("{year} isn't open, so it can't be ticked.", field: "years")
     }
+  }
+}
+
+fn check_anniversary(details: Details) {
+  event = details.anniversary_of else return
+  if details.years.first_where(year => year <= event) is some(year) {
+    fail calls.invalid(
+      "It's ticked for {year}, so it has to be the anniversary of an earlier year.",
+      field: "anniversary_of",
+    )
   }
 }

@@ -7,7 +7,7 @@ import ./cards { Card }
 import ./example { example_committee }
 import ./main { play }
 import ./votes { vote }
-import ./years { secretary_with_years }
+import ./years { remove_year, secretary_with_years }
 import ./dossier
 
 pub fn details_of(title: Str, years: [Int], theme: Theme = :history) -> Details {
@@ -86,7 +86,8 @@ test "a proposal starts with no theme, and needs one" with scenarios, test_tabs 
   })
 }
 
-test "an anniversary can be of any year from 1 to 9999" with scenarios, test_tabs {
+test "an anniversary can be of any year from 1 to the one before its first tick"
+    with scenarios, test_tabs {
   play(() => {
     sue = secretary_with_years([1, 1, 1])
     tab = sue.open_tab("/subjects/new")
@@ -105,7 +106,9 @@ test "an anniversary can be of any year from 1 to 9999" with scenarios, test_tab
     tab.type(field, "930")
     tab.click("Propose")
     expect tab.is_visible("It has a place in 2030") and tab.texts(css(".age")) == ["1,100 years"]
-    for year in [1, 9999] {
+    expect change_subject(sue, 1, it => { it.anniversary_of = 9999 }) fails e
+      and e.field == "anniversary_of"
+    for year in [1, 2029] {
       change_subject(sue, 1, it => { it.anniversary_of = rows.AnniversaryYear(year) })
       kill()
       start([])
@@ -156,6 +159,27 @@ test "nor can an edit tick a year that isn't after the event" with scenarios, te
     tab.type("Why it deserves a stamp", "It's bright.")
     tab.click("Save")
     expect tab.texts(css(".story")) == ["It's bright."]
+  })
+}
+
+test "a tick for a closed year counts too, and gets a box when it's in the anniversary's way"
+    with scenarios, test_tabs {
+  is_announced = each(false, true)
+  play(() => {
+    sue = secretary_with_years([1, 1])
+    _ = proposed(sue, "Bees", [2028])
+    comet = proposed(sue, "Comet", [2028, 2029])
+    if is_announced { announce_year(sue, 2028) } else { remove_year(sue, 2028) }
+    tab = sue.open_tab("/subjects/{comet}/edit")
+    tab.type(anniversary_field, "2027")
+    expect tab.texts(css(".year-choices b")) == ["2029"]
+    tab.type(anniversary_field, "2028")
+    tab.click("Save")
+    expect tab.texts(css(".field-error")) == [too_early]
+    tab.click("2028")
+    tab.click("Save")
+    expect sue.send(Server.dossier.of(comet)).details
+      == Details { ..details_of("Comet", [2029]), anniversary_of: 2028 }
   })
 }
 

@@ -22,6 +22,12 @@ pub fn set_limit(staff: TestClient, year: Int, theme: Theme, most: Limit?) {
   _ = staff.send(Server.years.set_limits(year, Edit.of(was, now)))
 }
 
+pub fn remove_year(staff: TestClient, year: Int) {
+  listed = staff.send(Server.years.list())
+  seen = Seen.of(listed.first_where(it => it.year == year) else panic("it isn't open"))
+  staff.send(Server.years.remove(seen))
+}
+
 test "the secretary opens, resizes and removes years" with scenarios, test_tabs {
   play(() => {
     sue = secretary_with_years([])

@@ -62,6 +62,15 @@ def check_before_stricter_details():
         ("J. R. R. Tolkien", "nature", "withdrawn"),
     ]
 
+    # Moon Base's anniversary only has to be put right if it or the ticks change.
+    before = standings()
+    assert revise(3, story="It's far off.", years=[2028, 2028])["anniversary_of"] == 2500
+    for change in [{"anniversary_of": 2499}, {"years": [2028, 2029]}]:
+        assert "anniversary of an earlier year" in str(revise(3, 400, **change))
+    for name in ["subjects/withdraw", "subjects/reinstate"]:
+        call(name, seen={"number": 3, "title": "Moon Base"})
+    assert standings() == before
+
     kept, duplicate = {"number": 1, "title": "Honeybees"}, {"number": 2, "title": "Honey bees"}
     for heading in [kept, duplicate, {"number": 4, "title": "\u2800"}]:
         call("votes/set", **heading, is_for=True)

@@ -75,9 +75,12 @@ view SubjectFields(
   saved_ticks: [Int] = [],
   may_relabel: Bool = true,
 ) {
-  // A new tick is refused if its year has closed since, so its box stays until it's unticked.
-  live too_late =
-    ticks_in(@draft).filter(year => not open_years.has(year) and not saved_ticks.has(year))
+  // A tick for a closed year is refused if it's new, or isn't after the anniversary's event. Its box
+  // is then shown until it's unticked.
+  live too_late = ticks_in(@draft).filter(year => {
+    is_too_early = @draft.anniversary_of.value() is some(since) and year <= since
+    not open_years.has(year) and (not saved_ticks.has(year) or is_too_early)
+  })
 
   <Preview draft={@draft} open_years={open_years}/>
   <Field label="Title" value={edit @draft.title} required autocomplete="off"/>

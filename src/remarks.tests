@@ -2,6 +2,7 @@ import test_tabs { css }
 import server/scenarios { becomes_true, wait }
 import ./example { example_committee }
 import ./main { play }
+import ./merges { merge_of }
 
 test "members discuss a subject, and each can delete their own remark" with scenarios, test_tabs {
   play(() => {
@@ -48,5 +49,15 @@ test "a member can't bury a discussion, and can go on the next day" with scenari
     wait(24h)
     ann.send(Server.remarks.add(3, "One more thing."))
     expect bo.send(Server.remarks.list(3)).size == 2
+  })
+}
+
+const silence = "Nobody has said anything yet."
+
+test "a merged duplicate doesn't ask for support" with scenarios, test_tabs {
+  play(() => {
+    (sue, ann, _) = example_committee()
+    sue.send(Server.merges.merge(merge_of(sue, "Owls", "Bees")))
+    expect ann.open_tab("/subjects/6").texts(css(".discussion > p")) == [silence]
   })
 }

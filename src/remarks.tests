@@ -1,8 +1,12 @@
 import test_tabs { css }
 import server/scenarios { becomes_true, wait }
+import ./announcements { announce_year }
 import ./example { example_committee }
 import ./main { play }
 import ./merges { merge_of }
+import ./subjects { heading_of, proposed }
+import ./cards
+import ./votes
 
 test "members discuss a subject, and each can delete their own remark" with scenarios, test_tabs {
   play(() => {
@@ -59,5 +63,33 @@ test "a merged duplicate doesn't ask for support" with scenarios, test_tabs {
     (sue, ann, _) = example_committee()
     sue.send(Server.merges.merge(merge_of(sue, "Owls", "Bees")))
     expect ann.open_tab("/subjects/6").texts(css(".discussion > p")) == [silence]
+  })
+}
+
+test "a discussion asks for support just when a vote would count, and is always open"
+    with scenarios, test_tabs {
+  play(() => {
+    (sue, ann, _) = example_committee()
+    for title in ["Trams", "Honeybees"] { _ = proposed(ann, title, [2029]) }
+    sue.send(Server.merges.merge(merge_of(sue, "Honeybees", "Bees")))
+    ann.send(Server.subjects.withdraw(heading_of(ann, "Trams")))
+    announce_year(sue, 2028)
+    listed = ann.send(Server.cards.all())
+    expect listed.map(it => copy it.standing) == [
+      :planned(2029), :planned(2030), :planned(2031), :left_out([4, 2]),
+      :no_open_year, :announced(2028), :withdrawn, :merged(2),
+    ]
+
+    for card in listed {
+      can_vote =
+        ann.post_call(Server.votes.set(card.number, card.title, card.has_my_vote)).status() == 200
+      tab = ann.open_tab("/subjects/{card.number}")
+      expect tab.texts(css(".discussion > p"))
+        == [if can_vote { "{silence} Speak up for it, or suggest another year." } else { silence }]
+      tab.type("Your remark", "Well, well.")
+      tab.click("Post")
+      expect tab.texts(css(".discussion p")) == ["Well, well."]
+      tab.close()
+    }
   })
 }

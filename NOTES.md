@@ -72,7 +72,7 @@ A year is *open* until the secretary announces it. One subject is *better suppor
 - Once another member has voted for a subject, only the secretary can change its title or its theme. A vote that came by a merge counts for that too. A vote is refused if the title has changed since the voter saw it, but not if the theme has.
 - After others have voted, a proposer can still change a subject's years, anniversary and story, or withdraw it. It keeps its votes when it's edited.
 - A renamed subject keeps its place in the order of proposals, and so in ties.
-- A remark can be deleted but not edited. A discussion stays open after its subject is announced, withdrawn or merged.
+- A remark can be deleted but not edited. A discussion stays open after its subject is announced, withdrawn or merged. An empty one only asks members to speak up while its subject is under consideration.
 - The album keeps who was crowded out of each year, by whom, and whether its theme had reached its limit, as it stood at the announcement. It shows the year's limits too. If a loser had more than 12 rivals, the album counts them, and its own screen names them.
 - A withdrawn subject stays in the list, and can't be edited unless it's reinstated. It can't be reinstated while another has its title.
 - Voting on a subject ends when it's announced or withdrawn. One that's reinstated has its votes and its place in the order again.

@@ -4,11 +4,14 @@ import widgets/dialog
 import widgets/relative_time { RelativeTime }
 import ../../src/remarks { ListedRemark }
 
-pub view Discussion(number: Int, listed: [ListedRemark]) {
+pub view Discussion(number: Int, listed: [ListedRemark], is_under_consideration: Bool) {
   <div class="stack discussion">
     <h2>"Discussion"</h2>
     if listed.is_empty() {
-      <p class="muted">"Nobody has said anything yet. Speak up for it, or suggest another year."</p>
+      <p class="muted">
+        "Nobody has said anything yet."
+        if is_under_consideration { " Speak up for it, or suggest another year." }
+      </p>
     }
     for remark in listed { <RemarkRow number={number} remark={remark}/> }
     <form

@@ -6,6 +6,7 @@ import widgets/dialog
 import ../../src/cards { Card }
 import ../../src/merges { Merge }
 import ../../src/subjects { Heading }
+import ./standing { is_under_consideration }
 
 pub view MergeButton(duplicate: Card, subjects: [Card]) {
   var is_choosing = false
@@ -79,10 +80,6 @@ view ChoiceForm(title: Str, others: [Card], on.choose: Heading, on.cancel) {
       <button type="button" on.click={on.cancel()}>"Cancel"</button>
     </footer>
   </form>
-}
-
-fn is_under_consideration(card: Card) -> Bool {
-  card.standing is :planned(_) | :left_out(_) | :no_open_year
 }
 
 fn heading_of(card: Card) -> Heading { Heading { number: card.number, title: card.title } }

@@ -9,6 +9,10 @@ pub fn year_of(card: Card) -> Int? {
   }
 }
 
+pub fn is_under_consideration(card: Card) -> Bool {
+  card.standing is :planned(_) | :left_out(_) | :no_open_year
+}
+
 // The subjects that have these numbers, in the same order.
 pub fn numbered(cards: [Card], numbers: [Int]) -> List<Card> {
   numbers.filter_map(number => copy cards.first_where(it => it.number == number))

@@ -9,7 +9,7 @@ import ./discussion { Discussion }
 import ./layout { Shell }
 import ./merge_button { MergeButton }
 import ./stamp { Stamp }
-import ./standing { StandingBadge, YearChips, year_of }
+import ./standing { StandingBadge, YearChips, is_under_consideration, year_of }
 import ./themes
 import ./verdict { Verdict }
 import ./vote_button { VoteButton }
@@ -31,7 +31,7 @@ view SubjectScreen(number: Int) at "/subjects/{number}" in Shell {
     <div class="stack">
       <Summary card={card} file={@file}/>
       <Verdict card={card} file={@file} subjects={@all_cards}/>
-      <Discussion number={number} listed={@said}/>
+      <Discussion number={number} listed={@said} is_under_consideration={is_under_consideration(card)}/>
     </div>
   </div>
 }

@@ -1,7 +1,7 @@
 # Notes
 
 ## Open questions for the owner
-- Is it acceptable that a merge shows how many members had voted for both subjects? Each of them counts once (rule 12), so the new total gives that number away. It names nobody, but someone who had guessed who voted for one could then guess about the other. For now it's treated like any other change in a total, and the new total isn't shown until the merge is made.
+None.
 
 ## Rules that must always hold
 A year is *open* until the secretary announces it. One subject is *better supported* than another if it has more votes, or as many and was proposed earlier. An arrangement has *room* only if it keeps within every year's issues and its limits.
@@ -49,6 +49,7 @@ A year is *open* until the secretary announces it. One subject is *better suppor
 - A subject needs no votes to get in.
 - A member has one vote for each subject, for as many subjects as they like. Proposing a subject doesn't count as voting for it.
 - Members see totals, and their own votes. Totals change as people vote, so someone who watches closely may guess who did.
+- The total after a merge shows how many had voted for both subjects, which the owner accepts. The merge's confirmation doesn't preview it.
 - Disabling an account keeps its votes and its subjects.
 - A subject's proposer ticks its years, and the secretary can correct them. Other members ask for a change in its discussion.
 - A proposal needs a theme, and its form starts with none chosen.

@@ -56,7 +56,7 @@ A year is *open* until it's announced. A subject is *under consideration* until 
 
 **The secret ballot.**
 - Whatever a member reads about the subjects, years or remarks tells them only the totals of the others' votes. That covers the replies and refusals of today's queries, which src/secrecy.stet lists, and not how long they take.
-- The totals can still give a vote away. They change as people vote, and the total after a merge shows how many had voted for both subjects, which NOTES.md raises.
+- The totals can still give a vote away. They change as people vote, and the total after a merge shows how many had voted for both subjects.
 
 These proofs trust Stet's store and its sign-in. Some of those about announcements and new numbers rest on the checks below. Only the request that lists the subjects with their places is proved not to crash, and none is proved to stay within the server's limits on time and memory. A request that crashes or is stopped saves nothing. Nothing about the page is proved.
 

@@ -53,7 +53,9 @@ A year is *open* until the secretary announces it. One subject is *better suppor
 - Disabling an account keeps its votes and its subjects.
 - A subject's proposer ticks its years, and the secretary can correct them. Other members ask for a change in its discussion.
 - A proposal needs a theme, and its form starts with none chosen.
-- An anniversary can be of any year from 1 on that comes before every tick, even one for a year that has closed. The form then shows that year's box, so that it can be unticked. A refusal is shown beside the anniversary, and what was typed stays. A subject that an earlier release saved with a later one stays as it is, and can be edited in other ways, reinstated and announced.
+- An anniversary can be of any year from 1 to the one before the subject's first tick. A refusal is shown beside that field, and what was typed stays.
+- A tick for a closed year counts for that too. The form shows its box while it's in the anniversary's way, so that it can be unticked.
+- A subject that an earlier release saved with a later anniversary stays as it is. It can be edited in other ways, reinstated and announced.
 - A member may add up to 100 subjects and 300 remarks in any 24 hours. A withdrawn or merged subject counts, and a deleted remark doesn't. The secretary has no limit.
 - A year has 1 to 12 issues. It can't be opened if it's over (in UTC), is more than 30 years away, or comes before a year that's been announced.
 - An open year can limit each theme to between 1 and 12 subjects, which may be more than its issues. One figure can be filled in for all nine. A year starts with no limits, also when it's reopened, and resizing it keeps them.

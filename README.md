@@ -40,7 +40,7 @@ A year is *open* until it's announced. A subject is *under consideration* until 
 - An announced year and its limits never change, and nor do its subjects or their votes. It never gains a subject afterwards.
 - A subject is never deleted, and keeps its proposer and its number, which settles ties. A new one's number comes after all the others.
 - No proposal, renaming or reinstating gives a subject the title of another that's under consideration. Which titles count as the same is only tested.
-- A subject that's proposed, or has its anniversary or its ticks changed, is never left as the anniversary of a year that isn't before all its ticks. One that an earlier release saved may still be.
+- When a subject is proposed, or its anniversary or its ticks are changed, any anniversary that it has is of a year before all its ticks. One that an earlier release saved may still have a later one.
 - Only the secretary or an admin changes a year or its limits, reinstates a subject, or changes the title or theme of one that another member has voted for. Only they or its proposer change a subject, and only an open year can be ticked.
 - Only the secretary or an admin merges a subject, and only into another, with both under consideration. Neither's details change. The duplicate never changes again, so it's never announced, and nobody can vote for it.
 - A merge loses nobody's support: whoever was for either subject is then for the kept one.
@@ -80,7 +80,7 @@ The moves in the replay and on a subject's screen are worked out apart from the 
 - That each link opens the screen that it names. src/links.tests clicks every one that it can reach in a small committee, as a member and as the secretary.
 - That the confirmation for removing a year warns of crowding out, of erased limits and of a year that can't be opened again.
 - That no write gives away who cast a vote, and that members can't learn each other's email addresses. Whoever runs the server can still read both from its data.
-- That a duplicate's title is free, that its discussion stays, and that a refused vote names the kept subject.
+- That a duplicate's title is free, that its discussion stays but doesn't ask for support, and that a refused vote names the kept subject.
 - That nobody joins without an invitation, that visitors see nothing, and who may invite or disable people and give out roles.
 - What happens with stale screens, races, lost replies and restarts.
 - Size. test/large_committee.py has 1,000 subjects over 30 years, with the costliest ticks that were found, and announces every year. It also merges 1,000 into one. test/limited_committee.py announces them with every theme limited. Either fails if a call that it times takes 2 seconds or sends 10 MB. The slowest are an announcement and the replay, which took about 0.5 seconds with limits when measured. The time grows faster than the subjects do: with 8,000 that were each ticked for every year, the plan took under 3 seconds and an announcement about 7, and the server stops a request at 10. With every theme limited to 2 as well, the plan took 4, and the announcement was stopped.

@@ -75,8 +75,8 @@ view SubjectFields(
   saved_ticks: [Int] = [],
   may_relabel: Bool = true,
 ) {
-  // A tick for a closed year is refused if it's new, or isn't after the anniversary's event. Its box
-  // is then shown until it's unticked.
+  // A tick for a closed year is refused if it's new, or isn't after the anniversary's event. Its
+  // box is then shown until it's unticked.
   live too_late = ticks_in(@draft).filter(year => {
     is_too_early = @draft.anniversary_of.value() is some(since) and year <= since
     not open_years.has(year) and (not saved_ticks.has(year) or is_too_early)

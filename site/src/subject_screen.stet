@@ -31,7 +31,11 @@ view SubjectScreen(number: Int) at "/subjects/{number}" in Shell {
     <div class="stack">
       <Summary card={card} file={@file}/>
       <Verdict card={card} file={@file} subjects={@all_cards}/>
-      <Discussion number={number} listed={@said} is_under_consideration={is_under_consideration(card)}/>
+      <Discussion
+        number={number}
+        listed={@said}
+        is_under_consideration={is_under_consideration(card)}
+      />
     </div>
   </div>
 }

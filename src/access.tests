@@ -1,6 +1,6 @@
 import calls { Edit }
 import server/access_test { Customer }
-import server/scenarios { anonymous }
+import server/scenarios { anonymous, move_clock }
 import server/two_worlds
 import ./account { joined, signed_in }
 import ./main { play }
@@ -120,6 +120,9 @@ const only_for_members = """
 fn play_with_years(scene: fn()) {
   play(() => {
     _ = secretary_with_years([3, 3])
+
+    // In 2028 an announcement rules out no year, so the test can make one up.
+    move_clock(365 * 24h)
     scene()
   })
 }

@@ -13,6 +13,7 @@ import server/scenarios { TestClient, becomes_true, kill, start, wait }
 import ./account { joined, signed_in }
 import ./announcements { Loss, announce_year, losses_in }
 import ./cards { Standing, stamps_in }
+import ./example { example_committee }
 import ./main { play }
 import ./subjects { card_of, change_subject, heading_of, proposed }
 import ./votes { vote }
@@ -258,6 +259,42 @@ test "of two opposite merges at the same moment, just one is made" with scenario
     expect made.count(it => it) == 1
     expect ["Bees", "Honeybees"].map(title => card_of(sue, title).votes)
       == made.map(is_kept => if is_kept { 4 } else { 0 })
+  })
+}
+
+// ## In the example committee
+
+test "withdrawing the kept subject doesn't bring the duplicate back" with scenarios {
+  play(() => {
+    (sue, ann, bo) = example_committee()
+    merge_into(sue, "Chess", "Bees")
+    ann.send(Server.subjects.withdraw(heading_of(ann, "Bees")))
+    expect tally(ann, "Chess") == (0, :merged(2))
+    expect card_of(ann, "Owls").standing == :planned(2030)
+
+    sue.send(Server.subjects.reinstate(heading_of(sue, "Bees")))
+    expect card_of(bo, "Bees").votes == 3 and card_of(bo, "Bees").has_my_vote
+  })
+}
+
+test "a subject with no open year can be kept, and gains none of the duplicate's ticks"
+    with scenarios {
+  play(() => {
+    (sue, _, bo) = example_committee()
+    announce_year(sue, 2028)
+    merge_into(sue, "Comets", "Chess")
+    expect card_of(bo, "Chess").standing == :no_open_year
+    change_subject(bo, 1, it => it.years.push(2031))
+    expect card_of(bo, "Chess").standing == :planned(2031)
+  })
+}
+
+test "a refused vote names the subject that was kept, even once that's merged too" with scenarios {
+  play(() => {
+    (sue, ann, _) = example_committee()
+    merge_into(sue, "Chess", "Owls")
+    merge_into(sue, "Owls", "Bees")
+    expect vote(ann, "Chess") fails e and e.message == "“Chess” has been merged into “Owls”."
   })
 }
 

@@ -277,6 +277,22 @@ test "ticking another year gets a loser in" with scenarios, test_tabs {
   })
 }
 
+test "unticking a year can crowd another subject out" with scenarios {
+  play(() => {
+    (_, ann, _) = example_committee()
+    lighthouses = card_of(ann, "Lighthouses").number
+    change_subject(ann, lighthouses, it => it.years.retain(year => year != 2029))
+    expect ann.send(Server.cards.all()).map(it => (copy it.title, copy it.standing)) == [
+      ("Lighthouses", :planned(2028)),
+      ("Bees", :planned(2029)),
+      ("Night Mail", :left_out([lighthouses])),
+      ("Chess", :left_out([lighthouses])),
+      ("Comets", :planned(2031)),
+      ("Owls", :planned(2030)),
+    ]
+  })
+}
+
 test "a tick for a year that has gone is kept, but can't be added" with scenarios, test_tabs {
   play(() => {
     (sue, ann, _) = example_committee()

@@ -2,8 +2,9 @@ import tasks
 import test_tabs { css }
 import server/scenarios { TestClient, anonymous, becomes_true, kill, start, wait }
 import ./account { joined }
+import ./example { example_committee }
 import ./main { play }
-import ./subjects { card_of, proposed }
+import ./subjects { card_of, change_subject, proposed }
 import ./years { secretary_with_years }
 
 pub fn vote(member: TestClient, title: Str, is_for: Bool = true) {
@@ -74,5 +75,18 @@ test "a vote needs an account, a subject and the title that it has now" with sce
     expect sue.send(Server.votes.set(1, "Wasps", true)) fails e
       and e.message.starts_with("“Wasps” has been renamed “Bees”.")
     expect card_of(sue, "Bees").votes == 0
+  })
+}
+
+test "a new title doesn't stop a vote being taken back, nor a new theme one being cast"
+    with scenarios {
+  play(() => {
+    (sue, _, bo) = example_committee()
+    (chess, owls) = (card_of(bo, "Chess"), card_of(bo, "Owls"))
+    change_subject(sue, chess.number, it => { it.title = "Draughts" })
+    change_subject(sue, owls.number, it => { it.theme = :nature })
+    bo.send(Server.votes.set(chess.number, chess.title, false))
+    bo.send(Server.votes.set(owls.number, owls.title, true))
+    expect card_of(bo, "Draughts").votes == 0 and card_of(bo, "Owls").votes == 1
   })
 }

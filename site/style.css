@@ -25,7 +25,6 @@ dialog :is(h2, p) { overflow-wrap: anywhere }
 .sign-in-again[open] { display: grid; gap: 1rem }
 .sign-in-again > .row { order: -1 }
 .sign-in-again::backdrop { background: var(--background) }
-fieldset[name=code] { display: contents }
 
 /* A year's stamps, mounted in a row as they would be in an album. */
 .strip {

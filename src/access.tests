@@ -15,7 +15,6 @@ import ./years { LimitField, secretary_with_years }
 test "each route keeps users apart" with scenarios {
   set_time_limit(5m)
   access_test.run(play_with_years, set_up_users, [
-    :shared("/_calls/account/join"),
     :shared("/_calls/reset/*"),
     :shared("/_calls/years/list"),
     :shared("/_calls/announcements/all"),
@@ -113,8 +112,7 @@ const only_for_admins = """
 
 // A `:shared` route isn't tried by visitors, so this says that they may only sign in.
 const only_for_members = """
-  /_calls/* except /_calls/account/join /_calls/account/sign_in /_calls/reset/*
-  /_calls/session /_calls/sign_out
+  /_calls/* except /_calls/account/sign_in /_calls/reset/* /_calls/session /_calls/sign_out
   """
 
 fn play_with_years(scene: fn()) {

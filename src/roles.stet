@@ -4,7 +4,7 @@ import calls
 
 pub type Role = member | secretary | admin
 
-// The gap is for roles that you add later, since a saved rank can't change its meaning.
+// These ranks are saved with the accounts, so they can't be renumbered.
 pub table Role.rank(self) -> Int {
   :member    => 0
   :secretary => 1

@@ -1,4 +1,4 @@
-// The server's routes.
+// The server's routes, which are the queries and mutations that these files export.
 import server/backend
 import server/http
 import ./account
@@ -16,14 +16,12 @@ import ./subjects
 import ./votes
 import ./years
 
-// To keep one user from filling the server, add `calls_per_tenant` (`stet doc OVERLOAD`).
 pub fn config() -> http.Config {
   http.Config {
     logged_params: ["id", "year"],  // The log shows these, so they mustn't be secrets.
   }
 }
 
-// A file's add_routes serves its queries and mutations.
 pub fn add(edit router: backend.Router) {
   account.add_routes(edit router)
   announcements.add_routes(edit router)

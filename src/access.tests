@@ -2,13 +2,16 @@ import calls { Edit }
 import server/access_test { Customer }
 import server/scenarios { anonymous, move_clock }
 import server/two_worlds
-import ./account { joined, signed_in }
+import ./helpers {
+  change_subject, details_of, heading_of, invited, joined, merge_of, proposed, secretary_with_years,
+  signed_in, vote,
+}
 import ./main { play }
-import ./merges { merge_of }
-import ./people { invited }
-import ./subjects { Details, Theme, change_subject, details_of, heading_of, proposed }
-import ./votes { vote }
-import ./years { LimitField, secretary_with_years }
+import ./merges
+import ./people
+import ./subjects { Details, Theme }
+import ./votes
+import ./years { LimitField }
 
 // This fails if a user can see or change what's another's, or use what's only for staff. It finds
 // each export by itself. What the whole committee is meant to share is listed here.

@@ -1,36 +1,18 @@
 import calls { Edit }
 import tasks
 import test_tabs { css }
-import server/scenarios { TestClient, becomes_true, kill, move_clock, start, wait }
-import ./account { joined, signed_in }
-import ./cards { stamps_in }
-import ./example { example_committee, limited_committee }
-import ./main { play }
-import ./subjects { card_of, change_subject, heading_of, proposed }
-import ./votes { vote }
-import ./years { LimitField, remove_year, secretary_with_years, set_limit }
+import server/scenarios { TestClient, becomes_true, kill, start, wait }
+import ./cards
 import ./dossier
-
-pub fn announce_year(secretary: TestClient, year: Int) {
-  seen = Seen.of(secretary.send(Server.announcements.preview(year)))
-  given_up = secretary.send(Server.years.ruled_out_by(year))
-  secretary.send(Server.announcements.announce(seen, given_up))
+import ./example { example_committee, limited_committee }
+import ./helpers {
+  Loss, announce_year, card_of, change_subject, heading_of, joined, losses_in, proposed,
+  remove_year, secretary_with_years, set_limit, signed_in, stamps_in, vote,
 }
-
-// A loser in the album, with its own title and its few rivals' looked up.
-pub data Loss { subject: Heading, votes: Int, rivals: List<Text>, limit: ThemeLimit? = none }
-
-pub fn losses_in(album: Album, record: AnnouncedYear) -> List<Loss> {
-  record.passed_over.map(loser => {
-    :named(rivals) = loser.rivals else panic("it has too many rivals to name")
-    Loss {
-      subject: Heading { number: loser.number, title: album.titles[loser.title] },
-      votes: loser.votes,
-      rivals: rivals.map(rival => copy album.titles[rival]),
-      limit: loser.limit,
-    }
-  })
-}
+import ./main { play }
+import ./subjects
+import ./votes
+import ./years { LimitField }
 
 fn announced_for(member: TestClient, year: Int) -> List<Text> {
   listed = member.send(Server.cards.all())

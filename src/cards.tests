@@ -1,18 +1,14 @@
 import calls { Edit, Seen }
-import test_tabs { BrowserTab, css }
+import test_tabs { css }
 import server/scenarios { TestClient, becomes_true }
-import ./account { joined }
-import ./announcements { announce_year }
 import ./example { bees_owls_and_chess, example_committee, limited_committee }
-import ./main { play }
-import ./subjects { Details, card_of, details_of, heading_of, proposed }
-import ./votes { vote }
-import ./years { secretary_with_years, set_limit }
-
-// The titles on each year's stamps.
-pub fn stamps_in(tab: BrowserTab, years: [Int]) -> List<Text> {
-  years.map(year => tab.texts(css("#year-{year} .caption")).join(", "))
+import ./helpers {
+  announce_year, card_of, details_of, heading_of, joined, proposed, secretary_with_years, set_limit,
+  stamps_in, vote,
 }
+import ./main { play }
+import ./subjects { Details }
+import ./years
 
 test "the plan shows each year's stamps, and who crowded out the rest" with scenarios, test_tabs {
   play(() => {

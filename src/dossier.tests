@@ -1,10 +1,8 @@
 import test_tabs { css }
 import server/scenarios
-import ./cards { stamps_in }
 import ./example { bees_owls_and_chess, example_committee, limited_committee }
+import ./helpers { change_subject, proposed, set_limit, stamps_in }
 import ./main { play }
-import ./subjects { change_subject, proposed }
-import ./years { set_limit }
 
 test "a loser's screen names its rivals, and what would get it in" with scenarios, test_tabs {
   play(() => {

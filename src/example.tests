@@ -10,10 +10,9 @@
 //
 // Each year has one issue, but for 2031, which has two. Bo proposes Chess, and Ann the rest.
 import server/scenarios { TestClient }
-import ./account { joined }
-import ./subjects { Theme, proposed }
-import ./votes { vote }
-import ./years { IssueCount, secretary_with_years, set_limit }
+import ./helpers { joined, proposed, secretary_with_years, set_limit, vote }
+import ./subjects { Theme }
+import ./years { IssueCount }
 
 // Returns Sue, who is the secretary, Ann and Bo.
 pub fn example_committee() -> (TestClient, TestClient, TestClient) {

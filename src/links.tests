@@ -1,11 +1,10 @@
 // Follows the links that the page shows.
 import test_tabs { BrowserTab, css, open_tab }
 import server/scenarios
-import ./announcements { announce_year }
 import ./example { committee_with, example_committee }
+import ./helpers { announce_year, merge_of, secretary_with_years }
 import ./main { play }
-import ./merges { merge_of }
-import ./years { secretary_with_years }
+import ./merges
 
 test "the header's Plan link opens the plan from every screen" with scenarios, test_tabs {
   play(() => {

@@ -10,16 +10,18 @@
 import tasks
 import test_tabs { BrowserTab, css }
 import server/scenarios { TestClient, becomes_true, kill, start, wait }
-import ./account { joined, signed_in }
-import ./announcements { Loss, announce_year, losses_in }
-import ./cards { Standing, stamps_in }
-import ./example { example_committee }
-import ./main { play }
-import ./subjects { card_of, change_subject, heading_of, proposed }
-import ./votes { vote }
-import ./years { secretary_with_years }
+import ./announcements
+import ./cards { Standing }
 import ./dossier
+import ./example { example_committee }
+import ./helpers {
+  Loss, announce_year, card_of, change_subject, heading_of, joined, losses_in, merge_into, merge_of,
+  proposed, secretary_with_years, signed_in, stamps_in, vote,
+}
+import ./main { play }
 import ./remarks
+import ./subjects
+import ./votes
 
 // Returns Sue, who is the secretary, Ann, Bo and Cy.
 fn split_committee() -> (TestClient, TestClient, TestClient, TestClient) {
@@ -43,17 +45,6 @@ fn merged_committee() -> (TestClient, TestClient, TestClient, TestClient) {
   (sue, ann, bo, cy) = split_committee()
   merge_into(sue, "Honeybees", "Bees")
   (sue, ann, bo, cy)
-}
-
-pub fn merge_of(member: TestClient, duplicate: Str, kept: Str) -> Seen<Merge> {
-  Seen.of(Merge {
-    duplicate: heading_of(member, duplicate).value,
-    kept: heading_of(member, kept).value,
-  })
-}
-
-pub fn merge_into(member: TestClient, duplicate: Str, kept: Str) {
-  member.send(Server.merges.merge(merge_of(member, duplicate, kept)))
 }
 
 fn tally(member: TestClient, title: Str) -> (Int, Standing) {

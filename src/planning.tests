@@ -3,17 +3,19 @@
 // keeps for itself.
 import calls { Edit, Seen }
 import server/scenarios { TestClient, kill, start }
-import ./account { joined }
-import ./announcements { Loss, announce_year, losses_in }
+import ./announcements
 import ./cards { Card, Standing }
+import ./helpers {
+  Loss, announce_year, change_subject, joined, losses_in, proposed, secretary_with_years, set_limit,
+}
 import ./main { play }
 import ./merges { Merge }
 import ./planner { can_fit, earliest_years }
-import ./rows { Heading, Limit, Limits, ThemeLimit }
-import ./subjects { change_subject, proposed }
-import ./years { ListedYear, secretary_with_years, set_limit }
-import ./votes
 import ./replay
+import ./rows { Heading, Limit, Limits, ThemeLimit }
+import ./subjects
+import ./votes
+import ./years { ListedYear }
 
 // Picks one of three years, members or themes. Year 0 is 2028, member 0 is the secretary, and theme
 // 0 is History, which every subject starts with.

@@ -1,11 +1,11 @@
 import test_tabs { css }
 import server/scenarios { becomes_true, wait }
-import ./announcements { announce_year }
-import ./example { example_committee }
-import ./main { play }
-import ./merges { merge_of }
-import ./subjects { heading_of, proposed }
 import ./cards
+import ./example { example_committee }
+import ./helpers { announce_year, heading_of, merge_of, proposed }
+import ./main { play }
+import ./merges
+import ./subjects
 import ./votes
 
 test "members discuss a subject, and each can delete their own remark" with scenarios, test_tabs {

@@ -1,11 +1,8 @@
 import test_tabs { css }
 import server/scenarios
-import ./account { joined }
-import ./cards { stamps_in }
 import ./example { committee_with, example_committee }
+import ./helpers { joined, proposed, secretary_with_years, set_limit, stamps_in }
 import ./main { play }
-import ./subjects { proposed }
-import ./years { secretary_with_years, set_limit }
 
 const all_years = [2028, 2029, 2030, 2031]
 

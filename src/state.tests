@@ -1,7 +1,7 @@
 // These tests break each rule in `State.rules` on purpose. The mutations never do, so nothing else
 // would notice if a rule were weakened or removed.
 
-import ./subjects { details_of }
+import ./helpers { details_of }
 
 fn subject_by(proposer_id: Str, title: Str = "Bees") -> Subject {
   Subject { proposer_id, proposed_at: Moment.epoch(), details: details_of(title, [2028, 2029]) }

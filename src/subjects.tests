@@ -1,43 +1,15 @@
 import tasks
 import test_tabs { css }
-import server/scenarios { TestClient, kill, start, wait }
-import ./account { joined, signed_in }
-import ./announcements { announce_year }
-import ./cards { Card }
-import ./example { example_committee }
-import ./main { play }
-import ./votes { vote }
-import ./years { remove_year, secretary_with_years }
+import server/scenarios { kill, start, wait }
+import ./cards
 import ./dossier
-
-pub fn details_of(title: Str, years: [Int], theme: Theme = :history) -> Details {
-  Details {
-    title: rows.Title.of(title) else panic("not a title"),
-    theme,
-    years: years.map(year => rows.YearNumber(year)),
-  }
+import ./example { example_committee }
+import ./helpers {
+  announce_year, card_of, change_subject, details_of, heading_of, joined, proposed, remove_year,
+  secretary_with_years, signed_in, vote,
 }
-
-// Returns the subject's number.
-pub fn proposed(member: TestClient, title: Str, years: [Int], theme: Theme = :history) -> Int {
-  member.send(Server.subjects.propose(details_of(title, years, theme: theme)))
-}
-
-pub fn card_of(member: TestClient, title: Str) -> Card {
-  listed = member.send(Server.cards.all())
-  copy (listed.first_where(it => it.title == title) else panic("it isn't listed"))
-}
-
-pub fn change_subject(member: TestClient, number: Int, change: fn(edit Details)) {
-  was = member.send(Server.dossier.of(number)).details
-  var now = copy was
-  change(edit now)
-  _ = member.send(Server.subjects.revise(number, Edit.of(was, now)))
-}
-
-pub fn heading_of(member: TestClient, title: Str) -> Seen<Heading> {
-  Seen.of(Heading { number: card_of(member, title).number, title })
-}
+import ./main { play }
+import ./years
 
 test "a member proposes a subject, and is told what's missing" with scenarios, test_tabs {
   play(() => {

@@ -1,11 +1,10 @@
 // Titles are built from words that can each be typed in several ways. Two have to clash just when
 // they have the same words, by every route that gives a subject its title.
 import server/scenarios
-import ./account { joined }
-import ./main { play }
-import ./subjects { change_subject, heading_of, proposed }
-import ./years { secretary_with_years }
 import ./cards
+import ./helpers { change_subject, heading_of, joined, proposed, secretary_with_years }
+import ./main { play }
+import ./subjects
 
 // A reader would take those in one row for the same word, and any in two rows for different ones.
 const spellings: List<List<Text>> = [

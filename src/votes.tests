@@ -1,15 +1,9 @@
 import tasks
 import test_tabs { css }
-import server/scenarios { TestClient, anonymous, becomes_true, kill, start, wait }
-import ./account { joined }
+import server/scenarios { anonymous, becomes_true, kill, start, wait }
 import ./example { example_committee }
+import ./helpers { card_of, change_subject, joined, proposed, secretary_with_years, vote }
 import ./main { play }
-import ./subjects { card_of, change_subject, proposed }
-import ./years { secretary_with_years }
-
-pub fn vote(member: TestClient, title: Str, is_for: Bool = true) {
-  member.send(Server.votes.set(card_of(member, title).number, title, is_for))
-}
 
 test "a member votes and takes it back, while another watches" with scenarios, test_tabs {
   play(() => {

@@ -2,31 +2,9 @@ import tasks
 import test_tabs { BrowserTab, css }
 import time
 import server/scenarios { TestClient, anonymous, move_clock, wait }
-import ./account { joined, signed_in }
 import ./example { committee_with }
+import ./helpers { card_of, joined, proposed, secretary_with_years, set_limit, signed_in }
 import ./main { play }
-import ./people { invited }
-import ./subjects { card_of, proposed }
-
-// Returns Sue, the secretary, once she has opened a year for each count of issues, from 2028 on.
-pub fn secretary_with_years(issue_counts: [IssueCount]) -> TestClient {
-  (sue, _) = invited("sue", :secretary)
-  for i, issues in issue_counts { sue.send(Server.years.open(2028 + i, issues)) }
-  sue
-}
-
-// Sets or clears one limit, and leaves the year's others alone.
-pub fn set_limit(staff: TestClient, year: Int, theme: Theme, most: Limit?) {
-  was = staff.send(Server.years.limit_fields(year))
-  now = was.map(it => if it.theme == theme { LimitField { theme, most } } else { it })
-  _ = staff.send(Server.years.set_limits(year, Edit.of(was, now)))
-}
-
-pub fn remove_year(staff: TestClient, year: Int) {
-  listed = staff.send(Server.years.list())
-  seen = Seen.of(listed.first_where(it => it.year == year) else panic("it isn't open"))
-  staff.send(Server.years.remove(seen))
-}
 
 test "the secretary opens, resizes and removes years" with scenarios, test_tabs {
   play(() => {

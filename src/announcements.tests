@@ -1,4 +1,4 @@
-import calls { Edit }
+import calls { Edit, ExportCall }
 import tasks
 import test_tabs { css }
 import server/scenarios { TestClient, becomes_true, kill, start, wait }
@@ -6,17 +6,26 @@ import ./cards
 import ./dossier
 import ./example { example_committee, limited_committee }
 import ./helpers {
-  Loss, announce_year, card_of, change_subject, heading_of, joined, losses_in, proposed,
-  remove_year, secretary_with_years, set_limit, signed_in, stamps_in, vote,
+  Loss, announce_year, card_of, change_subject, joined, losses_in, proposed, remove_year,
+  secretary_with_years, set_limit, signed_in, stamps_in, vote, withdraw_subject,
 }
 import ./main { play }
-import ./subjects
 import ./votes
 import ./years { LimitField }
 
 fn announced_for(member: TestClient, year: Int) -> List<Text> {
   listed = member.send(Server.cards.all())
   listed.filter(it => it.standing == :announced(year)).map(it => copy it.title)
+}
+
+fn preview_of(secretary: TestClient, year: Int) -> Lineup {
+  secretary.send(Server.announcements.preview(year))
+}
+
+// The request to announce a lineup, to be sent later. Scenes start in 2027 and open their years
+// from 2028 on. So an announcement rules out 2027, and the request has to name it.
+fn request_for(lineup: Lineup) -> ExportCall<()> {
+  Server.announcements.announce(Seen.of(lineup), [2027])
 }
 
 test "no later vote, proposal or restart moves an announced subject" with scenarios {
@@ -39,23 +48,21 @@ test "nobody can change an announced year or its subjects" with scenarios {
   play(() => {
     (sue, ann, _) = example_committee()
     year = Seen.of(sue.send(Server.years.list())[0])
-    lineup_seen = Seen.of(sue.send(Server.announcements.preview(2028)))
+    announcing = request_for(preview_of(sue, 2028))
     announce_year(sue, 2028)
 
     final = "That subject has been announced, so it's final."
     for member in [copy sue, copy ann] {
       expect vote(member, "Night Mail", is_for: false) fails e and e.message == final
       expect change_subject(member, 3, it => it.years.push(2031)) fails e and e.message == final
-      expect member.send(Server.subjects.withdraw(heading_of(ann, "Night Mail"))) fails e
-        and e.message == final
+      expect withdraw_subject(member, "Night Mail") fails e and e.message == final
     }
 
     closed = "2028 has already been announced."
     expect sue.send(Server.years.resize(2028, Edit.of(1, 2))) fails e and e.message == closed
     expect sue.send(Server.years.remove(year)) fails e and e.message == closed
     expect sue.send(Server.years.open(2028, 1)) fails e and e.message == closed
-    expect sue.send(Server.announcements.announce(lineup_seen, [2027])) fails e
-      and e.message == closed
+    expect sue.send(announcing) fails e and e.message == closed
     expect sue.send(Server.years.open(2027, 1)) fails e
       and e.message == "2028 has been announced, so it's too late to plan 2027."
   })
@@ -64,8 +71,7 @@ test "nobody can change an announced year or its subjects" with scenarios {
 test "only the secretary announces, in order, and not an empty year" with scenarios {
   play(() => {
     (sue, ann, _) = example_committee()
-    seen = Seen.of(sue.send(Server.announcements.preview(2028)))
-    expect ann.send(Server.announcements.announce(seen, [2027])) fails e and e.kind is :forbidden
+    expect ann.send(request_for(preview_of(sue, 2028))) fails e and e.kind is :forbidden
     later = Lineup {
       year: 2029,
       issues: 1,
@@ -75,7 +81,7 @@ test "only the secretary announces, in order, and not an empty year" with scenar
       ],
     }
 
-    expect sue.send(Server.announcements.announce(Seen.of(later), [2027])) fails e
+    expect sue.send(request_for(later)) fails e
       and e.message == "2028 has to be announced or removed before 2029."
     sue.send(Server.years.open(2027, 1))
     expect announce_year(sue, 2027) fails e and e.message == "2027 has no subjects to announce."
@@ -85,8 +91,7 @@ test "only the secretary announces, in order, and not an empty year" with scenar
 test "an announcement is refused if a vote has changed the year since it was seen" with scenarios {
   play(() => {
     (sue, ann, bo) = example_committee()
-    announcing =
-      Server.announcements.announce(Seen.of(sue.send(Server.announcements.preview(2028))), [2027])
+    announcing = request_for(preview_of(sue, 2028))
     vote(ann, "Chess")
     expect sue.send(announcing) fails e
       and e.message.starts_with("The plan for 2028 has just changed.")
@@ -119,7 +124,7 @@ test "an edit stops an announcement just when it changes a stamp or its story" (
   play(() => {
     sue = secretary_with_years([1, 1])
     _ = proposed(sue, "Bees", [2028])
-    (seen, print_seen) = (Seen.of(sue.send(Server.announcements.preview(2028))), print_of(sue, 1))
+    (announcing, print_seen) = (request_for(preview_of(sue, 2028)), print_of(sue, 1))
     change_subject(sue, 1, it => {
       it = rows.Details {
         title: if is_renamed { "Wasps" } else { "Bees" },
@@ -131,9 +136,9 @@ test "an edit stops an announcement just when it changes a stamp or its story" (
     })
 
     if print_of(sue, 1) == print_seen and (story is none or story == "") {
-      expect sue.send(Server.announcements.announce(seen, [2027])) succeeds
+      expect sue.send(announcing) succeeds
     } else {
-      expect sue.send(Server.announcements.announce(seen, [2027])) fails e
+      expect sue.send(announcing) fails e
         and e.message.starts_with("The plan for 2028 has just changed.")
     }
   })
@@ -144,8 +149,7 @@ test "when a vote races an announcement, the secretary gets what they saw or not
   delay = each(0ms, 1ms, 20ms)
   play(() => {
     (sue, ann, _) = example_committee()
-    announcing =
-      Server.announcements.announce(Seen.of(sue.send(Server.announcements.preview(2028))), [2027])
+    announcing = request_for(preview_of(sue, 2028))
     (first, second, _) = tasks.all(
       () => {
         _ = tasks.sleep(delay)
@@ -184,7 +188,7 @@ test "a flexible subject is announced once, and its title can then be used again
     sue = secretary_with_years([2, 2])
     _ = proposed(sue, "Winter", [2028, 2029])
     announce_year(sue, 2028)
-    expect sue.send(Server.announcements.preview(2029)).subjects.is_empty()
+    expect preview_of(sue, 2029).subjects.is_empty()
     expect proposed(sue, "Winter", [2029]) == 2
   })
 }
@@ -369,8 +373,7 @@ test "a confirmation has to name each year that's ruled out, and may name more" 
     sue = secretary_with_years([])
     sue.send(Server.years.open(2030, 1))
     _ = proposed(sue, "Chess", [2030])
-    announcing =
-      Server.announcements.announce(Seen.of(sue.send(Server.announcements.preview(2030))), given_up)
+    announcing = Server.announcements.announce(Seen.of(preview_of(sue, 2030)), given_up)
     if given_up.size >= 3 {
       expect sue.send(announcing) succeeds
     } else {

@@ -1,10 +1,10 @@
-import calls { Edit, Seen }
+import calls { Edit }
 import test_tabs { css }
 import server/scenarios { TestClient, becomes_true }
 import ./example { bees_owls_and_chess, example_committee, limited_committee }
 import ./helpers {
-  announce_year, card_of, details_of, heading_of, joined, proposed, secretary_with_years, set_limit,
-  stamps_in, vote,
+  announce_year, card_of, details_of, joined, proposed, remove_year, secretary_with_years,
+  set_limit, stamps_in, vote, withdraw_subject,
 }
 import ./main { play }
 import ./subjects { Details }
@@ -42,7 +42,7 @@ test "a vote changes the plan for everyone, and a tie goes to the earlier propos
 test "the table ranks the subjects, and follows a change to the years" with scenarios, test_tabs {
   play(() => {
     (sue, ann, _) = example_committee()
-    sue.send(Server.years.remove(Seen.of(sue.send(Server.years.list())[3])))
+    remove_year(sue, 2031)
     _ = sue.send(Server.years.resize(2030, Edit.of(1, 2)))
     tab = ann.open_tab("/subjects")
     expect tab.texts(css("tbody td:nth-child(1)"))
@@ -99,7 +99,7 @@ test "a favorite moves to let a subject in, and never just to fill an earlier ye
     expect ann.open_tab("/subjects/{bees}").texts(css(".shifts li"))
       == ["It moved from 2028 to 2029 to make room for Canals."]
 
-    ann.send(Server.subjects.withdraw(heading_of(ann, "Canals")))
+    withdraw_subject(ann, "Canals")
     expect_years(ann, ["Bees", "", "Chess"])
     expect ann.open_tab("/subjects/{bees}").count(css(".shifts li")) == 0
   })

@@ -106,6 +106,14 @@ pub fn heading_of(member: TestClient, title: Str) -> Seen<Heading> {
   Seen.of(Heading { number: card_of(member, title).number, title })
 }
 
+pub fn withdraw_subject(member: TestClient, title: Str) {
+  member.send(Server.subjects.withdraw(heading_of(member, title)))
+}
+
+pub fn reinstate_subject(member: TestClient, title: Str) {
+  member.send(Server.subjects.reinstate(heading_of(member, title)))
+}
+
 pub fn vote(member: TestClient, title: Str, is_for: Bool = true) {
   member.send(Server.votes.set(card_of(member, title).number, title, is_for))
 }

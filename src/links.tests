@@ -2,9 +2,8 @@
 import test_tabs { BrowserTab, css, open_tab }
 import server/scenarios
 import ./example { committee_with, example_committee }
-import ./helpers { announce_year, merge_of, secretary_with_years }
+import ./helpers { announce_year, merge_into, secretary_with_years }
 import ./main { play }
-import ./merges
 
 test "the header's Plan link opens the plan from every screen" with scenarios, test_tabs {
   play(() => {
@@ -87,7 +86,7 @@ test "every link opens the screen that it names, for a member and for the secret
       ],
     )
     announce_year(sue, 2028)
-    sue.send(Server.merges.merge(merge_of(sue, "Honeybees", "Bees")))
+    merge_into(sue, "Honeybees", "Bees")
 
     tab = (if is_secretary { copy sue } else { ann }).open_tab("/")
     titles = follow_every_link(tab, ["/", "/nowhere", "/subjects/1/edit", "/replay?step=7"])

@@ -16,7 +16,7 @@ import ./dossier
 import ./example { example_committee }
 import ./helpers {
   Loss, announce_year, card_of, change_subject, heading_of, joined, losses_in, merge_into, merge_of,
-  proposed, secretary_with_years, signed_in, stamps_in, vote,
+  proposed, reinstate_subject, secretary_with_years, signed_in, stamps_in, vote, withdraw_subject,
 }
 import ./main { play }
 import ./remarks
@@ -146,7 +146,7 @@ test "a merge that isn't allowed is refused, and changes nothing" with scenarios
     (sue, ann, _, _) = merged_committee()
     _ = proposed(ann, "Owls", [2028])
     vote(ann, "Owls")
-    ann.send(Server.subjects.withdraw(heading_of(ann, "Owls")))
+    withdraw_subject(ann, "Owls")
     before = ann.send(Server.cards.all())
 
     expect merge_into(ann, "Trams", "Chess") fails e
@@ -259,11 +259,11 @@ test "withdrawing the kept subject doesn't bring the duplicate back" with scenar
   play(() => {
     (sue, ann, bo) = example_committee()
     merge_into(sue, "Chess", "Bees")
-    ann.send(Server.subjects.withdraw(heading_of(ann, "Bees")))
+    withdraw_subject(ann, "Bees")
     expect tally(ann, "Chess") == (0, :merged(2))
     expect card_of(ann, "Owls").standing == :planned(2030)
 
-    sue.send(Server.subjects.reinstate(heading_of(sue, "Bees")))
+    reinstate_subject(sue, "Bees")
     expect card_of(bo, "Bees").votes == 3 and card_of(bo, "Bees").has_my_vote
   })
 }
@@ -338,7 +338,7 @@ test "only the secretary is offered a merge, and only into others under consider
   play(() => {
     (sue, ann, _, _) = merged_committee()
     for title in ["Owls", "Canals", "Ferns"] { _ = proposed(ann, title, [2029]) }
-    ann.send(Server.subjects.withdraw(heading_of(ann, "Owls")))
+    withdraw_subject(ann, "Owls")
     announce_year(sue, 2028)
     expect not ann.open_tab("/subjects/6").is_visible("Merge…")
     for number in [2, 3, 5] {

@@ -2,10 +2,8 @@ import test_tabs { css }
 import server/scenarios { becomes_true, wait }
 import ./cards
 import ./example { example_committee }
-import ./helpers { announce_year, heading_of, merge_of, proposed }
+import ./helpers { announce_year, merge_into, proposed, withdraw_subject }
 import ./main { play }
-import ./merges
-import ./subjects
 import ./votes
 
 test "members discuss a subject, and each can delete their own remark" with scenarios, test_tabs {
@@ -61,7 +59,7 @@ const silence = "Nobody has said anything yet."
 test "a merged duplicate doesn't ask for support" with scenarios, test_tabs {
   play(() => {
     (sue, ann, _) = example_committee()
-    sue.send(Server.merges.merge(merge_of(sue, "Owls", "Bees")))
+    merge_into(sue, "Owls", "Bees")
     expect ann.open_tab("/subjects/6").texts(css(".discussion > p")) == [silence]
   })
 }
@@ -71,8 +69,8 @@ test "a discussion asks for support just when a vote would count, and is always 
   play(() => {
     (sue, ann, _) = example_committee()
     for title in ["Trams", "Honeybees"] { _ = proposed(ann, title, [2029]) }
-    sue.send(Server.merges.merge(merge_of(sue, "Honeybees", "Bees")))
-    ann.send(Server.subjects.withdraw(heading_of(ann, "Trams")))
+    merge_into(sue, "Honeybees", "Bees")
+    withdraw_subject(ann, "Trams")
     announce_year(sue, 2028)
     listed = ann.send(Server.cards.all())
     expect listed.map(it => copy it.standing) == [

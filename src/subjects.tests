@@ -5,8 +5,8 @@ import ./cards
 import ./dossier
 import ./example { example_committee }
 import ./helpers {
-  announce_year, card_of, change_subject, details_of, heading_of, joined, proposed, remove_year,
-  secretary_with_years, signed_in, vote,
+  announce_year, card_of, change_subject, details_of, heading_of, joined, proposed,
+  reinstate_subject, remove_year, secretary_with_years, signed_in, vote, withdraw_subject,
 }
 import ./main { play }
 import ./years
@@ -58,24 +58,25 @@ test "a proposal starts with no theme, and needs one" with scenarios, test_tabs 
   })
 }
 
+const anniversary_field = "Anniversary of (optional)"
+
 test "an anniversary can be of any year from 1 to the one before its first tick"
     with scenarios, test_tabs {
   play(() => {
     sue = secretary_with_years([1, 1, 1])
     tab = sue.open_tab("/subjects/new")
-    field = "Anniversary of (optional)"
     tab.type("Title", "Althing")
     tab.type("Theme", "History")
     tab.click("2030")
     for refused in ["0", "10000"] {
-      tab.type(field, refused)
+      tab.type(anniversary_field, refused)
       tab.click("Propose")
-      expect tab.is_visible("Enter a year from 1 to 9999.") and tab.is_focused(field)
-      expect tab.attribute(field, "aria-invalid") == "true"
+      expect tab.is_visible("Enter a year from 1 to 9999.") and tab.is_focused(anniversary_field)
+      expect tab.attribute(anniversary_field, "aria-invalid") == "true"
       expect sue.send(Server.cards.all()).is_empty()
     }
 
-    tab.type(field, "930")
+    tab.type(anniversary_field, "930")
     tab.click("Propose")
     expect tab.is_visible("It has a place in 2030") and tab.texts(css(".age")) == ["1,100 years"]
     expect change_subject(sue, 1, it => { it.anniversary_of = 9999 }) fails e
@@ -89,7 +90,6 @@ test "an anniversary can be of any year from 1 to the one before its first tick"
   })
 }
 
-const anniversary_field = "Anniversary of (optional)"
 const too_early = "It's ticked for 2028, so it has to be the anniversary of an earlier year."
 
 test "an anniversary can't come before its event, or in the same year" with scenarios, test_tabs {
@@ -228,7 +228,7 @@ test "a member can't flood the plan, even by withdrawing as they go" with scenar
   play(() => {
     (sue, ann) = (secretary_with_years([1]), joined("ann"))
     for i in 0..100 { _ = proposed(ann, "Bird {i}", [2028]) }
-    ann.send(Server.subjects.withdraw(heading_of(ann, "Bird 0")))
+    withdraw_subject(ann, "Bird 0")
     expect proposed(ann, "Bees", [2028]) fails e
       and e.message == "You can propose up to 100 subjects in 24 hours."
     expect proposed(sue, "Owls", [2028]) == 101
@@ -268,7 +268,7 @@ test "unticking a year can crowd another subject out" with scenarios {
 test "a tick for a year that has gone is kept, but can't be added" with scenarios, test_tabs {
   play(() => {
     (sue, ann, _) = example_committee()
-    sue.send(Server.years.remove(Seen.of(sue.send(Server.years.list())[1])))
+    remove_year(sue, 2029)
     expect change_subject(ann, 3, it => it.years.push(2029)) fails e
       and e.message == "2029 isn't open, so it can't be ticked."
     tab = ann.open_tab("/subjects/2/edit")
@@ -320,9 +320,7 @@ test "whichever years close under a form, its boxes are enough to make it save" 
 
     if is_announced { announce_year(sue, 2028) }
     for listed in sue.send(Server.years.list()) {
-      if listed.year <= 2030 and removals[listed.year - 2028] {
-        sue.send(Server.years.remove(Seen.of(listed)))
-      }
+      if listed.year <= 2030 and removals[listed.year - 2028] { remove_year(sue, listed.year) }
     }
 
     wait(3s)
@@ -400,7 +398,7 @@ test "a withdrawn subject gives up its place until it's reinstated" with scenari
     expect vote(bo, "Night Mail") fails e and e.message == "That subject has been withdrawn."
 
     expect not tab.is_visible("Reinstate")
-    expect ann.send(Server.subjects.reinstate(heading_of(ann, "Night Mail"))) fails e
+    expect reinstate_subject(ann, "Night Mail") fails e
       and e.message == "Only the secretary can reinstate a subject."
     sue.open_tab("/subjects/3").click("Reinstate")
     expect card_of(bo, "Night Mail").standing == :planned(2028)
@@ -425,7 +423,6 @@ test "a member can't edit or withdraw another's subject" with scenarios, test_ta
     tab.visit("/subjects/6/edit")
     expect tab.count(css("form")) == 0
     expect change_subject(bo, 6, it => it.years.push(2031)) fails e and e.kind is :forbidden
-    expect bo.send(Server.subjects.withdraw(heading_of(bo, "Owls"))) fails e
-      and e.kind is :forbidden
+    expect withdraw_subject(bo, "Owls") fails e and e.kind is :forbidden
   })
 }

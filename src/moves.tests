@@ -1,5 +1,6 @@
 import random
-import ./planner { Committee, Room, can_fit, earliest_years }
+import ./model { Committee, can_fit, earliest_years }
+import ./planner { Room }
 
 test "a flexible subject moves aside, and then the newcomer takes its place" {
   rooms = Map.of([2028, 2029], year => (year, Room { issues: 1 }))

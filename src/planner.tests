@@ -1,15 +1,5 @@
-// The planner is compared with a slow model that tries every arrangement, and shares no code with
-// it.
-
-// Numbers the subjects in the order that they're given.
-fn themed_plan(rooms: Rooms, subjects: [(Size, Theme, List<Int>)]) -> Plan {
-  var contenders = List<Contender>()
-  for i, (votes, theme, years) in subjects {
-    contenders.push(Contender { number: i + 1, votes, theme, years })
-  }
-
-  draw_up(rooms, contenders)
-}
+// The planner is tried on plans that were worked out by hand, and compared with model.tests.
+import ./model { Committee, can_fit, earliest_years, themed_plan }
 
 fn plan_for(issues: [(Int, Size)], subjects: [(Size, List<Int>)]) -> Plan {
   rooms = Map.of(issues, it => (it.0, Room { issues: it.1 }))
@@ -69,49 +59,7 @@ test "an issue goes unused before a limit is broken, and sharing a year isn't bl
   expect plan.places == [some(2028), some(2028), none] and plan.turns[2].rivals == [1]
 }
 
-// ## The model
-
-pub type Few = Size where it <= 2
-pub type DrawnLimit = Limit where it <= 2
-pub data DrawnYear { issues: Size where it <= 3, limits: [DrawnLimit?; 3] }
-pub data Drawn { votes: Few, theme: Few, ticks: [Bool; 4] }
-
-// The years are 0 to 3, and the themes are the first three.
-pub data Committee { years: [DrawnYear; 4], has_limits: Bool, subjects: [Drawn; 8] }
-
-pub fn Committee.rooms(self) -> Rooms {
-  var rooms = Rooms()
-  for year, drawn in @years {
-    var limits = Limits()
-    for i, limit in drawn.limits {
-      if @has_limits and limit is some(most) { limits[Theme.all[i]] = most }
-    }
-
-    rooms[year] = Room { issues: drawn.issues, limits }
-  }
-
-  rooms
-}
-
-pub fn Committee.plan(self) -> Plan {
-  themed_plan(
-    @rooms(),
-    @subjects.map(
-      it => (Size(it.votes), Theme.all[it.theme], [0, 1, 2, 3].filter(year => it.ticks[year]))
-    ),
-  )
-}
-
-// Tries each year for each subject in turn. `taken` has the year and theme of those before them.
-pub fn can_fit(rooms: Rooms, subjects: [Contender], taken: List<(Int, Theme)> = []) -> Bool {
-  first = subjects.first() else return true
-  first.years.any(year => {
-    room = rooms.get(year) else return false
-    taken.count(it => it.0 == year) < room.issues
-      and room.limits.get(first.theme) != taken.count(it => it == (year, first.theme))
-      and can_fit(rooms, subjects[1..], taken: taken + [(year, first.theme)])
-  })
-}
+// ## Against the model
 
 test "it admits just those that fit beside better ones, and blames just those in the way" (
   committee: Committee,
@@ -131,20 +79,6 @@ test "it admits just those that fit beside better ones, and blames just those in
       expect plan.turns[rank].rivals == in_the_way
     }
   }
-}
-
-// Each has the earliest of its years that leaves room for the rest, given the years of those ahead.
-pub fn earliest_years(rooms: Rooms, admitted: [Contender]) -> List<Int> {
-  var taken = List<(Int, Theme)>()
-  for i, subject in admitted {
-    possible = subject.years.filter(year => {
-      can_fit(rooms, [Contender { ..subject, years: [year] }] + admitted[i + 1..], taken: taken)
-    })
-
-    taken.push((possible.min() else panic("they all got in"), subject.theme))
-  }
-
-  taken.map(it => it.0)
 }
 
 test "each subject that gets in has the earliest year that its support earns" (

@@ -10,7 +10,7 @@ import ./helpers {
 }
 import ./main { play }
 import ./merges { Merge }
-import ./planner { can_fit, earliest_years }
+import ./model { can_fit, earliest_years }
 import ./replay
 import ./rows { Heading, Limit, Limits, ThemeLimit }
 import ./subjects

@@ -1,5 +1,6 @@
 // Each piece of advice is checked by following it, and drawing up the plan again.
-import ./planner { Committee }
+import ./model { Committee }
+import ./planner
 
 fn gets_in(rooms: Rooms, plan: Plan, changed: Contender) -> Bool {
   others = plan.ranked.filter(it => it.number != changed.number)

@@ -5,8 +5,8 @@ import ./cards
 import ./dossier
 import ./example { example_committee }
 import ./helpers {
-  announce_year, card_of, change_subject, details_of, heading_of, joined, proposed,
-  reinstate_subject, remove_year, secretary_with_years, signed_in, vote, withdraw_subject,
+  announce_year, card_of, change_subject, details_of, joined, proposed, reinstate_subject,
+  remove_year, secretary_with_years, signed_in, vote, withdraw_subject,
 }
 import ./main { play }
 import ./years
@@ -161,38 +161,6 @@ test "nothing can be proposed until a year is open" with scenarios, test_tabs {
     expect ann.open_tab("/subjects/new").count(css("form")) == 0
     expect proposed(ann, "Bees", [2028]) fails e
       and e.message == "2028 isn't open, so it can't be ticked."
-  })
-}
-
-test "a title can't be blank or taken, however it's typed" with scenarios {
-  play(() => {
-    sue = secretary_with_years([1])
-    _ = proposed(sue, "  Émile Zola ", [2028, 2028])
-    expect proposed(sue, "émile  ZOLA", [2028]) fails e
-      and e.message == "“Émile Zola” has already been proposed."
-    expect rows.Title.of("\u{2003}") is none
-    expect sue.send(Server.cards.all()).map(it => copy it.open_years) == [[2028]]
-  })
-}
-
-test "a title that only looks the same is taken too" with scenarios {
-  twin = each("Children’s Books", "Chil\u{ad}dren's Books", "Children's \u{200b} Books")
-  play(() => {
-    sue = secretary_with_years([1])
-    _ = proposed(sue, "Children's Books", [2028])
-    expect proposed(sue, twin, [2028]) fails e
-      and e.message == "“Children's Books” has already been proposed."
-  })
-}
-
-test "a title can't turn the words after it backwards, or show nothing" with scenarios {
-  play(() => {
-    sue = secretary_with_years([1])
-    _ = proposed(sue, "\u{202e}seeB", [2028])
-    expect sue.send(Server.cards.all())[0].title == "seeB"
-    for blank in ["\u{ad}\u{1}", "\u{2800}"] {
-      expect proposed(sue, blank, [2028]) fails e and e.message == "Enter a title."
-    }
   })
 }
 
@@ -402,16 +370,6 @@ test "a withdrawn subject gives up its place until it's reinstated" with scenari
       and e.message == "Only the secretary can reinstate a subject."
     sue.open_tab("/subjects/3").click("Reinstate")
     expect card_of(bo, "Night Mail").standing == :planned(2028)
-  })
-}
-
-test "a withdrawn subject's title is free, and then it can't come back" with scenarios {
-  play(() => {
-    (sue, ann, bo) = example_committee()
-    owls = heading_of(ann, "Owls")
-    ann.send(Server.subjects.withdraw(owls))
-    _ = proposed(bo, "Owls", [2031])
-    expect sue.send(Server.subjects.reinstate(owls)) fails e and e.message.contains("already")
   })
 }
 

@@ -1,10 +1,87 @@
-// Titles are built from words that can each be typed in several ways. Two have to clash just when
-// they have the same words, by every route that gives a subject its title.
+// Which titles clash, and how a new one is tidied.
 import server/scenarios
 import ./cards
+import ./example { example_committee }
 import ./helpers { change_subject, heading_of, joined, proposed, secretary_with_years }
 import ./main { play }
 import ./subjects
+
+test "a title can't be blank or taken, however it's typed" with scenarios {
+  play(() => {
+    sue = secretary_with_years([1])
+    _ = proposed(sue, "  Émile Zola ", [2028, 2028])
+    expect proposed(sue, "émile  ZOLA", [2028]) fails e
+      and e.message == "“Émile Zola” has already been proposed."
+    expect rows.Title.of("\u{2003}") is none
+    expect sue.send(Server.cards.all()).map(it => copy it.open_years) == [[2028]]
+  })
+}
+
+test "a title that only looks the same is taken too" with scenarios {
+  twin = each("Children’s Books", "Chil\u{ad}dren's Books", "Children's \u{200b} Books")
+  play(() => {
+    sue = secretary_with_years([1])
+    _ = proposed(sue, "Children's Books", [2028])
+    expect proposed(sue, twin, [2028]) fails e
+      and e.message == "“Children's Books” has already been proposed."
+  })
+}
+
+test "spaces and the kind of quote or dash don't get a title in twice" with scenarios {
+  play(() => {
+    (_, ann, bo) = (secretary_with_years([1, 1]), joined("ann"), joined("bo"))
+    chess = proposed(bo, "Chess", [2028])
+    twins: List<(Text, List<Text>)> = [
+      ("J.R.R. Tolkien", ["J. R. R. Tolkien"]),
+      ("Armistice 1918-2028", ["Armistice 1918 – 2028"]),
+      ("‘Hamlet’", ["“Hamlet”", "«Hamlet»"]),
+      ("Children's Books", ["Children´s Books", "Children`s Books", "Children′s Books"]),
+      ("Honeybees", ["Honey bees"]),
+      ("A-Z", ["A\u{2212}Z"]),
+      ("Owls", ["Owls\u{2800}"]),
+    ]
+
+    for (title, others) in twins {
+      _ = proposed(ann, title, [2028])
+      taken = "“{title}” has already been proposed."
+      for twin in others {
+        expect proposed(bo, twin, [2028]) fails e and e.message == taken
+        expect change_subject(bo, chess, it => { it.title = rows.Title(twin) }) fails e
+          and e.message == taken
+      }
+    }
+
+    different: List<Text> = ["Rose", "Rosé", "Apollo 1", "Apollo 11", "C", "C++"]
+    for title in different { _ = proposed(bo, title, [2028]) }
+    expect bo.send(Server.cards.all()).map(it => copy it.title)
+      == ["Chess"] + twins.map(it => copy it.0) + different
+  })
+}
+
+test "a withdrawn subject's title is free, and then it can't come back" with scenarios {
+  play(() => {
+    (sue, ann, bo) = example_committee()
+    owls = heading_of(ann, "Owls")
+    ann.send(Server.subjects.withdraw(owls))
+    _ = proposed(bo, "Owls", [2031])
+    expect sue.send(Server.subjects.reinstate(owls)) fails e and e.message.contains("already")
+  })
+}
+
+test "a title can't turn the words after it backwards, or show nothing" with scenarios {
+  play(() => {
+    sue = secretary_with_years([1])
+    _ = proposed(sue, "\u{202e}seeB", [2028])
+    expect sue.send(Server.cards.all())[0].title == "seeB"
+    for blank in ["\u{ad}\u{1}", "\u{2800}"] {
+      expect proposed(sue, blank, [2028]) fails e and e.message == "Enter a title."
+    }
+  })
+}
+
+// ## Generated titles
+// These are built from words that can each be typed in several ways. Two have to clash just when
+// they have the same words, by every route that gives a subject its title.
 
 // A reader would take those in one row for the same word, and any in two rows for different ones.
 const spellings: List<List<Text>> = [
@@ -73,37 +150,6 @@ test "two subjects under consideration clash just when their titles read the sam
 
     expect refusal.map(it => it.ends_with("has already been proposed."))
       == if is_same { true } else { none }
-  })
-}
-
-test "spaces and the kind of quote or dash don't get a title in twice" with scenarios {
-  play(() => {
-    (_, ann, bo) = (secretary_with_years([1, 1]), joined("ann"), joined("bo"))
-    chess = proposed(bo, "Chess", [2028])
-    twins: List<(Text, List<Text>)> = [
-      ("J.R.R. Tolkien", ["J. R. R. Tolkien"]),
-      ("Armistice 1918-2028", ["Armistice 1918 – 2028"]),
-      ("‘Hamlet’", ["“Hamlet”", "«Hamlet»"]),
-      ("Children's Books", ["Children´s Books", "Children`s Books", "Children′s Books"]),
-      ("Honeybees", ["Honey bees"]),
-      ("A-Z", ["A\u{2212}Z"]),
-      ("Owls", ["Owls\u{2800}"]),
-    ]
-
-    for (title, others) in twins {
-      _ = proposed(ann, title, [2028])
-      taken = "“{title}” has already been proposed."
-      for twin in others {
-        expect proposed(bo, twin, [2028]) fails e and e.message == taken
-        expect change_subject(bo, chess, it => { it.title = rows.Title(twin) }) fails e
-          and e.message == taken
-      }
-    }
-
-    different: List<Text> = ["Rose", "Rosé", "Apollo 1", "Apollo 11", "C", "C++"]
-    for title in different { _ = proposed(bo, title, [2028]) }
-    expect bo.send(Server.cards.all()).map(it => copy it.title)
-      == ["Chess"] + twins.map(it => copy it.0) + different
   })
 }
 

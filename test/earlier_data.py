@@ -1,7 +1,7 @@
 #!/usr/bin/env python3
 # Opens data folders that earlier releases saved.
 import pathlib, tarfile, tempfile
-from support.server import LOGIN, call, start
+from support.server import LOGIN, call, running
 
 
 def standings():
@@ -90,9 +90,5 @@ for name, check in [("before_limits", check_before_limits), ("before_stricter_de
     with tempfile.TemporaryDirectory() as temporary:
         with tarfile.open(pathlib.Path(__file__).parent / f"support/{name}.tar.gz") as archive:
             archive.extractall(temporary)
-        server = start(f"{temporary}/data")
-        try:
+        with running(f"{temporary}/data"):
             check()
-        finally:
-            server.kill()
-            server.wait()

@@ -1,7 +1,7 @@
 #!/usr/bin/env python3
-# Holds the committee of large_committee.py to the same checks and bounds, with every theme limited.
+# Announces every year for the 1,000 subjects of support/committee.py, with every theme limited.
 import random
-from large_committee import THEMES, YEARS, check, fill_and_announce_all, report
+from support.committee import THEMES, YEARS, check, fill_and_announce_all, report
 
 draw = random.Random(3)
 

@@ -1,5 +1,5 @@
 # Starts the built server, and calls its exports as the page would.
-import http.client, json, os, subprocess, sys, time, uuid
+import contextlib, http.client, json, os, subprocess, sys, time, uuid
 
 PORT = int(os.environ["PORT"])
 LOGIN = {"email": "admin@example.com", "password": "a-long-password"}
@@ -25,16 +25,25 @@ def call(name, status=200, /, **args):
     return json.loads(body)
 
 
-def start(folder):
+# Serves the data in this folder, and kills the server at the end.
+@contextlib.contextmanager
+def running(folder):
     settings = {"DATA": folder, "ADMIN_EMAIL": LOGIN["email"], "ADMIN_PASSWORD": LOGIN["password"]}
     server = subprocess.Popen(
         [os.environ["PROGRAM"]], env=os.environ | settings, stderr=subprocess.DEVNULL
     )
+    try:
+        wait_for_port()
+        yield
+    finally:
+        server.kill()
+        server.wait()
+
+
+def wait_for_port():
     for _ in range(300):
         try:
-            http.client.HTTPConnection("127.0.0.1", PORT).connect()
-            return server
+            return http.client.HTTPConnection("127.0.0.1", PORT).connect()
         except OSError:
             time.sleep(0.1)
-    server.kill()
     sys.exit("the server didn't start")

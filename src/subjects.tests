@@ -1,6 +1,6 @@
 import tasks
 import test_tabs { css }
-import server/scenarios { kill, start, wait }
+import server/scenarios { TestClient, kill, start, wait }
 import ./cards
 import ./dossier
 import ./example { example_committee }
@@ -341,6 +341,28 @@ test "once another member has voted, only the secretary or an admin can change i
       change_subject(staff, owls, it => { it.theme = theme })
       expect card_of(ann, "Owls").theme == theme
     }
+  })
+}
+
+test "an edit with several faults is told of the first" with scenarios {
+  play(() => {
+    (sue, ann, _) = example_committee()
+    faults: List<(TestClient, Text, Text)> = [
+      (copy ann, "\u{2800}", "Enter a title."),
+      (copy ann, "Owls", "Others have voted for it, so ask the secretary to rename it."),
+      (copy ann, " Bees ", "Others have voted for it, so ask the secretary to change its theme."),
+      (copy sue, "Owls", "“Owls” has already been proposed."),
+      (copy sue, "Wasps", "2032 isn't open, so it can't be ticked."),
+    ]
+
+    for (member, title, reason) in faults {
+      faulty = Details { ..details_of(title, [2029, 2032], theme: :arts), anniversary_of: 2030 }
+      expect change_subject(member, 2, it => { it = faulty }) fails e and e.message == reason
+    }
+
+    // Spaces that are tidied away don't make a new title.
+    change_subject(ann, 2, it => { it.title = " Bees " })
+    expect ann.send(Server.dossier.of(2)).details == details_of("Bees", [2029, 2030])
   })
 }
 

@@ -2,7 +2,7 @@
 import calls { Edit, Seen }
 import server/backend { Tx, User }
 import ./access
-import ./rows { Subject }
+import ./rows { Subject, TickedYears, Title, YearNumber }
 import ./state { State }
 import ./titles
 
@@ -13,7 +13,7 @@ pub type Theme = rows.Theme
 // Returns the new subject's number.
 export mutation propose(edit db: State, edit tx: Tx, details: Details) -> Int {
   number = db.subjects.size() + 1
-  tidy = tidied(details)
+  tidy = Details { ..details, title: new_title(details.title), years: in_order(details.years) }
   check_title_is_free(db, number, tidy.title)
   check_are_open(db, tidy.years)
   check_anniversary(tidy)
@@ -26,37 +26,22 @@ export mutation propose(edit db: State, edit tx: Tx, details: Details) -> Int {
   number
 }
 
+// An earlier release may have saved details that a proposal couldn't have today, and a ticked year
+// may have closed. So an edit only answers for the parts that it changes.
 export mutation revise(user: User, edit db: State, number: Int, change: Edit<Details>) -> Details {
   saved = access.subject(db, user, number, :revise)
-  details = tidied(change.over(saved.details), saved_title: saved.details.title)
-  if details.title != saved.details.title {
-    if not access.may_relabel(db, user, number) {
-      fail calls.invalid(
-        "Others have voted for it, so ask the secretary to rename it.",
-        field: "title",
-      )
-    }
+  was = saved.details
+  var now = change.over(was)
+  if now.title != was.title { now.title = new_title(now.title) }
+  now.years = in_order(now.years)
 
-    check_title_is_free(db, number, details.title)
-  }
+  check_relabeling(db, user, number, was, now)
+  if now.title != was.title { check_title_is_free(db, number, now.title) }
+  check_are_open(db, now.years.filter(year => not was.years.has(year)))
+  if now.anniversary_of != was.anniversary_of or now.years != was.years { check_anniversary(now) }
 
-  if details.theme != saved.details.theme and not access.may_relabel(db, user, number) {
-    fail calls.invalid(
-      "Others have voted for it, so ask the secretary to change its theme.",
-      field: "theme",
-    )
-  }
-
-  check_are_open(db, details.years.filter(year => not saved.details.years.has(year)))
-
-  // An earlier release may have saved an anniversary that comes before its event.
-  if details.anniversary_of != saved.details.anniversary_of
-      or details.years != saved.details.years {
-    check_anniversary(details)
-  }
-
-  db.subjects.put(number, Subject { ..saved, details })
-  details
+  db.subjects.put(number, Subject { ..saved, details: now })
+  now
 }
 
 export mutation withdraw(user: User, edit db: State, seen: Seen<Heading>) {
@@ -74,20 +59,32 @@ export mutation reinstate(user: User, edit db: State, seen: Seen<Heading>) {
   db.subjects.put(number, Subject { ..saved, status: :proposed })
 }
 
-// Tidies the title, and puts the years in order without repeats. An earlier release may have saved
-// a title that isn't tidy, or that now counts as blank, so one that's left alone stays as it is.
-fn tidied(details: Details, saved_title: Str? = none) -> Details {
-  var title = copy details.title
-  if saved_title != title {
-    title = titles.tidied(title) else fail calls.invalid("Enter a title.", field: "title")
-  }
+fn new_title(typed: Str) -> Title {
+  titles.tidied(typed) else fail calls.invalid("Enter a title.", field: "title")
+}
 
-  var years = List<rows.YearNumber>()
-  for year in details.years.sorted() {
+// Sorts the ticks, and drops any repeats.
+fn in_order(ticks: TickedYears) -> TickedYears {
+  var years = List<YearNumber>()
+  for year in ticks.sorted() {
     if years.last() != year { years.push(year) }
   }
 
-  Details { ..details, title, years }
+  years
+}
+
+fn check_relabeling(db: State, user: User, number: Int, was: Details, now: Details) {
+  (field, request) = if now.title != was.title {
+    ("title", "rename it")
+  } else if now.theme != was.theme {
+    ("theme", "change its theme")
+  } else {
+    return
+  }
+
+  if not access.may_relabel(db, user, number) {
+    fail calls.invalid("Others have voted for it, so ask the secretary to {request}.", field: field)
+  }
 }
 
 // Two subjects with one title would split its votes.
@@ -97,7 +94,7 @@ fn check_title_is_free(db: State, number: Int, title: Str) {
   }
 }
 
-fn check_are_open(db: State, years: [rows.YearNumber]) {
+fn check_are_open(db: State, years: [YearNumber]) {
   for year in years {
     if not db.is_open(year) {
       fail calls.invalid("{year} isn't open, so it can't be ticked.", field: "years")

@@ -77,9 +77,10 @@ view SubjectFields(
 ) {
   // A tick for a closed year is refused if it's new, or isn't after the anniversary's event. Its
   // box is then shown until it's unticked.
-  live too_late = ticks_in(@draft).filter(year => {
-    is_too_early = @draft.anniversary_of.value() is some(since) and year <= since
-    not open_years.has(year) and (not saved_ticks.has(year) or is_too_early)
+  live refused_closed_ticks = ticks_in(@draft).filter(year => {
+    is_new = not saved_ticks.has(year)
+    blocks_anniversary = @draft.anniversary_of.value() is some(since) and year <= since
+    not open_years.has(year) and (is_new or blocks_anniversary)
   })
 
   <Preview draft={@draft} open_years={open_years}/>
@@ -112,12 +113,12 @@ view SubjectFields(
     <legend>"Years in which it would make sense"</legend>
     <p class="muted">"The more you tick, the easier it is to make room for it, and for others."</p>
     <div class="row">
-      for year in (@too_late + copy open_years).sorted() {
+      for year in (@refused_closed_ticks + copy open_years).sorted() {
         <label>
           <input type="checkbox" aria-label="{year}" value="{year}" checked={edit @draft.years}/>
           <span>
             <b>"{year}"</b>
-            if @too_late.has(year) {
+            if @refused_closed_ticks.has(year) {
               <small>"No longer open"</small>
             } else if @draft.anniversary_of.value() is some(since) and since < year {
               <small>{(year - since).with_noun("year", "years")}</small>

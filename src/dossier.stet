@@ -31,6 +31,11 @@ pub data Dossier {
   may_withdraw: Bool,
   may_reinstate: Bool,
   may_merge: Bool,
+  outlook: Outlook,
+}
+
+// The part of a dossier that comes from the plan alone.
+pub data Outlook {
   shifts: List<Shift> = [],
   // The rest are for a subject that's left out.
   obstacles: List<Obstacle> = [],
@@ -51,21 +56,8 @@ export query of(user: User, db: State, number: Int) -> Dossier {
     may_withdraw: access.subject_refusal(user, subject, :withdraw) is none,
     may_reinstate: access.subject_refusal(user, subject, :reinstate) is none,
     may_merge: access.subject_refusal(user, subject, :merge) is none,
-    shifts: outlook.shifts,
-    obstacles: outlook.obstacles,
-    rivals_fill_their_years: outlook.rivals_fill_their_years,
-    votes_needed: outlook.votes_needed,
-    years_with_room: outlook.years_with_room,
+    outlook,
   }
-}
-
-// The part of a dossier that comes from the plan alone.
-pub data Outlook {
-  shifts: List<Shift> = [],
-  obstacles: List<Obstacle> = [],
-  rivals_fill_their_years: Bool = false,
-  votes_needed: Int? = none,
-  years_with_room: List<Int> = [],
 }
 
 pub fn outlook_of(number: Int, plan: Plan, rooms: Rooms) -> Outlook {

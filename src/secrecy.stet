@@ -41,18 +41,10 @@ pub fn dossiers_keep_it(one: State, other: State, user: User, number: Int) -> Pr
   second = outcome(() => dossier.of(user, other, number))
   prove (first is :replied(_)) == (second is :replied(_))
   prove if first is not :replied(_) { identical(first, second) }
-  prove if first is :replied(a) { has_outlook(a, outlook) }
-  prove if second is :replied(b) { has_outlook(b, outlook) }
+  prove if first is :replied(a) { identical(a.outlook, outlook) }
+  prove if second is :replied(b) { identical(b.outlook, outlook) }
   prove if first is :replied(a) and second is :replied(b) { identical(a, b) }
   proof_only(identical(first, second))
-}
-
-spec fn has_outlook(shown: dossier.Dossier, outlook: dossier.Outlook) -> Bool {
-  shown.shifts == outlook.shifts
-    and shown.obstacles == outlook.obstacles
-    and shown.rivals_fill_their_years == outlook.rivals_fill_their_years
-    and shown.votes_needed == outlook.votes_needed
-    and shown.years_with_room == outlook.years_with_room
 }
 
 pub fn replays_keep_it(one: State, other: State, user: User) -> ProofOnly<Bool> fails nothing {

@@ -1,6 +1,6 @@
 // Explains a subject's standing.
 import ../../src/cards { Card }
-import ../../src/dossier { Dossier, Shift }
+import ../../src/dossier { Dossier, Outlook, Shift }
 import ./limits { ForcedBy, LimitMet, limit_in_words }
 import ./standing { SubjectLinks, YearChips, numbered, year_of }
 import ./wording { titles_in_words, years_in_words }
@@ -8,8 +8,8 @@ import ./wording { titles_in_words, years_in_words }
 pub view Verdict(card: Card, file: Dossier, subjects: [Card]) {
   <section class="card stack verdict">
     match card.standing {
-      :planned(year) => <Admitted card={card} year={year} file={file} subjects={subjects}/>
-      :left_out(rivals) => <CrowdedOut card={card} file={file} rivals={numbered(subjects, rivals)}/>
+      :planned(year) => <Admitted card={card} year={year} outlook={file.outlook} subjects={subjects}/>
+      :left_out(rivals) => <CrowdedOut card={card} outlook={file.outlook} rivals={numbered(subjects, rivals)}/>
       :no_open_year => {
         <h2>"None of its years is open"</h2>
         <p>"It keeps its votes, and will compete again if an open year is ticked for it."</p>
@@ -60,11 +60,11 @@ view ClosedYears(file: Dossier, is_announced: Bool) {
   }
 }
 
-view Admitted(card: Card, year: Int, file: Dossier, subjects: [Card]) {
+view Admitted(card: Card, year: Int, outlook: Outlook, subjects: [Card]) {
   <h2>"It has a place in {year}"</h2>
-  if not file.shifts.is_empty() {
+  if not outlook.shifts.is_empty() {
     <ul class="shifts">
-      for shift in file.shifts { <ShiftRow shift={shift} subjects={subjects}/> }
+      for shift in outlook.shifts { <ShiftRow shift={shift} subjects={subjects}/> }
     </ul>
   }
   <p class="muted">
@@ -93,12 +93,12 @@ view ShiftRow(shift: Shift, subjects: [Card]) {
   </li>
 }
 
-view CrowdedOut(card: Card, file: Dossier, rivals: [Card]) {
+view CrowdedOut(card: Card, outlook: Outlook, rivals: [Card]) {
   live full_years = Set.of(rivals.filter_map(year_of)).into_list().sorted()
 
   <h2>"Crowded out by {rivals.size.with_noun("subject", "subjects")}"</h2>
   <ul class="obstacles">
-    for obstacle in file.obstacles {
+    for obstacle in outlook.obstacles {
       <li>
         if obstacle.limit is some(limit) {
           "{obstacle.year} has reached its {limit_in_words(limit)}."
@@ -109,7 +109,7 @@ view CrowdedOut(card: Card, file: Dossier, rivals: [Card]) {
     }
   </ul>
   <p>
-    if file.rivals_fill_their_years {
+    if outlook.rivals_fill_their_years {
       "Every issue in {years_in_words(@full_years)} is taken by a better-supported subject that has no tick for any other open year."
     } else {
       "Within the issues and the limits, no rearrangement makes room for it unless it replaces a better-supported subject below."
@@ -131,12 +131,12 @@ view CrowdedOut(card: Card, file: Dossier, rivals: [Card]) {
   </ul>
   <h3>"What would get it in"</h3>
   <ul class="advice">
-    if file.votes_needed is some(more) and rivals.last() is some(last) {
+    if outlook.votes_needed is some(more) and rivals.last() is some(last) {
       <li>"{more.with_noun("more vote", "more votes")} would put it ahead of {last.title}."</li>
     }
-    if not file.years_with_room.is_empty() {
+    if not outlook.years_with_room.is_empty() {
       <li>
-        "Ticking {years_in_words(file.years_with_room, last_link: "or")} would give it a place."
+        "Ticking {years_in_words(outlook.years_with_room, last_link: "or")} would give it a place."
       </li>
     }
   </ul>

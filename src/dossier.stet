@@ -1,17 +1,15 @@
 // The rest of what's shown on one subject's screen, beside its card.
 import server/backend { User }
 import ./access
+import ./moves { Move, Step }
 import ./planner { Plan, Rooms }
 import ./planning
 import ./prospects { Obstacle }
-import ./replay
 import ./rows { Details, ThemeLimit }
 import ./state { State }
 
-// A time that the subject was moved, as the one numbered `newcomer` got in. A move to a later year
-// made room for that one, or for a better-supported one that was moving too. `limit` is the one
-// that forced it out of `from`, if any did.
-pub data Shift { from: Int, to: Int, key newcomer: Int, made_room_for: Int?, limit: ThemeLimit? }
+// One of the subject's moves, and the newcomer in whose turn it was made.
+pub data Shift { key newcomer: Int, move: Move }
 
 // A year that was ticked and isn't open. It has rivals if it was announced with the subject left
 // out, and then a limit too if its theme had reached one.
@@ -63,7 +61,7 @@ export query of(user: User, db: State, number: Int) -> Dossier {
 pub fn outlook_of(number: Int, plan: Plan, rooms: Rooms) -> Outlook {
   rank = plan.ranked.find_where(it => it.number == number) else return Outlook {}
   if plan.places[rank] is not none {
-    return Outlook { shifts: shifts_of(number, replay.steps_of(plan, rooms)) }
+    return Outlook { shifts: shifts_of(number, moves.steps_of(plan, rooms)) }
   }
 
   Outlook {
@@ -74,21 +72,12 @@ pub fn outlook_of(number: Int, plan: Plan, rooms: Rooms) -> Outlook {
   }
 }
 
-fn shifts_of(number: Int, steps: [replay.Step]) -> List<Shift> {
-  var shifts = List<Shift>()
-  for step in steps {
-    if step.moves.first_where(it => it.number == number) is some(move) and move.from is some(from) {
-      shifts.push(Shift {
-        from,
-        to: move.to,
-        newcomer: step.number,
-        made_room_for: move.makes_room_for,
-        limit: move.limit,
-      })
-    }
-  }
-
-  shifts
+// Its own turn only gives it a first place, which isn't a shift.
+fn shifts_of(number: Int, steps: [Step]) -> List<Shift> {
+  steps.filter_map(step => {
+    move = try step.moves.first_where(it => it.number == number and it.from is not none)
+    Shift { newcomer: step.number, move }
+  })
 }
 
 // A loss is listed even if its year has been unticked since, because the album sends people here.

@@ -9,8 +9,8 @@ test "a flexible subject moves aside, and then the newcomer takes its place" {
     Contender { number: 2, votes: 1, theme: :sport, years: [2028] },
   ])
 
-  expect by_turn(rooms, plan)[1]
-    == [Move { rank: 0, from: 2028, to: 2029 }, Move { rank: 1, from: none, to: 2028 }]
+  expect hops_by_turn(rooms, plan)[1]
+    == [Hop { rank: 0, from: 2028, to: 2029 }, Hop { rank: 1, from: none, to: 2028 }]
 }
 
 test "each turn gives those so far their earliest years, and the last leads to the plan" (
@@ -18,11 +18,11 @@ test "each turn gives those so far their earliest years, and the last leads to t
 ) {
   (plan, rooms) = (committee.plan(), committee.rooms())
   var places = List<Int?>.filled(plan.ranked.size, none), admitted = List<Contender>()
-  for rank, turn in by_turn(rooms, plan) {
-    for move in turn {
-      expect places[move.rank] == move.from
-      expect has_room_in(move.to, plan.ranked[move.rank].theme, rooms, plan.ranked, places)
-      places[move.rank] = move.to
+  for rank, turn in hops_by_turn(rooms, plan) {
+    for hop in turn {
+      expect places[hop.rank] == hop.from
+      expect has_room_in(hop.to, plan.ranked[hop.rank].theme, rooms, plan.ranked, places)
+      places[hop.rank] = hop.to
     }
 
     if not turn.is_empty() { admitted.push(plan.ranked[rank]) }
@@ -35,21 +35,21 @@ test "each turn gives those so far their earliest years, and the last leads to t
 test "a subject only goes later for one that it was really in the way of" (committee: Committee) {
   (plan, rooms) = (committee.plan(), committee.rooms())
   var places = List<Int?>.filled(plan.ranked.size, none)
-  for newcomer, turn in by_turn(rooms, plan) {
+  for newcomer, turn in hops_by_turn(rooms, plan) {
     before = copy places
-    for move in turn { places[move.rank] = move.to }
-    for at, move in turn {
-      from = move.from else continue
+    for hop in turn { places[hop.rank] = hop.to }
+    for at, hop in turn {
+      from = hop.from else continue
       if makes_room_for(turn, at) is some(other) {
-        expect move.to > from and (other == newcomer or other < move.rank)
+        expect hop.to > from and (other == newcomer or other < hop.rank)
 
         // Given the years of those ahead of it, it could have stayed but for the other.
-        staying = staying_in(from, move.rank, plan.ranked, places)
+        staying = staying_in(from, hop.rank, plan.ranked, places)
         expect not can_fit(rooms, staying)
         expect can_fit(rooms, staying.filter(it => it.number != plan.ranked[other].number))
       } else {
-        expect move.to < from
-        expect not has_room_in(move.to, plan.ranked[move.rank].theme, rooms, plan.ranked, before)
+        expect hop.to < from
+        expect not has_room_in(hop.to, plan.ranked[hop.rank].theme, rooms, plan.ranked, before)
       }
     }
   }
@@ -60,11 +60,11 @@ test "a move names a limit just when another of its theme couldn't otherwise com
 ) {
   (plan, rooms) = (committee.plan(), committee.rooms())
   var places = List<Int?>.filled(plan.ranked.size, none)
-  for turn in by_turn(rooms, plan) {
-    for at, move in turn {
+  for turn in hops_by_turn(rooms, plan) {
+    for at, hop in turn {
       var forced_by: ThemeLimit? = none
-      if move.from is some(from) and rooms.get(from) is some(room) {
-        theme = plan.ranked[move.rank].theme
+      if hop.from is some(from) and rooms.get(from) is some(room) {
+        theme = plan.ranked[hop.rank].theme
         expect turn[at + 1].to == from
         if plan.ranked[turn[at + 1].rank].theme == theme
             and room.limits.get(theme) is some(most)
@@ -74,10 +74,10 @@ test "a move names a limit just when another of its theme couldn't otherwise com
         }
       }
 
-      expect move.limit == forced_by
+      expect hop.limit == forced_by
     }
 
-    for move in turn { places[move.rank] = move.to }
+    for hop in turn { places[hop.rank] = hop.to }
   }
 }
 
@@ -131,10 +131,10 @@ test "the moves lead to the plan in larger committees" {
 
     plan = planner.draw_up(rooms, contenders)
     var places = List<Int?>.filled(contenders.size, none)
-    for rank, turn in by_turn(rooms, plan) {
-      for move in turn {
-        expect has_room_in(move.to, contenders[move.rank].theme, rooms, contenders, places)
-        places[move.rank] = move.to
+    for rank, turn in hops_by_turn(rooms, plan) {
+      for hop in turn {
+        expect has_room_in(hop.to, contenders[hop.rank].theme, rooms, contenders, places)
+        places[hop.rank] = hop.to
       }
 
       expect places[..=rank] == planner.draw_up(rooms, contenders[..=rank]).places

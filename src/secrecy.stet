@@ -9,6 +9,7 @@ import ./account
 import ./announcements
 import ./cards
 import ./dossier
+import ./moves
 import ./planner { Plan }
 import ./planning
 import ./remarks
@@ -54,7 +55,7 @@ pub fn replays_keep_it(one: State, other: State, user: User) -> ProofOnly<Bool> 
   plan = same_plan(one, other)
   rooms = (planning.open_rooms(one), planning.open_rooms(other))
   prove identical(rooms.0, rooms.1)
-  steps = replay.steps_of(plan, rooms.0)
+  steps = moves.steps_of(plan, rooms.0)
   first = outcome(() => replay.steps(user, one))
   second = outcome(() => replay.steps(user, other))
   prove first is :replied(a) and identical(a, steps)

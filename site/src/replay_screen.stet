@@ -1,7 +1,8 @@
 // Plays back how the plan was made, one subject at a time.
 import icons { Icon }
 import ../../src/cards { Card }
-import ../../src/replay { Step }
+import ../../src/moves { Step }
+import ../../src/replay
 import ../../src/years { ListedYear }
 import ./layout { Shell }
 import ./limits { ForcedBy, LimitList }

@@ -8,8 +8,17 @@ import ./wording { titles_in_words, years_in_words }
 pub view Verdict(card: Card, file: Dossier, subjects: [Card]) {
   <section class="card stack verdict">
     match card.standing {
-      :planned(year) => <Admitted card={card} year={year} outlook={file.outlook} subjects={subjects}/>
-      :left_out(rivals) => <CrowdedOut card={card} outlook={file.outlook} rivals={numbered(subjects, rivals)}/>
+      :planned(year) => <Admitted
+        card={card}
+        year={year}
+        outlook={file.outlook}
+        subjects={subjects}
+      />
+      :left_out(rivals) => <CrowdedOut
+        card={card}
+        outlook={file.outlook}
+        rivals={numbered(subjects, rivals)}
+      />
       :no_open_year => {
         <h2>"None of its years is open"</h2>
         <p>"It keeps its votes, and will compete again if an open year is ticked for it."</p>
@@ -77,19 +86,22 @@ view Admitted(card: Card, year: Int, outlook: Outlook, subjects: [Card]) {
 }
 
 view ShiftRow(shift: Shift, subjects: [Card]) {
+  move = shift.move
+  from = move.from else return
+
   <li>
-    if shift.made_room_for is some(other) {
-      "It moved from {shift.from} to {shift.to} to make room for "
+    if move.makes_room_for is some(other) {
+      "It moved from {from} to {move.to} to make room for "
       if other != shift.newcomer {
         <SubjectLinks cards={numbered(subjects, [other])}/>
         ", which ranks higher and was moved to let in "
       }
     } else {
-      "It moved up from {shift.from} to {shift.to}, where a place came free as room was made for "
+      "It moved up from {from} to {move.to}, where a place came free as room was made for "
     }
     <SubjectLinks cards={numbered(subjects, [shift.newcomer])}/>
     "."
-    <ForcedBy limit={shift.limit} year={shift.from}/>
+    <ForcedBy limit={move.limit} year={from}/>
   </li>
 }
 

@@ -20,7 +20,7 @@ test "each route keeps users apart" with scenarios {
   access_test.run(play_with_years, set_up_users, [
     :shared("/_calls/reset/*"),
     :shared("/_calls/years/list"),
-    :shared("/_calls/announcements/all"),
+    :shared("/_calls/album/all"),
     :shared("/_calls/cards/all"),
     :shared("/_calls/dossier/of"),
     :shared("/_calls/remarks/add"),
@@ -151,7 +151,7 @@ fn set_up_users(name: Str) -> Customer {
     people: [user],
     staff: [copy admin, copy clerk],  // They may see every user's data.
     staff_only: [
-      "/_calls/announcements/* except /_calls/announcements/all",
+      "/_calls/announcements/*",
       "/_calls/merges/*",
       "/_calls/people/*",
       "/_calls/subjects/reinstate",

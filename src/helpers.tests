@@ -9,7 +9,8 @@ import server/scenarios {
   Checkpoint, TestClient, anonymous, as_user, becomes_true, checkpoint, last_as_reply,
 }
 import ./account
-import ./announcements { Album, AnnouncedYear }
+import ./album { Album, AnnouncedYear }
+import ./announcements
 import ./cards { Card }
 import ./dossier
 import ./merges { Merge }

@@ -10,7 +10,7 @@
 import tasks
 import test_tabs { BrowserTab, css }
 import server/scenarios { TestClient, becomes_true, kill, start, wait }
-import ./announcements
+import ./album
 import ./cards { Standing }
 import ./dossier
 import ./example { example_committee }
@@ -192,7 +192,7 @@ test "the kept subject is announced with all its votes, and then takes no part i
     (sue, ann, _, _) = merged_committee()
     announce_year(sue, 2028)
     expect tally(ann, "Bees") == (4, :announced(2028))
-    album = ann.send(Server.announcements.all())
+    album = ann.send(Server.album.all())
     expect losses_in(album, album.years[0])
       == [Loss { subject: Heading { number: 1, title: "Chess" }, votes: 3, rivals: ["Bees"] }]
     for (duplicate, kept) in [("Trams", "Bees"), ("Bees", "Trams")] {
@@ -203,7 +203,7 @@ test "the kept subject is announced with all its votes, and then takes no part i
     // Chess has no open year now. Merging it leaves the album as it was.
     merge_into(sue, "Chess", "Trams")
     expect tally(ann, "Trams") == (4, :planned(2029))
-    expect ann.send(Server.announcements.all()) == album
+    expect ann.send(Server.album.all()) == album
   })
 }
 

@@ -3,7 +3,7 @@
 // keeps for itself.
 import calls { Edit, Seen }
 import server/scenarios { TestClient, kill, start }
-import ./announcements
+import ./album
 import ./cards { Card, Standing }
 import ./helpers {
   Loss, announce_year, change_subject, joined, losses_in, proposed, secretary_with_years, set_limit,
@@ -314,7 +314,7 @@ fn Record.check(self, viewer: TestClient, member: Pick) {
   open = [0, 1, 2].filter(year => @room[year] > 0)
   expect viewer.send(Server.years.list()).map(it => (it.year, Int(it.issues), copy it.limits))
     == open.map(year => (2028 + year, @room[year], copy @limits[year]))
-  album = viewer.send(Server.announcements.all())
+  album = viewer.send(Server.album.all())
   expect album.years.map(it => (it.year, losses_in(album, it))) == @album
   expect album.years.all(it => it.limits == @limits[it.year - 2028])
 

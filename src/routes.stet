@@ -3,6 +3,7 @@ import server/backend
 import server/http
 import ./account
 import ./account_mail
+import ./album
 import ./announcements
 import ./cards
 import ./dossier
@@ -24,6 +25,7 @@ pub fn config() -> http.Config {
 
 pub fn add(edit router: backend.Router) {
   account.add_routes(edit router)
+  album.add_routes(edit router)
   announcements.add_routes(edit router)
   cards.add_routes(edit router)
   dossier.add_routes(edit router)

@@ -6,6 +6,7 @@ import error
 import server/backend { Now, Staff, User }
 import ./access
 import ./account
+import ./album
 import ./announcements
 import ./cards
 import ./dossier
@@ -87,7 +88,7 @@ pub fn the_rest_keep_it(
 
   first = (
     outcome(() => account.my_name(user, one)),
-    outcome(() => announcements.all(user, one)),
+    outcome(() => album.all(user, one)),
     outcome(() => remarks.list(user, one, number)),
     outcome(() => years.list(user, one)),
     outcome(() => years.latest(staff, one)),
@@ -96,7 +97,7 @@ pub fn the_rest_keep_it(
   )
   second = (
     outcome(() => account.my_name(user, other)),
-    outcome(() => announcements.all(user, other)),
+    outcome(() => album.all(user, other)),
     outcome(() => remarks.list(user, other, number)),
     outcome(() => years.list(user, other)),
     outcome(() => years.latest(staff, other)),

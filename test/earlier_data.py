@@ -23,7 +23,7 @@ def check_before_limits():
         ("Oaks", "nature", "no_open_year"),
     ]
 
-    album = call("announcements/all")
+    album = call("album/all")
     [year], titles = album["years"], album["titles"]
     [loser] = year["passed_over"]
     assert (year["year"], year["by"], year["limits"]) == (2028, "Admin", [])

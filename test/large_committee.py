@@ -45,7 +45,7 @@ def fill_and_announce():
     read_every_screen({})
     for year in YEARS[:3]:
         announce(year)
-    timed("announcements/all")
+    timed("album/all")
     cards = timed("cards/all")
     assert len(numbers_with("announced", cards)) == 3 * ISSUES
     assert numbers_with("announced", cards) | numbers_with("planned", cards) == admitted

@@ -1,5 +1,5 @@
 // The years that have been announced, and the subjects that were passed over for each.
-import ../../src/announcements { AnnouncedYear }
+import ../../src/album { AnnouncedYear }
 import ../../src/cards { Card }
 import ./layout { Shell }
 import ./limits { LimitList, LimitMet }
@@ -7,7 +7,7 @@ import ./stamp { StampLink }
 import ./wording { day_of, titles_in_words }
 
 view AlbumScreen() at "/album" in Shell {
-  live album = await Server.announcements.all()
+  live album = await Server.album.all()
   live subjects = await Server.cards.all()
 
   <title>"Album"</title>

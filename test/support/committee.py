@@ -63,7 +63,7 @@ def read_every_screen(limits):
     cards, steps = timed("cards/all"), timed("replay/steps")
     check_years_are_earliest(cards, limits)
     assert {move["number"]: move["to"] for step in steps for move in step["moves"]} == planned_years(cards)
-    for name in ["years/list", "announcements/all"]:
+    for name in ["years/list", "album/all"]:
         timed(name)
     timed("years/ruled_out_by", year=YEARS[-1])
     for number in [1, SUBJECTS]:
@@ -87,7 +87,7 @@ def fill_and_announce_all(ticks_of, theme_of=lambda i: "history", limits={}):
     for year in YEARS:
         announce(year)
     read_every_screen(limits)
-    assert len(timed("announcements/all")["years"]) == len(YEARS)
+    assert len(timed("album/all")["years"]) == len(YEARS)
     cards = timed("cards/all")
     assert len(numbers_with("announced", cards)) == len(planned) == len(YEARS) * room
     assert all(c["standing"] == {"announced": planned[c["number"]]} for c in cards if c["number"] in planned)

@@ -1,82 +1,60 @@
 // Announcing a year, which fixes its subjects for good.
 import calls { Seen }
-import server/backend { Staff, Tx }
+import server/backend { Now, Staff, Tx }
 import ./access
+import ./lineups { Lineup }
 import ./losers
 import ./planner { Plan }
 import ./planning
-import ./rows { AnniversaryYear, Announcement, Limits, Story, Subject, Theme, Year }
+import ./rows { Announcement, Subject, Year }
 import ./state { State }
 import ./years { can_be_opened }
 
-// What the secretary is asked to agree to. It leaves out the votes, and is in order of proposal, so
-// a vote that changes nothing doesn't get in their way.
-pub data Lineup { year: Int, issues: Int, limits: Limits, subjects: List<Pick> }
-
-// A subject in a lineup, with all that's printed on its stamp, and the story that's frozen with it.
-pub data Pick {
-  key number: Int,
-  title: Text,
-  theme: Theme,
-  anniversary_of: AnniversaryYear?,
-  story: Story,
-}
-
-spec fn is_shown_as_saved(db: State, pick: Pick) -> Bool {
-  db.subjects.row(pick.number) is some(saved)
-    and saved.details.title == pick.title
-    and saved.details.theme == pick.theme
-    and saved.details.anniversary_of == pick.anniversary_of
-    and saved.details.story == pick.story
-}
-
 export query preview(_: Staff, db: State, year: Int) -> Lineup {
-  lineup(db, planning.current_plan(db), year)
+  lineups.of(db, planning.current_plan(db), year)
 }
 
 // The year is announced with these issues and limits, and with just these subjects, stamps and
 // stories.
-spec fn is_announced_as_seen(db: State, seen: Lineup) -> Bool {
-  db.is_announced(seen.year)
-    and db.years.row(seen.year)?.issues == seen.issues
-    and db.years.row(seen.year)?.limits == seen.limits
-    and (every pick in seen.subjects { is_shown_as_saved(db, pick) })
+spec fn is_announced_as(db: State, lineup: Lineup) -> Bool {
+  db.is_announced(lineup.year)
+    and db.years.row(lineup.year)?.issues == lineup.issues
+    and db.years.row(lineup.year)?.limits == lineup.limits
+    and (every pick in lineup.subjects { lineups.is_shown_as_saved(db, pick) })
     and every number: Int {
-      (db.subjects.row(number)?.status == :announced(seen.year))
-        == seen.subjects.any(it => it.number == number)
+      (db.subjects.row(number)?.status == :announced(lineup.year))
+        == lineup.subjects.any(it => it.number == number)
     }
 }
 
-spec fn keeps_its_limits(shown: Lineup) -> Bool {
-  every theme: Theme {
-    if shown.limits.get(theme) is some(most) {
-      shown.subjects.count(it => it.theme == theme) <= most
-    }
+// These include every year that could still be opened before this one.
+spec fn names_all(ruled_out: [Int], db: State, now: Moment, year: Int) -> Bool {
+  every other: Int {
+    if other < year and can_be_opened(db, now, other) { ruled_out.has(other) }
   }
 }
 
-// `given_up` has the years that the secretary's confirmation said could never be planned
+// `ruled_out` has the years that the secretary's confirmation said could never be planned
 // afterwards.
 export mutation announce(
   staff: Staff,
   edit db: State,
   edit tx: Tx,
   seen: Seen<Lineup>,
-  given_up: List<Int>,
+  ruled_out: List<Int>,
 ) {
-  claim if succeeds and (old db).is_valid() { is_announced_as_seen(db, seen.value) }
+  // What's announced is what the secretary saw, and is within the year's limits.
+  claim if succeeds and (old db).is_valid() { is_announced_as(db, seen.value) }
+  claim if succeeds { lineups.keeps_its_limits(seen.value) }
 
   // Any other year that could be opened before still can be.
   claim if succeeds {
     every other: Int {
-      if can_be_opened(old db, tx.now, other) and not given_up.has(other) {
+      if can_be_opened(old db, tx.now, other) and not ruled_out.has(other) {
         can_be_opened(db, tx.now, other)
       }
     }
   }
-
-  // Those subjects are within the year's limits.
-  claim if succeeds { keeps_its_limits(seen.value) }
 
   // The plan for the later years is just as it was.
   claim if succeeds
@@ -86,50 +64,23 @@ export mutation announce(
   }
 
   // It's only refused if the preview would now be refused, be different, or have no subjects, or if
-  // it would rule out a year that wasn't given up.
-  claim if lineup(old db, planning.current_plan(old db), seen.value.year) returns shown {
+  // it would rule out a year that wasn't named.
+  claim if lineups.of(old db, planning.current_plan(old db), seen.value.year) returns lineup {
     succeeds
-      == (shown == seen.value and not shown.subjects.is_empty() and every other: Int {
-        if other < seen.value.year and can_be_opened(old db, tx.now, other) { given_up.has(other) }
-      })
+      == (lineup == seen.value
+        and not lineup.subjects.is_empty()
+        and names_all(ruled_out, old db, tx.now, seen.value.year))
   }
 
   (plan, year) = (planning.current_plan(db), seen.value.year)
-  chosen = lineup(db, plan, year)
-  seen.check_unchanged(chosen, message: "The plan for {year} has just changed. Look it over again.")
-  prove chosen == seen.value
-  if chosen.subjects.is_empty() { fail calls.invalid("{year} has no subjects to announce.") }
-  ruled_out = years.ruled_out_by(staff, db, tx.now, year)
-  if ruled_out.first_where(it => not given_up.has(it)) is some(unnamed) {
-    fail calls.invalid("Announcing {year} would now rule out {unnamed}. Look it over again.")
-  }
+  lineup = lineups.of(db, plan, year)
+  seen.check_unchanged(lineup, message: "The plan for {year} has just changed. Look it over again.")
+  prove lineup == seen.value
+  if lineup.subjects.is_empty() { fail calls.invalid("{year} has no subjects to announce.") }
+  check_rules_out_only(ruled_out, staff, db, tx.now, year)
 
-  saved = access.open_year(db, year)
-  losses = losers.passed_over(db, plan, year)
-  announcement = Announcement {
-    at: tx.now,
-    by_id: tx.user_id,
-    rival_titles: Frozen.of(losers.rival_titles(db, losses)),
-    passed_over: Frozen.of(losses),
-  }
-
-  db.years.put(year, Year { ..saved, announcement })
-  for done, pick in chosen.subjects {
-    invariant db.subjects.size() == (old db).subjects.size()
-    invariant every number: Int {
-      if chosen.subjects[..done].any(it => it.number == number) {
-        db.subjects.row(number) is some(now)
-          and now.status == :announced(year)
-          and identical((old db).subjects.row(number), some(Subject { ..now, status: :proposed }))
-      } else {
-        identical(db.subjects.row(number), (old db).subjects.row(number))
-      }
-    }
-
-    subject = db.subjects.get(pick.number) else panic("the plan was made from these rows")
-    if subject.status is not :proposed { panic("only a proposed subject is in the plan") }
-    db.subjects.put(pick.number, Subject { ..subject, status: :announced(year) })
-  }
+  close_year(edit db, tx, plan, year)
+  mark_subjects(edit db, lineup)
 
   // The rows stay valid, since the plan only puts a subject in a year that's ticked for it.
   prove every number: Int {
@@ -141,62 +92,47 @@ export mutation announce(
   proof planning.later_years_stay(old db, db, year)
 }
 
-// Fails unless this is the year that's to be announced next.
-fn lineup(db: State, plan: Plan, year: Int) -> Lineup {
-  proved require plan.places.size == plan.ranked.size
-  claim succeeds
-    == (db.is_open(year) and every other: Int {
-      if db.is_open(other) { year <= other }
-    })
+fn check_rules_out_only(ruled_out: [Int], staff: Staff, db: State, now: Now, year: Int) {
+  claim succeeds == names_all(ruled_out, db, now, year)
 
-  claim if succeeds {
-    result.year == year and every number: Int {
-      result.subjects.any(it => it.number == number) == plan.puts_in(number, year)
+  for other in years.ruled_out_by(staff, db, now, year) {
+    if not ruled_out.has(other) {
+      fail calls.invalid("Announcing {year} would now rule out {other}. Look it over again.")
     }
-  }
-
-  claim if succeeds {
-    db.years.row(year)?.issues == result.issues
-      and identical(db.years.row(year)?.limits, some(result.limits))
-      and every pick in result.subjects { is_shown_as_saved(db, pick) }
-  }
-
-  claim if succeeds and planning.follows_the_brief(db, plan) { keeps_its_limits(result) }
-
-  saved = access.open_year(db, year)
-  if planning.open_rooms(db).keys().min() is some(first) and first < year {
-    fail calls.invalid("{first} has to be announced or removed before {year}.")
-  }
-
-  var subjects = List<Pick>()
-  for rank, place in plan.places {
-    invariant if planning.are_the_contenders(db, plan.ranked) {
-      every theme: Theme {
-        subjects.count(it => it.theme == theme)
-          == planner.load(planner.places_of(theme, plan.ranked, plan.places)[..rank], year)
-      }
-    }
-
-    if place == year { subjects.push(pick_of(db, plan.ranked[rank].number)) }
-  }
-
-  Lineup {
-    year,
-    issues: saved.issues,
-    limits: saved.limits,
-    subjects: subjects.sorted_by(it => it.number),
   }
 }
 
-fn pick_of(db: State, number: Int) -> Pick {
-  claim result.number == number and is_shown_as_saved(db, result)
+// Saves who announced the year, and who was passed over.
+fn close_year(edit db: State, tx: Tx, plan: Plan, year: Int) {
+  proved require planning.follows_the_brief(db, plan)
 
-  details = db.subjects.get(number)?.details else panic("it's in the plan")
-  Pick {
-    number,
-    title: details.title,
-    theme: details.theme,
-    anniversary_of: details.anniversary_of,
-    story: details.story,
+  saved = access.open_year(db, year)
+  losses = losers.passed_over(db, plan, year)
+  announcement = Announcement {
+    at: tx.now,
+    by_id: tx.user_id,
+    rival_titles: Frozen.of(losers.rival_titles(db, losses)),
+    passed_over: Frozen.of(losses),
+  }
+
+  db.years.put(year, Year { ..saved, announcement })
+}
+
+fn mark_subjects(edit db: State, lineup: Lineup) {
+  for done, pick in lineup.subjects {
+    invariant db.subjects.size() == (old db).subjects.size()
+    invariant every number: Int {
+      if lineup.subjects[..done].any(it => it.number == number) {
+        db.subjects.row(number) is some(now)
+          and now.status == :announced(lineup.year)
+          and identical((old db).subjects.row(number), some(Subject { ..now, status: :proposed }))
+      } else {
+        identical(db.subjects.row(number), (old db).subjects.row(number))
+      }
+    }
+
+    subject = db.subjects.get(pick.number) else panic("the plan was made from these rows")
+    if subject.status is not :proposed { panic("only a proposed subject is in the plan") }
+    db.subjects.put(pick.number, Subject { ..subject, status: :announced(lineup.year) })
   }
 }

@@ -10,7 +10,9 @@ import ./helpers {
   announce_year, card_of, change_subject, joined, proposed, remove_year, secretary_with_years,
   set_limit, signed_in, stamps_in, vote, withdraw_subject,
 }
+import ./lineups { Pick }
 import ./main { play }
+import ./rows { Theme }
 import ./votes
 import ./years { LimitField }
 
@@ -355,14 +357,14 @@ test "an announcement is stopped if it would rule out a year that its confirmati
 }
 
 test "a confirmation has to name each year that's ruled out, and may name more" with scenarios {
-  given_up: List<Int> =
+  ruled_out: List<Int> =
     each([], [2027], [2028, 2029], [2027, 2029], [2029, 2028, 2027], [2026, 2027, 2028, 2029])
   play(() => {
     sue = secretary_with_years([])
     sue.send(Server.years.open(2030, 1))
     _ = proposed(sue, "Chess", [2030])
-    announcing = Server.announcements.announce(Seen.of(preview_of(sue, 2030)), given_up)
-    if given_up.size >= 3 {
+    announcing = Server.announcements.announce(Seen.of(preview_of(sue, 2030)), ruled_out)
+    if ruled_out.size >= 3 {
       expect sue.send(announcing) succeeds
     } else {
       expect sue.send(announcing) fails e and e.message.ends_with("Look it over again.")

@@ -134,8 +134,8 @@ pub fn merge_into(member: TestClient, duplicate: Str, kept: Str) {
 
 pub fn announce_year(secretary: TestClient, year: Int) {
   seen = Seen.of(secretary.send(Server.announcements.preview(year)))
-  given_up = secretary.send(Server.years.ruled_out_by(year))
-  secretary.send(Server.announcements.announce(seen, given_up))
+  ruled_out = secretary.send(Server.years.ruled_out_by(year))
+  secretary.send(Server.announcements.announce(seen, ruled_out))
 }
 
 // A loser in the album, with its own title and its few rivals' looked up.

@@ -4,8 +4,9 @@ import icons { Icon }
 import router
 import widgets/dialog
 import widgets/toasts
-import ../../src/announcements { Lineup, Pick }
+import ../../src/announcements
 import ../../src/cards { Card }
+import ../../src/lineups { Lineup, Pick }
 import ../../src/subjects { Theme }
 import ../../src/years { ThemeLimit }
 import ./layout { Shell }
@@ -46,11 +47,11 @@ view AnnounceScreen(year: Int) at "/years/{year}/announce" in Shell {
       disabled={@lineup.subjects.is_empty()}
       on.click={
         // The screen may name other years by the time that they confirm.
-        given_up = copy @ruled_out
+        ruled_out_when_asked = copy @ruled_out
         var detail = "{titles_in_words(@lineup.subjects.map(it => copy it.title))} will be final. This can't be undone."
-        if ruling_out(year, given_up) is some(warning) { detail += " {warning}" }
+        if ruling_out(year, ruled_out_when_asked) is some(warning) { detail += " {warning}" }
         if await dialog.confirm("Announce {year}?", detail: detail, accept: "Announce it") {
-          await Server.announcements.announce(@decision.seen, given_up)
+          await Server.announcements.announce(@decision.seen, ruled_out_when_asked)
           router.replace("/album")
           toasts.show("{year} has been announced.", kind: :success)
         }

@@ -55,8 +55,8 @@ def check_years_are_earliest(cards, limits):
 
 
 def announce(year):
-    seen, given_up = timed("announcements/preview", year=year), timed("years/ruled_out_by", year=year)
-    timed("announcements/announce", seen=seen, given_up=given_up)
+    seen, ruled_out = timed("announcements/preview", year=year), timed("years/ruled_out_by", year=year)
+    timed("announcements/announce", seen=seen, ruled_out=ruled_out)
 
 
 def read_every_screen(limits):

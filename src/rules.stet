@@ -49,20 +49,12 @@ fn withdrawals_stand(before: State, after: State, tx: saved_state.Tx) -> Bool {
     or after.subjects.all_old_rows(before.subjects, subject => subject.status is not :withdrawn)
 }
 
-// Otherwise a proposer could gather votes for one subject, and then turn it into another.
-fn voted_titles_stay(before: State, after: State, tx: saved_state.Tx) -> Bool {
+// Otherwise a proposer could gather votes for one subject, and then turn it into another by its
+// title, or dodge a limit by its theme.
+fn voted_labels_stay(before: State, after: State, tx: saved_state.Tx) -> Bool {
   is_by_secretary(tx) or after.subjects.all_changes(before.subjects, (number, was, now) => {
     was is none
-      or was?.details.title == now?.details.title
-      or before.votes_for(number) == Int(before.votes.has((number, tx.user_id)))
-  })
-}
-
-// Otherwise a proposer could dodge a limit.
-fn voted_themes_stay(before: State, after: State, tx: saved_state.Tx) -> Bool {
-  is_by_secretary(tx) or after.subjects.all_changes(before.subjects, (number, was, now) => {
-    was is none
-      or was?.details.theme == now?.details.theme
+      or (was?.details.title == now?.details.title and was?.details.theme == now?.details.theme)
       or before.votes_for(number) == Int(before.votes.has((number, tx.user_id)))
   })
 }

@@ -90,17 +90,11 @@ pub State is saved_state.Stored {
     )
     proved require kept_withdrawals
 
-    kept_titles = tx.keeps_rule(
-      "only the secretary can rename a subject that others have voted for",
-      voted_titles_stay(before, after, tx),
+    kept_voted_labels = tx.keeps_rule(
+      "only the secretary can change the title or theme of a subject that others have voted for",
+      voted_labels_stay(before, after, tx),
     )
-    proved require kept_titles
-
-    kept_themes = tx.keeps_rule(
-      "only the secretary can change the theme of a subject that others have voted for",
-      voted_themes_stay(before, after, tx),
-    )
-    proved require kept_themes
+    proved require kept_voted_labels
 
     kept_ticks =
       tx.keeps_rule("only an open year can be ticked", ticks_are_for_open_years(before, after))

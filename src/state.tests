@@ -86,33 +86,18 @@ test "only the secretary can reinstate a subject" {
     == "only the secretary can reinstate a subject"
 }
 
-test "only the secretary can rename a subject that others have voted for" {
+test "only the secretary can change the title or theme of a subject that others have voted for" {
   var before = sample_state()
   before.votes.remove((1, "bo"))
   voters: List<Text> = each([], ["ann"], ["bo"], ["ann", "bo"])
   for voter in voters { before.votes.put((1, voter), ()) }
 
-  renamed = Subject { ..subject_by("ann"), details: details_of("Wasps", [2028, 2029]) }
-  expect broken_by("sue", before: before, db => db.subjects.put(1, renamed)) is none
-  expect broken_by("ann", before: before, db => db.subjects.put(1, renamed))
-    == if voters.has("bo") {
-      "only the secretary can rename a subject that others have voted for"
-    } else {
-      none
-    }
-}
-
-test "only the secretary can change the theme of a subject that others have voted for" {
-  var before = sample_state()
-  before.votes.remove((1, "bo"))
-  voters: List<Text> = each([], ["ann"], ["bo"], ["ann", "bo"])
-  for voter in voters { before.votes.put((1, voter), ()) }
-
-  changed = Subject { ..subject_by("ann"), details: details_of("Bees", [2028, 2029], theme: :arts) }
+  details = each(details_of("Wasps", [2028, 2029]), details_of("Bees", [2028, 2029], theme: :arts))
+  changed = Subject { ..subject_by("ann"), details }
   expect broken_by("sue", before: before, db => db.subjects.put(1, changed)) is none
   expect broken_by("ann", before: before, db => db.subjects.put(1, changed))
     == if voters.has("bo") {
-      "only the secretary can change the theme of a subject that others have voted for"
+      "only the secretary can change the title or theme of a subject that others have voted for"
     } else {
       none
     }

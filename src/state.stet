@@ -1,6 +1,7 @@
 // What the server saves, and the rules that every change has to follow. Rows are held in memory,
 // and each change is synced to a log on disk before the reply is sent.
 part ballots
+part rules/permissions
 part rules
 
 import server/backend { User }
@@ -65,40 +66,7 @@ pub State is saved_state.Stored {
     // A new table won't compile until it's listed here, and so has been given some thought.
     State { names: _, years: _, subjects: _, votes: _, remarks: _ } = after
 
-    kept_years =
-      tx.keeps_rule("only the secretary can change a year", years_by_secretary(before, after, tx))
-    proved require kept_years
-
-    kept_origins = tx.keeps_rule(
-      "a subject keeps its proposer and its place in line",
-      origins_stay(before, after, tx),
-    )
-    proved require kept_origins
-    if not tx.skips_proof {
-      proved require if before.is_valid() { new_subjects_come_last(before, after) }
-    }
-
-    kept_subjects = tx.keeps_rule(
-      "only its proposer or the secretary can change a subject",
-      subjects_by_owners(before, after, tx),
-    )
-    proved require kept_subjects
-
-    kept_withdrawals = tx.keeps_rule(
-      "only the secretary can reinstate a subject",
-      withdrawals_stand(before, after, tx),
-    )
-    proved require kept_withdrawals
-
-    kept_voted_labels = tx.keeps_rule(
-      "only the secretary can change the title or theme of a subject that others have voted for",
-      voted_labels_stay(before, after, tx),
-    )
-    proved require kept_voted_labels
-
-    kept_ticks =
-      tx.keeps_rule("only an open year can be ticked", ticks_are_for_open_years(before, after))
-    proved require kept_ticks
+    check_permissions(before, after, edit tx)
 
     kept_merges = tx.keeps_rule(
       "only the secretary can merge a subject, as it stands, into another under consideration",
@@ -164,18 +132,6 @@ pub State is saved_state.Stored {
       proved require if before.is_valid() { is_as_planned }
       proved require has_record
     }
-
-    kept_names = tx.keeps_rule(
-      "only the secretary can set someone else's name",
-      names_are_own(before, after, tx),
-    )
-    proved require kept_names
-
-    kept_remarks = tx.keeps_rule(
-      "a remark is its author's, but the secretary can delete it",
-      remarks_are_own(before, after, tx),
-    )
-    proved require kept_remarks
 
     kept_apart = tx.keeps_rule(
       "no subject is given the title of another that's under consideration",

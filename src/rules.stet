@@ -1,75 +1,6 @@
 // What each rule in `State.rules` asks of a change.
 part of state
 
-// ## What a subject says
-// An earlier release may have saved subjects that break these, so they only look at what changes.
-
-fn titles_stay_apart(before: State, after: State) -> Bool {
-  after.subjects.all_changes(before.subjects, (number, was, now) => {
-    subject = now else return true
-    subject.status is not :proposed
-      or (was?.status == :proposed and was?.details.title == subject.details.title)
-      or after.twin_title(number, subject.details.title) is none
-  })
-}
-
-// The title of another subject that's under consideration, if it counts as the same as this one.
-pub fn State.twin_title(self, number: Int, title: Str) -> Text? {
-  claim (result is none) == every other: Int {
-    if other != number and @subjects.row(other) is some(saved) and saved.status is :proposed {
-      titles.key_of(saved.details.title) != titles.key_of(title)
-    }
-  }
-
-  title_key = titles.key_of(title)
-  for row in @subjects.all() {
-    other = row.value()
-    if row.key() == number or other.status is not :proposed { continue }
-    if titles.key_of(other.details.title) == title_key { return copy other.details.title }
-  }
-
-  none
-}
-
-fn anniversaries_follow_events(before: State, after: State) -> Bool {
-  after.subjects.all_changes(before.subjects, (_, was, now) => {
-    details = (now else return true).details
-    event = details.anniversary_of else return true
-    details.years.all(year => event < year)
-      or (was?.details.anniversary_of == event and was?.details.years == details.years)
-  })
-}
-
-// ## How much a member can add
-// Every subject slows the plan for everyone, and a discussion is sent whole. Nobody types as much
-// as these limits allow, and they give the secretary time to disable an account that's misused.
-
-// The messages in `State.rules` repeat these numbers.
-const most_subjects_a_day = 100
-const most_remarks_a_day = 300
-
-// The secretary may have a backlog of suggestions to enter.
-fn subjects_are_few(before: State, after: State, tx: saved_state.Tx) -> Bool {
-  if is_by_secretary(tx) or after.subjects.size() == before.subjects.size() { return true }
-  var recent = 0
-  for row in after.subjects.all() {
-    recent += Int(row.value().proposer_id == tx.user_id and row.value().proposed_at > tx.now - 24h)
-  }
-
-  recent <= most_subjects_a_day
-}
-
-fn remarks_are_few(before: State, after: State, tx: saved_state.Tx) -> Bool {
-  is_adding = not after.remarks.all_changes(before.remarks, (_, _, now) => now is none)
-  if is_by_secretary(tx) or not is_adding { return true }
-  var recent = 0
-  for row in after.remarks.all() {
-    recent += Int(row.value().author_id == tx.user_id and row.value().at > tx.now - 24h)
-  }
-
-  recent <= most_remarks_a_day
-}
-
 // ## Votes
 
 // A merge moves other members' votes, but it neither casts one nor takes one back.

@@ -2,6 +2,8 @@
 // and each change is synced to a log on disk before the reply is sent.
 part ballots
 part rules/permissions
+part rules/details
+part rules/daily_limits
 part rules
 
 import server/backend { User }
@@ -133,29 +135,9 @@ pub State is saved_state.Stored {
       proved require has_record
     }
 
-    kept_apart = tx.keeps_rule(
-      "no subject is given the title of another that's under consideration",
-      titles_stay_apart(before, after),
-    )
-    proved require kept_apart
+    check_details(before, after, edit tx)
 
-    kept_anniversaries = tx.keeps_rule(
-      "an anniversary is of a year before every year that's ticked",
-      anniversaries_follow_events(before, after),
-    )
-    proved require kept_anniversaries
-
-    // The routes leave these two refusals to the rules.
-    tx.guard_rule(
-      "a member adds only so many subjects a day",
-      subjects_are_few(before, after, tx),
-      message: "You can propose up to 100 subjects in 24 hours.",
-    )
-    tx.guard_rule(
-      "a member adds only so many remarks a day",
-      remarks_are_few(before, after, tx),
-      message: "You can post up to 300 remarks in 24 hours.",
-    )
+    check_daily_limits(before, after, edit tx)
   }
 
   fn invariants(before: State, after: State, edit checks: saved_state.Checks) {

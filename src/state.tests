@@ -35,103 +35,6 @@ test "only a member can cast or take back their vote" {
   expect broken_by(each("ann", "sue"), db => db.votes.remove((1, "bo"))) == rule
 }
 
-test "no subject is given the title of another that's under consideration" {
-  var before = sample_state()
-  status = each(rows.Status.proposed, :withdrawn, :announced(2028), :merged(2))
-  mark_subject(edit before, 1, status)
-  twin = subject_by("sue", title: "B E E S")
-  was = each(
-    none,
-    some(subject_by("sue", title: "Owls")),
-    some(Subject { ..twin, status: :withdrawn }),
-  )
-  if was is some(earlier) { before.subjects.put(2, earlier) }
-
-  expect broken_by("sue", before: before, db => db.subjects.put(2, twin))
-    == if status is :proposed {
-      "no subject is given the title of another that's under consideration"
-    } else {
-      none
-    }
-}
-
-test "twins that were saved earlier can be edited, but two new ones can't come in together" {
-  var before = sample_state()
-  before.subjects.put(2, subject_by("ann", title: "B E E S"))
-  expect broken_by("ann", before: before, db => {
-    _ = db.subjects.update(each(1, 2), subject => { subject.details.story = "They sting." })
-  }) is none
-
-  expect broken_by(
-    "bo",
-    db => for number in [2, 3] { db.subjects.put(number, subject_by("bo", title: "Owls")) },
-  ) == "no subject is given the title of another that's under consideration"
-}
-
-const anniversary_rule = "an anniversary is of a year before every year that's ticked"
-
-fn anniversary_subject(event: Int, ticks: [Int]) -> Subject {
-  details = details_of("Comet", ticks)
-  Subject {
-    ..subject_by("ann"),
-    details: rows.Details { ..details, anniversary_of: rows.AnniversaryYear(event) },
-  }
-}
-
-test "an anniversary is of a year before every year that's ticked" {
-  var before = sample_state()
-  if each(false, true) { before.subjects.put(2, anniversary_subject(1928, [2029])) }
-  event = each(2027, 2028, 2029, 2500)
-  ticks: List<Int> = each([2028, 2029], [2029, 2028])
-  expect broken_by(
-    "ann",
-    before: before,
-    db => db.subjects.put(2, anniversary_subject(event, ticks)),
-  ) == if event == 2027 { none } else { anniversary_rule }
-}
-
-test "one that was saved earlier only has to be put right if it or the ticks change" {
-  var before = sample_state()
-  before.subjects.put(2, anniversary_subject(2500, [2028]))
-  expect broken_by("ann", before: before, db => {
-    _ = db.subjects.update(2, subject => { subject.details.story = "It's bright." })
-  }) is none
-
-  changed = each(anniversary_subject(2499, [2028]), anniversary_subject(2500, [2028, 2029]))
-  expect broken_by("ann", before: before, db => db.subjects.put(2, changed)) == anniversary_rule
-}
-
-test "a member adds only so many subjects a day" {
-  (user, earlier_user) = (each("bo", "sue"), each("bo", "sue"))
-  (count, age) = (each(99, 100, 150), each(0s, 24h - 1ms, 24h))
-  var before = sample_state()
-  earlier = Subject { ..subject_by(earlier_user), proposed_at: Moment.epoch() - age }
-  for i in 0..count { before.subjects.put(2 + i, earlier) }
-
-  is_over = user == "bo" and earlier_user == "bo" and count >= 100 and age < 24h
-  added = subject_by(user, title: "Owls")
-  expect broken_by(user, before: before, db => db.subjects.put(2 + count, added))
-    == if is_over { "You can propose up to 100 subjects in 24 hours." } else { none }
-  expect broken_by(earlier_user, before: before, db => db.subjects.put(2, Subject {
-    ..earlier,
-    status: :withdrawn,
-  })) is none
-}
-
-test "a member adds only so many remarks a day" {
-  (user, earlier_user) = (each("bo", "sue"), each("bo", "sue"))
-  (count, age) = (each(299, 300, 350), each(0s, 24h - 1ms, 24h))
-  var before = sample_state()
-  earlier = Remark { author_id: earlier_user, at: Moment.epoch() - age, text: "Yes" }
-  for i in 0..count { before.remarks.put((i % 2, "{i}"), earlier) }
-
-  remark = Remark { author_id: user, at: Moment.epoch(), text: "No" }
-  is_over = user == "bo" and earlier_user == "bo" and count >= 300 and age < 24h
-  expect broken_by(user, before: before, db => db.remarks.put((1, "new"), remark))
-    == if is_over { "You can post up to 300 remarks in 24 hours." } else { none }
-  expect broken_by(earlier_user, before: before, db => db.remarks.remove((1, "1"))) is none
-}
-
 // ## Announcements
 
 fn sues_record(

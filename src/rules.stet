@@ -1,62 +1,6 @@
 // What each rule in `State.rules` asks of a change.
 part of state
 
-// ## Votes
-
-// A merge moves other members' votes, but it neither casts one nor takes one back.
-fn votes_are_own(before: State, after: State, tx: saved_state.Tx) -> Bool {
-  after.votes.all_changes(before.votes, (key, _, now) => {
-    key.1 == tx.user_id
-      or if now is none { leaves_by_merge(after, key) } else { comes_by_merge(before, after, key) }
-  })
-}
-
-// The vote's subject has been merged, and its member is for the kept one.
-fn leaves_by_merge(after: State, vote: (Int, Text)) -> Bool {
-  after.subjects.get(vote.0)?.status is some(:merged(kept)) and after.votes.has((kept, vote.1))
-}
-
-// The vote's member was for a duplicate that this change merges into its subject.
-fn comes_by_merge(before: State, after: State, vote: (Int, Text)) -> Bool {
-  not after.subjects.all_changes(before.subjects, (duplicate, _, now) => {
-    now?.status != :merged(vote.0) or not before.votes.has((duplicate, vote.1))
-  })
-}
-
-fn voting_is_open(before: State, after: State) -> Bool {
-  after.votes.all_changes(before.votes, (key, _, now) => {
-    before.is_under_consideration(key.0)
-      and (after.is_under_consideration(key.0) or (now is none and leaves_by_merge(after, key)))
-  })
-}
-
-// ## Merges
-
-// Nothing else about either subject changes. So none is merged into itself, or round in a circle.
-fn merges_are_allowed(before: State, after: State, tx: saved_state.Tx) -> Bool {
-  after.subjects.all_changes(before.subjects, (_, was, now) => match now {
-    some(duplicate) if duplicate.status is :merged(kept) => is_by_secretary(tx)
-      and was == Subject { ..duplicate, status: :proposed }
-      and before.is_under_consideration(kept)
-      and after.subjects.get(kept) == before.subjects.get(kept)
-    else => true
-  })
-}
-
-// Whoever was for either subject is then for the kept one.
-fn merges_carry_every_vote(before: State, after: State) -> Bool {
-  after.subjects.all_changes(before.subjects, (duplicate, _, now) => match now?.status {
-    some(:merged(kept)) => (before.voters_for(duplicate) + before.voters_for(kept)).all(
-      member => after.votes.has((kept, member))
-    )
-    else => true
-  })
-}
-
-fn merges_are_final(before: State, after: State) -> Bool {
-  after.subjects.all_old_rows(before.subjects, subject => subject.status is not :merged(_))
-}
-
 // ## Announcements
 
 fn years_are_final(before: State, after: State) -> Bool {

@@ -4,6 +4,8 @@ part ballots
 part rules/permissions
 part rules/details
 part rules/daily_limits
+part rules/merges
+part rules/votes
 part rules
 
 import server/backend { User }
@@ -70,31 +72,8 @@ pub State is saved_state.Stored {
 
     check_permissions(before, after, edit tx)
 
-    kept_merges = tx.keeps_rule(
-      "only the secretary can merge a subject, as it stands, into another under consideration",
-      merges_are_allowed(before, after, tx),
-    )
-    proved require kept_merges
-
-    kept_support =
-      tx.keeps_rule("a merge loses nobody's support", merges_carry_every_vote(before, after))
-    proved require kept_support
-
-    kept_duplicates =
-      tx.keeps_rule("a merged subject never changes", merges_are_final(before, after))
-    proved require kept_duplicates
-
-    kept_own_votes = tx.keeps_rule(
-      "only a member can cast or take back their vote",
-      votes_are_own(before, after, tx),
-    )
-    proved require kept_own_votes
-
-    kept_voting = tx.keeps_rule(
-      "voting ends when a subject is announced, withdrawn or merged",
-      voting_is_open(before, after),
-    )
-    proved require kept_voting
+    check_merges(before, after, edit tx)
+    check_votes(before, after, edit tx)
 
     kept_final_years =
       tx.keeps_rule("an announced year never changes", years_are_final(before, after))

@@ -6,6 +6,7 @@ part rules/details
 part rules/daily_limits
 part rules/merges
 part rules/votes
+part rules/announcements
 part rules
 
 import server/backend { User }
@@ -75,44 +76,7 @@ pub State is saved_state.Stored {
     check_merges(before, after, edit tx)
     check_votes(before, after, edit tx)
 
-    kept_final_years =
-      tx.keeps_rule("an announced year never changes", years_are_final(before, after))
-    proved require kept_final_years
-
-    kept_final_subjects =
-      tx.keeps_rule("an announced subject never changes", subjects_are_final(before, after))
-    proved require kept_final_subjects
-
-    kept_lineups = tx.keeps_rule(
-      "a year only gains subjects as it's announced",
-      joins_only_at_announcement(before, after),
-    )
-    proved require kept_lineups
-
-    kept_as_it_stood = tx.keeps_rule(
-      "a year and its subjects are announced just as they stood",
-      announces_as_it_stood(before, after),
-    )
-    proved require kept_as_it_stood
-
-    kept_signed = tx.keeps_rule(
-      "an announcement says who made it, and when",
-      announcements_are_signed(before, after, tx),
-    )
-    proved require kept_signed
-
-    // These three are proved for any rows that have passed `invariants`.
-    (is_in_order, is_as_planned) =
-      (years_go_in_order(before, after), announces_the_plan(before, after))
-    has_record = records_who_lost(before, after)
-    tx.guard_rule("years are announced one at a time, in order", is_in_order)
-    tx.guard_rule("what's announced is what the plan had", is_as_planned)
-    tx.guard_rule("an announcement records who was passed over", has_record)
-    if not tx.skips_proof {
-      proved require if before.is_valid() { is_in_order }
-      proved require if before.is_valid() { is_as_planned }
-      proved require has_record
-    }
+    check_announcements(before, after, edit tx)
 
     check_details(before, after, edit tx)
 

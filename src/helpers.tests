@@ -1,5 +1,5 @@
 // The helpers that scenes share. A scene runs inside `play`, from main.tests, and many start from a
-// committee in example.tests. A feature's own test file shares nothing.
+// committee in example.tests. A helper that two test files need goes here.
 //
 // `Server.FILE.NAME(…)` makes the call that the page would. A client's `send` sends it and returns
 // the result, or fails as it would on the page. `post_call` returns the whole reply.

@@ -2,12 +2,12 @@
 // and each change is synced to a log on disk before the reply is sent.
 part ballots
 part rules/permissions
-part rules/details
-part rules/daily_limits
 part rules/merges
 part rules/votes
 part rules/announcements
-part rules
+part rules/details
+part rules/daily_limits
+part rules/invariants
 
 import server/backend { User }
 import server/members
@@ -65,51 +65,29 @@ pub State is saved_state.Stored {
   keeps_jobs = true
   staff_role = Role.secretary.rank()  // The lowest rank for an export that takes `Staff`.
 
-  // This runs after every change, and nothing is saved if a rule is broken. A rule that's followed
+  // This runs after every change. If a rule is broken, nothing is saved, and the first such rule is
+  // reported. Each topic has a file in rules/, which starts with its list. A rule that's followed
   // by `proved require` is also proved for every mutation, including any that's added later.
   fn rules(before: State, after: State, edit tx: saved_state.Tx) {
     // A new table won't compile until it's listed here, and so has been given some thought.
     State { names: _, years: _, subjects: _, votes: _, remarks: _ } = after
 
     check_permissions(before, after, edit tx)
-
     check_merges(before, after, edit tx)
     check_votes(before, after, edit tx)
-
     check_announcements(before, after, edit tx)
-
     check_details(before, after, edit tx)
-
     check_daily_limits(before, after, edit tx)
+
+    // This stays here, since a function only passes its helpers' `proved require` lines on to each
+    // mutation if it has one of its own. So does the one in `invariants`.
+    if not tx.skips_proof {
+      proved require if before.is_valid() { new_subjects_come_last(before, after) }
+    }
   }
 
   fn invariants(before: State, after: State, edit checks: saved_state.Checks) {
-    checks.guard_rule(
-      "an announced year has a subject, and no more than it has issues",
-      lineups_fit(before, after),
-    )
-    checks.guard_rule(
-      "an announced year has no more of a theme than its limit",
-      lineups_keep_limits(before, after),
-    )
-
-    kept_numbers = checks.keeps_rule(
-      "subjects are numbered from 1, with no gaps",
-      numbers_have_no_gaps(before, after),
-    )
-    proved require kept_numbers
-
-    is_in_order = announced_years_come_first(after)
-    checks.guard_rule("no open year comes before an announced one", is_in_order)
-    is_ticked = announced_where_ticked(before, after)
-    checks.guard_rule(
-      "a subject is only announced for an announced year that's ticked for it",
-      is_ticked,
-    )
-
-    // The first two terms are steps toward the third.
-    proved require if before.is_valid() and checks.have_passed() {
-      is_in_order and is_ticked and after.is_valid()
-    }
+    check_invariants(before, after, edit checks)
+    proved require if before.is_valid() and checks.have_passed() { after.is_valid() }
   }
 }

@@ -1,7 +1,7 @@
 // The rules on announcing a year, and on what's final afterwards.
 part of state
 
-inline fn check_announcements(before: State, after: State, edit tx: saved_state.Tx) {
+fn check_announcements(before: State, after: State, edit tx: saved_state.Tx) {
   kept_final_years =
     tx.keeps_rule("an announced year never changes", years_are_final(before, after))
   proved require kept_final_years

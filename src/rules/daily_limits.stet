@@ -13,7 +13,7 @@ const too_many_remarks: Literal = "You can post up to 300 remarks in 24 hours."
 expect too_many_remarks.contains("up to {most_remarks_a_day} remarks")
 
 // The routes leave these two refusals to the rules.
-inline fn check_daily_limits(before: State, after: State, edit tx: saved_state.Tx) {
+fn check_daily_limits(before: State, after: State, edit tx: saved_state.Tx) {
   tx.guard_rule(
     "a member adds only so many subjects a day",
     subjects_are_few(before, after, tx),

@@ -2,7 +2,7 @@
 // they only look at what changes.
 part of state
 
-inline fn check_details(before: State, after: State, edit tx: saved_state.Tx) {
+fn check_details(before: State, after: State, edit tx: saved_state.Tx) {
   kept_titles_apart = tx.keeps_rule(
     "no subject is given the title of another that's under consideration",
     titles_stay_apart(before, after),

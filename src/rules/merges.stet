@@ -1,7 +1,7 @@
 // The rules on merging a duplicate into the subject that's kept.
 part of state
 
-inline fn check_merges(before: State, after: State, edit tx: saved_state.Tx) {
+fn check_merges(before: State, after: State, edit tx: saved_state.Tx) {
   kept_allowed_merges = tx.keeps_rule(
     "only the secretary can merge a subject, as it stands, into another under consideration",
     merges_are_allowed(before, after, tx),

@@ -1,7 +1,7 @@
 // The rules on who changes what.
 part of state
 
-inline fn check_permissions(before: State, after: State, edit tx: saved_state.Tx) {
+fn check_permissions(before: State, after: State, edit tx: saved_state.Tx) {
   kept_own_names = tx.keeps_rule(
     "only the secretary can set someone else's name",
     names_are_own(before, after, tx),
@@ -17,9 +17,6 @@ inline fn check_permissions(before: State, after: State, edit tx: saved_state.Tx
     origins_stay(before, after, tx),
   )
   proved require kept_origins
-  if not tx.skips_proof {
-    proved require if before.is_valid() { new_subjects_come_last(before, after) }
-  }
 
   kept_subjects_by_owners = tx.keeps_rule(
     "only its proposer or the secretary can change a subject",

@@ -1,7 +1,7 @@
 // The rules on whose votes may change, and when.
 part of state
 
-inline fn check_votes(before: State, after: State, edit tx: saved_state.Tx) {
+fn check_votes(before: State, after: State, edit tx: saved_state.Tx) {
   kept_own_votes = tx.keeps_rule(
     "only a member can cast or take back their vote",
     votes_are_own(before, after, tx),

@@ -80,14 +80,40 @@ pub State is saved_state.Stored {
     check_daily_limits(before, after, edit tx)
 
     // This stays here, since a function only passes its helpers' `proved require` lines on to each
-    // mutation if it has one of its own. So does the one in `invariants`.
+    // mutation if it has one of its own.
     if not tx.skips_proof {
       proved require if before.is_valid() { new_subjects_come_last(before, after) }
     }
   }
 
+  // rules/invariants.stet has what each of these asks.
   fn invariants(before: State, after: State, edit checks: saved_state.Checks) {
-    check_invariants(before, after, edit checks)
-    proved require if before.is_valid() and checks.have_passed() { after.is_valid() }
+    checks.guard_rule(
+      "an announced year has a subject, and no more than it has issues",
+      lineups_fit(before, after),
+    )
+    checks.guard_rule(
+      "an announced year has no more of a theme than its limit",
+      lineups_keep_limits(before, after),
+    )
+
+    kept_numbers = checks.keeps_rule(
+      "subjects are numbered from 1, with no gaps",
+      numbers_have_no_gaps(before, after),
+    )
+    proved require kept_numbers
+
+    is_in_order = announced_years_come_first(after)
+    checks.guard_rule("no open year comes before an announced one", is_in_order)
+    is_ticked = announced_where_ticked(before, after)
+    checks.guard_rule(
+      "a subject is only announced for an announced year that's ticked for it",
+      is_ticked,
+    )
+
+    // The first two terms are steps toward the third.
+    proved require if before.is_valid() and checks.have_passed() {
+      is_in_order and is_ticked and after.is_valid()
+    }
   }
 }

@@ -1,29 +1,6 @@
-// How the rows have to agree. A start tests these on all the rows, so they also cover what an
-// earlier release saved.
+// How the rows have to agree, as `State.invariants` lists. A start tests these on all the rows, so
+// they also cover what an earlier release saved.
 part of state
-
-fn check_invariants(before: State, after: State, edit checks: saved_state.Checks) {
-  checks.guard_rule(
-    "an announced year has a subject, and no more than it has issues",
-    lineups_fit(before, after),
-  )
-  checks.guard_rule(
-    "an announced year has no more of a theme than its limit",
-    lineups_keep_limits(before, after),
-  )
-
-  kept_numbers = checks.keeps_rule(
-    "subjects are numbered from 1, with no gaps",
-    numbers_have_no_gaps(before, after),
-  )
-  proved require kept_numbers
-
-  checks.guard_rule("no open year comes before an announced one", announced_years_come_first(after))
-  checks.guard_rule(
-    "a subject is only announced for an announced year that's ticked for it",
-    announced_where_ticked(before, after),
-  )
-}
 
 fn numbers_have_no_gaps(before: State, after: State) -> Bool {
   after.subjects.all_changes(before.subjects, (number, was, now) => {
